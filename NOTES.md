@@ -1,0 +1,16 @@
+# Notes
+
+## Open questions about the spec
+- **What does "trim" mean?** Here it cuts off the fully clear margin, as an image editor's Trim does. It doesn't shrink the product's outline.
+- **What does "expand selected tiles" mean?** Here it unpacks them to a byte for each pixel. It doesn't grow the outline.
+- **Do pixels that touch only at a corner connect?** Here they do, for specks and for pinholes, so a diagonal hair isn't a row of specks, and the gap between two hairs isn't a row of pinholes.
+- **Do soft pixels count?** Here any pixel that isn't fully clear can be part of a speck, and any that isn't fully solid can be part of a pinhole. So faint dust is found, but a hole in sheer fabric is part of the fabric's own see-through area, and isn't reported by itself.
+- **Is a gap at the picture's border a pinhole?** Here it isn't, since it's open to the background. Otherwise trimming a rounded product would turn its corners into pinholes. A speck at the border is still a speck.
+
+## Rules that must always hold
+1. Every opacity that I put in comes back exactly, however I read it and whether or not I saved it in between.
+2. A tile whose pixels are all the same stores no per-pixel data, even after I combine or trim masks.
+3. Combining two masks gives each pixel just what the blend says for that pixel.
+4. Trimming never loses or changes a pixel that I can see, however faint.
+5. A speck or a pinhole is reported only when its whole connected area is below the size that I chose, counting across tile edges, and none that is gets missed.
+6. A wrong size or a damaged file is refused, and never crashes my program.
