@@ -1,0 +1,133 @@
+// The vector kernels, which each work on one row of a tile. In a row's bits, the lowest is the
+// leftmost pixel. They're all inline, so call them from a `simd fn`.
+
+import masks
+
+// A row has as many pixels as a u64 has bits.
+pub const size = 64
+
+pub type Row = [u8; size]
+
+// A number of pixels in a row, or of rows in a tile.
+pub type Count = Int where 0 <= it <= size
+
+// Returns the bits of the first `count` pixels.
+pub inline fn first_bits(count: Count) -> u64 {
+  claim every k in 0..64 { has_bit(result, k) == (k < count) }
+
+  if count == size { u64.max_value() } else { (u64(1) << count) - 1 }
+}
+
+pub inline fn load(pixels: [u8]) -> Row {
+  require pixels.size == size
+
+  var row = [u8(0); size]
+  for k in 0..size { row[k] = pixels[k] }
+  row
+}
+
+pub inline fn store(row: Row, edit pixels: [u8]) {
+  require pixels.size == size
+
+  for k in 0..size { pixels[k] = row[k] }
+}
+
+pub inline fn solid_bits(row: Row) -> u64 {
+  claim every k in 0..64 { has_bit(result, k) == (row[k] == 255) }
+
+  masks.bitmask_x64(k => row[k] == 255)
+}
+
+pub inline fn soft_bits(row: Row) -> u64 {
+  claim every k in 0..64 { has_bit(result, k) == (0 < row[k] < 255) }
+
+  // Adding 1 wraps 255 to 0, so that one comparison rules out both ends.
+  masks.bitmask_x64(k => row[k] +% 1 > 1)
+}
+
+// Copies the pixels that `soft` selects to the start of `values`, and leaves junk in the rest.
+pub inline fn gather(row: Row, soft: u64, edit values: [u8]) {
+  require values.size == size
+
+  var at = 0
+  for quarter in 0..4 {
+    var source = [u8(0); 16]
+    for k in 0..16 { source[k] = row[quarter * 16 + k] }
+
+    // A table for 16 bits wouldn't fit in the cache, so each shuffle gathers 8 pixels.
+    for half in 0..2 {
+      bits = u8.wrap(soft >> (quarter * 16 + half * 8))
+      var order = [u8(0); 16], gathered = [u8(0); 16]
+      for k in 0..8 { order[k] = gather_orders[bits][k] }
+      for k in 0..16 { gathered[k] = source[Int((order[k] +% u8(half * 8)) & 15)] }
+      values[at..at + 8].copy_from(gathered[..8])
+      at += bits.count_ones()
+    }
+  }
+}
+
+// Returns a row that's solid where `solid` has a bit, and otherwise clear.
+pub inline fn hard_row(solid: u64) -> Row {
+  var row = [u8(0); size]
+  for k in 0..size {
+    row[k] = if ((solid >> k) & 1) == 1 { 255 } else { 0 }
+  }
+
+  row
+}
+
+// Undoes `gather`. It returns `hard_row(solid)`, with the first of `values` in the places that
+// `soft` selects.
+pub inline fn scatter(solid: u64, soft: u64, values: [u8]) -> Row {
+  require values.size == size
+
+  var spread = [u8(0); size], at = 0
+  for quarter in 0..4 {
+    low = u8.wrap(soft >> (quarter * 16))
+    high = u8.wrap(soft >> (quarter * 16 + 8))
+
+    // The high half's values come after the low half's, so add that count to each of its bytes.
+    high_ranks = ranks[high] +% u64(low.count_ones()) *% 0x0101_0101_0101_0101
+    var order = [u8(0); 16], source = [u8(0); 16]
+    for k in 0..8 { order[k] = ranks[low].le_bytes()[k] }
+    for k in 0..8 { order[8 + k] = high_ranks.le_bytes()[k] }
+    for k in 0..16 { source[k] = values[at + k] }
+    for k in 0..16 { spread[quarter * 16 + k] = source[Int(order[k] & 15)] }
+    at += low.count_ones() + high.count_ones()
+  }
+
+  var row = hard_row(solid)
+  for k in 0..size {
+    row[k] = if ((soft >> k) & 1) == 1 { spread[k] } else { row[k] }
+  }
+
+  row
+}
+
+// For each byte, the positions of its set bits.
+const gather_orders = make_gather_orders()
+
+fn make_gather_orders() -> [[u8; 8]; 256] {
+  var orders = [[u8(0); 8]; 256]
+  for bits in 0..256 {
+    for k in 0..8 {
+      if ((bits >> k) & 1) == 1 { orders[bits][rank(bits, k)] = u8(k) }
+    }
+  }
+
+  orders
+}
+
+// For each byte, a word whose byte k is the number of set bits below bit k.
+const ranks = make_ranks()
+
+fn make_ranks() -> [u64; 256] {
+  var words = [u64(0); 256]
+  for bits in 0..256 {
+    for k in 0..8 { words[bits] |= u64(rank(bits, k)) << (8 * k) }
+  }
+
+  words
+}
+
+fn rank(bits: Int, k: Int) -> Int { (bits & ((1 << k) - 1)).count_ones() }
