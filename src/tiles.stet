@@ -31,6 +31,8 @@ pub type Packed {
   values: List<u8>,
 }
 
+pub Packed is Equal
+
 // Zeros that let the kernels load a whole row's worth of values, starting from any of them.
 const padding = [u8(0); size]
 

@@ -1,0 +1,42 @@
+import cutout { Mask }
+import random
+import ./helpers { expect_no_waste, pack }
+import ./pictures
+import ./plain { Picture }
+
+test "every pixel comes back, and only mixed tiles have per-pixel data" (seed: u32) {
+  var rng = random.new(seed)
+  picture = pictures.any_picture(edit rng)
+  mask = pack(picture)
+
+  expect picture.pixels.map(opacity => some(opacity))
+    == List.filled_by(picture.pixels.size, at => mask.opacity_at(at % mask.width, at / mask.width))
+  expect_no_waste(mask, picture)
+}
+
+test "a picture of one opacity has no per-pixel data" (opacity: u8) {
+  mask = pack(Picture.filled(130, 70, opacity))
+  expect mask == Mask.filled(130, 70, opacity)
+  expect mask.usage() == cutout.Usage { uniform_tiles: 6, mixed_tiles: 0, pixel_bytes: 0 }
+}
+
+test "one faint pixel is noticed in any row or column of a tile" {
+  for k in 0..75 {
+    var picture = Picture.filled(75, 75, 0)
+    picture.paint(74 - k, k, 1, 1, 1)
+    expect pack(picture).opacity_at(74 - k, k) == 1
+  }
+}
+
+test "a mask may have no pixels" {
+  (width, height) = each((0, 0), (0, cutout.max_side), (cutout.max_side, 0))
+  expect Mask.from_pixels(width, height, []) == Mask.filled(width, height, 255)
+}
+
+test "a wrong size is refused" {
+  expect Mask.from_pixels(2, 2, [0, 0, 0]) fails :wrong_pixel_count(4, 3)
+  expect Mask.from_pixels(1, 2, [0, 0, 0]) fails :wrong_pixel_count(2, 3)
+  expect Mask.from_pixels(-1, -1, [0]) fails :bad_size(-1, -1)
+  expect Mask.from_pixels(1 << 32, 1 << 32, []) fails :bad_size(_, _)
+  expect Mask.filled(0, cutout.max_side + 1, 0) fails :bad_size(_, _)
+}

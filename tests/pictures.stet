@@ -1,0 +1,61 @@
+// Makes random pictures that favor what's hard for tiles: edges on or beside a tile's edge, large
+// flat areas, thin lines, and opacities that are only just soft.
+
+import random { Rng }
+import ./plain { Picture }
+
+// Returns a size of up to three tiles and a bit.
+pub fn any_side(edit rng: Rng) -> Int { max(any_place(edit rng, 193), 1) }
+
+// Returns a number from 0 to `limit`.
+pub fn any_place(edit rng: Rng, limit: Int) -> Int {
+  near_edge = rng.below(limit / 64 + 2) * 64 + rng.below(3) - 1
+  if rng.chance(0.6) { near_edge.clamp(0, limit) } else { rng.below(limit + 1) }
+}
+
+fn any_opacity(edit rng: Rng) -> u8 {
+  common: List<u8> = [0, 0, 0, 255, 255, 255, 1, 127, 128, 254]
+  if rng.chance(0.9) { common[rng.below(common.size)] } else { u8(rng.below(256)) }
+}
+
+pub fn any_picture(edit rng: Rng) -> Picture {
+  width = any_side(edit rng)
+  height = any_side(edit rng)
+  any_picture_of_size(edit rng, width, height)
+}
+
+pub fn any_picture_of_size(edit rng: Rng, width: Int, height: Int) -> Picture {
+  var picture =
+    Picture.filled(width, height, if rng.chance(0.4) { 0 } else { any_opacity(edit rng) })
+  for _ in 0..rng.below(9) { add_shape(edit rng, edit picture) }
+  picture
+}
+
+fn add_shape(edit rng: Rng, edit picture: Picture) {
+  left = any_place(edit rng, picture.width - 1)
+  top = any_place(edit rng, picture.height - 1)
+  width = any_side(edit rng)
+  height = any_side(edit rng)
+  opacity = any_opacity(edit rng)
+  match rng.below(6) {
+    0 | 1 => picture.paint(left, top, width, height, opacity)
+    2 => picture.paint(left, top, 1 + rng.below(3), 1 + rng.below(3), opacity)
+    3 => {
+      slope = rng.below(3) - 1
+      for step in 0..height {
+        picture.paint(left + slope * step, top + step, 1, 1, opacity)
+      }
+    }
+    else => {
+      // Noise around the chosen point, from sparse dust to a full cover.
+      density = rng.float() * 1.2
+      is_one_opacity = rng.chance(0.5)
+      for y in top - height / 4..top + height / 4 {
+        for x in left - width / 2..left + width / 2 {
+          if not rng.chance(density) { continue }
+          picture.paint(x, y, 1, 1, if is_one_opacity { opacity } else { u8(rng.below(256)) })
+        }
+      }
+    }
+  }
+}

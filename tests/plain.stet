@@ -1,0 +1,37 @@
+// The slow and obvious version of the package, with a byte for each pixel. It's written from the
+// spec and the notes, and calls none of the package's functions.
+
+pub data Picture { width: Int, height: Int, pixels: List<u8> }
+
+pub fn Picture.filled(width: Int, height: Int, opacity: u8) -> Picture {
+  Picture { width, height, pixels: List.filled(width * height, opacity) }
+}
+
+pub fn Picture.at(self, x: Int, y: Int) -> u8 { @pixels[y * @width + x] }
+
+// Paints the part of a rectangle that's inside the picture.
+pub fn Picture.paint(edit self, left: Int, top: Int, width: Int, height: Int, opacity: u8) {
+  for y in max(top, 0)..min(top + height, @height) {
+    for x in max(left, 0)..min(left + width, @width) { @pixels[y * @width + x] = opacity }
+  }
+}
+
+pub fn Picture.crop(self, left: Int, top: Int, width: Int, height: Int) -> Picture {
+  var pixels = List<u8>()
+  for y in top..top + height { pixels.extend(@pixels[y * @width + left..][..width]) }
+  Picture { width, height, pixels }
+}
+
+// Returns each square of 64 pixels, or what the picture has of it, in reading order.
+pub fn Picture.tiles(self) -> List<Picture> {
+  var tiles = List<Picture>()
+  for top in 0..@height by 64 {
+    for left in 0..@width by 64 {
+      tiles.push(@crop(left, top, min(64, @width - left), min(64, @height - top)))
+    }
+  }
+
+  tiles
+}
+
+pub fn Picture.is_uniform(self) -> Bool { @pixels.all(opacity => opacity == @pixels[0]) }
