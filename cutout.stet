@@ -5,10 +5,10 @@
 
 pub module
 
-part mask/packing
+part mask/packing, mask/expanding
 
 import masks
-import ./src/tiles { Extent, Packer, Tile }
+import ./src/tiles { Extent, Packer, Tile, Window }
 
 // A tile's width and height in pixels. Those at the right and bottom edges may be smaller.
 pub const tile_size = tiles.size
@@ -18,15 +18,26 @@ pub const max_side = (1 << 31) - 1
 
 pub type Side = Int where 0 <= it <= max_side
 
+// A rectangle of pixels, whose top left one is at x and y.
+pub data Rect { x: Int, y: Int, width: Int, height: Int }
+
+// A tile's place in a mask, counted in tiles from the top left.
+pub data TileId { column: Int, row: Int }
+
 pub type Error =
   | bad_size(Int, Int)           // The width or the height is negative, or over max_side.
   | wrong_pixel_count(Int, Int)  // The number of pixels that were needed, and that were given.
+  | outside_mask(Rect)
+  | no_such_tile(TileId)
 
 pub Error is Shown {
   fn text(self) -> Text {
     match self {
       :bad_size(width, height) => "a mask can't be {width} by {height} pixels"
       :wrong_pixel_count(needed, given) => "{needed} pixels are needed, but {given} were given"
+      :outside_mask(rect) =>
+        "{rect.width} by {rect.height} pixels at {rect.x}, {rect.y} aren't inside the mask"
+      :no_such_tile(id) => "the mask has no tile in column {id.column} of row {id.row}"
     }
   }
 }
@@ -59,6 +70,22 @@ pub fn Mask.columns(self) -> Int { @width.ceil_div(tile_size) }
 
 // Returns the number of tiles down the mask.
 pub fn Mask.rows(self) -> Int { @height.ceil_div(tile_size) }
+
+// Returns the rectangle that the whole mask covers.
+pub fn Mask.rect(self) -> Rect { Rect { x: 0, y: 0, width: @width, height: @height } }
+
+fn Mask.check_inside(self, rect: Rect) fails Error {
+  claim succeeds
+    == (min(rect.x, rect.y) >= 0
+      and min(rect.width, rect.height) >= 0
+      and rect.x + rect.width <= @width
+      and rect.y + rect.height <= @height)
+
+  // These subtract, since a sum of the caller's numbers could overflow.
+  fits_across = 0 <= rect.x <= @width and 0 <= rect.width <= @width - rect.x
+  fits_down = 0 <= rect.y <= @height and 0 <= rect.height <= @height - rect.y
+  if not (fits_across and fits_down) { fail :outside_mask(rect) }
+}
 
 fn Mask.tile(self, column: Int, row: Int) -> read Tile { @tiles[row * @columns() + column] }
 

@@ -1,4 +1,6 @@
-import cutout { Mask }
+import cutout { Mask, Rect }
+import random { Rng }
+import ./pictures
 import ./plain { Picture }
 
 pub fn pack(picture: Picture) -> Mask {
@@ -16,4 +18,19 @@ pub fn expect_no_waste(mask: Mask, picture: Picture) {
     mixed_tiles: mixed.size,
     pixel_bytes: 1024 * mixed.size + soft_count,
   }
+}
+
+// Expects the picture's size and pixels, stored just as if they had been packed afresh.
+pub fn expect_holds(mask: Mask, picture: Picture) {
+  expect Picture { width: mask.width, height: mask.height, pixels: mask.to_pixels() } == picture
+  expect_no_waste(mask, picture)
+  expect mask == pack(picture)
+}
+
+pub fn any_rect_in(edit rng: Rng, picture: Picture) -> Rect {
+  x = pictures.any_place(edit rng, picture.width / 2)
+  y = pictures.any_place(edit rng, picture.height / 2)
+  width = pictures.any_place(edit rng, picture.width - x)
+  height = pictures.any_place(edit rng, picture.height - y)
+  Rect { x, y, width, height }
 }
