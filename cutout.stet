@@ -5,9 +5,10 @@
 
 pub module
 
-part mask/packing, mask/expanding
+part mask/packing, mask/expanding, mask/combining
 
 import masks
+import ./src/blends
 import ./src/tiles { Extent, Packer, Tile, Window }
 
 // A tile's width and height in pixels. Those at the right and bottom edges may be smaller.
@@ -29,6 +30,7 @@ pub type Error =
   | wrong_pixel_count(Int, Int)  // The number of pixels that were needed, and that were given.
   | outside_mask(Rect)
   | no_such_tile(TileId)
+  | different_sizes
 
 pub Error is Shown {
   fn text(self) -> Text {
@@ -38,6 +40,7 @@ pub Error is Shown {
       :outside_mask(rect) =>
         "{rect.width} by {rect.height} pixels at {rect.x}, {rect.y} aren't inside the mask"
       :no_such_tile(id) => "the mask has no tile in column {id.column} of row {id.row}"
+      :different_sizes => "masks of different sizes can't be combined"
     }
   }
 }

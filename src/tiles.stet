@@ -82,6 +82,34 @@ pub simd fn Packed.expand(self, window: Window, edit pixels: [u8], stride: Size)
   }
 }
 
+// Returns a uniform tile's opacity, or none for a mixed tile.
+pub inline fn Tile.uniform_opacity(self) -> u8? {
+  if self is :uniform(opacity) { opacity } else { none }
+}
+
+// The next three read a row of either kind of tile. A uniform one's goes on past its extent.
+
+pub inline fn Tile.solid_bits(self, y: Offset) -> u64 {
+  match self {
+    :uniform(opacity) => if opacity == 255 { u64.max_value() } else { 0 }
+    :mixed(packed) => packed.solid[y]
+  }
+}
+
+pub inline fn Tile.soft_bits(self, y: Offset) -> u64 {
+  match self {
+    :uniform(opacity) => if 0 < opacity < 255 { u64.max_value() } else { 0 }
+    :mixed(packed) => packed.soft[y]
+  }
+}
+
+pub inline fn Tile.read_row(self, y: Offset, edit start: Int) -> Row {
+  match self {
+    :uniform(opacity) => [opacity; size]
+    :mixed(packed) => packed.read_row(y, edit start)
+  }
+}
+
 // Builds tiles a row at a time, from the top. Use one for many tiles, since it's costly to zero.
 pub type Packer { solid: Plane, soft: Plane, values: [u8; size * size], value_count: Int }
 
@@ -98,6 +126,12 @@ pub inline fn Packer.add_row(edit self, y: Offset, row: Row, columns: u64) {
     rows.gather(row, soft, edit @values[@value_count..@value_count + size])
     @value_count += soft.count_ones()
   }
+}
+
+// Adds a row that has no soft pixels.
+pub inline fn Packer.add_hard_row(edit self, y: Offset, solid: u64, columns: u64) {
+  @solid[y] = solid & columns
+  @soft[y] = 0
 }
 
 // Returns the tile whose rows were added, and gets ready for the next one.

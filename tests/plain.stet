@@ -35,3 +35,20 @@ pub fn Picture.tiles(self) -> List<Picture> {
 }
 
 pub fn Picture.is_uniform(self) -> Bool { @pixels.all(opacity => opacity == @pixels[0]) }
+
+// `blend` is a blend's name.
+pub fn Picture.combine(self, other: Picture, blend: Str) -> Picture {
+  pixels = List.filled_by(@pixels.size, at => {
+    a = Int(@pixels[at])
+    b = Int(other.pixels[at])
+    u8(match blend {
+      "union" => max(a, b)
+      "intersect" => min(a, b)
+      "subtract" => max(a - b, 0)
+      "multiply" => (2 * a * b + 255) / 510
+      else => panic("there's no such blend")
+    })
+  })
+
+  Picture { width: @width, height: @height, pixels }
+}
