@@ -5,7 +5,7 @@
 
 pub module
 
-part mask/packing, mask/expanding, mask/combining
+part mask/packing, mask/expanding, mask/combining, mask/trimming
 
 import masks
 import ./src/blends

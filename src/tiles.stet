@@ -1,6 +1,7 @@
 // A tile is up to 64 by 64 pixels. Only a Packer makes a mixed one, and it gives any pixels just
 // one form. So a uniform tile never has per-pixel data, and equal tiles have equal pixels.
 
+import masks
 import ./rows { Row }
 
 pub const size = rows.size
@@ -61,6 +62,20 @@ pub simd fn Packed.opacity_at(self, x: Offset, y: Offset) -> u8 {
   @values[@row_start(y) + (@soft[y] & rows.first_bits(x)).count_ones()]
 }
 
+// A mixed tile always has a pixel that isn't clear.
+simd fn Packed.bounds(self) -> Window {
+  var columns = u64(0)
+  for y in 0..size { columns |= @solid[y] | @soft[y] }
+  shown_rows = masks.bitmask_x64(y => (@solid[y] | @soft[y]) != 0)
+
+  Window {
+    left: columns.trailing_zeros(),
+    top: shown_rows.trailing_zeros(),
+    right: columns.bit_width(),
+    bottom: shown_rows.bit_width(),
+  }
+}
+
 // Writes a window's pixels to the start of `pixels`, whose rows are `stride` apart.
 pub simd fn Packed.expand(self, window: Window, edit pixels: [u8], stride: Size) {
   width = window.right - window.left
@@ -85,6 +100,15 @@ pub simd fn Packed.expand(self, window: Window, edit pixels: [u8], stride: Size)
 // Returns a uniform tile's opacity, or none for a mixed tile.
 pub inline fn Tile.uniform_opacity(self) -> u8? {
   if self is :uniform(opacity) { opacity } else { none }
+}
+
+// Returns the smallest window that holds every pixel that isn't clear, if there is one.
+pub inline fn Tile.bounds(self, extent: Extent) -> Window? {
+  match self {
+    :uniform(0) => none
+    :uniform(_) => Window { left: 0, top: 0, right: extent.width, bottom: extent.height }
+    :mixed(packed) => packed.bounds()
+  }
 }
 
 // The next three read a row of either kind of tile. A uniform one's goes on past its extent.

@@ -1,6 +1,8 @@
 // The slow and obvious version of the package, with a byte for each pixel. It's written from the
 // spec and the notes, and calls none of the package's functions.
 
+import cutout { Rect }
+
 pub data Picture { width: Int, height: Int, pixels: List<u8> }
 
 pub fn Picture.filled(width: Int, height: Int, opacity: u8) -> Picture {
@@ -51,4 +53,22 @@ pub fn Picture.combine(self, other: Picture, blend: Str) -> Picture {
   })
 
   Picture { width: @width, height: @height, pixels }
+}
+
+pub fn Picture.bounds(self) -> Rect? {
+  var xs = List<Int>(), ys = List<Int>()
+  for at, opacity in @pixels {
+    if opacity != 0 {
+      xs.push(at % @width)
+      ys.push(at / @width)
+    }
+  }
+
+  rect_around(xs, ys)
+}
+
+fn rect_around(xs: [Int], ys: [Int]) -> Rect? {
+  x = try xs.min()
+  y = try ys.min()
+  Rect { x, y, width: (try xs.max()) - x + 1, height: (try ys.max()) - y + 1 }
 }
