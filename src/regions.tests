@@ -1,0 +1,39 @@
+// Returns the regions of a picture whose pixels are drawn with #.
+fn regions_in(lines: [Str]) -> List<Region> {
+  var finder = Finder(), found = List<Region>()
+  for y, line in lines {
+    padded = ".{line}."
+    var edges = List<u32>()
+    for x in 0..=line.size {
+      if padded[x] != padded[x + 1] { edges.push(u32(x)) }
+    }
+
+    finder.add_strip(edges, u32(y), u32(y + 1))
+  }
+
+  finder.each_region(region => found.push(region))
+  found
+}
+
+fn areas_in(lines: [Str]) -> List<Int> { regions_in(lines).map(region => region.area) }
+
+test "a corner connects pixels, and a gap doesn't" {
+  expect areas_in(["#..", ".#.", "#.#"]) == [4]
+  expect areas_in(["#..#", "....", "#.##"]) == [1, 1, 1, 2]
+  expect areas_in(["#...#", "..#.."]) == [1, 1, 1]
+}
+
+test "a ring is counted once" { expect areas_in(["###", "#.#", "###"]) == [8] }
+
+test "branches that meet further down are one region, which starts at its first pixel" {
+  expect regions_in(["....#", "#.#.#", "#####", "#...."])
+    == [Region { area: 10, first_x: 4, left: 0, top: 0, right: 5, bottom: 4 }]
+}
+
+test "a strip counts each of its rows" {
+  var finder = Finder(), areas = List<Int>()
+  finder.add_strip([0, 3], 0, 64)
+  finder.add_strip([3, 4], 64, 65)
+  finder.each_region(region => areas.push(region.area))
+  expect areas == [193]
+}
