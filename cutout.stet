@@ -5,10 +5,11 @@
 
 pub module
 
-part mask/packing, mask/expanding, mask/combining, mask/trimming
+part mask/packing, mask/expanding, mask/combining, mask/trimming, mask/flaws
 
 import masks
 import ./src/blends
+import ./src/regions { Finder, Region }
 import ./src/tiles { Extent, Packer, Tile, Window }
 
 // A tile's width and height in pixels. Those at the right and bottom edges may be smaller.

@@ -1,7 +1,7 @@
 // The slow and obvious version of the package, with a byte for each pixel. It's written from the
 // spec and the notes, and calls none of the package's functions.
 
-import cutout { Rect }
+import cutout { Flaw, FlawKind, Rect }
 
 pub data Picture { width: Int, height: Int, pixels: List<u8> }
 
@@ -71,4 +71,42 @@ fn rect_around(xs: [Int], ys: [Int]) -> Rect? {
   x = try xs.min()
   y = try ys.min()
   Rect { x, y, width: (try xs.max()) - x + 1, height: (try ys.max()) - y + 1 }
+}
+
+pub fn Picture.flaws(self, smaller_than: Int) -> List<Flaw> {
+  specks = @flood_each(:speck, 0)
+  pinholes = @flood_each(:pinhole, 255).filter(gap => {
+    Rect { x, y, width, height } = gap.bounds
+    x > 0 and y > 0 and x + width < @width and y + height < @height
+  })
+
+  (specks + pinholes).filter(flaw => flaw.area < smaller_than)
+}
+
+// Measures each connected area of pixels that aren't `background`, by flooding it.
+fn Picture.flood_each(self, kind: FlawKind, background: u8) -> List<Flaw> {
+  var found = List<Flaw>(), is_waiting = @pixels.map(opacity => opacity != background)
+  for first in 0..@pixels.size {
+    if not is_waiting[first] { continue }
+
+    is_waiting[first] = false
+    var xs: List<Int> = [first % @width], ys: List<Int> = [first / @width], done = 0
+    while done < xs.size {
+      for y in max(ys[done] - 1, 0)..min(ys[done] + 2, @height) {
+        for x in max(xs[done] - 1, 0)..min(xs[done] + 2, @width) {
+          if not is_waiting[y * @width + x] { continue }
+          is_waiting[y * @width + x] = false
+          xs.push(x)
+          ys.push(y)
+        }
+      }
+
+      done += 1
+    }
+
+    bounds = rect_around(xs, ys) else panic("an area has its first pixel")
+    found.push(Flaw { kind, area: xs.size, x: xs[0], y: ys[0], bounds })
+  }
+
+  found
 }

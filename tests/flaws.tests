@@ -1,0 +1,74 @@
+import cutout { Flaw, Mask, Rect }
+import random
+import ./helpers { pack }
+import ./pictures
+import ./plain { Picture }
+
+fn areas(flaws: [Flaw]) -> List<Int> { flaws.map(flaw => flaw.area) }
+
+test "the flaws are those that flooding the picture finds" (seed: u32) {
+  var rng = random.new(seed)
+  picture = pictures.any_picture(edit rng)
+  smaller_than = if rng.chance(0.5) { Int.max_value() } else { rng.below(12) }
+
+  expect pack(picture).flaws(smaller_than) == picture.flaws(smaller_than)
+}
+
+test "a flaw where four tiles meet is measured whole, and has to be below the size" {
+  (kind, background) = each((cutout.FlawKind.speck, 0), (cutout.FlawKind.pinhole, 255))
+  var picture = Picture.filled(128, 128, u8(background))
+  picture.paint(62, 62, 4, 4, u8(each(1, 254, 255 - background)))
+  mask = pack(picture)
+
+  bounds = Rect { x: 62, y: 62, width: 4, height: 4 }
+  expect mask.flaws(smaller_than: 17) == [Flaw { kind, area: 16, x: 62, y: 62, bounds }]
+  expect mask.flaws(smaller_than: 16).is_empty()
+}
+
+test "a pixel that touches a solid tile, even at a corner, isn't a speck" {
+  var picture = Picture.filled(192, 192, 0)
+  picture.paint(64, 64, 64, 64, 255)
+  for (x, y) in [(63, 63), (128, 63), (63, 128), (128, 128), (63, 90), (90, 128)] {
+    picture.paint(x, y, 1, 1, 40)
+  }
+
+  expect pack(picture).specks(smaller_than: 4102).is_empty()
+  expect areas(pack(picture).specks(smaller_than: 4103)) == [4102]
+}
+
+test "uniform tiles that meet at a corner are one area" {
+  var picture = Picture.filled(128, 128, 0)
+  picture.paint(64, 0, 64, 64, 255)
+  picture.paint(0, 64, 64, 64, 7)
+  expect areas(pack(picture).specks(smaller_than: 10_000)) == [8192]
+}
+
+test "the end of a row doesn't touch the start of the next" {
+  width = each(64, 65, 128)
+  var picture = Picture.filled(width, 2, 0)
+  picture.paint(width - 1, 0, 1, 1, 255)
+  picture.paint(0, 1, 1, 1, 255)
+  expect areas(pack(picture).specks(smaller_than: 2)) == [1, 1]
+}
+
+test "a gap is a pinhole only if it doesn't reach the border" {
+  var picture = Picture.filled(70, 70, 255)
+  for (x, y) in [(0, 9), (9, 0), (69, 9), (9, 69), (1, 1), (68, 68)] {
+    picture.paint(x, y, 1, 1, 0)
+  }
+
+  expect pack(picture).pinholes(smaller_than: 5).map(flaw => (flaw.x, flaw.y)) == [(1, 1), (68, 68)]
+}
+
+test "an area counts only the pixels inside the mask" {
+  expect areas(Mask.filled(65, 3, 255).flaws(smaller_than: 196)) == [195]
+  expect Mask.filled(0, cutout.max_side, 255).flaws(smaller_than: 9).is_empty()
+}
+
+test "trimming a mask changes none of its flaws' sizes" (seed: u32) {
+  var rng = random.new(seed)
+  mask = pack(pictures.any_picture(edit rng))
+  if mask.trim() is some(trimmed) {
+    expect areas(trimmed.mask.flaws(smaller_than: 50)) == areas(mask.flaws(smaller_than: 50))
+  }
+}
