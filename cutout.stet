@@ -5,12 +5,14 @@
 
 pub module
 
-part mask/packing, mask/expanding, mask/combining, mask/trimming, mask/flaws
+part mask/packing, mask/expanding, mask/combining, mask/trimming, mask/flaws, mask/saving
 
+import crc
+import cursor
 import masks
 import ./src/blends
 import ./src/regions { Finder, Region }
-import ./src/tiles { Extent, Packer, Tile, Window }
+import ./src/tiles { Extent, Packer, Plane, Tile, Window }
 
 // A tile's width and height in pixels. Those at the right and bottom edges may be smaller.
 pub const tile_size = tiles.size
@@ -32,6 +34,9 @@ pub type Error =
   | outside_mask(Rect)
   | no_such_tile(TileId)
   | different_sizes
+  | not_a_mask
+  | unknown_version(u8)
+  | damaged
 
 pub Error is Shown {
   fn text(self) -> Text {
@@ -42,6 +47,9 @@ pub Error is Shown {
         "{rect.width} by {rect.height} pixels at {rect.x}, {rect.y} aren't inside the mask"
       :no_such_tile(id) => "the mask has no tile in column {id.column} of row {id.row}"
       :different_sizes => "masks of different sizes can't be combined"
+      :not_a_mask => "the bytes aren't a saved mask"
+      :unknown_version(version) => "the mask was saved in an unknown format, version {version}"
+      :damaged => "the saved mask is damaged or cut short"
     }
   }
 }

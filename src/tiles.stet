@@ -204,3 +204,29 @@ pub simd fn Packer.pack(edit self, pixels: [u8], stride: Size, extent: Extent) -
 
   @finish(extent)
 }
+
+// Builds a tile from saved parts, with a value for each soft bit. Returns none if a pixel is in
+// both planes or outside the tile, or a value isn't soft, since the other code relies on all of
+// that.
+pub simd fn Packer.restore(
+  edit self,
+  solid: Plane,
+  soft: Plane,
+  values: [u8],
+  extent: Extent,
+) -> Tile? {
+  require values.size <= size * size
+
+  for y in 0..size {
+    inside = if y < extent.height { rows.first_bits(extent.width) } else { 0 }
+    if (solid[y] & soft[y]) != 0 or ((solid[y] | soft[y]) & ~inside) != 0 { return none }
+  }
+
+  if values.has(0) or values.has(255) { return none }
+
+  @solid = solid
+  @soft = soft
+  @values[..values.size].copy_from(values)
+  @value_count = values.size
+  @finish(extent)
+}
