@@ -27,7 +27,7 @@ pub inline fn blend_pixels(blend: Blend, a: u8, b: u8) -> u8 {
   match blend {
     :union => max(a, b)
     :intersect => min(a, b)
-    :subtract => a.saturating_sub(b)
+    :subtract => a - min(a, b)
     :multiply => {
       // This divides by 255 with shifts, in 16-bit lanes.
       product = u16(a) * u16(b) + 128

@@ -85,12 +85,8 @@ pub inline fn scatter(solid: u64, soft: u64, values: [u8]) -> Row {
   for quarter in 0..4 {
     low = u8.wrap(soft >> (quarter * 16))
     high = u8.wrap(soft >> (quarter * 16 + 8))
-
-    // The high half's values come after the low half's, so add that count to each of its bytes.
-    high_ranks = ranks[high] +% u64(low.count_ones()) *% 0x0101_0101_0101_0101
     var order = [u8(0); 16], source = [u8(0); 16]
-    for k in 0..8 { order[k] = ranks[low].le_bytes()[k] }
-    for k in 0..8 { order[8 + k] = high_ranks.le_bytes()[k] }
+    for k in 0..16 { order[k] = low_ranks[low][k] +% high_ranks[high][k] }
     for k in 0..16 { source[k] = values[at + k] }
     for k in 0..16 { spread[quarter * 16 + k] = source[Int(order[k] & 15)] }
     at += low.count_ones() + high.count_ones()
@@ -118,16 +114,18 @@ fn make_gather_orders() -> [[u8; 8]; 256] {
   orders
 }
 
-// For each byte, a word whose byte k is the number of set bits below bit k.
-const ranks = make_ranks()
+// For each half of a 16-bit mask, how many of that half's set bits are below each of the 16 lanes.
+// The two add up to the position of a lane's value.
+const low_ranks = make_ranks(shift: 0)
+const high_ranks = make_ranks(shift: 8)
 
-fn make_ranks() -> [u64; 256] {
-  var words = [u64(0); 256]
+fn make_ranks(shift: Int) -> [[u8; 16]; 256] {
+  var ranks = [[u8(0); 16]; 256]
   for bits in 0..256 {
-    for k in 0..8 { words[bits] |= u64(rank(bits, k)) << (8 * k) }
+    for k in 0..16 { ranks[bits][k] = u8(rank(bits << shift, k)) }
   }
 
-  words
+  ranks
 }
 
 fn rank(bits: Int, k: Int) -> Int { (bits & ((1 << k) - 1)).count_ones() }
