@@ -187,6 +187,8 @@ inline fn Packer.uniform_opacity(self, value_count: Int, extent: Extent) -> u8? 
 
 // Packs the tile at the start of `pixels`, whose rows are `stride` apart.
 pub simd fn Packer.pack(edit self, pixels: [u8], stride: Size, extent: Extent) -> Tile {
+  require pixels.size >= (extent.height - 1) * stride + extent.width
+
   columns = rows.first_bits(extent.width)
   var at = 0
   for y in 0..extent.height {
