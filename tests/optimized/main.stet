@@ -7,7 +7,7 @@ import /demo/sample
 import ../pictures
 import ../plain { Picture }
 
-type Mismatch { picture: Text, call: Text }
+data Mismatch { picture: Text, call: Text }
 
 fn main() {
   for seed in 0..1500 {
