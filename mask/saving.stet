@@ -38,6 +38,8 @@ pub fn Mask.to_bytes(self) -> List<u8> {
 
 // Reads what `to_bytes` wrote. Its memory grows with the bytes, and not with the size they declare.
 pub fn Mask.from_bytes(bytes: [u8]) -> Mask fails Error {
+  claim never panics
+
   if not bytes.starts_with(magic) { fail :not_a_mask }
   version = bytes.get(magic.size) else fail :damaged
   if version != format_version { fail :unknown_version(version) }
