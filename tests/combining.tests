@@ -55,3 +55,8 @@ test "masks of different sizes are refused, even with the same number of tiles" 
   expect Mask.filled(10, 10, 0)
     .combine(Mask.filled(width, height, 0), :union) fails :different_sizes
 }
+
+test "masks with no pixels can be combined" {
+  empty = Mask.filled(0, cutout.max_side, 0)
+  expect empty.combine(empty, :union) == empty
+}

@@ -40,3 +40,12 @@ test "a wrong size is refused" {
   expect Mask.from_pixels(1 << 32, 1 << 32, []) fails :bad_size(_, _)
   expect Mask.filled(0, cutout.max_side + 1, 0) fails :bad_size(_, _)
 }
+
+test "a pixel outside the mask has no opacity, even if it's inside a tile" {
+  (x, y) = each((-1, 0), (0, -1), (3, 0), (0, 2))
+  expect Mask.filled(3, 2, 255).opacity_at(x, y) is none
+}
+
+test "a refusal says what was wrong" {
+  expect "{cutout.Error.wrong_pixel_count(4, 3)}" == "4 pixels are needed, but 3 were given"
+}
