@@ -9,7 +9,7 @@ test "each blend agrees with the plain one, and wastes no storage" (seed: u32, b
   a = pictures.any_picture(edit rng)
   b = pictures.any_picture_of_size(edit rng, a.width, a.height)
 
-  expect_holds(pack(a).combine(pack(b), blend), a.combine(b, blend.name))
+  expect_holds(pack(a).combine(pack(b), blend), a.combine(b, blend))
 }
 
 test "every pair of opacities is blended exactly" {
@@ -17,7 +17,7 @@ test "every pair of opacities is blended exactly" {
   across = Picture { width: 256, height: 256, pixels: List.filled_by(1 << 16, at => u8(at % 256)) }
   down = Picture { ..across, pixels: List.filled_by(1 << 16, at => u8(at / 256)) }
 
-  expect_holds(pack(across).combine(pack(down), blend), across.combine(down, blend.name))
+  expect_holds(pack(across).combine(pack(down), blend), across.combine(down, blend))
 }
 
 // Returns a whole tile and three partial ones, which repeat `pattern`.
@@ -34,8 +34,8 @@ test "a uniform mask is blended with a mixed one, either way around" {
   flat = repeating([u8(each(0, 1, 254, 255))])
   mixed = if each(true, false) { repeating([0, 255, 255]) } else { repeating([0, 1, 90, 254, 255]) }
 
-  expect_holds(pack(flat).combine(pack(mixed), blend), flat.combine(mixed, blend.name))
-  expect_holds(pack(mixed).combine(pack(flat), blend), mixed.combine(flat, blend.name))
+  expect_holds(pack(flat).combine(pack(mixed), blend), flat.combine(mixed, blend))
+  expect_holds(pack(mixed).combine(pack(flat), blend), mixed.combine(flat, blend))
 }
 
 test "mixed tiles that blend to one opacity lose their per-pixel data" {

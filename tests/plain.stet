@@ -1,7 +1,7 @@
 // The slow and obvious version of the package, with a byte for each pixel. It's written from the
 // spec and the notes, and calls none of the package's functions.
 
-import cutout { Flaw, FlawKind, Rect }
+import cutout { Blend, Flaw, FlawKind, Rect }
 
 pub data Picture { width: Int, height: Int, pixels: List<u8> }
 
@@ -38,17 +38,15 @@ pub fn Picture.tiles(self) -> List<Picture> {
 
 pub fn Picture.is_uniform(self) -> Bool { @pixels.all(opacity => opacity == @pixels[0]) }
 
-// `blend` is a blend's name.
-pub fn Picture.combine(self, other: Picture, blend: Str) -> Picture {
+pub fn Picture.combine(self, other: Picture, blend: Blend) -> Picture {
   pixels = List.filled_by(@pixels.size, at => {
     a = Int(@pixels[at])
     b = Int(other.pixels[at])
     u8(match blend {
-      "union" => max(a, b)
-      "intersect" => min(a, b)
-      "subtract" => max(a - b, 0)
-      "multiply" => (2 * a * b + 255) / 510
-      else => panic("there's no such blend")
+      :union => max(a, b)
+      :intersect => min(a, b)
+      :subtract => max(a - b, 0)
+      :multiply => (2 * a * b + 255) / 510
     })
   })
 

@@ -44,7 +44,7 @@ fn compare(name: Str, a: Picture, b: Picture) {
     ("from_bytes", Mask.from_bytes(mask.to_bytes()) == mask),
   ]
   for blend in Blend.all {
-    checks.push((blend.name, holds(mask.combine(other, blend), a.combine(b, blend.name))))
+    checks.push((blend.name, holds(mask.combine(other, blend), a.combine(b, blend))))
   }
 
   for (call, agrees) in checks {
