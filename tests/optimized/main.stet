@@ -3,6 +3,7 @@
 
 import cutout { Blend, Mask, Rect }
 import random
+import /bench/scenes { Subject }
 import /demo/sample
 import ../pictures
 import ../plain { Picture }
@@ -22,6 +23,12 @@ fn main() {
   noise = rng.bytes(width * height).map(byte => if byte < 40 { byte } else { byte % 4 / 3 * 255 })
   compare("a photo", photo, Picture { ..photo, pixels: sample.pompom(width, height, seed: 2) })
   compare("noise", Picture { width, height, pixels: noise }, photo)
+
+  shadow = Picture { width: 2001, height: 3000, pixels: scenes.shadow(2001, 3000).pixels }
+  for subject in Subject.all {
+    pixels = scenes.subject(subject, shadow.width, shadow.height, seed: 1).pixels
+    compare(subject.name, Picture { ..shadow, pixels }, shadow)
+  }
 
   // This area doesn't fit in 32 bits.
   areas = Mask.filled(70_000, 70_000, 255).specks(Int.max_value()).map(speck => speck.area)
