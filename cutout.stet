@@ -10,9 +10,11 @@ part mask/packing, mask/expanding, mask/combining, mask/trimming, mask/flaws, ma
 import crc
 import cursor
 import masks
+import ./src/bands { Band, Builder }
 import ./src/blends
+import ./src/planes { Plane }
 import ./src/regions { Finder, Region }
-import ./src/tiles { Extent, Packer, Plane, Tile, Window }
+import ./src/tiles { Extent, Tile, Window }
 
 // A tile's width and height in pixels. Those at the right and bottom edges may be smaller.
 pub const tile_size = tiles.size
@@ -58,8 +60,8 @@ pub Error is Shown {
 pub type Mask {
   pub readonly width: Side,
   pub readonly height: Side,
-  // In reading order.
-  tiles: List<Tile>,
+  // From the top, or none if the mask has no pixels. Masks may share them.
+  bands: List<Frozen<Band>>,
 }
 
 pub Mask is Equal
@@ -67,14 +69,27 @@ pub Mask is Equal
 // Returns a mask that has one opacity everywhere.
 pub fn Mask.filled(width: Int, height: Int, opacity: u8) -> Mask fails Error {
   var mask = Mask.without_tiles(width, height)
-  mask.tiles.grow_to(mask.columns() * mask.rows(), :uniform(opacity))
+  if mask.band_count() == 0 { return mask }
+
+  var band = Builder(mask.columns())
+  for _ in 0..mask.columns() { band.add_uniform(opacity) }
+  mask.bands = List.filled(mask.band_count(), band.finish())
   mask
 }
 
-// Returns a mask of a checked size. The caller has to add its tiles.
+// Returns a mask of a checked size. The caller has to add its bands.
 fn Mask.without_tiles(width: Int, height: Int) -> Mask fails Error {
   if not (0 <= width <= max_side and 0 <= height <= max_side) { fail :bad_size(width, height) }
-  Mask { width, height, tiles: [] }
+  Mask { width, height, bands: [] }
+}
+
+// Returns a mask of this one's size, with the band that `make_band` returns for each row of tiles.
+inline fn Mask.with_bands(self, make_band: pure fn(Int) -> Frozen<Band>) -> Mask {
+  Mask { width: @width, height: @height, bands: List.filled_by(@band_count(), make_band) }
+}
+
+fn Mask.band_count(self) -> Size {
+  if @width == 0 { 0 } else { @rows() }
 }
 
 // Returns the number of tiles across the mask.
@@ -99,7 +114,7 @@ fn Mask.check_inside(self, rect: Rect) fails Error {
   if not (fits_across and fits_down) { fail :outside_mask(rect) }
 }
 
-fn Mask.tile(self, column: Int, row: Int) -> read Tile { @tiles[row * @columns() + column] }
+inline fn Mask.tile(self, column: Int, row: Int) -> Tile { @bands[row].tile(column) }
 
 fn Mask.extent(self, column: Int, row: Int) -> Extent {
   Extent {
@@ -113,24 +128,25 @@ pub fn Mask.opacity_at(self, x: Int, y: Int) -> u8? {
   claim (result is none) == (x < 0 or y < 0 or x >= @width or y >= @height)
 
   if not (0 <= x < @width and 0 <= y < @height) { return none }
-  match @tile(x / tile_size, y / tile_size) {
-    :uniform(opacity) => opacity
-    :mixed(packed) => packed.opacity_at(x % tile_size, y % tile_size)
-  }
+  @tile(x / tile_size, y / tile_size).opacity_at(x % tile_size, y % tile_size)
 }
 
 // What a mask stores. `pixel_bytes` is all of its per-pixel data: two bits for each place in a
-// mixed tile, and a byte for each soft pixel in one.
+// mixed tile, and a byte for each soft pixel in one. A row of bits that's like the one above it is
+// counted too, though it takes no memory.
 pub data Usage { uniform_tiles: Int = 0, mixed_tiles: Int = 0, pixel_bytes: Int = 0 }
 
 pub fn Mask.usage(self) -> Usage {
   var usage = Usage {}
-  for tile in @tiles {
-    match tile {
-      :uniform(_) => usage.uniform_tiles += 1
-      :mixed(packed) => {
-        usage.mixed_tiles += 1
-        usage.pixel_bytes += 2 * tile_size * tile_size / 8 + packed.soft_values().size
+  for band in @bands {
+    for column in 0..@columns() {
+      tile = band.tile(column)
+      match tile {
+        :uniform(_) => usage.uniform_tiles += 1
+        :mixed(_) => {
+          usage.mixed_tiles += 1
+          usage.pixel_bytes += 2 * tile_size * tile_size / 8 + tile.value_count()
+        }
       }
     }
   }

@@ -10,17 +10,14 @@ pub fn Mask.combine(self, other: Mask, blend: Blend) -> Mask fails Error {
   claim if succeeds { result.width == @width and result.height == @height }
 
   if other.width != @width or other.height != @height { fail :different_sizes }
-  if @tiles.is_empty() { return self }
 
-  var packer = Packer(), blended = List<Tile>()
-  blended.reserve_exact(@tiles.size)
-  for row in 0..@rows() {
+  @with_bands(row => {
+    var band = Builder(@columns())
     for column in 0..@columns() {
-      a = @tile(column, row)
-      b = other.tile(column, row)
-      blended.push(blends.blend_tiles(blend, a, b, @extent(column, row), edit packer))
+      (a, b) = (@tile(column, row), other.tile(column, row))
+      blends.blend_tiles(blend, a, b, @extent(column, row), edit band)
     }
-  }
 
-  Mask { width: @width, height: @height, tiles: blended }
+    band.finish()
+  })
 }

@@ -42,9 +42,9 @@ pub fn Mask.tile_rect(self, id: TileId) -> Rect fails Error {
 // Lists the tiles that have more than one opacity, in reading order.
 pub fn Mask.mixed_tiles(self) -> List<TileId> {
   var ids = List<TileId>()
-  for at, tile in @tiles {
-    if tile is :mixed(_) {
-      ids.push(TileId { column: at % @columns(), row: at / @columns() })
+  for row, band in @bands {
+    for column in 0..@columns() {
+      if band.tile(column) is :mixed(_) { ids.push(TileId { column, row }) }
     }
   }
 
@@ -88,7 +88,7 @@ fn Mask.write_pixels(self, rect: Rect, edit pixels: [u8], is_zeroed: Bool) {
             }
           }
         }
-        :mixed(packed) => {
+        :mixed(bytes) => {
           window = Window {
             left: x - tile_x,
             top: band_top - tile_y,
@@ -96,7 +96,7 @@ fn Mask.write_pixels(self, rect: Rect, edit pixels: [u8], is_zeroed: Bool) {
             bottom: band_bottom - tile_y,
           }
 
-          packed.expand(window, edit band[x - rect.x..], rect.width)
+          tiles.expand(bytes, window, edit band[x - rect.x..], rect.width)
         }
       }
 

@@ -2,6 +2,8 @@
 
 part of cutout
 
+import arrays
+
 pub type FlawKind =
   | speck    // Connected pixels that aren't fully clear.
   | pinhole  // Connected pixels that aren't fully solid, and don't reach the mask's border.
@@ -46,34 +48,40 @@ fn Mask.find_flaws(self, kind: FlawKind, smaller_than: Int) -> List<Flaw> {
   flaws
 }
 
-// Returns the pixels in a tile's row that could be part of this kind of flaw.
-inline fn candidate_bits(kind: FlawKind, tile: Tile, y: tiles.Offset) -> u64 {
+// Returns the pixels of a tile that could be part of this kind of flaw.
+inline fn candidates_in(tile: Tile, kind: FlawKind) -> Plane {
   match kind {
-    :speck => tile.solid_bits(y) | tile.soft_bits(y)
-    :pinhole => ~tile.solid_bits(y)
+    :speck => tile.shown_plane()
+    :pinhole => arrays.map(tile.solid_plane(), bits => ~bits)
   }
 }
 
-simd fn Mask.find_regions(self, kind: FlawKind) -> Finder {
-  var finder = Finder()
-  if @tiles.is_empty() { return finder }
+// A tile's column, and its pixels that could be part of a flaw.
+data Candidates { column: Int, plane: Plane }
 
-  var columns = List<Int>(), edges = List<u32>()
-  for row in 0..@rows() {
-    band = @tiles[row * @columns()..(row + 1) * @columns()]
+simd fn Mask.find_regions(self, kind: FlawKind) -> Finder {
+  var finder = Finder(), candidates = List<Candidates>(), edges = List<u32>()
+  for row, band in @bands {
     top = row * tile_size
     height = @extent(0, row).height
 
-    // No run starts or ends in a uniform tile that's like the one to its left.
-    columns.clear()
-    for column, tile in band {
-      if column == 0 or tile is :mixed(_) or tile != band[column - 1] { columns.push(column) }
+    // No run starts or ends in a uniform tile that's like the one to its left. If all of the tiles
+    // are uniform, the first row stands for the rest.
+    candidates.clear()
+    var left_opacity: u8? = none, step: Int = height
+    for column in 0..@columns() {
+      tile = band.tile(column)
+      opacity = tile.uniform_opacity()
+      if opacity is none { step = 1 }
+      if opacity is none or opacity != left_opacity {
+        candidates.push(Candidates { column, plane: candidates_in(tile, kind) })
+      }
+
+      left_opacity = opacity
     }
 
-    // If all of the tiles are uniform, the first row stands for the rest.
-    step = if band.all(tile => tile is :uniform(_)) { height } else { 1 }
     for y in 0..height by step {
-      find_edges(kind, band, columns, y, @width, edit edges)
+      find_edges(candidates, y, @width, edit edges)
       finder.add_strip(edges, u32(top + y), u32(top + y + step))
     }
   }
@@ -81,23 +89,21 @@ simd fn Mask.find_regions(self, kind: FlawKind) -> Finder {
   finder
 }
 
-// Lists where each run starts and ends in a band's row `y`, looking only in the given columns.
+// Lists where each run starts and ends in a band's row `y`, looking only in the given tiles.
 inline fn find_edges(
-  kind: FlawKind,
-  band: [Tile],
-  columns: [Int],
+  candidates: [Candidates],
   y: tiles.Offset,
   width: Side,
   edit edges: List<u32>,
 ) {
   edges.clear()
   var pixel_before = u64(0)
-  for column in columns {
-    bits = candidate_bits(kind, band[column], y)
+  for tile in candidates {
+    bits = tile.plane[y]
     var changes = bits ^ ((bits <<% 1) | pixel_before)
     pixel_before = bits >> 63
     while changes != 0 {
-      x = column * tile_size + changes.trailing_zeros()
+      x = tile.column * tile_size + changes.trailing_zeros()
       if x >= width { break }
       edges.push(u32(x))
       changes = masks.clear_first_set_bit(changes)

@@ -8,26 +8,27 @@ pub fn Mask.from_pixels(width: Int, height: Int, pixels: [u8]) -> Mask fails Err
     == (0 <= width <= max_side and 0 <= height <= max_side and pixels.size == width * height)
   claim if succeeds { result.width == width and result.height == height }
 
-  var mask = Mask.without_tiles(width, height)
+  mask = Mask.without_tiles(width, height)
   if pixels.size != width * height { fail :wrong_pixel_count(width * height, pixels.size) }
-  if pixels.is_empty() { return mask }
 
-  var packer = Packer(), varies = List.filled(width / tile_size, false)
-  mask.tiles.reserve_exact(mask.columns() * mask.rows())
-  for row in 0..mask.rows() {
-    band = pixels[row * tile_size * width..min((row + 1) * tile_size, height) * width]
-    find_varied_tiles(band, width, edit varies)
-    for column in 0..mask.columns() {
-      left = column * tile_size
-      if column < varies.size and not varies[column] {
-        mask.tiles.push(:uniform(band[left]))
-      } else {
-        mask.tiles.push(packer.pack(band[left..], width, mask.extent(column, row)))
-      }
+  mask.with_bands(row => {
+    mask.pack_band(row, pixels[row * tile_size * width..min((row + 1) * tile_size, height) * width])
+  })
+}
+
+fn Mask.pack_band(self, row: Int, pixels: [u8]) -> Frozen<Band> {
+  var band = Builder(@columns()), varies = List.filled(@width / tile_size, false)
+  find_varied_tiles(pixels, @width, edit varies)
+  for column in 0..@columns() {
+    left = column * tile_size
+    if column < varies.size and not varies[column] {
+      band.add_uniform(pixels[left])
+    } else {
+      band.add_pixels(pixels[left..], @width, @extent(column, row))
     }
   }
 
-  mask
+  band.finish()
 }
 
 // The number of rows that `find_varied_tiles` reads side by side.

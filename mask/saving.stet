@@ -10,8 +10,6 @@ part of cutout
 
 const magic = "CUTM"
 const format_version = 1
-const uniform_tag = 0
-const mixed_tag = 1
 
 // Returns the mask as bytes to store or send. Equal masks give equal bytes.
 pub fn Mask.to_bytes(self) -> List<u8> {
@@ -20,18 +18,7 @@ pub fn Mask.to_bytes(self) -> List<u8> {
   out.push(format_version)
   out.put_le32(u32(@width))
   out.put_le32(u32(@height))
-  for tile in @tiles {
-    match tile {
-      :uniform(opacity) => out.extend([uniform_tag, opacity])
-      :mixed(packed) => {
-        out.push(mixed_tag)
-        write_plane(packed.solid, edit out)
-        write_plane(packed.soft, edit out)
-        out.extend(packed.soft_values())
-      }
-    }
-  }
-
+  for band in @bands { out.extend(band.saved()) }
   out.put_le32(crc.crc32c(0, out))
   out
 }
@@ -52,39 +39,30 @@ pub fn Mask.from_bytes(bytes: [u8]) -> Mask fails Error {
 
 // Anyone can forge a checksum, so this trusts nothing that it reads.
 fn read_mask(body: [u8]) -> Mask {
-  var input = cursor.new(body), packer = Packer()
+  var input = cursor.new(body)
   var mask = Mask.without_tiles(input.le32(), input.le32())
-  for at in 0..mask.columns() * mask.rows() {
-    match input.u8() {
-      cutout.uniform_tag => mask.tiles.push(:uniform(input.u8()))
-      cutout.mixed_tag => {
-        solid = read_plane(edit input)
-        soft = read_plane(edit input)
-        values = input.bytes(soft.sum(bits => bits.count_ones()))
-        extent = mask.extent(at % mask.columns(), at / mask.columns())
-        mask.tiles.push(packer.restore(solid, soft, values, extent) else fail Error.damaged)
+  if mask.band_count() * mask.columns() > body.size { fail Error.damaged }
+
+  for row in 0..mask.band_count() {
+    var band = Builder(mask.columns())
+    for column in 0..mask.columns() {
+      match input.u8() {
+        bands.uniform_tag => band.add_uniform(input.u8())
+        bands.mixed_tag => {
+          solid = read_plane(edit input)
+          soft = read_plane(edit input)
+          values = input.bytes(soft.sum(bits => bits.count_ones()))
+          if not band.restore(solid, soft, values, mask.extent(column, row)) { fail Error.damaged }
+        }
+        else => fail Error.damaged
       }
-      else => fail Error.damaged
     }
+
+    mask.bands.push(band.finish())
   }
 
   if not input.is_at_end() { fail Error.damaged }
   mask
-}
-
-fn write_plane(plane: Plane, edit out: List<u8>) {
-  changes_at = out.size
-  out.put_le64(0)
-
-  var changes = u64(0), above = u64(0)
-  for y, bits in plane {
-    if bits == above { continue }
-    changes |= u64(1) << y
-    out.put_le64(bits)
-    above = bits
-  }
-
-  out.store_le64(changes_at, changes)
 }
 
 fn read_plane(edit input: cursor.Cursor) -> Plane {

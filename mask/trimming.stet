@@ -13,7 +13,7 @@ pub fn Mask.trim(self) -> Trimmed? {
 
 // Returns the smallest rectangle that holds every pixel that isn't clear, if there is one.
 pub fn Mask.bounds(self) -> Rect? {
-  if @tiles.is_empty() { return none }
+  if @bands.is_empty() { return none }
 
   var left: Int = @width, top: Int = @height, right = 0, bottom = 0
   for row in 0..@rows() {
@@ -41,12 +41,9 @@ pub fn Mask.crop(self, rect: Rect) -> Mask fails Error {
 
 // Crops to a rectangle that's known to be inside the mask.
 fn Mask.cut(self, rect: Rect) -> Mask {
-  var mask = Mask { width: rect.width, height: rect.height, tiles: [] }
-  if rect.width == 0 or rect.height == 0 { return mask }
-
-  var packer = Packer(), scratch = [u8(0); tile_size * tile_size]
-  mask.tiles.reserve_exact(mask.columns() * mask.rows())
-  for row in 0..mask.rows() {
+  mask = Mask { width: rect.width, height: rect.height, bands: [] }
+  mask.with_bands(row => {
+    var band = Builder(mask.columns()), scratch = [u8(0); tile_size * tile_size]
     for column in 0..mask.columns() {
       extent = mask.extent(column, row)
       source = Rect {
@@ -57,15 +54,15 @@ fn Mask.cut(self, rect: Rect) -> Mask {
       }
 
       if @ready_tile(source) is some(tile) {
-        mask.tiles.push(tile)
+        band.add_copy(tile)
       } else {
         @write_pixels(source, edit scratch[..source.width * source.height], is_zeroed: false)
-        mask.tiles.push(packer.pack(scratch, extent.width, extent))
+        band.add_pixels(scratch, extent.width, extent)
       }
     }
-  }
 
-  mask
+    band.finish()
+  })
 }
 
 // Returns the tile for a rectangle of up to a tile's size, if it doesn't have to be repacked.

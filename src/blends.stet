@@ -1,7 +1,8 @@
-// The ways to combine two masks, for a pixel, a row and a tile.
+// The ways to combine two masks, for a pixel and a tile.
 
-import ./rows { Row }
-import ./tiles { Extent, Packer, Tile }
+import ./bands { Builder }
+import ./rows
+import ./tiles { Extent, Tile }
 
 pub type Blend =
   | union      // The greater opacity.
@@ -53,17 +54,17 @@ spec fn hard_opacity(solid: u64, k: tiles.Offset) -> u8 {
   if has_bit(solid, k) { 255 } else { 0 }
 }
 
-inline fn blend_rows(blend: Blend, a: Row, b: Row) -> Row {
-  // Each blend has its own loop, since a loop with the choice inside it would work out all four.
-  var row = [u8(0); rows.size]
-  match blend {
-    :union => for k in 0..rows.size { row[k] = blend_pixels(:union, a[k], b[k]) }
-    :intersect => for k in 0..rows.size { row[k] = blend_pixels(:intersect, a[k], b[k]) }
-    :subtract => for k in 0..rows.size { row[k] = blend_pixels(:subtract, a[k], b[k]) }
-    :multiply => for k in 0..rows.size { row[k] = blend_pixels(:multiply, a[k], b[k]) }
-  }
+// Blends each of `pixels` with the same one of `others`.
+inline fn blend_in_place(blend: Blend, edit pixels: [u8], others: [u8]) {
+  require pixels.size == others.size
 
-  row
+  // Each blend has its own loop, since a loop with the choice inside it would work out all four.
+  match blend {
+    :union => for k, edit a in pixels { a = blend_pixels(:union, a, others[k]) }
+    :intersect => for k, edit a in pixels { a = blend_pixels(:intersect, a, others[k]) }
+    :subtract => for k, edit a in pixels { a = blend_pixels(:subtract, a, others[k]) }
+    :multiply => for k, edit a in pixels { a = blend_pixels(:multiply, a, others[k]) }
+  }
 }
 
 type Shortcut = first | second | uniform(u8)
@@ -95,33 +96,31 @@ fn shortcut(blend: Blend, a: u8?, b: u8?) -> Shortcut? {
   }
 }
 
-pub inline fn blend_tiles(
-  blend: Blend,
-  a: Tile,
-  b: Tile,
-  extent: Extent,
-  edit packer: Packer,
-) -> Tile {
+// Adds the blend of two tiles to a band.
+pub inline fn blend_tiles(blend: Blend, a: Tile, b: Tile, extent: Extent, edit band: Builder) {
   match shortcut(blend, a.uniform_opacity(), b.uniform_opacity()) {
-    some(:first) => a
-    some(:second) => b
-    some(:uniform(opacity)) => :uniform(opacity)
-    none => blend_by_rows(blend, a, b, extent, edit packer)
+    some(:first) => band.add_copy(a)
+    some(:second) => band.add_copy(b)
+    some(:uniform(opacity)) => band.add_uniform(opacity)
+    none if a.is_hard() and b.is_hard() => blend_as_bits(blend, a, b, extent, edit band)
+    none => blend_as_pixels(blend, a, b, extent, edit band)
   }
 }
 
-// Only a row that has a soft pixel is expanded. The rest are blended as bits.
-simd fn blend_by_rows(blend: Blend, a: Tile, b: Tile, extent: Extent, edit packer: Packer) -> Tile {
+simd fn blend_as_bits(blend: Blend, a: Tile, b: Tile, extent: Extent, edit band: Builder) {
+  (first, second) = (a.solid_plane(), b.solid_plane())
   columns = rows.first_bits(extent.width)
-  var a_start = 0, b_start = 0
-  for y in 0..extent.height {
-    if (a.soft_bits(y) | b.soft_bits(y)) == 0 {
-      packer.add_hard_row(y, blend_bits(blend, a.solid_bits(y), b.solid_bits(y)), columns)
-    } else {
-      row = blend_rows(blend, a.read_row(y, edit a_start), b.read_row(y, edit b_start))
-      packer.add_row(y, row, columns)
-    }
-  }
+  var solid = [u64(0); tiles.size]
+  for y in 0..extent.height { solid[y] = blend_bits(blend, first[y], second[y]) & columns }
+  band.add(solid, [0; tiles.size], extent, (edit _) => 0)
+}
 
-  packer.finish(extent)
+simd fn blend_as_pixels(blend: Blend, a: Tile, b: Tile, extent: Extent, edit band: Builder) {
+  var pixels = [u8(0); tiles.size * tiles.size], others = [u8(0); tiles.size * tiles.size]
+  a.write_rows(extent.height, edit pixels)
+  b.write_rows(extent.height, edit others)
+
+  count = extent.height * tiles.size
+  blend_in_place(blend, edit pixels[..count], others[..count])
+  band.add_pixels(pixels, tiles.size, extent)
 }

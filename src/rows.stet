@@ -18,6 +18,10 @@ pub inline fn first_bits(count: Count) -> u64 {
   if count == size { u64.max_value() } else { (u64(1) << count) - 1 }
 }
 
+pub inline fn all_bits_if(is_set: Bool) -> u64 {
+  if is_set { u64.max_value() } else { 0 }
+}
+
 pub inline fn load(pixels: [u8]) -> Row {
   require pixels.size == size
 
@@ -101,7 +105,7 @@ pub inline fn scatter(solid: u64, soft: u64, values: [u8]) -> Row {
 }
 
 // For each byte, the positions of its set bits.
-const gather_orders = make_gather_orders()
+pub const gather_orders = make_gather_orders()
 
 fn make_gather_orders() -> [[u8; 8]; 256] {
   var orders = [[u8(0); 8]; 256]
@@ -128,4 +132,5 @@ fn make_ranks(shift: Int) -> [[u8; 16]; 256] {
   ranks
 }
 
-fn rank(bits: Int, k: Int) -> Int { (bits & ((1 << k) - 1)).count_ones() }
+// Returns how many of the bits below bit `k` are set.
+pub fn rank(bits: Int, k: Int) -> Int { (bits & ((1 << k) - 1)).count_ones() }

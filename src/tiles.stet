@@ -1,7 +1,7 @@
-// A tile is up to 64 by 64 pixels. Only a Packer makes a mixed one, and it gives any pixels just
-// one form. So a uniform tile never has per-pixel data, and equal tiles have equal pixels.
+// Reads a tile, which is up to 64 by 64 pixels. bands.stet makes and keeps them.
 
 import masks
+import ./planes { Plane }
 import ./rows { Row }
 
 pub const size = rows.size
@@ -18,36 +18,32 @@ pub data Extent { width: Side, height: Side }
 pub data Window { left: Offset, top: Offset, right: Side, bottom: Side }
   where left < right and top < bottom
 
-// A mixed tile is shared, so a mask that's made from another needn't copy the tiles that it keeps.
-pub type Tile = uniform(u8) | mixed(Frozen<Packed>)
+// The kernels load a whole vector from anywhere in a mixed tile, so this much has to follow it.
+pub const padding = rows.size
 
-// A bit for each pixel, with a word for each row.
-pub type Plane = [u64; size]
+// A mixed tile's bytes are its solid plane, its soft plane, its soft values and the padding.
+pub type Tile = uniform(u8) | mixed([u8])
 
-// A pixel that's in neither plane is clear, and so is each one outside the tile's extent.
-pub type Packed {
-  pub readonly solid: Plane,
-  pub readonly soft: Plane,
-  // The soft pixels' opacities in reading order, and then the padding.
-  values: List<u8>,
-}
+// A mixed tile whose planes have been read. A pixel that's in neither plane is clear, and so is
+// each one outside the tile's extent. `values` has the soft pixels' opacities in reading order, and
+// then the padding.
+pub data Packed { solid: Plane, soft: Plane, values: [u8] }
 
-pub Packed is Equal
+// Returns a mixed tile's bytes from its next plane on.
+inline fn skip_plane(bytes: [u8]) -> [u8] { bytes[planes.stored_size(bytes.load_le64(0))..] }
 
-// Zeros that let the kernels load a whole row's worth of values, starting from any of them.
-const padding = [u8(0); size]
+inline fn values_in(bytes: [u8]) -> [u8] { skip_plane(skip_plane(bytes)) }
 
-pub fn Packed.soft_values(self) -> [u8] { @values[..@values.size - padding.size] }
-
-// Returns the position of the first soft value in row `y`.
-pub inline fn Packed.row_start(self, y: Offset) -> Int {
-  var start = 0
-  for above in 0..y { start += @soft[above].count_ones() }
-  start
+pub inline fn Packed.read(bytes: [u8]) -> Packed {
+  Packed {
+    solid: planes.read(bytes),
+    soft: planes.read(skip_plane(bytes)),
+    values: values_in(bytes),
+  }
 }
 
 // Returns row `y`, whose soft values are at `start`, and moves `start` on to the next row's.
-pub inline fn Packed.read_row(self, y: Offset, edit start: Int) -> Row {
+inline fn Packed.read_row(self, y: Offset, edit start: Int) -> Row {
   soft = @soft[y]
   if soft == 0 { return rows.hard_row(@solid[y]) }
 
@@ -56,33 +52,14 @@ pub inline fn Packed.read_row(self, y: Offset, edit start: Int) -> Row {
   row
 }
 
-pub simd fn Packed.opacity_at(self, x: Offset, y: Offset) -> u8 {
-  if ((@solid[y] >> x) & 1) == 1 { return 255 }
-  if ((@soft[y] >> x) & 1) == 0 { return 0 }
-  @values[@row_start(y) + (@soft[y] & rows.first_bits(x)).count_ones()]
-}
-
-// A mixed tile always has a pixel that isn't clear.
-simd fn Packed.bounds(self) -> Window {
-  var columns = u64(0)
-  for y in 0..size { columns |= @solid[y] | @soft[y] }
-  shown_rows = masks.bitmask_x64(y => (@solid[y] | @soft[y]) != 0)
-
-  Window {
-    left: columns.trailing_zeros(),
-    top: shown_rows.trailing_zeros(),
-    right: columns.bit_width(),
-    bottom: shown_rows.bit_width(),
-  }
-}
-
-// Writes a window's pixels to the start of `pixels`, whose rows are `stride` apart.
-pub simd fn Packed.expand(self, window: Window, edit pixels: [u8], stride: Size) {
+// Writes a window of a mixed tile to the start of `pixels`, whose rows are `stride` apart.
+pub simd fn expand(bytes: [u8], window: Window, edit pixels: [u8], stride: Size) {
+  packed = Packed.read(bytes)
   width = window.right - window.left
-  var start = @row_start(window.top), at = 0
+  var start = planes.count_bits(packed.soft, window.top), at = 0
   if width == size {
     for y in window.top..window.bottom {
-      rows.store(@read_row(y, edit start), edit pixels[at..at + size])
+      rows.store(packed.read_row(y, edit start), edit pixels[at..at + size])
       at += stride
     }
 
@@ -91,7 +68,7 @@ pub simd fn Packed.expand(self, window: Window, edit pixels: [u8], stride: Size)
 
   var whole_row = [u8(0); size]
   for y in window.top..window.bottom {
-    rows.store(@read_row(y, edit start), edit whole_row)
+    rows.store(packed.read_row(y, edit start), edit whole_row)
     pixels[at..at + width].copy_from(whole_row[window.left..window.right])
     at += stride
   }
@@ -102,133 +79,84 @@ pub inline fn Tile.uniform_opacity(self) -> u8? {
   if self is :uniform(opacity) { opacity } else { none }
 }
 
+// Returns the number of soft values that the tile stores.
+pub inline fn Tile.value_count(self) -> Int {
+  if self is :mixed(bytes) { values_in(bytes).size - padding } else { 0 }
+}
+
+pub simd fn Tile.opacity_at(self, x: Offset, y: Offset) -> u8 {
+  match self {
+    :uniform(opacity) => opacity
+    :mixed(bytes) => {
+      if ((planes.read_row(bytes, y) >> x) & 1) == 1 { return 255 }
+      soft = planes.read_row(skip_plane(bytes), y)
+      if ((soft >> x) & 1) == 0 { return 0 }
+
+      above = planes.count_bits(planes.read(skip_plane(bytes)), y)
+      values_in(bytes)[above + (soft & rows.first_bits(x)).count_ones()]
+    }
+  }
+}
+
 // Returns the smallest window that holds every pixel that isn't clear, if there is one.
-pub inline fn Tile.bounds(self, extent: Extent) -> Window? {
+pub simd fn Tile.bounds(self, extent: Extent) -> Window? {
   match self {
     :uniform(0) => none
     :uniform(_) => Window { left: 0, top: 0, right: extent.width, bottom: extent.height }
-    :mixed(packed) => packed.bounds()
-  }
-}
+    :mixed(_) => {
+      shown = @shown_plane()
+      var columns = u64(0)
+      for y in 0..size { columns |= shown[y] }
+      shown_rows = masks.bitmask_x64(y => shown[y] != 0)
 
-// The next three read a row of either kind of tile. A uniform one's goes on past its extent.
-
-pub inline fn Tile.solid_bits(self, y: Offset) -> u64 {
-  match self {
-    :uniform(opacity) => if opacity == 255 { u64.max_value() } else { 0 }
-    :mixed(packed) => packed.solid[y]
-  }
-}
-
-pub inline fn Tile.soft_bits(self, y: Offset) -> u64 {
-  match self {
-    :uniform(opacity) => if 0 < opacity < 255 { u64.max_value() } else { 0 }
-    :mixed(packed) => packed.soft[y]
-  }
-}
-
-pub inline fn Tile.read_row(self, y: Offset, edit start: Int) -> Row {
-  match self {
-    :uniform(opacity) => [opacity; size]
-    :mixed(packed) => packed.read_row(y, edit start)
-  }
-}
-
-// Builds tiles a row at a time, from the top. Use one for many tiles, since it's costly to zero.
-pub type Packer { solid: Plane, soft: Plane, values: [u8; size * size], value_count: Int }
-
-pub fn Packer.new() -> Packer {
-  Packer { solid: [0; size], soft: [0; size], values: [0; size * size], value_count: 0 }
-}
-
-// Adds row `y`. `columns` has a bit for each pixel that's inside the tile.
-pub inline fn Packer.add_row(edit self, y: Offset, row: Row, columns: u64) {
-  soft = rows.soft_bits(row) & columns
-  @solid[y] = rows.solid_bits(row) & columns
-  @soft[y] = soft
-  if soft != 0 {
-    rows.gather(row, soft, edit @values[@value_count..@value_count + size])
-    @value_count += soft.count_ones()
-  }
-}
-
-// Adds a row that has no soft pixels.
-pub inline fn Packer.add_hard_row(edit self, y: Offset, solid: u64, columns: u64) {
-  @solid[y] = solid & columns
-  @soft[y] = 0
-}
-
-// Returns the tile whose rows were added, and gets ready for the next one.
-pub inline fn Packer.finish(edit self, extent: Extent) -> Tile {
-  @solid[extent.height..].fill(0)
-  @soft[extent.height..].fill(0)
-  count = replace(edit @value_count, 0)
-  if @uniform_opacity(count, extent) is some(opacity) { return :uniform(opacity) }
-
-  var values = List<u8>()
-  values.reserve_exact(count + padding.size)
-  values.extend(@values[..count])
-  values.extend(padding)
-  :mixed(Frozen.of(Packed { solid: @solid, soft: @soft, values }))
-}
-
-inline fn Packer.uniform_opacity(self, value_count: Int, extent: Extent) -> u8? {
-  if value_count == 0 {
-    if @solid.all(bits => bits == 0) { return 0 }
-    columns = rows.first_bits(extent.width)
-    if @solid[..extent.height].all(bits => bits == columns) { return 255 }
-  } else if value_count == extent.width * extent.height {
-    first = @values[0]
-    if @values[..value_count].all(opacity => opacity == first) { return first }
-  }
-
-  none
-}
-
-// Packs the tile at the start of `pixels`, whose rows are `stride` apart.
-pub simd fn Packer.pack(edit self, pixels: [u8], stride: Size, extent: Extent) -> Tile {
-  require pixels.size >= (extent.height - 1) * stride + extent.width
-
-  columns = rows.first_bits(extent.width)
-  var at = 0
-  for y in 0..extent.height {
-    // A narrow row is read along with whatever follows it, unless the pixels end too soon.
-    if at + size <= pixels.size {
-      @add_row(y, rows.load(pixels[at..at + size]), columns)
-    } else {
-      var padded = [u8(0); size]
-      padded[..extent.width].copy_from(pixels[at..at + extent.width])
-      @add_row(y, padded, columns)
+      // A mixed tile always has a pixel that isn't clear.
+      Window {
+        left: columns.trailing_zeros(),
+        top: shown_rows.trailing_zeros(),
+        right: columns.bit_width(),
+        bottom: shown_rows.bit_width(),
+      }
     }
-
-    at += stride
   }
-
-  @finish(extent)
 }
 
-// Builds a tile from saved parts, with a value for each soft bit. Returns none if a pixel is in
-// both planes or outside the tile, or a value isn't soft, since the other code relies on all of
-// that.
-pub simd fn Packer.restore(
-  edit self,
-  solid: Plane,
-  soft: Plane,
-  values: [u8],
-  extent: Extent,
-) -> Tile? {
-  require values.size <= size * size
+// The rest read either kind of tile. A uniform one's pixels go on past its extent.
 
-  for y in 0..size {
-    inside = if y < extent.height { rows.first_bits(extent.width) } else { 0 }
-    if (solid[y] & soft[y]) != 0 or ((solid[y] | soft[y]) & ~inside) != 0 { return none }
+pub inline fn Tile.solid_plane(self) -> Plane {
+  match self {
+    :uniform(opacity) => [rows.all_bits_if(opacity == 255); size]
+    :mixed(bytes) => planes.read(bytes)
   }
+}
 
-  if values.has(0) or values.has(255) { return none }
+pub inline fn Tile.soft_plane(self) -> Plane {
+  match self {
+    :uniform(opacity) => [rows.all_bits_if(0 < opacity < 255); size]
+    :mixed(bytes) => planes.read(skip_plane(bytes))
+  }
+}
 
-  @solid = solid
-  @soft = soft
-  @values[..values.size].copy_from(values)
-  @value_count = values.size
-  @finish(extent)
+// Returns the pixels that aren't clear.
+pub inline fn Tile.shown_plane(self) -> Plane {
+  var shown = @solid_plane()
+  soft = @soft_plane()
+  for y in 0..size { shown[y] |= soft[y] }
+  shown
+}
+
+// Says whether every pixel is solid or clear.
+pub inline fn Tile.is_hard(self) -> Bool {
+  match self {
+    :uniform(opacity) => opacity == 0 or opacity == 255
+    :mixed(_) => @value_count() == 0
+  }
+}
+
+// Writes the first `height` rows, one right after another.
+pub inline fn Tile.write_rows(self, height: Side, edit pixels: [u8]) {
+  match self {
+    :uniform(opacity) => pixels[..height * size].fill(opacity)
+    :mixed(bytes) =>
+      expand(bytes, Window { left: 0, top: 0, right: size, bottom: height }, edit pixels, size)
+  }
 }

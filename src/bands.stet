@@ -1,0 +1,189 @@
+// A band is one row of a mask's tiles. It keeps them in one list, in the form that they're saved
+// in, which mask/saving.stet describes.
+//
+// Only a Builder makes a band, and it gives any pixels just one form. So a uniform tile never has
+// per-pixel data, and equal bands have equal pixels.
+
+import ./planes { Plane }
+import ./rows
+import ./tiles { Extent, Tile, padding, size }
+
+pub const uniform_tag = 0
+pub const mixed_tag = 1
+
+const uniform_size = 2
+const max_mixed_size = 1 + 2 * planes.max_size + size * size
+
+pub type Band {
+  // Where each tile starts, and then where the last one ends.
+  starts: List<Size>,
+  // The tiles, and then zeros as padding.
+  bytes: List<u8>,
+}
+
+pub Band is Equal
+
+pub inline fn Band.tile(self, column: Int) -> Tile {
+  (start, end) = (@starts[column], @starts[column + 1])
+  if end - start == uniform_size {
+    :uniform(@bytes[start + 1])
+  } else {
+    :mixed(@bytes[start + 1..end + padding])
+  }
+}
+
+// Returns the tiles as they're saved.
+pub fn Band.saved(self) -> [u8] { @bytes[..@bytes.size - padding] }
+
+// Builds a band from the left.
+pub type Builder {
+  starts: List<Size>,
+  // The tiles so far, which end at `end`, and then junk.
+  bytes: List<u8>,
+  end: Size,
+}
+
+pub fn Builder.new(columns: Size) -> Builder {
+  var starts = List<Size>()
+  starts.reserve_exact(columns + 1)
+  Builder { starts, bytes: [], end: 0 }
+}
+
+pub fn Builder.finish(take self) -> Frozen<Band> {
+  var starts = take @starts, bytes = List<u8>()
+  starts.push(@end)
+  bytes.reserve_exact(@end + padding)
+  bytes.extend(@bytes[..@end])
+  bytes.grow_by(padding, 0)
+  Frozen.of(Band { starts, bytes })
+}
+
+inline fn Builder.make_room(edit self, room: Size) {
+  if @bytes.size - @end < room { @bytes.grow_to(@end + room + 256, 0) }
+}
+
+pub inline fn Builder.add_uniform(edit self, opacity: u8) {
+  @make_room(uniform_size)
+  @bytes[@end] = uniform_tag
+  @bytes[@end + 1] = opacity
+  @starts.push(@end)
+  @end += uniform_size
+}
+
+// Adds a tile of another band, which has to have the same extent there.
+pub inline fn Builder.add_copy(edit self, tile: Tile) {
+  match tile {
+    :uniform(opacity) => @add_uniform(opacity)
+    :mixed(bytes) => {
+      @bytes.truncate(@end)
+      @bytes.push(mixed_tag)
+      @bytes.extend(bytes[..bytes.size - padding])
+      @starts.push(@end)
+      @end = @bytes.size
+    }
+  }
+}
+
+// Adds a tile from its planes, which have no bits in common or outside its extent. `write_values`
+// puts its soft values at the start of a buffer, and returns how many there are. It may leave a
+// row's worth of junk after them.
+pub inline fn Builder.add(
+  edit self,
+  solid: Plane,
+  soft: Plane,
+  extent: Extent,
+  write_values: fn(edit [u8]) -> Size,
+) {
+  @make_room(max_mixed_size + padding)
+  edit tile = @bytes[@end..@end + max_mixed_size + padding]
+  tile[0] = mixed_tag
+  soft_at = 1 + planes.write(solid, edit tile[1..1 + planes.max_size])
+  values_at = soft_at + planes.write(soft, edit tile[soft_at..soft_at + planes.max_size])
+  count = write_values(edit tile[values_at..values_at + size * size + padding])
+
+  if one_opacity(solid, tile[values_at..values_at + count], extent) is some(opacity) {
+    @add_uniform(opacity)
+  } else {
+    @starts.push(@end)
+    @end += values_at + count
+  }
+}
+
+// Returns the opacity of a tile's pixels, if they all have the same one.
+inline fn one_opacity(solid: Plane, values: [u8], extent: Extent) -> u8? {
+  if values.is_empty() {
+    if solid.all(bits => bits == 0) { return 0 }
+    columns = rows.first_bits(extent.width)
+    if solid[..extent.height].all(bits => bits == columns) { return 255 }
+  } else if values.size == extent.width * extent.height {
+    if values[1..] == values[..values.size - 1] { return values[0] }
+  }
+
+  none
+}
+
+// Adds the tile at the start of `pixels`, whose rows are `stride` apart.
+pub fn Builder.add_pixels(edit self, pixels: [u8], stride: Size, extent: Extent) {
+  require pixels.size >= (extent.height - 1) * stride + extent.width
+
+  // A narrow row is read along with whatever follows it, unless the pixels end too soon.
+  needed = (extent.height - 1) * stride + size
+  if pixels.size >= needed {
+    @pack(pixels, stride, extent)
+  } else {
+    var padded = List.filled(extent.height * size, u8(0))
+    for y in 0..extent.height {
+      padded[y * size..][..extent.width].copy_from(pixels[y * stride..][..extent.width])
+    }
+
+    @pack(padded, size, extent)
+  }
+}
+
+simd fn Builder.pack(edit self, pixels: [u8], stride: Size, extent: Extent) {
+  columns = rows.first_bits(extent.width)
+  var solid = [u64(0); size], soft = [u64(0); size]
+  for y in 0..extent.height {
+    row = rows.load(pixels[y * stride..y * stride + size])
+    solid[y] = rows.solid_bits(row) & columns
+    soft[y] = rows.soft_bits(row) & columns
+  }
+
+  @add(solid, soft, extent, (edit values) => {
+    var count = 0
+    for y in 0..extent.height {
+      if soft[y] == 0 { continue }
+      row = rows.load(pixels[y * stride..y * stride + size])
+      rows.gather(row, soft[y], edit values[count..count + size])
+      count += soft[y].count_ones()
+    }
+
+    count
+  })
+}
+
+// Adds a tile from saved parts, with a value for each soft bit. Returns false if a pixel is in both
+// planes or outside the tile, or a value isn't soft, since the other code relies on all of that.
+pub simd fn Builder.restore(
+  edit self,
+  solid: Plane,
+  soft: Plane,
+  values: [u8],
+  extent: Extent,
+) -> Bool {
+  require values.size <= size * size
+
+  for y in 0..size {
+    inside = if y < extent.height { rows.first_bits(extent.width) } else { 0 }
+    if (solid[y] & soft[y]) != 0 or ((solid[y] | soft[y]) & ~inside) != 0 { return false }
+  }
+
+  if values.has(0) or values.has(255) { return false }
+
+  @add(solid, soft, extent, (edit room) => {
+    room[..values.size].copy_from(values)
+    values.size
+  })
+
+  true
+}
