@@ -10,6 +10,7 @@ part mask/packing, mask/expanding, mask/combining, mask/trimming, mask/flaws, ma
 import crc
 import cursor
 import masks
+import parallel
 import ./src/bands { Band, Builder }
 import ./src/blends
 import ./src/planes { Plane }
@@ -85,7 +86,7 @@ fn Mask.without_tiles(width: Int, height: Int) -> Mask fails Error {
 
 // Returns a mask of this one's size, with the band that `make_band` returns for each row of tiles.
 inline fn Mask.with_bands(self, make_band: pure fn(Int) -> Frozen<Band>) -> Mask {
-  Mask { width: @width, height: @height, bands: List.filled_by(@band_count(), make_band) }
+  Mask { width: @width, height: @height, bands: parallel.filled_by(@band_count(), make_band) }
 }
 
 fn Mask.band_count(self) -> Size {

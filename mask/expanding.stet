@@ -26,10 +26,8 @@ pub data Patch { rect: Rect, pixels: List<u8> }
 
 // Expands the chosen tiles, in the order given.
 pub fn Mask.expand_tiles(self, ids: [TileId]) -> List<Patch> fails Error {
-  ids.map(id => {
-    rect = @tile_rect(id)
-    Patch { rect, pixels: @new_pixels(rect) }
-  })
+  rects = ids.map(id => @tile_rect(id))
+  parallel.map(rects, rect => Patch { rect, pixels: @new_pixels(rect) })
 }
 
 // Returns the rectangle that a tile covers.
@@ -62,45 +60,51 @@ fn Mask.new_pixels(self, rect: Rect) -> List<u8> {
 fn Mask.write_pixels(self, rect: Rect, edit pixels: [u8], is_zeroed: Bool) {
   if rect.width == 0 or rect.height == 0 { return }
 
+  top_row = rect.y / tile_size
+  count = (rect.y + rect.height).ceil_div(tile_size) - top_row
+  if count == 1 { return @write_band(rect, edit pixels, is_zeroed) }
+
+  // Where the rectangle's part of each band starts, in rows of pixels from its top.
+  tops = List.filled_by(count + 1, k => ((top_row + k) * tile_size - rect.y).clamp(0, rect.height))
+  parallel.parts(edit pixels, tops.map(top => top * rect.width), (k, edit part) => {
+    @write_band(
+      Rect { ..rect, y: rect.y + tops[k], height: tops[k + 1] - tops[k] },
+      edit part,
+      is_zeroed,
+    )
+  })
+}
+
+// Does the same for a rectangle that's within one band.
+fn Mask.write_band(self, rect: Rect, edit pixels: [u8], is_zeroed: Bool) {
+  band = @bands[rect.y / tile_size]
   right = rect.x + rect.width
-  bottom = rect.y + rect.height
-  for row in rect.y / tile_size..bottom.ceil_div(tile_size) {
-    tile_y = row * tile_size
-    band_top = max(rect.y, tile_y)
-    band_bottom = min(bottom, tile_y + tile_size)
-    edit band = pixels[(band_top - rect.y) * rect.width..(band_bottom - rect.y) * rect.width]
+  top = rect.y % tile_size
 
-    var x = rect.x
-    while x < right {
-      column = x / tile_size
-      tile_x = column * tile_size
-      var end = min(tile_x + tile_size, right)
-      match @tile(column, row) {
-        :uniform(opacity) => {
-          // Neighbors of the same opacity are filled together, in long lines.
-          while end < right and @tile(end / tile_size, row) is :uniform(next) and next == opacity {
-            end = min(end + tile_size, right)
-          }
-
-          if opacity != 0 or not is_zeroed {
-            for at in 0..band.size by rect.width {
-              band[at + x - rect.x..at + end - rect.x].fill(opacity)
-            }
-          }
+  var x = rect.x
+  while x < right {
+    column = x / tile_size
+    tile_x = column * tile_size
+    var end = min(tile_x + tile_size, right)
+    match band.tile(column) {
+      :uniform(opacity) => {
+        // Neighbors of the same opacity are filled together, in long lines.
+        while end < right and band.tile(end / tile_size).uniform_opacity() == opacity {
+          end = min(end + tile_size, right)
         }
-        :mixed(bytes) => {
-          window = Window {
-            left: x - tile_x,
-            top: band_top - tile_y,
-            right: end - tile_x,
-            bottom: band_bottom - tile_y,
-          }
 
-          tiles.expand(bytes, window, edit band[x - rect.x..], rect.width)
+        if opacity != 0 or not is_zeroed {
+          for at in 0..pixels.size by rect.width {
+            pixels[at + x - rect.x..at + end - rect.x].fill(opacity)
+          }
         }
       }
-
-      x = end
+      :mixed(bytes) => {
+        window = Window { left: x - tile_x, top, right: end - tile_x, bottom: top + rect.height }
+        tiles.expand(bytes, window, edit pixels[x - rect.x..], rect.width)
+      }
     }
+
+    x = end
   }
 }

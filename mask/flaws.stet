@@ -15,7 +15,9 @@ pub data Flaw { kind: FlawKind, area: Int, x: Int, y: Int, bounds: Rect }
 pub fn Mask.flaws(self, smaller_than: Int) -> List<Flaw> {
   claim every flaw in result { flaw.area < smaller_than }
 
-  @specks(smaller_than) + @pinholes(smaller_than)
+  (specks, pinholes) =
+    parallel.both_complete(() => @specks(smaller_than), () => @pinholes(smaller_than))
+  specks + pinholes
 }
 
 // Lists the specks that have fewer pixels than `smaller_than`, in reading order.
