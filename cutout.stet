@@ -13,6 +13,7 @@ import masks
 import parallel
 import ./src/bands { Band, Builder }
 import ./src/blends
+import ./src/floods { Strip }
 import ./src/planes { Plane }
 import ./src/regions { Finder, Region }
 import ./src/tiles { Extent, Tile, Window }

@@ -14,6 +14,17 @@ pub type Side = Int where 1 <= it <= size
 // A tile's size, which is less than the full size at a mask's right and bottom edges.
 pub data Extent { width: Side, height: Side }
 
+// Returns the pixels that are inside the tile.
+pub inline fn Extent.plane(self) -> Plane {
+  columns = rows.first_bits(@width)
+  var plane = [u64(0); size]
+  for y in 0..size {
+    plane[y] = if y < @height { columns } else { 0 }
+  }
+
+  plane
+}
+
 // A part of a tile, from its left and top up to but not including its right and bottom.
 pub data Window { left: Offset, top: Offset, right: Side, bottom: Side }
   where left < right and top < bottom
@@ -142,6 +153,13 @@ pub inline fn Tile.shown_plane(self) -> Plane {
   soft = @soft_plane()
   for y in 0..size { shown[y] |= soft[y] }
   shown
+}
+
+pub inline fn Tile.has_solid_pixel(self) -> Bool {
+  match self {
+    :uniform(opacity) => opacity == 255
+    :mixed(bytes) => bytes.load_le64(0) != 0
+  }
 }
 
 // Says whether every pixel is solid or clear.

@@ -9,9 +9,40 @@ fn areas(flaws: [Flaw]) -> List<Int> { flaws.map(flaw => flaw.area) }
 test "the flaws are those that flooding the picture finds" (seed: u32) {
   var rng = random.new(seed)
   picture = pictures.any_picture(edit rng)
-  smaller_than = if rng.chance(0.5) { Int.max_value() } else { rng.below(12) }
+  smaller_than = if rng.chance(0.5) { Int.max_value() } else { rng.below(40) }
 
   expect pack(picture).flaws(smaller_than) == picture.flaws(smaller_than)
+}
+
+test "each size finds the flaws in dust, whichever way they're looked for" (seed: u32) {
+  var rng = random.new(seed)
+  picture = pictures.any_dust(edit rng)
+  mask = pack(picture)
+  all = picture.flaws(smaller_than: 35)
+
+  for smaller_than in [Int.min_value(), 1, 2, 3, 9, 25, 31, 32, 33, 35] {
+    expect mask.flaws(smaller_than) == all.filter(flaw => flaw.area < smaller_than)
+  }
+}
+
+test "a thin line is measured to its end, in any direction and across any tile's edge" {
+  (kind, background) = each((cutout.FlawKind.speck, 0), (cutout.FlawKind.pinhole, 255))
+  (across, down) = each((1, 0), (1, 1), (0, 1), (-1, 1))
+  start = each(33, 63, 64, 94, 95)
+  length = each(31, 32)
+  var picture = Picture.filled(130, 130, u8(background))
+  for step in 0..length {
+    picture.paint(start + across * step, start + down * step, 1, 1, 9)
+  }
+
+  found = pack(picture).flaws(smaller_than: 32).map(flaw => (flaw.kind, flaw.area, flaw.x, flaw.y))
+  expect found == if length < 32 { [(kind, length, start, start)] } else { [] }
+}
+
+test "a uniform tile in the corner can be a speck" {
+  var picture = Picture.filled(69, 68, 0)
+  picture.paint(64, 64, 5, 4, u8(each(7, 255)))
+  expect areas(pack(picture).flaws(smaller_than: 21)) == [20]
 }
 
 test "a flaw where four tiles meet is measured whole, and has to be below the size" {

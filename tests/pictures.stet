@@ -31,6 +31,20 @@ pub fn any_picture_of_size(edit rng: Rng, width: Int, height: Int) -> Picture {
   picture
 }
 
+// Returns noise that's about as dense as makes the most regions of middling size, on a clear or a
+// solid ground.
+pub fn any_dust(edit rng: Rng) -> Picture {
+  width = any_side(edit rng)
+  height = any_side(edit rng)
+  density = 0.2 + 0.25 * rng.float()
+  ground: u8 = if rng.chance(0.5) { 0 } else { 255 }
+  pixels = List.filled_by(width * height, _ => {
+    if not rng.chance(density) { ground } else if rng.chance(0.5) { 255 - ground } else { 77 }
+  })
+
+  Picture { width, height, pixels }
+}
+
 fn add_shape(edit rng: Rng, edit picture: Picture) {
   left = any_place(edit rng, picture.width - 1)
   top = any_place(edit rng, picture.height - 1)

@@ -15,6 +15,8 @@ fn main() {
     var rng = random.new(seed)
     a = pictures.any_picture(edit rng)
     compare("seed {seed}", a, pictures.any_picture_of_size(edit rng, a.width, a.height))
+    dust = pictures.any_dust(edit rng)
+    compare("dust {seed}", dust, pictures.any_picture_of_size(edit rng, dust.width, dust.height))
   }
 
   (width, height) = (6000, 4000)
@@ -41,13 +43,15 @@ fn compare(name: Str, a: Picture, b: Picture) {
   other = Mask.from_pixels(b.width, b.height, b.pixels)
   inner = Rect { x: a.width / 5, y: a.height / 7, width: a.width / 2, height: a.height / 2 }
   (x, y) = (a.width / 2, a.height - 1)
+  flaws = a.flaws(Int.max_value())
 
   var checks: List<(Text, Bool)> = [
     ("from_pixels", holds(mask, a)),
     ("opacity_at", mask.opacity_at(x, y) == a.at(x, y)),
     ("crop", holds(mask.crop(inner), a.crop(inner.x, inner.y, inner.width, inner.height))),
     ("bounds", mask.bounds() == a.bounds()),
-    ("flaws", mask.flaws(Int.max_value()) == a.flaws(Int.max_value())),
+    ("flaws", mask.flaws(Int.max_value()) == flaws),
+    ("small flaws", mask.flaws(32) == flaws.filter(flaw => flaw.area < 32)),
     ("from_bytes", Mask.from_bytes(mask.to_bytes()) == mask),
   ]
   for blend in Blend.all {
