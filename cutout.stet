@@ -16,6 +16,7 @@ import ./src/blends
 import ./src/floods { Strip }
 import ./src/planes { Plane }
 import ./src/regions { Finder, Region }
+import ./src/splices { Quarters }
 import ./src/tiles { Extent, Tile, Window }
 
 // A tile's width and height in pixels. Those at the right and bottom edges may be smaller.

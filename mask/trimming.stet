@@ -13,24 +13,43 @@ pub fn Mask.trim(self) -> Trimmed? {
 
 // Returns the smallest rectangle that holds every pixel that isn't clear, if there is one.
 pub fn Mask.bounds(self) -> Rect? {
-  if @bands.is_empty() { return none }
+  spans = parallel.filled_by(@bands.size, row => @shown_span(row))
+  top_row = try spans.find_where(span => span is not none)
+  bottom_row = try spans.find_last_where(span => span is not none)
 
   var left: Int = @width, top: Int = @height, right = 0, bottom = 0
-  for row in 0..@rows() {
-    for column in 0..@columns() {
-      window = @tile(column, row).bounds(@extent(column, row)) else continue
-      left = min(left, column * tile_size + window.left)
-      top = min(top, row * tile_size + window.top)
-      right = max(right, column * tile_size + window.right)
-      bottom = max(bottom, row * tile_size + window.bottom)
+  for span in spans {
+    (start, end) = span else continue
+    (left, right) = (min(left, start), max(right, end))
+  }
+
+  for column in 0..@columns() {
+    if @tile_bounds(column, top_row) is some(window) {
+      top = min(top, top_row * tile_size + window.top)
+    }
+
+    if @tile_bounds(column, bottom_row) is some(window) {
+      bottom = max(bottom, bottom_row * tile_size + window.bottom)
     }
   }
 
-  if left < right {
-    Rect { x: left, y: top, width: right - left, height: bottom - top }
-  } else {
-    none
-  }
+  Rect { x: left, y: top, width: right - left, height: bottom - top }
+}
+
+// Returns where a band's pixels that aren't clear start and end, from the left, if it has any.
+fn Mask.shown_span(self, row: Int) -> (Int, Int)? {
+  band = @bands[row]
+  var first = 0, last = @columns() - 1
+  while first < last and band.tile(first) is :uniform(0) { first += 1 }
+  while first < last and band.tile(last) is :uniform(0) { last -= 1 }
+
+  left = (try @tile_bounds(first, row)).left
+  right = (try @tile_bounds(last, row)).right
+  (first * tile_size + left, last * tile_size + right)
+}
+
+fn Mask.tile_bounds(self, column: Int, row: Int) -> Window? {
+  @tile(column, row).bounds(@extent(column, row))
 }
 
 // Returns the part of the mask that's in a rectangle.
@@ -41,23 +60,35 @@ pub fn Mask.crop(self, rect: Rect) -> Mask fails Error {
 
 // Crops to a rectangle that's known to be inside the mask.
 fn Mask.cut(self, rect: Rect) -> Mask {
+  if rect == @rect() { return self }
+
   mask = Mask { width: rect.width, height: rect.height, bands: [] }
+  (x, y) = (rect.x % tile_size, rect.y % tile_size)
   mask.with_bands(row => {
-    var band = Builder(mask.columns()), scratch = [u8(0); tile_size * tile_size]
+    top = rect.y + row * tile_size
+    upper = @bands[top / tile_size]
+    lower = @bands[(top + mask.extent(0, row).height - 1) / tile_size]
+
+    var band = Builder(mask.columns())
     for column in 0..mask.columns() {
       extent = mask.extent(column, row)
-      source = Rect {
-        x: rect.x + column * tile_size,
-        y: rect.y + row * tile_size,
-        width: extent.width,
-        height: extent.height,
+      left = rect.x + column * tile_size
+      (first, last) = (left / tile_size, (left + extent.width - 1) / tile_size)
+      quarters = Quarters {
+        upper_left: upper.tile(first),
+        upper_right: upper.tile(last),
+        lower_left: lower.tile(first),
+        lower_right: lower.tile(last),
       }
 
-      if @ready_tile(source) is some(tile) {
-        band.add_copy(tile)
+      if quarters.uniform_opacity() is some(opacity) {
+        band.add_uniform(opacity)
+      } else if x == 0 and y == 0 and extent == @extent(first, top / tile_size) {
+        band.add_copy(quarters.upper_left)
+      } else if quarters.can_splice() {
+        splices.splice(quarters, x, y, extent, edit band)
       } else {
-        @write_pixels(source, edit scratch[..source.width * source.height], is_zeroed: false)
-        band.add_pixels(scratch, extent.width, extent)
+        @repack(left, top, extent, edit band)
       }
     }
 
@@ -65,24 +96,10 @@ fn Mask.cut(self, rect: Rect) -> Mask {
   })
 }
 
-// Returns the tile for a rectangle of up to a tile's size, if it doesn't have to be repacked.
-fn Mask.ready_tile(self, rect: Rect) -> Tile? {
-  column = rect.x / tile_size
-  row = rect.y / tile_size
-  first = @tile(column, row)
-  if first is :uniform(opacity) {
-    last_column = (rect.x + rect.width - 1) / tile_size
-    last_row = (rect.y + rect.height - 1) / tile_size
-    is_flat = @tile(last_column, row).uniform_opacity() == opacity
-      and @tile(column, last_row).uniform_opacity() == opacity
-      and @tile(last_column, last_row).uniform_opacity() == opacity
-    return if is_flat { first } else { none }
-  }
-
-  Extent { width, height } = @extent(column, row)
-  if rect == Rect { x: column * tile_size, y: row * tile_size, width, height } {
-    first
-  } else {
-    none
-  }
+// Adds the tile whose top left pixel is at `x` and `y` to another mask's band.
+fn Mask.repack(self, x: Int, y: Int, extent: Extent, edit band: Builder) {
+  var pixels = [u8(0); tile_size * tile_size]
+  rect = Rect { x, y, width: extent.width, height: extent.height }
+  @write_pixels(rect, edit pixels[..rect.width * rect.height], is_zeroed: true)
+  band.add_pixels(pixels, extent.width, extent)
 }

@@ -91,7 +91,7 @@ inline fn flood(
   // Most floods only have to go down to get too large.
   var front = u64(1) << reach, area = 0
   for at in 1..=max_limit {
-    front = widen(front) & window_row(low[at], high[at], shift)
+    front = widen(front) & rows.straddle(low[at], high[at], shift)
     area += front.count_ones()
     if area >= limit { return }
     if front == 0 { break }
@@ -105,7 +105,7 @@ inline fn flood(
     var at = 1
     while at <= height + 1 {
       near = widen(flooded[at - 1] | flooded[at] | flooded[at + 1])
-      added = near & window_row(low[at], high[at], shift) & ~flooded[at]
+      added = near & rows.straddle(low[at], high[at], shift) & ~flooded[at]
       flooded[at] |= added
       area += added.count_ones()
       if area >= limit { return }
@@ -113,7 +113,7 @@ inline fn flood(
       at += 1
     }
 
-    touches_above = (widen(flooded[1]) & window_row(low[0], high[0], shift)) != 0
+    touches_above = (widen(flooded[1]) & rows.straddle(low[0], high[0], shift)) != 0
     if touches_above or flooded[1].trailing_zeros() < reach { return }
     if area == area_before { break }
   }
@@ -128,8 +128,4 @@ inline fn flood(
     right: u32(x - reach + columns.bit_width()),
     bottom: u32(y + height),
   })
-}
-
-inline fn window_row(low: u64, high: u64, shift: Int) -> u64 {
-  (low >> shift) | ((high <<% 1) <<% (63 - shift))
 }

@@ -22,6 +22,13 @@ pub inline fn all_bits_if(is_set: Bool) -> u64 {
   if is_set { u64.max_value() } else { 0 }
 }
 
+// Returns the row that starts at pixel `x` of `left`, and goes on into `right`.
+pub inline fn straddle(left: u64, right: u64, x: Int) -> u64 {
+  require 0 <= x < size
+
+  (left >> x) | ((right <<% 1) <<% (63 - x))
+}
+
 pub inline fn load(pixels: [u8]) -> Row {
   require pixels.size == size
 

@@ -147,6 +147,14 @@ pub inline fn Tile.soft_plane(self) -> Plane {
   }
 }
 
+// A uniform tile has no values, even if it's soft.
+pub inline fn Tile.packed(self) -> Packed {
+  values = if self is :mixed(bytes) { values_in(bytes) } else { no_values[..] }
+  Packed { solid: @solid_plane(), soft: @soft_plane(), values }
+}
+
+const no_values = [u8(0); padding]
+
 // Returns the pixels that aren't clear.
 pub inline fn Tile.shown_plane(self) -> Plane {
   var shown = @solid_plane()

@@ -45,6 +45,15 @@ test "a crop across four uniform tiles notices the one that differs" {
   )
 }
 
+test "noise is cropped exactly from any place in a tile" {
+  var rng = random.new(1)
+  pixels = rng.bytes(150 * 140).map(byte => if byte % 2 == 0 { byte } else { byte % 4 / 3 * 255 })
+  picture = Picture { width: 150, height: 140, pixels }
+  rect = Rect { x: each(0, 1, 37, 63), y: each(0, 1, 63), width: each(1, 64, 70), height: 66 }
+
+  expect_holds(pack(picture).crop(rect), picture.crop(rect.x, rect.y, rect.width, rect.height))
+}
+
 test "a crop that leaves out a tile's only detail is uniform" {
   var picture = Picture.filled(64, 64, 255)
   picture.paint(63, 63, 1, 1, 0)

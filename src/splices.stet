@@ -1,0 +1,89 @@
+// Cuts a tile out of the four that it overlaps, without expanding them. Its planes are theirs
+// shifted, and each row's soft values are the end of one row's and the start of another's.
+
+import ./bands { Builder }
+import ./planes
+import ./rows
+import ./tiles { Extent, Offset, Packed, Tile, size }
+
+// The tiles that a new one overlaps. If it doesn't reach the right or lower ones, any will do.
+pub data Quarters { upper_left: Tile, upper_right: Tile, lower_left: Tile, lower_right: Tile }
+
+// Returns the opacity of all four, if they have just one.
+pub inline fn Quarters.uniform_opacity(self) -> u8? {
+  opacity = try @upper_left.uniform_opacity()
+  is_flat = @upper_right.uniform_opacity() == opacity
+    and @lower_left.uniform_opacity() == opacity
+    and @lower_right.uniform_opacity() == opacity
+  if is_flat { opacity } else { none }
+}
+
+// A uniform tile that's soft has no values to copy.
+pub inline fn Quarters.can_splice(self) -> Bool {
+  has_values(@upper_left)
+    and has_values(@upper_right)
+    and has_values(@lower_left)
+    and has_values(@lower_right)
+}
+
+inline fn has_values(tile: Tile) -> Bool { tile is :mixed(_) | :uniform(0) | :uniform(255) }
+
+// Adds the tile that starts at `x` and `y` in the upper left quarter.
+pub simd fn splice(quarters: Quarters, x: Offset, y: Offset, extent: Extent, edit band: Builder) {
+  require quarters.can_splice()
+
+  (upper_left, upper_right) = (quarters.upper_left.packed(), quarters.upper_right.packed())
+  (lower_left, lower_right) = (quarters.lower_left.packed(), quarters.lower_right.packed())
+  var tall_solid = [u64(0); 2 * size], tall_soft = [u64(0); 2 * size]
+  for k in 0..size {
+    tall_solid[k] = rows.straddle(upper_left.solid[k], upper_right.solid[k], x)
+    tall_soft[k] = rows.straddle(upper_left.soft[k], upper_right.soft[k], x)
+    tall_solid[size + k] = rows.straddle(lower_left.solid[k], lower_right.solid[k], x)
+    tall_soft[size + k] = rows.straddle(lower_left.soft[k], lower_right.soft[k], x)
+  }
+
+  var solid = extent.plane(), soft = extent.plane()
+  for k in 0..size {
+    solid[k] &= tall_solid[y + k]
+    soft[k] &= tall_soft[y + k]
+  }
+
+  band.add(solid, soft, extent, (edit values) => {
+    upper_height = min(extent.height, size - y)
+    count = copy_values(upper_left, upper_right, x, y, soft[..upper_height], edit values)
+    lower_rows = soft[upper_height..extent.height]
+    count + copy_values(lower_left, lower_right, x, 0, lower_rows, edit values[count..])
+  })
+}
+
+// Copies the soft values for the new tile's rows `soft`, which start at `x` and `top` in the left
+// tile. Returns how many there were, and leaves junk after them.
+inline fn copy_values(
+  left: Packed,
+  right: Packed,
+  x: Offset,
+  top: Offset,
+  soft: [u64],
+  edit values: [u8],
+) -> Size {
+  require top + soft.size <= size
+
+  (skipped, from_left) = (rows.first_bits(x), rows.first_bits(size - x))
+  var left_at = planes.count_bits(left.soft, top), right_at = planes.count_bits(right.soft, top)
+  var count = 0
+  for k, bits in soft {
+    (left_bits, right_bits) = (left.soft[top + k], right.soft[top + k])
+    start = left_at + (left_bits & skipped).count_ones()
+    middle = count + (bits & from_left).count_ones()
+    rows.store(rows.load(left.values[start..start + size]), edit values[count..count + size])
+    rows.store(
+      rows.load(right.values[right_at..right_at + size]),
+      edit values[middle..middle + size],
+    )
+    count += bits.count_ones()
+    left_at += left_bits.count_ones()
+    right_at += right_bits.count_ones()
+  }
+
+  count
+}
