@@ -8,7 +8,6 @@ pub module
 part mask/packing, mask/expanding, mask/combining, mask/trimming, mask/flaws, mask/saving
 
 import crc
-import cursor
 import masks
 import parallel
 import ./src/bands { Band, Builder }

@@ -10,16 +10,26 @@ part of cutout
 
 const magic = "CUTM"
 const format_version = 1
+const header_size = magic.size + 1 + 4 + 4
+const checksum_size = 4
 
 // Returns the mask as bytes to store or send. Equal masks give equal bytes.
 pub fn Mask.to_bytes(self) -> List<u8> {
   var out = List<u8>()
+  out.reserve_exact(header_size + @bands.sum(band => band.saved().size) + checksum_size)
   out.extend(magic)
   out.push(format_version)
   out.put_le32(u32(@width))
   out.put_le32(u32(@height))
-  for band in @bands { out.extend(band.saved()) }
-  out.put_le32(crc.crc32c(0, out))
+
+  // Each band is summed right after it's copied, while it's in the nearest cache.
+  var checksum = crc.crc32c(0, out)
+  for band in @bands {
+    out.extend(band.saved())
+    checksum = crc.crc32c(checksum, band.saved())
+  }
+
+  out.put_le32(checksum)
   out
 }
 
@@ -31,47 +41,18 @@ pub fn Mask.from_bytes(bytes: [u8]) -> Mask fails Error {
   version = bytes.get(magic.size) else fail :damaged
   if version != format_version { fail :unknown_version(version) }
 
-  header_size = magic.size + 1
-  end = bytes.size - 4
+  end = bytes.size - checksum_size
   if end < header_size or bytes.load_le32(end) != crc.crc32c(0, bytes[..end]) { fail :damaged }
-  read_mask(bytes[header_size..end]) catch _ { fail :damaged }
-}
 
-// Anyone can forge a checksum, so this trusts nothing that it reads.
-fn read_mask(body: [u8]) -> Mask {
-  var input = cursor.new(body)
-  var mask = Mask.without_tiles(input.le32(), input.le32())
-  if mask.band_count() * mask.columns() > body.size { fail Error.damaged }
+  // Anyone can forge a checksum, so the rest trusts nothing that it reads.
+  (width, height) = (bytes.load_le32(magic.size + 1), bytes.load_le32(magic.size + 5))
+  if width > max_side or height > max_side { fail :damaged }
 
-  for row in 0..mask.band_count() {
-    var band = Builder(mask.columns())
-    for column in 0..mask.columns() {
-      match input.u8() {
-        bands.uniform_tag => band.add_uniform(input.u8())
-        bands.mixed_tag => {
-          solid = read_plane(edit input)
-          soft = read_plane(edit input)
-          values = input.bytes(soft.sum(bits => bits.count_ones()))
-          if not band.restore(solid, soft, values, mask.extent(column, row)) { fail Error.damaged }
-        }
-        else => fail Error.damaged
-      }
-    }
+  mask = Mask { width, height, bands: [] }
+  found = bands.split(bytes[header_size..end], mask.columns(), mask.band_count()) else fail :damaged
+  loaded = parallel.filled_by(found.size, row => {
+    Band.load(found[row], mask.width, mask.extent(0, row).height) else fail Error.damaged
+  })
 
-    mask.bands.push(band.finish())
-  }
-
-  if not input.is_at_end() { fail Error.damaged }
-  mask
-}
-
-fn read_plane(edit input: cursor.Cursor) -> Plane {
-  changes = input.le64()
-  var plane = [u64(0); tile_size], bits = u64(0)
-  for y in 0..tile_size {
-    if ((changes >> y) & 1) == 1 { bits = input.le64() }
-    plane[y] = bits
-  }
-
-  plane
+  Mask { ..mask, bands: loaded }
 }

@@ -6,7 +6,7 @@
 
 import ./planes { Plane }
 import ./rows
-import ./tiles { Extent, Tile, padding, size }
+import ./tiles { Extent, Packed, Tile, padding, size }
 
 pub const uniform_tag = 0
 pub const mixed_tag = 1
@@ -22,6 +22,14 @@ pub type Band {
 }
 
 pub Band is Equal
+
+fn Band.of(take starts: List<Size>, saved: [u8]) -> Frozen<Band> {
+  var bytes = List<u8>()
+  bytes.reserve_exact(saved.size + padding)
+  bytes.extend(saved)
+  bytes.grow_by(padding, 0)
+  Frozen.of(Band { starts, bytes })
+}
 
 pub inline fn Band.tile(self, column: Int) -> Tile {
   (start, end) = (@starts[column], @starts[column + 1])
@@ -50,12 +58,9 @@ pub fn Builder.new(columns: Size) -> Builder {
 }
 
 pub fn Builder.finish(take self) -> Frozen<Band> {
-  var starts = take @starts, bytes = List<u8>()
+  var starts = take @starts
   starts.push(@end)
-  bytes.reserve_exact(@end + padding)
-  bytes.extend(@bytes[..@end])
-  bytes.grow_by(padding, 0)
-  Frozen.of(Band { starts, bytes })
+  Band.of(starts, @bytes[..@end])
 }
 
 inline fn Builder.make_room(edit self, room: Size) {
@@ -162,28 +167,91 @@ simd fn Builder.pack(edit self, pixels: [u8], stride: Size, extent: Extent) {
   })
 }
 
-// Adds a tile from saved parts, with a value for each soft bit. Returns false if a pixel is in both
-// planes or outside the tile, or a value isn't soft, since the other code relies on all of that.
-pub simd fn Builder.restore(
-  edit self,
-  solid: Plane,
-  soft: Plane,
-  values: [u8],
-  extent: Extent,
-) -> Bool {
-  require values.size <= size * size
+// A band's saved tiles, which have the right sizes but may hold anything.
+pub type Saved { bytes: [u8], starts: List<Size> }
 
-  for y in 0..size {
-    inside = if y < extent.height { rows.first_bits(extent.width) } else { 0 }
-    if (solid[y] & soft[y]) != 0 or ((solid[y] | soft[y]) & ~inside) != 0 { return false }
+// Splits saved tiles into `count` bands. Returns none unless there are just enough of them.
+pub simd fn split(bytes: [u8], columns: Size, count: Size) -> List<Saved>? {
+  // No tile is smaller than a uniform one, so room is only made for those that could be there.
+  if count > 0 and columns > bytes.size / uniform_size / count { return none }
+
+  var found = List<Saved>(), rest = bytes
+  found.reserve_exact(count)
+  for _ in 0..count {
+    var starts = List<Size>(), end: Size = 0
+    starts.reserve_exact(columns + 1)
+    for _ in 0..columns {
+      starts.push(end)
+      end += try saved_size(rest[end..])
+    }
+
+    starts.push(end)
+    found.push(Saved { bytes: rest[..end], starts })
+    rest = rest[end..]
   }
 
-  if values.has(0) or values.has(255) { return false }
+  if rest.is_empty() { found } else { none }
+}
 
-  @add(solid, soft, extent, (edit room) => {
-    room[..values.size].copy_from(values)
-    values.size
-  })
+// Returns the size of the tile at the start of `bytes`, if a whole one is there.
+inline fn saved_size(bytes: [u8]) -> Size? {
+  if bytes.size < uniform_size { return none }
+  if bytes[0] == uniform_tag { return uniform_size }
+  if bytes[0] != mixed_tag { return none }
 
-  true
+  soft_at = 1 + planes.stored_size(try bytes.le64(1))
+  values_at = soft_at + planes.stored_size(try bytes.le64(soft_at))
+  if values_at > bytes.size { return none }
+
+  end = values_at + planes.count_bits(planes.read_unpadded(bytes[soft_at..]), size)
+  if end <= bytes.size { end } else { none }
+}
+
+// Returns none if a pixel is in both planes or outside its tile, or a value isn't soft, since the
+// other code relies on all of that.
+pub simd fn Band.load(saved: Saved, width: Size, height: tiles.Side) -> Frozen<Band>? {
+  band = Band.of(saved.starts, saved.bytes)
+  var is_wasteful = false
+  for column in 0..saved.starts.size - 1 {
+    :mixed(bytes) = band.tile(column) else continue
+    extent = Extent { width: min(width - column * size, size), height }
+    Packed { solid, soft, values: padded } = Packed.read(bytes)
+    values = padded[..padded.size - padding]
+
+    inside = extent.plane()
+    var strays = u64(0)
+    for y in 0..size {
+      strays |= (solid[y] & soft[y]) | ((solid[y] | soft[y]) & ~inside[y])
+    }
+
+    if strays != 0 or not rows.are_soft(padded, values.size) { return none }
+
+    planes_size =
+      planes.stored_size(planes.changes_in(solid)) + planes.stored_size(planes.changes_in(soft))
+    if planes_size + padded.size != bytes.size or one_opacity(solid, values, extent) is not none {
+      is_wasteful = true
+    }
+  }
+
+  if is_wasteful { band.rebuilt(width, height) } else { band }
+}
+
+// Returns the band as a Builder would make it, with no repeated rows or uniform tiles spelled out.
+fn Band.rebuilt(self, width: Size, height: tiles.Side) -> Frozen<Band> {
+  var band = Builder(@starts.size - 1)
+  for column in 0..@starts.size - 1 {
+    match @tile(column) {
+      :uniform(opacity) => band.add_uniform(opacity)
+      :mixed(bytes) => {
+        extent = Extent { width: min(width - column * size, size), height }
+        Packed { solid, soft, values } = Packed.read(bytes)
+        band.add(solid, soft, extent, (edit room) => {
+          room[..values.size].copy_from(values)
+          values.size - padding
+        })
+      }
+    }
+  }
+
+  band.finish()
 }

@@ -81,6 +81,15 @@ pub inline fn read(bytes: [u8]) -> Plane {
   plane
 }
 
+// Like `read`, but the bytes may end with the plane.
+pub inline fn read_unpadded(bytes: [u8]) -> Plane {
+  if bytes.size >= max_size + 8 * group { return read(bytes) }
+
+  var padded = [u8(0); max_size + 8 * group]
+  padded[..bytes.size].copy_from(bytes)
+  read(padded)
+}
+
 // Reads one row of the plane at the start of `bytes`.
 pub inline fn read_row(bytes: [u8], y: Int) -> u64 {
   number = (bytes.load_le64(0) & rows.first_bits(y + 1)).count_ones()

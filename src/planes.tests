@@ -17,6 +17,7 @@ fn expect_round_trip(plane: Plane) {
 
   expect bytes[..size] == plain_write(plane)
   expect read(bytes[..size + rows.size]) == plane
+  expect read_unpadded(bytes[..size]) == plane
   expect List.filled_by(rows.size, y => read_row(bytes, y)) == plane
 }
 

@@ -56,6 +56,19 @@ pub inline fn soft_bits(row: Row) -> u64 {
   masks.bitmask_x64(k => row[k] +% 1 > 1)
 }
 
+// Says whether the first `count` values are all soft. A row's worth has to follow them.
+pub inline fn are_soft(values: [u8], count: Size) -> Bool {
+  require count + size <= values.size
+
+  var hard = u64(0), at = 0
+  while count - at >= size {
+    hard |= ~soft_bits(load(values[at..at + size]))
+    at += size
+  }
+
+  (hard | (~soft_bits(load(values[at..at + size])) & first_bits(count - at))) == 0
+}
+
 // Copies the pixels that `soft` selects to the start of `values`, and leaves junk in the rest.
 pub inline fn gather(row: Row, soft: u64, edit values: [u8]) {
   require values.size == size

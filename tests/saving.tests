@@ -92,6 +92,20 @@ test "a uniform tile that was saved as mixed loses its per-pixel data" {
   expect Mask.from_bytes(forged(2, 1, mixed_tile(0, 3, 1, [9, 9]))) == Mask.filled(2, 1, 9)
 }
 
+test "a row that was saved though it's like the one above makes no difference" {
+  var tile: List<u8> = [1]
+  for word in [7, 1, 1, 0, 0] { tile.put_le64(u64(word)) }
+
+  expect Mask.from_bytes(forged(2, 2, tile)) == Mask.from_pixels(2, 2, [255, 0, 255, 0])
+}
+
+test "a value that isn't soft is refused anywhere in a tile" {
+  var values = List.filled(150, u8(9))
+  values[each(0, 63, 64, 127, 128, 149)] = u8(each(0, 255))
+
+  expect Mask.from_bytes(forged(64, 3, mixed_tile(0, (1 << 50) - 1, 3, values))) fails :damaged
+}
+
 test "a change under a forged checksum is refused, or gives a sound mask" {
   bytes = small_mask().to_bytes()
   for at in 0..bytes.size - 4 {
