@@ -1,4 +1,4 @@
-// Combines two masks, a tile at a time.
+// Combines two masks, a band at a time.
 
 part of cutout
 
@@ -12,12 +12,6 @@ pub fn Mask.combine(self, other: Mask, blend: Blend) -> Mask fails Error {
   if other.width != @width or other.height != @height { fail :different_sizes }
 
   @with_bands(row => {
-    var band = Builder(@columns())
-    for column in 0..@columns() {
-      (a, b) = (@tile(column, row), other.tile(column, row))
-      blends.blend_tiles(blend, a, b, @extent(column, row), edit band)
-    }
-
-    band.finish()
+    blends.blend_bands(blend, @bands[row], other.bands[row], @width, @extent(0, row).height)
   })
 }

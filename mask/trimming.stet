@@ -84,7 +84,7 @@ fn Mask.cut(self, rect: Rect) -> Mask {
       if quarters.uniform_opacity() is some(opacity) {
         band.add_uniform(opacity)
       } else if x == 0 and y == 0 and extent == @extent(first, top / tile_size) {
-        band.add_copy(quarters.upper_left)
+        band.add_copies(upper, first, first + 1)
       } else if quarters.can_splice() {
         splices.splice(quarters, x, y, extent, edit band)
       } else {

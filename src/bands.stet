@@ -40,8 +40,21 @@ pub inline fn Band.tile(self, column: Int) -> Tile {
   }
 }
 
+// Returns the size of a tile of a band that has this size in pixels.
+pub inline fn extent_at(column: Int, width: Size, height: tiles.Side) -> Extent {
+  Extent { width: min(width - column * size, size), height }
+}
+
 // Returns the tiles as they're saved.
 pub fn Band.saved(self) -> [u8] { @bytes[..@bytes.size - padding] }
+
+// Returns the opacity of all of the band's pixels, if they have just one.
+pub fn Band.uniform_opacity(self) -> u8? {
+  saved = @saved()
+  is_flat = saved.size == uniform_size * (@starts.size - 1)
+    and saved[uniform_size..] == saved[..saved.size - uniform_size]
+  if is_flat { saved[1] } else { none }
+}
 
 // Builds a band from the left.
 pub type Builder {
@@ -51,10 +64,15 @@ pub type Builder {
   end: Size,
 }
 
+// A Builder starts with room for this many mixed tiles, or all that it will have. Since that's the
+// same for each band, it tends to get memory that the last one left in the cache.
+const tiles_at_first = 96
+
 pub fn Builder.new(columns: Size) -> Builder {
-  var starts = List<Size>()
+  var starts = List<Size>(), bytes = List<u8>()
   starts.reserve_exact(columns + 1)
-  Builder { starts, bytes: [], end: 0 }
+  bytes.reserve_exact(min(columns, tiles_at_first) * max_mixed_size + 2 * padding)
+  Builder { starts, bytes, end: 0 }
 }
 
 pub fn Builder.finish(take self) -> Frozen<Band> {
@@ -64,7 +82,7 @@ pub fn Builder.finish(take self) -> Frozen<Band> {
 }
 
 inline fn Builder.make_room(edit self, room: Size) {
-  if @bytes.size - @end < room { @bytes.grow_to(@end + room + 256, 0) }
+  if @bytes.size - @end < room { @bytes.grow_to(@end + room + padding, 0) }
 }
 
 pub inline fn Builder.add_uniform(edit self, opacity: u8) {
@@ -75,18 +93,15 @@ pub inline fn Builder.add_uniform(edit self, opacity: u8) {
   @end += uniform_size
 }
 
-// Adds a tile of another band, which has to have the same extent there.
-pub inline fn Builder.add_copy(edit self, tile: Tile) {
-  match tile {
-    :uniform(opacity) => @add_uniform(opacity)
-    :mixed(bytes) => {
-      @bytes.truncate(@end)
-      @bytes.push(mixed_tag)
-      @bytes.extend(bytes[..bytes.size - padding])
-      @starts.push(@end)
-      @end = @bytes.size
-    }
-  }
+// Adds another band's tiles from column `first` up to `end`. They have to keep their extents.
+pub fn Builder.add_copies(edit self, band: Band, first: Int, end: Int) {
+  start = band.starts[first]
+  moved = @end - start
+  for at in band.starts[first..end] { @starts.push(at + moved) }
+
+  @bytes.truncate(@end)
+  @bytes.extend(band.bytes[start..band.starts[end]])
+  @end = @bytes.size
 }
 
 // Adds a tile from its planes, which have no bits in common or outside its extent. `write_values`
@@ -214,7 +229,7 @@ pub simd fn Band.load(saved: Saved, width: Size, height: tiles.Side) -> Frozen<B
   var is_wasteful = false
   for column in 0..saved.starts.size - 1 {
     :mixed(bytes) = band.tile(column) else continue
-    extent = Extent { width: min(width - column * size, size), height }
+    extent = extent_at(column, width, height)
     Packed { solid, soft, values: padded } = Packed.read(bytes)
     values = padded[..padded.size - padding]
 
@@ -243,7 +258,7 @@ fn Band.rebuilt(self, width: Size, height: tiles.Side) -> Frozen<Band> {
     match @tile(column) {
       :uniform(opacity) => band.add_uniform(opacity)
       :mixed(bytes) => {
-        extent = Extent { width: min(width - column * size, size), height }
+        extent = extent_at(column, width, height)
         Packed { solid, soft, values } = Packed.read(bytes)
         band.add(solid, soft, extent, (edit room) => {
           room[..values.size].copy_from(values)

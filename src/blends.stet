@@ -1,6 +1,6 @@
-// The ways to combine two masks, for a pixel and a tile.
+// The ways to combine two masks, for a pixel, a tile and a band.
 
-import ./bands { Builder }
+import ./bands { Band, Builder }
 import ./rows
 import ./tiles { Extent, Tile }
 
@@ -69,8 +69,8 @@ inline fn blend_in_place(blend: Blend, edit pixels: [u8], others: [u8]) {
 
 type Shortcut = first | second | uniform(u8)
 
-// Says what a blend of two tiles is, if that's known without reading any pixels. It's given each
-// tile's one opacity, or none for a mixed tile.
+// Says what a blend of two tiles or two bands is, if that's known without reading any pixels. It's
+// given each one's opacity, or none if it has several.
 fn shortcut(blend: Blend, a: u8?, b: u8?) -> Shortcut? {
   claim every first: u8 {
     every second: u8 {
@@ -96,15 +96,44 @@ fn shortcut(blend: Blend, a: u8?, b: u8?) -> Shortcut? {
   }
 }
 
-// Adds the blend of two tiles to a band.
-pub inline fn blend_tiles(blend: Blend, a: Tile, b: Tile, extent: Extent, edit band: Builder) {
+// Blends two bands of this size in pixels. If that leaves one as it is, it's shared.
+pub fn blend_bands(
+  blend: Blend,
+  a: Frozen<Band>,
+  b: Frozen<Band>,
+  width: Size,
+  height: tiles.Side,
+) -> Frozen<Band> {
   match shortcut(blend, a.uniform_opacity(), b.uniform_opacity()) {
-    some(:first) => band.add_copy(a)
-    some(:second) => band.add_copy(b)
-    some(:uniform(opacity)) => band.add_uniform(opacity)
-    none if a.is_hard() and b.is_hard() => blend_as_bits(blend, a, b, extent, edit band)
-    none => blend_as_pixels(blend, a, b, extent, edit band)
+    some(:first) => return a
+    some(:second) => return b
+    else => {}
   }
+
+  // The first band's tiles that stay as they are wait to be copied together.
+  columns = width.ceil_div(tiles.size)
+  var band = Builder(columns), waiting = 0
+  for column in 0..columns {
+    (first, second) = (a.tile(column), b.tile(column))
+    known = shortcut(blend, first.uniform_opacity(), second.uniform_opacity())
+    if known is some(:first) { continue }
+    if known is some(:uniform(opacity)) and first.uniform_opacity() == opacity { continue }
+
+    if waiting < column { band.add_copies(a, waiting, column) }
+    waiting = column + 1
+    extent = bands.extent_at(column, width, height)
+    match known {
+      some(:uniform(opacity)) => band.add_uniform(opacity)
+      some(_) => band.add_copies(b, column, column + 1)
+      none if first.is_hard() and second.is_hard() =>
+        blend_as_bits(blend, first, second, extent, edit band)
+      none => blend_as_pixels(blend, first, second, extent, edit band)
+    }
+  }
+
+  if waiting == 0 { return a }
+  band.add_copies(a, waiting, columns)
+  band.finish()
 }
 
 simd fn blend_as_bits(blend: Blend, a: Tile, b: Tile, extent: Extent, edit band: Builder) {
