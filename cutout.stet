@@ -15,6 +15,7 @@ import ./src/blends
 import ./src/floods { Strip }
 import ./src/planes { Plane }
 import ./src/regions { Finder, Region }
+import ./src/rows { Row }
 import ./src/splices { Quarters }
 import ./src/tiles { Extent, Tile, Window }
 

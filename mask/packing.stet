@@ -17,11 +17,11 @@ pub fn Mask.from_pixels(width: Int, height: Int, pixels: [u8]) -> Mask fails Err
 }
 
 fn Mask.pack_band(self, row: Int, pixels: [u8]) -> Frozen<Band> {
-  var band = Builder(@columns()), varies = List.filled(@width / tile_size, false)
-  find_varied_tiles(pixels, @width, edit varies)
+  var band = Builder(@columns())
+  differences = differences_in(pixels, @width)
   for column in 0..@columns() {
     left = column * tile_size
-    if column < varies.size and not varies[column] {
+    if column < differences.size and is_flat(differences[column], pixels[left..left + tile_size]) {
       band.add_uniform(pixels[left])
     } else {
       band.add_pixels(pixels[left..], @width, @extent(column, row))
@@ -31,33 +31,35 @@ fn Mask.pack_band(self, row: Int, pixels: [u8]) -> Frozen<Band> {
   band.finish()
 }
 
-// The number of rows that `find_varied_tiles` reads side by side.
-const rows_per_pass = 8
+// How many bytes ahead the pixels are asked for, since the processor stops guessing at each page.
+const read_ahead = 4096
 
-// Says which of a band's full-width tiles have more than one opacity. Most of packing's time goes
-// on reading uniform tiles from memory, which is faster along the rows than a tile at a time.
-simd fn find_varied_tiles(band: [u8], width: Side, edit varies: [Bool]) {
-  require width > 0, band.size >= width
+// Says whether a tile has one opacity, given what `differences_in` found for it.
+simd fn is_flat(differences: Row, first_row: [u8]) -> Bool {
+  require first_row.size == tile_size
 
-  varies.fill(false)
-  last_row = band.size - width
-  for top in 0..band.size by rows_per_pass * width {
-    for column in 0..varies.size {
-      if varies[column] { continue }
+  first = first_row[0]
+  masks.bitmask_x64(k => (differences[k] | (first_row[k] ^ first)) != 0) == 0
+}
 
+// For each of a band's full-width tiles, returns the bits in which any row differs from the first.
+// Most of packing's time goes on reading the pixels from memory, which is fastest straight through.
+simd fn differences_in(pixels: [u8], width: Side) -> List<Row> {
+  require width > 0, pixels.size >= width
+
+  var differences = List.filled(width / tile_size, [u8(0); tile_size])
+  first_row = pixels[..width]
+  for top in width..pixels.size by width {
+    row = pixels[top..top + width]
+    for column, edit bits in differences {
       left = column * tile_size
-      first = band[left]
-      var differences = [u8(0); 32]
-      for step in 0..rows_per_pass {
-        // A short band's last row is read again in place of those that it lacks.
-        at = min(top + step * width, last_row) + left
-        pixels = band[at..at + tile_size]
-        for k in 0..32 {
-          differences[k] |= (pixels[k] ^ first) | (pixels[32 + k] ^ first)
-        }
-      }
-
-      varies[column] = masks.bitmask_x32(k => differences[k] != 0) != 0
+      pixels.prefetch(top + left + read_ahead)
+      (here, first) = (row[left..left + tile_size], first_row[left..left + tile_size])
+      var sum = [u8(0); tile_size]
+      for k in 0..tile_size { sum[k] = bits[k] | (here[k] ^ first[k]) }
+      for k in 0..tile_size { bits[k] = sum[k] }
     }
   }
+
+  differences
 }
