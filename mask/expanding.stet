@@ -60,18 +60,16 @@ fn Mask.new_pixels(self, rect: Rect) -> List<u8> {
 fn Mask.write_pixels(self, rect: Rect, edit pixels: [u8], is_zeroed: Bool) {
   if rect.width == 0 or rect.height == 0 { return }
 
-  top_row = rect.y / tile_size
-  count = (rect.y + rect.height).ceil_div(tile_size) - top_row
-  if count == 1 { return @write_band(rect, edit pixels, is_zeroed) }
-
-  // Where the rectangle's part of each band starts, in rows of pixels from its top.
-  tops = List.filled_by(count + 1, k => ((top_row + k) * tile_size - rect.y).clamp(0, rect.height))
-  parallel.parts(edit pixels, tops.map(top => top * rect.width), (k, edit part) => {
-    @write_band(
-      Rect { ..rect, y: rect.y + tops[k], height: tops[k + 1] - tops[k] },
-      edit part,
-      is_zeroed,
-    )
+  pixels.parallel_chunks(tile_size * rect.width, (start, edit chunk) => {
+    // Unless the rectangle starts at the top of a band, each chunk is in two.
+    y = rect.y + start / rect.width
+    height = chunk.size / rect.width
+    upper = Rect { ..rect, y, height: min(height, tile_size - y % tile_size) }
+    @write_band(upper, edit chunk[..upper.height * rect.width], is_zeroed)
+    if upper.height < height {
+      lower = Rect { ..rect, y: y + upper.height, height: height - upper.height }
+      @write_band(lower, edit chunk[upper.height * rect.width..], is_zeroed)
+    }
   })
 }
 
