@@ -11,14 +11,13 @@ pub fn Mask.from_pixels(width: Int, height: Int, pixels: [u8]) -> Mask fails Err
   mask = Mask.without_tiles(width, height)
   if pixels.size != width * height { fail :wrong_pixel_count(width * height, pixels.size) }
 
-  mask.with_bands(row => {
-    mask.pack_band(row, pixels[row * tile_size * width..min((row + 1) * tile_size, height) * width])
-  })
+  mask.with_bands(row => mask.pack_band(row, pixels[row * tile_size * width..]))
 }
 
+// Packs the band that `pixels` starts with.
 fn Mask.pack_band(self, row: Int, pixels: [u8]) -> Frozen<Band> {
   var band = Builder(@columns())
-  differences = differences_in(pixels, @width)
+  differences = differences_in(pixels[..@extent(0, row).height * @width], @width)
   for column in 0..@columns() {
     left = column * tile_size
     if column < differences.size and is_flat(differences[column], pixels[left..left + tile_size]) {

@@ -98,7 +98,7 @@ fn Mask.cut(self, rect: Rect) -> Mask {
 
 // Adds the tile whose top left pixel is at `x` and `y` to another mask's band.
 fn Mask.repack(self, x: Int, y: Int, extent: Extent, edit band: Builder) {
-  var pixels = [u8(0); tile_size * tile_size]
+  var pixels = [u8(0); tiles.scratch_size]
   rect = Rect { x, y, width: extent.width, height: extent.height }
   @write_pixels(rect, edit pixels[..rect.width * rect.height], is_zeroed: true)
   band.add_pixels(pixels, extent.width, extent)

@@ -146,12 +146,11 @@ inline fn one_opacity(solid: Plane, values: [u8], extent: Extent) -> u8? {
 pub fn Builder.add_pixels(edit self, pixels: [u8], stride: Size, extent: Extent) {
   require pixels.size >= (extent.height - 1) * stride + extent.width
 
-  // A narrow row is read along with whatever follows it, unless the pixels end too soon.
-  needed = (extent.height - 1) * stride + size
-  if pixels.size >= needed {
+  // A row is read along with whatever follows it, unless the pixels end too soon.
+  if pixels.size >= (extent.height - 1) * stride + size + padding {
     @pack(pixels, stride, extent)
   } else {
-    var padded = List.filled(extent.height * size, u8(0))
+    var padded = List.filled(extent.height * size + padding, u8(0))
     for y in 0..extent.height {
       padded[y * size..][..extent.width].copy_from(pixels[y * stride..][..extent.width])
     }
@@ -170,12 +169,22 @@ simd fn Builder.pack(edit self, pixels: [u8], stride: Size, extent: Extent) {
   }
 
   @add(solid, soft, extent, (edit values) => {
-    var count = 0
-    for y in 0..extent.height {
-      if soft[y] == 0 { continue }
-      row = rows.load(pixels[y * stride..y * stride + size])
-      rows.gather(row, soft[y], edit values[count..count + size])
-      count += soft[y].count_ones()
+    // Along an outline or in sheer fabric, each row's soft pixels are already side by side.
+    var count = 0, later_runs = u64(0)
+    for y in 0..size { later_runs |= rows.without_first_run(soft[y]) }
+    if later_runs == 0 {
+      for y in 0..extent.height {
+        run = rows.load(pixels[y * stride + soft[y].trailing_zeros()..][..size])
+        rows.store(run, edit values[count..count + size])
+        count += soft[y].count_ones()
+      }
+    } else {
+      for y in 0..extent.height {
+        if soft[y] == 0 { continue }
+        row = rows.load(pixels[y * stride..][..size])
+        rows.gather(row, soft[y], edit values[count..count + size])
+        count += soft[y].count_ones()
+      }
     }
 
     count

@@ -145,7 +145,7 @@ simd fn blend_as_bits(blend: Blend, a: Tile, b: Tile, extent: Extent, edit band:
 }
 
 simd fn blend_as_pixels(blend: Blend, a: Tile, b: Tile, extent: Extent, edit band: Builder) {
-  var pixels = [u8(0); tiles.size * tiles.size], others = [u8(0); tiles.size * tiles.size]
+  var pixels = [u8(0); tiles.scratch_size], others = [u8(0); tiles.scratch_size]
   a.write_rows(extent.height, edit pixels)
   b.write_rows(extent.height, edit others)
 

@@ -22,6 +22,8 @@ pub inline fn all_bits_if(is_set: Bool) -> u64 {
   if is_set { u64.max_value() } else { 0 }
 }
 
+pub inline fn without_first_run(bits: u64) -> u64 { bits & ((bits | (bits -% 1)) +% 1) }
+
 // Returns the row that starts at pixel `x` of `left`, and goes on into `right`.
 pub inline fn straddle(left: u64, right: u64, x: Int) -> u64 {
   require 0 <= x < size
@@ -100,21 +102,31 @@ pub inline fn hard_row(solid: u64) -> Row {
   row
 }
 
-// Undoes `gather`. It returns `hard_row(solid)`, with the first of `values` in the places that
-// `soft` selects.
-pub inline fn scatter(solid: u64, soft: u64, values: [u8]) -> Row {
-  require values.size == size
+// Returns a word whose bytes each count the set bits in the bytes before them.
+pub inline fn bits_before_bytes(bits: u64) -> u64 {
+  pairs = bits -% ((bits >> 1) & 0x5555_5555_5555_5555)
+  nibbles = (pairs & 0x3333_3333_3333_3333) +% ((pairs >> 2) & 0x3333_3333_3333_3333)
+  ((nibbles +% (nibbles >> 4)) & 0x0f0f_0f0f_0f0f_0f0f) *% 0x0101_0101_0101_0100
+}
 
-  var spread = [u8(0); size], at = 0
-  for quarter in 0..4 {
-    low = u8.wrap(soft >> (quarter * 16))
-    high = u8.wrap(soft >> (quarter * 16 + 8))
-    var order = [u8(0); 16], source = [u8(0); 16]
-    for k in 0..16 { order[k] = low_ranks[low][k] +% high_ranks[high][k] }
-    for k in 0..16 { source[k] = values[at + k] }
-    for k in 0..16 { spread[quarter * 16 + k] = source[Int(order[k] & 15)] }
-    at += low.count_ones() + high.count_ones()
+const bits_in_nibble: [u8; 16] = [0, 1, 1, 2, 1, 2, 2, 3, 1, 2, 2, 3, 2, 3, 3, 4]
+
+// Undoes `gather`. It returns `hard_row(solid)`, with the first of `values` in the places that
+// `soft` selects. `counts` is `bits_before_bytes(soft)`, which is quicker to get for many rows.
+pub inline fn scatter(solid: u64, soft: u64, counts: u64, values: Row) -> Row {
+  // A pixel's value comes after those for the earlier bytes, and the earlier bits of its own byte.
+  var earlier = [u8(0); size], ranks = [u8(0); size], spread = [u8(0); size]
+  for k in 0..size {
+    earlier[k] = u8.wrap(soft >> (k / 8 * 8)) & u8((1 << (k % 8)) - 1)
   }
+
+  for k in 0..size { ranks[k] = u8.wrap(counts >> (k / 8 * 8)) }
+  for k in 0..size {
+    ranks[k] =
+      ranks[k] +% bits_in_nibble[Int(earlier[k] & 15)] +% bits_in_nibble[Int(earlier[k] >> 4)]
+  }
+
+  for k in 0..size { spread[k] = values[Int(ranks[k] & 63)] }
 
   var row = hard_row(solid)
   for k in 0..size {
@@ -136,20 +148,6 @@ fn make_gather_orders() -> [[u8; 8]; 256] {
   }
 
   orders
-}
-
-// For each half of a 16-bit mask, how many of that half's set bits are below each of the 16 lanes.
-// The two add up to the position of a lane's value.
-const low_ranks = make_ranks(shift: 0)
-const high_ranks = make_ranks(shift: 8)
-
-fn make_ranks(shift: Int) -> [[u8; 16]; 256] {
-  var ranks = [[u8(0); 16]; 256]
-  for bits in 0..256 {
-    for k in 0..16 { ranks[bits][k] = u8(rank(bits << shift, k)) }
-  }
-
-  ranks
 }
 
 // Returns how many of the bits below bit `k` are set.

@@ -6,7 +6,7 @@ fn expect_round_trip(row: Row) {
 
   expect soft.count_ones() == expected.size
   expect values[..expected.size] == expected
-  expect scatter(solid_bits(row), soft, values) == row
+  expect scatter(solid_bits(row), soft, bits_before_bytes(soft), values) == row
 }
 
 test "any row's soft values are gathered in order, and scattered back" (row: Row) {

@@ -32,6 +32,9 @@ pub data Window { left: Offset, top: Offset, right: Side, bottom: Side }
 // The kernels load a whole vector from anywhere in a mixed tile, so this much has to follow it.
 pub const padding = rows.size
 
+// Room for a tile's pixels and the padding.
+pub const scratch_size = size * size + padding
+
 // A mixed tile's bytes are its solid plane, its soft plane, its soft values and the padding.
 pub type Tile = uniform(u8) | mixed([u8])
 
@@ -53,35 +56,43 @@ pub inline fn Packed.read(bytes: [u8]) -> Packed {
   }
 }
 
-// Returns row `y`, whose soft values are at `start`, and moves `start` on to the next row's.
-inline fn Packed.read_row(self, y: Offset, edit start: Int) -> Row {
-  soft = @soft[y]
-  if soft == 0 { return rows.hard_row(@solid[y]) }
-
-  row = rows.scatter(@solid[y], soft, @values[start..start + size])
-  start += soft.count_ones()
-  row
-}
-
 // Writes a window of a mixed tile to the start of `pixels`, whose rows are `stride` apart.
 pub simd fn expand(bytes: [u8], window: Window, edit pixels: [u8], stride: Size) {
-  packed = Packed.read(bytes)
   width = window.right - window.left
-  var start = planes.count_bits(packed.soft, window.top), at = 0
   if width == size {
+    each_row(bytes, window, (y, row) => rows.store(row, edit pixels[y * stride..][..size]))
+  } else {
+    var whole_row = [u8(0); size]
+    each_row(bytes, window, (y, row) => {
+      rows.store(row, edit whole_row)
+      pixels[y * stride..][..width].copy_from(whole_row[window.left..window.right])
+    })
+  }
+}
+
+// Visits each whole row that a window touches, along with its number in the window.
+inline fn each_row(bytes: [u8], window: Window, visit: fn(Int, Row)) {
+  values = values_in(bytes)
+  if values.size == size * size + padding {
     for y in window.top..window.bottom {
-      rows.store(packed.read_row(y, edit start), edit pixels[at..at + size])
-      at += stride
+      visit(y - window.top, rows.load(values[y * size..][..size]))
     }
 
     return
   }
 
-  var whole_row = [u8(0); size]
+  (solid, soft) = (planes.read(bytes), planes.read(skip_plane(bytes)))
+  if values.size == padding {
+    for y in window.top..window.bottom { visit(y - window.top, rows.hard_row(solid[y])) }
+    return
+  }
+
+  var counts = [u64(0); size], start = planes.count_bits(soft, window.top)
+  for y in 0..size { counts[y] = rows.bits_before_bytes(soft[y]) }
   for y in window.top..window.bottom {
-    rows.store(packed.read_row(y, edit start), edit whole_row)
-    pixels[at..at + width].copy_from(whole_row[window.left..window.right])
-    at += stride
+    row = rows.scatter(solid[y], soft[y], counts[y], rows.load(values[start..start + size]))
+    visit(y - window.top, row)
+    start += soft[y].count_ones()
   }
 }
 
