@@ -101,7 +101,7 @@ inline fn may_hold_flaw(tile: Tile, kind: FlawKind, extent: Extent) -> Bool {
 }
 
 simd fn Mask.read_strip(self, kind: FlawKind, column: Int, row: Int, edit strip: Strip) {
-  above = @candidates_at(kind, column, row - 1)[tile_size - 1]
+  above = @last_candidates_at(kind, column, row - 1)
   floods.join(
     edit strip,
     above,
@@ -113,7 +113,7 @@ simd fn Mask.read_strip(self, kind: FlawKind, column: Int, row: Int, edit strip:
 // Like `candidates_in`, but for any column and row. All around the mask is clear, so a gap that
 // reaches the border is too large to be a pinhole.
 inline fn Mask.candidates_at(self, kind: FlawKind, column: Int, row: Int) -> Plane {
-  outside = if kind is :pinhole { u64.max_value() } else { 0 }
+  outside = rows.all_bits_if(kind is :pinhole)
   if not (0 <= column < @columns() and 0 <= row < @bands.size) { return [outside; tile_size] }
 
   var plane = candidates_in(@tile(column, row), kind)
@@ -136,6 +136,18 @@ inline fn candidates_in(tile: Tile, kind: FlawKind) -> Plane {
 
 // A tile's column, and its pixels that could be part of a flaw.
 data Candidates { column: Int, plane: Plane }
+
+// Returns just the last row of `candidates_at`, for a row of tiles above the bottom one.
+inline fn Mask.last_candidates_at(self, kind: FlawKind, column: Int, row: Int) -> u64 {
+  if not (0 <= column < @columns() and row >= 0) { return rows.all_bits_if(kind is :pinhole) }
+
+  inside = rows.first_bits(@extent(column, row).width)
+  (solid, soft) = @tile(column, row).row_bits(tile_size - 1)
+  match kind {
+    :speck => (solid | soft) & inside
+    :pinhole => ~(solid & inside)
+  }
+}
 
 // Labels every region, whatever its size.
 simd fn Mask.label_regions(self, kind: FlawKind) -> Finder {

@@ -12,7 +12,8 @@ pub const uniform_tag = 0
 pub const mixed_tag = 1
 
 const uniform_size = 2
-const max_mixed_size = 1 + 2 * planes.max_size + size * size
+const max_planes_end = 1 + 2 * planes.max_size
+const max_mixed_size = max_planes_end + size * size
 
 pub type Band {
   // Where each tile starts, and then where the last one ends.
@@ -114,12 +115,13 @@ pub inline fn Builder.add(
   extent: Extent,
   write_values: fn(edit [u8]) -> Size,
 ) {
-  @make_room(max_mixed_size + padding)
-  edit tile = @bytes[@end..@end + max_mixed_size + padding]
+  values_room = extent.width * extent.height + padding
+  @make_room(max_planes_end + values_room)
+  edit tile = @bytes[@end..@end + max_planes_end + values_room]
   tile[0] = mixed_tag
   soft_at = 1 + planes.write(solid, edit tile[1..1 + planes.max_size])
   values_at = soft_at + planes.write(soft, edit tile[soft_at..soft_at + planes.max_size])
-  count = write_values(edit tile[values_at..values_at + size * size + padding])
+  count = write_values(edit tile[values_at..values_at + values_room])
 
   if one_opacity(solid, tile[values_at..values_at + count], extent) is some(opacity) {
     @add_uniform(opacity)

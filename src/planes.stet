@@ -62,6 +62,10 @@ pub inline fn write(plane: Plane, edit bytes: [u8]) -> StoredSize {
 // Reads the plane at the start of `bytes`, which have to go on for a vector's worth after it.
 pub inline fn read(bytes: [u8]) -> Plane {
   changes = bytes.load_le64(0)
+  if changes <= 1 {
+    return [if changes == 0 { 0 } else { bytes.load_le64(8) }; rows.size]
+  }
+
   blank_rows = u64(changes.trailing_zeros())
   var plane = [u64(0); rows.size]
   for top in 0..rows.size by group {

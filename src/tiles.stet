@@ -110,8 +110,8 @@ pub simd fn Tile.opacity_at(self, x: Offset, y: Offset) -> u8 {
   match self {
     :uniform(opacity) => opacity
     :mixed(bytes) => {
-      if ((planes.read_row(bytes, y) >> x) & 1) == 1 { return 255 }
-      soft = planes.read_row(skip_plane(bytes), y)
+      (solid, soft) = @row_bits(y)
+      if ((solid >> x) & 1) == 1 { return 255 }
       if ((soft >> x) & 1) == 0 { return 0 }
 
       above = planes.count_bits(planes.read(skip_plane(bytes)), y)
@@ -143,6 +143,14 @@ pub simd fn Tile.bounds(self, extent: Extent) -> Window? {
 }
 
 // The rest read either kind of tile. A uniform one's pixels go on past its extent.
+
+// Returns one row of the solid plane and of the soft plane.
+pub inline fn Tile.row_bits(self, y: Offset) -> (u64, u64) {
+  match self {
+    :uniform(opacity) => (rows.all_bits_if(opacity == 255), rows.all_bits_if(0 < opacity < 255))
+    :mixed(bytes) => (planes.read_row(bytes, y), planes.read_row(skip_plane(bytes), y))
+  }
+}
 
 pub inline fn Tile.solid_plane(self) -> Plane {
   match self {
