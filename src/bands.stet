@@ -1,12 +1,14 @@
 // A band is one row of a mask's tiles. It keeps them in one list, in the form that they're saved
 // in, which mask/saving.stet describes.
 //
-// Only a Builder makes a band, and it gives any pixels just one form. So a uniform tile never has
-// per-pixel data, and equal bands have equal pixels.
+// A Builder gives any pixels just one form, and a loaded band is put in that form too. So a uniform
+// tile never has per-pixel data, and bands are equal if their pixels are.
+
+part loading
 
 import ./planes { Plane }
 import ./rows
-import ./tiles { Extent, Packed, Tile, padding, size }
+import ./tiles { Extent, Tile, padding, size }
 
 pub const uniform_tag = 0
 pub const mixed_tag = 1
@@ -24,12 +26,14 @@ pub type Band {
 
 pub Band is Equal
 
-fn Band.of(take starts: List<Size>, saved: [u8]) -> Frozen<Band> {
+fn with_padding(saved: [u8]) -> List<u8> {
+  claim result.size == saved.size + padding
+
   var bytes = List<u8>()
   bytes.reserve_exact(saved.size + padding)
   bytes.extend(saved)
   bytes.grow_by(padding, 0)
-  Frozen.of(Band { starts, bytes })
+  bytes
 }
 
 pub inline fn Band.tile(self, column: Int) -> Tile {
@@ -63,7 +67,7 @@ pub type Builder {
   // The tiles so far, which end at `end`, and then junk.
   bytes: List<u8>,
   end: Size,
-}
+} where end <= bytes.size
 
 // A Builder starts with room for this many mixed tiles, or all that it will have. Since that's the
 // same for each band, it tends to get memory that the last one left in the cache.
@@ -79,7 +83,7 @@ pub fn Builder.new(columns: Size) -> Builder {
 pub fn Builder.finish(take self) -> Frozen<Band> {
   var starts = take @starts
   starts.push(@end)
-  Band.of(starts, @bytes[..@end])
+  Frozen.of(Band { starts, bytes: with_padding(@bytes[..@end]) })
 }
 
 inline fn Builder.make_room(edit self, room: Size) {
@@ -134,9 +138,15 @@ pub inline fn Builder.add(
 // Returns the opacity of a tile's pixels, if they all have the same one.
 inline fn one_opacity(solid: Plane, values: [u8], extent: Extent) -> u8? {
   if values.is_empty() {
-    if solid.all(bits => bits == 0) { return 0 }
-    columns = rows.first_bits(extent.width)
-    if solid[..extent.height].all(bits => bits == columns) { return 255 }
+    inside = extent.plane()
+    var shown = u64(0), hidden = u64(0)
+    for y in 0..size {
+      shown |= solid[y]
+      hidden |= inside[y] & ~solid[y]
+    }
+
+    if shown == 0 { return 0 }
+    if hidden == 0 { return 255 }
   } else if values.size == extent.width * extent.height {
     if values[1..] == values[..values.size - 1] { return values[0] }
   }
@@ -191,93 +201,4 @@ simd fn Builder.pack(edit self, pixels: [u8], stride: Size, extent: Extent) {
 
     count
   })
-}
-
-// A band's saved tiles, which have the right sizes but may hold anything.
-pub type Saved { bytes: [u8], starts: List<Size> }
-
-// Splits saved tiles into `count` bands. Returns none unless there are just enough of them.
-pub simd fn split(bytes: [u8], columns: Size, count: Size) -> List<Saved>? {
-  // No tile is smaller than a uniform one, so room is only made for those that could be there.
-  if count > 0 and columns > bytes.size / uniform_size / count { return none }
-
-  var found = List<Saved>(), rest = bytes
-  found.reserve_exact(count)
-  for _ in 0..count {
-    var starts = List<Size>(), end: Size = 0
-    starts.reserve_exact(columns + 1)
-    for _ in 0..columns {
-      starts.push(end)
-      end += try saved_size(rest[end..])
-    }
-
-    starts.push(end)
-    found.push(Saved { bytes: rest[..end], starts })
-    rest = rest[end..]
-  }
-
-  if rest.is_empty() { found } else { none }
-}
-
-// Returns the size of the tile at the start of `bytes`, if a whole one is there.
-inline fn saved_size(bytes: [u8]) -> Size? {
-  if bytes.size < uniform_size { return none }
-  if bytes[0] == uniform_tag { return uniform_size }
-  if bytes[0] != mixed_tag { return none }
-
-  soft_at = 1 + planes.stored_size(try bytes.le64(1))
-  values_at = soft_at + planes.stored_size(try bytes.le64(soft_at))
-  if values_at > bytes.size { return none }
-
-  end = values_at + planes.count_bits(planes.read_unpadded(bytes[soft_at..]), size)
-  if end <= bytes.size { end } else { none }
-}
-
-// Returns none if a pixel is in both planes or outside its tile, or a value isn't soft, since the
-// other code relies on all of that.
-pub simd fn Band.load(saved: Saved, width: Size, height: tiles.Side) -> Frozen<Band>? {
-  band = Band.of(saved.starts, saved.bytes)
-  var is_wasteful = false
-  for column in 0..saved.starts.size - 1 {
-    :mixed(bytes) = band.tile(column) else continue
-    extent = extent_at(column, width, height)
-    Packed { solid, soft, values: padded } = Packed.read(bytes)
-    values = padded[..padded.size - padding]
-
-    inside = extent.plane()
-    var strays = u64(0)
-    for y in 0..size {
-      strays |= (solid[y] & soft[y]) | ((solid[y] | soft[y]) & ~inside[y])
-    }
-
-    if strays != 0 or not rows.are_soft(padded, values.size) { return none }
-
-    planes_size =
-      planes.stored_size(planes.changes_in(solid)) + planes.stored_size(planes.changes_in(soft))
-    if planes_size + padded.size != bytes.size or one_opacity(solid, values, extent) is not none {
-      is_wasteful = true
-    }
-  }
-
-  if is_wasteful { band.rebuilt(width, height) } else { band }
-}
-
-// Returns the band as a Builder would make it, with no repeated rows or uniform tiles spelled out.
-fn Band.rebuilt(self, width: Size, height: tiles.Side) -> Frozen<Band> {
-  var band = Builder(@starts.size - 1)
-  for column in 0..@starts.size - 1 {
-    match @tile(column) {
-      :uniform(opacity) => band.add_uniform(opacity)
-      :mixed(bytes) => {
-        extent = extent_at(column, width, height)
-        Packed { solid, soft, values } = Packed.read(bytes)
-        band.add(solid, soft, extent, (edit room) => {
-          room[..values.size].copy_from(values)
-          values.size - padding
-        })
-      }
-    }
-  }
-
-  band.finish()
 }

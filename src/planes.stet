@@ -19,7 +19,7 @@ const group = 8
 pub inline fn stored_size(changes: u64) -> StoredSize { 8 + 8 * changes.count_ones() }
 
 // Returns a bit for each row that differs from the one above.
-pub inline fn changes_in(plane: Plane) -> u64 {
+inline fn changes_in(plane: Plane) -> u64 {
   var changes = u64(0)
   for top in 0..rows.size by group {
     var above = [u64(0); group]
@@ -37,6 +37,9 @@ pub inline fn changes_in(plane: Plane) -> u64 {
 
   changes
 }
+
+// Returns the size that `write` stores a plane in.
+pub inline fn least_size(plane: Plane) -> StoredSize { stored_size(changes_in(plane)) }
 
 // Stores a plane at the start of `bytes`, and returns its size. It leaves junk after that.
 pub inline fn write(plane: Plane, edit bytes: [u8]) -> StoredSize {
