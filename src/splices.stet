@@ -28,6 +28,10 @@ pub inline fn Quarters.can_splice(self) -> Bool {
 
 inline fn has_values(tile: Tile) -> Bool { tile is :mixed(_) | :uniform(0) | :uniform(255) }
 
+// Hair and outlines seldom have more soft pixels than this in a row. A copy this short is quicker,
+// since it doesn't often cross a cache line.
+const short_row = 16
+
 // Adds the tile that starts at `x` and `y` in the upper left quarter.
 pub simd fn splice(quarters: Quarters, x: Offset, y: Offset, extent: Extent, edit band: Builder) {
   require quarters.can_splice()
@@ -48,17 +52,28 @@ pub simd fn splice(quarters: Quarters, x: Offset, y: Offset, extent: Extent, edi
     soft[k] &= tall_soft[y + k]
   }
 
+  var most_in_a_row = 0
+  for k in 0..size { most_in_a_row = max(most_in_a_row, soft[k].count_ones()) }
+
   band.add(solid, soft, extent, (edit values) => {
+    if most_in_a_row == 0 { return 0 }
+
     upper_height = min(extent.height, size - y)
-    count = copy_values(upper_left, upper_right, x, y, soft[..upper_height], edit values)
-    lower_rows = soft[upper_height..extent.height]
-    count + copy_values(lower_left, lower_right, x, 0, lower_rows, edit values[count..])
+    (upper_rows, lower_rows) = (soft[..upper_height], soft[upper_height..extent.height])
+    if most_in_a_row <= short_row {
+      count = copy_values<short_row>(upper_left, upper_right, x, y, upper_rows, edit values)
+      count
+        + copy_values<short_row>(lower_left, lower_right, x, 0, lower_rows, edit values[count..])
+    } else {
+      count = copy_values<size>(upper_left, upper_right, x, y, upper_rows, edit values)
+      count + copy_values<size>(lower_left, lower_right, x, 0, lower_rows, edit values[count..])
+    }
   })
 }
 
 // Copies the soft values for the new tile's rows `soft`, which start at `x` and `top` in the left
-// tile. Returns how many there were, and leaves junk after them.
-inline fn copy_values(
+// tile, and have at most `n` each. Returns how many there were, and leaves junk after them.
+inline fn copy_values<n>(
   left: Packed,
   right: Packed,
   x: Offset,
@@ -75,11 +90,8 @@ inline fn copy_values(
     (left_bits, right_bits) = (left.soft[top + k], right.soft[top + k])
     start = left_at + (left_bits & skipped).count_ones()
     middle = count + (bits & from_left).count_ones()
-    rows.store(rows.load(left.values[start..start + size]), edit values[count..count + size])
-    rows.store(
-      rows.load(right.values[right_at..right_at + size]),
-      edit values[middle..middle + size],
-    )
+    values[count..count + n].copy_from(left.values[start..start + n])
+    values[middle..middle + n].copy_from(right.values[right_at..right_at + n])
     count += bits.count_ones()
     left_at += left_bits.count_ones()
     right_at += right_bits.count_ones()

@@ -47,7 +47,8 @@ test "a crop across four uniform tiles notices the one that differs" {
 
 test "noise is cropped exactly from any place in a tile" {
   var rng = random.new(1)
-  pixels = rng.bytes(150 * 140).map(byte => if byte % 2 == 0 { byte } else { byte % 4 / 3 * 255 })
+  soft_below = each(0, 40, 128)
+  pixels = rng.bytes(150 * 140).map(byte => if byte < soft_below { byte } else { byte % 2 * 255 })
   picture = Picture { width: 150, height: 140, pixels }
   rect = Rect { x: each(0, 1, 37, 63), y: each(0, 1, 63), width: each(1, 64, 70), height: 66 }
 
