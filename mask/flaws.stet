@@ -2,8 +2,6 @@
 
 part of cutout
 
-import arrays
-
 pub type FlawKind =
   | speck    // Connected pixels that aren't fully clear.
   | pinhole  // Connected pixels that aren't fully solid, and don't reach the mask's border.
@@ -130,12 +128,9 @@ inline fn Mask.candidates_at(self, kind: FlawKind, column: Int, row: Int) -> Pla
 inline fn candidates_in(tile: Tile, kind: FlawKind) -> Plane {
   match kind {
     :speck => tile.shown_plane()
-    :pinhole => arrays.map(tile.solid_plane(), bits => ~bits)
+    :pinhole => tile.see_through_plane()
   }
 }
-
-// A tile's column, and its pixels that could be part of a flaw.
-data Candidates { column: Int, plane: Plane }
 
 // Returns just the last row of `candidates_at`, for a row of tiles above the bottom one.
 inline fn Mask.last_candidates_at(self, kind: FlawKind, column: Int, row: Int) -> u64 {
@@ -148,6 +143,9 @@ inline fn Mask.last_candidates_at(self, kind: FlawKind, column: Int, row: Int) -
     :pinhole => ~(solid & inside)
   }
 }
+
+// A tile's column, and its pixels that could be part of a flaw.
+data Candidates { column: Int, plane: Plane }
 
 // Labels every region, whatever its size.
 simd fn Mask.label_regions(self, kind: FlawKind) -> Finder {

@@ -182,6 +182,13 @@ pub inline fn Tile.shown_plane(self) -> Plane {
   shown
 }
 
+// Returns the pixels that aren't solid.
+pub inline fn Tile.see_through_plane(self) -> Plane {
+  var plane = @solid_plane()
+  for y in 0..size { plane[y] = ~plane[y] }
+  plane
+}
+
 pub inline fn Tile.has_solid_pixel(self) -> Bool {
   match self {
     :uniform(opacity) => opacity == 255
