@@ -71,7 +71,7 @@ pub type Builder {
 
 // A Builder starts with room for this many mixed tiles, or all that it will have. Since that's the
 // same for each band, it tends to get memory that the last one left in the cache.
-const tiles_at_first = 96
+const tiles_at_first = 48
 
 pub fn Builder.new(columns: Size) -> Builder {
   var starts = List<Size>(), bytes = List<u8>()
