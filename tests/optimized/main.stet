@@ -2,6 +2,7 @@
 // a lane at a time, and are too slow for a whole photo. test/optimized.sh runs this.
 
 import cutout { Blend, Mask, Rect }
+import parallel
 import random
 import /bench/scenes { Subject }
 import /demo/sample
@@ -32,6 +33,8 @@ fn main() {
     compare(subject.name, Picture { ..shadow, pixels }, shadow)
   }
 
+  share_between_callers(shadow)
+
   // This area doesn't fit in 32 bits.
   areas = Mask.filled(70_000, 70_000, 255).specks(Int.max_value()).map(speck => speck.area)
   if areas != [4_900_000_000] { fail Mismatch { picture: "a huge mask", call: "specks" } }
@@ -60,6 +63,20 @@ fn compare(name: Str, a: Picture, b: Picture) {
 
   for (call, agrees) in checks {
     if not agrees { fail Mismatch { picture: name, call } }
+  }
+}
+
+// A blend that changes nothing shares the mask's bands. Here several threads take, read and drop
+// those at once.
+fn share_between_callers(picture: Picture) {
+  mask = Mask.from_pixels(picture.width, picture.height, picture.pixels)
+  clear = Mask.filled(picture.width, picture.height, 0)
+  agreed = parallel.filled_by(200, _ => {
+    mask.combine(clear, :union).combine(clear, :subtract).to_pixels() == picture.pixels
+  })
+
+  if agreed.has(false) or not holds(mask, picture) {
+    fail Mismatch { picture: "a shared mask", call: "combine" }
   }
 }
 
