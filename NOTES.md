@@ -16,10 +16,11 @@
 6. A wrong size or a damaged file is refused, and never crashes my program.
 
 ## Other rules
-- A width or a height is from 0 to 2^31 - 1. A mask with no pixels is allowed. Beyond that, only memory limits a mask's size, and even a uniform tile takes a few bytes.
+- A width or a height is from 0 to 2^31 - 1. A mask with no pixels is allowed. Beyond that, only memory limits a mask's size, and even a uniform tile can take a few bytes.
 - "Uniform" covers any one opacity, soft ones too. A tile at the right or bottom edge is judged by its pixels inside the mask.
 - Trimming a fully clear mask returns none.
 - A rectangle that reaches outside the mask is refused, and isn't clipped.
 - Flaws come specks first, each kind in the reading order of their first pixels. A size of 1 or less finds none.
 - If the product itself is below the chosen size, it's reported as a speck.
 - Equal masks are saved as equal bytes.
+- `usage()` counts 1,024 bytes for each mixed tile and one for each of its soft pixels, even where repeated rows or sharing make the mask take less.

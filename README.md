@@ -2,7 +2,7 @@
 
 A Stet package that stores photo cutout masks compactly and exactly, and finds stray specks and pinholes in them.
 
-A mask is cut into tiles of 64 by 64 pixels. A tile with one opacity is stored as just that opacity. Any other has a bit for each solid pixel, a bit for each soft one, and the soft values gathered in a list. SIMD does the sorting, gathering and expanding.
+A mask is cut into tiles of 64 by 64 pixels. A tile with one opacity is stored as just that opacity. Any other has a bit for each solid pixel, a bit for each soft one, and the soft values gathered in a list. A row of bits that's like the one above it isn't stored. Each row of tiles is kept in the form that it's saved in, and masks share the rows that a blend leaves alone. SIMD does the sorting, gathering and expanding, and the rows of tiles are spread over all cores.
 
 ## Using it
 Add it to your project with `stet add PATH/TO/THIS/FOLDER studio/cutout`. An opacity is a byte, from 0 for clear to 255 for solid, and pixels go a row at a time from the top left.
@@ -47,19 +47,28 @@ A *speck* is a connected area of pixels that aren't fully clear. A *pinhole* is 
 demo/main.stet takes a mask from packing to delivery. To try it: `stet build demo/main.stet -o tmp/demo && tmp/demo`.
 
 ## Speed
-These are from bench/main.stet, on one core of a shared 2.7 GHz Xeon with AVX-512, for masks of 6000 by 4000 pixels. Copying those pixels takes about 3 ms there.
+These are from bench/main.stet, on four cores of a shared 2.7 GHz Xeon with AVX-512, for masks of 6000 by 4000 pixels. Copying those pixels takes about 3 ms there. When the machine is quiet, the times fall by up to half.
 
 | | A product with hair | Noise |
 |-|-:|-:|
-| Per-pixel data, from 24 MB | 0.75 MB | 14 MB |
-| Saved | 0.37 MB | 14 MB |
-| Pack | 1 to 3 ms | 14 ms |
-| Expand all | 2 ms | 10 ms |
-| Combine | 0.5 ms | 11 ms |
-| Trim or crop | 0.8 ms | 13 ms |
-| Find flaws | 1 ms | 170 ms |
+| Saved, from 24 MB | 1 MB | 14 MB |
+| Pack | 0.6 ms | 2.3 ms |
+| Expand all | 0.7 ms | 1.7 ms |
+| Combine | 0.3 ms | 4 ms |
+| Crop | 0.25 ms | 1.8 ms |
+| Find flaws below 25 pixels | 0.13 ms | 3.2 ms |
+| Find flaws below 500 pixels | 3 ms | 140 ms |
+| Save | 0.08 ms | 2.7 ms |
+| Load | 0.2 ms | 2.5 ms |
 
-Packing, combining, checking, trimming and saving 2,000 such products takes about 15 seconds. To measure your own machine: `stet build bench/main.stet -o tmp/bench && tmp/bench`.
+- In memory, a mask holds its saved bytes and about 10 more for each tile.
+- Flaws are quickest to find for sizes up to 32. Above that, every area has to be measured.
+- A call on a tiny mask takes under a microsecond.
+- `STET_CORES=1` keeps a program to one core. Inside a server's request, a call uses only one anyway.
+
+bench/batch is a clipping service's job: it packs, combines, checks, trims, saves, loads and expands 2,000 masks, and keeps the last 200. That takes about 7.5 seconds, or 23 on one core, and half of it goes on packing and expanding the whole pictures, which mostly wait for memory. It needs 565 MB, half of which is its twelve unpacked pictures.
+
+To measure your own machine: `stet build bench/main.stet -o tmp/bench && tmp/bench`, and the same with bench/batch/main.stet.
 
 ## What's proved, and what's tested
 No bytes can make `from_bytes` panic, which is proved. These are proved too, for every call that returns:
@@ -68,4 +77,4 @@ No bytes can make `from_bytes` panic, which is proved. These are proved too, for
 - `from_pixels` and `combine` refuse exactly the wrong sizes, and a failed `expand_into` leaves your buffer alone.
 - Every reported flaw's `area` is below the chosen size. That this is its whole connected area, and that none is missed, is only tested.
 
-The rest is only tested: that every opacity comes back exactly, that uniform tiles hold no per-pixel data after packing, combining, cropping or loading, that trimming loses nothing, and that damaged or forged files are refused. The tests compare the package with a plain version (tests/plain.stet) on generated pictures, and test/optimized.sh repeats that on real vector instructions and 24-megapixel masks. Indexes and sums that aren't proved safe are checked at run time.
+The rest is only tested: that every opacity comes back exactly, that uniform tiles hold no per-pixel data after packing, combining, cropping or loading, that trimming loses nothing, and that damaged or forged files are refused. The tests compare the package with a plain version (tests/plain.stet) on generated pictures, and test/optimized.sh repeats that with real vector instructions and threads, and on 24-megapixel masks. Indexes and sums that aren't proved safe are checked at run time.
