@@ -49,3 +49,14 @@ test "one odd pixel makes a tile mixed" {
 
   expect (band_of(pixels, 5, Extent { width: 5, height: 3 }).tile(0) is :mixed(_)) == is_odd
 }
+
+test "a uniform tile holds just its opacity, even if it was saved as a mixed one" {
+  // This is one pixel, in the soft plane.
+  var saved: List<u8> = [mixed_tag]
+  for word in [0, 3, 1, 0] { saved.put_le64(u64(word)) }
+  saved.push(9)
+
+  loaded = Band.load(saved, 1, 1) else panic("the tile is sound")
+  expect loaded.bytes == concat([[u8(uniform_tag), 9], [u8(0); padding]])
+  expect band_of([9], 1, Extent { width: 1, height: 1 }).bytes == loaded.bytes
+}

@@ -2,6 +2,7 @@ import cutout { Mask, Rect }
 import random { Rng }
 import ./pictures
 import ./plain { Picture }
+import ./plain_files
 
 pub fn pack(picture: Picture) -> Mask {
   Mask.from_pixels(picture.width, picture.height, picture.pixels)
@@ -9,6 +10,9 @@ pub fn pack(picture: Picture) -> Mask {
 
 // Expects per-pixel data for just those tiles of the picture that aren't uniform.
 pub fn expect_no_waste(mask: Mask, picture: Picture) {
+  // A mask is saved by copying the bytes that it holds, while `usage` only gives a formula.
+  expect mask.to_bytes() == plain_files.save(picture)
+
   tiles = picture.tiles()
   mixed = tiles.filter(tile => not tile.is_uniform())
   soft_count = mixed.sum(tile => tile.pixels.count(opacity => 0 < opacity < 255))

@@ -3,16 +3,7 @@ import cutout { Mask }
 import random
 import ./helpers { pack }
 import ./pictures
-
-fn with_checksum(take bytes: List<u8>) -> List<u8> {
-  bytes.put_le32(crc.crc32c(0, bytes))
-  bytes
-}
-
-// Returns a file with a good checksum around any tiles.
-fn forged(width: u32, height: u32, tiles: [u8]) -> List<u8> {
-  with_checksum(concat(["CUTM", [u8(1)], width.le_bytes(), height.le_bytes(), tiles]))
-}
+import ./plain_files { file_of, with_checksum }
 
 // Returns a mixed tile whose rows are all alike, down to `height`, and clear from there on.
 fn mixed_tile(solid: u64, soft: u64, height: Int, values: [u8]) -> List<u8> {
@@ -33,8 +24,10 @@ fn small_mask() -> Mask {
 test "a saved mask comes back the same" (seed: u32) {
   var rng = random.new(seed)
   picture = pictures.any_picture(edit rng)
-  mask = Mask.from_bytes(pack(picture).to_bytes())
+  saved = pack(picture).to_bytes()
+  mask = Mask.from_bytes(saved)
 
+  expect plain_files.load(saved) == picture
   expect mask.to_pixels() == picture.pixels
   expect mask == pack(picture)
 }
@@ -45,7 +38,7 @@ test "a mask with no pixels keeps its size" {
 }
 
 test "the format stays as it is, so that old files can be read" {
-  bytes = forged(65, 1, mixed_tile(1, 2, 1, [9]) + [0, 7])
+  bytes = file_of(65, 1, mixed_tile(1, 2, 1, [9]) + [0, 7])
   expect small_mask().to_bytes() == bytes
   expect Mask.from_bytes(bytes) == small_mask()
 }
@@ -68,7 +61,7 @@ test "other files and other versions are told apart from damage" {
 }
 
 test "a forged file whose parts don't agree is refused" {
-  expect Mask.from_bytes(forged(2, 1, mixed_tile(1, 2, 1, [9]))).to_pixels() == [255, 9]
+  expect Mask.from_bytes(file_of(2, 1, mixed_tile(1, 2, 1, [9]))).to_pixels() == [255, 9]
 
   tiles: List<u8> = each(
     mixed_tile(3, 2, 1, [9]),     // A pixel is both solid and soft.
@@ -80,30 +73,30 @@ test "a forged file whose parts don't agree is refused" {
     mixed_tile(1, 2, 1, [9, 9]),
     concat([[u8(2), 0]]),  // There's no such tag.
   )
-  expect Mask.from_bytes(forged(2, 1, tiles)) fails :damaged
+  expect Mask.from_bytes(file_of(2, 1, tiles)) fails :damaged
 }
 
 test "a huge declared size is refused without room being made for it" {
   side = each(u32(cutout.max_side), u32.max_value())
-  expect Mask.from_bytes(forged(side, side, [0, 255])) fails :damaged
+  expect Mask.from_bytes(file_of(side, side, [0, 255])) fails :damaged
 }
 
 test "a uniform tile that was saved as mixed loses its per-pixel data" {
-  expect Mask.from_bytes(forged(2, 1, mixed_tile(0, 3, 1, [9, 9]))) == Mask.filled(2, 1, 9)
+  expect Mask.from_bytes(file_of(2, 1, mixed_tile(0, 3, 1, [9, 9]))) == Mask.filled(2, 1, 9)
 }
 
 test "a row that was saved though it's like the one above makes no difference" {
   var tile: List<u8> = [1]
   for word in [7, 1, 1, 0, 0] { tile.put_le64(u64(word)) }
 
-  expect Mask.from_bytes(forged(2, 2, tile)) == Mask.from_pixels(2, 2, [255, 0, 255, 0])
+  expect Mask.from_bytes(file_of(2, 2, tile)) == Mask.from_pixels(2, 2, [255, 0, 255, 0])
 }
 
 test "a value that isn't soft is refused anywhere in a tile" {
   var values = List.filled(150, u8(9))
   values[each(0, 63, 64, 127, 128, 149)] = u8(each(0, 255))
 
-  expect Mask.from_bytes(forged(64, 3, mixed_tile(0, (1 << 50) - 1, 3, values))) fails :damaged
+  expect Mask.from_bytes(file_of(64, 3, mixed_tile(0, (1 << 50) - 1, 3, values))) fails :damaged
 }
 
 test "a change under a forged checksum is refused, or gives a sound mask" {
