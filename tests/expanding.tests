@@ -1,6 +1,6 @@
 import cutout { Mask, Rect, TileId }
 import random
-import ./helpers { any_rect_in, expect_holds, pack }
+import ./helpers { expect_holds, pack }
 import ./pictures
 import ./plain { Picture }
 
@@ -10,7 +10,7 @@ test "the whole mask, or any rectangle, expands to the pixels that were packed" 
   mask = pack(picture)
   expect_holds(mask, picture)
 
-  rect = any_rect_in(edit rng, picture)
+  rect = pictures.any_rect_in(edit rng, picture)
   expected = picture.crop(rect.x, rect.y, rect.width, rect.height).pixels
   expect mask.expand(rect) == expected
 

@@ -1,6 +1,4 @@
-import cutout { Mask, Rect }
-import random { Rng }
-import ./pictures
+import cutout { Mask }
 import ./plain { Picture }
 import ./plain_files
 
@@ -29,12 +27,4 @@ pub fn expect_holds(mask: Mask, picture: Picture) {
   expect Picture { width: mask.width, height: mask.height, pixels: mask.to_pixels() } == picture
   expect_no_waste(mask, picture)
   expect mask == pack(picture)
-}
-
-pub fn any_rect_in(edit rng: Rng, picture: Picture) -> Rect {
-  x = pictures.any_place(edit rng, picture.width / 2)
-  y = pictures.any_place(edit rng, picture.height / 2)
-  width = pictures.any_place(edit rng, picture.width - x)
-  height = pictures.any_place(edit rng, picture.height - y)
-  Rect { x, y, width, height }
 }

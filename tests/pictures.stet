@@ -1,6 +1,7 @@
 // Makes random pictures that favor what's hard for tiles: edges on or beside a tile's edge, large
 // flat areas, thin lines, and opacities that are only just soft.
 
+import cutout { Rect }
 import random { Rng }
 import ./plain { Picture }
 
@@ -11,6 +12,14 @@ pub fn any_side(edit rng: Rng) -> Int { max(any_place(edit rng, 193), 1) }
 pub fn any_place(edit rng: Rng, limit: Int) -> Int {
   near_edge = rng.below(limit / 64 + 2) * 64 + rng.below(3) - 1
   if rng.chance(0.6) { near_edge.clamp(0, limit) } else { rng.below(limit + 1) }
+}
+
+pub fn any_rect_in(edit rng: Rng, picture: Picture) -> Rect {
+  x = any_place(edit rng, picture.width / 2)
+  y = any_place(edit rng, picture.height / 2)
+  width = any_place(edit rng, picture.width - x)
+  height = any_place(edit rng, picture.height - y)
+  Rect { x, y, width, height }
 }
 
 fn any_opacity(edit rng: Rng) -> u8 {

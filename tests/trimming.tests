@@ -1,13 +1,13 @@
 import cutout { Mask, Rect }
 import random
-import ./helpers { any_rect_in, expect_holds, pack }
+import ./helpers { expect_holds, pack }
 import ./pictures
 import ./plain { Picture }
 
 test "a crop has the rectangle's pixels, and wastes no storage" (seed: u32) {
   var rng = random.new(seed)
   picture = pictures.any_picture(edit rng)
-  rect = any_rect_in(edit rng, picture)
+  rect = pictures.any_rect_in(edit rng, picture)
 
   expect_holds(pack(picture).crop(rect), picture.crop(rect.x, rect.y, rect.width, rect.height))
 }

@@ -1,0 +1,90 @@
+// Compares every call on a mask with the plain version. Both the ordinary tests and the optimized
+// build use it.
+
+import cutout { Blend, Mask, Patch, Rect, TileId }
+import random { Rng }
+import ./pictures
+import ./plain { Picture }
+import ./plain_files
+
+pub data Mismatch { call: Text }
+
+pub fn check(call: Str, agrees: Bool) {
+  if not agrees { fail Mismatch { call } }
+}
+
+// Says whether the mask has the picture's pixels, in just the bytes that the format needs for them.
+pub fn holds(mask: Mask, picture: Picture) -> Bool {
+  mask.to_pixels() == picture.pixels and mask.to_bytes() == plain_files.save(picture)
+}
+
+// Checks that a mask acts as `picture` in every call, including each blend with `other`.
+pub fn compare(mask: Mask, picture: Picture, other: Picture, rect: Rect) {
+  check("to_pixels", holds(mask, picture))
+  check("from_bytes", Mask.from_bytes(mask.to_bytes()) == mask)
+  compare_rect(mask, picture, rect)
+  compare_tiles(mask, picture)
+  compare_trim(mask, picture)
+
+  (x, y) = (picture.width / 2, picture.height - 1)
+  check("opacity_at", mask.opacity_at(x, y) == picture.at(x, y))
+
+  flaws = picture.flaws(Int.max_value())
+  check("flaws", mask.flaws(Int.max_value()) == flaws)
+  check("small flaws", mask.flaws(32) == flaws.filter(flaw => flaw.area < 32))
+
+  other_mask = Mask.from_pixels(other.width, other.height, other.pixels)
+  for blend in Blend.all {
+    check(blend.name, holds(mask.combine(other_mask, blend), picture.combine(other, blend)))
+  }
+}
+
+fn compare_rect(mask: Mask, picture: Picture, rect: Rect) {
+  inner = picture.crop(rect.x, rect.y, rect.width, rect.height)
+  check("crop", holds(mask.crop(rect), inner))
+  check("expand", mask.expand(rect) == inner.pixels)
+
+  var used_buffer = List.filled(inner.pixels.size, u8(99))
+  mask.expand_into(rect, edit used_buffer)
+  check("expand_into", used_buffer == inner.pixels)
+}
+
+fn compare_tiles(mask: Mask, picture: Picture) {
+  columns = picture.width.ceil_div(64)
+  var ids = List<TileId>(), mixed = List<TileId>(), patches = List<Patch>()
+  for number, tile in picture.tiles() {
+    id = TileId { column: number % columns, row: number / columns }
+    rect = Rect { x: id.column * 64, y: id.row * 64, width: tile.width, height: tile.height }
+    ids.push(id)
+    patches.push(Patch { rect, pixels: tile.pixels })
+    if not tile.is_uniform() { mixed.push(id) }
+  }
+
+  check("expand_tiles", mask.expand_tiles(ids.reversed()) == patches.reversed())
+  check("mixed_tiles", mask.mixed_tiles() == mixed)
+  check("usage", mask.usage().mixed_tiles == mixed.size)
+}
+
+fn compare_trim(mask: Mask, picture: Picture) {
+  (trimmed, bounds) = (mask.trim(), picture.bounds())
+  check("bounds", mask.bounds() == bounds and trimmed?.rect == bounds)
+  if trimmed is some(cutout.Trimmed { rect, mask: rest }) {
+    check("trim", holds(rest, picture.crop(rect.x, rect.y, rect.width, rect.height)))
+  }
+}
+
+// Checks that a file is refused just if the plain version refuses it, and that otherwise its mask
+// can be used like any other. Returns whether it was accepted.
+pub fn compare_loading(edit rng: Rng, file: [u8]) -> Bool {
+  expected = plain_files.load(file)
+  mask = Mask.from_bytes(file) catch _ {
+    check("from_bytes, which refused a sound file", expected is none)
+    return false
+  }
+
+  picture = expected else fail Mismatch { call: "from_bytes, which accepted a bad file" }
+  check("==", mask == Mask.from_pixels(picture.width, picture.height, picture.pixels))
+  other = pictures.any_picture_of_size(edit rng, picture.width, picture.height)
+  compare(mask, picture, other, pictures.any_rect_in(edit rng, picture))
+  true
+}
