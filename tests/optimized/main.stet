@@ -1,24 +1,20 @@
 // Compares the package with the plain version in an optimized build. Ordinary tests run vector code
 // a lane at a time, and are too slow for a whole photo. test/optimized.sh runs this.
 
-import cutout { Blend, Mask, Rect }
+import cutout { Mask, Rect }
 import parallel
-import random
+import random { Rng }
 import /bench/scenes { Subject }
 import /demo/sample
+import ../comparing { holds }
+import ../forgeries { Fault }
 import ../pictures
 import ../plain { Picture }
 
 data Mismatch { picture: Text, call: Text }
 
 fn main() {
-  for seed in 0..1500 {
-    var rng = random.new(seed)
-    a = pictures.any_picture(edit rng)
-    compare("seed {seed}", a, pictures.any_picture_of_size(edit rng, a.width, a.height))
-    dust = pictures.any_dust(edit rng)
-    compare("dust {seed}", dust, pictures.any_picture_of_size(edit rng, dust.width, dust.height))
-  }
+  _ = parallel.filled_by(1500, seed => compare_generated(seed))
 
   (width, height) = (6000, 4000)
   photo = Picture { width, height, pixels: sample.pompom(width, height, seed: 1) }
@@ -33,6 +29,8 @@ fn main() {
     compare(subject.name, Picture { ..shadow, pixels }, shadow)
   }
 
+  compare_files("a shadow", edit rng, shadow)
+
   share_between_callers(shadow)
 
   // This area doesn't fit in 32 bits.
@@ -41,28 +39,45 @@ fn main() {
   Console.print("The package agrees with the plain version.")
 }
 
-fn compare(name: Str, a: Picture, b: Picture) {
-  mask = Mask.from_pixels(a.width, a.height, a.pixels)
-  other = Mask.from_pixels(b.width, b.height, b.pixels)
-  inner = Rect { x: a.width / 5, y: a.height / 7, width: a.width / 2, height: a.height / 2 }
-  (x, y) = (a.width / 2, a.height - 1)
-  flaws = a.flaws(Int.max_value())
+fn compare_generated(seed: Int) {
+  var rng = random.new(seed)
+  a = pictures.any_picture(edit rng)
+  b = pictures.any_picture_of_size(edit rng, a.width, a.height)
+  compare("seed {seed}", a, b)
+  dust = pictures.any_dust(edit rng)
+  compare("dust {seed}", dust, pictures.any_picture_of_size(edit rng, dust.width, dust.height))
+  compare("seed {seed}, swapped", b, a, pictures.any_rect_in(edit rng, b))
+  compare_files("seed {seed}", edit rng, if seed % 4 == 0 { dust } else { a })
+}
 
-  var checks: List<(Text, Bool)> = [
-    ("from_pixels", holds(mask, a)),
-    ("opacity_at", mask.opacity_at(x, y) == a.at(x, y)),
-    ("crop", holds(mask.crop(inner), a.crop(inner.x, inner.y, inner.width, inner.height))),
-    ("bounds", mask.bounds() == a.bounds()),
-    ("flaws", mask.flaws(Int.max_value()) == flaws),
-    ("small flaws", mask.flaws(32) == flaws.filter(flaw => flaw.area < 32)),
-    ("from_bytes", Mask.from_bytes(mask.to_bytes()) == mask),
+fn compare(name: Str, a: Picture, b: Picture, rect: Rect? = none) {
+  inner = Rect { x: a.width / 5, y: a.height / 7, width: a.width / 2, height: a.height / 2 }
+  mask = Mask.from_pixels(a.width, a.height, a.pixels)
+  comparing.compare(mask, a, b, rect else inner) catch comparing.Mismatch { call } {
+    fail Mismatch { picture: name, call }
+  }
+}
+
+// Loads a picture's file once it's been forged in each way, had a bit flipped, or been cut short.
+fn compare_files(name: Str, edit rng: Rng, picture: Picture) {
+  wasteful = forgeries.wasteful(edit rng, picture)
+  at = rng.below(wasteful.size)
+  var flipped = copy wasteful
+  flipped[at] ^= u8(1) << rng.below(8)
+
+  var files: List<(Text, List<u8>)> = [
+    ("cut short", copy wasteful[..at]),
+    ("flipped", flipped),
+    ("wasteful", wasteful),
   ]
-  for blend in Blend.all {
-    checks.push((blend.name, holds(mask.combine(other, blend), a.combine(b, blend))))
+  for fault in Fault.all {
+    files.push((fault.name, forgeries.faulty(edit rng, picture, fault)))
   }
 
-  for (call, agrees) in checks {
-    if not agrees { fail Mismatch { picture: name, call } }
+  for (change, file) in files {
+    _ = comparing.compare_loading(edit rng, file) catch comparing.Mismatch { call } {
+      fail Mismatch { picture: "{name}, {change}", call }
+    }
   }
 }
 
@@ -78,10 +93,4 @@ fn share_between_callers(picture: Picture) {
   if agreed.has(false) or not holds(mask, picture) {
     fail Mismatch { picture: "a shared mask", call: "combine" }
   }
-}
-
-// Says whether the mask has the picture's pixels, and per-pixel data only where they vary.
-fn holds(mask: Mask, picture: Picture) -> Bool {
-  mask.to_pixels() == picture.pixels
-    and mask.usage().mixed_tiles == picture.tiles().count(tile => not tile.is_uniform())
 }
