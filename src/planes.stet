@@ -152,6 +152,8 @@ inline fn store_group(words: [u64; group], edit bytes: [u8], at: StoredSize) {
 
 // Reads the plane at the start of `bytes`, which have to go on for a vector's worth after it.
 pub inline fn read(bytes: [u8]) -> Plane {
+  proved require size_at(bytes) + 8 * group <= bytes.size
+  claim never panics
   claim result == plane_at(bytes)
 
   changes = bytes.load_le64(0)

@@ -1,7 +1,11 @@
 // Reads a tile, which is up to 64 by 64 pixels. bands.stet makes and keeps them.
 
+part proofs/tiles
+
 import masks
-import ./planes { Plane }
+import ./grids { cell }
+import ./parts { Content, after_plane, parts_at, parts_size }
+import ./planes { Plane, ones_above }
 import ./rows { Row }
 
 pub const size = rows.size
@@ -38,13 +42,35 @@ pub const scratch_size = size * size + padding
 // A mixed tile's bytes are its solid plane, its soft plane, its soft values and the padding.
 pub type Tile = uniform(u8) | mixed([u8])
 
+pub spec fn Tile.content(self) -> Content {
+  match self {
+    :uniform(opacity) => :uniform(opacity)
+    :mixed(bytes) => :mixed(parts_at(bytes))
+  }
+}
+
+pub inline spec fn Tile.pixel(self, x: Int, y: Int) -> u8 { @content().pixel(x, y) }
+
+// Says that a mixed tile's bytes are just its parts and the padding, and that the parts agree.
+pub spec fn is_readable(bytes: [u8]) -> Bool {
+  bytes.size == parts_size(bytes) + padding and parts_at(bytes).agree()
+}
+
+pub spec fn Tile.is_readable(self) -> Bool {
+  if self is :mixed(bytes) { is_readable(bytes) }
+}
+
 // A mixed tile whose planes have been read. A pixel that's in neither plane is clear, and so is
 // each one outside the tile's extent. `values` has the soft pixels' opacities in reading order, and
 // then the padding.
 pub data Packed { solid: Plane, soft: Plane, values: [u8] }
 
 // Returns a mixed tile's bytes from its next plane on.
-inline fn skip_plane(bytes: [u8]) -> [u8] { bytes[planes.stored_size(bytes.load_le64(0))..] }
+inline fn skip_plane(bytes: [u8]) -> [u8] {
+  claim result == after_plane(bytes)
+
+  bytes[planes.stored_size(bytes.load_le64(0))..]
+}
 
 inline fn values_in(bytes: [u8]) -> [u8] { skip_plane(skip_plane(bytes)) }
 
@@ -58,24 +84,71 @@ pub inline fn Packed.read(bytes: [u8]) -> Packed {
 
 // Writes a window of a mixed tile to the start of `pixels`, whose rows are `stride` apart.
 pub simd fn expand(bytes: [u8], window: Window, edit pixels: [u8], stride: Size) {
+  proved require is_readable(bytes), window.right - window.left <= stride
+  proved require (window.bottom - window.top - 1) * stride + window.right - window.left
+    <= pixels.size
+  claim never panics
+  claim has_expanded(bytes, window, old pixels, pixels, stride, window.bottom - window.top)
+
   width = window.right - window.left
   if width == size {
-    each_row(bytes, window, (y, row) => rows.store(row, edit pixels[y * stride..][..size]))
+    each_row(bytes, window, (y, row) => {
+      invariant has_expanded(bytes, window, old pixels, pixels, stride, y)
+
+      spec before = pixels
+      proof grids.rows_are_apart(stride, y, window.bottom - window.top - 1)
+      rows.store(row, edit pixels[y * stride..][..size])
+      proof row_is_expanded(bytes, window, old pixels, before, pixels, stride, y, row)
+    })
   } else {
     var whole_row = [u8(0); size]
     each_row(bytes, window, (y, row) => {
+      invariant has_expanded(bytes, window, old pixels, pixels, stride, y)
+
+      spec before = pixels
+      proof grids.rows_are_apart(stride, y, window.bottom - window.top - 1)
       rows.store(row, edit whole_row)
       pixels[y * stride..][..width].copy_from(whole_row[window.left..window.right])
+      proof row_is_expanded(bytes, window, old pixels, before, pixels, stride, y, row)
     })
   }
 }
 
+// Says that `pixels` starts with the window's first `height` rows, and is otherwise as it was.
+pub spec fn has_expanded(
+  bytes: [u8],
+  window: Window,
+  was: [u8],
+  pixels: [u8],
+  stride: Int,
+  height: Int,
+) -> Bool {
+  pixels.size == was.size and every y in 0..size {
+    every x in 0..stride {
+      cell(pixels, stride, x, y)
+        == if y < height and x < window.right - window.left {
+          some(parts_at(bytes).pixel(window.left + x, window.top + y))
+        } else {
+          cell(was, stride, x, y)
+        }
+    }
+  }
+}
+
+spec fn is_row(row: Row, bytes: [u8], y: Int) -> Bool {
+  every x in 0..size { row[x] == parts_at(bytes).pixel(x, y) }
+}
+
 // Visits each whole row that a window touches, along with its number in the window.
 inline fn each_row(bytes: [u8], window: Window, visit: fn(Int, Row)) {
+  proved require is_readable(bytes)
+
   values = values_in(bytes)
   if values.size == size * size + padding {
     for y in window.top..window.bottom {
-      visit(y - window.top, rows.load(values[y * size..][..size]))
+      row = rows.load(values[y * size..][..size])
+      proof full_row_is_right(bytes, y, row)
+      visit(y - window.top, row)
     }
 
     return
@@ -83,15 +156,25 @@ inline fn each_row(bytes: [u8], window: Window, visit: fn(Int, Row)) {
 
   (solid, soft) = (planes.read(bytes), planes.read(skip_plane(bytes)))
   if values.size == padding {
-    for y in window.top..window.bottom { visit(y - window.top, rows.hard_row(solid[y])) }
+    for y in window.top..window.bottom {
+      row = rows.hard_row(solid[y])
+      proof hard_row_is_right(bytes, y, row)
+      visit(y - window.top, row)
+    }
+
     return
   }
 
   var counts = [u64(0); size], start = planes.count_bits(soft, window.top)
   for y in 0..size { counts[y] = rows.bits_before_bytes(soft[y]) }
   for y in window.top..window.bottom {
+    invariant start == ones_above(soft, y)
+
+    proof planes.count_grows(soft, y, size)
     row = rows.scatter(solid[y], soft[y], counts[y], rows.load(values[start..start + size]))
+    proof scattered_row_is_right(bytes, y, row)
     visit(y - window.top, row)
+    proof rows.all_ones_are_counted(soft[y])
     start += soft[y].count_ones()
   }
 }
@@ -107,10 +190,16 @@ pub inline fn Tile.value_count(self) -> Int {
 }
 
 pub simd fn Tile.opacity_at(self, x: Offset, y: Offset) -> u8 {
+  proved require @is_readable()
+  claim never panics
+  claim result == @pixel(x, y)
+
   match self {
     :uniform(opacity) => opacity
     :mixed(bytes) => {
       (solid, soft) = @row_bits(y)
+      proof parts.planes_sort_pixels(parts_at(bytes), x, y)
+      proof rows.first_ones_are_counted(soft, x)
       if ((solid >> x) & 1) == 1 { return 255 }
       if ((soft >> x) & 1) == 0 { return 0 }
 
@@ -122,16 +211,28 @@ pub simd fn Tile.opacity_at(self, x: Offset, y: Offset) -> u8 {
 
 // Returns the smallest window that holds every pixel that isn't clear, if there is one.
 pub simd fn Tile.bounds(self, extent: Extent) -> Window? {
+  proved require @is_readable(), @content().is_sound(extent.width, extent.height)
+  claim never panics
+  claim has_bounds(@content(), extent, result)
+
   match self {
     :uniform(0) => none
     :uniform(_) => Window { left: 0, top: 0, right: extent.width, bottom: extent.height }
     :mixed(_) => {
       shown = @shown_plane()
       var columns = u64(0)
-      for y in 0..size { columns |= shown[y] }
+      for y in 0..size {
+        invariant every x in 0..size {
+          has_bit(columns, x) == any above in 0..y { has_bit(shown[above], x) }
+        }
+
+        columns |= shown[y]
+      }
+
       shown_rows = masks.bitmask_x64(y => shown[y] != 0)
 
       // A mixed tile always has a pixel that isn't clear.
+      proof bits_give_bounds(@content(), extent, shown, columns, shown_rows)
       Window {
         left: columns.trailing_zeros(),
         top: shown_rows.trailing_zeros(),
@@ -142,10 +243,34 @@ pub simd fn Tile.bounds(self, extent: Extent) -> Window? {
   }
 }
 
+// Says that `bounds` holds every pixel that shows, and that each of its sides touches one.
+pub spec fn has_bounds(tile: Content, extent: Extent, bounds: Window?) -> Bool {
+  (every y in 0..extent.height {
+    every x in 0..extent.width {
+      tile.pixel(x, y) == 0
+        or (bounds is some(box) and box.left <= x < box.right and box.top <= y < box.bottom)
+    }
+  })
+    and if bounds is some(box) {
+      box.right <= extent.width
+        and box.bottom <= extent.height
+        and (any y in 0..extent.height { tile.pixel(box.left, y) != 0 })
+        and (any y in 0..extent.height { tile.pixel(box.right - 1, y) != 0 })
+        and (any x in 0..extent.width { tile.pixel(x, box.top) != 0 })
+        and (any x in 0..extent.width { tile.pixel(x, box.bottom - 1) != 0 })
+    }
+}
+
 // The rest read either kind of tile. A uniform one's pixels go on past its extent.
 
 // Returns one row of the solid plane and of the soft plane.
 pub inline fn Tile.row_bits(self, y: Offset) -> (u64, u64) {
+  proved require @is_readable()
+  claim never panics
+  claim every x in 0..size { has_bit(result.0, x) == (@pixel(x, y) == 255) }
+  claim every x in 0..size { has_bit(result.1, x) == (0 < @pixel(x, y) < 255) }
+  claim if self is :mixed(bytes) { result.1 == parts_at(bytes).soft[y] }
+
   match self {
     :uniform(opacity) => (rows.all_bits_if(opacity == 255), rows.all_bits_if(0 < opacity < 255))
     :mixed(bytes) => (planes.read_row(bytes, y), planes.read_row(skip_plane(bytes), y))
@@ -153,6 +278,12 @@ pub inline fn Tile.row_bits(self, y: Offset) -> (u64, u64) {
 }
 
 pub inline fn Tile.solid_plane(self) -> Plane {
+  proved require @is_readable()
+  claim never panics
+  claim every y in 0..size {
+    every x in 0..size { has_bit(result[y], x) == (@pixel(x, y) == 255) }
+  }
+
   match self {
     :uniform(opacity) => [rows.all_bits_if(opacity == 255); size]
     :mixed(bytes) => planes.read(bytes)
@@ -160,6 +291,14 @@ pub inline fn Tile.solid_plane(self) -> Plane {
 }
 
 pub inline fn Tile.soft_plane(self) -> Plane {
+  proved require @is_readable()
+  claim never panics
+  claim every y in 0..size {
+    every x in 0..size { has_bit(result[y], x) == (0 < @pixel(x, y) < 255) }
+  }
+
+  claim if self is :mixed(bytes) { result == parts_at(bytes).soft }
+
   match self {
     :uniform(opacity) => [rows.all_bits_if(0 < opacity < 255); size]
     :mixed(bytes) => planes.read(skip_plane(bytes))
@@ -176,6 +315,12 @@ const no_values = [u8(0); padding]
 
 // Returns the pixels that aren't clear.
 pub inline fn Tile.shown_plane(self) -> Plane {
+  proved require @is_readable()
+  claim never panics
+  claim every y in 0..size {
+    every x in 0..size { has_bit(result[y], x) == (@pixel(x, y) != 0) }
+  }
+
   var shown = @solid_plane()
   soft = @soft_plane()
   for y in 0..size { shown[y] |= soft[y] }
@@ -184,6 +329,12 @@ pub inline fn Tile.shown_plane(self) -> Plane {
 
 // Returns the pixels that aren't solid.
 pub inline fn Tile.see_through_plane(self) -> Plane {
+  proved require @is_readable()
+  claim never panics
+  claim every y in 0..size {
+    every x in 0..size { has_bit(result[y], x) == (@pixel(x, y) != 255) }
+  }
+
   var plane = @solid_plane()
   for y in 0..size { plane[y] = ~plane[y] }
   plane
@@ -198,6 +349,14 @@ pub inline fn Tile.has_solid_pixel(self) -> Bool {
 
 // Says whether every pixel is solid or clear.
 pub inline fn Tile.is_hard(self) -> Bool {
+  proved require @is_readable()
+  claim never panics
+  claim if result {
+    every y in 0..size {
+      every x in 0..size { @pixel(x, y) is 0 | 255 }
+    }
+  }
+
   match self {
     :uniform(opacity) => opacity == 0 or opacity == 255
     :mixed(_) => @value_count() == 0
@@ -206,6 +365,12 @@ pub inline fn Tile.is_hard(self) -> Bool {
 
 // Writes the first `height` rows, one right after another.
 pub inline fn Tile.write_rows(self, height: Side, edit pixels: [u8]) {
+  proved require @is_readable(), height * size <= pixels.size
+  claim never panics
+  claim every y in 0..height {
+    every x in 0..size { cell(pixels, size, x, y) == @pixel(x, y) }
+  }
+
   match self {
     :uniform(opacity) => pixels[..height * size].fill(opacity)
     :mixed(bytes) =>

@@ -31,6 +31,14 @@ pub proof fn no_bits_count_zero(bits: u64, count: Count) {
   if count > 0 { no_bits_count_zero(bits, count - 1) }
 }
 
+pub proof fn ends_are_set(bits: u64) {
+  require bits != 0
+  claim has_bit(bits, bits.trailing_zeros()) and has_bit(bits, bits.bit_width() - 1)
+  claim every k in 0..size {
+    if has_bit(bits, k) { bits.trailing_zeros() <= k < bits.bit_width() }
+  }
+}
+
 // Two stretches that have the same bits have as many ones.
 pub proof fn same_bits_count_alike(a: u64, a_start: Int, b: u64, b_start: Int, count: Int) {
   require a_start >= 0, b_start >= 0, count >= 0
