@@ -13,10 +13,12 @@ import parallel
 import ./src/bands { Band, Builder }
 import ./src/blends
 import ./src/floods { Strip }
+import ./src/parts { Content }
 import ./src/planes { Plane }
 import ./src/regions { Finder, Region }
 import ./src/rows { Row }
 import ./src/splices { Quarters }
+import ./src/swatches { Swatch }
 import ./src/tiles { Extent, Tile, Window }
 
 // A tile's width and height in pixels. Those at the right and bottom edges may be smaller.
@@ -68,6 +70,16 @@ pub type Mask {
 }
 
 pub Mask is Equal
+
+// The opacity that a mask holds at a place inside it. The claims about each call are stated in
+// this.
+pub spec fn Mask.pixel(self, x: Int, y: Int) -> u8 {
+  @content(x / tile_size, y / tile_size).pixel(x % tile_size, y % tile_size)
+}
+
+spec fn Mask.content(self, column: Int, row: Int) -> Content {
+  if 0 <= row < @bands.size { @bands[row].content(column) } else { :uniform(0) }
+}
 
 // Returns a mask that has one opacity everywhere.
 pub fn Mask.filled(width: Int, height: Int, opacity: u8) -> Mask fails Error {

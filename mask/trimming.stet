@@ -86,7 +86,7 @@ fn Mask.cut(self, rect: Rect) -> Mask {
       } else if x == 0 and y == 0 and extent == @extent(first, top / tile_size) {
         band.add_copies(upper, first, first + 1)
       } else if quarters.can_splice() {
-        splices.splice(quarters, x, y, extent, edit band)
+        splices.splice(quarters, x, y, extent, @swatch_at(left, top, extent), edit band)
       } else {
         @repack(left, top, extent, edit band)
       }
@@ -94,6 +94,10 @@ fn Mask.cut(self, rect: Rect) -> Mask {
 
     band.finish()
   })
+}
+
+fn Mask.swatch_at(self, _left: Int, _top: Int, _extent: Extent) -> ProofOnly<Swatch> {
+  proof_only(Swatch.of(_extent, (x, y) => @pixel(_left + x, _top + y)))
 }
 
 // Adds the tile whose top left pixel is at `x` and `y` to another mask's band.

@@ -1,7 +1,12 @@
 // The ways to combine two masks, for a pixel, a tile and a band.
 
+part proofs/blends
+
 import ./bands { Band, Builder }
+import ./grids { cell }
+import ./parts { Content }
 import ./rows
+import ./swatches { Swatch }
 import ./tiles { Extent, Tile }
 
 pub type Blend =
@@ -57,6 +62,7 @@ spec fn hard_opacity(solid: u64, k: tiles.Offset) -> u8 {
 // Blends each of `pixels` with the same one of `others`.
 inline fn blend_in_place(blend: Blend, edit pixels: [u8], others: [u8]) {
   require pixels.size == others.size
+  claim every k in 0..pixels.size { pixels[k] == blend_pixels(blend, (old pixels)[k], others[k]) }
 
   // Each blend has its own loop, since a loop with the choice inside it would work out all four.
   match blend {
@@ -96,6 +102,27 @@ fn shortcut(blend: Blend, a: u8?, b: u8?) -> Shortcut? {
   }
 }
 
+spec fn blended(blend: Blend, a: Content, b: Content, extent: Extent) -> Swatch {
+  Swatch.of(extent, (x, y) => blend_pixels(blend, a.pixel(x, y), b.pixel(x, y)))
+}
+
+// Says that `tile` is the blend of two bands' tiles in one column.
+pub spec fn is_blend(
+  tile: Content,
+  blend: Blend,
+  a: Band,
+  b: Band,
+  column: Int,
+  width: Size,
+  height: tiles.Side,
+) -> Bool {
+  opaque
+
+  0 <= column * tiles.size < width
+    and blended(blend, a.content(column), b.content(column), bands.extent_at(column, width, height))
+      .is_held_by(tile)
+}
+
 // Blends two bands of this size in pixels. If that leaves one as it is, it's shared.
 pub fn blend_bands(
   blend: Blend,
@@ -104,6 +131,19 @@ pub fn blend_bands(
   width: Size,
   height: tiles.Side,
 ) -> Frozen<Band> {
+  proved require width > 0, a.is_sound(width, height), b.is_sound(width, height)
+  claim never panics
+  claim result.columns() == a.columns()
+  claim every column in 0..a.columns() {
+    is_blend(result.content(column), blend, a, b, column, width, height)
+  }
+
+  prove every column in 0..a.columns() {
+    is_shortcut(blend, a.uniform_opacity(), b.uniform_opacity(), a, b, column, width, height)
+  } by {
+    shortcut_is_blend(blend, a.uniform_opacity(), b.uniform_opacity(), a, b, column, width, height)
+  }
+
   match shortcut(blend, a.uniform_opacity(), b.uniform_opacity()) {
     some(:first) => return a
     some(:second) => return b
@@ -114,12 +154,35 @@ pub fn blend_bands(
   columns = width.ceil_div(tiles.size)
   var band = Builder(columns), waiting = 0
   for column in 0..columns {
+    invariant band.columns() == waiting and waiting <= column
+    invariant every done in 0..waiting {
+      is_blend(band.content(done), blend, a, b, done, width, height)
+    }
+
+    invariant every kept in waiting..column {
+      is_blend(a.content(kept), blend, a, b, kept, width, height)
+    }
+
     (first, second) = (a.tile(column), b.tile(column))
     known = shortcut(blend, first.uniform_opacity(), second.uniform_opacity())
+    proof shortcut_is_blend(
+      blend,
+      first.uniform_opacity(),
+      second.uniform_opacity(),
+      a,
+      b,
+      column,
+      width,
+      height,
+    )
     if known is some(:first) { continue }
     if known is some(:uniform(opacity)) and first.uniform_opacity() == opacity { continue }
 
     if waiting < column { band.add_copies(a, waiting, column) }
+    prove every done in 0..column {
+      is_blend(band.content(done), blend, a, b, done, width, height)
+    }
+
     waiting = column + 1
     extent = bands.extent_at(column, width, height)
     match known {
@@ -129,6 +192,8 @@ pub fn blend_bands(
         blend_as_bits(blend, first, second, extent, edit band)
       none => blend_as_pixels(blend, first, second, extent, edit band)
     }
+
+    prove is_blend(band.content(column), blend, a, b, column, width, height)
   }
 
   if waiting == 0 { return a }
@@ -137,19 +202,46 @@ pub fn blend_bands(
 }
 
 simd fn blend_as_bits(blend: Blend, a: Tile, b: Tile, extent: Extent, edit band: Builder) {
+  spec swatch = blended(blend, a.content(), b.content(), extent)
+  proved require a.is_readable(), b.is_readable(), a.is_hard(), b.is_hard()
+  claim never panics
+  claim band.has_added(old band, swatch)
+
   (first, second) = (a.solid_plane(), b.solid_plane())
   columns = rows.first_bits(extent.width)
   var solid = [u64(0); tiles.size]
   for y in 0..extent.height { solid[y] = blend_bits(blend, first[y], second[y]) & columns }
-  band.add(solid, [0; tiles.size], extent, (edit _) => 0)
+  prove every y in 0..tiles.size {
+    every x in 0..tiles.size {
+      swatch.pixel(x, y) == hard_opacity(blend_bits(blend, first[y], second[y]), x)
+    }
+  }
+
+  soft = [u64(0); tiles.size]
+  prove swatch.has_planes(solid, soft)
+  proof parts.blank_rows_add_nothing(soft, 0)
+  band.add(solid, soft, extent, proof_only(swatch), (edit _) => 0)
 }
 
 simd fn blend_as_pixels(blend: Blend, a: Tile, b: Tile, extent: Extent, edit band: Builder) {
+  spec swatch = blended(blend, a.content(), b.content(), extent)
+  proved require a.is_readable(), b.is_readable()
+  claim never panics
+  claim band.has_added(old band, swatch)
+
   var pixels = [u8(0); tiles.scratch_size], others = [u8(0); tiles.scratch_size]
   a.write_rows(extent.height, edit pixels)
   b.write_rows(extent.height, edit others)
 
   count = extent.height * tiles.size
+  spec before = pixels
   blend_in_place(blend, edit pixels[..count], others[..count])
+  prove every y in 0..extent.height {
+    every x in 0..tiles.size { cell(pixels, tiles.size, x, y) == swatch.pixel(x, y) }
+  } by {
+    prove cell(before, tiles.size, x, y) == a.pixel(x, y)
+      and cell(others, tiles.size, x, y) == b.pixel(x, y)
+  }
+
   band.add_pixels(pixels, tiles.size, extent)
 }

@@ -5,11 +5,24 @@ part of bands
 // Where a saved mixed tile's parts are, counting from its tag.
 data Layout { soft_at: Size, values_at: Size, end: Size }
 
+spec fn starts_mixed(bytes: [u8]) -> Bool {
+  bytes.first() == mixed_tag and 1 + parts_size(bytes[1..]) <= bytes.size
+}
+
 // Returns the layout of the tile that `bytes` starts with, if that's a whole mixed one.
 inline fn layout_of(bytes: [u8]) -> Layout? {
+  claim (result is not none) == starts_mixed(bytes)
+  claim if result is some(layout) {
+    layout.soft_at == 1 + size_at(bytes[1..])
+      and layout.values_at == layout.soft_at + size_at(after_plane(bytes[1..]))
+      and layout.end == 1 + parts_size(bytes[1..])
+  }
+
   if bytes.first() != mixed_tag { return none }
 
   soft_at = 1 + planes.stored_size(try bytes.le64(1))
+  prove soft_at == 1 + size_at(bytes[1..])
+  prove if soft_at <= bytes.size { after_plane(bytes[1..]) == bytes[soft_at..] }
   values_at = soft_at + planes.stored_size(try bytes.le64(soft_at))
   if values_at > bytes.size { return none }
 
@@ -46,68 +59,174 @@ pub simd fn split(bytes: [u8], columns: Size, count: Size) -> List<[u8]>? {
 // Loads one of the bands that `split` returned. Returns none if a pixel is in both planes or
 // outside its tile, or a value isn't soft, since the other code relies on all of that.
 pub simd fn Band.load(saved: [u8], width: Size, height: tiles.Side) -> Frozen<Band>? {
+  claim never panics
+  claim if result is some(band) { band.is_sound(width, height) }
+
   bytes = with_padding(saved)
   columns = width.ceil_div(size)
   var starts = List<Size>(), at: Size = 0, is_wasteful = false
   starts.reserve_exact(columns + 1)
   for column in 0..columns {
+    invariant at <= saved.size and starts.size == column
+    invariant are_checked(saved[..at], starts, width, height, is_wasteful)
+
+    spec (earlier, earlier_starts, was_wasteful) = (saved[..at], starts, is_wasteful)
     starts.push(at)
     tile = bytes[at..saved.size]
     if starts_uniform(tile) {
       at += uniform_size
-      continue
+    } else {
+      checked = try check_mixed(bytes[at..], extent_at(column, width, height))
+      prove bytes[at..][..checked.size] == saved[..at + checked.size][at..]
+      is_wasteful = is_wasteful or checked.is_wasteful
+      at += checked.size
     }
 
-    Layout { soft_at, values_at, end } = try layout_of(tile)
-    extent = extent_at(column, width, height)
-    (solid, soft) = (planes.read_unpadded(tile[1..]), planes.read_unpadded(tile[soft_at..]))
-    if not fit_together(solid, soft, extent) { return none }
-    if not rows.are_soft(bytes[at + values_at..], end - values_at) { return none }
-
-    is_wasteful = is_wasteful
-      or values_at != 1 + planes.least_size(solid) + planes.least_size(soft)
-      or one_opacity(solid, tile[values_at..end], extent) is not none
-    at += end
+    proof tile_is_checked(
+      earlier,
+      earlier_starts,
+      was_wasteful,
+      saved[..at],
+      starts,
+      is_wasteful,
+      width,
+      height,
+    )
   }
 
+  if at != saved.size { return none }
+
+  spec tile_starts = starts
   starts.push(at)
-  if is_wasteful { rebuild(saved, width, height) } else { Frozen.of(Band { starts, bytes }) }
+  prove starts[..columns] == tile_starts and bytes[..bytes.size - padding] == saved[..at]
+  band = Band { starts, bytes }
+  if is_wasteful { rebuild(band, width, height) } else { Frozen.of(band) }
+}
+
+// Says that a tile has nothing outside this size, and is sound unless it may be wasteful.
+spec fn is_checked(tile: Content, width: Int, height: Int, is_wasteful: Bool) -> Bool {
+  (if tile is :mixed(held) { held.are_within(width, height) })
+    and (is_wasteful or tile.is_sound(width, height))
+}
+
+spec fn are_checked(
+  saved: [u8],
+  starts: [Size],
+  width: Int,
+  height: Int,
+  is_wasteful: Bool,
+) -> Bool {
+  are_tiles(saved, starts) and every column in 0..starts.size {
+    tile = content_of(saved_tile(saved, starts, column))
+    is_checked(tile, min(width - column * size, size), height, is_wasteful)
+  }
+}
+
+// A tile is wasteful if it spells out a repeated row or a uniform tile, as a Builder never does.
+data Checked { size: Size, is_wasteful: Bool }
+
+// Checks the mixed tile that `bytes` starts with. They end with the padding.
+inline fn check_mixed(bytes: [u8], extent: Extent) -> Checked? {
+  proved require bytes.size >= padding
+  claim never panics
+  claim if result is some(checked) {
+    checked.size <= bytes.size - padding
+      and is_tile(bytes[..checked.size])
+      and is_checked(
+        content_of(bytes[..checked.size]),
+        extent.width,
+        extent.height,
+        checked.is_wasteful,
+      )
+  }
+
+  tile = bytes[..bytes.size - padding]
+  Layout { soft_at, values_at, end } = try layout_of(tile)
+  spec held = parts_at(tile[1..])
+  prove after_plane(tile[1..]) == tile[soft_at..]
+  (solid, soft) = (planes.read_unpadded(tile[1..]), planes.read_unpadded(tile[soft_at..]))
+  prove held.solid == solid and held.soft == soft and held.values == tile[values_at..end]
+  if not fit_together(solid, soft, extent) { return none }
+  if not rows.are_soft(bytes[values_at..], end - values_at) { return none }
+
+  prove held.agree() and held.are_within(extent.width, extent.height)
+  proof parts.ignores_what_follows(tile[1..], bytes[..end][1..])
+  proof parts.flat_means_all_alike(held, extent.width, extent.height, held.pixel(0, 0))
+  is_wasteful = values_at != 1 + planes.least_size(solid) + planes.least_size(soft)
+    or one_opacity(solid, tile[values_at..end], extent) is not none
+  Checked { size: end, is_wasteful }
 }
 
 inline fn fit_together(solid: Plane, soft: Plane, extent: Extent) -> Bool {
+  claim result == every y in 0..size { row_fits(solid[y], soft[y], extent, y) }
+
   inside = extent.plane()
   var strays = u64(0)
   for y in 0..size {
+    invariant (strays == 0)
+      == every above in 0..y { row_fits(solid[above], soft[above], extent, above) }
+
+    proof rows.nothing_is_outside(solid[y] | soft[y], inside[y])
     strays |= (solid[y] & soft[y]) | ((solid[y] | soft[y]) & ~inside[y])
   }
 
   strays == 0
 }
 
-// Loads a sound band that spells out a repeated row or a uniform tile, as a Builder never does.
-fn rebuild(saved: [u8], width: Size, height: tiles.Side) -> Frozen<Band>? {
+spec fn row_fits(solid: u64, soft: u64, extent: Extent, y: Int) -> Bool {
+  (solid & soft) == 0 and every x in 0..size {
+    if has_bit(solid, x) or has_bit(soft, x) { x < extent.width and y < extent.height }
+  }
+}
+
+// Stores a wasteful band's tiles again, in the form that a Builder gives them.
+fn rebuild(wasteful: Band, width: Size, height: tiles.Side) -> Frozen<Band> {
+  proved require wasteful.columns() == width.ceil_div(size)
+  proved require every column in 0..wasteful.columns() {
+    is_checked(wasteful.content(column), min(width - column * size, size), height, true)
+  }
+
+  claim never panics
+  claim result.is_sound(width, height)
+
   columns = width.ceil_div(size)
-  var band = Builder(columns), rest = saved
+  var band = Builder(columns)
   for column in 0..columns {
-    if starts_uniform(rest) {
-      band.add_uniform(rest[1])
-      rest = rest[uniform_size..]
-      continue
+    invariant band.columns() == column
+    invariant every done in 0..column {
+      swatch_of(wasteful.content(done), extent_at(done, width, height))
+        .is_held_by(band.content(done))
     }
 
-    Layout { soft_at, values_at, end } = try layout_of(rest)
-    (solid, soft) = (planes.read_unpadded(rest[1..]), planes.read_unpadded(rest[soft_at..]))
-    values = rest[values_at..end]
-    extent = extent_at(column, width, height)
-    if values.size > extent.width * extent.height { return none }
-
-    band.add(solid, soft, extent, (edit room) => {
-      room[..values.size].copy_from(values)
-      values.size
-    })
-
-    rest = rest[end..]
+    band.add_again(wasteful.tile(column), extent_at(column, width, height))
   }
 
   band.finish()
+}
+
+spec fn swatch_of(tile: Content, extent: Extent) -> Swatch {
+  Swatch.of(extent, (x, y) => tile.pixel(x, y))
+}
+
+fn Builder.add_again(edit self, tile: Tile, extent: Extent) {
+  spec swatch = swatch_of(tile.content(), extent)
+  proved require tile.is_readable(), is_checked(tile.content(), extent.width, extent.height, true)
+  claim never panics
+  claim @has_added(old self, swatch)
+
+  match tile {
+    :uniform(opacity) => @add_uniform(opacity)
+    :mixed(bytes) => {
+      tiles.Packed { solid, soft, values } = tiles.Packed.read(bytes)
+      count = values.size - padding
+      prove swatch.has_planes(solid, soft)
+      prove swatch.has_values(soft, values[..count], size)
+      proof swatches.values_fit(swatch, soft)
+      @add(solid, soft, extent, proof_only(swatch), (edit room) => {
+        room[..count].copy_from(values[..count])
+        prove swatch.has_values(soft, room, size)
+        count
+      })
+    }
+  }
 }

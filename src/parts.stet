@@ -1,6 +1,8 @@
 // What a mixed tile's bytes mean, which is what the claims about masks are stated in. It follows
 // the format in mask/saving.stet, and none of it is compiled.
 
+part proofs/parts
+
 import ./planes { ones_above, plane_at, size_at }
 import ./rows { ones_below, size }
 
@@ -46,6 +48,17 @@ pub spec fn Parts.are_all(self, opacity: u8, width: Int, height: Int) -> Bool {
   }
 }
 
+// Says that a solid plane and soft values are those of a tile that has just this opacity.
+pub spec fn is_flat(solid: [u64], values: [u8], width: Int, height: Int, opacity: u8) -> Bool {
+  if opacity is 0 | 255 {
+    values.size == 0 and every y in 0..height {
+      every x in 0..width { has_pixel(solid, x, y) == (opacity == 255) }
+    }
+  } else {
+    values.size == width * height and every at in 0..values.size { values[at] == opacity }
+  }
+}
+
 // What a tile holds.
 pub spec type Content = uniform(u8) | mixed(Parts)
 
@@ -79,39 +92,3 @@ pub spec fn parts_size(bytes: [u8]) -> Int {
 }
 
 pub spec fn after_plane(bytes: [u8]) -> [u8] { bytes[min(size_at(bytes), bytes.size)..] }
-
-// What follows a tile makes no difference to it.
-pub proof fn ignores_what_follows(a: [u8], b: [u8]) {
-  require parts_size(a) <= min(a.size, b.size), a[..parts_size(a)] == b[..parts_size(a)]
-  claim parts_size(b) == parts_size(a) and identical(parts_at(b), parts_at(a))
-
-  planes.ignores_what_follows(a, b)
-  planes.ignores_what_follows(after_plane(a), after_plane(b))
-  prove parts_at(a).values == parts_at(b).values
-}
-
-// The planes say which pixels are solid, soft and clear.
-pub proof fn planes_sort_pixels(parts: Parts, x: Int, y: Int) {
-  require parts.agree()
-
-  about parts.agree(), parts.pixel(x, y)
-  claim has_pixel(parts.solid, x, y) == (parts.pixel(x, y) == 255)
-  claim has_pixel(parts.soft, x, y) == (0 < parts.pixel(x, y) < 255)
-  claim if has_pixel(parts.soft, x, y) { value_place(parts.soft, x, y) < parts.values.size }
-
-  if has_pixel(parts.soft, x, y) {
-    planes.count_grows(parts.soft, y, size)
-    rows.ones_grow(parts.soft[y], x, size)
-  }
-}
-
-// A tile that has the most values that it can has one for every pixel.
-pub proof fn full_tile_is_its_values(parts: Parts, x: Int, y: Int) {
-  require parts.agree(), parts.values.size == size * size, 0 <= x < size, 0 <= y < size
-  claim parts.pixel(x, y) == parts.values[y * size + x]
-
-  planes.count_grows(parts.soft, y + 1, size)
-  rows.ones_grow(parts.soft[y], x + 1, size)
-  prove ones_above(parts.soft, y) == y * size and ones_below(parts.soft[y], size) == size
-  prove has_bit(parts.soft[y], x) and ones_below(parts.soft[y], x) == x
-}

@@ -20,6 +20,10 @@ pub data Extent { width: Side, height: Side }
 
 // Returns the pixels that are inside the tile.
 pub inline fn Extent.plane(self) -> Plane {
+  claim every y in 0..size {
+    every x in 0..size { has_bit(result[y], x) == (x < @width and y < @height) }
+  }
+
   columns = rows.first_bits(@width)
   var plane = [u64(0); size]
   for y in 0..size {
@@ -65,6 +69,26 @@ pub spec fn Tile.is_readable(self) -> Bool {
 // then the padding.
 pub data Packed { solid: Plane, soft: Plane, values: [u8] }
 
+pub spec fn Packed.pixel(self, x: Int, y: Int) -> u8 {
+  parts.Parts { solid: @solid, soft: @soft, values: @values }.pixel(x, y)
+}
+
+// Says that there's a value for each soft bit, and that the planes mark just the right pixels.
+pub spec fn Packed.is_valid(self) -> Bool {
+  @values.size == ones_above(@soft, size) + padding and every y in 0..size {
+    every x in 0..size {
+      has_bit(@solid[y], x) == (@pixel(x, y) == 255)
+        and has_bit(@soft[y], x) == (0 < @pixel(x, y) < 255)
+    }
+  }
+}
+
+pub spec fn Packed.holds(self, tile: Content) -> Bool {
+  @is_valid() and every y in 0..size {
+    every x in 0..size { @pixel(x, y) == tile.pixel(x, y) }
+  }
+}
+
 // Returns a mixed tile's bytes from its next plane on.
 inline fn skip_plane(bytes: [u8]) -> [u8] {
   claim result == after_plane(bytes)
@@ -75,11 +99,18 @@ inline fn skip_plane(bytes: [u8]) -> [u8] {
 inline fn values_in(bytes: [u8]) -> [u8] { skip_plane(skip_plane(bytes)) }
 
 pub inline fn Packed.read(bytes: [u8]) -> Packed {
-  Packed {
+  proved require is_readable(bytes)
+  claim never panics
+  claim result.holds(:mixed(parts_at(bytes)))
+
+  packed = Packed {
     solid: planes.read(bytes),
     soft: planes.read(skip_plane(bytes)),
     values: values_in(bytes),
   }
+
+  proof parts_are_packed(bytes, packed)
+  packed
 }
 
 // Writes a window of a mixed tile to the start of `pixels`, whose rows are `stride` apart.
@@ -284,6 +315,8 @@ pub inline fn Tile.solid_plane(self) -> Plane {
     every x in 0..size { has_bit(result[y], x) == (@pixel(x, y) == 255) }
   }
 
+  claim if self is :mixed(bytes) { result == parts_at(bytes).solid }
+
   match self {
     :uniform(opacity) => [rows.all_bits_if(opacity == 255); size]
     :mixed(bytes) => planes.read(bytes)
@@ -305,10 +338,23 @@ pub inline fn Tile.soft_plane(self) -> Plane {
   }
 }
 
-// A uniform tile has no values, even if it's soft.
+// A uniform tile that's soft has no values to copy.
+pub inline fn Tile.has_values(self) -> Bool { self is :mixed(_) | :uniform(0) | :uniform(255) }
+
 pub inline fn Tile.packed(self) -> Packed {
+  proved require @is_readable(), @has_values()
+  claim never panics
+  claim result.holds(@content())
+
   values = if self is :mixed(bytes) { values_in(bytes) } else { no_values[..] }
-  Packed { solid: @solid_plane(), soft: @soft_plane(), values }
+  packed = Packed { solid: @solid_plane(), soft: @soft_plane(), values }
+  proof if self is :mixed(bytes) {
+    parts_are_packed(bytes, packed)
+  } else {
+    parts.blank_rows_add_nothing(packed.soft, 0)
+  }
+
+  packed
 }
 
 const no_values = [u8(0); padding]

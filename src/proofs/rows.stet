@@ -39,6 +39,12 @@ pub proof fn ends_are_set(bits: u64) {
   }
 }
 
+pub proof fn nothing_is_outside(bits: u64, inside: u64) {
+  claim ((bits & ~inside) == 0) == every k in 0..size {
+    if has_bit(bits, k) { has_bit(inside, k) }
+  }
+}
+
 // Two stretches that have the same bits have as many ones.
 pub proof fn same_bits_count_alike(a: u64, a_start: Int, b: u64, b_start: Int, count: Int) {
   require a_start >= 0, b_start >= 0, count >= 0
@@ -48,6 +54,19 @@ pub proof fn same_bits_count_alike(a: u64, a_start: Int, b: u64, b_start: Int, c
   decreases count
 
   if count > 0 { same_bits_count_alike(a, a_start, b, b_start, count - 1) }
+}
+
+// In a single run, each bit is as far from the first as there are ones below it.
+pub proof fn one_run_has_no_gaps(bits: u64, k: Int) {
+  require without_first_run(bits) == 0, has_bit(bits, k)
+  claim ones_below(bits, k) == k - bits.trailing_zeros()
+
+  if k == bits.trailing_zeros() {
+    no_bits_count_zero(bits, k)
+  } else {
+    prove has_bit(bits, k - 1) by bits
+    one_run_has_no_gaps(bits, k - 1)
+  }
 }
 
 pub proof fn ones_in_byte(bits: u64, start: Int, count: Int) {

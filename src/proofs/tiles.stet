@@ -118,3 +118,9 @@ proof fn bits_give_bounds(
   rows.ends_are_set(shown[shown_rows.trailing_zeros()])
   rows.ends_are_set(shown[shown_rows.bit_width() - 1])
 }
+
+proof fn parts_are_packed(bytes: [u8], packed: Packed) {
+  require is_readable(bytes), packed.values == after_plane(after_plane(bytes))
+  require packed.solid == parts_at(bytes).solid, packed.soft == parts_at(bytes).soft
+  claim packed.holds(:mixed(parts_at(bytes)))
+}

@@ -1,0 +1,136 @@
+// Lemmas about a run of saved tiles.
+
+part of bands
+
+// Adding a tile at the end leaves the others as they were.
+proof fn tile_is_appended(before: [u8], starts: [Size], after: [u8], later_starts: [Size]) {
+  require are_tiles(before, starts), before.size <= after.size, after[..before.size] == before
+  require later_starts.size == starts.size + 1, later_starts[..starts.size] == starts
+  require later_starts[starts.size] == before.size, is_tile(after[before.size..])
+  claim are_tiles(after, later_starts)
+  claim every column in 0..starts.size {
+    saved_tile(after, later_starts, column) == saved_tile(before, starts, column)
+  }
+
+  claim saved_tile(after, later_starts, starts.size) == after[before.size..]
+
+  prove every column in 0..starts.size {
+    saved_tile(after, later_starts, column) == saved_tile(before, starts, column)
+  } by {
+    prove is_tile(saved_tile(before, starts, column))
+  }
+
+  prove saved_tile(after, later_starts, starts.size) == after[before.size..]
+}
+
+proof fn starts_grow(saved: [u8], starts: [Size], low: Int, high: Int) {
+  require are_tiles(saved, starts), 0 <= low <= high <= starts.size
+  claim start_of(saved, starts, low) + uniform_size * (high - low) <= start_of(saved, starts, high)
+  claim start_of(saved, starts, high) <= saved.size
+  decreases high - low
+
+  if high < starts.size { prove is_tile(saved_tile(saved, starts, high)) }
+  if low < high {
+    prove is_tile(saved_tile(saved, starts, high - 1))
+    starts_grow(saved, starts, low, high - 1)
+  }
+}
+
+// So does adding copies of a band's tiles, from column `first` up to `end`.
+proof fn copies_are_appended(
+  before: [u8],
+  starts: [Size],
+  after: [u8],
+  later_starts: [Size],
+  source: [u8],
+  source_starts: [Size],
+  first: Int,
+  end: Int,
+) {
+  spec from = start_of(source, source_starts, first)
+  spec to = start_of(source, source_starts, end)
+
+  require are_tiles(before, starts), are_tiles(source, source_starts)
+  require 0 <= first <= end <= source_starts.size, from <= to <= source.size
+  require after == before + source[from..to]
+  require later_starts.size == starts.size + end - first, later_starts[..starts.size] == starts
+  require every column in starts.size..later_starts.size {
+    later_starts[column] == source_starts[first + column - starts.size] + before.size - from
+  }
+
+  claim are_tiles(after, later_starts)
+  claim every column in 0..starts.size {
+    saved_tile(after, later_starts, column) == saved_tile(before, starts, column)
+  }
+
+  claim every column in starts.size..later_starts.size {
+    saved_tile(after, later_starts, column)
+      == saved_tile(source, source_starts, first + column - starts.size)
+  }
+
+  prove start_of(after, later_starts, starts.size) == before.size
+  prove every column in 0..starts.size {
+    saved_tile(after, later_starts, column) == saved_tile(before, starts, column)
+  } by {
+    prove is_tile(saved_tile(before, starts, column))
+  }
+
+  prove every column in starts.size..later_starts.size {
+    saved_tile(after, later_starts, column)
+      == saved_tile(source, source_starts, first + column - starts.size)
+  } by {
+    original = first + column - starts.size
+    starts_grow(source, source_starts, first, original)
+    starts_grow(source, source_starts, original, original + 1)
+    starts_grow(source, source_starts, original + 1, end)
+    prove start_of(after, later_starts, column + 1)
+      == start_of(source, source_starts, original + 1) + before.size - from
+  }
+}
+
+// Writing a tile's values leaves its planes as they were.
+proof fn planes_stay(before: [u8], after: [u8], solid: [u64], soft: [u64], values_at: Int) {
+  require starts_with_planes(before, solid, soft, values_at)
+  require values_at <= after.size, after[..values_at] == before[..values_at]
+  claim starts_with_planes(after, solid, soft, values_at)
+
+  planes.ignores_what_follows(before[1..], after[1..])
+  planes.ignores_what_follows(after_plane(before[1..]), after_plane(after[1..]))
+}
+
+proof fn tiles_repeat(saved: [u8], starts: [Size], column: Int) {
+  require are_tiles(saved, starts), 0 <= column < starts.size
+  require saved.size == uniform_size * starts.size
+  require saved[uniform_size..] == saved[..saved.size - uniform_size]
+  claim identical(content_of(saved_tile(saved, starts, column)), :uniform(saved[1]))
+
+  starts_grow(saved, starts, 0, column)
+  starts_grow(saved, starts, column, column + 1)
+  starts_grow(saved, starts, column + 1, starts.size)
+  prove every earlier in 0..=column { saved[uniform_size * earlier + 1] == saved[1] }
+}
+
+proof fn tile_is_checked(
+  before: [u8],
+  starts: [Size],
+  was_wasteful: Bool,
+  after: [u8],
+  later_starts: [Size],
+  is_wasteful: Bool,
+  width: Int,
+  height: Int,
+) {
+  require are_checked(before, starts, width, height, was_wasteful), is_wasteful or not was_wasteful
+  require before.size <= after.size, after[..before.size] == before
+  require later_starts.size == starts.size + 1, later_starts[..starts.size] == starts
+  require later_starts[starts.size] == before.size, is_tile(after[before.size..])
+  require is_checked(
+    content_of(after[before.size..]),
+    min(width - starts.size * size, size),
+    height,
+    is_wasteful,
+  )
+  claim are_checked(after, later_starts, width, height, is_wasteful)
+
+  tile_is_appended(before, starts, after, later_starts)
+}
