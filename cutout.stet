@@ -6,6 +6,7 @@
 pub module
 
 part mask/packing, mask/expanding, mask/combining, mask/trimming, mask/flaws, mask/saving
+part mask/proofs
 
 import crc
 import masks
@@ -13,6 +14,7 @@ import parallel
 import ./src/bands { Band, Builder }
 import ./src/blends
 import ./src/floods { Strip }
+import ./src/grids { cell }
 import ./src/parts { Content }
 import ./src/planes { Plane }
 import ./src/regions { Finder, Region }
@@ -68,47 +70,91 @@ pub type Mask {
   // From the top, or none if the mask has no pixels. Masks may share them.
   bands: List<Frozen<Band>>,
 }
+  // However a mask was made or loaded, it has just the tiles that its size needs. Each has
+  // per-pixel data only if its pixels aren't all alike, and has none for places outside the mask.
+  claim @bands.size == if @width == 0 { 0 } else { @height.ceil_div(tile_size) }
+  claim every row, band in @bands {
+    band.is_sound(@width, min(@height - row * tile_size, tile_size))
+  }
 
 pub Mask is Equal
 
 // The opacity that a mask holds at a place inside it. The claims about each call are stated in
 // this.
 pub spec fn Mask.pixel(self, x: Int, y: Int) -> u8 {
-  @content(x / tile_size, y / tile_size).pixel(x % tile_size, y % tile_size)
+  if 0 <= y < @bands.size * tile_size { @bands[y / tile_size].pixel(x, y % tile_size) } else { 0 }
 }
 
-spec fn Mask.content(self, column: Int, row: Int) -> Content {
-  if 0 <= row < @bands.size { @bands[row].content(column) } else { :uniform(0) }
+// Says that `pixels` is just the opacities in a rectangle, a row at a time.
+pub spec fn Mask.has_pixels(self, rect: Rect, pixels: [u8]) -> Bool {
+  pixels.size == rect.width * rect.height and every y in 0..rect.height {
+    every x in 0..rect.width {
+      cell(pixels, rect.width, x, y) == @pixel(rect.x + x, rect.y + y)
+    }
+  }
+}
+
+pub spec fn Mask.contains(self, rect: Rect) -> Bool {
+  min(rect.x, rect.y) >= 0
+    and min(rect.width, rect.height) >= 0
+    and rect.x + rect.width <= @width
+    and rect.y + rect.height <= @height
 }
 
 // Returns a mask that has one opacity everywhere.
 pub fn Mask.filled(width: Int, height: Int, opacity: u8) -> Mask fails Error {
-  var mask = Mask.without_tiles(width, height)
-  if mask.band_count() == 0 { return mask }
+  claim never panics
+  claim succeeds == (0 <= width <= max_side and 0 <= height <= max_side)
+  claim if succeeds { result.width == width and result.height == height }
+  claim if succeeds {
+    every y in 0..height {
+      every x in 0..width { result.pixel(x, y) == opacity }
+    }
+  }
 
-  var band = Builder(mask.columns())
-  for _ in 0..mask.columns() { band.add_uniform(opacity) }
-  mask.bands = List.filled(mask.band_count(), band.finish())
-  mask
+  frame = Frame.checked(width, height)
+  if frame.band_count() == 0 { return Mask { width, height, bands: [] } }
+
+  var band = Builder(frame.columns())
+  for column in 0..frame.columns() {
+    invariant band.columns() == column
+    invariant every done in 0..column { identical(band.content(done), :uniform(opacity)) }
+
+    band.add_uniform(opacity)
+  }
+
+  Mask { width, height, bands: List.filled(frame.band_count(), band.finish()) }
 }
 
-// Returns a mask of a checked size. The caller has to add its bands.
-fn Mask.without_tiles(width: Int, height: Int) -> Mask fails Error {
+// A mask's size, which says where its tiles go before it has any.
+data Frame { width: Side, height: Side }
+
+fn Frame.checked(width: Int, height: Int) -> Frame fails Error {
   if not (0 <= width <= max_side and 0 <= height <= max_side) { fail :bad_size(width, height) }
-  Mask { width, height, bands: [] }
+  Frame { width, height }
 }
 
-// Returns a mask of this one's size, with the band that `make_band` returns for each row of tiles.
-inline fn Mask.with_bands(self, make_band: pure fn(Int) -> Frozen<Band>) -> Mask {
-  Mask { width: @width, height: @height, bands: parallel.filled_by(@band_count(), make_band) }
+fn Frame.columns(self) -> Int { @width.ceil_div(tile_size) }
+
+fn Frame.band_count(self) -> Size {
+  if @width == 0 { 0 } else { @height.ceil_div(tile_size) }
 }
 
-fn Mask.band_count(self) -> Size {
-  if @width == 0 { 0 } else { @rows() }
+spec fn Frame.has_tile(self, column: Int, row: Int) -> Bool {
+  0 <= column * tile_size < @width and 0 <= row * tile_size < @height
 }
+
+fn Frame.extent(self, column: Int, row: Int) -> Extent {
+  Extent {
+    width: min(@width - column * tile_size, tile_size),
+    height: min(@height - row * tile_size, tile_size),
+  }
+}
+
+fn Mask.frame(self) -> Frame { Frame { width: @width, height: @height } }
 
 // Returns the number of tiles across the mask.
-pub fn Mask.columns(self) -> Int { @width.ceil_div(tile_size) }
+pub fn Mask.columns(self) -> Int { @frame().columns() }
 
 // Returns the number of tiles down the mask.
 pub fn Mask.rows(self) -> Int { @height.ceil_div(tile_size) }
@@ -117,11 +163,7 @@ pub fn Mask.rows(self) -> Int { @height.ceil_div(tile_size) }
 pub fn Mask.rect(self) -> Rect { Rect { x: 0, y: 0, width: @width, height: @height } }
 
 fn Mask.check_inside(self, rect: Rect) fails Error {
-  claim succeeds
-    == (min(rect.x, rect.y) >= 0
-      and min(rect.width, rect.height) >= 0
-      and rect.x + rect.width <= @width
-      and rect.y + rect.height <= @height)
+  claim succeeds == @contains(rect)
 
   // These subtract, since a sum of the caller's numbers could overflow.
   fits_across = 0 <= rect.x <= @width and 0 <= rect.width <= @width - rect.x
@@ -131,16 +173,13 @@ fn Mask.check_inside(self, rect: Rect) fails Error {
 
 inline fn Mask.tile(self, column: Int, row: Int) -> Tile { @bands[row].tile(column) }
 
-fn Mask.extent(self, column: Int, row: Int) -> Extent {
-  Extent {
-    width: min(@width - column * tile_size, tile_size),
-    height: min(@height - row * tile_size, tile_size),
-  }
-}
+fn Mask.extent(self, column: Int, row: Int) -> Extent { @frame().extent(column, row) }
 
 // Returns one pixel's opacity, or none if it's outside the mask. To read many, expand them.
 pub fn Mask.opacity_at(self, x: Int, y: Int) -> u8? {
+  claim never panics
   claim (result is none) == (x < 0 or y < 0 or x >= @width or y >= @height)
+  claim if result is some(opacity) { opacity == @pixel(x, y) }
 
   if not (0 <= x < @width and 0 <= y < @height) { return none }
   @tile(x / tile_size, y / tile_size).opacity_at(x % tile_size, y % tile_size)

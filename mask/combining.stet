@@ -6,12 +6,36 @@ pub type Blend = blends.Blend
 
 // Blends each pixel with the one in the same place in `other`, which has to be the same size.
 pub fn Mask.combine(self, other: Mask, blend: Blend) -> Mask fails Error {
+  claim never panics
   claim succeeds == (other.width == @width and other.height == @height)
   claim if succeeds { result.width == @width and result.height == @height }
+  claim if succeeds {
+    every y in 0..@height {
+      every x in 0..@width {
+        result.pixel(x, y) == blends.blend_pixels(blend, @pixel(x, y), other.pixel(x, y))
+      }
+    }
+  }
 
   if other.width != @width or other.height != @height { fail :different_sizes }
 
-  @with_bands(row => {
-    blends.blend_bands(blend, @bands[row], other.bands[row], @width, @extent(0, row).height)
-  })
+  blended = parallel.filled_by(@bands.size, row => @blend_band(other, blend, row))
+  Mask { width: @width, height: @height, bands: blended }
+}
+
+fn Mask.blend_band(self, other: Mask, blend: Blend, row: Int) -> Frozen<Band> {
+  spec height = min(@height - row * tile_size, tile_size)
+  proved require other.width == @width, other.height == @height, 0 <= row < @bands.size
+  claim never panics
+  claim result.is_sound(@width, height)
+  claim every y in 0..height {
+    every x in 0..@width {
+      result.pixel(x, y)
+        == blends.blend_pixels(blend, @bands[row].pixel(x, y), other.bands[row].pixel(x, y))
+    }
+  }
+
+  band = blends.blend_bands(blend, @bands[row], other.bands[row], @width, @extent(0, row).height)
+  proof blends.each_pixel_is_blended(band, blend, @bands[row], other.bands[row], @width, height)
+  band
 }

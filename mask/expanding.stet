@@ -58,6 +58,14 @@ fn Mask.new_pixels(self, rect: Rect) -> List<u8> {
 // Writes the pixels of a rectangle that's inside the mask. If the buffer is zeroed, clear tiles are
 // skipped, which also spares a new buffer's memory from being touched.
 fn Mask.write_pixels(self, rect: Rect, edit pixels: [u8], is_zeroed: Bool) {
+  proved require @contains(rect), pixels.size == rect.width * rect.height
+  proved require if is_zeroed {
+    every at in 0..pixels.size { pixels[at] == 0 }
+  }
+
+  claim never panics
+  claim @has_pixels(rect, pixels)
+
   if rect.width == 0 or rect.height == 0 { return }
 
   pixels.parallel_chunks(tile_size * rect.width, (start, edit chunk) => {

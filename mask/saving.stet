@@ -48,11 +48,12 @@ pub fn Mask.from_bytes(bytes: [u8]) -> Mask fails Error {
   (width, height) = (bytes.load_le32(magic.size + 1), bytes.load_le32(magic.size + 5))
   if width > max_side or height > max_side { fail :damaged }
 
-  mask = Mask { width, height, bands: [] }
-  found = bands.split(bytes[header_size..end], mask.columns(), mask.band_count()) else fail :damaged
+  frame = Frame { width, height }
+  found =
+    bands.split(bytes[header_size..end], frame.columns(), frame.band_count()) else fail :damaged
   loaded = parallel.filled_by(found.size, row => {
-    Band.load(found[row], mask.width, mask.extent(0, row).height) else fail Error.damaged
+    Band.load(found[row], frame.width, frame.extent(0, row).height) else fail Error.damaged
   })
 
-  Mask { ..mask, bands: loaded }
+  Mask { width, height, bands: loaded }
 }

@@ -52,58 +52,138 @@ fn Mask.tile_bounds(self, column: Int, row: Int) -> Window? {
   @tile(column, row).bounds(@extent(column, row))
 }
 
+// Says that `part` is a rectangle of this mask, pixel for pixel.
+pub spec fn Mask.has_part(self, rect: Rect, part: Mask) -> Bool {
+  part.width == rect.width and part.height == rect.height and every y in 0..rect.height {
+    every x in 0..rect.width { part.pixel(x, y) == @pixel(rect.x + x, rect.y + y) }
+  }
+}
+
 // Returns the part of the mask that's in a rectangle.
 pub fn Mask.crop(self, rect: Rect) -> Mask fails Error {
+  claim never panics
+  claim succeeds == @contains(rect)
+  claim if succeeds { @has_part(rect, result) }
+
   @check_inside(rect)
   @cut(rect)
 }
 
-// Crops to a rectangle that's known to be inside the mask.
 fn Mask.cut(self, rect: Rect) -> Mask {
+  proved require @contains(rect)
+  claim never panics
+  claim @has_part(rect, result)
+
   if rect == @rect() { return self }
 
-  mask = Mask { width: rect.width, height: rect.height, bands: [] }
-  (x, y) = (rect.x % tile_size, rect.y % tile_size)
-  mask.with_bands(row => {
-    top = rect.y + row * tile_size
-    upper = @bands[top / tile_size]
-    lower = @bands[(top + mask.extent(0, row).height - 1) / tile_size]
+  frame = Frame { width: rect.width, height: rect.height }
+  cut_bands = parallel.filled_by(frame.band_count(), row => {
+    @cut_band(rect.x, rect.y + row * tile_size, frame.width, frame.extent(0, row).height)
+  })
 
-    var band = Builder(mask.columns())
-    for column in 0..mask.columns() {
-      extent = mask.extent(column, row)
-      left = rect.x + column * tile_size
-      (first, last) = (left / tile_size, (left + extent.width - 1) / tile_size)
-      quarters = Quarters {
-        upper_left: upper.tile(first),
-        upper_right: upper.tile(last),
-        lower_left: lower.tile(first),
-        lower_right: lower.tile(last),
-      }
+  prove every y in 0..rect.height {
+    every x in 0..rect.width {
+      cut_bands[y / tile_size].pixel(x, y % tile_size) == @pixel(rect.x + x, rect.y + y)
+    }
+  }
 
-      if quarters.uniform_opacity() is some(opacity) {
-        band.add_uniform(opacity)
-      } else if x == 0 and y == 0 and extent == @extent(first, top / tile_size) {
-        band.add_copies(upper, first, first + 1)
-      } else if quarters.can_splice() {
-        splices.splice(quarters, x, y, extent, @swatch_at(left, top, extent), edit band)
-      } else {
-        @repack(left, top, extent, edit band)
-      }
+  Mask { width: frame.width, height: frame.height, bands: cut_bands }
+}
+
+// Returns a band of this size, whose first pixel is the mask's at `left` and `top`.
+fn Mask.cut_band(self, left: Int, top: Int, width: Side, height: tiles.Side) -> Frozen<Band> {
+  proved require width > 0, @contains(Rect { x: left, y: top, width, height })
+  claim never panics
+  claim result.is_sound(width, height)
+  claim every y in 0..height {
+    every x in 0..width { result.pixel(x, y) == @pixel(left + x, top + y) }
+  }
+
+  columns = width.ceil_div(tile_size)
+  var band = Builder(columns)
+  for column in 0..columns {
+    invariant band.columns() == column
+    invariant every done in 0..column {
+      @swatch(left + done * tile_size, top, bands.extent_at(done, width, height))
+        .is_held_by(band.content(done))
     }
 
-    band.finish()
-  })
+    @cut_tile(left + column * tile_size, top, bands.extent_at(column, width, height), edit band)
+  }
+
+  prove every y in 0..height {
+    every x in 0..width {
+      band.content(x / tile_size).pixel(x % tile_size, y) == @pixel(left + x, top + y)
+    }
+  }
+
+  band.finish()
 }
 
-fn Mask.swatch_at(self, _left: Int, _top: Int, _extent: Extent) -> ProofOnly<Swatch> {
-  proof_only(Swatch.of(_extent, (x, y) => @pixel(_left + x, _top + y)))
+spec fn Mask.swatch(self, left: Int, top: Int, extent: Extent) -> Swatch {
+  opaque
+
+  claim result.extent == extent
+  claim every y in 0..tile_size {
+    every x in 0..tile_size { result.pixel(x, y) == @pixel(left + x, top + y) }
+  }
+
+  Swatch.of(extent, (x, y) => @pixel(left + x, top + y))
 }
 
-// Adds the tile whose top left pixel is at `x` and `y` to another mask's band.
-fn Mask.repack(self, x: Int, y: Int, extent: Extent, edit band: Builder) {
+// Adds the tile whose first pixel is at `left` and `top` to another mask's band.
+inline fn Mask.cut_tile(self, left: Int, top: Int, extent: Extent, edit band: Builder) {
+  spec swatch = @swatch(left, top, extent)
+  proved require @contains(Rect { x: left, y: top, width: extent.width, height: extent.height })
+  claim never panics
+  claim band.has_added(old band, swatch)
+
+  quarters = @quarters(left, top, extent)
+  (column, row) = (left / tile_size, top / tile_size)
+  (x, y) = (left % tile_size, top % tile_size)
+  if quarters.uniform_opacity() is some(opacity) {
+    band.add_uniform(opacity)
+  } else if x == 0 and y == 0 and extent == @extent(column, row) {
+    prove swatch.is_held_by(@bands[row].content(column))
+    band.add_copies(@bands[row], column, column + 1)
+  } else if quarters.can_splice() {
+    splices.splice(quarters, x, y, extent, proof_only(swatch), edit band)
+  } else {
+    @repack(left, top, extent, edit band)
+  }
+}
+
+inline fn Mask.quarters(self, left: Int, top: Int, extent: Extent) -> Quarters {
+  proved require @contains(Rect { x: left, y: top, width: extent.width, height: extent.height })
+  claim never panics
+  claim result.are_readable()
+  claim result.show(@swatch(left, top, extent), left % tile_size, top % tile_size)
+
+  upper = @bands[top / tile_size]
+  lower = @bands[(top + extent.height - 1) / tile_size]
+  (first, last) = (left / tile_size, (left + extent.width - 1) / tile_size)
+  Quarters {
+    upper_left: upper.tile(first),
+    upper_right: upper.tile(last),
+    lower_left: lower.tile(first),
+    lower_right: lower.tile(last),
+  }
+}
+
+// Does what `cut_tile` does, by way of a byte for each pixel.
+fn Mask.repack(self, left: Int, top: Int, extent: Extent, edit band: Builder) {
+  proved require @contains(Rect { x: left, y: top, width: extent.width, height: extent.height })
+  claim never panics
+  claim band.has_added(old band, @swatch(left, top, extent))
+
   var pixels = [u8(0); tiles.scratch_size]
-  rect = Rect { x, y, width: extent.width, height: extent.height }
+  rect = Rect { x: left, y: top, width: extent.width, height: extent.height }
   @write_pixels(rect, edit pixels[..rect.width * rect.height], is_zeroed: true)
+  prove every y in 0..rect.height {
+    every x in 0..rect.width { cell(pixels, rect.width, x, y) == @pixel(left + x, top + y) }
+  } by {
+    prove cell(pixels[..rect.width * rect.height], rect.width, x, y) == @pixel(left + x, top + y)
+  }
+
   band.add_pixels(pixels, extent.width, extent)
 }

@@ -39,6 +39,8 @@ pub spec fn Band.content(self, column: Int) -> Content {
   content_of(saved_tile(@bytes[..@bytes.size - padding], @starts[..@columns()], column))
 }
 
+pub spec fn Band.pixel(self, x: Int, y: Int) -> u8 { @content(x / size).pixel(x % size, y) }
+
 // Says that the band has just the tiles for this size in pixels, and that each is sound.
 pub spec fn Band.is_sound(self, width: Int, height: Int) -> Bool {
   @columns() == width.ceil_div(size) and every column in 0..@columns() {

@@ -107,7 +107,7 @@ spec fn blended(blend: Blend, a: Content, b: Content, extent: Extent) -> Swatch 
 }
 
 // Says that `tile` is the blend of two bands' tiles in one column.
-pub spec fn is_blend(
+spec fn is_blend(
   tile: Content,
   blend: Blend,
   a: Band,
@@ -123,6 +123,19 @@ pub spec fn is_blend(
       .is_held_by(tile)
 }
 
+pub spec fn are_blends(
+  band: Band,
+  blend: Blend,
+  a: Band,
+  b: Band,
+  width: Size,
+  height: tiles.Side,
+) -> Bool {
+  band.columns() == width.ceil_div(tiles.size) and every column in 0..band.columns() {
+    is_blend(band.content(column), blend, a, b, column, width, height)
+  }
+}
+
 // Blends two bands of this size in pixels. If that leaves one as it is, it's shared.
 pub fn blend_bands(
   blend: Blend,
@@ -133,10 +146,7 @@ pub fn blend_bands(
 ) -> Frozen<Band> {
   proved require width > 0, a.is_sound(width, height), b.is_sound(width, height)
   claim never panics
-  claim result.columns() == a.columns()
-  claim every column in 0..a.columns() {
-    is_blend(result.content(column), blend, a, b, column, width, height)
-  }
+  claim are_blends(result, blend, a, b, width, height)
 
   prove every column in 0..a.columns() {
     is_shortcut(blend, a.uniform_opacity(), b.uniform_opacity(), a, b, column, width, height)

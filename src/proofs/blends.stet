@@ -35,3 +35,22 @@ proof fn shortcut_is_blend(
   require if b_opacity is some(opacity) { identical(b.content(column), :uniform(opacity)) }
   claim is_shortcut(blend, a_opacity, b_opacity, a, b, column, width, height)
 }
+
+pub proof fn each_pixel_is_blended(
+  band: Band,
+  blend: Blend,
+  a: Band,
+  b: Band,
+  width: Size,
+  height: tiles.Side,
+) {
+  require are_blends(band, blend, a, b, width, height)
+  claim band.is_sound(width, height)
+  claim every y in 0..height {
+    every x in 0..width {
+      band.pixel(x, y) == blend_pixels(blend, a.pixel(x, y), b.pixel(x, y))
+    }
+  } by {
+    prove is_blend(band.content(x / tiles.size), blend, a, b, x / tiles.size, width, height)
+  }
+}
