@@ -66,6 +66,8 @@ inline fn Mask.each_region(self, kind: FlawKind, smaller_than: Int, visit: fn(Re
 
 // Returns the regions that start in a band and are below the limit, in reading order.
 simd fn Mask.flood_band(self, kind: FlawKind, row: Int, limit: floods.Limit) -> List<Region> {
+  proved require 0 <= row < @bands.size
+
   // Each column's strip is read once, and kept until one further on takes its place.
   var found = List<Region>(), strips = [floods.blank_strip; 4], next_column = -1
   band = @bands[row]
@@ -99,6 +101,8 @@ inline fn may_hold_flaw(tile: Tile, kind: FlawKind, extent: Extent) -> Bool {
 }
 
 simd fn Mask.read_strip(self, kind: FlawKind, column: Int, row: Int, edit strip: Strip) {
+  proved require 0 <= row < @bands.size
+
   above = @last_candidates_at(kind, column, row - 1)
   floods.join(
     edit strip,
@@ -126,6 +130,8 @@ inline fn Mask.candidates_at(self, kind: FlawKind, column: Int, row: Int) -> Pla
 
 // Returns the pixels of a tile that could be part of this kind of flaw.
 inline fn candidates_in(tile: Tile, kind: FlawKind) -> Plane {
+  proved require tile.is_readable()
+
   match kind {
     :speck => tile.shown_plane()
     :pinhole => tile.see_through_plane()

@@ -141,3 +141,21 @@ proof fn tile_is_written(
     }
   }
 }
+
+proof fn tile_has_its_pixels(mask: Mask, column: Int, row: Int) {
+  spec (left, top) = (column * tile_size, row * tile_size)
+
+  require mask.frame().has_tile(column, row)
+
+  claim every y in 0..tile_size {
+    every x in 0..tile_size {
+      mask.bands[row].content(column).pixel(x, y) == mask.pixel(left + x, top + y)
+    }
+  }
+
+  claim every y in top..top + tile_size {
+    every x in left..left + tile_size {
+      mask.pixel(x, y) == mask.bands[row].content(column).pixel(x - left, y - top)
+    }
+  }
+}

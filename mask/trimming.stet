@@ -7,49 +7,219 @@ pub data Trimmed { rect: Rect, mask: Mask }
 
 // Cuts off the fully clear rows and columns on each side. Returns none if the whole mask is clear.
 pub fn Mask.trim(self) -> Trimmed? {
+  claim never panics
+  claim @has_bounds(result?.rect)
+  claim if result is some(trimmed) { @has_part(trimmed.rect, trimmed.mask) }
+
+  // No pixel that shows is lost or changed, however faint it is.
+  claim every y in 0..@height {
+    every x in 0..@width {
+      if @pixel(x, y) != 0 {
+        result is some(Trimmed { rect, mask })
+          and 0 <= x - rect.x < mask.width
+          and 0 <= y - rect.y < mask.height
+          and mask.pixel(x - rect.x, y - rect.y) == @pixel(x, y)
+      }
+    }
+  }
+
   rect = try @bounds()
   Trimmed { rect, mask: @cut(rect) }
 }
 
+// Says that `bounds` holds every pixel that shows, and that each of its sides touches one.
+pub spec fn Mask.has_bounds(self, bounds: Rect?) -> Bool {
+  Rect { x: left, y: top, width, height } = (bounds else Rect { x: 0, y: 0, width: 0, height: 0 })
+  loses_nothing = every y in 0..@height {
+    every x in 0..@width {
+      if @pixel(x, y) != 0 { left <= x < left + width and top <= y < top + height }
+    }
+  }
+
+  loses_nothing
+    and if bounds is some(rect) {
+      @contains(rect)
+        and @shows_in_column(left)
+        and @shows_in_column(left + width - 1)
+        and @shows_in_row(top)
+        and @shows_in_row(top + height - 1)
+    }
+}
+
+pub spec fn Mask.shows_in_column(self, x: Int) -> Bool {
+  0 <= x < @width and any y in 0..@height { @pixel(x, y) != 0 }
+}
+
+pub spec fn Mask.shows_in_row(self, y: Int) -> Bool {
+  0 <= y < @height and any x in 0..@width { @pixel(x, y) != 0 }
+}
+
+// Some columns or some rows of pixels, from `start` up to `end`.
+data Span { start: Int, end: Int }
+
 // Returns the smallest rectangle that holds every pixel that isn't clear, if there is one.
 pub fn Mask.bounds(self) -> Rect? {
-  spans = parallel.filled_by(@bands.size, row => @shown_span(row))
+  claim never panics
+  claim @has_bounds(result)
+
+  spans = parallel.filled_by(@bands.size, row => @shown_columns(row))
+  prove every row, span in spans { @has_shown_columns(row, span) }
+  prove every y in 0..@height {
+    every x in 0..@width {
+      if @pixel(x, y) != 0 {
+        spans[y / tile_size] is some(span) and span.start <= x < span.end
+      }
+    }
+  }
+
   top_row = try spans.find_where(span => span is not none)
   bottom_row = try spans.find_last_where(span => span is not none)
 
-  var left: Int = @width, top: Int = @height, right = 0, bottom = 0
-  for span in spans {
-    (start, end) = span else continue
+  var left: Int = @width, right = 0
+  for row, span in spans {
+    invariant every above in 0..row {
+      if spans[above] is some(seen) { left <= seen.start and seen.end <= right }
+    }
+
+    invariant left == @width or @shows_in_column(left)
+    invariant right == 0 or @shows_in_column(right - 1)
+
+    Span { start, end } = span else continue
     (left, right) = (min(left, start), max(right, end))
   }
 
-  for column in 0..@columns() {
-    if @tile_bounds(column, top_row) is some(window) {
-      top = min(top, top_row * tile_size + window.top)
+  prove @has_shown_columns(top_row, spans[top_row])
+    and @has_shown_columns(bottom_row, spans[bottom_row])
+  (top, bottom) = (@shown_rows(top_row).start, @shown_rows(bottom_row).end)
+  prove @shows_in_row(top) and @shows_in_row(bottom - 1)
+  prove every y in 0..@height {
+    every x in 0..@width {
+      if @pixel(x, y) != 0 { left <= x < right and top <= y < bottom }
     }
-
-    if @tile_bounds(column, bottom_row) is some(window) {
-      bottom = max(bottom, bottom_row * tile_size + window.bottom)
-    }
+  } by {
+    prove top_row <= y / tile_size <= bottom_row
   }
 
   Rect { x: left, y: top, width: right - left, height: bottom - top }
 }
 
-// Returns where a band's pixels that aren't clear start and end, from the left, if it has any.
-fn Mask.shown_span(self, row: Int) -> (Int, Int)? {
-  band = @bands[row]
-  var first = 0, last = @columns() - 1
-  while first < last and band.tile(first) is :uniform(0) { first += 1 }
-  while first < last and band.tile(last) is :uniform(0) { last -= 1 }
+spec fn Mask.band_end(self, row: Int) -> Int { min((row + 1) * tile_size, @height) }
 
-  left = (try @tile_bounds(first, row)).left
-  right = (try @tile_bounds(last, row)).right
-  (first * tile_size + left, last * tile_size + right)
+spec fn Mask.shows_in_band(self, row: Int) -> Bool {
+  any y in row * tile_size..@band_end(row) { @shows_in_row(y) }
 }
 
-fn Mask.tile_bounds(self, column: Int, row: Int) -> Window? {
-  @tile(column, row).bounds(@extent(column, row))
+spec fn Mask.has_shown_columns(self, row: Int, span: Span?) -> Bool {
+  Span { start, end } = (span else Span { start: 0, end: 0 })
+  loses_nothing = every y in row * tile_size..@band_end(row) {
+    every x in 0..@width {
+      if @pixel(x, y) != 0 { start <= x < end }
+    }
+  }
+
+  loses_nothing
+    and (span is none
+      or (start < end
+        and @shows_in_band(row)
+        and @shows_in_column(start)
+        and @shows_in_column(end - 1)))
+}
+
+// Returns where a band's pixels that aren't clear start and end, from the left, if it has any.
+fn Mask.shown_columns(self, row: Int) -> Span? {
+  proved require 0 <= row < @bands.size
+  claim never panics
+  claim @has_shown_columns(row, result)
+
+  band = @bands[row]
+  var first = 0, last = @columns() - 1
+  while first < last and band.tile(first) is :uniform(0) {
+    invariant 0 <= first <= last
+    invariant every column in 0..first { identical(band.content(column), :uniform(0)) }
+
+    first += 1
+  }
+
+  while first < last and band.tile(last) is :uniform(0) {
+    invariant first <= last < @columns()
+    invariant every column in last + 1..@columns() { identical(band.content(column), :uniform(0)) }
+
+    last -= 1
+  }
+
+  prove every y in row * tile_size..@band_end(row) {
+    every x in 0..@width {
+      if @pixel(x, y) != 0 { first <= x / tile_size <= last }
+    }
+  }
+
+  left = try @tile_bounds(first, row)
+  right = try @tile_bounds(last, row)
+  Span { start: left.x, end: right.x + right.width }
+}
+
+// Returns where they start and end from the top of the mask, in a band that has some.
+fn Mask.shown_rows(self, row: Int) -> Span {
+  proved require 0 <= row < @bands.size, @shows_in_band(row)
+  claim never panics
+  claim row * tile_size <= result.start < result.end <= @band_end(row)
+  claim @shows_in_row(result.start) and @shows_in_row(result.end - 1)
+  claim every y in row * tile_size..@band_end(row) {
+    every x in 0..@width {
+      if @pixel(x, y) != 0 { result.start <= y < result.end }
+    }
+  }
+
+  var start: Int = @height, end = 0
+  for column in 0..@columns() {
+    invariant start == @height or (@shows_in_row(start) and start >= row * tile_size)
+    invariant end == 0 or (@shows_in_row(end - 1) and end <= @band_end(row))
+    invariant every y in row * tile_size..@band_end(row) {
+      every x in 0..min(column * tile_size, @width) {
+        if @pixel(x, y) != 0 { start <= y < end }
+      }
+    }
+
+    shown = @tile_bounds(column, row) else continue
+    (start, end) = (min(start, shown.y), max(end, shown.y + shown.height))
+  }
+
+  Span { start, end }
+}
+
+// Returns the bounds of just one tile's pixels.
+fn Mask.tile_bounds(self, column: Int, row: Int) -> Rect? {
+  spec right = min((column + 1) * tile_size, @width)
+  proved require @frame().has_tile(column, row)
+  claim never panics
+  claim (result is none) == identical(@bands[row].content(column), :uniform(0))
+  claim every y in row * tile_size..@band_end(row) {
+    every x in column * tile_size..right {
+      if @pixel(x, y) != 0 {
+        result is some(rect)
+          and rect.x <= x < rect.x + rect.width
+          and rect.y <= y < rect.y + rect.height
+      }
+    }
+  }
+
+  claim if result is some(Rect { x, y, width, height }) {
+    column * tile_size <= x < x + width <= right
+      and row * tile_size <= y < y + height <= @band_end(row)
+      and @shows_in_column(x)
+      and @shows_in_column(x + width - 1)
+      and @shows_in_row(y)
+      and @shows_in_row(y + height - 1)
+  }
+
+  proof tile_has_its_pixels(self, column, row)
+  window = try @tile(column, row).bounds(@extent(column, row))
+  Rect {
+    x: column * tile_size + window.left,
+    y: row * tile_size + window.top,
+    width: window.right - window.left,
+    height: window.bottom - window.top,
+  }
 }
 
 // Says that `part` is a rectangle of this mask, pixel for pixel.

@@ -260,7 +260,7 @@ pub fn Builder.add_copies(edit self, band: Band, first: Int, end: Int) {
 
 // Adds a swatch's tile from its planes. `write_values` puts its soft values at the start of a
 // buffer, and returns how many there are. It may leave a row's worth of junk after them.
-pub inline fn Builder.add(
+internal inline fn Builder.add(
   edit self,
   solid: Plane,
   soft: Plane,

@@ -245,6 +245,7 @@ pub simd fn Tile.bounds(self, extent: Extent) -> Window? {
   proved require @is_readable(), @content().is_sound(extent.width, extent.height)
   claim never panics
   claim has_bounds(@content(), extent, result)
+  claim (result is none) == (self is :uniform(0))
 
   match self {
     :uniform(0) => none
