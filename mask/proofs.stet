@@ -159,3 +159,39 @@ proof fn tile_has_its_pixels(mask: Mask, column: Int, row: Int) {
     }
   }
 }
+
+// Only one list is a rectangle's pixels.
+pub proof fn pixels_are_unique(mask: Mask, rect: Rect, a: [u8], b: [u8]) {
+  require mask.contains(rect), mask.has_pixels(rect, a), mask.has_pixels(rect, b)
+  claim a == b
+
+  if rect.width > 0 {
+    rows_are_in_order(mask, rect, rect, 0, a)
+    rows_are_in_order(mask, rect, rect, 0, b)
+  }
+}
+
+proof fn checksum_continues(first: [u8], second: [u8]) {
+  claim crc.crc32c_of(crc.crc32c_of(0, first), second) == crc.crc32c_of(0, first + second)
+
+  (start, polynomial) = (u32.max_value(), u32(0x82f6_3b78))
+  crc.register_after_split(start, polynomial, first + second, first.size, second.size)
+  crc.register_after_prefix(start, polynomial, first + second, first.size, first.size)
+  prove (first + second)[first.size..] == second and (first + second)[..first.size] == first
+}
+
+// A file that's intact doesn't stay so if any one byte changes.
+pub proof fn change_is_noticed(bytes: [u8], at: Int, byte: u8) {
+  require is_intact(bytes), 0 <= at < bytes.size, byte != bytes[at]
+  claim not is_intact(bytes.with_item_at(at, byte))
+
+  (changed, end) = (bytes.with_item_at(at, byte), bytes.size - checksum_size)
+  if at < end {
+    prove changed[..end] == bytes[..end].with_item_at(at, byte)
+    crc.crc32c_shows_change(0, bytes[..end], at, byte)
+    prove changed.le32(end) == bytes.le32(end)
+  } else {
+    prove changed[..end] == bytes[..end]
+    prove changed.le32(end) != bytes.le32(end)
+  }
+}

@@ -13,8 +13,27 @@ const format_version = 1
 const header_size = magic.size + 1 + 4 + 4
 const checksum_size = 4
 
+// Says that `bytes` is this mask's file.
+pub spec fn Mask.is_saved_as(self, bytes: [u8]) -> Bool {
+  is_intact(bytes)
+    and bytes.le32(magic.size + 1) == u32(@width)
+    and bytes.le32(magic.size + 5) == u32(@height)
+    and bytes[header_size..bytes.size - checksum_size] == bands.saved_from(@bands, 0)
+}
+
+// Says that a file starts as this format does, and ends with its own checksum.
+pub spec fn is_intact(bytes: [u8]) -> Bool {
+  end = bytes.size - checksum_size
+  end >= header_size
+    and bytes.starts_with(magic)
+    and bytes[magic.size] == format_version
+    and bytes.le32(end) == crc.crc32c_of(0, bytes[..end])
+}
+
 // Returns the mask as bytes to store or send. Equal masks give equal bytes.
 pub fn Mask.to_bytes(self) -> List<u8> {
+  claim @is_saved_as(result)
+
   var out = List<u8>()
   out.reserve_exact(header_size + @bands.sum(band => band.saved().size) + checksum_size)
   out.extend(magic)
@@ -23,19 +42,31 @@ pub fn Mask.to_bytes(self) -> List<u8> {
   out.put_le32(u32(@height))
 
   // Each band is summed right after it's copied, while it's in the nearest cache.
+  spec header = out
   var checksum = crc.crc32c(0, out)
-  for band in @bands {
+  for row, band in @bands {
+    invariant out.size >= header_size and out[..header_size] == header
+    invariant out[header_size..] + bands.saved_from(@bands, row) == bands.saved_from(@bands, 0)
+    invariant checksum == crc.crc32c_of(0, out)
+
+    proof checksum_continues(out, band.saved())
     out.extend(band.saved())
     checksum = crc.crc32c(checksum, band.saved())
   }
 
+  spec checked = out
   out.put_le32(checksum)
+  prove out[..out.size - checksum_size] == checked and out[..header_size] == header
   out
 }
 
 // Reads what `to_bytes` wrote. Its memory grows with the bytes, and not with the size they declare.
 pub fn Mask.from_bytes(bytes: [u8]) -> Mask fails Error {
   claim never panics
+  claim if succeeds { is_intact(bytes) }
+  claim every mask: Mask {
+    if mask.is_saved_as(bytes) { succeeds and mask.has_part(mask.rect(), result) }
+  }
 
   if not bytes.starts_with(magic) { fail :not_a_mask }
   version = bytes.get(magic.size) else fail :damaged
@@ -49,11 +80,50 @@ pub fn Mask.from_bytes(bytes: [u8]) -> Mask fails Error {
   if width > max_side or height > max_side { fail :damaged }
 
   frame = Frame { width, height }
+  prove every mask: Mask {
+    if mask.is_saved_as(bytes) {
+      mask.frame() == frame
+        and bands.are_saved_as(
+          mask.bands,
+          bytes[header_size..end],
+          frame.columns(),
+          frame.band_count(),
+        )
+    }
+  }
+
   found =
     bands.split(bytes[header_size..end], frame.columns(), frame.band_count()) else fail :damaged
-  loaded = parallel.filled_by(found.size, row => {
-    Band.load(found[row], frame.width, frame.extent(0, row).height) else fail Error.damaged
-  })
+  prove every mask: Mask {
+    if mask.is_saved_as(bytes) { mask.has_saved_bands(frame, found) }
+  }
 
-  Mask { width, height, bands: loaded }
+  frame.load_bands(found)
+}
+
+spec fn Mask.has_saved_bands(self, frame: Frame, saved: [[u8]]) -> Bool {
+  @frame() == frame and saved.size == @bands.size and every row in 0..saved.size {
+    @bands[row].is_saved_as(saved[row], @width, min(@height - row * tile_size, tile_size))
+  }
+}
+
+fn Frame.load_bands(self, saved: [[u8]]) -> Mask fails Error {
+  proved require saved.size == @band_count()
+  claim never panics
+  claim every mask: Mask {
+    if mask.has_saved_bands(self, saved) { succeeds and mask.has_part(mask.rect(), result) }
+  }
+
+  loaded =
+    parallel.filled_by(saved.size, row => Band.load(saved[row], @width, @extent(0, row).height))
+  prove every mask: Mask {
+    every row in 0..saved.size {
+      if mask.has_saved_bands(self, saved) {
+        loaded[row] is some(band)
+          and band.looks_like(mask.bands[row], @width, @extent(0, row).height)
+      }
+    }
+  }
+
+  Mask { width: @width, height: @height, bands: loaded.map(band => band else fail Error.damaged) }
 }

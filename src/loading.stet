@@ -34,21 +34,45 @@ inline fn starts_uniform(bytes: [u8]) -> Bool {
   bytes.size >= uniform_size and bytes[0] == uniform_tag
 }
 
+// The size of the tile that `bytes` starts with, or none if they don't start with a whole one.
+spec fn size_of_first(bytes: [u8]) -> Int? {
+  if bytes.size >= uniform_size and bytes[0] == uniform_tag { return uniform_size }
+  if starts_mixed(bytes) { 1 + parts_size(bytes[1..]) } else { none }
+}
+
 // Splits saved tiles into `count` bands. Returns none unless there are just enough of them.
 pub simd fn split(bytes: [u8], columns: Size, count: Size) -> List<[u8]>? {
-  claim if result is some(parts) { parts.size == count }
+  claim never panics
+  claim if result is some(found) { found.size == count }
+  claim every saved: List<Frozen<Band>> {
+    if are_saved_as(saved, bytes, columns, count) {
+      result is some(found) and every row in 0..count { found[row] == saved[row].saved() }
+    }
+  }
 
   var found = List<[u8]>(), rest = bytes
-  for _ in 0..count {
-    var end: Size = 0
-    for _ in 0..columns {
-      end += if starts_uniform(rest[end..]) {
-        uniform_size
-      } else {
-        (try layout_of(rest[end..])).end
+  for row in 0..count {
+    invariant found.size == row
+    invariant every saved: List<Frozen<Band>> {
+      if are_saved_as(saved, bytes, columns, count) {
+        rest == saved_from(saved, row)
+          and every above in 0..row { found[above] == saved[above].saved() }
       }
     }
 
+    band_size = size_of_tiles(rest, columns)
+    prove every saved: List<Frozen<Band>> {
+      if are_saved_as(saved, bytes, columns, count) {
+        band_size is some(end)
+          and rest[..end] == saved[row].saved()
+          and rest[end..] == saved_from(saved, row + 1)
+      }
+    } by {
+      prove rest == saved[row].saved() + saved_from(saved, row + 1)
+      prove saved[row].is_first_in(rest, columns)
+    }
+
+    end = try band_size
     found.push(rest[..end])
     rest = rest[end..]
   }
@@ -56,11 +80,77 @@ pub simd fn split(bytes: [u8], columns: Size, count: Size) -> List<[u8]>? {
   if rest.is_empty() { found } else { none }
 }
 
+// The saved tiles of the bands from `row` down.
+pub spec fn saved_from(saved: [Frozen<Band>], row: Int) -> [u8] {
+  decreases saved.size - row
+
+  if 0 <= row < saved.size { saved[row].saved() + saved_from(saved, row + 1) } else { [] }
+}
+
+pub spec fn are_saved_as(saved: [Frozen<Band>], bytes: [u8], columns: Int, count: Int) -> Bool {
+  saved.size == count
+    and (every row in 0..count { saved[row].columns() == columns })
+    and bytes == saved_from(saved, 0)
+}
+
+spec fn Band.is_first_in(self, bytes: [u8], columns: Int) -> Bool {
+  @columns() == columns and @saved().size <= bytes.size and bytes[..@saved().size] == @saved()
+}
+
+// Returns the size of the first `count` tiles, if there are that many.
+inline fn size_of_tiles(bytes: [u8], count: Size) -> Size? {
+  claim never panics
+  claim if result is some(end) { end <= bytes.size }
+  claim every band: Band {
+    if band.is_first_in(bytes, count) { result == band.saved().size }
+  }
+
+  var end: Size = 0
+  for column in 0..count {
+    invariant end <= bytes.size
+    invariant every band: Band {
+      if band.is_first_in(bytes, count) { end == band.starts[column] }
+    }
+
+    prove every band: Band {
+      if band.is_first_in(bytes, count) {
+        size_of_first(bytes[end..]) == band.starts[column + 1] - end
+      }
+    } by {
+      tile_is_found(band, bytes, column)
+    }
+
+    end += if starts_uniform(bytes[end..]) {
+      uniform_size
+    } else {
+      (try layout_of(bytes[end..])).end
+    }
+  }
+
+  end
+}
+
+// Says that a sound band of this size is saved as `saved`.
+pub spec fn Band.is_saved_as(self, saved: [u8], width: Int, height: Int) -> Bool {
+  @is_sound(width, height) and @saved() == saved
+}
+
+pub spec fn Band.looks_like(self, other: Band, width: Int, height: Int) -> Bool {
+  every y in 0..height {
+    every x in 0..width { @pixel(x, y) == other.pixel(x, y) }
+  }
+}
+
 // Loads one of the bands that `split` returned. Returns none if a pixel is in both planes or
 // outside its tile, or a value isn't soft, since the other code relies on all of that.
 pub simd fn Band.load(saved: [u8], width: Size, height: tiles.Side) -> Frozen<Band>? {
   claim never panics
   claim if result is some(band) { band.is_sound(width, height) }
+  claim every original: Band {
+    if original.is_saved_as(saved, width, height) {
+      result is some(band) and band.looks_like(original, width, height)
+    }
+  }
 
   bytes = with_padding(saved)
   columns = width.ceil_div(size)
@@ -69,10 +159,26 @@ pub simd fn Band.load(saved: [u8], width: Size, height: tiles.Side) -> Frozen<Ba
   for column in 0..columns {
     invariant at <= saved.size and starts.size == column
     invariant are_checked(saved[..at], starts, width, height, is_wasteful)
+    invariant every original: Band {
+      if original.is_saved_as(saved, width, height) {
+        at == original.starts[column] and starts == original.starts[..column]
+      }
+    }
+
+    prove every original: Band {
+      if original.is_saved_as(saved, width, height) {
+        size_of_first(saved[at..]) == original.starts[column + 1] - at
+          and (starts_uniform(saved[at..])
+            or starts_valid(saved[at..], extent_at(column, width, height)))
+      }
+    } by {
+      tile_is_found(original, saved, column)
+    }
 
     spec (earlier, earlier_starts, was_wasteful) = (saved[..at], starts, is_wasteful)
     starts.push(at)
     tile = bytes[at..saved.size]
+    prove tile == saved[at..] and tile == bytes[at..][..bytes[at..].size - padding]
     if starts_uniform(tile) {
       at += uniform_size
     } else {
@@ -100,6 +206,10 @@ pub simd fn Band.load(saved: [u8], width: Size, height: tiles.Side) -> Frozen<Ba
   starts.push(at)
   prove starts[..columns] == tile_starts and bytes[..bytes.size - padding] == saved[..at]
   band = Band { starts, bytes }
+  prove every original: Band {
+    if original.is_saved_as(saved, width, height) { band.looks_like(original, width, height) }
+  }
+
   if is_wasteful { rebuild(band, width, height) } else { Frozen.of(band) }
 }
 
@@ -125,12 +235,21 @@ spec fn are_checked(
 // A tile is wasteful if it spells out a repeated row or a uniform tile, as a Builder never does.
 data Checked { size: Size, is_wasteful: Bool }
 
+// Says that `bytes` starts with a mixed tile whose parts agree, and are within its extent.
+spec fn starts_valid(bytes: [u8], extent: Extent) -> Bool {
+  starts_mixed(bytes)
+    and parts_at(bytes[1..]).agree()
+    and parts_at(bytes[1..]).are_within(extent.width, extent.height)
+}
+
 // Checks the mixed tile that `bytes` starts with. They end with the padding.
 inline fn check_mixed(bytes: [u8], extent: Extent) -> Checked? {
   proved require bytes.size >= padding
   claim never panics
+  claim (result is not none) == starts_valid(bytes[..bytes.size - padding], extent)
   claim if result is some(checked) {
-    checked.size <= bytes.size - padding
+    size_of_first(bytes[..bytes.size - padding]) == checked.size
+      and checked.size <= bytes.size - padding
       and is_tile(bytes[..checked.size])
       and is_checked(
         content_of(bytes[..checked.size]),
@@ -187,7 +306,7 @@ fn rebuild(wasteful: Band, width: Size, height: tiles.Side) -> Frozen<Band> {
   }
 
   claim never panics
-  claim result.is_sound(width, height)
+  claim result.is_sound(width, height) and result.looks_like(wasteful, width, height)
 
   columns = width.ceil_div(size)
   var band = Builder(columns)

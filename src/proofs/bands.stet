@@ -134,3 +134,22 @@ proof fn tile_is_checked(
 
   tile_is_appended(before, starts, after, later_starts)
 }
+
+// Reading from where one of a band's tiles starts finds that tile, whatever follows the band.
+proof fn tile_is_found(band: Band, bytes: [u8], column: Int) {
+  spec rest = bytes[band.starts[column]..]
+
+  require band.is_first_in(bytes, band.columns()), 0 <= column < band.columns()
+
+  claim band.starts[column] <= bytes.size
+  claim size_of_first(rest) == band.starts[column + 1] - band.starts[column]
+  claim if starts_mixed(rest) {
+    parts_at(rest[1..]).agree() and identical(band.content(column), :mixed(parts_at(rest[1..])))
+  }
+
+  tile = saved_tile(band.saved(), band.starts[..band.columns()], column)
+  prove is_tile(tile)
+  prove band.starts[column] + tile.size == band.starts[column + 1] <= bytes.size
+  prove rest[..tile.size] == tile
+  if tile[0] == mixed_tag { parts.ignores_what_follows(tile[1..], rest[1..]) }
+}

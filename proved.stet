@@ -1,0 +1,32 @@
+// The rules that take several calls to state.
+
+import ./cutout { Mask }
+
+// Every opacity comes back exactly.
+pub proof fn packing_loses_nothing(width: Int, height: Int, pixels: [u8]) {
+  require Mask.from_pixels(width, height, pixels) succeeds
+  claim Mask.from_pixels(width, height, pixels).to_pixels() == pixels
+
+  mask = Mask.from_pixels(width, height, pixels)
+  cutout.pixels_are_unique(mask, mask.rect(), mask.to_pixels(), pixels)
+}
+
+// It still does if the mask is saved and loaded in between.
+pub proof fn saving_loses_nothing(mask: Mask) {
+  claim Mask.from_bytes(mask.to_bytes()).rect() == mask.rect()
+  claim Mask.from_bytes(mask.to_bytes()).to_pixels() == mask.to_pixels()
+
+  prove mask.is_saved_as(mask.to_bytes())
+
+  loaded = Mask.from_bytes(mask.to_bytes())
+  cutout.pixels_are_unique(mask, mask.rect(), loaded.to_pixels(), mask.to_pixels())
+}
+
+// A file with any one byte changed is refused.
+pub proof fn damage_is_refused(mask: Mask, at: Int, byte: u8, damaged: [u8]) {
+  require 0 <= at < mask.to_bytes().size, byte != mask.to_bytes()[at]
+  require damaged == mask.to_bytes().with_item_at(at, byte)
+  claim Mask.from_bytes(damaged) fails _
+
+  cutout.change_is_noticed(mask.to_bytes(), at, byte)
+}
