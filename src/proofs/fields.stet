@@ -1,0 +1,177 @@
+// Lemmas about connecting and counting pixels.
+
+part of fields
+
+pub proof fn pixels_are_inside(field: Field, p: Point) {
+  require field.is_valid(), field.has(p)
+
+  about field.is_valid(), field.has(p)
+  claim field.covers(p)
+}
+
+pub proof fn sizes_are_limited(field: Field) {
+  require field.is_valid()
+
+  about field.is_valid()
+  claim 0 <= field.width < 1 << 31, 0 <= field.height < 1 << 31, field.size() < 1 << 62
+}
+
+pub proof fn touching_connects(field: Field, a: Point, b: Point) {
+  require field.has(a), field.has(b), a.touches(b)
+  claim field.connects(a, b)
+}
+
+pub proof fn connection_is_mutual(field: Field, a: Point, b: Point) {
+  require field.connects(a, b)
+  claim field.connects(b, a)
+}
+
+pub proof fn connections_chain(field: Field, a: Point, b: Point, c: Point) {
+  require field.connects(a, b), field.connects(b, c)
+  claim field.connects(a, c)
+}
+
+pub proof fn area_spreads(field: Field, a: Point, b: Point, c: Point) {
+  require field.connects(a, b), field.has(c), b.touches(c)
+  claim field.connects(a, c)
+
+  touching_connects(field, b, c)
+  connections_chain(field, a, b, c)
+}
+
+pub proof fn split_holds_area(field: Field, part: Field, p: Point) {
+  require field.is_split_by(part), part.has(p)
+  claim every q: Point {
+    if field.connects(p, q) { part.has(q) }
+  }
+}
+
+// If two lists together have each pixel no more often than a third does, they're no longer.
+proof fn counts_give_sizes(a: [Point], b: [Point]) {
+  require every p: Point { a.count_of(p) <= b.count_of(p) }
+  claim a.size <= b.size
+  decreases a.size
+
+  if a.last() is some(last) {
+    prove a.count_of(last) > 0 and b.has(last)
+    if b.find_where(p => p == last) is some(at) {
+      counts_give_sizes(a[..a.size - 1], b.without(at))
+    }
+  }
+}
+
+pub proof fn part_is_no_larger(part: Field, whole: Field) {
+  require part.is_valid(),
+    every p: Point {
+      if part.has(p) { whole.has(p) }
+    }
+
+  claim part.size() <= whole.size()
+
+  prove every p: Point { part.points.count_of(p) <= whole.points.count_of(p) } by {
+    is_listed_once(part, p)
+    unfold whole.has(p)
+  }
+
+  counts_give_sizes(part.points, whole.points)
+}
+
+proof fn is_listed_once(field: Field, p: Point) {
+  require field.is_valid()
+  claim field.points.count_of(p) == Int(field.has(p))
+}
+
+pub proof fn sizes_add(a: Field, b: Field, whole: Field) {
+  require a.is_valid(), b.is_valid(), whole.is_valid()
+  require every p: Point {
+    whole.has(p) == (a.has(p) or b.has(p)) and not (a.has(p) and b.has(p))
+  }
+
+  claim whole.size() == a.size() + b.size()
+
+  prove every p: Point {
+    (a.points + b.points).count_of(p) == whole.points.count_of(p)
+  } by {
+    is_listed_once(a, p)
+    is_listed_once(b, p)
+    is_listed_once(whole, p)
+  }
+
+  counts_give_sizes(a.points + b.points, whole.points)
+  counts_give_sizes(whole.points, a.points + b.points)
+}
+
+pub proof fn empty_has_no_size(field: Field) {
+  require every p: Point { not field.has(p) }
+  claim field.size() == 0
+
+  if field.points.first() is some(p) { prove field.has(p) }
+}
+
+pub proof fn one_more_pixel(part: Field, whole: Field, added: Point) {
+  require part.is_valid(), whole.is_valid(), not part.has(added)
+  require every p: Point { whole.has(p) == (part.has(p) or p == added) }
+  claim whole.size() == part.size() + 1
+
+  single = Field { ..whole, points: [added] }
+  prove whole.has(added)
+  prove whole.size() >= 1 by { unfold whole.has(added) }
+  prove single.is_valid()
+  prove every p: Point { single.has(p) == (p == added) }
+  sizes_add(part, single, whole)
+}
+
+// The field's pixels in a rectangle.
+pub spec fn Field.within(self, left: Int, top: Int, right: Int, bottom: Int) -> Field {
+  opaque
+
+  claim every p: Point {
+    result.has(p) == (@has(p) and left <= p.x < right and top <= p.y < bottom)
+  }
+
+  claim if @is_valid() { result.is_valid() }
+
+  @only(p => left <= p.x < right and top <= p.y < bottom)
+}
+
+pub spec fn Field.fills(self, left: Int, top: Int, right: Int, bottom: Int) -> Bool {
+  every p: Point {
+    if left <= p.x < right and top <= p.y < bottom { @has(p) }
+  }
+}
+
+pub proof fn rectangle_is_counted(field: Field, left: Int, top: Int, right: Int, bottom: Int) {
+  require field.is_valid(), field.fills(left, top, right, bottom), left <= right, top <= bottom
+  claim field.within(left, top, right, bottom).size() == (right - left) * (bottom - top)
+  decreases (right - left) + (bottom - top)
+
+  whole = field.within(left, top, right, bottom)
+  if left == right or top == bottom {
+    empty_has_no_size(whole)
+  } else if bottom == top + 1 {
+    rectangle_is_counted(field, left, top, right - 1, bottom)
+    one_more_pixel(field.within(left, top, right - 1, bottom), whole, point(right - 1, top))
+  } else {
+    rectangle_is_counted(field, left, top, right, top + 1)
+    rectangle_is_counted(field, left, top + 1, right, bottom)
+    sizes_add(
+      field.within(left, top, right, top + 1),
+      field.within(left, top + 1, right, bottom),
+      whole,
+    )
+  }
+}
+
+pub proof fn rectangle_is_connected(field: Field, corner: Point, p: Point) {
+  require field.fills(corner.x, corner.y, p.x + 1, p.y + 1), corner.x <= p.x, corner.y <= p.y
+  claim field.connects(corner, p)
+  decreases (p.x - corner.x) + (p.y - corner.y)
+
+  if p == corner {
+    touching_connects(field, p, p)
+  } else {
+    nearer = if p.x > corner.x { point(p.x - 1, p.y) } else { point(p.x, p.y - 1) }
+    rectangle_is_connected(field, corner, nearer)
+    area_spreads(field, corner, nearer, p)
+  }
+}
