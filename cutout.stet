@@ -6,13 +6,14 @@
 pub module
 
 part mask/packing, mask/expanding, mask/combining, mask/trimming, mask/flaws, mask/saving
-part mask/proofs
+part mask/labeling, mask/proofs
 
 import crc
 import masks
 import parallel
 import ./src/bands { Band, Builder }
 import ./src/blends
+import ./src/fields { Field, Point, point }
 import ./src/floods { Strip }
 import ./src/grids { cell }
 import ./src/parts { Content }

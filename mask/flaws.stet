@@ -9,6 +9,25 @@ pub type FlawKind =
 // `area` counts its pixels, and x and y are the first of those in reading order.
 pub data Flaw { kind: FlawKind, area: Int, x: Int, y: Int, bounds: Rect }
 
+// The pixels that could be part of this kind of flaw.
+spec fn Mask.field(self, kind: FlawKind) -> Field {
+  opaque
+
+  claim result.is_valid() and result.width == @width and result.height == @height
+  claim every p: Point {
+    result.has(p) == (result.covers(p) and kind.includes(@pixel(p.x, p.y)))
+  }
+
+  Field.of(@width, @height, p => kind.includes(@pixel(p.x, p.y)))
+}
+
+spec fn FlawKind.includes(self, opacity: u8) -> Bool {
+  match self {
+    :speck => opacity != 0
+    :pinhole => opacity != 255
+  }
+}
+
 // Lists the specks and then the pinholes that have fewer pixels than `smaller_than`.
 pub fn Mask.flaws(self, smaller_than: Int) -> List<Flaw> {
   claim every flaw in result { flaw.area < smaller_than }
@@ -56,7 +75,7 @@ fn Mask.find_flaws(self, kind: FlawKind, smaller_than: Int) -> List<Flaw> {
 // Visits regions in reading order, and misses none that's a flaw below the size.
 inline fn Mask.each_region(self, kind: FlawKind, smaller_than: Int, visit: fn(Region)) {
   if smaller_than > floods.max_limit {
-    @label_regions(kind).each_region(visit)
+    for region in @label_regions(kind).regions_below(smaller_than) { visit(region) }
   } else if smaller_than > 1 {
     for found in parallel.filled_by(@bands.size, row => @flood_band(kind, row, smaller_than)) {
       for region in found { visit(region) }
@@ -131,6 +150,10 @@ inline fn Mask.candidates_at(self, kind: FlawKind, column: Int, row: Int) -> Pla
 // Returns the pixels of a tile that could be part of this kind of flaw.
 inline fn candidates_in(tile: Tile, kind: FlawKind) -> Plane {
   proved require tile.is_readable()
+  claim never panics
+  claim every y in 0..tile_size {
+    every x in 0..tile_size { has_bit(result[y], x) == kind.includes(tile.pixel(x, y)) }
+  }
 
   match kind {
     :speck => tile.shown_plane()
@@ -148,62 +171,4 @@ inline fn Mask.last_candidates_at(self, kind: FlawKind, column: Int, row: Int) -
     :speck => (solid | soft) & inside
     :pinhole => ~(solid & inside)
   }
-}
-
-// A tile's column, and its pixels that could be part of a flaw.
-data Candidates { column: Int, plane: Plane }
-
-// Labels every region, whatever its size.
-simd fn Mask.label_regions(self, kind: FlawKind) -> Finder {
-  var finder = Finder(), candidates = List<Candidates>(), edges = List<u32>()
-  for row, band in @bands {
-    top = row * tile_size
-    height = @extent(0, row).height
-
-    // No run starts or ends in a uniform tile that's like the one to its left. If all of the tiles
-    // are uniform, the first row stands for the rest.
-    candidates.clear()
-    var left_opacity: u8? = none, step: Int = height
-    for column in 0..@columns() {
-      tile = band.tile(column)
-      opacity = tile.uniform_opacity()
-      if opacity is none { step = 1 }
-      if opacity is none or opacity != left_opacity {
-        candidates.push(Candidates { column, plane: candidates_in(tile, kind) })
-      }
-
-      left_opacity = opacity
-    }
-
-    for y in 0..height by step {
-      find_edges(candidates, y, @width, edit edges)
-      finder.add_strip(edges, u32(top + y), u32(top + y + step))
-    }
-  }
-
-  finder
-}
-
-// Lists where each run starts and ends in a band's row `y`, looking only in the given tiles.
-inline fn find_edges(
-  candidates: [Candidates],
-  y: tiles.Offset,
-  width: Side,
-  edit edges: List<u32>,
-) {
-  edges.clear()
-  var pixel_before = u64(0)
-  for tile in candidates {
-    bits = tile.plane[y]
-    var changes = bits ^ ((bits <<% 1) | pixel_before)
-    pixel_before = bits >> 63
-    while changes != 0 {
-      x = tile.column * tile_size + changes.trailing_zeros()
-      if x >= width { break }
-      edges.push(u32(x))
-      changes = masks.clear_first_set_bit(changes)
-    }
-  }
-
-  if edges.size % 2 == 1 { edges.push(u32(width)) }
 }

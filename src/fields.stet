@@ -114,6 +114,17 @@ pub spec fn Field.starts_at(self, p: Point) -> Bool {
   }
 }
 
+// Says that this is the smallest rectangle that has all of the field's pixels.
+pub spec fn Field.has_bounds(self, left: Int, top: Int, right: Int, bottom: Int) -> Bool {
+  (every p: Point {
+    if @has(p) { left <= p.x < right and top <= p.y < bottom }
+  })
+    and (any p: Point { @has(p) and p.x == left })
+    and (any p: Point { @has(p) and p.y == top })
+    and (any p: Point { @has(p) and p.x == right - 1 })
+    and (any p: Point { @has(p) and p.y == bottom - 1 })
+}
+
 // Says that no pixel that's connected to `p` is at the picture's border.
 pub spec fn Field.encloses(self, p: Point) -> Bool {
   @has(p) and every q: Point {

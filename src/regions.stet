@@ -1,92 +1,277 @@
 // Finds a picture's connected regions from its runs of pixels, by union-find. It knows nothing of
 // tiles, so their edges can't split a region. Pixels that share a side or a corner are connected.
 
+part forests, proofs/regions
+
+import ./fields { Field, Point, point }
+
 // Noise can make millions of regions, so their coordinates are kept narrow. `right` and `bottom`
 // are just past the region, and `first_x` is its leftmost pixel in its top row.
 pub data Region { area: Int, first_x: u32, left: u32, top: u32, right: u32, bottom: u32 }
 
+pub inline spec fn Region.first(self) -> Point { point(@first_x, @top) }
+
+// Says that the region has the number, the first and the bounds of just these pixels.
+pub spec fn Region.measures(self, pixels: Field) -> Bool {
+  @area == pixels.size()
+    and pixels.starts_at(@first())
+    and pixels.has_bounds(@left, @top, @right, @bottom)
+}
+
+// Says that they're all of the pixels that are connected to its first one.
+pub spec fn Region.is_area_in(self, field: Field) -> Bool { @measures(field.area_of(@first())) }
+
 // Pixels from `start` up to but not including `end`, and a label of the region that they're in.
 type Run { start: u32, end: u32, label: Int }
 
-// Labels are given out in reading order, and a merged region keeps its earliest one.
-type Label { parent: Int, region: Region }
-
 pub type Finder {
-  labels: List<Label> = [],
+  forest: Forest,
   // The last strip's runs, and spare room for the next one's.
   above: List<Run> = [],
   spare: List<Run> = [],
 }
 
-pub fn Finder.new() -> Finder { Finder {} }
+// Says that it has been given the field's first `height` rows.
+pub spec fn Finder.has_read(self, field: Field, height: Int) -> Bool {
+  identical(@forest.owners.field, field)
+    and @forest.has_swept(height, height, 0)
+    and @forest.has_runs(@above, height - 1, field.width)
+}
+
+// The field is only for the proof. Its pixels have to be passed to `add_strip`.
+pub fn Finder.new(_field: ProofOnly<Field>) -> Finder {
+  proved require _field.is_valid()
+  claim result.has_read(_field, 0)
+  claim _field.width > 0 or result.has_read(_field, _field.height)
+
+  Finder {
+    forest: Forest { labels: [], owners: proof_only(Owners.given_by(_field, _ => no_owner)) },
+  }
+}
+
+// Says that `edges` has the start and the end of each run in row `y`, from left to right, as far as
+// the pixel before `end`.
+pub spec fn are_edges(edges: [u32], field: Field, y: Int, end: Int) -> Bool {
+  (every at in 1..edges.size { edges[at - 1] < edges[at] })
+    and (every at in 0..edges.size { edges[at] <= end })
+    and every at in 0..=edges.size {
+      every x in (edges.get(at - 1) else 0)..(if at < edges.size { Int(edges[at]) } else { end }) {
+        field.has(point(x, y)) == (at % 2 == 1)
+      }
+    }
+}
+
+pub spec fn rows_are_alike(field: Field, top: Int, bottom: Int) -> Bool {
+  every p: Point {
+    if top <= p.y < bottom { field.has(p) == field.has(point(p.x, top)) }
+  }
+}
 
 // Adds the rows from `top` up to `bottom`, which are all alike and come right below the last ones.
-// `edges` has the start and the end of each run, from left to right, with a gap between runs.
 pub fn Finder.add_strip(edit self, edges: [u32], top: u32, bottom: u32) {
+  spec field = old @forest.owners.field
   require edges.size % 2 == 0, top < bottom
+  proved require @has_read(field, top), rows_are_alike(field, top, bottom)
+  proved require are_edges(edges, field, top, field.width), bottom <= field.height
+  claim never panics
+  claim @has_read(field, bottom)
 
   @spare.clear()
   var next = 0
-  for at in 0..edges.size by 2 {
-    start = edges[at]
-    end = edges[at + 1]
+  for number in 0..edges.size / 2 {
+    spec done = gap_start(@spare, number)
+
+    invariant @spare.size == number and identical(@forest.owners.field, field)
+    invariant number == 0 or done == edges[2 * number - 1]
+    invariant @forest.has_swept(top, bottom, done)
+    invariant @forest.has_runs(@above, top - 1, field.width)
+    invariant @forest.has_runs(@spare, bottom - 1, done)
+    invariant 0 <= next <= @above.size
+      and (next == 0 or (number > 0 and @above[next - 1].end <= done))
+
+    (start, end) = (edges[2 * number], edges[2 * number + 1])
+    proof edges_give_run(edges, field, top, bottom, number)
     area = Int(end - start) * Int(bottom - top)
     piece = Region { area, first_x: start, left: start, top, right: end, bottom }
-
-    // A run above that only meets this one at a corner ends at `start`, or starts at `end`.
-    while next < @above.size and @above[next].end < start { next += 1 }
-    var label = @labels.size
-    if next < @above.size and @above[next].start <= end {
-      label = find_root(edit @labels, @above[next].label)
-      while next + 1 < @above.size and @above[next + 1].start <= end {
-        next += 1
-        label = merge(edit @labels, label, find_root(edit @labels, @above[next].label))
-      }
-
-      @labels[label].region.absorb(piece)
-    } else {
-      @labels.push(Label { parent: label, region: piece })
-    }
-
+    spec (before, earlier_runs) = (@forest, @spare)
+    label = @forest.add_run(piece, @above, edit next)
+    proof runs_stay(before, @forest, @above, top - 1, field.width)
+    proof runs_stay(before, @forest, @spare, bottom - 1, gap_start(@spare, number))
     @spare.push(Run { start, end, label })
+    proof run_is_appended(@forest, earlier_runs, @spare, bottom - 1)
   }
 
+  proof edges_give_gap(edges, field, top, bottom, edges.size / 2)
+  prove @forest.has_swept(bottom, bottom, 0)
+  prove @forest.has_runs(@spare, bottom - 1, field.width)
   swap(edit @above, edit @spare)
 }
 
-// Visits each whole region, in the reading order of their first pixels. Add every strip first.
-pub fn Finder.each_region(self, visit: fn(Region)) {
-  for at, label in @labels {
-    if label.parent == at { visit(label.region) }
+pub spec fn any_starts_at(found: [Region], p: Point) -> Bool {
+  any region in found { region.first() == p }
+}
+
+// Lists the regions that have fewer pixels than `limit`, in the reading order of their first ones.
+pub fn Finder.regions_below(self, limit: Int) -> List<Region> {
+  spec field = @forest.owners.field
+  proved require @has_read(field, field.height)
+  claim never panics
+  claim every region in result { region.area < limit and region.is_area_in(field) }
+  claim every p: Point {
+    if field.area_of(p).starts_at(p) and field.area_of(p).size() < limit {
+      any_starts_at(result, p)
+    }
+  }
+
+  prove every at, label in @forest.labels {
+    if label.parent == at { label.region.is_area_in(field) }
+  } by {
+    root_is_area(@forest, at)
+  }
+
+  var found = List<Region>()
+  for at, label in @forest.labels {
+    invariant every region in found { region.area < limit and region.is_area_in(field) }
+    invariant every done in 0..at {
+      Label { parent, region } = @forest.labels[done]
+      if parent == done and region.area < limit { found.has(region) }
+    }
+
+    if label.parent == at and label.region.area < limit { found.push(label.region) }
+  }
+
+  prove every p: Point {
+    if field.area_of(p).starts_at(p) and field.area_of(p).size() < limit { any_starts_at(found, p) }
+  } by {
+    area_has_root(@forest, p)
+  }
+
+  found
+}
+
+// Says that just the pixels above `top` have labels, and those down to `bottom` that are to the
+// left of `end`, and that any two of them that touch have the same root.
+spec fn Forest.has_swept(self, top: Int, bottom: Int, end: Int) -> Bool {
+  (every p: Point {
+    @owns(p) == (@owners.field.has(p) and (p.y < top or (p.y < bottom and p.x < end)))
+  })
+    and (every p: Point {
+      every q: Point {
+        if @owns(p) and @owns(q) and p.touches(q) { @owners.of_pixel(p) == @owners.of_pixel(q) }
+      }
+    })
+    and @starts_before(point(end, top))
+}
+
+spec fn gap_start(runs: [Run], at: Int) -> Int {
+  if 0 < at <= runs.size { runs[at - 1].end } else { 0 }
+}
+
+// Says that `runs` has just the pixels of row `y` that are to the left of `end`, with their labels.
+spec fn Forest.has_runs(self, runs: [Run], y: Int, end: Int) -> Bool {
+  is_gap(@owners.field, gap_start(runs, runs.size), end, y) and every at in 0..runs.size {
+    gap_start(runs, at) <= runs[at].start
+      and is_gap(@owners.field, gap_start(runs, at), runs[at].start, y)
+      and @has_run(runs[at], y)
   }
 }
 
-inline fn find_root(edit labels: [Label], label: Int) -> Int {
-  var at = label
-  while labels[at].parent != at {
-    grandparent = labels[labels[at].parent].parent
-    labels[at].parent = grandparent
-    at = grandparent
+spec fn is_gap(field: Field, start: Int, end: Int, y: Int) -> Bool {
+  every p: Point {
+    if p.y == y and start <= p.x < end { not field.has(p) }
+  }
+}
+
+spec fn Forest.has_run(self, run: Run, y: Int) -> Bool {
+  run.start < run.end and 0 <= run.label < @labels.size and every p: Point {
+    if p.y == y and run.start <= p.x < run.end { @owners.of_pixel(p) == @root_of(run.label) }
+  }
+}
+
+// Labels a run, and joins it to the runs above that it touches. Those start at `next` or later.
+inline fn Forest.add_run(edit self, piece: Region, above: [Run], edit next: Int) -> Int {
+  spec field = old @owners.field
+  proved require piece.is_rectangle_in(field), @has_swept(piece.top, piece.bottom, piece.left)
+  proved require every y in piece.top..piece.bottom { not field.has(point(piece.left - 1, y)) }
+  proved require @has_runs(above, piece.top - 1, field.width)
+  proved require 0 <= next <= above.size, next == 0 or above[next - 1].end < piece.left
+  claim never panics
+  claim @grew_from(old self) and @has_swept(piece.top, piece.bottom, piece.right)
+  claim @has_run(Run { start: piece.left, end: piece.right, label: result }, piece.bottom - 1)
+  claim 0 <= next <= above.size and (next == 0 or above[next - 1].end <= piece.right)
+
+  // A run above that only meets this one at a corner ends at its start, or starts at its end.
+  while next < above.size and above[next].end < piece.left {
+    invariant 0 <= next <= above.size and (next == 0 or above[next - 1].end < piece.left)
+
+    next += 1
   }
 
-  at
+  if next < above.size and above[next].start <= piece.right {
+    root = @join_runs(piece, above, edit next)
+    spec joined = self
+    @add_piece(piece, root)
+    proof piece_is_swept(old self, joined, self, piece, root)
+    root
+  } else {
+    prove every p: Point {
+      if piece.is_under(p) { not field.has(p) }
+    }
+
+    @add_label(piece)
+    proof piece_is_swept(old self, old self, self, piece, @labels.size - 1)
+    @labels.size - 1
+  }
 }
 
-// Joins the regions of two roots, and returns the one that's left.
-inline fn merge(edit labels: [Label], a: Int, b: Int) -> Int {
-  if a == b { return a }
-
-  (earlier, later) = (min(a, b), max(a, b))
-  absorbed = labels[later].region
-  labels[earlier].region.absorb(absorbed)
-  labels[later].parent = earlier
-  earlier
+inline spec fn Region.is_under(self, p: Point) -> Bool {
+  p.y == @top - 1 and @left - 1 <= p.x <= @right
 }
 
-// `later` starts after this region in reading order, so the first pixel and the top stay.
-inline fn Region.absorb(edit self, later: Region) {
-  @area += later.area
-  @left = min(@left, later.left)
-  @right = max(@right, later.right)
-  @bottom = max(@bottom, later.bottom)
+// Joins the regions of the runs above that touch a piece, and returns their root. `next` goes from
+// the first of those runs to the last.
+inline fn Forest.join_runs(edit self, piece: Region, above: [Run], edit next: Int) -> Int {
+  spec field = old @owners.field
+  proved require piece.is_rectangle_in(field), @has_runs(above, piece.top - 1, field.width)
+  proved require 0 <= next < above.size, next == 0 or above[next - 1].end < piece.left
+  proved require above[next].end >= piece.left, above[next].start <= piece.right
+  claim never panics
+  claim @only_joined(old self) and @is_root(result)
+  claim field.connects(@labels[result].region.first(), piece.first())
+  claim every p: Point {
+    if piece.is_under(p) and field.has(p) { @owners.of_pixel(p) == result }
+  }
+
+  claim 0 <= next < above.size and above[next].start <= piece.right
+
+  proof run_connects(self, above[next], piece)
+  var root = @find_root(above[next].label)
+  while next + 1 < above.size and above[next + 1].start <= piece.right {
+    invariant @only_joined(old self) and @is_root(root)
+    invariant 0 <= next < above.size
+      and above[next].start <= piece.right
+      and above[next].end >= piece.left
+    invariant field.connects(@labels[root].region.first(), piece.first())
+    invariant every p: Point {
+      if piece.is_under(p) and field.has(p) and p.x < above[next].end {
+        @owners.of_pixel(p) == root
+      }
+    }
+
+    next += 1
+    proof runs_stay(old self, self, above, piece.top - 1, field.width)
+    proof run_connects(self, above[next], piece)
+    other = @find_root(above[next].label)
+    proof fields.connection_is_mutual(field, @labels[other].region.first(), piece.first())
+    proof fields.connections_chain(
+      field,
+      @labels[root].region.first(),
+      piece.first(),
+      @labels[other].region.first(),
+    )
+    prove @only_joined(old self)
+    root = @merge(root, other)
+  }
+
+  root
 }

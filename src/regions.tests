@@ -1,6 +1,9 @@
+// Tests don't keep the proof's field, so any will do.
+fn new_finder() -> Finder { Finder(proof_only(Field.of(0, 0, _ => false))) }
+
 // Returns the regions of a picture whose pixels are drawn with #.
 fn regions_in(lines: [Str]) -> List<Region> {
-  var finder = Finder(), found = List<Region>()
+  var finder = new_finder()
   for y, line in lines {
     padded = ".{line}."
     var edges = List<u32>()
@@ -11,8 +14,7 @@ fn regions_in(lines: [Str]) -> List<Region> {
     finder.add_strip(edges, u32(y), u32(y + 1))
   }
 
-  finder.each_region(region => found.push(region))
-  found
+  finder.regions_below(Int.max_value())
 }
 
 fn areas_in(lines: [Str]) -> List<Int> { regions_in(lines).map(region => region.area) }
@@ -31,9 +33,8 @@ test "branches that meet further down are one region, which starts at its first 
 }
 
 test "a strip counts each of its rows" {
-  var finder = Finder(), areas = List<Int>()
+  var finder = new_finder()
   finder.add_strip([0, 3], 0, 64)
   finder.add_strip([3, 4], 64, 65)
-  finder.each_region(region => areas.push(region.area))
-  expect areas == [193]
+  expect finder.regions_below(Int.max_value()).map(region => region.area) == [193]
 }

@@ -1,0 +1,281 @@
+// Lemmas about labeling.
+
+part of regions
+
+proof fn same_pixels_measure_alike(region: Region, a: Field, b: Field) {
+  require a.is_valid(), b.is_valid(), region.measures(a), every p: Point { a.has(p) == b.has(p) }
+  claim region.measures(b)
+
+  fields.part_is_no_larger(a, b)
+  fields.part_is_no_larger(b, a)
+}
+
+proof fn measures_join(earlier: Region, a: Field, later: Region, b: Field, whole: Field) {
+  require a.is_valid(), b.is_valid(), whole.is_valid()
+  require earlier.measures(a), later.measures(b), earlier.first().is_before(later.first())
+  require every p: Point {
+    whole.has(p) == (a.has(p) or b.has(p)) and not (a.has(p) and b.has(p))
+  }
+
+  claim 0 <= earlier.area + later.area < 1 << 62
+  claim earlier.joined_to(later).measures(whole)
+
+  fields.sizes_add(a, b, whole)
+}
+
+proof fn rectangle_is_measured(piece: Region, field: Field) {
+  require field.is_valid(), piece.is_rectangle_in(field)
+  claim piece.measures(field.within(piece.left, piece.top, piece.right, piece.bottom))
+  claim every p: Point {
+    if piece.covers(p) { field.connects(piece.first(), p) }
+  } by {
+    fields.rectangle_is_connected(field, piece.first(), p)
+  }
+
+  pixels = field.within(piece.left, piece.top, piece.right, piece.bottom)
+  fields.rectangle_is_counted(field, piece.left, piece.top, piece.right, piece.bottom)
+  prove pixels.has(piece.first()) and pixels.has(point(piece.right - 1, piece.bottom - 1))
+}
+
+proof fn other_groups_stay(labels: [Label], before: Owners, after: Owners, a: Int, b: Int) {
+  require before.field.is_valid(),
+    identical(after.field, before.field),
+    are_measured(labels, before)
+  require every p: Point {
+    (was, now) = (before.of_pixel(p), after.of_pixel(p))
+    was == now or (now == a and (was == b or was == no_owner))
+  }
+
+  claim every at in 0..labels.size {
+    if labels[at].parent == at and at != a and at != b { is_group(labels[at].region, after, at) }
+  } by {
+    unfold is_group(labels[at].region, before, at)
+    same_pixels_measure_alike(labels[at].region, before.pixels_of(at), after.pixels_of(at))
+    unfold is_group(labels[at].region, after, at)
+  }
+}
+
+// A root's group is still one after it gets some connected pixels that start later.
+proof fn group_grows(
+  before: Owners,
+  after: Owners,
+  region: Region,
+  root: Int,
+  later: Region,
+  added: Field,
+) {
+  spec field = before.field
+
+  require field.is_valid(), identical(after.field, field), root >= 0, is_group(region, before, root)
+  require added.is_valid(), later.measures(added), region.first().is_before(later.first())
+  require field.connects(region.first(), later.first())
+  require every p: Point {
+    if added.has(p) {
+      field.connects(later.first(), p) and before.of_pixel(p) != root
+    }
+  }
+
+  require every p: Point {
+    (after.of_pixel(p) == root) == (before.of_pixel(p) == root or added.has(p))
+  }
+
+  claim 0 <= region.area + later.area < 1 << 62
+  claim is_group(region.joined_to(later), after, root)
+
+  unfold is_group(region, before, root)
+  measures_join(region, before.pixels_of(root), later, added, after.pixels_of(root))
+  prove every p: Point {
+    if added.has(p) { field.connects(region.first(), p) }
+  } by {
+    fields.connections_chain(field, region.first(), later.first(), p)
+  }
+
+  unfold is_group(region.joined_to(later), after, root)
+}
+
+proof fn groups_merge(
+  before: Owners,
+  after: Owners,
+  region: Region,
+  root: Int,
+  absorbed: Region,
+  other: Int,
+) {
+  require before.field.is_valid(), identical(after.field, before.field), 0 <= root < other
+  require is_group(region, before, root), is_group(absorbed, before, other)
+  require region.first().is_before(absorbed.first()),
+    before.field.connects(region.first(), absorbed.first())
+  require every p: Point {
+    after.of_pixel(p) == if before.of_pixel(p) == other { root } else { before.of_pixel(p) }
+  }
+
+  claim 0 <= region.area + absorbed.area < 1 << 62
+  claim is_group(region.joined_to(absorbed), after, root)
+
+  unfold is_group(absorbed, before, other)
+  group_grows(before, after, region, root, absorbed, before.pixels_of(other))
+}
+
+proof fn piece_joins_group(
+  before: Owners,
+  after: Owners,
+  region: Region,
+  root: Int,
+  piece: Region,
+) {
+  require before.field.is_valid(), after.gave(before, piece, root), root >= 0
+  require is_group(region, before, root), piece.is_rectangle_in(before.field)
+  require region.first().is_before(piece.first()),
+    before.field.connects(region.first(), piece.first())
+  require every p: Point {
+    if piece.covers(p) { before.of_pixel(p) == no_owner }
+  }
+
+  claim 0 <= region.area + piece.area < 1 << 62
+  claim is_group(region.joined_to(piece), after, root)
+
+  rectangle_is_measured(piece, before.field)
+  added = before.field.within(piece.left, piece.top, piece.right, piece.bottom)
+  group_grows(before, after, region, root, piece, added)
+}
+
+proof fn piece_starts_group(before: Owners, after: Owners, root: Int, piece: Region) {
+  require before.field.is_valid(),
+    after.gave(before, piece, root),
+    piece.is_rectangle_in(before.field)
+  require every p: Point { before.of_pixel(p) != root }
+  claim is_group(piece, after, root)
+
+  rectangle_is_measured(piece, before.field)
+  added = before.field.within(piece.left, piece.top, piece.right, piece.bottom)
+  same_pixels_measure_alike(piece, added, after.pixels_of(root))
+  unfold is_group(piece, after, root)
+}
+
+proof fn runs_stay(before: Forest, after: Forest, runs: [Run], y: Int, end: Int) {
+  require after.grew_from(before), before.has_runs(runs, y, end)
+  claim after.has_runs(runs, y, end)
+
+  prove every at in 0..runs.size { after.has_run(runs[at], y) } by {
+    prove before.has_run(runs[at], y)
+  }
+}
+
+proof fn run_is_appended(forest: Forest, runs: [Run], longer: [Run], y: Int) {
+  spec done = gap_start(runs, runs.size)
+
+  require forest.has_runs(runs, y, done), longer.size == runs.size + 1, longer[..runs.size] == runs
+  require forest.has_run(longer[runs.size], y), done <= longer[runs.size].start
+  require is_gap(forest.owners.field, done, longer[runs.size].start, y)
+
+  claim forest.has_runs(longer, y, longer[runs.size].end)
+
+  prove every at in 0..=runs.size { gap_start(longer, at) == gap_start(runs, at) }
+}
+
+// The gap before a strip's run, or after its last one, has no pixels.
+proof fn edges_give_gap(edges: [u32], field: Field, top: Int, bottom: Int, number: Int) {
+  spec start = edges.get(2 * number - 1) else 0
+  spec end = if 2 * number < edges.size { Int(edges[2 * number]) } else { field.width }
+
+  require are_edges(edges, field, top, field.width), rows_are_alike(field, top, bottom)
+  require 0 <= 2 * number <= edges.size
+
+  claim every p: Point {
+    if top <= p.y < bottom and start <= p.x < end { not field.has(p) }
+  } by {
+    prove not field.has(point(p.x, top))
+  }
+}
+
+proof fn edges_give_run(edges: [u32], field: Field, top: Int, bottom: Int, number: Int) {
+  spec (start, end) = (edges[2 * number], edges[2 * number + 1])
+  spec done = edges.get(2 * number - 1) else 0
+
+  require are_edges(edges, field, top, field.width), rows_are_alike(field, top, bottom)
+  require field.is_valid(), 0 <= 2 * number < edges.size - 1
+
+  claim (number == 0 or done < start) and start < end <= field.width
+  claim field.fills(start, top, end, bottom)
+  claim every p: Point {
+    if top <= p.y < bottom and done <= p.x < start { not field.has(p) }
+  }
+
+  edges_give_gap(edges, field, top, bottom, number)
+  prove every x in start..end { field.has(point(x, top)) }
+}
+
+// A run that touches a piece from above connects its region to that piece.
+proof fn run_connects(forest: Forest, run: Run, piece: Region) {
+  spec field = forest.owners.field
+
+  require forest.has_run(run, piece.top - 1), piece.is_rectangle_in(field)
+  require run.end >= piece.left, run.start <= piece.right
+
+  claim forest.is_root(forest.root_of(run.label))
+  claim field.connects(forest.labels[forest.root_of(run.label)].region.first(), piece.first())
+
+  root = forest.root_of(run.label)
+  upper = point(max(run.start, piece.left - 1), piece.top - 1)
+  lower = point(min(max(upper.x, piece.left), piece.right - 1), piece.top)
+  prove forest.owners.of_pixel(upper) == root and forest.is_root(root)
+  region = forest.labels[root].region
+  unfold is_group(region, forest.owners, root)
+  fields.area_spreads(field, region.first(), upper, lower)
+  fields.rectangle_is_connected(field, piece.first(), lower)
+  fields.connection_is_mutual(field, piece.first(), lower)
+  fields.connections_chain(field, region.first(), lower, piece.first())
+}
+
+proof fn piece_is_swept(before: Forest, joined: Forest, after: Forest, piece: Region, root: Int) {
+  spec field = before.owners.field
+
+  require before.has_swept(piece.top, piece.bottom, piece.left), piece.is_rectangle_in(field)
+  require every y in piece.top..piece.bottom { not field.has(point(piece.left - 1, y)) }
+  require joined.only_joined(before),
+    after.grew_from(joined),
+    after.owners.gave(joined.owners, piece, root)
+  require after.is_root(root), after.starts_before(point(piece.right, piece.top))
+  require every p: Point {
+    if piece.is_under(p) and field.has(p) { joined.owners.of_pixel(p) == root }
+  }
+
+  claim after.grew_from(before) and after.has_swept(piece.top, piece.bottom, piece.right)
+
+  prove joined.has_swept(piece.top, piece.bottom, piece.left)
+  prove every p: Point {
+    if piece.top <= p.y < piece.bottom and p.x == piece.left - 1 { not field.has(p) }
+  } by {
+    prove p == point(piece.left - 1, p.y)
+  }
+}
+
+// Once every row has been read, each root has a whole area.
+proof fn root_is_area(forest: Forest, root: Int) {
+  spec field = forest.owners.field
+
+  require forest.has_swept(field.height, field.height, 0), forest.is_root(root)
+
+  claim forest.labels[root].region.is_area_in(field)
+
+  (region, pixels) = (forest.labels[root].region, forest.owners.pixels_of(root))
+  unfold is_group(region, forest.owners, root)
+  prove every p: Point { forest.owns(p) == field.has(p) }
+  fields.split_holds_area(field, pixels, region.first())
+  same_pixels_measure_alike(region, pixels, field.area_of(region.first()))
+}
+
+// And each area has a root that starts where it does.
+proof fn area_has_root(forest: Forest, p: Point) {
+  spec (field, root) = (forest.owners.field, forest.owners.of_pixel(p))
+
+  require forest.has_swept(field.height, field.height, 0), field.area_of(p).starts_at(p)
+
+  claim forest.is_root(root) and forest.labels[root].region.first() == p
+
+  prove field.has(p) and forest.is_root(root)
+  region = forest.labels[root].region
+  unfold is_group(region, forest.owners, root)
+  fields.connection_is_mutual(field, region.first(), p)
+  prove field.area_of(p).has(region.first()) and forest.owners.pixels_of(root).has(p)
+}
