@@ -6,7 +6,7 @@
 pub module
 
 part mask/packing, mask/expanding, mask/combining, mask/trimming, mask/flaws, mask/saving
-part mask/labeling, mask/proofs
+part mask/flooding, mask/labeling, mask/proofs
 
 import crc
 import masks
@@ -14,11 +14,11 @@ import parallel
 import ./src/bands { Band, Builder }
 import ./src/blends
 import ./src/fields { Field, Point, point }
-import ./src/floods { Strip }
+import ./src/floods { Search, Strip }
 import ./src/grids { cell }
 import ./src/parts { Content }
 import ./src/planes { Plane }
-import ./src/regions { Finder, Region }
+import ./src/regions { Finder, Region, any_starts_at }
 import ./src/rows { Row }
 import ./src/splices { Quarters }
 import ./src/swatches { Swatch }

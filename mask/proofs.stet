@@ -253,3 +253,84 @@ proof fn nothing_changes(changes: u64, bits: u64, pixel_before: u64, start: Int,
     prove not has_bit(changes, end - 1)
   }
 }
+
+proof fn even_tile_has_no_flaw(
+  mask: Mask,
+  kind: FlawKind,
+  limit: Int,
+  column: Int,
+  row: Int,
+  p: Point,
+) {
+  spec extent = mask.extent(column, row)
+
+  require mask.frame().has_tile(column, row), is_in_tile(p, column, row)
+  require extent.width * extent.height >= limit,
+    is_even(mask.bands[row].content(column), kind, extent)
+
+  claim not mask.search(kind, limit).wants(p)
+
+  (field, corner) = (mask.field(kind), point(column * tile_size, row * tile_size))
+  (right, bottom) = (corner.x + extent.width, corner.y + extent.height)
+  unfold mask.search(kind, limit).wants(p)
+  if field.has(p) {
+    tile_has_its_pixels(mask, column, row)
+    prove field.fills(corner.x, corner.y, right, bottom)
+    whole_tile = field.within(corner.x, corner.y, right, bottom)
+    fields.rectangle_is_connected(field, corner, p)
+    fields.connection_is_mutual(field, corner, p)
+    prove every q: Point {
+      if whole_tile.has(q) { field.connects(p, q) }
+    } by {
+      fields.rectangle_is_connected(field, corner, q)
+      fields.connections_chain(field, p, corner, q)
+    }
+
+    fields.rectangle_is_counted(field, corner.x, corner.y, right, bottom)
+    fields.part_is_no_larger(whole_tile, field.area_of(p))
+  }
+}
+
+proof fn area_gives_flaw(mask: Mask, kind: FlawKind, region: Region) {
+  require region.is_area_in(mask.field(kind))
+  claim (mask.flaw_of(kind, region) is none)
+    == (kind is :pinhole and not mask.field(kind).encloses(region.first()))
+  claim if mask.flaw_of(kind, region) is some(flaw) { mask.has_flaw(flaw) }
+
+  field = mask.field(kind)
+  prove every p: Point {
+    field.connects(region.first(), p) == field.area_of(region.first()).has(p)
+  }
+
+  prove region.right <= mask.width and region.bottom <= mask.height
+  prove field.encloses(region.first())
+    == (min(region.left, region.top) > 0
+      and region.right < mask.width
+      and region.bottom < mask.height)
+}
+
+proof fn flaw_is_found(mask: Mask, flaw: Flaw, limit: Int, found: [Region]) {
+  spec search = mask.search(flaw.kind, limit)
+
+  require mask.has_flaw(flaw), flaw.area < limit
+  require every region in found { region.is_area_in(search.field) }
+  require every p: Point {
+    if search.wants(p) { any_starts_at(found, p) }
+  }
+
+  claim any region in found { mask.flaw_of(flaw.kind, region) == flaw }
+
+  first = point(flaw.x, flaw.y)
+  unfold mask.has_flaw(flaw)
+  unfold search.wants(first)
+  prove search.wants(first)
+  if found.first_where(region => region.first() == first) is some(region) {
+    area_gives_flaw(mask, flaw.kind, region)
+    Rect { x, y, width, height } = flaw.bounds
+    prove x == region.left
+      and y == region.top
+      and x + width == region.right
+      and y + height == region.bottom
+    prove mask.flaw_of(flaw.kind, region) == flaw
+  }
+}

@@ -388,10 +388,35 @@ pub inline fn Tile.see_through_plane(self) -> Plane {
 }
 
 pub inline fn Tile.has_solid_pixel(self) -> Bool {
+  proved require @is_readable()
+  claim never panics
+  claim result or every y in 0..size {
+    every x in 0..size { @pixel(x, y) != 255 }
+  }
+
+  prove every count in 0..=size { rows.ones_below(0, count) == 0 }
   match self {
     :uniform(opacity) => opacity == 255
     :mixed(bytes) => bytes.load_le64(0) != 0
   }
+}
+
+// Says whether the tile stores a soft value for each of its pixels.
+pub inline fn Tile.is_all_values(self, extent: Extent) -> Bool {
+  proved require @is_readable(), @content().is_sound(extent.width, extent.height)
+  claim never panics
+  claim if result {
+    every y in 0..extent.height {
+      every x in 0..extent.width { 0 < @pixel(x, y) < 255 }
+    }
+  }
+
+  proof if self is :mixed(bytes) {
+    parts.blank_rows_add_nothing(parts_at(bytes).soft, extent.height)
+    parts.values_fill_rows(parts_at(bytes).soft, extent.width, extent.height)
+  }
+
+  @value_count() == extent.width * extent.height
 }
 
 // Says whether every pixel is solid or clear.

@@ -1,0 +1,208 @@
+// Finds small flaws, by reading each likely tile and its neighbors and flooding from it.
+
+part of cutout
+
+fn Mask.flood_regions(self, kind: FlawKind, limit: floods.Limit) -> List<Region> {
+  spec search = @search(kind, limit)
+  claim never panics
+  claim every region in result { search.accepts(region) }
+  claim every p: Point {
+    if search.wants(p) { any_starts_at(result, p) }
+  }
+
+  by_band = parallel.filled_by(@bands.size, row => @flood_band(kind, row, limit))
+  var found = List<Region>()
+  for row, in_band in by_band {
+    invariant every region in found { search.accepts(region) }
+    invariant every p: Point {
+      if search.wants(p) and p.y < row * tile_size { any_starts_at(found, p) }
+    }
+
+    prove every p: Point {
+      if search.wants(p) and 0 <= p.y - row * tile_size < tile_size { any_starts_at(in_band, p) }
+    }
+
+    found.extend(in_band)
+  }
+
+  found
+}
+
+// Returns the regions that start in a band and are below the limit, in reading order.
+simd fn Mask.flood_band(self, kind: FlawKind, row: Int, limit: floods.Limit) -> List<Region> {
+  spec search = @search(kind, limit)
+  proved require 0 <= row < @bands.size
+  claim never panics
+  claim every region in result { search.accepts(region) }
+  claim every p: Point {
+    if search.wants(p) and 0 <= p.y - row * tile_size < tile_size { any_starts_at(result, p) }
+  }
+
+  // Each column's strip is read once, and kept until one further on takes its place.
+  var found = List<Region>(), strips = [floods.blank_strip; 4], next_column = -1
+  band = @bands[row]
+  top = row * tile_size
+  for column in 0..@columns() {
+    invariant next_column <= column + 1
+    invariant every near in column - 1..next_column {
+      search.has_strip(strips[near & 3], near * tile_size, top)
+    }
+
+    invariant every region in found { search.accepts(region) }
+    invariant every p: Point {
+      if search.wants(p) and 0 <= p.y - top < tile_size and p.x < column * tile_size {
+        any_starts_at(found, p)
+      }
+    }
+
+    if not may_hold_flaw(band.tile(column), kind, @extent(column, row)) {
+      prove every p: Point {
+        if is_in_tile(p, column, row) { not search.wants(p) }
+      } by {
+        even_tile_has_no_flaw(self, kind, limit, column, row, p)
+      }
+
+      continue
+    }
+
+    for near in max(column - 1, next_column)..column + 2 {
+      invariant every done in column - 1..near {
+        search.has_strip(strips[done & 3], done * tile_size, top)
+      }
+
+      @read_strip(kind, near, row, proof_only(search), edit strips[near & 3])
+    }
+
+    next_column = column + 2
+    (left, middle, right) = (strips[(column - 1) & 3], strips[column & 3], strips[(column + 1) & 3])
+    (x, y) = (u32(column * tile_size), u32(top))
+    floods.find_in_tile(left, middle, right, x, y, limit, proof_only(search), edit found)
+  }
+
+  found.sort_by(region => (region.top, region.first_x))
+  found
+}
+
+inline spec fn is_in_tile(p: Point, column: Int, row: Int) -> Bool {
+  0 <= p.x - column * tile_size < tile_size and 0 <= p.y - row * tile_size < tile_size
+}
+
+// Says that either all of a tile's pixels could be part of a flaw, or none could.
+spec fn is_even(tile: Content, kind: FlawKind, extent: Extent) -> Bool {
+  every y in 0..extent.height {
+    every x in 0..extent.width {
+      kind.includes(tile.pixel(x, y)) == kind.includes(tile.pixel(0, 0))
+    }
+  }
+}
+
+// Says whether a flaw that a flood would report could have a pixel in this tile. It can't if all of
+// the tile would be part of it, and that's too much.
+inline fn may_hold_flaw(tile: Tile, kind: FlawKind, extent: Extent) -> Bool {
+  proved require tile.is_readable(), tile.content().is_sound(extent.width, extent.height)
+  claim never panics
+  claim result
+    or (extent.width * extent.height >= floods.max_limit and is_even(tile.content(), kind, extent))
+
+  if extent.width * extent.height < floods.max_limit { return true }
+  if tile is :uniform(_) { return false }
+
+  match kind {
+    :speck => not tile.is_all_values(extent)
+    :pinhole => tile.has_solid_pixel()
+  }
+}
+
+simd fn Mask.read_strip(
+  self,
+  kind: FlawKind,
+  column: Int,
+  row: Int,
+  _search: ProofOnly<Search>,
+  edit strip: Strip,
+) {
+  proved require 0 <= row < @bands.size, identical(_search, @search(kind, _search.limit))
+  claim never panics
+  claim _search.has_strip(strip, column * tile_size, row * tile_size)
+
+  above = @last_candidates_at(kind, column, row - 1)
+  floods.join(
+    edit strip,
+    above,
+    @candidates_at(kind, column, row),
+    @candidates_at(kind, column, row + 1),
+  )
+
+  prove every at in 0..strip.size {
+    @has_candidates(kind, strip[at], column, row * tile_size + at - 1)
+  }
+}
+
+// Says that `bits` marks the pixels in a tile's share of row `y` that could be part of a flaw. All
+// around the mask is clear, so a gap that reaches the border is too large to be a pinhole.
+spec fn Mask.has_candidates(self, kind: FlawKind, bits: u64, column: Int, y: Int) -> Bool {
+  every k in 0..tile_size {
+    x = column * tile_size + k
+    has_bit(bits, k)
+      == kind.includes(if 0 <= x < @width and 0 <= y < @height { @pixel(x, y) } else { 0 })
+  }
+}
+
+// Like `candidates_in`, but for any column and row.
+inline fn Mask.candidates_at(self, kind: FlawKind, column: Int, row: Int) -> Plane {
+  claim never panics
+  claim every y in 0..tile_size {
+    @has_candidates(kind, result[y], column, row * tile_size + y)
+  }
+
+  outside = rows.all_bits_if(kind is :pinhole)
+  if not (0 <= column < @columns() and 0 <= row < @bands.size) { return [outside; tile_size] }
+
+  proof tile_has_its_pixels(self, column, row)
+  var plane = candidates_in(@tile(column, row), kind)
+  extent = @extent(column, row)
+  if extent.width < tile_size or extent.height < tile_size {
+    inside = extent.plane()
+    spec whole = plane
+    for y in 0..tile_size { plane[y] = (plane[y] & inside[y]) | (outside & ~inside[y]) }
+    prove every y in 0..tile_size {
+      every x in 0..tile_size {
+        has_bit(plane[y], x)
+          == if has_bit(inside[y], x) { has_bit(whole[y], x) } else { kind is :pinhole }
+      }
+    }
+  }
+
+  plane
+}
+
+// Returns the pixels of a tile that could be part of this kind of flaw.
+inline fn candidates_in(tile: Tile, kind: FlawKind) -> Plane {
+  proved require tile.is_readable()
+  claim never panics
+  claim every y in 0..tile_size {
+    every x in 0..tile_size { has_bit(result[y], x) == kind.includes(tile.pixel(x, y)) }
+  }
+
+  match kind {
+    :speck => tile.shown_plane()
+    :pinhole => tile.see_through_plane()
+  }
+}
+
+// Returns just the last row of `candidates_at`, for a row of tiles above the bottom one.
+inline fn Mask.last_candidates_at(self, kind: FlawKind, column: Int, row: Int) -> u64 {
+  proved require row < @bands.size - 1
+  claim never panics
+  claim @has_candidates(kind, result, column, (row + 1) * tile_size - 1)
+
+  if not (0 <= column < @columns() and row >= 0) { return rows.all_bits_if(kind is :pinhole) }
+
+  proof tile_has_its_pixels(self, column, row)
+  inside = rows.first_bits(@extent(column, row).width)
+  (solid, soft) = @tile(column, row).row_bits(tile_size - 1)
+  match kind {
+    :speck => (solid | soft) & inside
+    :pinhole => ~(solid & inside)
+  }
+}

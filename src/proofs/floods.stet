@@ -1,0 +1,598 @@
+// Lemmas about flooding, and about choosing the pixels to flood from.
+
+part of floods
+
+// Says that a flood from `seed` has the pixel `p`.
+spec fn is_flooded(flooded: [u64], seed: Point, p: Point) -> Bool {
+  has_bit(flooded.get(p.y - seed.y + 1) else 0, p.x - seed.x + reach)
+}
+
+proof fn seed_is_reached(search: Search, seed: Point) {
+  require search.sees(seed)
+  claim search.may_reach(seed, u64(1) << reach, 1)
+
+  if search.allows(seed) { fields.touching_connects(search.field, seed, seed) }
+}
+
+proof fn seed_is_a_flood(flooded: Flooded) {
+  require every at in 0..flooded.size {
+    flooded[at] == if at == 1 { u64(1) << reach } else { 0 }
+  }
+
+  claim is_flood(flooded, 1, 1)
+
+  rows.all_ones_are_counted(0)
+  rows.all_ones_are_counted(u64(1) << reach)
+  prove every at in 0..=flooded.size { ones_above(flooded, at) == Int(at > 1) }
+}
+
+// What the search sees beside an area that it allows is part of that area.
+proof fn seen_neighbor_connects(search: Search, seed: Point, p: Point, q: Point) {
+  require search.allows(seed), search.field.connects(seed, p), p.touches(q), search.sees(q)
+  claim search.field.connects(seed, q)
+
+  fields.area_spreads(search.field, seed, p, q)
+}
+
+proof fn flood_spreads(search: Search, view: View, bits: u64, from: Int, at: Int) {
+  require search.has_view(view), search.may_reach(view.seed(), bits, from)
+  require 0 <= at <= max_limit, -1 <= at - from <= 1
+  claim search.may_reach(view.seed(), widen(bits) & view.row(at), at)
+
+  prove every k in 0..size {
+    if search.allows(view.seed()) and has_bit(widen(bits), k) and has_bit(view.row(at), k) {
+      search.field.connects(view.seed(), point(view.x - reach + k, view.y + at - 1))
+    }
+  } by {
+    near = if has_bit(bits, k) { k } else if has_bit(bits, k - 1) { k - 1 } else { k + 1 }
+    prove has_bit(bits, near)
+    seen_neighbor_connects(
+      search,
+      view.seed(),
+      point(view.x - reach + near, view.y + from - 1),
+      point(view.x - reach + k, view.y + at - 1),
+    )
+  }
+}
+
+proof fn new_pixels_are_reached(
+  search: Search,
+  view: View,
+  before: Flooded,
+  after: Flooded,
+  at: Int,
+) {
+  require search.has_view(view), search.may_reach_all(view.seed(), before), 1 <= at <= max_limit
+  require after == before.with_item_at(at, before[at] | view.next_pixels(before, at))
+  claim search.may_reach_all(view.seed(), after)
+
+  flood_spreads(search, view, before[at - 1], at - 1, at)
+  flood_spreads(search, view, before[at], at, at)
+  flood_spreads(search, view, before[at + 1], at + 1, at)
+  prove every k in 0..size {
+    if has_bit(after[at], k) {
+      has_bit(before[at], k)
+        or has_bit(widen(before[at - 1]) & view.row(at), k)
+        or has_bit(widen(before[at]) & view.row(at), k)
+        or has_bit(widen(before[at + 1]) & view.row(at), k)
+    }
+  }
+
+  prove search.may_reach(view.seed(), after[at], at)
+}
+
+proof fn row_is_counted(flooded: [u64], bits: u64) {
+  claim ones_above(flooded + [bits], flooded.size + 1)
+    == ones_above(flooded, flooded.size) + bits.count_ones()
+
+  rows.all_ones_are_counted(bits)
+  prove every at in 0..=flooded.size { ones_above(flooded + [bits], at) == ones_above(flooded, at) }
+}
+
+proof fn new_bits_are_counted(before: [u64], after: [u64], at: Int, added: u64) {
+  require 0 <= at < before.size,
+    (before[at] & added) == 0,
+    after == before.with_item_at(at, before[at] | added)
+  claim ones_above(after, after.size) == ones_above(before, before.size) + added.count_ones()
+
+  rows.all_ones_are_counted(added)
+  prove every k in 0..size {
+    Int(has_bit(after[at], k)) == Int(has_bit(before[at], k)) + Int(has_bit(added, k))
+  }
+
+  prove every k in 0..=size {
+    ones_below(after[at], k) == ones_below(before[at], k) + ones_below(added, k)
+  }
+
+  prove every row in 0..=after.size {
+    ones_above(after, row)
+      == ones_above(before, row) + if row > at { ones_below(added, size) } else { 0 }
+  }
+}
+
+proof fn flood_grows(view: View, before: Flooded, after: Flooded, height: Int, area: Int, at: Int) {
+  spec added = view.next_pixels(before, at)
+  spec larger = area + added.count_ones()
+
+  require is_flood(before, height, area), 1 <= at <= height + 1
+  require after == before.with_item_at(at, before[at] | added)
+
+  claim ones_above(after, after.size) == larger
+  claim if added == 0 { after == before and larger == area } else { larger > area }
+  claim if added != 0 and larger < max_limit { is_flood(after, max(height, at), larger) }
+
+  new_bits_are_counted(before, after, at, added)
+  rows.all_ones_are_counted(added)
+  rows.no_bits_count_zero(added, size)
+  prove (added == 0) == (larger == area)
+  prove if added == 0 { after[at] == before[at] } else { after[at] != 0 }
+  prove after[height] != 0
+  near = before[at - 1] | before[at] | before[at + 1]
+  prove every k in 0..size {
+    has_bit(after[at], k) == (has_bit(before[at], k) or has_bit(added, k))
+  }
+
+  prove every k in 0..size {
+    if has_bit(added, k) {
+      has_bit(near, k - 1) or has_bit(near, k) or has_bit(near, k + 1)
+    }
+  }
+
+  prove every k in 0..size {
+    if has_bit(near, k) { -area < k - reach < area }
+  }
+
+  prove every k in 0..size {
+    if has_bit(after[at], k) { -area <= k - reach <= area }
+  }
+}
+
+// The flood's pixels that come before bit `k` of its row `at`.
+spec fn flooded_before(field: Field, seed: Point, flooded: [u64], at: Int, k: Int) -> Field {
+  opaque
+
+  claim every p: Point {
+    result.has(p)
+      == (field.has(p)
+        and is_flooded(flooded, seed, p)
+        and p.is_before(point(seed.x - reach + k, seed.y + at - 1)))
+  }
+
+  claim if field.is_valid() { result.is_valid() }
+
+  field.only(
+    p => is_flooded(flooded, seed, p) and p.is_before(point(seed.x - reach + k, seed.y + at - 1))
+  )
+}
+
+proof fn flood_is_counted(field: Field, seed: Point, flooded: [u64], at: Int, k: Int) {
+  require field.is_valid(),
+    every p: Point {
+      if is_flooded(flooded, seed, p) { field.has(p) }
+    }
+
+  require 0 <= at <= flooded.size, 0 <= k <= size
+  claim flooded_before(field, seed, flooded, at, k).size()
+    == ones_above(flooded, at) + ones_below(flooded.get(at) else 0, k)
+  decreases (at, k)
+
+  whole = flooded_before(field, seed, flooded, at, k)
+  if at == 0 and k == 0 {
+    fields.empty_has_no_size(whole)
+  } else {
+    (last_at, last_k) = if k == 0 { (at - 1, size) } else { (at, k - 1) }
+    flood_is_counted(field, seed, flooded, last_at, last_k)
+    part = flooded_before(field, seed, flooded, last_at, last_k)
+    last = point(seed.x - reach + last_k, seed.y + last_at - 1)
+    if is_flooded(flooded, seed, last) {
+      fields.one_more_pixel(part, whole, last)
+    } else {
+      fields.part_is_no_larger(part, whole)
+      fields.part_is_no_larger(whole, part)
+    }
+  }
+}
+
+proof fn flooded_pixel_is_reached(search: Search, seed: Point, flooded: [u64], p: Point) {
+  require search.may_reach_all(seed, flooded), is_flooded(flooded, seed, p)
+
+  about search.may_reach_all(seed, flooded), is_flooded(flooded, seed, p)
+  claim search.sees(p) and (not search.allows(seed) or search.field.connects(seed, p))
+
+  prove search.may_reach(seed, flooded[p.y - seed.y + 1], p.y - seed.y + 1)
+}
+
+proof fn flood_is_no_larger(search: Search, seed: Point, flooded: [u64]) {
+  require search.field.is_valid(), search.may_reach_all(seed, flooded)
+  claim if search.wants(seed) { ones_above(flooded, flooded.size) < search.limit }
+
+  if search.wants(seed) {
+    unfold search.wants(seed)
+    area = search.field.area_of(seed)
+    flood_is_counted(area, seed, flooded, flooded.size, 0)
+    fields.part_is_no_larger(flooded_before(area, seed, flooded, flooded.size, 0), area)
+  }
+}
+
+proof fn nothing_comes_before(search: Search, seed: Point, p: Point) {
+  require search.wants(seed)
+  claim search.allows(seed) and not (search.field.connects(seed, p) and p.is_before(seed))
+
+  unfold search.wants(seed)
+  prove search.field.area_of(seed).has(p) == search.field.connects(seed, p)
+}
+
+proof fn earlier_start_is_unwanted(search: Search, view: View, flooded: Flooded) {
+  require search.has_view(view),
+    search.may_reach_all(view.seed(), flooded),
+    view.starts_earlier(flooded)
+  claim not search.wants(view.seed())
+
+  flood_spreads(search, view, flooded[1], 1, 0)
+  above = widen(flooded[1]) & view.row(0)
+  (bits, at) = if above != 0 { (above, 0) } else { (flooded[1], 1) }
+  rows.ends_are_set(bits)
+  prove search.may_reach(view.seed(), bits, at)
+  if search.wants(view.seed()) {
+    nothing_comes_before(
+      search,
+      view.seed(),
+      point(view.x - reach + bits.trailing_zeros(), view.y + at - 1),
+    )
+  }
+}
+
+// Says that the flood has whatever the search sees beside it.
+spec fn Search.is_closed(self, seed: Point, flooded: [u64]) -> Bool {
+  every p: Point {
+    every q: Point {
+      if is_flooded(flooded, seed, p) and p.touches(q) and @sees(q) { is_flooded(flooded, seed, q) }
+    }
+  }
+}
+
+spec fn View.has_finished(self, flooded: Flooded, height: Int, area: Int) -> Bool {
+  is_flood(flooded, height, area)
+    and not @starts_earlier(flooded)
+    and every at in 1..height + 2 { @next_pixels(flooded, at) == 0 }
+}
+
+proof fn neighbor_is_flooded(
+  search: Search,
+  view: View,
+  flooded: Flooded,
+  height: Int,
+  area: Int,
+  p: Point,
+  q: Point,
+) {
+  require search.has_view(view), view.has_finished(flooded, height, area)
+  require is_flooded(flooded, view.seed(), p), p.touches(q), search.sees(q)
+  claim is_flooded(flooded, view.seed(), q)
+
+  (from, near) = (p.y - view.y + 1, p.x - view.x + reach)
+  (at, k) = (q.y - view.y + 1, q.x - view.x + reach)
+  prove has_bit(flooded[from], near)
+  prove 1 <= from <= height and 0 <= k < size
+  prove has_bit(view.row(at), k)
+  if at == 0 {
+    prove has_bit(widen(flooded[1]) & view.row(0), k)
+  } else {
+    prove has_bit(flooded[at - 1] | flooded[at] | flooded[at + 1], near)
+    prove not has_bit(view.next_pixels(flooded, at), k)
+  }
+}
+
+// A flood that had a pixel outside the picture would have to go on sideways forever.
+proof fn closed_flood_is_inside(search: Search, seed: Point, flooded: [u64], p: Point) {
+  require search.is_for_gaps, search.is_closed(seed, flooded), not search.field.covers(p)
+  claim not is_flooded(flooded, seed, p)
+  decreases max(size + if p.x < search.field.width { p.x - seed.x } else { seed.x - p.x }, 0)
+
+  if is_flooded(flooded, seed, p) {
+    further = point(if p.x < search.field.width { p.x - 1 } else { p.x + 1 }, p.y)
+    prove search.sees(further)
+    closed_flood_is_inside(search, seed, flooded, further)
+  }
+}
+
+proof fn closed_flood_is_enclosed(search: Search, seed: Point, flooded: [u64], p: Point) {
+  require search.is_for_gaps, search.is_closed(seed, flooded), is_flooded(flooded, seed, p)
+  claim 0 < p.x < search.field.width - 1 and 0 < p.y < search.field.height - 1
+
+  corner = if min(p.x, p.y) <= 0 { point(p.x - 1, p.y - 1) } else { point(p.x + 1, p.y + 1) }
+  if not search.field.covers(corner) {
+    prove search.sees(corner)
+    closed_flood_is_inside(search, seed, flooded, corner)
+  }
+}
+
+proof fn finished_flood_is_area(
+  search: Search,
+  view: View,
+  flooded: Flooded,
+  height: Int,
+  area: Int,
+) {
+  spec seed = view.seed()
+  spec pixels = search.field.area_of(seed)
+
+  require search.has_view(view),
+    search.may_reach_all(seed, flooded),
+    view.has_finished(flooded, height, area)
+
+  claim search.allows(seed) and pixels.size() == area and pixels.starts_at(seed)
+  claim every p: Point { pixels.has(p) == is_flooded(flooded, seed, p) }
+
+  prove every p: Point {
+    every q: Point {
+      if is_flooded(flooded, seed, p) and p.touches(q) and search.sees(q) {
+        is_flooded(flooded, seed, q)
+      }
+    }
+  } by {
+    neighbor_is_flooded(search, view, flooded, height, area, p, q)
+  }
+
+  prove every p: Point {
+    if search.is_for_gaps and is_flooded(flooded, seed, p) {
+      0 < p.x < search.field.width - 1 and 0 < p.y < search.field.height - 1
+    }
+  } by {
+    closed_flood_is_enclosed(search, seed, flooded, p)
+  }
+
+  part = flooded_before(search.field, seed, flooded, flooded.size, 0)
+  prove every p: Point { part.has(p) == is_flooded(flooded, seed, p) }
+  prove every p: Point {
+    if search.field.has(p) { search.sees(p) }
+  }
+
+  fields.split_holds_area(search.field, part, seed)
+  prove search.allows(seed)
+  prove every p: Point { pixels.has(p) == is_flooded(flooded, seed, p) }
+  flood_is_counted(search.field, seed, flooded, flooded.size, 0)
+  fields.part_is_no_larger(part, pixels)
+  fields.part_is_no_larger(pixels, part)
+  rows.ends_are_set(flooded[1])
+}
+
+proof fn flood_gives_bounds(
+  pixels: Field,
+  seed: Point,
+  flooded: Flooded,
+  height: Int,
+  area: Int,
+  columns: u64,
+) {
+  spec left = seed.x - reach + columns.trailing_zeros()
+  spec right = seed.x - reach + columns.bit_width()
+
+  require pixels.is_valid(), is_flood(flooded, height, area)
+  require every p: Point { pixels.has(p) == is_flooded(flooded, seed, p) }
+  require every k in 0..size {
+    has_bit(columns, k) == any at in 1..height + 1 { has_bit(flooded[at], k) }
+  }
+
+  claim pixels.has_bounds(left, seed.y, right, seed.y + height)
+  claim 0 <= left <= seed.x < right < 1 << 31 and 0 <= seed.y and seed.y + height < 1 << 31
+
+  prove has_bit(columns, reach) and pixels.has(seed)
+  rows.ends_are_set(columns)
+  rows.ends_are_set(flooded[height])
+  prove every at in 1..height + 1 {
+    every k in 0..size {
+      if has_bit(flooded[at], k) { pixels.has(point(seed.x - reach + k, seed.y + at - 1)) }
+    }
+  }
+
+  prove every p: Point {
+    if pixels.has(p) { has_bit(columns, p.x - seed.x + reach) }
+  }
+
+  prove pixels.has_bounds(left, seed.y, right, seed.y + height)
+}
+
+proof fn strips_give_view(
+  search: Search,
+  view: View,
+  left: Strip,
+  middle: Strip,
+  right: Strip,
+  tile_x: Int,
+  tile_y: Int,
+) {
+  spec (x, y) = (view.x - tile_x, view.y - tile_y)
+
+  require search.has_strips(left, middle, right, tile_x, tile_y), search.sees(view.seed())
+  require 0 <= x < size, 0 <= y < size, view.shift == (x + size - reach) % size
+  require view.low == if x < reach { left[y..] } else { middle[y..] }
+  require view.high == if x < reach { middle[y..] } else { right[y..] }
+
+  claim search.has_view(view)
+
+  low_x = if x < reach { tile_x - size } else { tile_x }
+  prove low_x + view.shift == view.x - reach
+  prove every at in 0..=max_limit {
+    search.has_bits(view.row(at), view.x - reach, view.y + at - 1)
+  } by {
+    prove search.has_bits(view.low[at], low_x, view.y + at - 1)
+    prove search.has_bits(view.high[at], low_x + size, view.y + at - 1)
+  }
+}
+
+proof fn lead_is_followed(
+  search: Search,
+  starts: u64,
+  ends: u64,
+  left: Int,
+  y: Int,
+  before: [Region],
+  found: [Region],
+) {
+  spec seed = point(left + start_before(starts, masks.first_set_bit(ends)), y)
+
+  require ends != 0,
+    search.has_leads(starts, ends, left, y, before),
+    search.has_added(before, found)
+  require not search.wants(seed) or any_starts_at(found, seed)
+
+  claim search.has_leads(starts, masks.clear_first_set_bit(ends), left, y, found)
+}
+
+proof fn no_lead_is_left(
+  search: Search,
+  starts: u64,
+  left: Int,
+  found: [Region],
+  x: masks.Lane64,
+  y: Int,
+) {
+  require search.has_leads(starts, 0, left, y, found), search.wants(point(left + x, y))
+  claim any_starts_at(found, point(left + x, y))
+}
+
+proof fn each_end_has_a_start(left: u64, bits: u64, covered: u64, end: masks.Lane64) {
+  spec starts = run_starts(left, bits)
+
+  require has_bit(ends_of_bare_runs(bits, starts, bits & ~covered), end)
+
+  claim has_bit(bits, start_before(starts, end))
+
+  prove (starts & rows.first_bits(end + 1)) != 0 by bits
+  rows.ends_are_set(starts & rows.first_bits(end + 1))
+}
+
+proof fn bare_run_has_an_end(
+  left: u64,
+  bits: u64,
+  covered: u64,
+  start: masks.Lane64,
+  end: rows.Count,
+) {
+  spec starts = run_starts(left, bits)
+
+  require has_bit(starts, start), start < end, not has_bit(bits, end)
+  require every k in start..end { has_bit(bits & ~covered, k) }
+
+  claim has_bit(ends_of_bare_runs(bits, starts, bits & ~covered), min(end, size - 1))
+  claim start_before(starts, min(end, size - 1)) == start
+
+  run = rows.first_bits(end) & ~rows.first_bits(start)
+  rows.nothing_is_outside(run, bits & ~covered)
+  prove (run & ~(bits & ~covered)) == 0
+  prove has_bit(ends_of_bare_runs(bits, starts, bits & ~covered), min(end, size - 1)) by bits
+  prove start_before(starts, min(end, size - 1)) == start by bits
+}
+
+// The run that an area starts with has nothing to its left, or above it.
+proof fn first_run_is_bare(search: Search, seed: Point, x: Int) {
+  require search.wants(seed),
+    x >= seed.x,
+    every earlier in seed.x..=x { search.sees(point(earlier, seed.y)) }
+  claim search.field.connects(seed, point(x, seed.y))
+  claim every p: Point {
+    if p.touches(point(x, seed.y)) and p.is_before(seed) { not search.sees(p) }
+  }
+
+  decreases x - seed.x
+
+  nothing_comes_before(search, seed, seed)
+  if x == seed.x {
+    fields.touching_connects(search.field, seed, seed)
+  } else {
+    first_run_is_bare(search, seed, x - 1)
+    seen_neighbor_connects(search, seed, point(x - 1, seed.y), point(x, seed.y))
+  }
+
+  prove every p: Point {
+    if p.touches(point(x, seed.y)) and p.is_before(seed) { not search.sees(p) }
+  } by {
+    seen_neighbor_connects(search, seed, point(x, seed.y), p)
+    nothing_comes_before(search, seed, p)
+  }
+}
+
+// Where the run of set bits from `start` ends.
+spec fn run_end(bits: u64, start: Int) -> Int {
+  require 0 <= start <= size
+  decreases size - start
+  claim start <= result <= size and not has_bit(bits, result)
+  claim every k in start..result { has_bit(bits, k) }
+
+  if has_bit(bits, start) { run_end(bits, start + 1) } else { start }
+}
+
+proof fn wanted_run_is_bare(
+  search: Search,
+  left: Strip,
+  middle: Strip,
+  right: Strip,
+  tile_x: Int,
+  tile_y: Int,
+  x: masks.Lane64,
+  y: masks.Lane64,
+  k: masks.Lane64,
+) {
+  spec seed = point(tile_x + x, tile_y + y)
+
+  require search.has_strips(left, middle, right, tile_x, tile_y), search.wants(seed)
+  require k == x or x < k < run_end(middle[y + 1], x)
+
+  claim has_bit(middle[y + 1] & ~under(left[y], middle[y], right[y]), k)
+  claim k != x or has_bit(run_starts(left[y + 1], middle[y + 1]), x)
+
+  nothing_comes_before(search, seed, seed)
+  prove search.has_bits(middle[y + 1], tile_x, seed.y)
+    and search.has_bits(left[y + 1], tile_x - size, seed.y)
+  prove has_bit(middle[y + 1], x)
+  prove every earlier in seed.x..=tile_x + k { search.sees(point(earlier, seed.y)) } by {
+    prove has_bit(middle[y + 1], earlier - tile_x)
+  }
+
+  first_run_is_bare(search, seed, tile_x + k)
+  prove not has_bit(widen(middle[y]), k)
+  prove k != 0 or not has_bit(left[y], size - 1)
+  prove k != size - 1 or not has_bit(right[y], 0)
+  prove not has_bit(under(left[y], middle[y], right[y]), k)
+  prove k != x or not has_bit(middle[y + 1], x - 1)
+  prove k != 0 or not has_bit(left[y + 1], size - 1)
+}
+
+proof fn bare_runs_are_leads(
+  search: Search,
+  left: Strip,
+  middle: Strip,
+  right: Strip,
+  tile_x: Int,
+  tile_y: Int,
+  y: masks.Lane64,
+) {
+  spec (bits, covered) = (middle[y + 1], under(left[y], middle[y], right[y]))
+  spec starts = run_starts(left[y + 1], bits)
+  spec ends = ends_of_bare_runs(bits, starts, bits & ~covered)
+
+  require search.has_strips(left, middle, right, tile_x, tile_y)
+
+  claim search.has_leads(starts, ends, tile_x, tile_y + y, [])
+
+  prove search.has_bits(bits, tile_x, tile_y + y)
+  prove every end in 0..size {
+    if has_bit(ends, end) { has_bit(bits, start_before(starts, end)) }
+  } by {
+    each_end_has_a_start(left[y + 1], bits, covered, end)
+  }
+
+  prove every x in 0..size {
+    if search.wants(point(tile_x + x, tile_y + y)) {
+      any end in 0..size { has_bit(ends, end) and start_before(starts, end) == x }
+    }
+  } by {
+    wanted_run_is_bare(search, left, middle, right, tile_x, tile_y, x, y, x)
+    prove every k in x..run_end(bits, x) { has_bit(bits & ~covered, k) } by {
+      wanted_run_is_bare(search, left, middle, right, tile_x, tile_y, x, y, k)
+    }
+
+    bare_run_has_an_end(left[y + 1], bits, covered, x, run_end(bits, x))
+  }
+}
