@@ -30,6 +30,8 @@ pub const tile_size = tiles.size
 // The largest width or height. It's PNG's limit, and keeps any count of pixels within an Int.
 pub const max_side = (1 << 31) - 1
 
+const max_columns = max_side.ceil_div(tile_size)
+
 pub type Side = Int where 0 <= it <= max_side
 
 // A rectangle of pixels, whose top left one is at x and y.
@@ -191,16 +193,31 @@ pub fn Mask.opacity_at(self, x: Int, y: Int) -> u8? {
 // counted too, though it takes no memory.
 pub data Usage { uniform_tiles: Int = 0, mixed_tiles: Int = 0, pixel_bytes: Int = 0 }
 
+// Says that it's no more than this many tiles could use, which shows that it can't overflow.
+spec fn Usage.is_within(self, count: Int) -> Bool {
+  0 <= @uniform_tiles <= count
+    and 0 <= @mixed_tiles <= count
+    and 0 <= @pixel_bytes <= count * (plane_bytes + tile_size * tile_size)
+}
+
+const plane_bytes = 2 * tile_size * tile_size / 8
+
 pub fn Mask.usage(self) -> Usage {
+  claim never panics
+
   var usage = Usage {}
-  for band in @bands {
+  for row, band in @bands {
+    invariant usage.is_within(row * max_columns)
+
     for column in 0..@columns() {
+      invariant usage.is_within(row * max_columns + column)
+
       tile = band.tile(column)
       match tile {
         :uniform(_) => usage.uniform_tiles += 1
         :mixed(_) => {
           usage.mixed_tiles += 1
-          usage.pixel_bytes += 2 * tile_size * tile_size / 8 + tile.value_count()
+          usage.pixel_bytes += plane_bytes + tile.value_count()
         }
       }
     }

@@ -1,6 +1,6 @@
 // The rules that take several calls to state.
 
-import ./cutout { Mask }
+import ./cutout { Mask, TileId }
 
 // Every opacity comes back exactly.
 pub proof fn packing_loses_nothing(width: Int, height: Int, pixels: [u8]) {
@@ -20,6 +20,14 @@ pub proof fn saving_loses_nothing(mask: Mask) {
 
   loaded = Mask.from_bytes(mask.to_bytes())
   cutout.pixels_are_unique(mask, mask.rect(), loaded.to_pixels(), mask.to_pixels())
+}
+
+// However a mask was made, a tile whose pixels are all alike takes just a tag and that opacity.
+pub proof fn uniform_tiles_hold_no_pixels(mask: Mask, id: TileId) {
+  require mask.has_tile(id), mask.is_uniform_in(id)
+  claim mask.bytes_held_for(id) == 2
+
+  cutout.uniform_pixels_make_uniform_tile(mask, id)
 }
 
 // A file with any one byte changed is refused.

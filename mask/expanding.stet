@@ -68,13 +68,39 @@ pub fn Mask.tile_rect(self, id: TileId) -> Rect fails Error {
   Rect { x: id.column * tile_size, y: id.row * tile_size, width, height }
 }
 
+// Says that all of a tile's pixels have the same opacity.
+pub spec fn Mask.is_uniform_in(self, id: TileId) -> Bool {
+  (left, top) = (id.column * tile_size, id.row * tile_size)
+  every y in top..min(top + tile_size, @height) {
+    every x in left..min(left + tile_size, @width) { @pixel(x, y) == @pixel(left, top) }
+  }
+}
+
+// The number of bytes that the mask holds for a tile.
+pub spec fn Mask.bytes_held_for(self, id: TileId) -> Int {
+  require @has_tile(id)
+
+  @bands[id.row].bytes_held_for(id.column)
+}
+
 // Lists the tiles that have more than one opacity, in reading order.
 pub fn Mask.mixed_tiles(self) -> List<TileId> {
   claim never panics
+  claim every id: TileId { result.has(id) == (@has_tile(id) and not @is_uniform_in(id)) }
 
   var ids = List<TileId>()
   for row, band in @bands {
+    invariant every id: TileId {
+      ids.has(id) == (@has_tile(id) and not @is_uniform_in(id) and id.row < row)
+    }
+
     for column in 0..@columns() {
+      invariant every id: TileId {
+        is_done = id.row < row or (id.row == row and id.column < column)
+        ids.has(id) == (@has_tile(id) and not @is_uniform_in(id) and is_done)
+      }
+
+      proof uniform_pixels_make_uniform_tile(self, TileId { column, row })
       if band.tile(column) is :mixed(_) { ids.push(TileId { column, row }) }
     }
   }

@@ -334,3 +334,13 @@ proof fn flaw_is_found(mask: Mask, flaw: Flaw, limit: Int, found: [Region]) {
     prove mask.flaw_of(flaw.kind, region) == flaw
   }
 }
+
+pub proof fn uniform_pixels_make_uniform_tile(mask: Mask, id: TileId) {
+  require mask.has_tile(id)
+  claim mask.is_uniform_in(id) == (mask.bands[id.row].content(id.column) is :uniform(_))
+
+  tile_has_its_pixels(mask, id.column, id.row)
+  (tile, extent) = (mask.bands[id.row].content(id.column), mask.extent(id.column, id.row))
+  prove tile.is_sound(extent.width, extent.height)
+  prove mask.pixel(id.column * tile_size, id.row * tile_size) == tile.pixel(0, 0)
+}

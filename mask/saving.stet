@@ -32,10 +32,11 @@ pub spec fn is_intact(bytes: [u8]) -> Bool {
 
 // Returns the mask as bytes to store or send. Equal masks give equal bytes.
 pub fn Mask.to_bytes(self) -> List<u8> {
+  claim never panics
   claim @is_saved_as(result)
 
   var out = List<u8>()
-  out.reserve_exact(header_size + @bands.sum(band => band.saved().size) + checksum_size)
+  out.reserve_exact(@file_size())
   out.extend(magic)
   out.push(format_version)
   out.put_le32(u32(@width))
@@ -58,6 +59,21 @@ pub fn Mask.to_bytes(self) -> List<u8> {
   out.put_le32(checksum)
   prove out[..out.size - checksum_size] == checked and out[..header_size] == header
   out
+}
+
+fn Mask.file_size(self) -> Int {
+  claim never panics
+  claim result >= 0
+
+  var tiles_size = 0
+  for row, band in @bands {
+    invariant 0 <= tiles_size <= row * max_columns * bands.max_mixed_size
+
+    proof bands.size_is_limited(band)
+    tiles_size += band.saved().size
+  }
+
+  header_size + tiles_size + checksum_size
 }
 
 // Reads what `to_bytes` wrote. Its memory grows with the bytes, and not with the size they declare.

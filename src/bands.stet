@@ -18,7 +18,7 @@ pub const mixed_tag = 1
 
 const uniform_size = 2
 const max_planes_end = 1 + 2 * planes.max_size
-const max_mixed_size = max_planes_end + size * size
+pub const max_mixed_size = max_planes_end + size * size
 
 pub type Band {
   // Where each tile starts, and then where the last one ends.
@@ -40,6 +40,13 @@ pub spec fn Band.content(self, column: Int) -> Content {
 }
 
 pub spec fn Band.pixel(self, x: Int, y: Int) -> u8 { @content(x / size).pixel(x % size, y) }
+
+pub spec fn Band.bytes_held_for(self, column: Int) -> Int {
+  require 0 <= column < @columns()
+  claim (result == uniform_size) == (@content(column) is :uniform(_))
+
+  @starts[column + 1] - @starts[column]
+}
 
 // Says that the band has just the tiles for this size in pixels, and that each is sound.
 pub spec fn Band.is_sound(self, width: Int, height: Int) -> Bool {

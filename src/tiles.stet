@@ -217,6 +217,10 @@ pub inline fn Tile.uniform_opacity(self) -> u8? {
 
 // Returns the number of soft values that the tile stores.
 pub inline fn Tile.value_count(self) -> Int {
+  proved require @is_readable()
+  claim never panics
+  claim 0 <= result <= size * size
+
   if self is :mixed(bytes) { values_in(bytes).size - padding } else { 0 }
 }
 

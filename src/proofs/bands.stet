@@ -153,3 +153,20 @@ proof fn tile_is_found(band: Band, bytes: [u8], column: Int) {
   prove rest[..tile.size] == tile
   if tile[0] == mixed_tag { parts.ignores_what_follows(tile[1..], rest[1..]) }
 }
+
+pub proof fn size_is_limited(band: Band) {
+  claim band.saved().size <= band.columns() * max_mixed_size
+
+  (saved, starts) = (band.saved(), band.starts[..band.columns()])
+  prove every column in 0..band.columns() {
+    start_of(saved, starts, column + 1) <= start_of(saved, starts, column) + max_mixed_size
+  } by {
+    prove is_tile(saved_tile(saved, starts, column))
+  }
+
+  prove every column in 0..=band.columns() {
+    start_of(saved, starts, column) <= column * max_mixed_size
+  }
+
+  prove start_of(saved, starts, band.columns()) == saved.size
+}
