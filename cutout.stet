@@ -210,8 +210,6 @@ pub fn Mask.usage(self) -> Usage {
     invariant usage.is_within(row * max_columns)
 
     for column in 0..@columns() {
-      invariant usage.is_within(row * max_columns + column)
-
       tile = band.tile(column)
       match tile {
         :uniform(_) => usage.uniform_tiles += 1

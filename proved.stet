@@ -16,8 +16,6 @@ pub proof fn saving_loses_nothing(mask: Mask) {
   claim Mask.from_bytes(mask.to_bytes()).rect() == mask.rect()
   claim Mask.from_bytes(mask.to_bytes()).to_pixels() == mask.to_pixels()
 
-  prove mask.is_saved_as(mask.to_bytes())
-
   loaded = Mask.from_bytes(mask.to_bytes())
   cutout.pixels_are_unique(mask, mask.rect(), loaded.to_pixels(), mask.to_pixels())
 }

@@ -90,10 +90,6 @@ pub fn Mask.mixed_tiles(self) -> List<TileId> {
 
   var ids = List<TileId>()
   for row, band in @bands {
-    invariant every id: TileId {
-      ids.has(id) == (@has_tile(id) and not @is_uniform_in(id) and id.row < row)
-    }
-
     for column in 0..@columns() {
       invariant every id: TileId {
         is_done = id.row < row or (id.row == row and id.column < column)
@@ -178,9 +174,6 @@ fn Mask.write_chunk(self, rect: Rect, start: Int, edit chunk: [u8], is_zeroed: B
   upper_size = upper.height * rect.width
   proof grids.rows_are_apart(rect.width, upper.height, height)
   @write_band(upper, edit chunk[..upper_size], is_zeroed)
-  proof if is_ready(old chunk, is_zeroed) {
-    rows_are_in_order(self, rect, upper, start, chunk[..upper_size])
-  }
 
   if upper.height < height {
     lower = Rect { ..rect, y: y + upper.height, height: height - upper.height }
@@ -219,7 +212,6 @@ fn Mask.write_band(self, rect: Rect, edit pixels: [u8], is_zeroed: Bool) {
   band = @bands[rect.y / tile_size]
   right = rect.x + rect.width
   top = rect.y % tile_size
-  proof grids.cells_are_inside(pixels, rect.width, rect.height)
 
   var x = rect.x
   while x < right {
@@ -242,15 +234,9 @@ fn Mask.write_band(self, rect: Rect, edit pixels: [u8], is_zeroed: Bool) {
           end = min(end + tile_size, right)
         }
 
-        prove every y in 0..rect.height {
-          every at in x..end { @pixel(at, rect.y + y) == opacity }
-        }
-
         if opacity != 0 or not is_zeroed {
           fill_columns(edit pixels, rect.width, rect.height, x - rect.x, end - rect.x, opacity)
         }
-
-        prove if was_ready { @has_written(rect, pixels, end, is_zeroed) }
       }
       :mixed(bytes) => {
         window = Window { left: x - tile_x, top, right: end - tile_x, bottom: top + rect.height }
@@ -284,26 +270,6 @@ inline fn fill_columns(
   }
 
   for row in 0..height {
-    invariant every y in 0..height {
-      every x in 0..width {
-        cell(pixels, width, x, y)
-          == if y < row and left <= x < right {
-            some(opacity)
-          } else {
-            cell(old pixels, width, x, y)
-          }
-      }
-    }
-
-    spec before = pixels
-    proof grids.rows_are_apart(width, row, height)
     pixels[row * width + left..row * width + right].fill(opacity)
-    prove every y in 0..height {
-      every x in 0..width {
-        y == row or cell(pixels, width, x, y) == cell(before, width, x, y)
-      }
-    } by {
-      grids.rows_are_apart(width, row, y)
-    }
   }
 }

@@ -97,8 +97,6 @@ fn Mask.find_flaws(self, kind: FlawKind, smaller_than: Int) -> List<Flaw> {
   flaws = found.filter_map(region => @flaw_of(kind, region))
   prove every region in found {
     if @flaw_of(kind, region) is some(flaw) { @has_flaw(flaw) }
-  } by {
-    area_gives_flaw(self, kind, region)
   }
 
   prove every flaw: Flaw {
@@ -139,6 +137,5 @@ fn Mask.regions_below(self, kind: FlawKind, smaller_than: Int) -> List<Region> {
   if smaller_than > floods.max_limit { return @label_regions(kind).regions_below(smaller_than) }
   if smaller_than > 1 { return @flood_regions(kind, smaller_than) }
 
-  prove every p: Point { not search.wants(p) } by { unfold search.field.area_of(p).has(p) }
   []
 }

@@ -13,13 +13,8 @@ fn Mask.flood_regions(self, kind: FlawKind, limit: floods.Limit) -> List<Region>
   by_band = parallel.filled_by(@bands.size, row => @flood_band(kind, row, limit))
   var found = List<Region>()
   for row, in_band in by_band {
-    invariant every region in found { search.accepts(region) }
     invariant every p: Point {
       if search.wants(p) and p.y < row * tile_size { any_starts_at(found, p) }
-    }
-
-    prove every p: Point {
-      if search.wants(p) and 0 <= p.y - row * tile_size < tile_size { any_starts_at(in_band, p) }
     }
 
     found.extend(in_band)
@@ -43,12 +38,11 @@ simd fn Mask.flood_band(self, kind: FlawKind, row: Int, limit: floods.Limit) -> 
   band = @bands[row]
   top = row * tile_size
   for column in 0..@columns() {
-    invariant next_column <= column + 1
-    invariant every near in column - 1..next_column {
+    // The strips that have been read and may still be needed are all still there.
+    invariant next_column <= column + 1 and every near in column - 1..next_column {
       search.has_strip(strips[near & 3], near * tile_size, top)
     }
 
-    invariant every region in found { search.accepts(region) }
     invariant every p: Point {
       if search.wants(p) and 0 <= p.y - top < tile_size and p.x < column * tile_size {
         any_starts_at(found, p)
@@ -132,10 +126,6 @@ simd fn Mask.read_strip(
     @candidates_at(kind, column, row),
     @candidates_at(kind, column, row + 1),
   )
-
-  prove every at in 0..strip.size {
-    @has_candidates(kind, strip[at], column, row * tile_size + at - 1)
-  }
 }
 
 // Says that `bits` marks the pixels in a tile's share of row `y` that could be part of a flaw. All
@@ -158,19 +148,11 @@ inline fn Mask.candidates_at(self, kind: FlawKind, column: Int, row: Int) -> Pla
   outside = rows.all_bits_if(kind is :pinhole)
   if not (0 <= column < @columns() and 0 <= row < @bands.size) { return [outside; tile_size] }
 
-  proof tile_has_its_pixels(self, column, row)
   var plane = candidates_in(@tile(column, row), kind)
   extent = @extent(column, row)
   if extent.width < tile_size or extent.height < tile_size {
     inside = extent.plane()
-    spec whole = plane
     for y in 0..tile_size { plane[y] = (plane[y] & inside[y]) | (outside & ~inside[y]) }
-    prove every y in 0..tile_size {
-      every x in 0..tile_size {
-        has_bit(plane[y], x)
-          == if has_bit(inside[y], x) { has_bit(whole[y], x) } else { kind is :pinhole }
-      }
-    }
   }
 
   plane
@@ -198,7 +180,6 @@ inline fn Mask.last_candidates_at(self, kind: FlawKind, column: Int, row: Int) -
 
   if not (0 <= column < @columns() and row >= 0) { return rows.all_bits_if(kind is :pinhole) }
 
-  proof tile_has_its_pixels(self, column, row)
   inside = rows.first_bits(@extent(column, row).width)
   (solid, soft) = @tile(column, row).row_bits(tile_size - 1)
   match kind {

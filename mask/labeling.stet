@@ -10,7 +10,6 @@ simd fn Mask.label_regions(self, kind: FlawKind) -> Finder {
   var finder = Finder(proof_only(field)), candidates = List<Candidates>(), edges = List<u32>()
   for row in 0..@bands.size {
     invariant finder.has_read(field, min(row * tile_size, @height))
-    invariant @width > 0 or finder.has_read(field, @height)
 
     top = row * tile_size
     height = @extent(0, row).height
@@ -23,7 +22,6 @@ simd fn Mask.label_regions(self, kind: FlawKind) -> Finder {
       invariant finder.has_read(field, top + y)
 
       find_edges(candidates, y, @width, proof_only(field), top, edit edges)
-      prove regions.rows_are_alike(field, top + y, top + y + step)
       finder.add_strip(edges, u32(top + y), u32(top + y + step))
       y += step
     }
@@ -141,20 +139,10 @@ inline fn find_edges(
 
     bits = tile.plane[y]
     add_edges(bits, pixel_before, tile.column * tile_size, width, field, top + y, edit edges)
-    proof edges_go_on(
-      edges,
-      field,
-      top + y,
-      min((tile.column + 1) * tile_size, width),
-      left_of(candidates, at + 1, width),
-    )
     pixel_before = bits >> 63
   }
 
-  if edges.size % 2 == 1 {
-    proof edge_is_added(edges, field, top + y, u32(width))
-    edges.push(u32(width))
-  }
+  if edges.size % 2 == 1 { edges.push(u32(width)) }
 }
 
 spec fn are_edges_before(edges: [u32], field: Field, y: Int, end: Int) -> Bool {
@@ -183,6 +171,8 @@ inline fn add_edges(
   while changes != 0 and left + changes.trailing_zeros() < width {
     invariant 0 <= done <= right - left and are_edges_before(edges, _field, _y, left + done)
     invariant (edges.size % 2 == 1) == bit_before(bits, pixel_before, done)
+
+    // The bits that are left mark the later pixels that differ from the one before.
     invariant are_changes_from(changes, bits, pixel_before, done)
 
     k = masks.first_set_bit(changes)

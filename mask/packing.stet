@@ -33,16 +33,7 @@ fn Frame.pack_band(self, row: Int, pixels: [u8]) -> Frozen<Band> {
     every x in 0..@width { cell(pixels, @width, x, y) == result.pixel(x, y - top) }
   }
 
-  height = @extent(0, row).height
-  proof grids.rows_are_apart(@width, bottom, @height)
-  own_pixels = pixels[row * tile_size * @width..]
-  prove every y in top..bottom {
-    every x in 0..@width {
-      cell(pixels, @width, x, y) == cell(own_pixels, @width, x, y - top)
-    }
-  }
-
-  pack_rows(own_pixels, @width, height)
+  pack_rows(pixels[row * tile_size * @width..], @width, @extent(0, row).height)
 }
 
 // Packs the rows that `pixels` starts with as a band.
@@ -69,14 +60,6 @@ fn pack_rows(pixels: [u8], width: Side, height: tiles.Side) -> Frozen<Band> {
       band.add_pixels(pixels[left..], width, bands.extent_at(column, width, height))
       proof swatch_is_packed(band.content(column), pixels, width, height, column)
     }
-  }
-
-  prove every y in 0..height {
-    every x in 0..width {
-      cell(pixels, width, x, y) == band.content(x / tile_size).pixel(x % tile_size, y)
-    }
-  } by {
-    prove is_packed(band.content(x / tile_size), pixels, width, height, x / tile_size)
   }
 
   band.finish()
@@ -118,12 +101,6 @@ simd fn differences_in(pixels: [u8], width: Side, height: tiles.Side) -> List<Ro
   var differences = List.filled(width / tile_size, [u8(0); tile_size])
   first_row = pixels[..width]
   for y in 1..height {
-    invariant differences.size == width / tile_size
-    invariant every column, bits in differences {
-      marks_differences(bits, pixels, width, y, column)
-    }
-
-    proof grids.rows_are_apart(width, y, height)
     top = y * width
     row = pixels[top..top + width]
     for column, edit bits in differences {
@@ -140,17 +117,6 @@ simd fn differences_in(pixels: [u8], width: Side, height: tiles.Side) -> List<Ro
         if sum[k] == 0 { bits[k] == 0 and here[k] == first[k] }
       }
 
-      prove every k in 0..tile_size {
-        cell(pixels, width, left + k, y) == here[k] and pixels.get(left + k) == first[k]
-      }
-
-      prove every k in 0..tile_size {
-        if sum[k] == 0 {
-          bits[k] == 0 and cell(pixels, width, left + k, y) == pixels.get(left + k)
-        }
-      }
-
-      prove marks_differences(sum, pixels, width, y + 1, column)
       for k in 0..tile_size { bits[k] = sum[k] }
       prove bits == sum
     }

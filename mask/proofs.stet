@@ -16,13 +16,6 @@ proof fn flat_tile_is_packed(
   require is_flat(bits, pixels[left..left + tile_size])
 
   claim is_packed(:uniform(pixels[left]), pixels, width, height, column)
-
-  prove every y in 0..height {
-    every x in left..left + tile_size { cell(pixels, width, x, y) == pixels[left] }
-  } by {
-    prove bits[x - left] == 0 and pixels[x] == pixels[left]
-    prove cell(pixels[..height * width], width, x, y) == pixels[x]
-  }
 }
 
 proof fn swatch_is_packed(
@@ -44,9 +37,6 @@ proof fn swatch_is_packed(
     every x in left..min(width, left + tile_size) {
       cell(pixels, width, x, y) == tile.pixel(x - left, y)
     }
-  } by {
-    grids.rows_are_apart(width, y, height)
-    prove cell(pixels, width, x, y) == cell(pixels[left..], width, x - left, y)
   }
 }
 
@@ -54,16 +44,6 @@ proof fn order_is_by_rows(mask: Mask, rect: Rect, pixels: [u8]) {
   require rect.width > 0, pixels.size == rect.width * rect.height
   require every at in 0..pixels.size { pixels[at] == mask.pixel_in_order(rect, at) }
   claim mask.has_pixels(rect, pixels)
-
-  prove every y in 0..rect.height {
-    every x in 0..rect.width {
-      cell(pixels, rect.width, x, y) == mask.pixel(rect.x + x, rect.y + y)
-    }
-  } by {
-    grids.rows_are_apart(rect.width, y, rect.height)
-    grids.place_gives_cell(rect.width, x, y)
-    unfold mask.pixel_in_order(rect, y * rect.width + x)
-  }
 }
 
 // `some_rows` is whole rows of `rect`, which start with its pixel number `start`.
@@ -73,14 +53,7 @@ proof fn rows_are_in_order(mask: Mask, rect: Rect, some_rows: Rect, start: Int, 
     some_rows.width == rect.width,
     some_rows.y >= rect.y
   require start == (some_rows.y - rect.y) * rect.width, mask.has_pixels(some_rows, pixels)
-  claim every at in 0..pixels.size { pixels[at] == mask.pixel_in_order(rect, start + at) } by {
-    (x, y) = (at % rect.width, at / rect.width)
-    prove at == y * rect.width + x and 0 <= x < rect.width and 0 <= y < some_rows.height
-    prove cell(pixels, some_rows.width, x, y) == mask.pixel(some_rows.x + x, some_rows.y + y)
-    grids.place_gives_cell(rect.width, x, some_rows.y - rect.y + y)
-    prove start + at == (some_rows.y - rect.y + y) * rect.width + x
-    unfold mask.pixel_in_order(rect, start + at)
-  }
+  claim every at in 0..pixels.size { pixels[at] == mask.pixel_in_order(rect, start + at) }
 }
 
 // Expanding the window of a tile that starts at `left` writes its own pixels, and no others.
@@ -130,14 +103,6 @@ proof fn tile_is_written(
     (across, down) = if x < skipped { (x - skipped + rect.width, y - 1) } else { (x - skipped, y) }
     if down >= 0 {
       prove cell(after, rect.width, x, y) == cell(after[skipped..], rect.width, across, down)
-      prove cell(before, rect.width, x, y) == cell(before[skipped..], rect.width, across, down)
-    }
-
-    if left <= rect.x + x < end {
-      prove (rect.x + x) / tile_size == left / tile_size
-        and (rect.y + y) / tile_size == rect.y / tile_size
-      prove mask.pixel(rect.x + x, rect.y + y)
-        == parts.parts_at(bytes).pixel(window.left + across, window.top + y)
     }
   }
 }
@@ -165,19 +130,7 @@ pub proof fn pixels_are_unique(mask: Mask, rect: Rect, a: [u8], b: [u8]) {
   require mask.contains(rect), mask.has_pixels(rect, a), mask.has_pixels(rect, b)
   claim a == b
 
-  if rect.width > 0 {
-    rows_are_in_order(mask, rect, rect, 0, a)
-    rows_are_in_order(mask, rect, rect, 0, b)
-  }
-}
-
-proof fn checksum_continues(first: [u8], second: [u8]) {
-  claim crc.crc32c_of(crc.crc32c_of(0, first), second) == crc.crc32c_of(0, first + second)
-
-  (start, polynomial) = (u32.max_value(), u32(0x82f6_3b78))
-  crc.register_after_split(start, polynomial, first + second, first.size, second.size)
-  crc.register_after_prefix(start, polynomial, first + second, first.size, first.size)
-  prove (first + second)[first.size..] == second and (first + second)[..first.size] == first
+  if rect.width > 0 { rows_are_in_order(mask, rect, rect, 0, a) }
 }
 
 // A file that's intact doesn't stay so if any one byte changes.
@@ -185,15 +138,8 @@ pub proof fn change_is_noticed(bytes: [u8], at: Int, byte: u8) {
   require is_intact(bytes), 0 <= at < bytes.size, byte != bytes[at]
   claim not is_intact(bytes.with_item_at(at, byte))
 
-  (changed, end) = (bytes.with_item_at(at, byte), bytes.size - checksum_size)
-  if at < end {
-    prove changed[..end] == bytes[..end].with_item_at(at, byte)
-    crc.crc32c_shows_change(0, bytes[..end], at, byte)
-    prove changed.le32(end) == bytes.le32(end)
-  } else {
-    prove changed[..end] == bytes[..end]
-    prove changed.le32(end) != bytes.le32(end)
-  }
+  end = bytes.size - checksum_size
+  if at < end { crc.crc32c_shows_change(0, bytes[..end], at, byte) }
 }
 
 // A tile is either added to the list, or goes on from the last one there.
@@ -222,9 +168,6 @@ proof fn tile_is_listed(
 
   claim have_row(after, mask.field(kind), top, y, right)
 
-  tile_has_its_pixels(mask, column, row)
-  last = after[after.size - 1]
-  prove is_stretch(last.plane[y], mask.field(kind), last.column * tile_size, right, top + y)
   prove every at in 0..after.size { left_of(after, at, right) == left_of(before, at, left) }
 }
 
@@ -248,10 +191,7 @@ proof fn nothing_changes(changes: u64, bits: u64, pixel_before: u64, start: Int,
   claim every k in start..end { has_bit(bits, k) == bit_before(bits, pixel_before, start) }
   decreases end - start
 
-  if start < end {
-    nothing_changes(changes, bits, pixel_before, start, end - 1)
-    prove not has_bit(changes, end - 1)
-  }
+  if start < end { nothing_changes(changes, bits, pixel_before, start, end - 1) }
 }
 
 proof fn even_tile_has_no_flaw(
@@ -272,18 +212,14 @@ proof fn even_tile_has_no_flaw(
 
   (field, corner) = (mask.field(kind), point(column * tile_size, row * tile_size))
   (right, bottom) = (corner.x + extent.width, corner.y + extent.height)
-  unfold mask.search(kind, limit).wants(p)
   if field.has(p) {
-    tile_has_its_pixels(mask, column, row)
     prove field.fills(corner.x, corner.y, right, bottom)
     whole_tile = field.within(corner.x, corner.y, right, bottom)
     fields.rectangle_is_connected(field, corner, p)
-    fields.connection_is_mutual(field, corner, p)
     prove every q: Point {
       if whole_tile.has(q) { field.connects(p, q) }
     } by {
       fields.rectangle_is_connected(field, corner, q)
-      fields.connections_chain(field, p, corner, q)
     }
 
     fields.rectangle_is_counted(field, corner.x, corner.y, right, bottom)
@@ -296,17 +232,6 @@ proof fn area_gives_flaw(mask: Mask, kind: FlawKind, region: Region) {
   claim (mask.flaw_of(kind, region) is none)
     == (kind is :pinhole and not mask.field(kind).encloses(region.first()))
   claim if mask.flaw_of(kind, region) is some(flaw) { mask.has_flaw(flaw) }
-
-  field = mask.field(kind)
-  prove every p: Point {
-    field.connects(region.first(), p) == field.area_of(region.first()).has(p)
-  }
-
-  prove region.right <= mask.width and region.bottom <= mask.height
-  prove field.encloses(region.first())
-    == (min(region.left, region.top) > 0
-      and region.right < mask.width
-      and region.bottom < mask.height)
 }
 
 proof fn flaw_is_found(mask: Mask, flaw: Flaw, limit: Int, found: [Region]) {
@@ -321,17 +246,8 @@ proof fn flaw_is_found(mask: Mask, flaw: Flaw, limit: Int, found: [Region]) {
   claim any region in found { mask.flaw_of(flaw.kind, region) == flaw }
 
   first = point(flaw.x, flaw.y)
-  unfold mask.has_flaw(flaw)
-  unfold search.wants(first)
-  prove search.wants(first)
   if found.first_where(region => region.first() == first) is some(region) {
     area_gives_flaw(mask, flaw.kind, region)
-    Rect { x, y, width, height } = flaw.bounds
-    prove x == region.left
-      and y == region.top
-      and x + width == region.right
-      and y + height == region.bottom
-    prove mask.flaw_of(flaw.kind, region) == flaw
   }
 }
 
@@ -342,5 +258,4 @@ pub proof fn uniform_pixels_make_uniform_tile(mask: Mask, id: TileId) {
   tile_has_its_pixels(mask, id.column, id.row)
   (tile, extent) = (mask.bands[id.row].content(id.column), mask.extent(id.column, id.row))
   prove tile.is_sound(extent.width, extent.height)
-  prove mask.pixel(id.column * tile_size, id.row * tile_size) == tile.pixel(0, 0)
 }

@@ -46,11 +46,9 @@ pub fn Mask.to_bytes(self) -> List<u8> {
   spec header = out
   var checksum = crc.crc32c(0, out)
   for row, band in @bands {
-    invariant out.size >= header_size and out[..header_size] == header
     invariant out[header_size..] + bands.saved_from(@bands, row) == bands.saved_from(@bands, 0)
     invariant checksum == crc.crc32c_of(0, out)
 
-    proof checksum_continues(out, band.saved())
     out.extend(band.saved())
     checksum = crc.crc32c(checksum, band.saved())
   }
@@ -96,23 +94,9 @@ pub fn Mask.from_bytes(bytes: [u8]) -> Mask fails Error {
   if width > max_side or height > max_side { fail :damaged }
 
   frame = Frame { width, height }
-  prove every mask: Mask {
-    if mask.is_saved_as(bytes) {
-      mask.frame() == frame
-        and bands.are_saved_as(
-          mask.bands,
-          bytes[header_size..end],
-          frame.columns(),
-          frame.band_count(),
-        )
-    }
-  }
 
   found =
     bands.split(bytes[header_size..end], frame.columns(), frame.band_count()) else fail :damaged
-  prove every mask: Mask {
-    if mask.is_saved_as(bytes) { mask.has_saved_bands(frame, found) }
-  }
 
   frame.load_bands(found)
 }
@@ -132,14 +116,6 @@ fn Frame.load_bands(self, saved: [[u8]]) -> Mask fails Error {
 
   loaded =
     parallel.filled_by(saved.size, row => Band.load(saved[row], @width, @extent(0, row).height))
-  prove every mask: Mask {
-    every row in 0..saved.size {
-      if mask.has_saved_bands(self, saved) {
-        loaded[row] is some(band)
-          and band.looks_like(mask.bands[row], @width, @extent(0, row).height)
-      }
-    }
-  }
 
   Mask { width: @width, height: @height, bands: loaded.map(band => band else fail Error.damaged) }
 }

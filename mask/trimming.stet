@@ -88,16 +88,11 @@ pub fn Mask.bounds(self) -> Rect? {
     (left, right) = (min(left, start), max(right, end))
   }
 
-  prove @has_shown_columns(top_row, spans[top_row])
-    and @has_shown_columns(bottom_row, spans[bottom_row])
   (top, bottom) = (@shown_rows(top_row).start, @shown_rows(bottom_row).end)
-  prove @shows_in_row(top) and @shows_in_row(bottom - 1)
   prove every y in 0..@height {
     every x in 0..@width {
       if @pixel(x, y) != 0 { left <= x < right and top <= y < bottom }
     }
-  } by {
-    prove top_row <= y / tile_size <= bottom_row
   }
 
   Rect { x: left, y: top, width: right - left, height: bottom - top }
@@ -133,16 +128,10 @@ fn Mask.shown_columns(self, row: Int) -> Span? {
 
   band = @bands[row]
   var first = 0, last = @columns() - 1
-  while first < last and band.tile(first) is :uniform(0) {
-    invariant 0 <= first <= last
-    invariant every column in 0..first { identical(band.content(column), :uniform(0)) }
-
-    first += 1
-  }
+  while first < last and band.tile(first) is :uniform(0) { first += 1 }
 
   while first < last and band.tile(last) is :uniform(0) {
     invariant first <= last < @columns()
-    invariant every column in last + 1..@columns() { identical(band.content(column), :uniform(0)) }
 
     last -= 1
   }
@@ -281,12 +270,6 @@ fn Mask.cut_band(self, left: Int, top: Int, width: Side, height: tiles.Side) -> 
     @cut_tile(left + column * tile_size, top, bands.extent_at(column, width, height), edit band)
   }
 
-  prove every y in 0..height {
-    every x in 0..width {
-      band.content(x / tile_size).pixel(x % tile_size, y) == @pixel(left + x, top + y)
-    }
-  }
-
   band.finish()
 }
 
@@ -314,7 +297,6 @@ inline fn Mask.cut_tile(self, left: Int, top: Int, extent: Extent, edit band: Bu
   if quarters.uniform_opacity() is some(opacity) {
     band.add_uniform(opacity)
   } else if x == 0 and y == 0 and extent == @extent(column, row) {
-    prove swatch.is_held_by(@bands[row].content(column))
     band.add_copies(@bands[row], column, column + 1)
   } else if quarters.can_splice() {
     splices.splice(quarters, x, y, extent, proof_only(swatch), edit band)
@@ -351,8 +333,6 @@ fn Mask.repack(self, left: Int, top: Int, extent: Extent, edit band: Builder) {
   @write_pixels(rect, edit pixels[..rect.width * rect.height], is_zeroed: true)
   prove every y in 0..rect.height {
     every x in 0..rect.width { cell(pixels, rect.width, x, y) == @pixel(left + x, top + y) }
-  } by {
-    prove cell(pixels[..rect.width * rect.height], rect.width, x, y) == @pixel(left + x, top + y)
   }
 
   band.add_pixels(pixels, extent.width, extent)

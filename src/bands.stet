@@ -107,8 +107,6 @@ pub inline fn Band.tile(self, column: Int) -> Tile {
 
   (start, end) = (@starts[column], @starts[column + 1])
   spec saved = saved_tile(@bytes[..@bytes.size - padding], @starts[..@columns()], column)
-  prove is_tile(saved)
-  prove start + uniform_size <= end <= @bytes.size - padding and saved == @bytes[start..end]
   if end - start == uniform_size {
     :uniform(@bytes[start + 1])
   } else {
@@ -212,11 +210,8 @@ inline fn Builder.keep(edit self, tile_size: Size) {
     content_of((old @bytes)[old @end..old @end + tile_size]),
   )
 
-  spec before = self
   @starts.push(@end)
   @end += tile_size
-  prove @bytes[..@end][before.end..] == before.bytes[before.end..before.end + tile_size]
-  proof tile_is_appended(before.bytes[..before.end], before.starts, @bytes[..@end], @starts)
 }
 
 pub inline fn Builder.add_uniform(edit self, opacity: u8) {
@@ -225,7 +220,6 @@ pub inline fn Builder.add_uniform(edit self, opacity: u8) {
   @make_room(uniform_size)
   @bytes[@end] = uniform_tag
   @bytes[@end + 1] = opacity
-  prove @bytes[..@end] == (old @bytes)[..old @end]
   @keep(uniform_size)
 }
 
@@ -242,9 +236,7 @@ pub fn Builder.add_copies(edit self, band: Band, first: Int, end: Int) {
   spec (source, source_starts) =
     (band.bytes[..band.bytes.size - padding], band.starts[..band.columns()])
   proof starts_grow(source, source_starts, first, end)
-  prove every column in first..end { band.starts[first] <= band.starts[column] <= source.size } by {
-    starts_grow(source, source_starts, first, column)
-  }
+  prove every column in first..end { band.starts[first] <= band.starts[column] <= source.size }
 
   start = band.starts[first]
   moved = @end - start
@@ -299,9 +291,7 @@ inline fn write_head(solid: Plane, soft: Plane, edit tile: [u8]) -> Size {
 
   tile[0] = mixed_tag
   soft_at = 1 + planes.write(solid, edit tile[1..1 + planes.max_size])
-  spec stored_solid = tile[1..1 + planes.max_size]
   values_at = soft_at + planes.write(soft, edit tile[soft_at..soft_at + planes.max_size])
-  proof planes.ignores_what_follows(stored_solid, tile[1..])
   proof planes.ignores_what_follows(
     tile[soft_at..soft_at + planes.max_size],
     after_plane(tile[1..]),
@@ -415,13 +405,6 @@ fn with_whole_rows(pixels: [u8], stride: Size, extent: Extent) -> List<u8> {
 
   var padded = List.filled(extent.height * size + padding, u8(0))
   for y in 0..extent.height {
-    invariant every above in 0..y {
-      every x in 0..extent.width {
-        cell(padded, size, x, above) == cell(pixels, stride, x, above)
-      }
-    }
-
-    proof grids.rows_are_apart(stride, y, extent.height - 1)
     padded[y * size..][..extent.width].copy_from(pixels[y * stride..][..extent.width])
   }
 
@@ -469,9 +452,7 @@ inline fn sort_pixels(
       }
     }
 
-    proof grids.rows_are_apart(stride, y, extent.height - 1)
     row = rows.load(pixels[y * stride..y * stride + size])
-    prove every x in 0..size { row[x] == swatch.pixel(x, y) }
     solid[y] = rows.solid_bits(row) & columns
     soft[y] = rows.soft_bits(row) & columns
   }
@@ -508,7 +489,6 @@ inline fn gather_values(
       invariant count == ones_above(soft, y) and swatch.has_values(soft, values, y)
 
       spec before = values
-      proof grids.rows_are_apart(stride, y, extent.height - 1)
       run = rows.load(pixels[y * stride + soft[y].trailing_zeros()..][..size])
       prove every x in 0..size {
         if has_bit(soft[y], x) { run[rows.ones_below(soft[y], x)] == swatch.pixel(x, y) }

@@ -189,9 +189,6 @@ pub fn blend_bands(
     if known is some(:uniform(opacity)) and first.uniform_opacity() == opacity { continue }
 
     if waiting < column { band.add_copies(a, waiting, column) }
-    prove every done in 0..column {
-      is_blend(band.content(done), blend, a, b, done, width, height)
-    }
 
     waiting = column + 1
     extent = bands.extent_at(column, width, height)
@@ -202,8 +199,6 @@ pub fn blend_bands(
         blend_as_bits(blend, first, second, extent, edit band)
       none => blend_as_pixels(blend, first, second, extent, edit band)
     }
-
-    prove is_blend(band.content(column), blend, a, b, column, width, height)
   }
 
   if waiting == 0 { return a }
@@ -229,7 +224,6 @@ simd fn blend_as_bits(blend: Blend, a: Tile, b: Tile, extent: Extent, edit band:
 
   soft = [u64(0); tiles.size]
   prove swatch.has_planes(solid, soft)
-  proof parts.blank_rows_add_nothing(soft, 0)
   band.add(solid, soft, extent, proof_only(swatch), (edit _) => 0)
 }
 
@@ -244,13 +238,9 @@ simd fn blend_as_pixels(blend: Blend, a: Tile, b: Tile, extent: Extent, edit ban
   b.write_rows(extent.height, edit others)
 
   count = extent.height * tiles.size
-  spec before = pixels
   blend_in_place(blend, edit pixels[..count], others[..count])
   prove every y in 0..extent.height {
     every x in 0..tiles.size { cell(pixels, tiles.size, x, y) == swatch.pixel(x, y) }
-  } by {
-    prove cell(before, tiles.size, x, y) == a.pixel(x, y)
-      and cell(others, tiles.size, x, y) == b.pixel(x, y)
   }
 
   band.add_pixels(pixels, tiles.size, extent)

@@ -127,7 +127,6 @@ pub inline fn find_in_tile(
 
   var busy_rows = masks.bitmask_x64(y => ends[y] != 0)
   while busy_rows != 0 {
-    invariant search.has_added(old found, found)
     invariant every row in 0..size {
       waiting = if has_bit(busy_rows, row) { ends[row] } else { 0 }
       search.has_leads(starts[row], waiting, tile_x, tile_y + row, found)
@@ -246,11 +245,9 @@ inline fn is_too_large_below(view: View, limit: Limit, _search: ProofOnly<Search
 
   var front = u64(1) << reach, area = 0
   spec var fronts: List<u64> = [0]
-  proof seed_is_reached(_search, view.seed())
   for at in 1..max_limit + 1 {
     invariant fronts.size == at and area == ones_above(fronts, at)
     invariant _search.may_reach_all(view.seed(), fronts)
-    invariant _search.may_reach(view.seed(), front, max(at - 1, 1))
 
     proof flood_spreads(_search, view, front, max(at - 1, 1), at)
     front = widen(front) & view.row(at)
@@ -301,9 +298,8 @@ inline fn flood(view: View, limit: Limit, search: ProofOnly<Search>) -> Region? 
 
   var flooded: Flooded = [0; max_limit + 2], height = 1, area = 1
   flooded[1] = u64(1) << reach
-  proof seed_is_reached(search, view.seed())
-  proof seed_is_a_flood(flooded)
   loop {
+    // A flood that's below the limit can't have reached the edge of its words.
     invariant is_flood(flooded, height, area) and area < limit
     invariant search.may_reach_all(view.seed(), flooded)
     decreases limit - area
@@ -312,7 +308,6 @@ inline fn flood(view: View, limit: Limit, search: ProofOnly<Search>) -> Region? 
     var at = 1
     while at <= height + 1 {
       invariant is_flood(flooded, height, area) and area_before <= area < limit and at >= 1
-      invariant search.may_reach_all(view.seed(), flooded)
       invariant at <= height + 2
         and if area == area_before {
           every done in 1..at { view.next_pixels(flooded, done) == 0 }

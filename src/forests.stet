@@ -133,6 +133,7 @@ inline fn Forest.find_root(edit self, label: Int) -> Int {
 
   var at = label
   while @labels[at].parent != at {
+    // Shortening the path changes no label's root.
     invariant have_same_roots(@labels, old @labels) and are_linked(@labels, @owners)
     invariant 0 <= at <= label
       and @owners.of_pixel(@labels[at].region.first()) == (old self).root_of(label)
@@ -169,11 +170,6 @@ inline fn Forest.merge(edit self, a: Int, b: Int) -> Int {
     })
   )
   absorbed = @labels[later].region
-  proof fields.connection_is_mutual(
-    before.field,
-    @labels[a].region.first(),
-    @labels[b].region.first(),
-  )
   proof groups_merge(before, @owners, @labels[earlier].region, earlier, absorbed, later)
   proof other_groups_stay(@labels, before, @owners, earlier, later)
   @labels[earlier].region = @labels[earlier].region.joined_to(absorbed)

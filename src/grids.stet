@@ -10,20 +10,6 @@ pub proof fn rows_are_apart(stride: Int, a: Int, b: Int) {
   claim if b < a { b * stride + stride <= a * stride }
 }
 
-pub proof fn cells_are_inside(pixels: [u8], width: Int, height: Int) {
-  require width * height <= pixels.size
-  claim every y in 0..height {
-    every x in 0..width { cell(pixels, width, x, y) is not none }
-  } by {
-    rows_are_apart(width, y, height)
-  }
-}
-
-pub proof fn place_gives_cell(width: Int, x: Int, y: Int) {
-  require 0 <= x < width, y >= 0
-  claim (y * width + x) / width == y and (y * width + x) % width == x
-}
-
 pub proof fn chunk_is_whole_rows(width: Int, height: Int, start: Int, chunk_size: Int) {
   require width > 0, 0 <= start < width * height, start % (rows.size * width) == 0
   require chunk_size == min(rows.size * width, width * height - start)
@@ -31,10 +17,5 @@ pub proof fn chunk_is_whole_rows(width: Int, height: Int, start: Int, chunk_size
   claim 0 <= start / width < height and chunk_size / width == min(rows.size, height - start / width)
 
   top = start / (rows.size * width) * rows.size
-  prove start == top * width
-  place_gives_cell(width, 0, top)
   rows_are_apart(width, top, height)
-  rows_are_apart(width, top + rows.size, height)
-  prove chunk_size == min(rows.size, height - top) * width
-  place_gives_cell(width, 0, min(rows.size, height - top))
 }

@@ -60,19 +60,7 @@ pub simd fn split(bytes: [u8], columns: Size, count: Size) -> List<[u8]>? {
       }
     }
 
-    band_size = size_of_tiles(rest, columns)
-    prove every saved: List<Frozen<Band>> {
-      if are_saved_as(saved, bytes, columns, count) {
-        band_size is some(end)
-          and rest[..end] == saved[row].saved()
-          and rest[end..] == saved_from(saved, row + 1)
-      }
-    } by {
-      prove rest == saved[row].saved() + saved_from(saved, row + 1)
-      prove saved[row].is_first_in(rest, columns)
-    }
-
-    end = try band_size
+    end = try size_of_tiles(rest, columns)
     found.push(rest[..end])
     rest = rest[end..]
   }
@@ -107,7 +95,6 @@ inline fn size_of_tiles(bytes: [u8], count: Size) -> Size? {
 
   var end: Size = 0
   for column in 0..count {
-    invariant end <= bytes.size
     invariant every band: Band {
       if band.is_first_in(bytes, count) { end == band.starts[column] }
     }
@@ -175,7 +162,6 @@ pub simd fn Band.load(saved: [u8], width: Size, height: tiles.Side) -> Frozen<Ba
       tile_is_found(original, saved, column)
     }
 
-    spec (earlier, earlier_starts, was_wasteful) = (saved[..at], starts, is_wasteful)
     starts.push(at)
     tile = bytes[at..saved.size]
     prove tile == saved[at..] and tile == bytes[at..][..bytes[at..].size - padding]
@@ -183,21 +169,9 @@ pub simd fn Band.load(saved: [u8], width: Size, height: tiles.Side) -> Frozen<Ba
       at += uniform_size
     } else {
       checked = try check_mixed(bytes[at..], extent_at(column, width, height))
-      prove bytes[at..][..checked.size] == saved[..at + checked.size][at..]
       is_wasteful = is_wasteful or checked.is_wasteful
       at += checked.size
     }
-
-    proof tile_is_checked(
-      earlier,
-      earlier_starts,
-      was_wasteful,
-      saved[..at],
-      starts,
-      is_wasteful,
-      width,
-      height,
-    )
   }
 
   if at != saved.size { return none }
@@ -262,13 +236,11 @@ inline fn check_mixed(bytes: [u8], extent: Extent) -> Checked? {
   tile = bytes[..bytes.size - padding]
   Layout { soft_at, values_at, end } = try layout_of(tile)
   spec held = parts_at(tile[1..])
-  prove after_plane(tile[1..]) == tile[soft_at..]
   (solid, soft) = (planes.read_unpadded(tile[1..]), planes.read_unpadded(tile[soft_at..]))
   prove held.solid == solid and held.soft == soft and held.values == tile[values_at..end]
   if not fit_together(solid, soft, extent) { return none }
   if not rows.are_soft(bytes[values_at..], end - values_at) { return none }
 
-  prove held.agree() and held.are_within(extent.width, extent.height)
   proof parts.ignores_what_follows(tile[1..], bytes[..end][1..])
   proof parts.flat_means_all_alike(held, extent.width, extent.height, held.pixel(0, 0))
   is_wasteful = values_at != 1 + planes.least_size(solid) + planes.least_size(soft)
@@ -285,7 +257,6 @@ inline fn fit_together(solid: Plane, soft: Plane, extent: Extent) -> Bool {
     invariant (strays == 0)
       == every above in 0..y { row_fits(solid[above], soft[above], extent, above) }
 
-    proof rows.nothing_is_outside(solid[y] | soft[y], inside[y])
     strays |= (solid[y] & soft[y]) | ((solid[y] | soft[y]) & ~inside[y])
   }
 
@@ -343,7 +314,6 @@ fn Builder.add_again(edit self, tile: Tile, extent: Extent) {
       proof swatches.values_fit(swatch, soft)
       @add(solid, soft, extent, proof_only(swatch), (edit room) => {
         room[..count].copy_from(values[..count])
-        prove swatch.has_values(soft, room, size)
         count
       })
     }

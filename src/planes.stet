@@ -59,7 +59,6 @@ pub spec fn ones_above(plane: [u64], y: Int) -> Int {
 pub inline fn stored_size(changes: u64) -> StoredSize {
   claim result == 8 + 8 * ones_below(changes, rows.size)
 
-  proof rows.all_ones_are_counted(changes)
   8 + 8 * changes.count_ones()
 }
 
@@ -158,7 +157,6 @@ pub inline fn read(bytes: [u8]) -> Plane {
 
   changes = bytes.load_le64(0)
   if changes <= 1 {
-    prove every y in 1..=rows.size { ones_below(changes, y) == changes }
     return [if changes == 0 { 0 } else { bytes.load_le64(8) }; rows.size]
   }
 
@@ -201,7 +199,6 @@ pub inline fn read_unpadded(bytes: [u8]) -> Plane {
 
   var padded = [u8(0); max_size + 8 * group]
   padded[..bytes.size].copy_from(bytes)
-  proof if size_at(bytes) <= bytes.size { ignores_what_follows(bytes, padded) }
   read(padded)
 }
 
@@ -220,8 +217,6 @@ pub inline fn count_bits(plane: Plane, height: rows.Count) -> Int {
 
   var count = 0
   for y in 0..height {
-    invariant count == ones_above(plane, y)
-
     proof rows.all_ones_are_counted(plane[y])
     count += plane[y].count_ones()
   }

@@ -85,7 +85,6 @@ pub fn Finder.add_strip(edit self, edges: [u32], top: u32, bottom: u32) {
     invariant number == 0 or done == edges[2 * number - 1]
     invariant @forest.has_swept(top, bottom, done)
     invariant @forest.has_runs(@above, top - 1, field.width)
-    invariant @forest.has_runs(@spare, bottom - 1, done)
     invariant 0 <= next <= @above.size
       and (next == 0 or (number > 0 and @above[next - 1].end <= done))
 
@@ -93,17 +92,12 @@ pub fn Finder.add_strip(edit self, edges: [u32], top: u32, bottom: u32) {
     proof edges_give_run(edges, field, top, bottom, number)
     area = Int(end - start) * Int(bottom - top)
     piece = Region { area, first_x: start, left: start, top, right: end, bottom }
-    spec (before, earlier_runs) = (@forest, @spare)
+    spec before = @forest
     label = @forest.add_run(piece, @above, edit next)
-    proof runs_stay(before, @forest, @above, top - 1, field.width)
     proof runs_stay(before, @forest, @spare, bottom - 1, gap_start(@spare, number))
     @spare.push(Run { start, end, label })
-    proof run_is_appended(@forest, earlier_runs, @spare, bottom - 1)
   }
 
-  proof edges_give_gap(edges, field, top, bottom, edges.size / 2)
-  prove @forest.has_swept(bottom, bottom, 0)
-  prove @forest.has_runs(@spare, bottom - 1, field.width)
   swap(edit @above, edit @spare)
 }
 
@@ -131,7 +125,6 @@ pub fn Finder.regions_below(self, limit: Int) -> List<Region> {
 
   var found = List<Region>()
   for at, label in @forest.labels {
-    invariant every region in found { region.area < limit and region.is_area_in(field) }
     invariant every done in 0..at {
       Label { parent, region } = @forest.labels[done]
       if parent == done and region.area < limit { found.has(region) }
@@ -209,17 +202,10 @@ inline fn Forest.add_run(edit self, piece: Region, above: [Run], edit next: Int)
 
   if next < above.size and above[next].start <= piece.right {
     root = @join_runs(piece, above, edit next)
-    spec joined = self
     @add_piece(piece, root)
-    proof piece_is_swept(old self, joined, self, piece, root)
     root
   } else {
-    prove every p: Point {
-      if piece.is_under(p) { not field.has(p) }
-    }
-
     @add_label(piece)
-    proof piece_is_swept(old self, old self, self, piece, @labels.size - 1)
     @labels.size - 1
   }
 }

@@ -97,7 +97,6 @@ pub inline fn gather(row: Row, soft: u64, edit values: [u8]) {
   var at = 0
   for quarter in 0..4 {
     invariant at == ones_below(soft, quarter * 16)
-    invariant has_gathered(row, soft, values, quarter * 16)
 
     var source = [u8(0); 16]
     for k in 0..16 { source[k] = row[quarter * 16 + k] }
@@ -120,7 +119,6 @@ pub inline fn gather(row: Row, soft: u64, edit values: [u8]) {
       }
 
       values[at..at + 8].copy_from(gathered[..8])
-      proof ones_in_byte(soft, start, 8)
       at += bits.count_ones()
     }
   }

@@ -90,7 +90,6 @@ pub simd fn splice(
 
   upper = Pair { left: quarters.upper_left.packed(), right: quarters.upper_right.packed() }
   lower = Pair { left: quarters.lower_left.packed(), right: quarters.lower_right.packed() }
-  prove both_show(upper, lower, swatch, x, y)
 
   var solid = extent.plane(), soft = extent.plane()
   splice_planes(upper, lower, x, y, swatch, edit solid, edit soft)
@@ -135,8 +134,6 @@ inline fn splice_planes(
     tall_soft[k] = rows.straddle(upper.left.soft[k], upper.right.soft[k], x)
     tall_solid[size + k] = rows.straddle(lower.left.solid[k], lower.right.solid[k], x)
     tall_soft[size + k] = rows.straddle(lower.left.soft[k], lower.right.soft[k], x)
-    proof straddling_gives_row(upper, x, k)
-    proof straddling_gives_row(lower, x, k)
   }
 
   for k in 0..size {
@@ -239,7 +236,6 @@ inline fn copy_values<n>(
       rows.first_ones_are_counted(left_bits, x)
       rows.first_ones_are_counted(bits, size - x)
       parts.place_is_among_values(left.soft, x, y)
-      parts.place_is_among_values(right.soft, 0, y)
       parts.place_is_among_values(soft, size - x, row)
     }
 

@@ -79,14 +79,6 @@ pub proof fn row_is_added(swatch: Swatch, soft: [u64], before: [u8], after: [u8]
   claim ones_above(soft, y + 1) == start + soft[y].count_ones()
 
   rows.all_ones_are_counted(soft[y])
-  prove every above in 0..y {
-    every x in 0..size {
-      if has_bit(soft[above], x) { value_place(soft, x, above) < start }
-    }
-  } by {
-    planes.count_grows(soft, above, y)
-    rows.ones_grow(soft[above], x, size)
-  }
 }
 
 pub proof fn parts_hold_swatch(swatch: Swatch, values: [u8], tile: Parts) {
@@ -100,14 +92,6 @@ pub proof fn parts_hold_swatch(swatch: Swatch, values: [u8], tile: Parts) {
   prove every at in 0..tile.values.size { 0 < tile.values[at] < 255 } by {
     parts.each_value_has_a_pixel(tile.soft, at, size)
   }
-
-  prove every y in 0..size { (tile.solid[y] & tile.soft[y]) == 0 } by {
-    rows.ends_are_set(tile.solid[y] & tile.soft[y])
-    x = (tile.solid[y] & tile.soft[y]).trailing_zeros()
-    prove has_bit(tile.solid[y], x) and has_bit(tile.soft[y], x)
-  }
-
-  prove tile.agree()
 }
 
 // A tile has no more values than pixels, and the rows below it have none.

@@ -103,14 +103,11 @@ pub inline fn Packed.read(bytes: [u8]) -> Packed {
   claim never panics
   claim result.holds(:mixed(parts_at(bytes)))
 
-  packed = Packed {
+  Packed {
     solid: planes.read(bytes),
     soft: planes.read(skip_plane(bytes)),
     values: values_in(bytes),
   }
-
-  proof parts_are_packed(bytes, packed)
-  packed
 }
 
 // Writes a window of a mixed tile to the start of `pixels`, whose rows are `stride` apart.
@@ -127,7 +124,6 @@ pub simd fn expand(bytes: [u8], window: Window, edit pixels: [u8], stride: Size)
       invariant has_expanded(bytes, window, old pixels, pixels, stride, y)
 
       spec before = pixels
-      proof grids.rows_are_apart(stride, y, window.bottom - window.top - 1)
       rows.store(row, edit pixels[y * stride..][..size])
       proof row_is_expanded(bytes, window, old pixels, before, pixels, stride, y, row)
     })
@@ -137,7 +133,6 @@ pub simd fn expand(bytes: [u8], window: Window, edit pixels: [u8], stride: Size)
       invariant has_expanded(bytes, window, old pixels, pixels, stride, y)
 
       spec before = pixels
-      proof grids.rows_are_apart(stride, y, window.bottom - window.top - 1)
       rows.store(row, edit whole_row)
       pixels[y * stride..][..width].copy_from(whole_row[window.left..window.right])
       proof row_is_expanded(bytes, window, old pixels, before, pixels, stride, y, row)
@@ -353,11 +348,7 @@ pub inline fn Tile.packed(self) -> Packed {
 
   values = if self is :mixed(bytes) { values_in(bytes) } else { no_values[..] }
   packed = Packed { solid: @solid_plane(), soft: @soft_plane(), values }
-  proof if self is :mixed(bytes) {
-    parts_are_packed(bytes, packed)
-  } else {
-    parts.blank_rows_add_nothing(packed.soft, 0)
-  }
+  proof if self is :uniform(_) { parts.blank_rows_add_nothing(packed.soft, 0) }
 
   packed
 }

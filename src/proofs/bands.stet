@@ -2,38 +2,13 @@
 
 part of bands
 
-// Adding a tile at the end leaves the others as they were.
-proof fn tile_is_appended(before: [u8], starts: [Size], after: [u8], later_starts: [Size]) {
-  require are_tiles(before, starts), before.size <= after.size, after[..before.size] == before
-  require later_starts.size == starts.size + 1, later_starts[..starts.size] == starts
-  require later_starts[starts.size] == before.size, is_tile(after[before.size..])
-  claim are_tiles(after, later_starts)
-  claim every column in 0..starts.size {
-    saved_tile(after, later_starts, column) == saved_tile(before, starts, column)
-  }
-
-  claim saved_tile(after, later_starts, starts.size) == after[before.size..]
-
-  prove every column in 0..starts.size {
-    saved_tile(after, later_starts, column) == saved_tile(before, starts, column)
-  } by {
-    prove is_tile(saved_tile(before, starts, column))
-  }
-
-  prove saved_tile(after, later_starts, starts.size) == after[before.size..]
-}
-
 proof fn starts_grow(saved: [u8], starts: [Size], low: Int, high: Int) {
   require are_tiles(saved, starts), 0 <= low <= high <= starts.size
   claim start_of(saved, starts, low) + uniform_size * (high - low) <= start_of(saved, starts, high)
   claim start_of(saved, starts, high) <= saved.size
   decreases high - low
 
-  if high < starts.size { prove is_tile(saved_tile(saved, starts, high)) }
-  if low < high {
-    prove is_tile(saved_tile(saved, starts, high - 1))
-    starts_grow(saved, starts, low, high - 1)
-  }
+  if low < high { starts_grow(saved, starts, low, high - 1) }
 }
 
 // So does adding copies of a band's tiles, from column `first` up to `end`.
@@ -68,23 +43,13 @@ proof fn copies_are_appended(
       == saved_tile(source, source_starts, first + column - starts.size)
   }
 
-  prove start_of(after, later_starts, starts.size) == before.size
-  prove every column in 0..starts.size {
-    saved_tile(after, later_starts, column) == saved_tile(before, starts, column)
-  } by {
-    prove is_tile(saved_tile(before, starts, column))
-  }
-
   prove every column in starts.size..later_starts.size {
     saved_tile(after, later_starts, column)
       == saved_tile(source, source_starts, first + column - starts.size)
   } by {
     original = first + column - starts.size
     starts_grow(source, source_starts, first, original)
-    starts_grow(source, source_starts, original, original + 1)
     starts_grow(source, source_starts, original + 1, end)
-    prove start_of(after, later_starts, column + 1)
-      == start_of(source, source_starts, original + 1) + before.size - from
   }
 }
 
@@ -110,31 +75,6 @@ proof fn tiles_repeat(saved: [u8], starts: [Size], column: Int) {
   prove every earlier in 0..=column { saved[uniform_size * earlier + 1] == saved[1] }
 }
 
-proof fn tile_is_checked(
-  before: [u8],
-  starts: [Size],
-  was_wasteful: Bool,
-  after: [u8],
-  later_starts: [Size],
-  is_wasteful: Bool,
-  width: Int,
-  height: Int,
-) {
-  require are_checked(before, starts, width, height, was_wasteful), is_wasteful or not was_wasteful
-  require before.size <= after.size, after[..before.size] == before
-  require later_starts.size == starts.size + 1, later_starts[..starts.size] == starts
-  require later_starts[starts.size] == before.size, is_tile(after[before.size..])
-  require is_checked(
-    content_of(after[before.size..]),
-    min(width - starts.size * size, size),
-    height,
-    is_wasteful,
-  )
-  claim are_checked(after, later_starts, width, height, is_wasteful)
-
-  tile_is_appended(before, starts, after, later_starts)
-}
-
 // Reading from where one of a band's tiles starts finds that tile, whatever follows the band.
 proof fn tile_is_found(band: Band, bytes: [u8], column: Int) {
   spec rest = bytes[band.starts[column]..]
@@ -148,9 +88,6 @@ proof fn tile_is_found(band: Band, bytes: [u8], column: Int) {
   }
 
   tile = saved_tile(band.saved(), band.starts[..band.columns()], column)
-  prove is_tile(tile)
-  prove band.starts[column] + tile.size == band.starts[column + 1] <= bytes.size
-  prove rest[..tile.size] == tile
   if tile[0] == mixed_tag { parts.ignores_what_follows(tile[1..], rest[1..]) }
 }
 
@@ -160,13 +97,5 @@ pub proof fn size_is_limited(band: Band) {
   (saved, starts) = (band.saved(), band.starts[..band.columns()])
   prove every column in 0..band.columns() {
     start_of(saved, starts, column + 1) <= start_of(saved, starts, column) + max_mixed_size
-  } by {
-    prove is_tile(saved_tile(saved, starts, column))
   }
-
-  prove every column in 0..=band.columns() {
-    start_of(saved, starts, column) <= column * max_mixed_size
-  }
-
-  prove start_of(saved, starts, band.columns()) == saved.size
 }

@@ -16,11 +16,6 @@ pub proof fn sizes_are_limited(field: Field) {
   claim 0 <= field.width < 1 << 31, 0 <= field.height < 1 << 31, field.size() < 1 << 62
 }
 
-pub proof fn touching_connects(field: Field, a: Point, b: Point) {
-  require field.has(a), field.has(b), a.touches(b)
-  claim field.connects(a, b)
-}
-
 pub proof fn connection_is_mutual(field: Field, a: Point, b: Point) {
   require field.connects(a, b)
   claim field.connects(b, a)
@@ -29,14 +24,6 @@ pub proof fn connection_is_mutual(field: Field, a: Point, b: Point) {
 pub proof fn connections_chain(field: Field, a: Point, b: Point, c: Point) {
   require field.connects(a, b), field.connects(b, c)
   claim field.connects(a, c)
-}
-
-pub proof fn area_spreads(field: Field, a: Point, b: Point, c: Point) {
-  require field.connects(a, b), field.has(c), b.touches(c)
-  claim field.connects(a, c)
-
-  touching_connects(field, b, c)
-  connections_chain(field, a, b, c)
 }
 
 pub proof fn split_holds_area(field: Field, part: Field, p: Point) {
@@ -53,7 +40,6 @@ proof fn counts_give_sizes(a: [Point], b: [Point]) {
   decreases a.size
 
   if a.last() is some(last) {
-    prove a.count_of(last) > 0 and b.has(last)
     if b.find_where(p => p == last) is some(at) {
       counts_give_sizes(a[..a.size - 1], b.without(at))
     }
@@ -68,17 +54,7 @@ pub proof fn part_is_no_larger(part: Field, whole: Field) {
 
   claim part.size() <= whole.size()
 
-  prove every p: Point { part.points.count_of(p) <= whole.points.count_of(p) } by {
-    is_listed_once(part, p)
-    unfold whole.has(p)
-  }
-
   counts_give_sizes(part.points, whole.points)
-}
-
-proof fn is_listed_once(field: Field, p: Point) {
-  require field.is_valid()
-  claim field.points.count_of(p) == Int(field.has(p))
 }
 
 pub proof fn sizes_add(a: Field, b: Field, whole: Field) {
@@ -89,14 +65,6 @@ pub proof fn sizes_add(a: Field, b: Field, whole: Field) {
 
   claim whole.size() == a.size() + b.size()
 
-  prove every p: Point {
-    (a.points + b.points).count_of(p) == whole.points.count_of(p)
-  } by {
-    is_listed_once(a, p)
-    is_listed_once(b, p)
-    is_listed_once(whole, p)
-  }
-
   counts_give_sizes(a.points + b.points, whole.points)
   counts_give_sizes(whole.points, a.points + b.points)
 }
@@ -104,8 +72,6 @@ pub proof fn sizes_add(a: Field, b: Field, whole: Field) {
 pub proof fn empty_has_no_size(field: Field) {
   require every p: Point { not field.has(p) }
   claim field.size() == 0
-
-  if field.points.first() is some(p) { prove field.has(p) }
 }
 
 pub proof fn one_more_pixel(part: Field, whole: Field, added: Point) {
@@ -114,10 +80,6 @@ pub proof fn one_more_pixel(part: Field, whole: Field, added: Point) {
   claim whole.size() == part.size() + 1
 
   single = Field { ..whole, points: [added] }
-  prove whole.has(added)
-  prove whole.size() >= 1 by { unfold whole.has(added) }
-  prove single.is_valid()
-  prove every p: Point { single.has(p) == (p == added) }
   sizes_add(part, single, whole)
 }
 
@@ -146,9 +108,7 @@ pub proof fn rectangle_is_counted(field: Field, left: Int, top: Int, right: Int,
   decreases (right - left) + (bottom - top)
 
   whole = field.within(left, top, right, bottom)
-  if left == right or top == bottom {
-    empty_has_no_size(whole)
-  } else if bottom == top + 1 {
+  if left == right or top == bottom {} else if bottom == top + 1 {
     rectangle_is_counted(field, left, top, right - 1, bottom)
     one_more_pixel(field.within(left, top, right - 1, bottom), whole, point(right - 1, top))
   } else {
@@ -167,11 +127,8 @@ pub proof fn rectangle_is_connected(field: Field, corner: Point, p: Point) {
   claim field.connects(corner, p)
   decreases (p.x - corner.x) + (p.y - corner.y)
 
-  if p == corner {
-    touching_connects(field, p, p)
-  } else {
+  if p == corner {} else {
     nearer = if p.x > corner.x { point(p.x - 1, p.y) } else { point(p.x, p.y - 1) }
     rectangle_is_connected(field, corner, nearer)
-    area_spreads(field, corner, nearer, p)
   }
 }

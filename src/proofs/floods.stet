@@ -7,31 +7,10 @@ spec fn is_flooded(flooded: [u64], seed: Point, p: Point) -> Bool {
   has_bit(flooded.get(p.y - seed.y + 1) else 0, p.x - seed.x + reach)
 }
 
-proof fn seed_is_reached(search: Search, seed: Point) {
-  require search.sees(seed)
-  claim search.may_reach(seed, u64(1) << reach, 1)
-
-  if search.allows(seed) { fields.touching_connects(search.field, seed, seed) }
-}
-
-proof fn seed_is_a_flood(flooded: Flooded) {
-  require every at in 0..flooded.size {
-    flooded[at] == if at == 1 { u64(1) << reach } else { 0 }
-  }
-
-  claim is_flood(flooded, 1, 1)
-
-  rows.all_ones_are_counted(0)
-  rows.all_ones_are_counted(u64(1) << reach)
-  prove every at in 0..=flooded.size { ones_above(flooded, at) == Int(at > 1) }
-}
-
 // What the search sees beside an area that it allows is part of that area.
 proof fn seen_neighbor_connects(search: Search, seed: Point, p: Point, q: Point) {
   require search.allows(seed), search.field.connects(seed, p), p.touches(q), search.sees(q)
   claim search.field.connects(seed, q)
-
-  fields.area_spreads(search.field, seed, p, q)
 }
 
 proof fn flood_spreads(search: Search, view: View, bits: u64, from: Int, at: Int) {
@@ -45,7 +24,6 @@ proof fn flood_spreads(search: Search, view: View, bits: u64, from: Int, at: Int
     }
   } by {
     near = if has_bit(bits, k) { k } else if has_bit(bits, k - 1) { k - 1 } else { k + 1 }
-    prove has_bit(bits, near)
     seen_neighbor_connects(
       search,
       view.seed(),
@@ -69,16 +47,6 @@ proof fn new_pixels_are_reached(
   flood_spreads(search, view, before[at - 1], at - 1, at)
   flood_spreads(search, view, before[at], at, at)
   flood_spreads(search, view, before[at + 1], at + 1, at)
-  prove every k in 0..size {
-    if has_bit(after[at], k) {
-      has_bit(before[at], k)
-        or has_bit(widen(before[at - 1]) & view.row(at), k)
-        or has_bit(widen(before[at]) & view.row(at), k)
-        or has_bit(widen(before[at + 1]) & view.row(at), k)
-    }
-  }
-
-  prove search.may_reach(view.seed(), after[at], at)
 }
 
 proof fn row_is_counted(flooded: [u64], bits: u64) {
@@ -86,7 +54,6 @@ proof fn row_is_counted(flooded: [u64], bits: u64) {
     == ones_above(flooded, flooded.size) + bits.count_ones()
 
   rows.all_ones_are_counted(bits)
-  prove every at in 0..=flooded.size { ones_above(flooded + [bits], at) == ones_above(flooded, at) }
 }
 
 proof fn new_bits_are_counted(before: [u64], after: [u64], at: Int, added: u64) {
@@ -94,11 +61,6 @@ proof fn new_bits_are_counted(before: [u64], after: [u64], at: Int, added: u64) 
     (before[at] & added) == 0,
     after == before.with_item_at(at, before[at] | added)
   claim ones_above(after, after.size) == ones_above(before, before.size) + added.count_ones()
-
-  rows.all_ones_are_counted(added)
-  prove every k in 0..size {
-    Int(has_bit(after[at], k)) == Int(has_bit(before[at], k)) + Int(has_bit(added, k))
-  }
 
   prove every k in 0..=size {
     ones_below(after[at], k) == ones_below(before[at], k) + ones_below(added, k)
@@ -198,8 +160,6 @@ proof fn flooded_pixel_is_reached(search: Search, seed: Point, flooded: [u64], p
 
   about search.may_reach_all(seed, flooded), is_flooded(flooded, seed, p)
   claim search.sees(p) and (not search.allows(seed) or search.field.connects(seed, p))
-
-  prove search.may_reach(seed, flooded[p.y - seed.y + 1], p.y - seed.y + 1)
 }
 
 proof fn flood_is_no_larger(search: Search, seed: Point, flooded: [u64]) {
@@ -207,19 +167,10 @@ proof fn flood_is_no_larger(search: Search, seed: Point, flooded: [u64]) {
   claim if search.wants(seed) { ones_above(flooded, flooded.size) < search.limit }
 
   if search.wants(seed) {
-    unfold search.wants(seed)
     area = search.field.area_of(seed)
     flood_is_counted(area, seed, flooded, flooded.size, 0)
     fields.part_is_no_larger(flooded_before(area, seed, flooded, flooded.size, 0), area)
   }
-}
-
-proof fn nothing_comes_before(search: Search, seed: Point, p: Point) {
-  require search.wants(seed)
-  claim search.allows(seed) and not (search.field.connects(seed, p) and p.is_before(seed))
-
-  unfold search.wants(seed)
-  prove search.field.area_of(seed).has(p) == search.field.connects(seed, p)
 }
 
 proof fn earlier_start_is_unwanted(search: Search, view: View, flooded: Flooded) {
@@ -229,17 +180,6 @@ proof fn earlier_start_is_unwanted(search: Search, view: View, flooded: Flooded)
   claim not search.wants(view.seed())
 
   flood_spreads(search, view, flooded[1], 1, 0)
-  above = widen(flooded[1]) & view.row(0)
-  (bits, at) = if above != 0 { (above, 0) } else { (flooded[1], 1) }
-  rows.ends_are_set(bits)
-  prove search.may_reach(view.seed(), bits, at)
-  if search.wants(view.seed()) {
-    nothing_comes_before(
-      search,
-      view.seed(),
-      point(view.x - reach + bits.trailing_zeros(), view.y + at - 1),
-    )
-  }
 }
 
 // Says that the flood has whatever the search sees beside it.
@@ -270,17 +210,9 @@ proof fn neighbor_is_flooded(
   require is_flooded(flooded, view.seed(), p), p.touches(q), search.sees(q)
   claim is_flooded(flooded, view.seed(), q)
 
-  (from, near) = (p.y - view.y + 1, p.x - view.x + reach)
   (at, k) = (q.y - view.y + 1, q.x - view.x + reach)
-  prove has_bit(flooded[from], near)
-  prove 1 <= from <= height and 0 <= k < size
   prove has_bit(view.row(at), k)
-  if at == 0 {
-    prove has_bit(widen(flooded[1]) & view.row(0), k)
-  } else {
-    prove has_bit(flooded[at - 1] | flooded[at] | flooded[at + 1], near)
-    prove not has_bit(view.next_pixels(flooded, at), k)
-  }
+  if at == 0 {} else { prove not has_bit(view.next_pixels(flooded, at), k) }
 }
 
 // A flood that had a pixel outside the picture would have to go on sideways forever.
@@ -291,7 +223,6 @@ proof fn closed_flood_is_inside(search: Search, seed: Point, flooded: [u64], p: 
 
   if is_flooded(flooded, seed, p) {
     further = point(if p.x < search.field.width { p.x - 1 } else { p.x + 1 }, p.y)
-    prove search.sees(further)
     closed_flood_is_inside(search, seed, flooded, further)
   }
 }
@@ -301,10 +232,7 @@ proof fn closed_flood_is_enclosed(search: Search, seed: Point, flooded: [u64], p
   claim 0 < p.x < search.field.width - 1 and 0 < p.y < search.field.height - 1
 
   corner = if min(p.x, p.y) <= 0 { point(p.x - 1, p.y - 1) } else { point(p.x + 1, p.y + 1) }
-  if not search.field.covers(corner) {
-    prove search.sees(corner)
-    closed_flood_is_inside(search, seed, flooded, corner)
-  }
+  if not search.field.covers(corner) { closed_flood_is_inside(search, seed, flooded, corner) }
 }
 
 proof fn finished_flood_is_area(
@@ -344,13 +272,9 @@ proof fn finished_flood_is_area(
 
   part = flooded_before(search.field, seed, flooded, flooded.size, 0)
   prove every p: Point { part.has(p) == is_flooded(flooded, seed, p) }
-  prove every p: Point {
-    if search.field.has(p) { search.sees(p) }
-  }
 
   fields.split_holds_area(search.field, part, seed)
   prove search.allows(seed)
-  prove every p: Point { pixels.has(p) == is_flooded(flooded, seed, p) }
   flood_is_counted(search.field, seed, flooded, flooded.size, 0)
   fields.part_is_no_larger(part, pixels)
   fields.part_is_no_larger(pixels, part)
@@ -377,7 +301,6 @@ proof fn flood_gives_bounds(
   claim pixels.has_bounds(left, seed.y, right, seed.y + height)
   claim 0 <= left <= seed.x < right < 1 << 31 and 0 <= seed.y and seed.y + height < 1 << 31
 
-  prove has_bit(columns, reach) and pixels.has(seed)
   rows.ends_are_set(columns)
   rows.ends_are_set(flooded[height])
   prove every at in 1..height + 1 {
@@ -385,12 +308,6 @@ proof fn flood_gives_bounds(
       if has_bit(flooded[at], k) { pixels.has(point(seed.x - reach + k, seed.y + at - 1)) }
     }
   }
-
-  prove every p: Point {
-    if pixels.has(p) { has_bit(columns, p.x - seed.x + reach) }
-  }
-
-  prove pixels.has_bounds(left, seed.y, right, seed.y + height)
 }
 
 proof fn strips_give_view(
@@ -410,15 +327,6 @@ proof fn strips_give_view(
   require view.high == if x < reach { middle[y..] } else { right[y..] }
 
   claim search.has_view(view)
-
-  low_x = if x < reach { tile_x - size } else { tile_x }
-  prove low_x + view.shift == view.x - reach
-  prove every at in 0..=max_limit {
-    search.has_bits(view.row(at), view.x - reach, view.y + at - 1)
-  } by {
-    prove search.has_bits(view.low[at], low_x, view.y + at - 1)
-    prove search.has_bits(view.high[at], low_x + size, view.y + at - 1)
-  }
 }
 
 proof fn lead_is_followed(
@@ -459,7 +367,6 @@ proof fn each_end_has_a_start(left: u64, bits: u64, covered: u64, end: masks.Lan
 
   claim has_bit(bits, start_before(starts, end))
 
-  prove (starts & rows.first_bits(end + 1)) != 0 by bits
   rows.ends_are_set(starts & rows.first_bits(end + 1))
 }
 
@@ -497,20 +404,7 @@ proof fn first_run_is_bare(search: Search, seed: Point, x: Int) {
 
   decreases x - seed.x
 
-  nothing_comes_before(search, seed, seed)
-  if x == seed.x {
-    fields.touching_connects(search.field, seed, seed)
-  } else {
-    first_run_is_bare(search, seed, x - 1)
-    seen_neighbor_connects(search, seed, point(x - 1, seed.y), point(x, seed.y))
-  }
-
-  prove every p: Point {
-    if p.touches(point(x, seed.y)) and p.is_before(seed) { not search.sees(p) }
-  } by {
-    seen_neighbor_connects(search, seed, point(x, seed.y), p)
-    nothing_comes_before(search, seed, p)
-  }
+  if x == seed.x {} else { first_run_is_bare(search, seed, x - 1) }
 }
 
 // Where the run of set bits from `start` ends.
@@ -542,10 +436,8 @@ proof fn wanted_run_is_bare(
   claim has_bit(middle[y + 1] & ~under(left[y], middle[y], right[y]), k)
   claim k != x or has_bit(run_starts(left[y + 1], middle[y + 1]), x)
 
-  nothing_comes_before(search, seed, seed)
   prove search.has_bits(middle[y + 1], tile_x, seed.y)
     and search.has_bits(left[y + 1], tile_x - size, seed.y)
-  prove has_bit(middle[y + 1], x)
   prove every earlier in seed.x..=tile_x + k { search.sees(point(earlier, seed.y)) } by {
     prove has_bit(middle[y + 1], earlier - tile_x)
   }
@@ -554,9 +446,6 @@ proof fn wanted_run_is_bare(
   prove not has_bit(widen(middle[y]), k)
   prove k != 0 or not has_bit(left[y], size - 1)
   prove k != size - 1 or not has_bit(right[y], 0)
-  prove not has_bit(under(left[y], middle[y], right[y]), k)
-  prove k != x or not has_bit(middle[y + 1], x - 1)
-  prove k != 0 or not has_bit(left[y + 1], size - 1)
 }
 
 proof fn bare_runs_are_leads(

@@ -9,7 +9,6 @@ pub proof fn ignores_what_follows(a: [u8], b: [u8]) {
 
   planes.ignores_what_follows(a, b)
   planes.ignores_what_follows(after_plane(a), after_plane(b))
-  prove parts_at(a).values == parts_at(b).values
 }
 
 // The planes say which pixels are solid, soft and clear.
@@ -20,11 +19,6 @@ pub proof fn planes_sort_pixels(parts: Parts, x: Int, y: Int) {
   claim has_pixel(parts.solid, x, y) == (parts.pixel(x, y) == 255)
   claim has_pixel(parts.soft, x, y) == (0 < parts.pixel(x, y) < 255)
   claim if has_pixel(parts.soft, x, y) { value_place(parts.soft, x, y) < parts.values.size }
-
-  if has_pixel(parts.soft, x, y) {
-    planes.count_grows(parts.soft, y, size)
-    rows.ones_grow(parts.soft[y], x, size)
-  }
 }
 
 // A tile that has the most values that it can has one for every pixel.
@@ -34,8 +28,6 @@ pub proof fn full_tile_is_its_values(parts: Parts, x: Int, y: Int) {
 
   planes.count_grows(parts.soft, y + 1, size)
   rows.ones_grow(parts.soft[y], x + 1, size)
-  prove ones_above(parts.soft, y) == y * size and ones_below(parts.soft[y], size) == size
-  prove has_bit(parts.soft[y], x) and ones_below(parts.soft[y], x) == x
 }
 
 pub proof fn each_value_has_a_pixel(soft: [u64], at: Int, height: Int) {
@@ -114,29 +106,15 @@ pub proof fn flat_means_all_alike(parts: Parts, width: Int, height: Int, opacity
           and has_bit(parts.solid[y], x) == (opacity == 255)
           and has_bit(parts.soft[y], x) == (0 < opacity < 255)
       }
-    } by {
-      planes_sort_pixels(parts, x, y)
     }
 
     prove every at in 0..parts.values.size { parts.values[at] == opacity } by {
       each_value_has_a_pixel(parts.soft, at, size)
     }
-
-    prove parts.values.size == 0 or 0 < parts.values[0] < 255
-    prove is_flat(parts.solid, parts.values, width, height, opacity)
-  } else if is_flat(parts.solid, parts.values, width, height, opacity) {
-    prove every y in 0..height {
-      every x in 0..width { parts.pixel(x, y) == opacity }
-    } by {
-      planes_sort_pixels(parts, x, y)
-    }
-  }
+  } else if is_flat(parts.solid, parts.values, width, height, opacity) {}
 }
 
 pub proof fn place_is_among_values(soft: [u64], x: Int, y: Int) {
   require soft.size == size, 0 <= x <= size, 0 <= y < size
   claim value_place(soft, x, y) + Int(has_bit(soft[y], x)) <= ones_above(soft, size)
-
-  planes.count_grows(soft, y, size)
-  rows.ones_grow(soft[y], x, size)
 }

@@ -6,13 +6,6 @@ part of planes
 pub proof fn ignores_what_follows(a: [u8], b: [u8]) {
   require size_at(a) <= min(a.size, b.size), a[..size_at(a)] == b[..size_at(a)]
   claim size_at(b) == size_at(a) and plane_at(b) == plane_at(a)
-
-  prove every at in 0..=size_at(a) - 8 { word_at(a, at) == word_at(b, at) } by {
-    loads_same(a, at, b, at)
-  }
-
-  prove word_at(a, 0) == word_at(b, 0)
-  prove every y in 0..rows.size { row_at(a, y) == row_at(b, y) }
 }
 
 // A row that isn't stored is like the last one that is.

@@ -49,9 +49,7 @@ proof fn other_groups_stay(labels: [Label], before: Owners, after: Owners, a: In
   claim every at in 0..labels.size {
     if labels[at].parent == at and at != a and at != b { is_group(labels[at].region, after, at) }
   } by {
-    unfold is_group(labels[at].region, before, at)
     same_pixels_measure_alike(labels[at].region, before.pixels_of(at), after.pixels_of(at))
-    unfold is_group(labels[at].region, after, at)
   }
 }
 
@@ -82,15 +80,7 @@ proof fn group_grows(
   claim 0 <= region.area + later.area < 1 << 62
   claim is_group(region.joined_to(later), after, root)
 
-  unfold is_group(region, before, root)
   measures_join(region, before.pixels_of(root), later, added, after.pixels_of(root))
-  prove every p: Point {
-    if added.has(p) { field.connects(region.first(), p) }
-  } by {
-    fields.connections_chain(field, region.first(), later.first(), p)
-  }
-
-  unfold is_group(region.joined_to(later), after, root)
 }
 
 proof fn groups_merge(
@@ -112,7 +102,6 @@ proof fn groups_merge(
   claim 0 <= region.area + absorbed.area < 1 << 62
   claim is_group(region.joined_to(absorbed), after, root)
 
-  unfold is_group(absorbed, before, other)
   group_grows(before, after, region, root, absorbed, before.pixels_of(other))
 }
 
@@ -149,43 +138,11 @@ proof fn piece_starts_group(before: Owners, after: Owners, root: Int, piece: Reg
   rectangle_is_measured(piece, before.field)
   added = before.field.within(piece.left, piece.top, piece.right, piece.bottom)
   same_pixels_measure_alike(piece, added, after.pixels_of(root))
-  unfold is_group(piece, after, root)
 }
 
 proof fn runs_stay(before: Forest, after: Forest, runs: [Run], y: Int, end: Int) {
   require after.grew_from(before), before.has_runs(runs, y, end)
   claim after.has_runs(runs, y, end)
-
-  prove every at in 0..runs.size { after.has_run(runs[at], y) } by {
-    prove before.has_run(runs[at], y)
-  }
-}
-
-proof fn run_is_appended(forest: Forest, runs: [Run], longer: [Run], y: Int) {
-  spec done = gap_start(runs, runs.size)
-
-  require forest.has_runs(runs, y, done), longer.size == runs.size + 1, longer[..runs.size] == runs
-  require forest.has_run(longer[runs.size], y), done <= longer[runs.size].start
-  require is_gap(forest.owners.field, done, longer[runs.size].start, y)
-
-  claim forest.has_runs(longer, y, longer[runs.size].end)
-
-  prove every at in 0..=runs.size { gap_start(longer, at) == gap_start(runs, at) }
-}
-
-// The gap before a strip's run, or after its last one, has no pixels.
-proof fn edges_give_gap(edges: [u32], field: Field, top: Int, bottom: Int, number: Int) {
-  spec start = edges.get(2 * number - 1) else 0
-  spec end = if 2 * number < edges.size { Int(edges[2 * number]) } else { field.width }
-
-  require are_edges(edges, field, top, field.width), rows_are_alike(field, top, bottom)
-  require 0 <= 2 * number <= edges.size
-
-  claim every p: Point {
-    if top <= p.y < bottom and start <= p.x < end { not field.has(p) }
-  } by {
-    prove not field.has(point(p.x, top))
-  }
 }
 
 proof fn edges_give_run(edges: [u32], field: Field, top: Int, bottom: Int, number: Int) {
@@ -200,9 +157,6 @@ proof fn edges_give_run(edges: [u32], field: Field, top: Int, bottom: Int, numbe
   claim every p: Point {
     if top <= p.y < bottom and done <= p.x < start { not field.has(p) }
   }
-
-  edges_give_gap(edges, field, top, bottom, number)
-  prove every x in start..end { field.has(point(x, top)) }
 }
 
 // A run that touches a piece from above connects its region to that piece.
@@ -221,33 +175,7 @@ proof fn run_connects(forest: Forest, run: Run, piece: Region) {
   prove forest.owners.of_pixel(upper) == root and forest.is_root(root)
   region = forest.labels[root].region
   unfold is_group(region, forest.owners, root)
-  fields.area_spreads(field, region.first(), upper, lower)
   fields.rectangle_is_connected(field, piece.first(), lower)
-  fields.connection_is_mutual(field, piece.first(), lower)
-  fields.connections_chain(field, region.first(), lower, piece.first())
-}
-
-proof fn piece_is_swept(before: Forest, joined: Forest, after: Forest, piece: Region, root: Int) {
-  spec field = before.owners.field
-
-  require before.has_swept(piece.top, piece.bottom, piece.left), piece.is_rectangle_in(field)
-  require every y in piece.top..piece.bottom { not field.has(point(piece.left - 1, y)) }
-  require joined.only_joined(before),
-    after.grew_from(joined),
-    after.owners.gave(joined.owners, piece, root)
-  require after.is_root(root), after.starts_before(point(piece.right, piece.top))
-  require every p: Point {
-    if piece.is_under(p) and field.has(p) { joined.owners.of_pixel(p) == root }
-  }
-
-  claim after.grew_from(before) and after.has_swept(piece.top, piece.bottom, piece.right)
-
-  prove joined.has_swept(piece.top, piece.bottom, piece.left)
-  prove every p: Point {
-    if piece.top <= p.y < piece.bottom and p.x == piece.left - 1 { not field.has(p) }
-  } by {
-    prove p == point(piece.left - 1, p.y)
-  }
 }
 
 // Once every row has been read, each root has a whole area.
@@ -259,9 +187,6 @@ proof fn root_is_area(forest: Forest, root: Int) {
   claim forest.labels[root].region.is_area_in(field)
 
   (region, pixels) = (forest.labels[root].region, forest.owners.pixels_of(root))
-  unfold is_group(region, forest.owners, root)
-  prove every p: Point { forest.owns(p) == field.has(p) }
-  fields.split_holds_area(field, pixels, region.first())
   same_pixels_measure_alike(region, pixels, field.area_of(region.first()))
 }
 
@@ -276,6 +201,4 @@ proof fn area_has_root(forest: Forest, p: Point) {
   prove field.has(p) and forest.is_root(root)
   region = forest.labels[root].region
   unfold is_group(region, forest.owners, root)
-  fields.connection_is_mutual(field, region.first(), p)
-  prove field.area_of(p).has(region.first()) and forest.owners.pixels_of(root).has(p)
 }

@@ -7,7 +7,6 @@ pub proof fn all_ones_are_counted(bits: u64) { claim bits.count_ones() == ones_b
 pub proof fn first_ones_are_counted(bits: u64, count: Count) {
   claim (bits & first_bits(count)).count_ones() == ones_below(bits, count)
 
-  all_ones_are_counted(bits & first_bits(count))
   prove every k in 0..=size {
     ones_below(bits & first_bits(count), k) == ones_below(bits, min(k, count))
   }
@@ -76,7 +75,6 @@ pub proof fn ones_in_byte(bits: u64, start: Int, count: Int) {
   claim ones_below(bits, start + 8) == ones_below(bits, start) + u8.wrap(bits >> start).count_ones()
 
   same_bits_count_alike(bits, start, u8.wrap(bits >> start), 0, count)
-  same_bits_count_alike(bits, start, u8.wrap(bits >> start), 0, 8)
 }
 
 proof fn gather_orders_are_right(byte: u8, k: Int) {
@@ -98,7 +96,7 @@ pub proof fn gather_order_finds(bits: u64, start: Int, k: Int) {
 
 pub proof fn rank_counts_ones(byte: u8, k: Int) {
   require 0 <= k <= 8
-  claim rank(byte, k) == ones_below(byte, k) by { cases k }
+  claim rank(byte, k) == ones_below(byte, k)
 }
 
 proof fn nibbles_are_counted(bits: u64, k: Int) {

@@ -2,17 +2,6 @@
 
 part of splices
 
-proof fn straddling_gives_row(pair: Pair, x: Offset, y: Offset) {
-  require pair.left.is_valid(), pair.right.is_valid()
-  claim is_row_of(
-    pair,
-    x,
-    y,
-    rows.straddle(pair.left.solid[y], pair.right.solid[y], x),
-    rows.straddle(pair.left.soft[y], pair.right.soft[y], x),
-  )
-}
-
 // A new row's values are the last ones of the left row, and then the first ones of the right.
 proof fn row_is_spliced(
   pair: Pair,
@@ -46,15 +35,11 @@ proof fn row_is_spliced(
       values.get(start + ones_below(soft[row], k)) == swatch.pixel(k, row)
     }
   } by {
-    prove k < swatch.extent.width
     if x + k < size {
       rows.same_bits_count_alike(soft[row], 0, pair.left.soft[y], x, k)
       rows.ones_grow(soft[row], k, size - x)
-      prove has_bit(pair.left.soft[y], x + k)
     } else {
       rows.same_bits_count_alike(soft[row], size - x, pair.right.soft[y], 0, x + k - size)
-      rows.ones_grow(soft[row], k, size)
-      prove has_bit(pair.right.soft[y], x + k - size)
     }
   }
 }

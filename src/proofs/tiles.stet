@@ -22,10 +22,6 @@ proof fn hard_row_is_right(bytes: [u8], y: Offset, row: Row) {
   }
 
   claim is_row(row, bytes, y)
-
-  prove every x in 0..size { row[x] == parts_at(bytes).pixel(x, y) } by {
-    parts.planes_sort_pixels(parts_at(bytes), x, y)
-  }
 }
 
 proof fn scattered_row_is_right(bytes: [u8], y: Offset, row: Row) {
@@ -41,10 +37,6 @@ proof fn scattered_row_is_right(bytes: [u8], y: Offset, row: Row) {
   }
 
   claim is_row(row, bytes, y)
-
-  prove every x in 0..size { row[x] == tile.pixel(x, y) } by {
-    parts.planes_sort_pixels(tile, x, y)
-  }
 }
 
 proof fn row_is_expanded(
@@ -67,14 +59,6 @@ proof fn row_is_expanded(
   }
 
   claim has_expanded(bytes, window, was, after, stride, y + 1)
-
-  prove every other in 0..size {
-    every x in 0..stride {
-      other == y or cell(after, stride, x, other) == cell(before, stride, x, other)
-    }
-  } by {
-    grids.rows_are_apart(stride, y, other)
-  }
 }
 
 proof fn bits_give_bounds(
@@ -111,16 +95,8 @@ proof fn bits_give_bounds(
     }
   }
 
-  prove columns != 0 and shown_rows != 0
-
   rows.ends_are_set(columns)
   rows.ends_are_set(shown_rows)
   rows.ends_are_set(shown[shown_rows.trailing_zeros()])
   rows.ends_are_set(shown[shown_rows.bit_width() - 1])
-}
-
-proof fn parts_are_packed(bytes: [u8], packed: Packed) {
-  require is_readable(bytes), packed.values == after_plane(after_plane(bytes))
-  require packed.solid == parts_at(bytes).solid, packed.soft == parts_at(bytes).soft
-  claim packed.holds(:mixed(parts_at(bytes)))
 }
