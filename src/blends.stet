@@ -224,7 +224,8 @@ simd fn blend_as_bits(blend: Blend, a: Tile, b: Tile, extent: Extent, edit band:
 
   soft = [u64(0); tiles.size]
   prove swatch.has_planes(solid, soft)
-  band.add(solid, soft, extent, proof_only(swatch), (edit _) => 0)
+  values_at = band.write_planes(solid, soft, extent)
+  band.keep_written(solid, soft, extent, proof_only(swatch), values_at, count: 0)
 }
 
 simd fn blend_as_pixels(blend: Blend, a: Tile, b: Tile, extent: Extent, edit band: Builder) {

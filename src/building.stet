@@ -115,32 +115,24 @@ pub fn Builder.add_copies(edit self, band: Band, first: Int, end: Int) {
   )
 }
 
-// Adds a swatch's tile from its planes. `write_values` puts its soft values at the start of a
-// buffer, and returns how many there are. It may leave a row's worth of junk after them.
-internal inline fn Builder.add(
-  edit self,
-  solid: Plane,
-  soft: Plane,
-  extent: Extent,
-  swatch: ProofOnly<Swatch>,
-  write_values: fn(edit [u8]) -> Size,
-) {
-  values_room = extent.width * extent.height + padding
-  values_at = @write_planes(solid, soft, values_room)
-  count = write_values(edit @bytes[@end + values_at..@end + values_at + values_room])
-  @keep_written(solid, soft, extent, swatch, values_at, count)
-}
-
-// Starts a mixed tile after the last one, and returns where in it the values go.
-inline fn Builder.write_planes(edit self, solid: Plane, soft: Plane, values_room: Size) -> Size {
-  claim @extends(old self, 0) and @end + result + values_room <= @bytes.size
+// A mixed tile is added in three steps: `write_planes`, filling in `room_for_values`, and
+// `keep_written`. This returns where in the tile its values go.
+pub inline fn Builder.write_planes(edit self, solid: Plane, soft: Plane, extent: Extent) -> Size {
+  claim @extends(old self, 0) and @end + result + values_room(extent) <= @bytes.size
   claim starts_with_planes(@bytes[@end..@end + result], solid, soft, result)
 
-  @make_room(max_planes_end + values_room)
+  @make_room(max_planes_end + values_room(extent))
   values_at = write_head(solid, soft, edit @bytes[@end..])
   proof planes_stay(@bytes[@end..], @bytes[@end..@end + values_at], solid, soft, values_at)
   prove @bytes[..@end] == (old @bytes)[..old @end]
   values_at
+}
+
+// There's room for a row's worth of junk after the values.
+inline fn values_room(extent: Extent) -> Size { extent.width * extent.height + padding }
+
+pub inline fn Builder.room_for_values(self, values_at: Size, extent: Extent) -> edit [u8] {
+  @bytes[@end + values_at..@end + values_at + values_room(extent)]
 }
 
 inline fn write_head(solid: Plane, soft: Plane, edit tile: [u8]) -> Size {
@@ -167,7 +159,7 @@ spec fn starts_with_planes(tile: [u8], solid: [u64], soft: [u64], values_at: Int
 }
 
 // Keeps the mixed tile that was just written, or a uniform one instead if its pixels are all alike.
-inline fn Builder.keep_written(
+pub inline fn Builder.keep_written(
   edit self,
   solid: Plane,
   _soft: Plane,
@@ -176,7 +168,7 @@ inline fn Builder.keep_written(
   values_at: Size,
   count: Size,
 ) {
-  spec values_end = old @end + values_at + extent.width * extent.height + padding
+  spec values_end = old @end + values_at + values_room(extent)
   proved require _swatch.extent == extent and _swatch.has_planes(solid, _soft)
   proved require values_end <= @bytes.size
   proved require starts_with_planes(@bytes[@end..@end + values_at], solid, _soft, values_at)

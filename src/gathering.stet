@@ -45,13 +45,9 @@ simd fn Builder.pack(edit self, pixels: [u8], stride: Size, extent: Extent) {
 
   var solid = [u64(0); size], soft = [u64(0); size]
   sort_pixels(pixels, stride, extent, edit solid, edit soft)
-  @add(
-    solid,
-    soft,
-    extent,
-    proof_only(swatch),
-    (edit values) => gather_values(pixels, stride, extent, soft, edit values),
-  )
+  values_at = @write_planes(solid, soft, extent)
+  count = gather_values(pixels, stride, extent, soft, edit @room_for_values(values_at, extent))
+  @keep_written(solid, soft, extent, proof_only(swatch), values_at, count)
 }
 
 // Fills in a tile's planes, which start blank.

@@ -312,10 +312,9 @@ fn Builder.add_again(edit self, tile: Tile, extent: Extent) {
       prove swatch.has_planes(solid, soft)
       prove swatch.has_values(soft, values[..count], size)
       proof swatches.values_fit(swatch, soft)
-      @add(solid, soft, extent, proof_only(swatch), (edit room) => {
-        room[..count].copy_from(values[..count])
-        count
-      })
+      values_at = @write_planes(solid, soft, extent)
+      @room_for_values(values_at, extent)[..count].copy_from(values[..count])
+      @keep_written(solid, soft, extent, proof_only(swatch), values_at, count)
     }
   }
 }

@@ -93,13 +93,10 @@ pub simd fn splice(
 
   var solid = extent.plane(), soft = extent.plane()
   splice_planes(upper, lower, x, y, swatch, edit solid, edit soft)
-  band.add(
-    solid,
-    soft,
-    extent,
-    swatch,
-    (edit values) => splice_values(upper, lower, x, y, extent.height, soft, swatch, edit values),
-  )
+  values_at = band.write_planes(solid, soft, extent)
+  edit values = band.room_for_values(values_at, extent)
+  count = splice_values(upper, lower, x, y, extent.height, soft, swatch, edit values)
+  band.keep_written(solid, soft, extent, swatch, values_at, count)
 }
 
 spec fn both_show(upper: Pair, lower: Pair, swatch: Swatch, x: Int, y: Int) -> Bool {
