@@ -13,7 +13,7 @@
 3. Combining two masks gives each pixel just what the blend says for that pixel.
 4. Trimming never loses or changes a pixel that I can see, however faint.
 5. A speck or a pinhole is reported only when its whole connected area is below the size that I chose, counting across tile edges, and none that is gets missed.
-6. A wrong size or a damaged file is refused, and never crashes my program.
+6. A wrong size or a damaged file is refused, and never crashes my program. Nor does any mask that a file gives, even a forged one.
 
 ## Other rules
 - A width or a height is from 0 to 2^31 - 1. A mask with no pixels is allowed. Beyond that, only memory limits a mask's size, and even a uniform tile can take a few bytes.

@@ -71,10 +71,24 @@ bench/batch is a clipping service's job: it packs, combines, checks, trims, save
 To measure your own machine: `stet build bench/main.stet -o tmp/bench && tmp/bench`, and the same with bench/batch/main.stet.
 
 ## What's proved, and what's tested
-No bytes can make `from_bytes` panic, which is proved. These are proved too, for every call that returns:
-- A row's solid bits and soft bits mark exactly its solid and soft pixels.
-- Each blend of two opacities follows its formula. A union hides nothing, the others never make the first opacity greater, and two clear pixels stay clear. The shortcuts for hard pixels and uniform tiles give the same answers. Applying these across a mask is only tested.
-- `from_pixels` and `combine` refuse exactly the wrong sizes, and a failed `expand_into` leaves your buffer alone.
-- Every reported flaw's `area` is below the chosen size. That this is its whole connected area, and that none is missed, is only tested.
+These are proved of the tuned code itself, for every mask, however it was made or loaded:
+- **Every opacity comes back exactly.** `from_pixels` and `filled` keep the pixels that you give them. `to_pixels`, `expand`, `expand_into`, `expand_tiles` and `opacity_at` return just those. A saved mask always loads, with the same size and pixels.
+- **A uniform tile stores no per-pixel data.** If a tile's pixels are all alike, it's stored as two bytes, a tag and the opacity. `mixed_tiles` lists just the other tiles.
+- **Combining gives each pixel what the blend says.** Each blend follows its formula. A union hides nothing, the others never make the first opacity greater, and two clear pixels stay clear.
+- **Trimming never loses or changes a pixel that shows.** `trim` and `bounds` find the smallest rectangle that has them all, and return none just when there are none. `trim` and `crop` keep each pixel of their rectangle.
+- **A speck or a pinhole is reported if and only if its whole connected area is below the size,** across tile edges, and whichever search runs. Its area, first pixel and bounds are that area's. A gap that reaches the border isn't reported.
+- **Bad input is refused, and nothing panics.** Just the wrong sizes, rectangles and tiles are refused, and a failed `expand_into` leaves your buffer alone. A file is refused if its checksum is wrong, as it is when any one byte has changed. None of the calls in the table can panic, on any arguments or bytes, or on a mask that a forged file gave.
 
-The rest is only tested: that every opacity comes back exactly, that uniform tiles hold no per-pixel data after packing, combining, cropping or loading, that trimming loses nothing, and that damaged or forged files are refused. The tests compare the package with a plain version (tests/plain.stet) on generated pictures, and test/optimized.sh repeats that with real vector instructions and threads, and on 24-megapixel masks. Indexes and sums that aren't proved safe are checked at run time.
+The claims are at the top of each call and below `Mask`, and those about several calls are in proved.stet. They rest on two definitions that are worth reading: what a tile's bytes mean (src/parts.stet), and what a connected area is (src/fields.stet).
+
+The proofs stop here:
+- They don't show that a call ends, or how much time or memory it takes. Running out of memory isn't ruled out. Two bytes of a file can stand for 4,096 pixels, so check an untrusted mask's width and height before you expand it.
+- They're about the source, and trust the compiler, its vector instructions and threads, and std's claims. The build still checks about 110 indexes and sums at run time, as `stet add` reports, though none of those can fail.
+
+These are only tested:
+- That flaws and mixed tiles are listed in order, and once each.
+- That masks with the same size and pixels are `==`, and are saved as the same bytes, with no repeated row stored.
+- The numbers that `usage()` gives, and which error a refusal has.
+- That a file that's cut short is refused, which files with a forged checksum are accepted, and what pixels those give.
+
+The tests compare every call with a plain version (tests/plain.stet and tests/plain_files.stet), on generated pictures and forged files. test/optimized.sh repeats that with real vector instructions at both widths, with threads, and on 24-megapixel masks. After changing a proof, also run slow/importing.sh, which proves the package inside a user's project.
