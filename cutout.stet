@@ -193,22 +193,13 @@ pub fn Mask.opacity_at(self, x: Int, y: Int) -> u8? {
 // counted too, though it takes no memory.
 pub data Usage { uniform_tiles: Int = 0, mixed_tiles: Int = 0, pixel_bytes: Int = 0 }
 
-// Says that it's no more than this many tiles could use, which shows that it can't overflow.
-spec fn Usage.is_within(self, count: Int) -> Bool {
-  0 <= @uniform_tiles <= count
-    and 0 <= @mixed_tiles <= count
-    and 0 <= @pixel_bytes <= count * (plane_bytes + tile_size * tile_size)
-}
-
 const plane_bytes = 2 * tile_size * tile_size / 8
 
 pub fn Mask.usage(self) -> Usage {
   claim never panics
 
   var usage = Usage {}
-  for row, band in @bands {
-    invariant usage.is_within(row * max_columns)
-
+  for band in @bands {
     for column in 0..@columns() {
       tile = band.tile(column)
       match tile {

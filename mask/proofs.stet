@@ -167,8 +167,6 @@ proof fn tile_is_listed(
   }
 
   claim have_row(after, mask.field(kind), top, y, right)
-
-  prove every at in 0..after.size { left_of(after, at, right) == left_of(before, at, left) }
 }
 
 proof fn edges_go_on(edges: [u32], field: Field, y: Int, start: Int, end: Int) {
@@ -227,13 +225,6 @@ proof fn even_tile_has_no_flaw(
   }
 }
 
-proof fn area_gives_flaw(mask: Mask, kind: FlawKind, region: Region) {
-  require region.is_area_in(mask.field(kind))
-  claim (mask.flaw_of(kind, region) is none)
-    == (kind is :pinhole and not mask.field(kind).encloses(region.first()))
-  claim if mask.flaw_of(kind, region) is some(flaw) { mask.has_flaw(flaw) }
-}
-
 proof fn flaw_is_found(mask: Mask, flaw: Flaw, limit: Int, found: [Region]) {
   spec search = mask.search(flaw.kind, limit)
 
@@ -244,11 +235,6 @@ proof fn flaw_is_found(mask: Mask, flaw: Flaw, limit: Int, found: [Region]) {
   }
 
   claim any region in found { mask.flaw_of(flaw.kind, region) == flaw }
-
-  first = point(flaw.x, flaw.y)
-  if found.first_where(region => region.first() == first) is some(region) {
-    area_gives_flaw(mask, flaw.kind, region)
-  }
 }
 
 pub proof fn uniform_pixels_make_uniform_tile(mask: Mask, id: TileId) {

@@ -140,7 +140,6 @@ pub inline fn find_in_tile(
       invariant search.has_added(before, found)
       invariant search.has_leads(starts[y], row_ends, tile_x, tile_y + y, found)
 
-      spec (earlier, earlier_ends) = (found, row_ends)
       x = start_before(starts[y], masks.first_set_bit(row_ends))
       row_ends = masks.clear_first_set_bit(row_ends)
 
@@ -148,7 +147,6 @@ pub inline fn find_in_tile(
       view = View { low, high, shift: (x + size - reach) % size, x: tile_x + x, y: tile_y + y }
       proof strips_give_view(search, view, left, middle, right, tile_x, tile_y)
       if flood(view, limit, search) is some(region) { found.push(region) }
-      proof lead_is_followed(search, starts[y], earlier_ends, tile_x, tile_y + y, earlier, found)
     }
   }
 

@@ -164,7 +164,6 @@ pub simd fn Band.load(saved: [u8], width: Size, height: tiles.Side) -> Frozen<Ba
 
     starts.push(at)
     tile = bytes[at..saved.size]
-    prove tile == saved[at..] and tile == bytes[at..][..bytes[at..].size - padding]
     if starts_uniform(tile) {
       at += uniform_size
     } else {

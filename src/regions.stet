@@ -84,6 +84,8 @@ pub fn Finder.add_strip(edit self, edges: [u32], top: u32, bottom: u32) {
     invariant @spare.size == number and identical(@forest.owners.field, field)
     invariant number == 0 or done == edges[2 * number - 1]
     invariant @forest.has_swept(top, bottom, done)
+
+    // The labels of the runs above still lead to their regions, however those have merged.
     invariant @forest.has_runs(@above, top - 1, field.width)
     invariant 0 <= next <= @above.size
       and (next == 0 or (number > 0 and @above[next - 1].end <= done))

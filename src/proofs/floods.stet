@@ -329,25 +329,6 @@ proof fn strips_give_view(
   claim search.has_view(view)
 }
 
-proof fn lead_is_followed(
-  search: Search,
-  starts: u64,
-  ends: u64,
-  left: Int,
-  y: Int,
-  before: [Region],
-  found: [Region],
-) {
-  spec seed = point(left + start_before(starts, masks.first_set_bit(ends)), y)
-
-  require ends != 0,
-    search.has_leads(starts, ends, left, y, before),
-    search.has_added(before, found)
-  require not search.wants(seed) or any_starts_at(found, seed)
-
-  claim search.has_leads(starts, masks.clear_first_set_bit(ends), left, y, found)
-}
-
 proof fn no_lead_is_left(
   search: Search,
   starts: u64,

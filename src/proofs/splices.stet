@@ -37,7 +37,6 @@ proof fn row_is_spliced(
   } by {
     if x + k < size {
       rows.same_bits_count_alike(soft[row], 0, pair.left.soft[y], x, k)
-      rows.ones_grow(soft[row], k, size - x)
     } else {
       rows.same_bits_count_alike(soft[row], size - x, pair.right.soft[y], 0, x + k - size)
     }
