@@ -1,0 +1,20 @@
+import cutout { Mask }
+import sim
+import ./plain_files { file_of }
+
+fn clear_file(width: Int, height: Int) -> List<u8> {
+  file_of(width, height, List.filled(2 * width.ceil_div(64) * height.ceil_div(64), u8(0)))
+}
+
+// Takes an untrusted file as the README says to, and says whether it's within the limit.
+fn accepts(file: [u8], max_pixels: Size) -> Bool {
+  mask = Mask.from_bytes(file)
+  mask.width * mask.height <= max_pixels
+}
+
+test "a very tall mask is turned away before it takes more memory than its file" {
+  file = clear_file(1, 640_000)
+  allocated = sim.bytes_allocated(() => { expect not accepts(file, max_pixels: 10_000) })
+
+  expect allocated <= file.size
+}
