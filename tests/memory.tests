@@ -18,3 +18,15 @@ test "a very tall mask is turned away before it takes more memory than its file"
 
   expect allocated <= file.size
 }
+
+test "a file of any shape is accepted just if it's within the limit, and else costs nothing" {
+  width = each(0, 1, 64, 65, 4000)
+  height = each(0, 1, 64, 65, 4000)
+  (file, pixel_count) = (clear_file(width, height), width * height)
+  max_pixels = each(0, max(pixel_count - 1, 0), pixel_count)
+
+  expect accepts(file, max_pixels) == (pixel_count <= max_pixels)
+  if pixel_count > max_pixels {
+    expect sim.bytes_allocated(() => { _ = accepts(file, max_pixels) }) == 0
+  }
+}
