@@ -6,6 +6,7 @@
 - **Do pixels that touch only at a corner connect?** Here they do, for specks and for pinholes, so a diagonal hair isn't a row of specks, and the gap between two hairs isn't a row of pinholes.
 - **Do soft pixels count?** Here any pixel that isn't fully clear can be part of a speck, and any that isn't fully solid can be part of a pinhole. So faint dust is found, but a hole in sheer fabric is part of the fabric's own see-through area, and isn't reported by itself.
 - **Is a gap at the picture's border a pinhole?** Here it isn't, since it's open to the background. Otherwise trimming a rounded product would turn its corners into pinholes. A speck at the border is still a speck.
+- **Should loading have a size limit by default?** Here it has none, since the spec gives no largest mask. So a caller that leaves out `max_pixels` can be run out of memory by a forged file of 20 MB. A default would stop that, but would refuse honest masks above it.
 
 ## Rules that must always hold
 1. Every opacity that I put in comes back exactly, however I read it and whether or not I saved it in between.
@@ -13,7 +14,7 @@
 3. Combining two masks gives each pixel just what the blend says for that pixel.
 4. Trimming never loses or changes a pixel that I can see, however faint.
 5. A speck or a pinhole is reported only when its whole connected area is below the size that I chose, counting across tile edges, and none that is gets missed.
-6. A wrong size or a damaged file is refused, and never crashes my program. Nor does any mask that a file gives, even a forged one.
+6. A wrong size or a damaged file is refused, and never crashes my program. Nor does any mask that a file gives, even a forged one, if I have the memory for a mask of that size. A file that's over my `max_pixels` is refused before it takes any.
 
 ## Other rules
 - A width or a height is from 0 to 2^31 - 1. A mask with no pixels is allowed. Beyond that, only memory limits a mask's size, and even a uniform tile can take a few bytes.

@@ -39,10 +39,12 @@ fn main() {
 | `combine(other, blend)` | Blends two masks of one size by `:union` (the greater), `:intersect` (the lesser), `:subtract` (stopping at 0) or `:multiply` (to the nearest). To invert a mask, subtract it from a solid one. |
 | `trim()`, `bounds()`, `crop(rect)` | Cuts off the clear margin and says where the rest was, only finds that rectangle, or cuts to your own. |
 | `flaws(smaller_than)`, `specks(…)`, `pinholes(…)` | Lists the flaws that have fewer pixels than that, each with its area, first pixel and bounds. |
-| `to_bytes()`, `Mask.from_bytes(bytes)` | Saves and loads it, with a checksum. mask/saving.stet describes the format. |
+| `to_bytes()`, `Mask.from_bytes(bytes, max_pixels)` | Saves and loads it, with a checksum. mask/saving.stet describes the format. |
 | `usage()` | Counts its tiles and its per-pixel bytes. |
 
 A *speck* is a connected area of pixels that aren't fully clear. A *pinhole* is one of pixels that aren't fully solid, which doesn't reach the border. Pixels connect at sides and corners. A bad size, rectangle, tile or file fails with a `cutout.Error`.
+
+**If you don't trust a file, give it a limit,** as in `Mask.from_bytes(upload, max_pixels: 100_000_000)`. A larger mask is then refused before it takes any memory. There's no limit by default, and a small file can be a huge mask: it can take 100 times its size to load, and 2,048 times to expand. `stet check` warns a server that leaves the limit out.
 
 demo/main.stet takes a mask from packing to delivery. To try it: `stet build demo/main.stet -o tmp/demo && tmp/demo`.
 
@@ -72,17 +74,17 @@ To measure your own machine: `stet build bench/main.stet -o tmp/bench && tmp/ben
 
 ## What's proved, and what's tested
 These are proved of the tuned code itself, for every mask, however it was made or loaded:
-- **Every opacity comes back exactly.** `from_pixels` and `filled` keep the pixels that you give them. `to_pixels`, `expand`, `expand_into`, `expand_tiles` and `opacity_at` return just those. A saved mask always loads, with the same size and pixels.
+- **Every opacity comes back exactly.** `from_pixels` and `filled` keep the pixels that you give them. `to_pixels`, `expand`, `expand_into`, `expand_tiles` and `opacity_at` return just those. A saved mask loads with the same size and pixels, unless it's over your `max_pixels`.
 - **A uniform tile stores no per-pixel data.** If a tile's pixels are all alike, it's stored as two bytes, a tag and the opacity. `mixed_tiles` lists just the other tiles.
 - **Combining gives each pixel what the blend says.** Each blend follows its formula. A union hides nothing, the others never make the first opacity greater, and two clear pixels stay clear.
 - **Trimming never loses or changes a pixel that shows.** `trim` and `bounds` find the smallest rectangle that has them all, and return none just when there are none. `trim` and `crop` keep each pixel of their rectangle.
 - **A speck or a pinhole is reported if and only if its whole connected area is below the size,** across tile edges, and whichever search runs. Its area, first pixel and bounds are that area's. A gap that reaches the border isn't reported.
-- **Bad input is refused, and nothing panics.** Just the wrong sizes, rectangles and tiles are refused, and a failed `expand_into` leaves your buffer alone. A file is refused if its checksum is wrong, as it is when any one byte has changed. None of the calls in the table can panic, on any arguments or bytes, or on a mask that a forged file gave.
+- **Bad input is refused, and nothing panics.** Just the wrong sizes, rectangles and tiles are refused, and a failed `expand_into` leaves your buffer alone. A file is refused if its checksum is wrong, as it is when any one byte has changed, and never gives a mask that's over `max_pixels`. None of the calls in the table can panic, on any arguments or bytes, or on a mask that a forged file gave.
 
 The claims are at the top of each call and below `Mask`, and those about several calls are in proved.stet. They rest on two definitions that are worth reading: what a tile's bytes mean (src/parts.stet), and what a connected area is (src/fields.stet).
 
 The proofs stop here:
-- They don't show that a call ends, or how much time or memory it takes. Running out of memory isn't ruled out. Two bytes of a file can stand for 4,096 pixels, so check an untrusted mask's width and height before you expand it.
+- They don't show that a call ends, or how much time or memory it takes. Running out of memory isn't ruled out.
 - They're about the source, and trust the compiler, its vector instructions and threads, and std's claims. The build still checks about 110 indexes and sums at run time, as `stet add` reports, though none of those can fail.
 
 These are only tested:

@@ -11,6 +11,7 @@ part mask/flooding, mask/labeling, mask/proofs
 import crc
 import masks
 import parallel
+import system
 import ./src/bands { Band, Builder }
 import ./src/blends
 import ./src/fields { Field, Point, point }
@@ -49,6 +50,7 @@ pub type Error =
   | not_a_mask
   | unknown_version(u8)
   | damaged
+  | too_large(Int, Int)  // A saved mask's width and height, which make more than `max_pixels`.
 
 pub Error is Shown {
   fn text(self) -> Text {
@@ -62,6 +64,7 @@ pub Error is Shown {
       :not_a_mask => "the bytes aren't a saved mask"
       :unknown_version(version) => "the mask was saved in an unknown format, version {version}"
       :damaged => "the saved mask is damaged or cut short"
+      :too_large(width, height) => "the saved mask is {width} by {height}, which is over max_pixels"
     }
   }
 }

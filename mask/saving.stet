@@ -74,12 +74,20 @@ fn Mask.file_size(self) -> Int {
   header_size + tiles_size + checksum_size
 }
 
-// Reads what `to_bytes` wrote. Its memory grows with the bytes, and not with the size they declare.
-pub fn Mask.from_bytes(bytes: [u8]) -> Mask fails Error {
+pub spec fn Mask.is_within(self, max_pixels: Int) -> Bool {
+  max_pixels == system.no_limit or @width * @height <= max_pixels
+}
+
+// Reads what `to_bytes` wrote. Two bytes can stand for 4,096 pixels, so pass `max_pixels` if you
+// don't trust the file. A mask that has more is refused before any memory is used for it.
+pub fn Mask.from_bytes(bytes: [u8], max_pixels: Size = system.default_decode_limit) -> Mask
+    fails Error {
   claim never panics
-  claim if succeeds { is_intact(bytes) }
+  claim if succeeds { is_intact(bytes) and result.is_within(max_pixels) }
   claim every mask: Mask {
-    if mask.is_saved_as(bytes) { succeeds and mask.has_part(mask.rect(), result) }
+    if mask.is_saved_as(bytes) and mask.is_within(max_pixels) {
+      succeeds and mask.has_part(mask.rect(), result)
+    }
   }
 
   if not bytes.starts_with(magic) { fail :not_a_mask }
@@ -94,6 +102,9 @@ pub fn Mask.from_bytes(bytes: [u8]) -> Mask fails Error {
   if width > max_side or height > max_side { fail :damaged }
 
   frame = Frame { width, height }
+  if max_pixels != system.no_limit and frame.width * frame.height > max_pixels {
+    fail :too_large(width, height)
+  }
 
   found =
     bands.split(bytes[header_size..end], frame.columns(), frame.band_count()) else fail :damaged

@@ -6,10 +6,9 @@ fn clear_file(width: Int, height: Int) -> List<u8> {
   file_of(width, height, List.filled(2 * width.ceil_div(64) * height.ceil_div(64), u8(0)))
 }
 
-// Takes an untrusted file as the README says to, and says whether it's within the limit.
 fn accepts(file: [u8], max_pixels: Size) -> Bool {
-  mask = Mask.from_bytes(file)
-  mask.width * mask.height <= max_pixels
+  _ = Mask.from_bytes(file, max_pixels) catch :too_large(_, _) { return false }
+  true
 }
 
 test "a very tall mask is turned away before it takes more memory than its file" {
@@ -17,6 +16,7 @@ test "a very tall mask is turned away before it takes more memory than its file"
   allocated = sim.bytes_allocated(() => { expect not accepts(file, max_pixels: 10_000) })
 
   expect allocated <= file.size
+  expect Mask.from_bytes(file, max_pixels: 10_000) fails :too_large(1, 640_000)
 }
 
 test "a file of any shape is accepted just if it's within the limit, and else costs nothing" {
