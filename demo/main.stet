@@ -18,14 +18,7 @@ fn main() {
     )
   }
 
-  // A retoucher's eraser is just another mask.
-  var strokes = List.filled(width * height, u8(0))
-  for speck in mask.specks(smaller_than: 5) {
-    cutout.Rect { x, y, width: across, height: down } = speck.bounds
-    for row in y..y + down { strokes[row * width + x..][..across].fill(255) }
-  }
-
-  cleaned = mask.combine(Mask.from_pixels(width, height, strokes), :subtract)
+  cleaned = erase_specks(mask, smaller_than: 5)
   trimmed = cleaned.trim() else panic("the sample isn't blank")
   Console.print("With the specks erased, it trims to {trimmed.rect}:")
   print_preview(trimmed.mask)
@@ -35,6 +28,17 @@ fn main() {
     "{pixels.size.with_commas()} pixels were saved in {saved.size.with_commas()} bytes."
   )
   Console.print("They read back exactly: {Mask.from_bytes(saved) == trimmed.mask}")
+}
+
+// A retoucher's eraser is just another mask.
+fn erase_specks(mask: Mask, smaller_than: Int) -> Mask {
+  var strokes = List.filled(mask.width * mask.height, u8(0))
+  for speck in mask.specks(smaller_than) {
+    cutout.Rect { x, y, width: across, height: down } = speck.bounds
+    for row in y..y + down { strokes[row * mask.width + x..][..across].fill(255) }
+  }
+
+  mask.combine(Mask.from_pixels(mask.width, mask.height, strokes), :subtract)
 }
 
 // Prints a character for each block of pixels, which is darker if the block is more opaque.

@@ -4,3 +4,20 @@ test "the demo finds the flaws that its sample was given" {
 
   expect found == [(:speck, 4, 63, 63), (:speck, 1, 360, 370), (:pinhole, 3, 200, 200)]
 }
+
+fn drawn(lines: [Str]) -> Mask {
+  pixels = lines.join("").bytes.map(mark => if mark == '#' { u8(255) } else { u8(0) })
+  Mask.from_pixels(lines[0].size, lines.size, pixels)
+}
+
+test "erasing a speck spares a hair that reaches into its bounds" {
+  mask = drawn([
+    "#..#####",
+    ".#......",
+    "..#.....",
+    "...#....",
+  ])
+
+  expect erase_specks(mask, smaller_than: 5).bounds()
+    == cutout.Rect { x: 3, y: 0, width: 5, height: 1 }
+}
