@@ -1,3 +1,6 @@
+import random
+import /tests/pictures
+
 test "the demo finds the flaws that its sample was given" {
   mask = Mask.from_pixels(400, 400, sample.pompom(400, 400, seed: 1))
   found = mask.flaws(smaller_than: 5).map(flaw => (flaw.kind, flaw.area, flaw.x, flaw.y))
@@ -20,4 +23,14 @@ test "erasing a speck spares a hair that reaches into its bounds" {
 
   expect erase_specks(mask, smaller_than: 5).bounds()
     == cutout.Rect { x: 3, y: 0, width: 5, height: 1 }
+}
+
+test "erasing removes the specks, and leaves every larger area whole" (seed: u32) {
+  var rng = random.new(seed)
+  dust = pictures.any_dust(edit rng)
+  mask = Mask.from_pixels(dust.width, dust.height, dust.pixels)
+  smaller_than = rng.below(60)
+
+  expect erase_specks(mask, smaller_than).specks(Int.max_value())
+    == mask.specks(Int.max_value()).filter(piece => piece.area >= smaller_than)
 }
