@@ -42,7 +42,7 @@ fn main() {
 | `to_bytes()`, `Mask.from_bytes(bytes, max_pixels)` | Saves and loads it, with a checksum. mask/saving.stet describes the format. |
 | `usage()` | Counts its tiles and its per-pixel bytes. |
 
-A *speck* is a connected area of pixels that aren't fully clear. A *pinhole* is one of pixels that aren't fully solid, which doesn't reach the border. Pixels connect at sides and corners. A bad size, rectangle, tile or file fails with a `cutout.Error`.
+A *speck* is a connected area of pixels that aren't fully clear. A *pinhole* is one of pixels that aren't fully solid, which doesn't reach the border. Pixels connect at sides and corners. A flaw's bounds may also hold part of the product, so to erase a speck, follow it from its first pixel, as the demo does. A bad size, rectangle, tile or file fails with a `cutout.Error`.
 
 **If you don't trust a file, give it a limit,** as in `Mask.from_bytes(upload, max_pixels: 100_000_000)`. A larger mask is then refused before it takes any memory. There's no limit by default, and a small file can be a huge mask: it can take 100 times its size to load, and 2,048 times to expand. `stet check` warns a server that leaves the limit out.
 

@@ -33,9 +33,18 @@ fn main() {
 // A retoucher's eraser is just another mask.
 fn erase_specks(mask: Mask, smaller_than: Int) -> Mask {
   var strokes = List.filled(mask.width * mask.height, u8(0))
-  for speck in mask.specks(smaller_than) {
-    cutout.Rect { x, y, width: across, height: down } = speck.bounds
-    for row in y..y + down { strokes[row * mask.width + x..][..across].fill(255) }
+
+  // Part of the product may lie within a speck's bounds, so this follows the speck's own pixels.
+  var waiting = mask.specks(smaller_than).map(speck => (speck.x, speck.y))
+  while waiting.pop() is some((x, y)) {
+    opacity = mask.opacity_at(x, y) else continue
+    edit stroke = strokes[y * mask.width + x]
+    if opacity == 0 or stroke == 255 { continue }
+
+    stroke = 255
+    for near_y in y - 1..=y + 1 {
+      for near_x in x - 1..=x + 1 { waiting.push((near_x, near_y)) }
+    }
   }
 
   mask.combine(Mask.from_pixels(mask.width, mask.height, strokes), :subtract)

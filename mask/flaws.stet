@@ -6,7 +6,8 @@ pub type FlawKind =
   | speck    // Connected pixels that aren't fully clear.
   | pinhole  // Connected pixels that aren't fully solid, and don't reach the mask's border.
 
-// `area` counts its pixels, and x and y are the first of those in reading order.
+// `area` counts its pixels, and x and y are the first of those in reading order. `bounds` may
+// also hold pixels of other areas, so don't erase or fill all of it.
 pub data Flaw { kind: FlawKind, area: Int, x: Int, y: Int, bounds: Rect }
 
 // The pixels that could be part of this kind of flaw.
