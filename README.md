@@ -63,8 +63,8 @@ These are from bench/main.stet, on four cores of a shared 2.7 GHz Xeon with AVX-
 | Save | 0.08 ms | 2.7 ms |
 | Load | 0.2 ms | 2.5 ms |
 
-- In memory, a mask holds its saved bytes and about 10 more for each tile.
-- Flaws are quickest to find for sizes up to 32. Above that, every area has to be measured.
+- In memory, a mask holds its saved bytes, about 10 more for each tile, and about 200 for each row of tiles.
+- Flaws are quickest to find for sizes up to 32. Above that, every area has to be measured. On fine dust, either search can need about 25 bytes for each pixel.
 - A call on a tiny mask takes under a microsecond.
 - `STET_CORES=1` keeps a program to one core. Inside a server's request, a call uses only one anyway.
 
@@ -90,6 +90,7 @@ The proofs stop here:
 These are only tested:
 - That flaws and mixed tiles are listed in order, and once each.
 - That masks with the same size and pixels are `==`, and are saved as the same bytes, with no repeated row stored.
+- How much memory a mask holds, which test/holding.sh measures. The claims don't see spare room in a list.
 - The numbers that `usage()` gives, and which error a refusal has.
 - That a file that's cut short is refused, which files with a forged checksum are accepted, and what pixels those give.
 
