@@ -79,12 +79,12 @@ These are proved of the tuned code itself, for every mask, however it was made o
 - **Combining gives each pixel what the blend says.** Each blend follows its formula. A union hides nothing, the others never make the first opacity greater, and two clear pixels stay clear.
 - **Trimming never loses or changes a pixel that shows.** `trim` and `bounds` find the smallest rectangle that has them all, and return none just when there are none. `trim` and `crop` keep each pixel of their rectangle.
 - **A speck or a pinhole is reported if and only if its whole connected area is below the size,** across tile edges, and whichever search runs. Its area, first pixel and bounds are that area's. A gap that reaches the border isn't reported.
-- **Bad input is refused, and nothing panics.** Just the wrong sizes, rectangles and tiles are refused, and a failed `expand_into` leaves your buffer alone. A file is refused if its checksum is wrong, as it is when any one byte has changed, and never gives a mask that's over `max_pixels`. None of the calls in the table can panic, on any arguments or bytes, or on a mask that a forged file gave.
+- **Bad input is refused, and nothing panics or hangs.** Just the wrong sizes, rectangles and tiles are refused, and a failed `expand_into` leaves your buffer alone. A file is refused if its checksum is wrong, as it is when any one byte has changed, and never gives a mask that's over `max_pixels`. None of the calls in the table can panic or loop forever, on any arguments or bytes, or on a mask that a forged file gave.
 
 The claims are at the top of each call and below `Mask`, and those about several calls are in proved.stet. They rest on two definitions that are worth reading: what a tile's bytes mean (src/parts.stet), and what a connected area is (src/fields.stet).
 
 The proofs stop here:
-- They don't show that a call ends, or how much time or memory it takes. Running out of memory isn't ruled out.
+- They don't show how much time or memory a call takes. Running out of memory isn't ruled out.
 - They're about the source, and trust the compiler, its vector instructions and threads, and std's claims. The build still checks about 110 indexes and sums at run time, as `stet add` reports, though none of those can fail.
 
 These are only tested:

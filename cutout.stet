@@ -110,6 +110,7 @@ pub spec fn Mask.contains(self, rect: Rect) -> Bool {
 // Returns a mask that has one opacity everywhere.
 pub fn Mask.filled(width: Int, height: Int, opacity: u8) -> Mask fails Error {
   claim never panics
+  claim terminates
   claim succeeds == (0 <= width <= max_side and 0 <= height <= max_side)
   claim if succeeds { result.width == width and result.height == height }
   claim if succeeds {
@@ -184,6 +185,7 @@ fn Mask.extent(self, column: Int, row: Int) -> Extent { @frame().extent(column, 
 // Returns one pixel's opacity, or none if it's outside the mask. To read many, expand them.
 pub fn Mask.opacity_at(self, x: Int, y: Int) -> u8? {
   claim never panics
+  claim terminates
   claim (result is none) == (x < 0 or y < 0 or x >= @width or y >= @height)
   claim if result is some(opacity) { opacity == @pixel(x, y) }
 
@@ -200,6 +202,7 @@ const plane_bytes = 2 * tile_size * tile_size / 8
 
 pub fn Mask.usage(self) -> Usage {
   claim never panics
+  claim terminates
 
   var usage = Usage {}
   for band in @bands {

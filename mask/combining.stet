@@ -7,6 +7,7 @@ pub type Blend = blends.Blend
 // Blends each pixel with the one in the same place in `other`, which has to be the same size.
 pub fn Mask.combine(self, other: Mask, blend: Blend) -> Mask fails Error {
   claim never panics
+  claim terminates
   claim succeeds == (other.width == @width and other.height == @height)
   claim if succeeds { result.width == @width and result.height == @height }
   claim if succeeds {

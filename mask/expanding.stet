@@ -5,6 +5,7 @@ part of cutout
 // Returns every pixel's opacity.
 pub fn Mask.to_pixels(self) -> List<u8> {
   claim never panics
+  claim terminates
   claim @has_pixels(@rect(), result)
 
   @new_pixels(@rect())
@@ -13,6 +14,7 @@ pub fn Mask.to_pixels(self) -> List<u8> {
 // Returns the opacities in a rectangle. Only the tiles that it touches are read.
 pub fn Mask.expand(self, rect: Rect) -> List<u8> fails Error {
   claim never panics
+  claim terminates
   claim succeeds == @contains(rect)
   claim if succeeds { @has_pixels(rect, result) }
 
@@ -23,6 +25,7 @@ pub fn Mask.expand(self, rect: Rect) -> List<u8> fails Error {
 // Does what `expand` does, in a buffer of just the right size. Reusing a large one is much faster.
 pub fn Mask.expand_into(self, rect: Rect, edit pixels: [u8]) fails Error {
   claim never panics
+  claim terminates
   claim succeeds == (@contains(rect) and pixels.size == rect.width * rect.height)
   claim if succeeds { @has_pixels(rect, pixels) }
   claim if fails { pixels == old pixels }
@@ -39,6 +42,7 @@ pub data Patch { rect: Rect, pixels: List<u8> }
 // Expands the chosen tiles, in the order given.
 pub fn Mask.expand_tiles(self, ids: [TileId]) -> List<Patch> fails Error {
   claim never panics
+  claim terminates
   claim succeeds == every id in ids { @has_tile(id) }
   claim if succeeds {
     result.size == ids.size and every at, patch in result {
@@ -55,6 +59,7 @@ pub spec fn Mask.has_tile(self, id: TileId) -> Bool { @frame().has_tile(id.colum
 // Returns the rectangle that a tile covers.
 pub fn Mask.tile_rect(self, id: TileId) -> Rect fails Error {
   claim never panics
+  claim terminates
   claim succeeds == @has_tile(id)
   claim if succeeds {
     result.x == id.column * tile_size
@@ -86,6 +91,7 @@ pub spec fn Mask.bytes_held_for(self, id: TileId) -> Int {
 // Lists the tiles that have more than one opacity, in reading order.
 pub fn Mask.mixed_tiles(self) -> List<TileId> {
   claim never panics
+  claim terminates
   claim every id: TileId { result.has(id) == (@has_tile(id) and not @is_uniform_in(id)) }
 
   var ids = List<TileId>()

@@ -50,6 +50,7 @@ pub spec fn Mask.has_small_flaw(self, flaw: Flaw, kind: FlawKind, smaller_than: 
 // Lists the specks and then the pinholes that have fewer pixels than `smaller_than`.
 pub fn Mask.flaws(self, smaller_than: Int) -> List<Flaw> {
   claim never panics
+  claim terminates
   claim every flaw in result { flaw.area < smaller_than }
   claim every flaw: Flaw {
     result.has(flaw) == (@has_flaw(flaw) and flaw.area < smaller_than)
@@ -68,6 +69,7 @@ pub fn Mask.flaws(self, smaller_than: Int) -> List<Flaw> {
 // Lists the specks that have fewer pixels than `smaller_than`, in reading order.
 pub fn Mask.specks(self, smaller_than: Int) -> List<Flaw> {
   claim never panics
+  claim terminates
   claim every flaw in result { flaw.kind is :speck and flaw.area < smaller_than }
   claim every flaw: Flaw {
     result.has(flaw) == @has_small_flaw(flaw, :speck, smaller_than)
@@ -79,6 +81,7 @@ pub fn Mask.specks(self, smaller_than: Int) -> List<Flaw> {
 // Lists the pinholes that have fewer pixels than `smaller_than`, in reading order.
 pub fn Mask.pinholes(self, smaller_than: Int) -> List<Flaw> {
   claim never panics
+  claim terminates
   claim every flaw in result { flaw.kind is :pinhole and flaw.area < smaller_than }
   claim every flaw: Flaw {
     result.has(flaw) == @has_small_flaw(flaw, :pinhole, smaller_than)

@@ -5,6 +5,7 @@ part of cutout
 // Packs `width * height` opacities.
 pub fn Mask.from_pixels(width: Int, height: Int, pixels: [u8]) -> Mask fails Error {
   claim never panics
+  claim terminates
   claim succeeds
     == (0 <= width <= max_side and 0 <= height <= max_side and pixels.size == width * height)
   claim if succeeds { result.width == width and result.height == height }

@@ -33,6 +33,7 @@ pub spec fn is_intact(bytes: [u8]) -> Bool {
 // Returns the mask as bytes to store or send. Equal masks give equal bytes.
 pub fn Mask.to_bytes(self) -> List<u8> {
   claim never panics
+  claim terminates
   claim @is_saved_as(result)
 
   var out = List<u8>()
@@ -83,6 +84,7 @@ pub spec fn Mask.is_within(self, max_pixels: Int) -> Bool {
 pub fn Mask.from_bytes(bytes: [u8], max_pixels: Size = system.default_decode_limit) -> Mask
     fails Error {
   claim never panics
+  claim terminates
   claim if succeeds { is_intact(bytes) and result.is_within(max_pixels) }
   claim every mask: Mask {
     if mask.is_saved_as(bytes) and mask.is_within(max_pixels) {

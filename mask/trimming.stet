@@ -8,6 +8,7 @@ pub data Trimmed { rect: Rect, mask: Mask }
 // Cuts off the fully clear rows and columns on each side. Returns none if the whole mask is clear.
 pub fn Mask.trim(self) -> Trimmed? {
   claim never panics
+  claim terminates
   claim @has_bounds(result?.rect)
   claim if result is some(trimmed) { @has_part(trimmed.rect, trimmed.mask) }
 
@@ -60,6 +61,7 @@ data Span { start: Int, end: Int }
 // Returns the smallest rectangle that holds every pixel that isn't clear, if there is one.
 pub fn Mask.bounds(self) -> Rect? {
   claim never panics
+  claim terminates
   claim @has_bounds(result)
 
   spans = parallel.filled_by(@bands.size, row => @shown_columns(row))
@@ -221,6 +223,7 @@ pub spec fn Mask.has_part(self, rect: Rect, part: Mask) -> Bool {
 // Returns the part of the mask that's in a rectangle.
 pub fn Mask.crop(self, rect: Rect) -> Mask fails Error {
   claim never panics
+  claim terminates
   claim succeeds == @contains(rect)
   claim if succeeds { @has_part(rect, result) }
 
