@@ -75,10 +75,10 @@ To measure your own machine: `stet build bench/main.stet -o tmp/bench && tmp/ben
 ## What's proved, and what's tested
 These are proved of the tuned code itself, for every mask, however it was made or loaded:
 - **Every opacity comes back exactly.** `from_pixels` and `filled` keep the pixels that you give them. `to_pixels`, `expand`, `expand_into`, `expand_tiles` and `opacity_at` return just those. A saved mask loads with the same size and pixels, unless it's over your `max_pixels`.
-- **A uniform tile stores no per-pixel data.** If a tile's pixels are all alike, it's stored as two bytes, a tag and the opacity. `mixed_tiles` lists just the other tiles.
+- **A uniform tile stores no per-pixel data.** If a tile's pixels are all alike, it's stored as two bytes, a tag and the opacity. `mixed_tiles` lists just the other tiles, once each and in reading order.
 - **Combining gives each pixel what the blend says.** Each blend follows its formula. A union hides nothing, the others never make the first opacity greater, and two clear pixels stay clear.
 - **Trimming never loses or changes a pixel that shows.** `trim` and `bounds` find the smallest rectangle that has them all, and return none just when there are none. `trim` and `crop` keep each pixel of their rectangle.
-- **A speck or a pinhole is reported if and only if its whole connected area is below the size,** across tile edges, and whichever search runs. Its area, first pixel and bounds are that area's. A gap that reaches the border isn't reported.
+- **A speck or a pinhole is reported if and only if its whole connected area is below the size,** across tile edges, and whichever search runs. Its area, first pixel and bounds are that area's. A gap that reaches the border isn't reported. Each flaw comes once, with specks first and each kind in reading order.
 - **Bad input is refused, and nothing panics or hangs.** Just the wrong sizes, rectangles and tiles are refused, and a failed `expand_into` leaves your buffer alone. A file is refused if its checksum is wrong, as it is when any one byte has changed, and never gives a mask that's over `max_pixels`. None of the calls in the table can panic or loop forever, on any arguments or bytes, or on a mask that a forged file gave.
 
 The claims are at the top of each call and below `Mask`, and those about several calls are in proved.stet. They rest on two definitions that are worth reading: what a tile's bytes mean (src/parts.stet), and what a connected area is (src/fields.stet).
@@ -88,7 +88,6 @@ The proofs stop here:
 - They're about the source, and trust the compiler, its vector instructions and threads, and std's claims. The build still checks about 110 indexes and sums at run time, as `stet add` reports, though none of those can fail.
 
 These are only tested:
-- That flaws and mixed tiles are listed in order, and once each.
 - That masks with the same size and pixels are `==`, and are saved as the same bytes, with no repeated row stored.
 - How much memory a mask holds, which test/holding.sh measures. The claims don't see spare room in a list.
 - The numbers that `usage()` gives, and which error a refusal has.

@@ -19,7 +19,7 @@ import ./src/floods { Search, Strip }
 import ./src/grids { cell }
 import ./src/parts { Content }
 import ./src/planes { Plane }
-import ./src/regions { Finder, Region, any_starts_at }
+import ./src/regions { Finder, Region, any_starts_at, are_in_reading_order }
 import ./src/rows { Row }
 import ./src/splices { Quarters }
 import ./src/swatches { Swatch }

@@ -88,15 +88,27 @@ pub spec fn Mask.bytes_held_for(self, id: TileId) -> Int {
   @bands[id.row].bytes_held_for(id.column)
 }
 
+// Says that they're in reading order, so that none is listed twice.
+pub spec fn tiles_are_in_order(ids: [TileId]) -> Bool {
+  every later in 0..ids.size {
+    every earlier in 0..later {
+      (a, b) = (ids[earlier], ids[later])
+      a.row < b.row or (a.row == b.row and a.column < b.column)
+    }
+  }
+}
+
 // Lists the tiles that have more than one opacity, in reading order.
 pub fn Mask.mixed_tiles(self) -> List<TileId> {
   claim never panics
   claim terminates
+  claim tiles_are_in_order(result)
   claim every id: TileId { result.has(id) == (@has_tile(id) and not @is_uniform_in(id)) }
 
   var ids = List<TileId>()
   for row, band in @bands {
     for column in 0..@columns() {
+      invariant tiles_are_in_order(ids)
       invariant every id: TileId {
         is_done = id.row < row or (id.row == row and id.column < column)
         ids.has(id) == (@has_tile(id) and not @is_uniform_in(id) and is_done)

@@ -47,10 +47,21 @@ pub spec fn Mask.has_small_flaw(self, flaw: Flaw, kind: FlawKind, smaller_than: 
   @has_flaw(flaw) and flaw.kind == kind and flaw.area < smaller_than
 }
 
+// Says that specks come first, and each kind in reading order, so that no flaw is listed twice.
+pub spec fn flaws_are_in_order(flaws: [Flaw]) -> Bool {
+  every later in 0..flaws.size {
+    every earlier in 0..later {
+      (a, b) = (flaws[earlier], flaws[later])
+      if a.kind == b.kind { point(a.x, a.y).is_before(point(b.x, b.y)) } else { a.kind is :speck }
+    }
+  }
+}
+
 // Lists the specks and then the pinholes that have fewer pixels than `smaller_than`.
 pub fn Mask.flaws(self, smaller_than: Int) -> List<Flaw> {
   claim never panics
   claim terminates
+  claim flaws_are_in_order(result)
   claim every flaw in result { flaw.area < smaller_than }
   claim every flaw: Flaw {
     result.has(flaw) == (@has_flaw(flaw) and flaw.area < smaller_than)
@@ -70,6 +81,7 @@ pub fn Mask.flaws(self, smaller_than: Int) -> List<Flaw> {
 pub fn Mask.specks(self, smaller_than: Int) -> List<Flaw> {
   claim never panics
   claim terminates
+  claim flaws_are_in_order(result)
   claim every flaw in result { flaw.kind is :speck and flaw.area < smaller_than }
   claim every flaw: Flaw {
     result.has(flaw) == @has_small_flaw(flaw, :speck, smaller_than)
@@ -82,6 +94,7 @@ pub fn Mask.specks(self, smaller_than: Int) -> List<Flaw> {
 pub fn Mask.pinholes(self, smaller_than: Int) -> List<Flaw> {
   claim never panics
   claim terminates
+  claim flaws_are_in_order(result)
   claim every flaw in result { flaw.kind is :pinhole and flaw.area < smaller_than }
   claim every flaw: Flaw {
     result.has(flaw) == @has_small_flaw(flaw, :pinhole, smaller_than)
@@ -92,6 +105,7 @@ pub fn Mask.pinholes(self, smaller_than: Int) -> List<Flaw> {
 
 fn Mask.find_flaws(self, kind: FlawKind, smaller_than: Int) -> List<Flaw> {
   claim never panics
+  claim flaws_are_in_order(result)
   claim every flaw in result { flaw.kind == kind and flaw.area < smaller_than }
   claim every flaw: Flaw {
     result.has(flaw) == @has_small_flaw(flaw, kind, smaller_than)
@@ -130,6 +144,7 @@ spec fn Mask.search(self, kind: FlawKind, limit: Int) -> Search {
 fn Mask.regions_below(self, kind: FlawKind, smaller_than: Int) -> List<Region> {
   spec search = @search(kind, smaller_than)
   claim never panics
+  claim are_in_reading_order(result)
   claim every region in result {
     region.is_area_in(@field(kind)) and region.area < smaller_than
   }

@@ -5,6 +5,7 @@ part of cutout
 fn Mask.flood_regions(self, kind: FlawKind, limit: floods.Limit) -> List<Region> {
   spec search = @search(kind, limit)
   claim never panics
+  claim are_in_reading_order(result)
   claim every region in result { search.accepts(region) }
   claim every p: Point {
     if search.wants(p) { any_starts_at(result, p) }
@@ -13,6 +14,8 @@ fn Mask.flood_regions(self, kind: FlawKind, limit: floods.Limit) -> List<Region>
   by_band = parallel.filled_by(@bands.size, row => @flood_band(kind, row, limit))
   var found = List<Region>()
   for row, in_band in by_band {
+    invariant are_in_reading_order(found)
+    invariant every region in found { region.top < row * tile_size }
     invariant every p: Point {
       if search.wants(p) and p.y < row * tile_size { any_starts_at(found, p) }
     }
@@ -28,7 +31,9 @@ simd fn Mask.flood_band(self, kind: FlawKind, row: Int, limit: floods.Limit) -> 
   spec search = @search(kind, limit)
   proved require 0 <= row < @bands.size
   claim never panics
+  claim are_in_reading_order(result)
   claim every region in result { search.accepts(region) }
+  claim every region in result { 0 <= region.top - row * tile_size < tile_size }
   claim every p: Point {
     if search.wants(p) and 0 <= p.y - row * tile_size < tile_size { any_starts_at(result, p) }
   }
@@ -43,6 +48,7 @@ simd fn Mask.flood_band(self, kind: FlawKind, row: Int, limit: floods.Limit) -> 
       search.has_strip(strips[near & 3], near * tile_size, top)
     }
 
+    invariant floods.start_apart(found, top, column * tile_size)
     invariant every p: Point {
       if search.wants(p) and 0 <= p.y - top < tile_size and p.x < column * tile_size {
         any_starts_at(found, p)

@@ -92,6 +92,12 @@ pub spec fn Search.has_added(self, before: [Region], found: [Region]) -> Bool {
   }) and every region in found { before.has(region) or @accepts(region) }
 }
 
+// Says that the regions start at different pixels, in the band at `top` and to the left of `right`.
+pub spec fn start_apart(found: [Region], top: Int, right: Int) -> Bool {
+  (every region in found { top <= region.top < top + size and region.first_x < right })
+    and found.all_distinct(region => region.first())
+}
+
 // Adds the regions that start in the middle strip's tile and have fewer than `limit` pixels. The
 // tile's top left pixel is at `tile_x` and `tile_y`.
 pub inline fn find_in_tile(
@@ -105,8 +111,10 @@ pub inline fn find_in_tile(
   edit found: List<Region>,
 ) {
   proved require search.has_strips(left, middle, right, tile_x, tile_y), search.limit == limit
+  proved require start_apart(found, tile_y, tile_x)
   claim never panics
   claim search.has_added(old found, found)
+  claim start_apart(found, tile_y, tile_x + size)
   claim every p: Point {
     if 0 <= p.x - tile_x < size and 0 <= p.y - tile_y < size and search.wants(p) {
       any_starts_at(found, p)
@@ -119,10 +127,13 @@ pub inline fn find_in_tile(
       search.has_leads(starts[row], ends[row], tile_x, tile_y + row, [])
     }
 
+    invariant every row in 0..y { lead_apart(starts[row], ends[row]) }
+
     bits = middle[y + 1]
     starts[y] = run_starts(left[y + 1], bits)
     ends[y] = ends_of_bare_runs(bits, starts[y], bits & ~under(left[y], middle[y], right[y]))
     proof bare_runs_are_leads(search, left, middle, right, tile_x, tile_y, y)
+    proof bare_runs_lead_apart(left[y + 1], bits, under(left[y], middle[y], right[y]))
   }
 
   var busy_rows = masks.bitmask_x64(y => ends[y] != 0)
@@ -132,6 +143,11 @@ pub inline fn find_in_tile(
       search.has_leads(starts[row], waiting, tile_x, tile_y + row, found)
     }
 
+    invariant start_apart(found, tile_y, tile_x + size)
+    invariant every region in found {
+      region.first_x < tile_x or not has_bit(busy_rows, region.top - tile_y)
+    }
+
     y = masks.first_set_bit(busy_rows)
     busy_rows = masks.clear_first_set_bit(busy_rows)
     spec before = found
@@ -139,6 +155,14 @@ pub inline fn find_in_tile(
     while row_ends != 0 {
       invariant search.has_added(before, found)
       invariant search.has_leads(starts[y], row_ends, tile_x, tile_y + y, found)
+      invariant start_apart(found, tile_y, tile_x + size) and lead_apart(starts[y], row_ends)
+      invariant every region in found {
+        region.first_x < tile_x or not has_bit(busy_rows, region.top - tile_y)
+      }
+
+      invariant every region in found {
+        if region.top == tile_y + y { lead_past(starts[y], row_ends, region.first_x - tile_x) }
+      }
 
       x = start_before(starts[y], masks.first_set_bit(row_ends))
       row_ends = masks.clear_first_set_bit(row_ends)
@@ -173,6 +197,24 @@ spec fn Search.has_leads(self, starts: u64, ends: u64, left: Int, y: Int, found:
           or any end in 0..size { has_bit(ends, end) and start_before(starts, end) == x }
       }
     }
+}
+
+// Says that no two bits of `ends` lead back to the same pixel.
+spec fn lead_apart(starts: u64, ends: u64) -> Bool {
+  every later in 0..size {
+    every earlier in 0..later {
+      if has_bit(ends, earlier) and has_bit(ends, later) {
+        start_before(starts, earlier) < start_before(starts, later)
+      }
+    }
+  }
+}
+
+// Says that they all lead back to pixels to the right of `x`.
+spec fn lead_past(starts: u64, ends: u64, x: Int) -> Bool {
+  every end in 0..size {
+    if has_bit(ends, end) { x < start_before(starts, end) }
+  }
 }
 
 inline fn widen(bits: u64) -> u64 {

@@ -107,11 +107,19 @@ pub spec fn any_starts_at(found: [Region], p: Point) -> Bool {
   any region in found { region.first() == p }
 }
 
+// Says that each region's first pixel comes after those of the ones before it, so none is repeated.
+pub spec fn are_in_reading_order(found: [Region]) -> Bool {
+  every later in 0..found.size {
+    every earlier in 0..later { found[earlier].first().is_before(found[later].first()) }
+  }
+}
+
 // Lists the regions that have fewer pixels than `limit`, in the reading order of their first ones.
 pub fn Finder.regions_below(self, limit: Int) -> List<Region> {
   spec field = @forest.owners.field
   proved require @has_read(field, field.height)
   claim never panics
+  claim are_in_reading_order(result)
   claim every region in result { region.area < limit and region.is_area_in(field) }
   claim every p: Point {
     if field.area_of(p).starts_at(p) and field.area_of(p).size() < limit {
@@ -127,6 +135,11 @@ pub fn Finder.regions_below(self, limit: Int) -> List<Region> {
 
   var found = List<Region>()
   for at, label in @forest.labels {
+    invariant are_in_reading_order(found)
+    invariant if at < @forest.labels.size {
+      every region in found { region.first().is_before(@forest.labels[at].region.first()) }
+    }
+
     invariant every done in 0..at {
       Label { parent, region } = @forest.labels[done]
       if parent == done and region.area < limit { found.has(region) }

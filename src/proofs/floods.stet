@@ -351,6 +351,38 @@ proof fn each_end_has_a_start(left: u64, bits: u64, covered: u64, end: masks.Lan
   rows.ends_are_set(starts & rows.first_bits(end + 1))
 }
 
+proof fn bare_runs_lead_apart(left: u64, bits: u64, covered: u64) {
+  spec starts = run_starts(left, bits)
+  spec ends = ends_of_bare_runs(bits, starts, bits & ~covered)
+
+  claim lead_apart(starts, ends)
+
+  prove every later in 0..size {
+    every earlier in 0..later {
+      if has_bit(ends, earlier) and has_bit(ends, later) {
+        start_before(starts, earlier) < start_before(starts, later)
+      }
+    }
+  } by {
+    start_is_between_ends(left, bits, covered, earlier, later)
+  }
+}
+
+proof fn start_is_between_ends(
+  left: u64,
+  bits: u64,
+  covered: u64,
+  earlier: masks.Lane64,
+  later: masks.Lane64,
+) {
+  spec starts = run_starts(left, bits)
+  spec ends = ends_of_bare_runs(bits, starts, bits & ~covered)
+
+  require earlier < later, has_bit(ends, earlier), has_bit(ends, later)
+
+  claim start_before(starts, earlier) <= earlier < start_before(starts, later) by bits
+}
+
 proof fn bare_run_has_an_end(
   left: u64,
   bits: u64,
