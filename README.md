@@ -75,7 +75,7 @@ To measure your own machine: `stet build bench/main.stet -o tmp/bench && tmp/ben
 ## What's proved, and what's tested
 These are proved of the tuned code itself, for every mask, however it was made or loaded:
 - **Every opacity comes back exactly.** `from_pixels` and `filled` keep the pixels that you give them. `to_pixels`, `expand`, `expand_into`, `expand_tiles` and `opacity_at` return just those. A saved mask loads with the same size and pixels, unless it's over your `max_pixels`.
-- **A uniform tile stores no per-pixel data.** If a tile's pixels are all alike, it's stored as two bytes, a tag and the opacity. `mixed_tiles` lists just the other tiles, once each and in reading order.
+- **A uniform tile stores no per-pixel data.** If a tile's pixels are all alike, it's stored as two bytes, a tag and the opacity. `mixed_tiles` lists just the other tiles, once each and in reading order. `usage` counts every tile, and gives no pixel bytes just when all are uniform.
 - **Combining gives each pixel what the blend says.** Each blend follows its formula. A union hides nothing, the others never make the first opacity greater, and two clear pixels stay clear.
 - **Trimming never loses or changes a pixel that shows.** `trim` and `bounds` find the smallest rectangle that has them all, and return none just when there are none. `trim` and `crop` keep each pixel of their rectangle.
 - **A speck or a pinhole is reported if and only if its whole connected area is below the size,** across tile edges, and whichever search runs. Its area, first pixel and bounds are that area's. A gap that reaches the border isn't reported. Each flaw comes once, with specks first and each kind in reading order.
@@ -90,7 +90,7 @@ The proofs stop here:
 These are only tested:
 - That masks with the same size and pixels are `==`, and are saved as the same bytes, with no repeated row stored.
 - How much memory a mask holds, which test/holding.sh measures. The claims don't see spare room in a list.
-- The numbers that `usage()` gives, and which error a refusal has.
+- The rest of what `usage()` gives, and which error a refusal has.
 - That a file that's cut short is refused, which files with a forged checksum are accepted, and what pixels those give.
 
 The tests compare every call with a plain version (tests/plain.stet and tests/plain_files.stet), on generated pictures and forged files. test/optimized.sh repeats that with real vector instructions at both widths, with threads, and on 24-megapixel masks. After changing a proof, also run slow/importing.sh, which proves the package inside a user's project.

@@ -41,6 +41,11 @@ pub data Rect { x: Int, y: Int, width: Int, height: Int }
 // A tile's place in a mask, counted in tiles from the top left.
 pub data TileId { column: Int, row: Int }
 
+// Compares two tiles in reading order.
+pub inline spec fn TileId.is_before(self, other: TileId) -> Bool {
+  @row < other.row or (@row == other.row and @column < other.column)
+}
+
 pub type Error =
   | bad_size(Int, Int)           // The width or the height is negative, or over max_side.
   | wrong_pixel_count(Int, Int)  // The number of pixels that were needed, and that were given.
@@ -158,16 +163,32 @@ fn Frame.extent(self, column: Int, row: Int) -> Extent {
   }
 }
 
-fn Mask.frame(self) -> Frame { Frame { width: @width, height: @height } }
+fn Mask.frame(self) -> Frame {
+  claim result.width == @width and result.height == @height
+
+  Frame { width: @width, height: @height }
+}
 
 // Returns the number of tiles across the mask.
-pub fn Mask.columns(self) -> Int { @frame().columns() }
+pub fn Mask.columns(self) -> Int {
+  claim (result - 1) * tile_size < @width <= result * tile_size
+
+  @frame().columns()
+}
 
 // Returns the number of tiles down the mask.
-pub fn Mask.rows(self) -> Int { @height.ceil_div(tile_size) }
+pub fn Mask.rows(self) -> Int {
+  claim (result - 1) * tile_size < @height <= result * tile_size
+
+  @height.ceil_div(tile_size)
+}
 
 // Returns the rectangle that the whole mask covers.
-pub fn Mask.rect(self) -> Rect { Rect { x: 0, y: 0, width: @width, height: @height } }
+pub fn Mask.rect(self) -> Rect {
+  claim @contains(result) and result.width == @width and result.height == @height
+
+  Rect { x: 0, y: 0, width: @width, height: @height }
+}
 
 fn Mask.check_inside(self, rect: Rect) fails Error {
   claim succeeds == @contains(rect)
@@ -203,10 +224,23 @@ const plane_bytes = 2 * tile_size * tile_size / 8
 pub fn Mask.usage(self) -> Usage {
   claim never panics
   claim terminates
+  claim result.uniform_tiles + result.mixed_tiles == @columns() * @rows()
+  claim (result.mixed_tiles == 0) == every id: TileId {
+    if @has_tile(id) { @is_uniform_in(id) }
+  }
+
+  claim (result.pixel_bytes == 0) == (result.mixed_tiles == 0)
 
   var usage = Usage {}
-  for band in @bands {
+  for row, band in @bands {
     for column in 0..@columns() {
+      invariant usage.uniform_tiles + usage.mixed_tiles == row * @columns() + column
+      invariant (usage.pixel_bytes == 0) == (usage.mixed_tiles == 0)
+      invariant (usage.mixed_tiles == 0) == every id: TileId {
+        if @has_tile(id) and id.is_before(TileId { column, row }) { @is_uniform_in(id) }
+      }
+
+      proof uniform_pixels_make_uniform_tile(self, TileId { column, row })
       tile = band.tile(column)
       match tile {
         :uniform(_) => usage.uniform_tiles += 1

@@ -91,10 +91,7 @@ pub spec fn Mask.bytes_held_for(self, id: TileId) -> Int {
 // Says that they're in reading order, so that none is listed twice.
 pub spec fn tiles_are_in_order(ids: [TileId]) -> Bool {
   every later in 0..ids.size {
-    every earlier in 0..later {
-      (a, b) = (ids[earlier], ids[later])
-      a.row < b.row or (a.row == b.row and a.column < b.column)
-    }
+    every earlier in 0..later { ids[earlier].is_before(ids[later]) }
   }
 }
 
@@ -110,7 +107,7 @@ pub fn Mask.mixed_tiles(self) -> List<TileId> {
     for column in 0..@columns() {
       invariant tiles_are_in_order(ids)
       invariant every id: TileId {
-        is_done = id.row < row or (id.row == row and id.column < column)
+        is_done = id.is_before(TileId { column, row })
         ids.has(id) == (@has_tile(id) and not @is_uniform_in(id) and is_done)
       }
 
