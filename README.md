@@ -79,7 +79,7 @@ These are proved of the tuned code itself, for every mask, however it was made o
 - **Combining gives each pixel what the blend says.** Each blend follows its formula. A union hides nothing, the others never make the first opacity greater, and two clear pixels stay clear.
 - **Trimming never loses or changes a pixel that shows.** `trim` and `bounds` find the smallest rectangle that has them all, and return none just when there are none. `trim` and `crop` keep each pixel of their rectangle.
 - **A speck or a pinhole is reported if and only if its whole connected area is below the size,** across tile edges, and whichever search runs. Its area, first pixel and bounds are that area's. A gap that reaches the border isn't reported. Each flaw comes once, with specks first and each kind in reading order.
-- **Bad input is refused, and nothing panics or hangs.** Just the wrong sizes, rectangles and tiles are refused, and a failed `expand_into` leaves your buffer alone. A file is refused if its checksum is wrong, as it is when any one byte has changed, and never gives a mask that's over `max_pixels`. None of the calls in the table can panic or loop forever, on any arguments or bytes, or on a mask that a forged file gave.
+- **Bad input is refused, and nothing panics or hangs.** Just the wrong sizes, rectangles and tiles are refused, and a failed `expand_into` leaves your buffer alone. A file is refused if its checksum is wrong, as it is when any one byte has changed, or if it's a saved mask that was cut short. One that's accepted gives a mask of the size that it declares, which is within `max_pixels`. None of the calls in the table can panic or loop forever, on any arguments or bytes, or on a mask that a forged file gave.
 
 The claims are at the top of each call and below `Mask`, and those about several calls are in proved.stet. They rest on two definitions that are worth reading: what a tile's bytes mean (src/parts.stet), and what a connected area is (src/fields.stet).
 
@@ -91,6 +91,6 @@ These are only tested:
 - That masks with the same size and pixels are `==`, and are saved as the same bytes, with no repeated row stored.
 - How much memory a mask holds, which test/holding.sh measures. The claims don't see spare room in a list.
 - The rest of what `usage()` gives, and which error a refusal has.
-- That a file that's cut short is refused, which files with a forged checksum are accepted, and what pixels those give.
+- Which other files with a forged checksum are accepted, and what pixels those give.
 
 The tests compare every call with a plain version (tests/plain.stet and tests/plain_files.stet), on generated pictures and forged files. test/optimized.sh repeats that with real vector instructions at both widths, with threads, and on 24-megapixel masks. After changing a proof, also run slow/importing.sh, which proves the package inside a user's project.

@@ -16,9 +16,22 @@ const checksum_size = 4
 // Says that `bytes` is this mask's file.
 pub spec fn Mask.is_saved_as(self, bytes: [u8]) -> Bool {
   is_intact(bytes)
-    and bytes.le32(magic.size + 1) == u32(@width)
-    and bytes.le32(magic.size + 5) == u32(@height)
+    and @has_size_in(bytes)
     and bytes[header_size..bytes.size - checksum_size] == bands.saved_from(@bands, 0)
+}
+
+pub spec fn Mask.has_size_in(self, bytes: [u8]) -> Bool {
+  bytes.le32(magic.size + 1) == u32(@width) and bytes.le32(magic.size + 5) == u32(@height)
+}
+
+// Says that `bytes` has this mask's size and a good checksum, but lacks the end of its tiles.
+pub spec fn Mask.is_partly_in(self, bytes: [u8]) -> Bool {
+  is_intact(bytes)
+    and @has_size_in(bytes)
+    and bands.is_cut_from(
+      bytes[header_size..bytes.size - checksum_size],
+      bands.saved_from(@bands, 0),
+    )
 }
 
 // Says that a file starts as this format does, and ends with its own checksum.
@@ -85,7 +98,14 @@ pub fn Mask.from_bytes(bytes: [u8], max_pixels: Size = system.default_decode_lim
     fails Error {
   claim never panics
   claim terminates
-  claim if succeeds { is_intact(bytes) and result.is_within(max_pixels) }
+  claim if succeeds {
+    is_intact(bytes) and result.has_size_in(bytes) and result.is_within(max_pixels)
+  }
+
+  claim every mask: Mask {
+    if mask.is_partly_in(bytes) { fails }
+  }
+
   claim every mask: Mask {
     if mask.is_saved_as(bytes) and mask.is_within(max_pixels) {
       succeeds and mask.has_part(mask.rect(), result)
@@ -123,6 +143,7 @@ spec fn Mask.has_saved_bands(self, frame: Frame, saved: [[u8]]) -> Bool {
 fn Frame.load_bands(self, saved: [[u8]]) -> Mask fails Error {
   proved require saved.size == @band_count()
   claim never panics
+  claim if succeeds { result.frame() == self }
   claim every mask: Mask {
     if mask.has_saved_bands(self, saved) { succeeds and mask.has_part(mask.rect(), result) }
   }

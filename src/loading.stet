@@ -50,6 +50,10 @@ pub simd fn split(bytes: [u8], columns: Size, count: Size) -> List<[u8]>? {
     }
   }
 
+  claim every saved: List<Frozen<Band>> {
+    if are_cut_short(saved, bytes, columns, count) { result is none }
+  }
+
   var found = List<[u8]>(), rest = bytes
   for row in 0..count {
     invariant found.size == row
@@ -58,6 +62,10 @@ pub simd fn split(bytes: [u8], columns: Size, count: Size) -> List<[u8]>? {
         rest == saved_from(saved, row)
           and every above in 0..row { found[above] == saved[above].saved() }
       }
+    }
+
+    invariant every saved: List<Frozen<Band>> {
+      if are_cut_short(saved, bytes, columns, count) { is_cut_from(rest, saved_from(saved, row)) }
     }
 
     end = try size_of_tiles(rest, columns)
@@ -81,8 +89,22 @@ pub spec fn are_saved_as(saved: [Frozen<Band>], bytes: [u8], columns: Int, count
     and bytes == saved_from(saved, 0)
 }
 
+// Says that `bytes` is the start of `whole`, and not all of it.
+pub spec fn is_cut_from(bytes: [u8], whole: [u8]) -> Bool {
+  bytes.size < whole.size and bytes == whole[..bytes.size]
+}
+
+pub spec fn are_cut_short(saved: [Frozen<Band>], bytes: [u8], columns: Int, count: Int) -> Bool {
+  whole = saved_from(saved, 0)
+  are_saved_as(saved, whole, columns, count) and is_cut_from(bytes, whole)
+}
+
 spec fn Band.is_first_in(self, bytes: [u8], columns: Int) -> Bool {
   @columns() == columns and @saved().size <= bytes.size and bytes[..@saved().size] == @saved()
+}
+
+spec fn Band.is_cut_to(self, bytes: [u8], columns: Int) -> Bool {
+  @columns() == columns and is_cut_from(bytes, @saved())
 }
 
 // Returns the size of the first `count` tiles, if there are that many.
@@ -93,10 +115,16 @@ inline fn size_of_tiles(bytes: [u8], count: Size) -> Size? {
     if band.is_first_in(bytes, count) { result == band.saved().size }
   }
 
+  claim every band: Band {
+    if band.is_cut_to(bytes, count) { result is none }
+  }
+
   var end: Size = 0
   for column in 0..count {
     invariant every band: Band {
-      if band.is_first_in(bytes, count) { end == band.starts[column] }
+      if band.is_first_in(bytes, count) or band.is_cut_to(bytes, count) {
+        end == band.starts[column]
+      }
     }
 
     prove every band: Band {
@@ -105,6 +133,15 @@ inline fn size_of_tiles(bytes: [u8], count: Size) -> Size? {
       }
     } by {
       tile_is_found(band, bytes, column)
+    }
+
+    prove every band: Band {
+      if band.is_cut_to(bytes, count) and size_of_first(bytes[end..]) is some(tile_size) {
+        tile_size == band.starts[column + 1] - end
+      }
+    } by {
+      tile_is_found(band, band.saved(), column)
+      first_tile_stays(bytes[end..], band.saved()[end..])
     }
 
     end += if starts_uniform(bytes[end..]) {

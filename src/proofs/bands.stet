@@ -91,6 +91,14 @@ proof fn tile_is_found(band: Band, bytes: [u8], column: Int) {
   if tile[0] == mixed_tag { parts.ignores_what_follows(tile[1..], rest[1..]) }
 }
 
+// Cutting some bytes short can't turn their first tile into a shorter one.
+proof fn first_tile_stays(bytes: [u8], whole: [u8]) {
+  require is_cut_from(bytes, whole), size_of_first(bytes) is not none
+  claim size_of_first(bytes) == size_of_first(whole)
+
+  if starts_mixed(bytes) { parts.ignores_what_follows(bytes[1..], whole[1..]) }
+}
+
 pub proof fn size_is_limited(band: Band) {
   claim band.saved().size <= band.columns() * max_mixed_size
 
