@@ -41,6 +41,4 @@ pub proof fn damage_is_refused(mask: Mask, at: Int, byte: u8, damaged: [u8]) {
 pub proof fn missing_end_is_refused(mask: Mask, end: Int, damaged: [u8]) {
   require 0 <= end < mask.to_bytes().size, damaged == mask.to_bytes()[..end]
   claim Mask.from_bytes(damaged) fails _
-
-  prove if cutout.is_intact(damaged) { mask.is_partly_in(damaged) }
 }

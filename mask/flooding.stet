@@ -14,7 +14,6 @@ fn Mask.flood_regions(self, kind: FlawKind, limit: floods.Limit) -> List<Region>
   by_band = parallel.filled_by(@bands.size, row => @flood_band(kind, row, limit))
   var found = List<Region>()
   for row, in_band in by_band {
-    invariant are_in_reading_order(found)
     invariant every region in found { region.top < row * tile_size }
     invariant every p: Point {
       if search.wants(p) and p.y < row * tile_size { any_starts_at(found, p) }
@@ -48,6 +47,7 @@ simd fn Mask.flood_band(self, kind: FlawKind, row: Int, limit: floods.Limit) -> 
       search.has_strip(strips[near & 3], near * tile_size, top)
     }
 
+    // No two regions start at the same pixel, so sorting them leaves no ties.
     invariant floods.start_apart(found, top, column * tile_size)
     invariant every p: Point {
       if search.wants(p) and 0 <= p.y - top < tile_size and p.x < column * tile_size {

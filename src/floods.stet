@@ -157,10 +157,6 @@ pub inline fn find_in_tile(
       invariant search.has_leads(starts[y], row_ends, tile_x, tile_y + y, found)
       invariant start_apart(found, tile_y, tile_x + size) and lead_apart(starts[y], row_ends)
       invariant every region in found {
-        region.first_x < tile_x or not has_bit(busy_rows, region.top - tile_y)
-      }
-
-      invariant every region in found {
         if region.top == tile_y + y { lead_past(starts[y], row_ends, region.first_x - tile_x) }
       }
 

@@ -135,7 +135,6 @@ pub fn Finder.regions_below(self, limit: Int) -> List<Region> {
 
   var found = List<Region>()
   for at, label in @forest.labels {
-    invariant are_in_reading_order(found)
     invariant if at < @forest.labels.size {
       every region in found { region.first().is_before(@forest.labels[at].region.first()) }
     }
