@@ -4,9 +4,10 @@
 - **What does "trim" mean?** Here it cuts off the fully clear margin, as an image editor's Trim does. It doesn't shrink the product's outline.
 - **What does "expand selected tiles" mean?** Here it unpacks them to a byte for each pixel. It doesn't grow the outline.
 - **Do pixels that touch only at a corner connect?** Here they do, for specks and for pinholes, so a diagonal hair isn't a row of specks, and the gap between two hairs isn't a row of pinholes.
-- **Do soft pixels count?** Here any pixel that isn't fully clear can be part of a speck, and any that isn't fully solid can be part of a pinhole. So faint dust is found, but a hole in sheer fabric is part of the fabric's own see-through area, and isn't reported by itself.
+- **Do soft pixels count?** Here any pixel that isn't fully clear can be part of a speck, and any that isn't fully solid can be part of a pinhole. So faint dust is found, but a hole in sheer fabric is part of the fabric's own see-through area, and isn't reported by itself. That goes for the faintest cases too: a clear hole in a product of opacity 254 isn't reported, and nor is a solid dot in a wide haze of opacity 1. Cutoffs that the caller chooses would find both.
 - **Is a gap at the picture's border a pinhole?** Here it isn't, since it's open to the background. Otherwise trimming a rounded product would turn its corners into pinholes. A speck at the border is still a speck.
 - **Should loading have a size limit by default?** Here it has none, since the spec gives no largest mask. So a caller that leaves out `max_pixels` can be run out of memory by a forged file of 20 MB. A default would stop that, but would refuse honest masks above it.
+- **Should `usage()` give the bytes that a mask really holds?** Here `pixel_bytes` is 1,024 for each mixed tile and one for each of its soft pixels, even where repeated rows or sharing make the mask take less. That's 1.1 to 2.3 times the saved size for the benchmark's products, and 11 times for a plain box. Counting only the stored rows would lower the numbers that callers get today.
 
 ## Rules that must always hold
 1. Every opacity that I put in comes back exactly, however I read it and whether or not I saved it in between.
@@ -24,4 +25,4 @@
 - Flaws come specks first, each kind in the reading order of their first pixels. A size of 1 or less finds none.
 - If the product itself is below the chosen size, it's reported as a speck.
 - Equal masks are saved as equal bytes.
-- `usage()` counts 1,024 bytes for each mixed tile and one for each of its soft pixels, even where repeated rows or sharing make the mask take less.
+- A file's first five bytes are read before its checksum, so damage there may be refused as `not_a_mask` or `unknown_version`. A file with a good checksum that declares more than `max_pixels` is `too_large`, whatever its tiles hold.

@@ -40,7 +40,7 @@ fn main() {
 | `trim()`, `bounds()`, `crop(rect)` | Cuts off the clear margin and says where the rest was, only finds that rectangle, or cuts to your own. |
 | `flaws(smaller_than)`, `specks(…)`, `pinholes(…)` | Lists the flaws that have fewer pixels than that, each with its area, first pixel and bounds. |
 | `to_bytes()`, `Mask.from_bytes(bytes, max_pixels)` | Saves and loads it, with a checksum. mask/saving.stet describes the format. |
-| `usage()` | Counts its tiles and its per-pixel bytes. |
+| `usage()` | Counts its tiles, and its per-pixel bytes as if repeated rows were stored too. That can be several times what it takes, which is `to_bytes().size`. |
 
 A *speck* is a connected area of pixels that aren't fully clear. A *pinhole* is one of pixels that aren't fully solid, which doesn't reach the border. Pixels connect at sides and corners. A flaw's bounds may also hold part of the product, so to erase a speck, follow it from its first pixel, as the demo does. A bad size, rectangle, tile or file fails with a `cutout.Error`.
 
@@ -91,6 +91,6 @@ These are only tested:
 - That masks with the same size and pixels are `==`, and are saved as the same bytes, with no repeated row stored.
 - How much memory a mask holds, which test/holding.sh measures. The claims don't see spare room in a list.
 - The rest of what `usage()` gives, and which error a refusal has.
-- Which other files with a forged checksum are accepted, and what pixels those give.
+- Which files with a forged checksum are accepted, and what pixels those give.
 
 The tests compare every call with a plain version (tests/plain.stet and tests/plain_files.stet), on generated pictures and forged files. test/optimized.sh repeats that with real vector instructions at both widths, with threads, and on 24-megapixel masks. After changing a proof, also run slow/importing.sh, which proves the package inside a user's project.
