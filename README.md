@@ -40,7 +40,7 @@ fn main() {
 | `trim()`, `bounds()`, `crop(rect)` | Cuts off the clear margin and says where the rest was, only finds that rectangle, or cuts to your own. |
 | `flaws(smaller_than)`, `specks(…)`, `pinholes(…)` | Lists the flaws that have fewer pixels than that, each with its area, first pixel and bounds. |
 | `to_bytes()`, `Mask.from_bytes(bytes, max_pixels)` | Saves and loads it, with a checksum. mask/saving.stet describes the format. |
-| `usage()` | Counts its tiles, and its per-pixel bytes as if repeated rows were stored too. That can be several times what it takes, which is `to_bytes().size`. |
+| `usage()` | Counts its tiles, and its per-pixel bytes as if repeated rows were stored too. That can be several times what the whole mask takes, so use `to_bytes().size` to plan storage. |
 
 A *speck* is a connected area of pixels that aren't fully clear. A *pinhole* is one of pixels that aren't fully solid, which doesn't reach the border. Pixels connect at sides and corners. A flaw's bounds may also hold part of the product, so to erase a speck, follow it from its first pixel, as the demo does. A bad size, rectangle, tile or file fails with a `cutout.Error`.
 
