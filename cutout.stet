@@ -6,7 +6,7 @@
 pub module
 
 part mask/packing, mask/expanding, mask/combining, mask/trimming, mask/flaws, mask/saving
-part mask/flooding, mask/labeling, mask/proofs
+part mask/cutoffs, mask/flooding, mask/labeling, mask/proofs
 
 import crc
 import masks
@@ -56,6 +56,7 @@ pub type Error =
   | unknown_version(u8)
   | damaged
   | too_large(Int, Int)  // A saved mask's width and height, which make more than `max_pixels`.
+  | bad_cutoffs(u8, u8)  // A clear cutoff, and a solid one that isn't above it.
 
 pub Error is Shown {
   fn text(self) -> Text {
@@ -70,6 +71,7 @@ pub Error is Shown {
       :unknown_version(version) => "the mask was saved in an unknown format, version {version}"
       :damaged => "the saved mask is damaged or cut short"
       :too_large(width, height) => "the saved mask is {width} by {height}, which is over max_pixels"
+      :bad_cutoffs(clear, solid) => "the clear cutoff, {clear}, isn't below the solid one, {solid}"
     }
   }
 }

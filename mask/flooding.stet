@@ -2,8 +2,8 @@
 
 part of cutout
 
-fn Mask.flood_regions(self, kind: FlawKind, limit: floods.Limit) -> List<Region> {
-  spec search = @search(kind, limit)
+fn Mask.flood_regions(self, sieve: Sieve, limit: floods.Limit) -> List<Region> {
+  spec search = @search(sieve, limit)
   claim never panics
   claim are_in_reading_order(result)
   claim every region in result { search.accepts(region) }
@@ -11,7 +11,7 @@ fn Mask.flood_regions(self, kind: FlawKind, limit: floods.Limit) -> List<Region>
     if search.wants(p) { any_starts_at(result, p) }
   }
 
-  by_band = parallel.filled_by(@bands.size, row => @flood_band(kind, row, limit))
+  by_band = parallel.filled_by(@bands.size, row => @flood_band(sieve, row, limit))
   var found = List<Region>()
   for row, in_band in by_band {
     invariant every region in found { region.top < row * tile_size }
@@ -26,8 +26,8 @@ fn Mask.flood_regions(self, kind: FlawKind, limit: floods.Limit) -> List<Region>
 }
 
 // Returns the regions that start in a band and are below the limit, in reading order.
-simd fn Mask.flood_band(self, kind: FlawKind, row: Int, limit: floods.Limit) -> List<Region> {
-  spec search = @search(kind, limit)
+simd fn Mask.flood_band(self, sieve: Sieve, row: Int, limit: floods.Limit) -> List<Region> {
+  spec search = @search(sieve, limit)
   proved require 0 <= row < @bands.size
   claim never panics
   claim are_in_reading_order(result)
@@ -55,11 +55,11 @@ simd fn Mask.flood_band(self, kind: FlawKind, row: Int, limit: floods.Limit) -> 
       }
     }
 
-    if not may_hold_flaw(band.tile(column), kind, @extent(column, row)) {
+    if not may_hold_flaw(band.tile(column), sieve, @extent(column, row)) {
       prove every p: Point {
         if is_in_tile(p, column, row) { not search.wants(p) }
       } by {
-        even_tile_has_no_flaw(self, kind, limit, column, row, p)
+        even_tile_has_no_flaw(self, sieve, limit, column, row, p)
       }
 
       continue
@@ -70,7 +70,7 @@ simd fn Mask.flood_band(self, kind: FlawKind, row: Int, limit: floods.Limit) -> 
         search.has_strip(strips[done & 3], done * tile_size, top)
       }
 
-      @read_strip(kind, near, row, proof_only(search), edit strips[near & 3])
+      @read_strip(sieve, near, row, proof_only(search), edit strips[near & 3])
     }
 
     next_column = column + 2
@@ -88,73 +88,73 @@ inline spec fn is_in_tile(p: Point, column: Int, row: Int) -> Bool {
 }
 
 // Says that either all of a tile's pixels could be part of a flaw, or none could.
-spec fn is_even(tile: Content, kind: FlawKind, extent: Extent) -> Bool {
+spec fn is_even(tile: Content, sieve: Sieve, extent: Extent) -> Bool {
   every y in 0..extent.height {
     every x in 0..extent.width {
-      kind.includes(tile.pixel(x, y)) == kind.includes(tile.pixel(0, 0))
+      sieve.includes(tile.pixel(x, y)) == sieve.includes(tile.pixel(0, 0))
     }
   }
 }
 
 // Says whether a flaw that a flood would report could have a pixel in this tile. It can't if all of
 // the tile would be part of it, and that's too much.
-inline fn may_hold_flaw(tile: Tile, kind: FlawKind, extent: Extent) -> Bool {
+inline fn may_hold_flaw(tile: Tile, sieve: Sieve, extent: Extent) -> Bool {
   proved require tile.is_readable(), tile.content().is_sound(extent.width, extent.height)
   claim never panics
   claim result
-    or (extent.width * extent.height >= floods.max_limit and is_even(tile.content(), kind, extent))
+    or (extent.width * extent.height >= floods.max_limit and is_even(tile.content(), sieve, extent))
 
   if extent.width * extent.height < floods.max_limit { return true }
   if tile is :uniform(_) { return false }
 
-  match kind {
-    :speck => not tile.is_all_values(extent)
-    :pinhole => tile.has_solid_pixel()
+  match sieve.kind {
+    :speck => sieve.cutoffs.clear > 0 or not tile.is_all_values(extent)
+    :pinhole => sieve.cutoffs.solid < 255 or tile.has_solid_pixel()
   }
 }
 
 simd fn Mask.read_strip(
   self,
-  kind: FlawKind,
+  sieve: Sieve,
   column: Int,
   row: Int,
   _search: ProofOnly<Search>,
   edit strip: Strip,
 ) {
-  proved require 0 <= row < @bands.size, identical(_search, @search(kind, _search.limit))
+  proved require 0 <= row < @bands.size, identical(_search, @search(sieve, _search.limit))
   claim never panics
   claim _search.has_strip(strip, column * tile_size, row * tile_size)
 
-  above = @last_candidates_at(kind, column, row - 1)
+  above = @last_candidates_at(sieve, column, row - 1)
   floods.join(
     edit strip,
     above,
-    @candidates_at(kind, column, row),
-    @candidates_at(kind, column, row + 1),
+    @candidates_at(sieve, column, row),
+    @candidates_at(sieve, column, row + 1),
   )
 }
 
 // Says that `bits` marks the pixels in a tile's share of row `y` that could be part of a flaw. All
 // around the mask is clear, so a gap that reaches the border is too large to be a pinhole.
-spec fn Mask.has_candidates(self, kind: FlawKind, bits: u64, column: Int, y: Int) -> Bool {
+spec fn Mask.has_candidates(self, sieve: Sieve, bits: u64, column: Int, y: Int) -> Bool {
   every k in 0..tile_size {
     x = column * tile_size + k
     has_bit(bits, k)
-      == kind.includes(if 0 <= x < @width and 0 <= y < @height { @pixel(x, y) } else { 0 })
+      == sieve.includes(if 0 <= x < @width and 0 <= y < @height { @pixel(x, y) } else { 0 })
   }
 }
 
 // Like `candidates_in`, but for any column and row.
-inline fn Mask.candidates_at(self, kind: FlawKind, column: Int, row: Int) -> Plane {
+inline fn Mask.candidates_at(self, sieve: Sieve, column: Int, row: Int) -> Plane {
   claim never panics
   claim every y in 0..tile_size {
-    @has_candidates(kind, result[y], column, row * tile_size + y)
+    @has_candidates(sieve, result[y], column, row * tile_size + y)
   }
 
-  outside = rows.all_bits_if(kind is :pinhole)
+  outside = rows.all_bits_if(sieve.kind is :pinhole)
   if not (0 <= column < @columns() and 0 <= row < @bands.size) { return [outside; tile_size] }
 
-  var plane = candidates_in(@tile(column, row), kind)
+  var plane = candidates_in(@tile(column, row), sieve)
   extent = @extent(column, row)
   if extent.width < tile_size or extent.height < tile_size {
     inside = extent.plane()
@@ -165,31 +165,31 @@ inline fn Mask.candidates_at(self, kind: FlawKind, column: Int, row: Int) -> Pla
 }
 
 // Returns the pixels of a tile that could be part of this kind of flaw.
-inline fn candidates_in(tile: Tile, kind: FlawKind) -> Plane {
+inline fn candidates_in(tile: Tile, sieve: Sieve) -> Plane {
   proved require tile.is_readable()
   claim never panics
   claim every y in 0..tile_size {
-    every x in 0..tile_size { has_bit(result[y], x) == kind.includes(tile.pixel(x, y)) }
+    every x in 0..tile_size { has_bit(result[y], x) == sieve.includes(tile.pixel(x, y)) }
   }
 
-  match kind {
-    :speck => tile.shown_plane()
-    :pinhole => tile.see_through_plane()
+  match sieve.kind {
+    :speck => tile.plane_above(sieve.cutoffs.clear)
+    :pinhole => tile.plane_below(sieve.cutoffs.solid)
   }
 }
 
 // Returns just the last row of `candidates_at`, for a row of tiles above the bottom one.
-inline fn Mask.last_candidates_at(self, kind: FlawKind, column: Int, row: Int) -> u64 {
+inline fn Mask.last_candidates_at(self, sieve: Sieve, column: Int, row: Int) -> u64 {
   proved require row < @bands.size - 1
   claim never panics
-  claim @has_candidates(kind, result, column, (row + 1) * tile_size - 1)
+  claim @has_candidates(sieve, result, column, (row + 1) * tile_size - 1)
 
-  if not (0 <= column < @columns() and row >= 0) { return rows.all_bits_if(kind is :pinhole) }
+  if not (0 <= column < @columns() and row >= 0) { return rows.all_bits_if(sieve.kind is :pinhole) }
 
   inside = rows.first_bits(@extent(column, row).width)
-  (solid, soft) = @tile(column, row).row_bits(tile_size - 1)
-  match kind {
-    :speck => (solid | soft) & inside
-    :pinhole => ~(solid & inside)
+  tile = @tile(column, row)
+  match sieve.kind {
+    :speck => tile.bits_above(sieve.cutoffs.clear, tile_size - 1) & inside
+    :pinhole => ~(tile.bits_above(sieve.cutoffs.solid - 1, tile_size - 1) & inside)
   }
 }

@@ -2,8 +2,8 @@
 
 part of cutout
 
-simd fn Mask.label_regions(self, kind: FlawKind) -> Finder {
-  spec field = @field(kind)
+simd fn Mask.label_regions(self, sieve: Sieve) -> Finder {
+  spec field = @field(sieve)
   claim never panics
   claim result.has_read(field, @height)
 
@@ -15,7 +15,7 @@ simd fn Mask.label_regions(self, kind: FlawKind) -> Finder {
     height = @extent(0, row).height
 
     // If all of the tiles are uniform, the first row stands for the rest.
-    step: Int = if @list_candidates(kind, row, edit candidates) { height } else { 1 }
+    step: Int = if @list_candidates(sieve, row, edit candidates) { height } else { 1 }
     var y = 0
     while y < height {
       invariant 0 <= y <= height and (step == 1 or y == 0 or y == height)
@@ -63,11 +63,11 @@ spec fn is_stretch(bits: u64, field: Field, left: Int, right: Int, y: Int) -> Bo
 // run starts or ends there. Returns whether they're all uniform.
 inline fn Mask.list_candidates(
   self,
-  kind: FlawKind,
+  sieve: Sieve,
   row: Int,
   edit candidates: List<Candidates>,
 ) -> Bool {
-  spec field = @field(kind)
+  spec field = @field(sieve)
   spec top = row * tile_size
   spec height = @band_end(row) - top
   proved require 0 <= row < @bands.size
@@ -84,7 +84,7 @@ inline fn Mask.list_candidates(
     }
 
     invariant if left_opacity is some(opacity) {
-      ends_with(candidates, column, kind.includes(opacity))
+      ends_with(candidates, column, sieve.includes(opacity))
     }
 
     invariant if are_uniform {
@@ -96,13 +96,13 @@ inline fn Mask.list_candidates(
     opacity = tile.uniform_opacity()
     if opacity is none { are_uniform = false }
     if opacity is none or opacity != left_opacity {
-      candidates.push(Candidates { column, plane: candidates_in(tile, kind) })
+      candidates.push(Candidates { column, plane: candidates_in(tile, sieve) })
     }
 
     prove every y in 0..height {
       have_row(candidates, field, top, y, min((column + 1) * tile_size, @width))
     } by {
-      tile_is_listed(self, kind, column, row, y, before, candidates)
+      tile_is_listed(self, sieve, column, row, y, before, candidates)
     }
 
     left_opacity = opacity

@@ -145,7 +145,7 @@ pub proof fn change_is_noticed(bytes: [u8], at: Int, byte: u8) {
 // A tile is either added to the list, or goes on from the last one there.
 proof fn tile_is_listed(
   mask: Mask,
-  kind: FlawKind,
+  sieve: Sieve,
   column: Int,
   row: Int,
   y: tiles.Offset,
@@ -156,17 +156,17 @@ proof fn tile_is_listed(
   spec right = min(left + tile_size, mask.width)
 
   require mask.frame().has_tile(column, row), top + y < mask.height
-  require have_row(before, mask.field(kind), top, y, left), after.size > 0
+  require have_row(before, mask.field(sieve), top, y, left), after.size > 0
   require after == before
     or (after[..after.size - 1] == before and after[after.size - 1].column == column)
   require every x in 0..tile_size {
-    kind.includes(mask.bands[row].content(column).pixel(x, y)) == has_bit(
+    sieve.includes(mask.bands[row].content(column).pixel(x, y)) == has_bit(
       after[after.size - 1].plane[y],
       if after.size == before.size { tile_size - 1 } else { x },
     )
   }
 
-  claim have_row(after, mask.field(kind), top, y, right)
+  claim have_row(after, mask.field(sieve), top, y, right)
 }
 
 proof fn edges_go_on(edges: [u32], field: Field, y: Int, start: Int, end: Int) {
@@ -194,7 +194,7 @@ proof fn nothing_changes(changes: u64, bits: u64, pixel_before: u64, start: Int,
 
 proof fn even_tile_has_no_flaw(
   mask: Mask,
-  kind: FlawKind,
+  sieve: Sieve,
   limit: Int,
   column: Int,
   row: Int,
@@ -204,11 +204,11 @@ proof fn even_tile_has_no_flaw(
 
   require mask.frame().has_tile(column, row), is_in_tile(p, column, row)
   require extent.width * extent.height >= limit,
-    is_even(mask.bands[row].content(column), kind, extent)
+    is_even(mask.bands[row].content(column), sieve, extent)
 
-  claim not mask.search(kind, limit).wants(p)
+  claim not mask.search(sieve, limit).wants(p)
 
-  (field, corner) = (mask.field(kind), point(column * tile_size, row * tile_size))
+  (field, corner) = (mask.field(sieve), point(column * tile_size, row * tile_size))
   (right, bottom) = (corner.x + extent.width, corner.y + extent.height)
   if field.has(p) {
     prove field.fills(corner.x, corner.y, right, bottom)
@@ -225,10 +225,10 @@ proof fn even_tile_has_no_flaw(
   }
 }
 
-proof fn flaw_is_found(mask: Mask, flaw: Flaw, limit: Int, found: [Region]) {
-  spec search = mask.search(flaw.kind, limit)
+proof fn flaw_is_found(mask: Mask, flaw: Flaw, cutoffs: Cutoffs, limit: Int, found: [Region]) {
+  spec search = mask.search(Sieve { kind: flaw.kind, cutoffs }, limit)
 
-  require mask.has_flaw(flaw), flaw.area < limit
+  require mask.has_flaw(flaw, cutoffs), flaw.area < limit
   require every region in found { region.is_area_in(search.field) }
   require every p: Point {
     if search.wants(p) { any_starts_at(found, p) }

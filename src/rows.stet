@@ -73,6 +73,12 @@ pub inline fn soft_bits(row: Row) -> u64 {
   masks.bitmask_x64(k => row[k] +% 1 > 1)
 }
 
+pub inline fn bits_above(row: Row, cutoff: u8) -> u64 {
+  claim every k in 0..64 { has_bit(result, k) == (row[k] > cutoff) }
+
+  masks.bitmask_x64(k => row[k] > cutoff)
+}
+
 // Says whether the first `count` values are all soft. A row's worth has to follow them.
 pub inline fn are_soft(values: [u8], count: Size) -> Bool {
   require count + size <= values.size

@@ -369,17 +369,94 @@ pub inline fn Tile.shown_plane(self) -> Plane {
   shown
 }
 
-// Returns the pixels that aren't solid.
-pub inline fn Tile.see_through_plane(self) -> Plane {
+// Returns the pixels whose opacity is above the cutoff.
+pub inline fn Tile.plane_above(self, cutoff: u8) -> Plane {
   proved require @is_readable()
   claim never panics
   claim every y in 0..size {
-    every x in 0..size { has_bit(result[y], x) == (@pixel(x, y) != 255) }
+    every x in 0..size { has_bit(result[y], x) == (@pixel(x, y) > cutoff) }
   }
 
-  var plane = @solid_plane()
+  if cutoff == 0 { return @shown_plane() }
+  if cutoff == 254 { return @solid_plane() }
+
+  match self {
+    :uniform(opacity) => [rows.all_bits_if(opacity > cutoff); size]
+    :mixed(bytes) => compare_pixels(bytes, cutoff)
+  }
+}
+
+simd fn compare_pixels(bytes: [u8], cutoff: u8) -> Plane {
+  proved require is_readable(bytes)
+  claim never panics
+  claim every y in 0..size {
+    every x in 0..size {
+      has_bit(result[y], x) == (parts_at(bytes).pixel(x, y) > cutoff)
+    }
+  }
+
+  var plane = [u64(0); size]
+  each_row(bytes, Window { left: 0, top: 0, right: size, bottom: size }, (y, row) => {
+    invariant every done in 0..y {
+      every x in 0..size {
+        has_bit(plane[done], x) == (parts_at(bytes).pixel(x, done) > cutoff)
+      }
+    }
+
+    plane[y] = rows.bits_above(row, cutoff)
+  })
+
+  plane
+}
+
+// Returns the pixels whose opacity is below the cutoff.
+pub inline fn Tile.plane_below(self, cutoff: u8) -> Plane {
+  require cutoff > 0
+  proved require @is_readable()
+  claim never panics
+  claim every y in 0..size {
+    every x in 0..size { has_bit(result[y], x) == (@pixel(x, y) < cutoff) }
+  }
+
+  var plane = @plane_above(cutoff - 1)
   for y in 0..size { plane[y] = ~plane[y] }
   plane
+}
+
+// Returns one row of `plane_above`.
+pub inline fn Tile.bits_above(self, cutoff: u8, y: Offset) -> u64 {
+  proved require @is_readable()
+  claim never panics
+  claim every x in 0..size { has_bit(result, x) == (@pixel(x, y) > cutoff) }
+
+  (solid, soft) = @row_bits(y)
+  match cutoff {
+    0 => solid | soft
+    254 => solid
+    else => rows.bits_above(@row(y), cutoff)
+  }
+}
+
+// Returns one row's opacities.
+pub inline fn Tile.row(self, y: Offset) -> Row {
+  proved require @is_readable()
+  claim never panics
+  claim every x in 0..size { result[x] == @pixel(x, y) }
+
+  match self {
+    :uniform(opacity) => [opacity; size]
+    :mixed(bytes) => {
+      (solid, soft) = @row_bits(y)
+      if soft == 0 { return rows.hard_row(solid) }
+
+      start = planes.count_bits(planes.read(skip_plane(bytes)), y)
+      proof planes.count_grows(parts_at(bytes).soft, y, size)
+      values = rows.load(values_in(bytes)[start..start + size])
+      row = rows.scatter(solid, soft, rows.bits_before_bytes(soft), values)
+      proof scattered_row_is_right(bytes, y, row)
+      row
+    }
+  }
 }
 
 pub inline fn Tile.has_solid_pixel(self) -> Bool {

@@ -1,10 +1,10 @@
 // Compares every call on a mask with the plain version. Both the ordinary tests and the optimized
 // build use it.
 
-import cutout { Blend, Mask, Patch, Rect, TileId }
+import cutout { Blend, Cutoffs, Mask, Patch, Rect, TileId }
 import random { Rng }
 import ./pictures
-import ./plain { Picture }
+import ./plain { Picture, Settings }
 import ./plain_files
 
 pub data Mismatch { call: Text }
@@ -36,6 +36,24 @@ pub fn compare(mask: Mask, picture: Picture, other: Picture, rect: Rect) {
   other_mask = Mask.from_pixels(other.width, other.height, other.pixels)
   for blend in Blend.all {
     check(blend.name, holds(mask.combine(other_mask, blend), picture.combine(other, blend)))
+  }
+}
+
+// Checks the calls that take cutoffs.
+pub fn compare_flaws(edit rng: Rng, picture: Picture, settings: Settings) {
+  mask = Mask.from_pixels(picture.width, picture.height, picture.pixels)
+  cutoffs = Cutoffs(settings.clear, settings.solid)
+  all = picture.flaws(Int.max_value(), settings)
+
+  // Sizes up to 32 have a search of their own.
+  for size in [rng.below(32), 32, 33, Int.max_value()] {
+    expected = all.filter(flaw => flaw.area < size)
+    check("flaws", mask.flaws(size, cutoffs) == expected)
+    check("specks", mask.specks(size, cutoffs) == expected.filter(flaw => flaw.kind is :speck))
+    check(
+      "pinholes",
+      mask.pinholes(size, cutoffs) == expected.filter(flaw => flaw.kind is :pinhole),
+    )
   }
 }
 

@@ -3,7 +3,7 @@
 
 import cutout { Rect }
 import random { Rng }
-import ./plain { Picture }
+import ./plain { Picture, Settings }
 
 // Returns a size of up to three tiles and a bit.
 pub fn any_side(edit rng: Rng) -> Int { max(any_place(edit rng, 193), 1) }
@@ -49,6 +49,35 @@ pub fn any_dust(edit rng: Rng) -> Picture {
   ground: u8 = if rng.chance(0.5) { 0 } else { 255 }
   pixels = List.filled_by(width * height, _ => {
     if not rng.chance(density) { ground } else if rng.chance(0.5) { 255 - ground } else { 77 }
+  })
+
+  Picture { width, height, pixels }
+}
+
+// Returns cutoffs that are often on or beside an opacity that the picture has.
+pub fn any_settings(edit rng: Rng, picture: Picture) -> Settings {
+  a = opacity_near(edit rng, picture)
+  b = opacity_near(edit rng, picture)
+  clear = min(min(a, b), 254)
+  Settings { clear, solid: max(max(a, b), clear + 1) }
+}
+
+fn opacity_near(edit rng: Rng, picture: Picture) -> u8 {
+  if picture.pixels.is_empty() or rng.chance(0.2) { return any_opacity(edit rng) }
+  u8((Int(picture.pixels[rng.below(picture.pixels.size)]) + rng.below(3) - 1).clamp(0, 255))
+}
+
+// Returns a picture with flaws: shapes, dust, or dust of any opacity in an uneven haze or veil.
+pub fn any_flawed(edit rng: Rng) -> Picture {
+  if rng.chance(0.3) { return any_picture(edit rng) }
+  if rng.chance(0.3) { return any_dust(edit rng) }
+
+  width = any_side(edit rng)
+  height = any_side(edit rng)
+  ground = min(any_opacity(edit rng), 253)
+  density = 0.6 * rng.float() * rng.float()
+  pixels = List.filled_by(width * height, _ => {
+    if rng.chance(density) { u8(rng.below(256)) } else { ground + u8(rng.below(3)) }
   })
 
   Picture { width, height, pixels }

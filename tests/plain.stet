@@ -71,9 +71,12 @@ fn rect_around(xs: [Int], ys: [Int]) -> Rect? {
   Rect { x, y, width: (try xs.max()) - x + 1, height: (try ys.max()) - y + 1 }
 }
 
-pub fn Picture.flaws(self, smaller_than: Int) -> List<Flaw> {
-  specks = @flood_each(:speck, 0)
-  pinholes = @flood_each(:pinhole, 255).filter(gap => {
+// The two cutoffs.
+pub data Settings { clear: u8 = 0, solid: u8 = 255 }
+
+pub fn Picture.flaws(self, smaller_than: Int, settings: Settings = Settings {}) -> List<Flaw> {
+  specks = @flood_each(:speck, opacity => opacity > settings.clear)
+  pinholes = @flood_each(:pinhole, opacity => opacity < settings.solid).filter(gap => {
     Rect { x, y, width, height } = gap.bounds
     x > 0 and y > 0 and x + width < @width and y + height < @height
   })
@@ -81,9 +84,9 @@ pub fn Picture.flaws(self, smaller_than: Int) -> List<Flaw> {
   (specks + pinholes).filter(flaw => flaw.area < smaller_than)
 }
 
-// Measures each connected area of pixels that aren't `background`, by flooding it.
-fn Picture.flood_each(self, kind: FlawKind, background: u8) -> List<Flaw> {
-  var found = List<Flaw>(), is_waiting = @pixels.map(opacity => opacity != background)
+// Measures each connected area of pixels that pass a test, by flooding it.
+fn Picture.flood_each(self, kind: FlawKind, passes: fn(u8) -> Bool) -> List<Flaw> {
+  var found = List<Flaw>(), is_waiting = @pixels.map(opacity => passes(opacity))
   for first in 0..@pixels.size {
     if not is_waiting[first] { continue }
 

@@ -9,7 +9,7 @@ import /demo/sample
 import ../comparing { holds }
 import ../forgeries { Fault }
 import ../pictures
-import ../plain { Picture }
+import ../plain { Picture, Settings }
 
 data Mismatch { picture: Text, call: Text }
 
@@ -27,6 +27,12 @@ fn main() {
   for subject in Subject.all {
     pixels = scenes.subject(subject, shadow.width, shadow.height, seed: 1).pixels
     compare(subject.name, Picture { ..shadow, pixels }, shadow)
+    compare_flaws(
+      subject.name,
+      edit rng,
+      Picture { ..shadow, pixels },
+      Settings { clear: 2, solid: 100 },
+    )
   }
 
   compare_files("a shadow", edit rng, shadow)
@@ -48,6 +54,15 @@ fn compare_generated(seed: Int) {
   compare("dust {seed}", dust, pictures.any_picture_of_size(edit rng, dust.width, dust.height))
   compare("seed {seed}, swapped", b, a, pictures.any_rect_in(edit rng, b))
   compare_files("seed {seed}", edit rng, if seed % 4 == 0 { dust } else { a })
+  flawed = pictures.any_flawed(edit rng)
+  settings = pictures.any_settings(edit rng, flawed)
+  compare_flaws("flawed {seed}", edit rng, flawed, settings)
+}
+
+fn compare_flaws(name: Str, edit rng: Rng, picture: Picture, settings: Settings) {
+  comparing.compare_flaws(edit rng, picture, settings) catch comparing.Mismatch { call } {
+    fail Mismatch { picture: name, call }
+  }
 }
 
 fn compare(name: Str, a: Picture, b: Picture, rect: Rect? = none) {

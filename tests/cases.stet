@@ -1,0 +1,18 @@
+// Small pictures whose flaws were worked out by hand.
+
+import ./plain { Picture }
+
+pub fn dust_in_haze() -> Picture {
+  var picture = Picture.filled(130, 70, 2)
+  picture.paint(10, 10, 1, 1, 3)
+  picture.paint(63, 63, 1, 1, 255)
+  picture.paint(64, 64, 1, 1, 40)
+  picture
+}
+
+pub fn hole_in_veil() -> Picture {
+  var picture = Picture.filled(130, 70, 128)
+  picture.paint(63, 10, 1, 1, 0)
+  picture.paint(64, 10, 1, 1, 99)
+  picture
+}

@@ -1,0 +1,73 @@
+import cutout { Cutoffs, Flaw, Mask, Rect }
+import random
+import ./cases
+import ./comparing
+import ./helpers { pack }
+import ./pictures
+
+test "at any cutoffs, the calls agree with the plain version" (seed: u32) {
+  var rng = random.new(seed)
+  picture = pictures.any_flawed(edit rng)
+  settings = pictures.any_settings(edit rng, picture)
+  comparing.compare_flaws(edit rng, picture, settings)
+}
+
+test "a clear cutoff finds dust in haze" {
+  mask = pack(cases.dust_in_haze())
+  faint = Flaw {
+    kind: :speck,
+    area: 1,
+    x: 10,
+    y: 10,
+    bounds: Rect { x: 10, y: 10, width: 1, height: 1 },
+  }
+
+  strong = Flaw {
+    kind: :speck,
+    area: 2,
+    x: 63,
+    y: 63,
+    bounds: Rect { x: 63, y: 63, width: 2, height: 2 },
+  }
+
+  expect mask.flaws(smaller_than: 5).is_empty()
+  expect mask.flaws(5, Cutoffs(clear: 2)) == [faint, strong]
+}
+
+test "a solid cutoff finds a hole in a veil" {
+  mask = pack(cases.hole_in_veil())
+  hole = Flaw {
+    kind: :pinhole,
+    area: 2,
+    x: 63,
+    y: 10,
+    bounds: Rect { x: 63, y: 10, width: 2, height: 1 },
+  }
+
+  expect mask.flaws(smaller_than: 5).is_empty()
+  expect mask.flaws(5, Cutoffs(solid: 100)) == [hole]
+  expect mask.flaws(5, Cutoffs(solid: 99))
+    == [Flaw { ..hole, area: 1, bounds: Rect { ..hole.bounds, width: 1 } }]
+}
+
+fn list_at(mask: Mask, clear: u8, solid: u8) -> List<Flaw> { mask.flaws(5, Cutoffs(clear, solid)) }
+
+test "cutoffs are refused unless the clear one is below the solid one, even with no pixels" {
+  mask = Mask.filled(each(0, 9), 5, 0)
+  (clear, solid) = each((u8(100), u8(100)), (101, 100), (0, 0), (255, 255))
+
+  expect list_at(mask, clear, solid) fails :bad_cutoffs(a, b) and (a, b) == (clear, solid)
+  expect list_at(mask, 99, 100).is_empty()
+}
+
+// A stored function can't fail, so this only compiles while listing can't.
+data Counter { count: fn(Mask) -> Int }
+
+fn count_flaws(mask: Mask) -> Int {
+  mask.flaws(5).size + mask.specks(5).size + mask.pinholes(5).size
+}
+
+test "code that lists flaws with only a size has no failure to handle" {
+  expect Counter { count: count_flaws }.count(Mask.filled(1, 1, 1)) == 2
+  expect Cutoffs() == cutout.default_cutoffs
+}
