@@ -6,7 +6,7 @@
 pub module
 
 part mask/packing, mask/expanding, mask/combining, mask/trimming, mask/flaws, mask/saving
-part mask/cutoffs, mask/flooding, mask/labeling, mask/proofs
+part mask/cutoffs, mask/finding, mask/flooding, mask/labeling, mask/gauging, mask/proofs
 
 import crc
 import masks
@@ -18,8 +18,9 @@ import ./src/fields { Field, Point, point }
 import ./src/floods { Search, Strip }
 import ./src/grids { cell }
 import ./src/parts { Content }
+import ./src/pieces { Piece, any_covers }
 import ./src/planes { Plane }
-import ./src/regions { Finder, Region, any_starts_at, are_in_reading_order }
+import ./src/regions { Finder, Region, Shape, any_starts_at, are_in_reading_order }
 import ./src/rows { Row }
 import ./src/splices { Quarters }
 import ./src/swatches { Swatch }

@@ -2,43 +2,20 @@
 
 part of cutout
 
-fn Mask.flood_regions(self, sieve: Sieve, limit: floods.Limit) -> List<Region> {
-  spec search = @search(sieve, limit)
-  claim never panics
-  claim are_in_reading_order(result)
-  claim every region in result { search.accepts(region) }
-  claim every p: Point {
-    if search.wants(p) { any_starts_at(result, p) }
-  }
-
-  by_band = parallel.filled_by(@bands.size, row => @flood_band(sieve, row, limit))
-  var found = List<Region>()
-  for row, in_band in by_band {
-    invariant every region in found { region.top < row * tile_size }
-    invariant every p: Point {
-      if search.wants(p) and p.y < row * tile_size { any_starts_at(found, p) }
-    }
-
-    found.extend(in_band)
-  }
-
-  found
-}
-
 // Returns the regions that start in a band and are below the limit, in reading order.
-simd fn Mask.flood_band(self, sieve: Sieve, row: Int, limit: floods.Limit) -> List<Region> {
+simd fn Mask.flood_band(self, sieve: Sieve, row: Int, limit: floods.Limit) -> List<Shape> {
   spec search = @search(sieve, limit)
   proved require 0 <= row < @bands.size
   claim never panics
   claim are_in_reading_order(result)
-  claim every region in result { search.accepts(region) }
-  claim every region in result { 0 <= region.top - row * tile_size < tile_size }
+  claim every shape in result { search.accepts(shape) }
+  claim every shape in result { 0 <= shape.region.top - row * tile_size < tile_size }
   claim every p: Point {
     if search.wants(p) and 0 <= p.y - row * tile_size < tile_size { any_starts_at(result, p) }
   }
 
   // Each column's strip is read once, and kept until one further on takes its place.
-  var found = List<Region>(), strips = [floods.blank_strip; 4], next_column = -1
+  var found = List<Shape>(), strips = [floods.blank_strip; 4], next_column = -1
   band = @bands[row]
   top = row * tile_size
   for column in 0..@columns() {
@@ -79,7 +56,7 @@ simd fn Mask.flood_band(self, sieve: Sieve, row: Int, limit: floods.Limit) -> Li
     floods.find_in_tile(left, middle, right, x, y, limit, proof_only(search), edit found)
   }
 
-  found.sort_by(region => (region.top, region.first_x))
+  found.sort_by_int(shape => (shape.region.top - top) * @width + shape.region.first_x)
   found
 }
 

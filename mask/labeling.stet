@@ -2,12 +2,14 @@
 
 part of cutout
 
-simd fn Mask.label_regions(self, sieve: Sieve) -> Finder {
+simd fn Mask.label_regions(self, sieve: Sieve, limit: Int) -> Finder {
   spec field = @field(sieve)
   claim never panics
-  claim result.has_read(field, @height)
+  claim result.limit == limit and result.has_read(field, @height)
 
-  var finder = Finder(proof_only(field)), candidates = List<Candidates>(), edges = List<u32>()
+  var finder = Finder(limit, proof_only(field))
+  var candidates = List<Candidates>()
+  var edges = List<u32>()
   for row in 0..@bands.size {
     invariant finder.has_read(field, min(row * tile_size, @height))
 

@@ -225,18 +225,6 @@ proof fn even_tile_has_no_flaw(
   }
 }
 
-proof fn flaw_is_found(mask: Mask, flaw: Flaw, cutoffs: Cutoffs, limit: Int, found: [Region]) {
-  spec search = mask.search(Sieve { kind: flaw.kind, cutoffs }, limit)
-
-  require mask.has_flaw(flaw, cutoffs), flaw.area < limit
-  require every region in found { region.is_area_in(search.field) }
-  require every p: Point {
-    if search.wants(p) { any_starts_at(found, p) }
-  }
-
-  claim any region in found { mask.flaw_of(flaw.kind, region) == flaw }
-}
-
 pub proof fn uniform_pixels_make_uniform_tile(mask: Mask, id: TileId) {
   require mask.has_tile(id)
   claim mask.is_uniform_in(id) == (mask.bands[id.row].content(id.column) is :uniform(_))

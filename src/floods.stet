@@ -6,8 +6,9 @@ part proofs/floods
 
 import masks
 import ./fields { Field, Point, point }
+import ./pieces { Piece, any_covers }
 import ./planes { Plane, ones_above }
-import ./regions { Region, any_starts_at }
+import ./regions { Region, Shape, any_starts_at }
 import ./rows { ones_below, size }
 
 // A flood has a word for each row, with its first pixel in the middle. So it can go this far.
@@ -39,10 +40,10 @@ pub spec fn Search.wants(self, p: Point) -> Bool {
   @allows(p) and @field.area_of(p).starts_at(p) and @field.area_of(p).size() < @limit
 }
 
-pub spec fn Search.accepts(self, region: Region) -> Bool {
+pub spec fn Search.accepts(self, shape: Shape) -> Bool {
   opaque
 
-  @allows(region.first()) and region.is_area_in(@field) and region.area < @limit
+  @allows(shape.region.first()) and shape.is_area_in(@field) and shape.region.area < @limit
 }
 
 // Says that `bits` is what the search sees in row `y`, from `left` on.
@@ -86,16 +87,17 @@ pub inline fn join(edit strip: Strip, above: u64, plane: Plane, below: Plane) {
 }
 
 // Says that `found` has all that it had before, and that the search accepts whatever else it has.
-pub spec fn Search.has_added(self, before: [Region], found: [Region]) -> Bool {
+pub spec fn Search.has_added(self, before: [Shape], found: [Shape]) -> Bool {
   (every p: Point {
     if any_starts_at(before, p) { any_starts_at(found, p) }
-  }) and every region in found { before.has(region) or @accepts(region) }
+  }) and every shape in found { before.has(shape) or @accepts(shape) }
 }
 
 // Says that the regions start at different pixels, in the band at `top` and to the left of `right`.
-pub spec fn start_apart(found: [Region], top: Int, right: Int) -> Bool {
-  (every region in found { top <= region.top < top + size and region.first_x < right })
-    and found.all_distinct(region => region.first())
+pub spec fn start_apart(found: [Shape], top: Int, right: Int) -> Bool {
+  (every shape in found {
+    top <= shape.region.top < top + size and shape.region.first_x < right
+  }) and found.all_distinct(shape => shape.region.first())
 }
 
 // Adds the regions that start in the middle strip's tile and have fewer than `limit` pixels. The
@@ -108,7 +110,7 @@ pub inline fn find_in_tile(
   tile_y: u32,
   limit: Limit,
   search: ProofOnly<Search>,
-  edit found: List<Region>,
+  edit found: List<Shape>,
 ) {
   proved require search.has_strips(left, middle, right, tile_x, tile_y), search.limit == limit
   proved require start_apart(found, tile_y, tile_x)
@@ -144,8 +146,8 @@ pub inline fn find_in_tile(
     }
 
     invariant start_apart(found, tile_y, tile_x + size)
-    invariant every region in found {
-      region.first_x < tile_x or not has_bit(busy_rows, region.top - tile_y)
+    invariant every shape in found {
+      shape.region.first_x < tile_x or not has_bit(busy_rows, shape.region.top - tile_y)
     }
 
     y = masks.first_set_bit(busy_rows)
@@ -156,8 +158,10 @@ pub inline fn find_in_tile(
       invariant search.has_added(before, found)
       invariant search.has_leads(starts[y], row_ends, tile_x, tile_y + y, found)
       invariant start_apart(found, tile_y, tile_x + size) and lead_apart(starts[y], row_ends)
-      invariant every region in found {
-        if region.top == tile_y + y { lead_past(starts[y], row_ends, region.first_x - tile_x) }
+      invariant every shape in found {
+        if shape.region.top == tile_y + y {
+          lead_past(starts[y], row_ends, shape.region.first_x - tile_x)
+        }
       }
 
       x = start_before(starts[y], masks.first_set_bit(row_ends))
@@ -166,7 +170,7 @@ pub inline fn find_in_tile(
       (low, high) = if x < reach { (left[y..], middle[y..]) } else { (middle[y..], right[y..]) }
       view = View { low, high, shift: (x + size - reach) % size, x: tile_x + x, y: tile_y + y }
       proof strips_give_view(search, view, left, middle, right, tile_x, tile_y)
-      if flood(view, limit, search) is some(region) { found.push(region) }
+      if flood(view, limit, search) is some(shape) { found.push(shape) }
     }
   }
 
@@ -181,7 +185,7 @@ pub inline fn find_in_tile(
 
 // Says that each bit of `ends` leads back to a pixel to flood from, and that each of the row's
 // wanted pixels is among those, unless it has been found.
-spec fn Search.has_leads(self, starts: u64, ends: u64, left: Int, y: Int, found: [Region]) -> Bool {
+spec fn Search.has_leads(self, starts: u64, ends: u64, left: Int, y: Int, found: [Shape]) -> Bool {
   (every end in 0..size {
     if has_bit(ends, end) {
       start_before(starts, end) >= 0 and @sees(point(left + start_before(starts, end), y))
@@ -322,11 +326,11 @@ inline fn View.next_pixels(self, flooded: Flooded, at: Int) -> u64 {
 }
 
 // Returns the region whose first pixel is the view's, if there is one and it's below the limit.
-inline fn flood(view: View, limit: Limit, search: ProofOnly<Search>) -> Region? {
+inline fn flood(view: View, limit: Limit, search: ProofOnly<Search>) -> Shape? {
   proved require search.has_view(view), search.limit == limit
   claim never panics
   claim match result {
-    some(region) => region.first() == view.seed() and search.accepts(region)
+    some(shape) => shape.region.first() == view.seed() and search.accepts(shape)
     none => not search.wants(view.seed())
   }
 
@@ -389,7 +393,7 @@ inline fn flood(view: View, limit: Limit, search: ProofOnly<Search>) -> Region? 
     area,
     columns,
   )
-  Region {
+  region = Region {
     area,
     first_x: u32(view.x),
     left: u32(view.x - reach + columns.trailing_zeros()),
@@ -397,6 +401,29 @@ inline fn flood(view: View, limit: Limit, search: ProofOnly<Search>) -> Region? 
     right: u32(view.x - reach + columns.bit_width()),
     bottom: u32(view.y + height),
   }
+
+  Shape { region, runs: if area == 1 { [] } else { view.runs_in(flooded, height) } }
+}
+
+// Returns a piece for each run of a flood's pixels.
+inline fn View.runs_in(self, flooded: Flooded, height: Int) -> List<Piece> {
+  var runs = List<Piece>()
+  for at in 1..height + 1 {
+    var bits = flooded[at]
+    while bits != 0 {
+      rest = rows.without_first_run(bits)
+      runs.push(Piece {
+        left: u32(@x - reach + bits.trailing_zeros()),
+        top: u32(@y + at - 1),
+        right: u32(@x - reach + (bits ^ rest).bit_width()),
+        bottom: u32(@y + at),
+      })
+
+      bits = rest
+    }
+  }
+
+  runs
 }
 
 // Says whether the flood has or touches a pixel that comes before its seed.

@@ -4,6 +4,7 @@
 part forests, proofs/regions
 
 import ./fields { Field, Point, point }
+import ./pieces { Piece, any_covers }
 
 // Noise can make millions of regions, so their coordinates are kept narrow. `right` and `bottom`
 // are just past the region, and `first_x` is its leftmost pixel in its top row.
@@ -21,11 +22,36 @@ pub spec fn Region.measures(self, pixels: Field) -> Bool {
 // Says that they're all of the pixels that are connected to its first one.
 pub spec fn Region.is_area_in(self, field: Field) -> Bool { @measures(field.area_of(@first())) }
 
+// A region, and its own pixels. Most dust is lone pixels, which are quicker to find with no `runs`.
+pub data Shape { region: Region, runs: List<Piece> }
+
+// Says that the pieces have just the pixels that are connected to `first`.
+pub spec fn make_up_area(pieces: [Piece], field: Field, first: Point) -> Bool {
+  every p: Point { any_covers(pieces, p) == field.connects(first, p) }
+}
+
+pub spec fn Shape.is_area_in(self, field: Field) -> Bool {
+  opaque
+
+  @region.is_area_in(field) and (@region.area == 1 or make_up_area(@runs, field, @region.first()))
+}
+
+pub fn Shape.pieces(self) -> List<Piece> {
+  Region { area, left, top, right, bottom, .. } = @region
+  if area == 1 { [Piece { left, top, right, bottom }] } else { @runs }
+}
+
 // Pixels from `start` up to but not including `end`, and a label of the region that they're in.
 type Run { start: u32, end: u32, label: Int }
 
+type LabeledPiece { piece: Piece, label: Int }
+
+// Finds the regions that have fewer pixels than `limit`.
 pub type Finder {
+  pub readonly limit: Int,
   forest: Forest,
+  // The runs whose regions were still below the limit when they were added.
+  kept: List<LabeledPiece> = [],
   // The last strip's runs, and spare room for the next one's.
   above: List<Run> = [],
   spare: List<Run> = [],
@@ -39,12 +65,13 @@ pub spec fn Finder.has_read(self, field: Field, height: Int) -> Bool {
 }
 
 // The field is only for the proof. Its pixels have to be passed to `add_strip`.
-pub fn Finder.new(_field: ProofOnly<Field>) -> Finder {
+pub fn Finder.new(limit: Int, _field: ProofOnly<Field>) -> Finder {
   proved require _field.is_valid()
-  claim result.has_read(_field, 0)
+  claim result.limit == limit and result.has_read(_field, 0)
   claim _field.width > 0 or result.has_read(_field, _field.height)
 
   Finder {
+    limit,
     forest: Forest { labels: [], owners: proof_only(Owners.given_by(_field, _ => no_owner)) },
   }
 }
@@ -74,7 +101,7 @@ pub fn Finder.add_strip(edit self, edges: [u32], top: u32, bottom: u32) {
   proved require @has_read(field, top), rows_are_alike(field, top, bottom)
   proved require are_edges(edges, field, top, field.width), bottom <= field.height
   claim never panics
-  claim @has_read(field, bottom)
+  claim @limit == old @limit and @has_read(field, bottom)
 
   @spare.clear()
   var next = 0
@@ -98,31 +125,38 @@ pub fn Finder.add_strip(edit self, edges: [u32], top: u32, bottom: u32) {
     label = @forest.add_run(piece, @above, edit next)
     proof runs_stay(before, @forest, @spare, bottom - 1, gap_start(@spare, number))
     @spare.push(Run { start, end, label })
+    if @forest.labels[label].region.area < @limit {
+      @kept.push(LabeledPiece { piece: Piece { left: start, top, right: end, bottom }, label })
+    }
   }
 
   swap(edit @above, edit @spare)
 }
 
-pub spec fn any_starts_at(found: [Region], p: Point) -> Bool {
-  any region in found { region.first() == p }
+pub spec fn any_starts_at(found: [Shape], p: Point) -> Bool {
+  any shape in found { shape.region.first() == p }
 }
 
 // Says that each region's first pixel comes after those of the ones before it, so none is repeated.
-pub spec fn are_in_reading_order(found: [Region]) -> Bool {
+pub spec fn are_in_reading_order(found: [Shape]) -> Bool {
   every later in 0..found.size {
-    every earlier in 0..later { found[earlier].first().is_before(found[later].first()) }
+    every earlier in 0..later {
+      found[earlier].region.first().is_before(found[later].region.first())
+    }
   }
 }
 
-// Lists the regions that have fewer pixels than `limit`, in the reading order of their first ones.
-pub fn Finder.regions_below(self, limit: Int) -> List<Region> {
+const no_place = -1
+
+// Lists the regions that are below the limit, in the reading order of their first pixels.
+pub fn Finder.shapes(self) -> List<Shape> {
   spec field = @forest.owners.field
   proved require @has_read(field, field.height)
   claim never panics
   claim are_in_reading_order(result)
-  claim every region in result { region.area < limit and region.is_area_in(field) }
+  claim every shape in result { shape.region.area < @limit and shape.is_area_in(field) }
   claim every p: Point {
-    if field.area_of(p).starts_at(p) and field.area_of(p).size() < limit {
+    if field.area_of(p).starts_at(p) and field.area_of(p).size() < @limit {
       any_starts_at(result, p)
     }
   }
@@ -133,22 +167,25 @@ pub fn Finder.regions_below(self, limit: Int) -> List<Region> {
     root_is_area(@forest, at)
   }
 
-  var found = List<Region>()
+  // `places` says which of the shapes gets each label's runs. A label's parent comes before it.
+  var found = List<Shape>(), places = List.filled(@forest.labels.size, no_place)
   for at, label in @forest.labels {
-    invariant if at < @forest.labels.size {
-      every region in found { region.first().is_before(@forest.labels[at].region.first()) }
+    if label.parent != at {
+      places[at] = places[label.parent]
+    } else if label.region.area < @limit {
+      if label.region.area > 1 { places[at] = found.size }
+      found.push(Shape { region: label.region, runs: [] })
     }
+  }
 
-    invariant every done in 0..at {
-      Label { parent, region } = @forest.labels[done]
-      if parent == done and region.area < limit { found.has(region) }
-    }
-
-    if label.parent == at and label.region.area < limit { found.push(label.region) }
+  for LabeledPiece { piece, label } in @kept {
+    if places[label] != no_place { found[places[label]].runs.push(piece) }
   }
 
   prove every p: Point {
-    if field.area_of(p).starts_at(p) and field.area_of(p).size() < limit { any_starts_at(found, p) }
+    if field.area_of(p).starts_at(p) and field.area_of(p).size() < @limit {
+      any_starts_at(found, p)
+    }
   } by {
     area_has_root(@forest, p)
   }

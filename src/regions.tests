@@ -1,5 +1,7 @@
 // Tests don't keep the proof's field, so any will do.
-fn new_finder() -> Finder { Finder(proof_only(Field.of(0, 0, _ => false))) }
+fn new_finder() -> Finder {
+  Finder(Int.max_value(), proof_only(Field.of(0, 0, _ => false)))
+}
 
 // Returns the regions of a picture whose pixels are drawn with #.
 fn regions_in(lines: [Str]) -> List<Region> {
@@ -14,7 +16,7 @@ fn regions_in(lines: [Str]) -> List<Region> {
     finder.add_strip(edges, u32(y), u32(y + 1))
   }
 
-  finder.regions_below(Int.max_value())
+  finder.shapes().map(shape => shape.region)
 }
 
 fn areas_in(lines: [Str]) -> List<Int> { regions_in(lines).map(region => region.area) }
@@ -36,5 +38,5 @@ test "a strip counts each of its rows" {
   var finder = new_finder()
   finder.add_strip([0, 3], 0, 64)
   finder.add_strip([3, 4], 64, 65)
-  expect finder.regions_below(Int.max_value()).map(region => region.area) == [193]
+  expect finder.shapes().map(shape => shape.region.area) == [193]
 }

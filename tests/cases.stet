@@ -16,3 +16,10 @@ pub fn hole_in_veil() -> Picture {
   picture.paint(64, 10, 1, 1, 99)
   picture
 }
+
+pub fn hair_through_speck() -> Picture {
+  var picture = Picture.filled(10, 4, 0)
+  for step in 0..4 { picture.paint(step, step, 1, 1, 90) }
+  picture.paint(3, 0, 7, 1, 200)
+  picture
+}

@@ -42,17 +42,20 @@ pub fn compare(mask: Mask, picture: Picture, other: Picture, rect: Rect) {
 // Checks the calls that take cutoffs.
 pub fn compare_flaws(edit rng: Rng, picture: Picture, settings: Settings) {
   mask = Mask.from_pixels(picture.width, picture.height, picture.pixels)
-  cutoffs = Cutoffs(settings.clear, settings.solid)
+  (cutoffs, least) = (Cutoffs(settings.clear, settings.solid), settings.least_strength)
   all = picture.flaws(Int.max_value(), settings)
 
   // Sizes up to 32 have a search of their own.
   for size in [rng.below(32), 32, 33, Int.max_value()] {
     expected = all.filter(flaw => flaw.area < size)
-    check("flaws", mask.flaws(size, cutoffs) == expected)
-    check("specks", mask.specks(size, cutoffs) == expected.filter(flaw => flaw.kind is :speck))
+    check("flaws", mask.flaws(size, cutoffs, least) == expected)
+    check(
+      "specks",
+      mask.specks(size, cutoffs, least) == expected.filter(flaw => flaw.kind is :speck),
+    )
     check(
       "pinholes",
-      mask.pinholes(size, cutoffs) == expected.filter(flaw => flaw.kind is :pinhole),
+      mask.pinholes(size, cutoffs, least) == expected.filter(flaw => flaw.kind is :pinhole),
     )
   }
 }

@@ -12,7 +12,7 @@ test "at any cutoffs, the calls agree with the plain version" (seed: u32) {
   comparing.compare_flaws(edit rng, picture, settings)
 }
 
-test "a clear cutoff finds dust in haze" {
+test "a clear cutoff finds dust in haze, and a least strength leaves out what's faint" {
   mask = pack(cases.dust_in_haze())
   faint = Flaw {
     kind: :speck,
@@ -20,6 +20,7 @@ test "a clear cutoff finds dust in haze" {
     x: 10,
     y: 10,
     bounds: Rect { x: 10, y: 10, width: 1, height: 1 },
+    strength: 3,
   }
 
   strong = Flaw {
@@ -28,10 +29,13 @@ test "a clear cutoff finds dust in haze" {
     x: 63,
     y: 63,
     bounds: Rect { x: 63, y: 63, width: 2, height: 2 },
+    strength: 255,
   }
 
   expect mask.flaws(smaller_than: 5).is_empty()
   expect mask.flaws(5, Cutoffs(clear: 2)) == [faint, strong]
+  expect mask.flaws(5, Cutoffs(clear: 2), least_strength: 3) == [faint, strong]
+  expect mask.flaws(5, Cutoffs(clear: 2), least_strength: 4) == [strong]
 }
 
 test "a solid cutoff finds a hole in a veil" {
@@ -42,6 +46,7 @@ test "a solid cutoff finds a hole in a veil" {
     x: 63,
     y: 10,
     bounds: Rect { x: 63, y: 10, width: 2, height: 1 },
+    strength: 255,
   }
 
   expect mask.flaws(smaller_than: 5).is_empty()

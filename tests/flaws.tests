@@ -1,5 +1,6 @@
 import cutout { Flaw, Mask, Rect }
 import random
+import ./cases
 import ./helpers { pack }
 import ./pictures
 import ./plain { Picture }
@@ -48,11 +49,13 @@ test "a uniform tile in the corner can be a speck" {
 test "a flaw where four tiles meet is measured whole, and has to be below the size" {
   (kind, background) = each((cutout.FlawKind.speck, 0), (cutout.FlawKind.pinhole, 255))
   var picture = Picture.filled(128, 128, u8(background))
-  picture.paint(62, 62, 4, 4, u8(each(1, 254, 255 - background)))
+  opacity = each(1, 254, 255 - background)
+  picture.paint(62, 62, 4, 4, u8(opacity))
   mask = pack(picture)
 
   bounds = Rect { x: 62, y: 62, width: 4, height: 4 }
-  expect mask.flaws(smaller_than: 17) == [Flaw { kind, area: 16, x: 62, y: 62, bounds }]
+  strength = u8((opacity - background).abs())
+  expect mask.flaws(smaller_than: 17) == [Flaw { kind, area: 16, x: 62, y: 62, bounds, strength }]
   expect mask.flaws(smaller_than: 16).is_empty()
 }
 
@@ -102,4 +105,10 @@ test "trimming a mask changes none of its flaws' sizes" (seed: u32) {
   if mask.trim() is some(trimmed) {
     expect areas(trimmed.mask.flaws(smaller_than: 50)) == areas(mask.flaws(smaller_than: 50))
   }
+}
+
+test "a speck's strength isn't that of a hair in its bounds" {
+  bounds = Rect { x: 0, y: 0, width: 4, height: 4 }
+  expect pack(cases.hair_through_speck()).flaws(smaller_than: 5)
+    == [Flaw { kind: :speck, area: 4, x: 0, y: 0, bounds, strength: 90 }]
 }

@@ -54,12 +54,14 @@ pub fn any_dust(edit rng: Rng) -> Picture {
   Picture { width, height, pixels }
 }
 
-// Returns cutoffs that are often on or beside an opacity that the picture has.
+// Returns settings that are often on or beside an opacity that the picture has.
 pub fn any_settings(edit rng: Rng, picture: Picture) -> Settings {
   a = opacity_near(edit rng, picture)
   b = opacity_near(edit rng, picture)
   clear = min(min(a, b), 254)
-  Settings { clear, solid: max(max(a, b), clear + 1) }
+  c = opacity_near(edit rng, picture)
+  least_strength = if rng.chance(0.4) { 0 } else if rng.chance(0.5) { c } else { 255 - c }
+  Settings { clear, solid: max(max(a, b), clear + 1), least_strength }
 }
 
 fn opacity_near(edit rng: Rng, picture: Picture) -> u8 {

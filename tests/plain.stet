@@ -71,8 +71,7 @@ fn rect_around(xs: [Int], ys: [Int]) -> Rect? {
   Rect { x, y, width: (try xs.max()) - x + 1, height: (try ys.max()) - y + 1 }
 }
 
-// The two cutoffs.
-pub data Settings { clear: u8 = 0, solid: u8 = 255 }
+pub data Settings { clear: u8 = 0, solid: u8 = 255, least_strength: u8 = 0 }
 
 pub fn Picture.flaws(self, smaller_than: Int, settings: Settings = Settings {}) -> List<Flaw> {
   specks = @flood_each(:speck, opacity => opacity > settings.clear)
@@ -81,7 +80,9 @@ pub fn Picture.flaws(self, smaller_than: Int, settings: Settings = Settings {}) 
     x > 0 and y > 0 and x + width < @width and y + height < @height
   })
 
-  (specks + pinholes).filter(flaw => flaw.area < smaller_than)
+  (specks + pinholes).filter(
+    flaw => flaw.area < smaller_than and flaw.strength >= settings.least_strength
+  )
 }
 
 // Measures each connected area of pixels that pass a test, by flooding it.
@@ -106,7 +107,9 @@ fn Picture.flood_each(self, kind: FlawKind, passes: fn(u8) -> Bool) -> List<Flaw
     }
 
     bounds = rect_around(xs, ys) else panic("an area has its first pixel")
-    found.push(Flaw { kind, area: xs.size, x: xs[0], y: ys[0], bounds })
+    opacities = List.filled_by(xs.size, at => @at(xs[at], ys[at])).sorted()
+    strength = if kind is :speck { opacities[xs.size - 1] } else { 255 - opacities[0] }
+    found.push(Flaw { kind, area: xs.size, x: xs[0], y: ys[0], bounds, strength })
   }
 
   found

@@ -333,7 +333,7 @@ proof fn no_lead_is_left(
   search: Search,
   starts: u64,
   left: Int,
-  found: [Region],
+  found: [Shape],
   x: masks.Lane64,
   y: Int,
 ) {
