@@ -6,7 +6,8 @@
 pub module
 
 part mask/packing, mask/expanding, mask/combining, mask/trimming, mask/flaws, mask/saving
-part mask/cutoffs, mask/finding, mask/flooding, mask/labeling, mask/gauging, mask/proofs
+part mask/cutoffs, mask/finding, mask/flooding, mask/labeling, mask/gauging
+part mask/selecting, mask/painting, mask/proofs
 
 import crc
 import masks
@@ -23,6 +24,7 @@ import ./src/planes { Plane }
 import ./src/regions { Finder, Region, Shape, any_starts_at, are_in_reading_order }
 import ./src/rows { Row }
 import ./src/splices { Quarters }
+import ./src/strokes { Stroke }
 import ./src/swatches { Swatch }
 import ./src/tiles { Extent, Tile, Window }
 
@@ -58,6 +60,7 @@ pub type Error =
   | damaged
   | too_large(Int, Int)  // A saved mask's width and height, which make more than `max_pixels`.
   | bad_cutoffs(u8, u8)  // A clear cutoff, and a solid one that isn't above it.
+  | no_such_flaw(Flaw)
 
 pub Error is Shown {
   fn text(self) -> Text {
@@ -73,6 +76,8 @@ pub Error is Shown {
       :damaged => "the saved mask is damaged or cut short"
       :too_large(width, height) => "the saved mask is {width} by {height}, which is over max_pixels"
       :bad_cutoffs(clear, solid) => "the clear cutoff, {clear}, isn't below the solid one, {solid}"
+      :no_such_flaw(flaw) =>
+        "the {flaw.kind} at {flaw.x}, {flaw.y} isn't one of the mask's flaws at these cutoffs"
     }
   }
 }

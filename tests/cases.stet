@@ -23,3 +23,11 @@ pub fn hair_through_speck() -> Picture {
   picture.paint(3, 0, 7, 1, 200)
   picture
 }
+
+// Returns a clear or a solid picture, with the opposite on the eight pixels around its middle.
+pub fn ring_on(ground: u8) -> Picture {
+  var picture = Picture.filled(7, 7, ground)
+  picture.paint(2, 2, 3, 3, 255 - ground)
+  picture.paint(3, 3, 1, 1, ground)
+  picture
+}

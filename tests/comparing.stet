@@ -43,11 +43,12 @@ pub fn compare(mask: Mask, picture: Picture, other: Picture, rect: Rect) {
 pub fn compare_flaws(edit rng: Rng, picture: Picture, settings: Settings) {
   mask = Mask.from_pixels(picture.width, picture.height, picture.pixels)
   (cutoffs, least) = (Cutoffs(settings.clear, settings.solid), settings.least_strength)
-  all = picture.flaws(Int.max_value(), settings)
+  spots = picture.spots(Int.max_value(), settings)
 
   // Sizes up to 32 have a search of their own.
   for size in [rng.below(32), 32, 33, Int.max_value()] {
-    expected = all.filter(flaw => flaw.area < size)
+    small = spots.filter(spot => spot.flaw.area < size)
+    expected = small.map(spot => spot.flaw)
     check("flaws", mask.flaws(size, cutoffs, least) == expected)
     check(
       "specks",
@@ -57,6 +58,11 @@ pub fn compare_flaws(edit rng: Rng, picture: Picture, settings: Settings) {
       "pinholes",
       mask.pinholes(size, cutoffs, least) == expected.filter(flaw => flaw.kind is :pinhole),
     )
+
+    // These come in any order, with some repeated and some left out.
+    chosen = List.filled_by(small.size, _ => small[rng.below(small.size)])
+    selection = mask.select(chosen.map(spot => spot.flaw), cutoffs)
+    check("select", holds(selection, picture.select(chosen)))
   }
 }
 

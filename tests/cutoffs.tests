@@ -57,12 +57,16 @@ test "a solid cutoff finds a hole in a veil" {
 
 fn list_at(mask: Mask, clear: u8, solid: u8) -> List<Flaw> { mask.flaws(5, Cutoffs(clear, solid)) }
 
+fn select_at(mask: Mask, clear: u8, solid: u8) -> Mask { mask.select([], Cutoffs(clear, solid)) }
+
 test "cutoffs are refused unless the clear one is below the solid one, even with no pixels" {
   mask = Mask.filled(each(0, 9), 5, 0)
   (clear, solid) = each((u8(100), u8(100)), (101, 100), (0, 0), (255, 255))
 
   expect list_at(mask, clear, solid) fails :bad_cutoffs(a, b) and (a, b) == (clear, solid)
   expect list_at(mask, 99, 100).is_empty()
+  expect select_at(mask, clear, solid) fails :bad_cutoffs(_, _)
+  expect select_at(mask, 99, 100) == mask
 }
 
 // A stored function can't fail, so this only compiles while listing can't.

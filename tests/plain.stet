@@ -73,21 +73,37 @@ fn rect_around(xs: [Int], ys: [Int]) -> Rect? {
 
 pub data Settings { clear: u8 = 0, solid: u8 = 255, least_strength: u8 = 0 }
 
-pub fn Picture.flaws(self, smaller_than: Int, settings: Settings = Settings {}) -> List<Flaw> {
+// A flaw, and where its own pixels are in the picture's list.
+pub data Spot { flaw: Flaw, places: List<Int> }
+
+pub fn Picture.flaws(self, smaller_than: Int) -> List<Flaw> {
+  @spots(smaller_than, Settings {}).map(spot => spot.flaw)
+}
+
+pub fn Picture.spots(self, smaller_than: Int, settings: Settings) -> List<Spot> {
   specks = @flood_each(:speck, opacity => opacity > settings.clear)
   pinholes = @flood_each(:pinhole, opacity => opacity < settings.solid).filter(gap => {
-    Rect { x, y, width, height } = gap.bounds
+    Rect { x, y, width, height } = gap.flaw.bounds
     x > 0 and y > 0 and x + width < @width and y + height < @height
   })
 
   (specks + pinholes).filter(
-    flaw => flaw.area < smaller_than and flaw.strength >= settings.least_strength
+    spot => spot.flaw.area < smaller_than and spot.flaw.strength >= settings.least_strength
   )
 }
 
+pub fn Picture.select(self, spots: [Spot]) -> Picture {
+  var selection = Picture.filled(@width, @height, 0)
+  for spot in spots {
+    for at in spot.places { selection.pixels[at] = 255 }
+  }
+
+  selection
+}
+
 // Measures each connected area of pixels that pass a test, by flooding it.
-fn Picture.flood_each(self, kind: FlawKind, passes: fn(u8) -> Bool) -> List<Flaw> {
-  var found = List<Flaw>(), is_waiting = @pixels.map(opacity => passes(opacity))
+fn Picture.flood_each(self, kind: FlawKind, passes: fn(u8) -> Bool) -> List<Spot> {
+  var found = List<Spot>(), is_waiting = @pixels.map(opacity => passes(opacity))
   for first in 0..@pixels.size {
     if not is_waiting[first] { continue }
 
@@ -107,9 +123,14 @@ fn Picture.flood_each(self, kind: FlawKind, passes: fn(u8) -> Bool) -> List<Flaw
     }
 
     bounds = rect_around(xs, ys) else panic("an area has its first pixel")
-    opacities = List.filled_by(xs.size, at => @at(xs[at], ys[at])).sorted()
-    strength = if kind is :speck { opacities[xs.size - 1] } else { 255 - opacities[0] }
-    found.push(Flaw { kind, area: xs.size, x: xs[0], y: ys[0], bounds, strength })
+    places = List.filled_by(xs.size, number => ys[number] * @width + xs[number])
+    opacities = places.map(at => @pixels[at])
+    strengths = if kind is :speck { opacities } else { opacities.map(opacity => 255 - opacity) }
+    strength = strengths.max() else panic("an area has its first pixel")
+    found.push(Spot {
+      flaw: Flaw { kind, area: xs.size, x: xs[0], y: ys[0], bounds, strength },
+      places,
+    })
   }
 
   found
