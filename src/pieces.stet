@@ -15,6 +15,10 @@ pub spec fn any_covers(pieces: [Piece], p: Point) -> Bool {
   any piece in pieces { piece.covers(p) }
 }
 
+pub inline fn Piece.with_neighbors(self) -> Piece {
+  Piece { left: @left - 1, top: @top - 1, right: @right + 1, bottom: @bottom + 1 }
+}
+
 // Returns the part of a tile that the piece covers. There has to be some.
 pub inline fn Piece.window_in(self, column: Int, row: Int) -> Window {
   (x, y) = (column * size, row * size)

@@ -46,7 +46,8 @@ pub fn compare_flaws(edit rng: Rng, picture: Picture, settings: Settings) {
   spots = picture.spots(Int.max_value(), settings)
 
   // Sizes up to 32 have a search of their own.
-  for size in [rng.below(32), 32, 33, Int.max_value()] {
+  sizes = [rng.below(32), 32, 33, Int.max_value()]
+  for size in sizes {
     small = spots.filter(spot => spot.flaw.area < size)
     expected = small.map(spot => spot.flaw)
     check("flaws", mask.flaws(size, cutoffs, least) == expected)
@@ -64,6 +65,14 @@ pub fn compare_flaws(edit rng: Rng, picture: Picture, settings: Settings) {
     selection = mask.select(chosen.map(spot => spot.flaw), cutoffs)
     check("select", holds(selection, picture.select(chosen)))
   }
+
+  (speck_size, pinhole_size) = (sizes[rng.below(sizes.size)], sizes[rng.below(sizes.size)])
+  cleaned = mask.clean(speck_size, pinhole_size, cutoffs, least)
+  (clean_picture, mended) = picture.clean(speck_size, pinhole_size, settings)
+  check("clean", holds(cleaned.mask, clean_picture) and cleaned.flaws == mended)
+
+  again = cleaned.mask.clean(speck_size, pinhole_size, cutoffs, least)
+  check("a second clean", again.mask == cleaned.mask and again.flaws.is_empty())
 }
 
 fn compare_rect(mask: Mask, picture: Picture, rect: Rect) {

@@ -59,6 +59,10 @@ fn list_at(mask: Mask, clear: u8, solid: u8) -> List<Flaw> { mask.flaws(5, Cutof
 
 fn select_at(mask: Mask, clear: u8, solid: u8) -> Mask { mask.select([], Cutoffs(clear, solid)) }
 
+fn clean_at(mask: Mask, clear: u8, solid: u8) -> Mask {
+  mask.clean(5, 5, Cutoffs(clear, solid)).mask
+}
+
 test "cutoffs are refused unless the clear one is below the solid one, even with no pixels" {
   mask = Mask.filled(each(0, 9), 5, 0)
   (clear, solid) = each((u8(100), u8(100)), (101, 100), (0, 0), (255, 255))
@@ -67,6 +71,8 @@ test "cutoffs are refused unless the clear one is below the solid one, even with
   expect list_at(mask, 99, 100).is_empty()
   expect select_at(mask, clear, solid) fails :bad_cutoffs(_, _)
   expect select_at(mask, 99, 100) == mask
+  expect clean_at(mask, clear, solid) fails :bad_cutoffs(_, _)
+  expect clean_at(mask, 99, 100) == mask
 }
 
 // A stored function can't fail, so this only compiles while listing can't.

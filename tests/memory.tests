@@ -1,4 +1,4 @@
-import cutout { Mask }
+import cutout { Cutoffs, Mask }
 import sim
 import ./plain_files { file_of }
 
@@ -29,4 +29,19 @@ test "a file of any shape is accepted just if it's within the limit, and else co
   if pixel_count > max_pixels {
     expect sim.bytes_allocated(() => { _ = accepts(file, max_pixels) }) == 0
   }
+}
+
+test "a flaw that's as large as the picture is listed, selected and erased without unpacking it" {
+  // It's wide, since each row of tiles takes and frees 250 KB as it's built, which counts here.
+  (width, height) = (400_000, 256)
+  (veil, cutoffs) = (Mask.filled(width, height, 128), Cutoffs(2, 253))
+  allocated = sim.bytes_allocated(() => {
+    flaws = veil.flaws(Int.max_value(), cutoffs)
+    expect veil.select(flaws, cutoffs) == Mask.filled(width, height, 255)
+    expect veil.clean(Int.max_value(), Int.max_value(), cutoffs).mask
+      == Mask.filled(width, height, 0)
+  })
+
+  // That's less than a bit for each pixel, even counting what was freed along the way.
+  expect allocated < width * height / 8
 }

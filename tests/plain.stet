@@ -101,6 +101,43 @@ pub fn Picture.select(self, spots: [Spot]) -> Picture {
   selection
 }
 
+// Returns the cleaned picture, and the flaws that were mended.
+pub fn Picture.clean(
+  self,
+  speck_size: Int,
+  pinhole_size: Int,
+  settings: Settings,
+) -> (Picture, List<Flaw>) {
+  specks = @spots(speck_size, settings).filter(spot => spot.flaw.kind is :speck)
+  var erased = copy self
+  for speck in specks {
+    for at in speck.places { erased.pixels[at] = 0 }
+  }
+
+  pinholes = erased.spots(pinhole_size, settings).filter(spot => spot.flaw.kind is :pinhole)
+  var filled = copy erased
+  for pinhole in pinholes {
+    opacity = erased.opacities_around(pinhole).min() else panic("a pinhole is enclosed")
+    for at in pinhole.places { filled.pixels[at] = opacity }
+  }
+
+  (filled, (specks + pinholes).map(spot => spot.flaw))
+}
+
+fn Picture.opacities_around(self, pinhole: Spot) -> List<u8> {
+  own = Set.of(pinhole.places)
+  var around = List<u8>()
+  for at in pinhole.places {
+    for middle in [at - @width, at, at + @width] {
+      for near in middle - 1..=middle + 1 {
+        if not own.has(near) { around.push(@pixels[near]) }
+      }
+    }
+  }
+
+  around
+}
+
 // Measures each connected area of pixels that pass a test, by flooding it.
 fn Picture.flood_each(self, kind: FlawKind, passes: fn(u8) -> Bool) -> List<Spot> {
   var found = List<Spot>(), is_waiting = @pixels.map(opacity => passes(opacity))

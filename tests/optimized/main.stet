@@ -40,8 +40,15 @@ fn main() {
   share_between_callers(shadow)
 
   // This area doesn't fit in 32 bits.
-  areas = Mask.filled(70_000, 70_000, 255).specks(Int.max_value()).map(speck => speck.area)
+  huge = Mask.filled(70_000, 70_000, 255)
+  areas = huge.specks(Int.max_value()).map(speck => speck.area)
   if areas != [4_900_000_000] { fail Mismatch { picture: "a huge mask", call: "specks" } }
+
+  cleaned = huge.clean(Int.max_value(), Int.max_value())
+  if cleaned.mask.bounds() is not none or huge.select(cleaned.flaws) != huge {
+    fail Mismatch { picture: "a huge mask", call: "clean" }
+  }
+
   Console.print("The package agrees with the plain version.")
 }
 
