@@ -1,7 +1,7 @@
 // Times each call on a 24-megapixel product, and on masks that are unusual or tiny. bench/batch
 // times a service's whole job.
 
-import cutout { Blend, Mask, Rect }
+import cutout { Blend, Cutoffs, Mask, Rect }
 import random
 import ./scenes { Canvas }
 
@@ -55,6 +55,14 @@ fn time_calls(title: Str, canvas: Canvas, other_canvas: Canvas) {
   time("crop", () => sample(mask.crop(Rect { x: 1, y: 1, width: width - 1, height: height - 1 })))
   time("flaws below 25", () => mask.flaws(smaller_than: 25).size)
   time("flaws below 500", () => mask.flaws(smaller_than: 500).size)
+
+  cutoffs = Cutoffs(clear: 2, solid: 253)
+  flaws = mask.flaws(25, cutoffs)
+  time("flaws at cutoffs", () => mask.flaws(25, cutoffs).size)
+  time("select", () => sample(mask.select(flaws, cutoffs)))
+  time("clean below 25", () => mask.clean(25, 25, cutoffs, least_strength: 64).flaws.size)
+  time("clean below 500", () => mask.clean(500, 500, cutoffs, least_strength: 64).flaws.size)
+
   time("to_bytes", () => mask.to_bytes().size)
   time("from_bytes", () => sample(Mask.from_bytes(saved)))
 }

@@ -1,10 +1,16 @@
 // Takes one mask from packing to delivery.
 
-import cutout { Mask }
+import cutout { Cleaned, Cutoffs, Mask }
 import ./sample
 
 const width = 1200
 const height = 800
+
+// The cutoffs see through haze. That breaks off the faint tips of hairs, which the least strength
+// keeps from being erased.
+const flaw_size = 25
+const cutoffs = Cutoffs(clear: 2, solid: 253)
+const least_strength: u8 = 64
 
 fn main() {
   pixels = sample.pompom(width, height, seed: 1)
@@ -12,15 +18,20 @@ fn main() {
   usage = mask.usage()
   Console.print("Packed {usage.uniform_tiles} uniform tiles and {usage.mixed_tiles} mixed ones.")
 
-  for flaw in mask.flaws(smaller_than: 5) {
-    Console.print(
-      "  A {flaw.kind} of {flaw.area.with_noun("pixel", "pixels")} at {flaw.x}, {flaw.y}"
-    )
+  cleaned = clean(mask)
+  for flaw in cleaned.flaws {
+    size = flaw.area.with_noun("pixel", "pixels")
+    Console.print("  Mended a {flaw.kind} of {size} at {flaw.x}, {flaw.y}")
   }
 
-  cleaned = erase_specks(mask, smaller_than: 5)
-  trimmed = cleaned.trim() else panic("the sample isn't blank")
-  Console.print("With the specks erased, it trims to {trimmed.rect}:")
+  // What was too faint to mend may be hair, so it's left for a retoucher to look at.
+  faint = cleaned.mask.flaws(flaw_size, cutoffs)
+  if cleaned.mask.select(faint, cutoffs).bounds() is some(rect) {
+    Console.print("  Left {faint.size.with_noun("faint flaw", "faint flaws")} in {rect}")
+  }
+
+  trimmed = cleaned.mask.trim() else panic("the sample isn't blank")
+  Console.print("Once it's cleaned, it trims to {trimmed.rect}:")
   print_preview(trimmed.mask)
 
   saved = trimmed.mask.to_bytes()
@@ -30,24 +41,13 @@ fn main() {
   Console.print("They read back exactly: {Mask.from_bytes(saved) == trimmed.mask}")
 }
 
-// A retoucher's eraser is just another mask.
-fn erase_specks(mask: Mask, smaller_than: Int) -> Mask {
-  var strokes = List.filled(mask.width * mask.height, u8(0))
-
-  // Part of the product may lie within a speck's bounds, so this follows the speck's own pixels.
-  var waiting = mask.specks(smaller_than).map(speck => (speck.x, speck.y))
-  while waiting.pop() is some((x, y)) {
-    opacity = mask.opacity_at(x, y) else continue
-    edit stroke = strokes[y * mask.width + x]
-    if opacity == 0 or stroke == 255 { continue }
-
-    stroke = 255
-    for near_y in y - 1..=y + 1 {
-      for near_x in x - 1..=x + 1 { waiting.push((near_x, near_y)) }
-    }
-  }
-
-  mask.combine(Mask.from_pixels(mask.width, mask.height, strokes), :subtract)
+fn clean(mask: Mask) -> Cleaned {
+  mask.clean(
+    specks_smaller_than: flaw_size,
+    pinholes_smaller_than: flaw_size,
+    cutoffs: cutoffs,
+    least_strength: least_strength,
+  )
 }
 
 // Prints a character for each block of pixels, which is darker if the block is more opaque.

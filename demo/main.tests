@@ -8,6 +8,16 @@ test "the demo finds the flaws that its sample was given" {
   expect found == [(:speck, 4, 63, 63), (:speck, 1, 360, 370), (:pinhole, 3, 200, 200)]
 }
 
+test "the demo mends those flaws even in haze, and spares a hair's tip" {
+  haze = Mask.filled(400, 400, u8(each(0, 1, 2)))
+  mask = Mask.from_pixels(400, 400, sample.pompom(400, 400, seed: 1)).combine(haze, :union)
+  cleaned = clean(mask)
+  mended = cleaned.flaws.map(flaw => (flaw.kind, flaw.area, flaw.x, flaw.y))
+
+  expect mended == [(:speck, 4, 63, 63), (:speck, 1, 360, 370), (:pinhole, 3, 200, 200)]
+  expect cleaned.mask.flaws(flaw_size, cutoffs).map(tip => (tip.area, tip.strength)) == [(3, 30)]
+}
+
 fn drawn(lines: [Str]) -> Mask {
   pixels = lines.join("").bytes.map(mark => if mark == '#' { u8(255) } else { u8(0) })
   Mask.from_pixels(lines[0].size, lines.size, pixels)
@@ -21,7 +31,7 @@ test "erasing a speck spares a hair that reaches into its bounds" {
     "...#....",
   ])
 
-  expect erase_specks(mask, smaller_than: 5).bounds()
+  expect mask.clean(5, 5, cutoffs, least_strength).mask.bounds()
     == cutout.Rect { x: 3, y: 0, width: 5, height: 1 }
 }
 
@@ -31,6 +41,6 @@ test "erasing removes the specks, and leaves every larger area whole" (seed: u32
   mask = Mask.from_pixels(dust.width, dust.height, dust.pixels)
   smaller_than = rng.below(60)
 
-  expect erase_specks(mask, smaller_than).specks(Int.max_value())
+  expect mask.clean(smaller_than, 0).mask.specks(Int.max_value())
     == mask.specks(Int.max_value()).filter(piece => piece.area >= smaller_than)
 }

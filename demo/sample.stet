@@ -32,9 +32,15 @@ pub fn pompom(width: Int, height: Int, seed: Int) -> List<u8> {
     }
   }
 
+  // One more hair points right, and all but vanishes just before its faint tip.
+  root = height / 2 * width + width / 2 + min(width, height) * 3 / 10 - 2
+  tip = root + min(width, height) / 10
+  for edit opacity in pixels[root..tip] { opacity = max(opacity, 90) }
+  pixels[tip..][..4].copy_from([2, 30, 20, 10])
+
   // The first speck lies where four tiles meet.
   for y in 63..65 { pixels[y * width + 63..][..2].fill(255) }
-  pixels[(height - 30) * width + width - 40] = 3
+  pixels[(height - 30) * width + width - 40] = 160
   pixels[height / 2 * width + width / 2..][..3].fill(0)
   pixels
 }
