@@ -11,37 +11,156 @@ spec fn Mask.search(self, sieve: Sieve, limit: Int) -> Search {
   Search { field: @field(sieve), is_for_gaps: sieve.kind is :pinhole, limit }
 }
 
-// Dust can make millions of shapes, so each core sifts this many at a time.
-const batch_size = 4096
+spec fn Mask.matches(self, query: Query, flaw: Flaw) -> Bool {
+  @has_flaw(flaw, query.sieve.cutoffs)
+    and flaw.kind == query.sieve.kind
+    and flaw.is_small_and_strong(query.smaller_than, query.least_strength)
+}
+
+spec fn Findings.has_pieces_in(self, field: Field) -> Bool {
+  @pieces.size == @flaws.size
+    and every at in 0..@flaws.size { make_up_area(@pieces[at], field, @flaws[at].first()) }
+}
+
+// Says that just the matching flaws were found.
+spec fn Mask.has_answer(self, query: Query, found: Findings) -> Bool {
+  flaws_are_in_order(found.flaws)
+    and (not query.wants_pieces or found.has_pieces_in(@field(query.sieve)))
+    and every flaw: Flaw { found.flaws.has(flaw) == @matches(query, flaw) }
+}
 
 fn Mask.find(self, query: Query) -> Findings {
   claim never panics
-  claim flaws_are_in_order(result.flaws)
-  claim every flaw: Flaw {
-    result.flaws.has(flaw)
-      == (@has_flaw(flaw, query.sieve.cutoffs)
-        and flaw.kind == query.sieve.kind
-        and flaw.is_small_and_strong(query.smaller_than, query.least_strength))
+  claim @has_answer(query, result)
+
+  if query.smaller_than > floods.max_limit { return @find_by_labeling(query) }
+  if query.smaller_than > 1 { return @find_by_flooding(query) }
+
+  prove every flaw: Flaw {
+    if @matches(query, flaw) { query.smaller_than > 1 }
+  } by {
+    flaw_is_wanted(self, query, flaw)
   }
 
-  Query { sieve, smaller_than, .. } = query
-  if smaller_than <= 1 { return Findings {} }
-  if smaller_than <= floods.max_limit {
-    return joined(
-      parallel.filled_by(@bands.size, row => @sift(query, @flood_band(sieve, row, smaller_than)))
-    )
-  }
-
-  shapes = @label_regions(sieve, smaller_than).shapes()
-  joined(parallel.filled_by(shapes.size.ceil_div(batch_size), batch => {
-    @sift(query, shapes[batch * batch_size..].first_items(batch_size))
-  }))
+  Findings {}
 }
 
-fn joined(take batches: List<Findings>) -> Findings {
+fn Mask.find_by_flooding(self, query: Query) -> Findings {
+  proved require 1 < query.smaller_than <= floods.max_limit
+  claim never panics
+  claim @has_answer(query, result)
+
+  by_band = parallel.filled_by(@bands.size, row => @find_in_band(query, row))
+  prove every flaw: Flaw {
+    if @matches(query, flaw) {
+      0 <= flaw.y < by_band.size * tile_size and by_band[flaw.y / tile_size].flaws.has(flaw)
+    }
+  } by {
+    flaw_is_wanted(self, query, flaw)
+  }
+
+  prove every row, batch in by_band {
+    every flaw in batch.flaws { 0 <= flaw.y - row * tile_size < tile_size }
+  }
+
+  joined(by_band, proof_only(@field(query.sieve)))
+}
+
+// Finds the flaws that start in a band.
+fn Mask.find_in_band(self, query: Query, row: Int) -> Findings {
+  proved require 1 < query.smaller_than <= floods.max_limit, 0 <= row < @bands.size
+  claim never panics
+  claim flaws_are_in_order(result.flaws)
+  claim if query.wants_pieces { result.has_pieces_in(@field(query.sieve)) }
+  claim every flaw: Flaw {
+    result.flaws.has(flaw) == (@matches(query, flaw) and 0 <= flaw.y - row * tile_size < tile_size)
+  }
+
+  prove every flaw: Flaw {
+    if @matches(query, flaw) { @search(query.sieve, query.smaller_than).wants(flaw.first()) }
+  } by {
+    flaw_is_wanted(self, query, flaw)
+  }
+
+  @sift(query, @flood_band(query.sieve, row, query.smaller_than))
+}
+
+// Dust can make millions of shapes, so each core sifts this many at a time.
+const batch_size = 4096
+
+fn Mask.find_by_labeling(self, query: Query) -> Findings {
+  claim never panics
+  claim @has_answer(query, result)
+
+  shapes = @label_regions(query.sieve, query.smaller_than).shapes()
+  prove every flaw: Flaw {
+    if @matches(query, flaw) { any_starts_at(shapes, flaw.first()) }
+  }
+
+  batches = parallel.filled_by(
+    shapes.size.ceil_div(batch_size),
+    number => @sift_batch(query, shapes, number),
+  )
+  prove every flaw: Flaw {
+    every at in 0..shapes.size {
+      if @matches(query, flaw) and shapes[at].region.first() == flaw.first() {
+        batches[at / batch_size].flaws.has(flaw)
+      }
+    }
+  }
+
+  joined(batches, proof_only(@field(query.sieve)))
+}
+
+spec fn Mask.can_sift(self, query: Query, shapes: [Shape]) -> Bool {
+  are_in_reading_order(shapes) and every shape in shapes {
+    shape.is_area_in(@field(query.sieve)) and shape.region.area < query.smaller_than
+  }
+}
+
+fn Mask.sift_batch(self, query: Query, shapes: [Shape], number: Int) -> Findings {
+  proved require @can_sift(query, shapes), 0 <= number * batch_size < shapes.size
+  claim never panics
+  claim flaws_are_in_order(result.flaws)
+  claim if query.wants_pieces { result.has_pieces_in(@field(query.sieve)) }
+  claim every flaw: Flaw {
+    result.flaws.has(flaw)
+      == (@matches(query, flaw) and any at in 0..shapes.size {
+        at / batch_size == number and shapes[at].region.first() == flaw.first()
+      })
+  }
+
+  start = number * batch_size
+  @sift(query, shapes[start..min(start + batch_size, shapes.size)])
+}
+
+// Joins lists of one kind of flaw, each of which comes after the last in reading order.
+fn joined(take batches: List<Findings>, _field: ProofOnly<Field>) -> Findings {
+  spec all = old batches
+  proved require every batch in batches { flaws_are_in_order(batch.flaws) }
+  proved require every later in 0..batches.size {
+    every earlier in 0..later { come_before(batches[earlier].flaws, batches[later].flaws) }
+  }
+
+  claim never panics
+  claim flaws_are_in_order(result.flaws)
+  claim every flaw: Flaw {
+    result.flaws.has(flaw) == any batch in all { batch.flaws.has(flaw) }
+  }
+
+  claim if every batch in all { batch.has_pieces_in(_field) } { result.has_pieces_in(_field) }
+
   var found = Findings {}
   found.flaws.reserve(batches.sum(batch => batch.flaws.size))
-  for batch in take batches {
+  for at, batch in take batches {
+    invariant flaws_are_in_order(found.flaws)
+    invariant every later in at..all.size { come_before(found.flaws, all[later].flaws) }
+    invariant every flaw: Flaw {
+      found.flaws.has(flaw) == any done in 0..at { all[done].flaws.has(flaw) }
+    }
+
+    invariant if every other in all { other.has_pieces_in(_field) } { found.has_pieces_in(_field) }
+
     found.flaws.append(batch.flaws)
     found.pieces.append(batch.pieces)
   }
@@ -49,34 +168,93 @@ fn joined(take batches: List<Findings>) -> Findings {
   found
 }
 
+spec fn come_before(earlier: [Flaw], later: [Flaw]) -> Bool {
+  every a in earlier {
+    every b in later { a.kind == b.kind and a.first().is_before(b.first()) }
+  }
+}
+
 // Keeps the shapes that are flaws, and are strong enough.
 simd fn Mask.sift(self, query: Query, shapes: [Shape]) -> Findings {
+  spec field = @field(query.sieve)
+  proved require @can_sift(query, shapes)
+  claim never panics
+  claim flaws_are_in_order(result.flaws)
+  claim if query.wants_pieces { result.has_pieces_in(field) }
+  claim every flaw: Flaw {
+    result.flaws.has(flaw) == (@matches(query, flaw) and any_starts_at(shapes, flaw.first()))
+  }
+
   var found = Findings {}
   found.flaws.reserve(shapes.size)
-  for shape in shapes {
-    flaw = @flaw_of(query.sieve.kind, shape) else continue
+  for at, shape in shapes {
+    invariant flaws_are_in_order(found.flaws)
+    invariant if query.wants_pieces { found.has_pieces_in(field) }
+    invariant if at < shapes.size {
+      every flaw in found.flaws {
+        flaw.kind == query.sieve.kind and flaw.first().is_before(shapes[at].region.first())
+      }
+    }
+
+    invariant every flaw: Flaw {
+      found.flaws.has(flaw)
+        == (@matches(query, flaw)
+          and any done in 0..at { shapes[done].region.first() == flaw.first() })
+    }
+
+    flaw = @flaw_of(query.sieve, shape) else continue
     if flaw.strength < query.least_strength { continue }
 
     found.flaws.push(flaw)
-    if query.wants_pieces { found.pieces.push(shape.pieces()) }
+    if query.wants_pieces { found.pieces.push(shape.pieces(proof_only(field))) }
   }
 
   found
 }
 
 // Returns none for a gap that reaches the border.
-inline fn Mask.flaw_of(self, kind: FlawKind, shape: Shape) -> Flaw? {
+inline fn Mask.flaw_of(self, sieve: Sieve, shape: Shape) -> Flaw? {
+  proved require shape.is_area_in(@field(sieve))
+  claim never panics
+  claim if result is some(flaw) {
+    @has_flaw(flaw, sieve.cutoffs)
+      and flaw.kind == sieve.kind
+      and flaw.first() == shape.region.first()
+  }
+
+  claim every flaw: Flaw {
+    if @has_flaw(flaw, sieve.cutoffs)
+        and flaw.kind == sieve.kind
+        and flaw.first() == shape.region.first() {
+      result == flaw
+    }
+  }
+
   Region { area, first_x, left, top, right, bottom } = shape.region
   reaches_border = left == 0 or top == 0 or right == @width or bottom == @height
-  if kind is :pinhole and reaches_border { return none }
+  prove shape.region.is_area_in(@field(sieve))
+  prove reaches_border != @field(sieve).encloses(shape.region.first())
+  if sieve.kind is :pinhole and reaches_border { return none }
 
   bounds = Rect { x: left, y: top, width: right - left, height: bottom - top }
-  Flaw { kind, area, x: first_x, y: top, bounds, strength: @strength_of(kind, shape) }
+  Flaw { kind: sieve.kind, area, x: first_x, y: top, bounds, strength: @strength_of(sieve, shape) }
 }
 
-inline fn Mask.strength_of(self, kind: FlawKind, shape: Shape) -> u8 {
-  gauge: Gauge = if kind is :speck { :opacity } else { :transparency(0) }
-  if shape.region.area > 1 { return @peak(gauge, shape.runs) }
+inline fn Mask.strength_of(self, sieve: Sieve, shape: Shape) -> u8 {
+  spec field = @field(sieve)
+  spec first = shape.region.first()
+  proved require shape.is_area_in(field)
+  claim never panics
+  claim @has_strength(sieve.kind, field.area_of(first), result)
+
+  gauge: Gauge = if sieve.kind is :speck { :opacity } else { :transparency(0) }
+  prove every p: Point { @reading_at(gauge, p) == @strength_at(sieve.kind, p) }
+  proof regions.lone_pixel_is_its_bounds(shape.region, field)
+  prove field.area_of(first).has(first)
+  if shape.region.area > 1 {
+    proof regions.pieces_are_inside(shape.runs, field, first)
+    return @peak(gauge, shape.runs)
+  }
 
   (x, y) = (Int(shape.region.first_x), Int(shape.region.top))
   gauge.reading(@tile(x / tile_size, y / tile_size).opacity_at(x % tile_size, y % tile_size))

@@ -11,6 +11,8 @@ pub type FlawKind =
 // greatest opacity, or 255 minus a pinhole's least.
 pub data Flaw { kind: FlawKind, area: Int, x: Int, y: Int, bounds: Rect, strength: u8 }
 
+inline spec fn Flaw.first(self) -> Point { point(@x, @y) }
+
 // The pixels that could be part of this kind of flaw.
 spec fn Mask.field(self, sieve: Sieve) -> Field {
   opaque

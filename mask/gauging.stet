@@ -14,10 +14,32 @@ inline fn Gauge.reading(self, opacity: u8) -> u8 {
   }
 }
 
+spec fn Mask.reading_at(self, gauge: Gauge, p: Point) -> u8 {
+  opaque
+
+  gauge.reading(@pixel(p.x, p.y))
+}
+
 // Returns the greatest reading in the pieces.
-simd fn Mask.peak(self, gauge: Gauge, pieces: [Piece]) -> u8 {
+simd fn Mask.peak(self, gauge: Gauge, area: [Piece]) -> u8 {
+  proved require every piece in area { piece.is_within(@width, @height) }
+  claim never panics
+  claim every p: Point {
+    if any_covers(area, p) { @reading_at(gauge, p) <= result }
+  }
+
+  claim result == 0 or any p: Point { any_covers(area, p) and @reading_at(gauge, p) == result }
+
   var peak = u8(0)
-  for piece in pieces {
+  for at, piece in area {
+    invariant every done in 0..at {
+      every p: Point {
+        if area[done].covers(p) { @reading_at(gauge, p) <= peak }
+      }
+    }
+
+    invariant peak == 0 or any p: Point { any_covers(area, p) and @reading_at(gauge, p) == peak }
+
     peak = max(peak, @peak_in_piece(gauge, piece))
     if peak == 255 { break }
   }
@@ -26,24 +48,86 @@ simd fn Mask.peak(self, gauge: Gauge, pieces: [Piece]) -> u8 {
 }
 
 inline fn Mask.peak_in_piece(self, gauge: Gauge, piece: Piece) -> u8 {
+  proved require piece.is_within(@width, @height)
+  claim never panics
+  claim every p: Point {
+    if piece.covers(p) { @reading_at(gauge, p) <= result }
+  }
+
+  claim result == 0 or any p: Point { piece.covers(p) and @reading_at(gauge, p) == result }
+
   var peak = u8(0)
   for row in Int(piece.top) / tile_size..Int(piece.bottom).ceil_div(tile_size) {
+    invariant every p: Point {
+      if piece.covers(p) and p.y < row * tile_size { @reading_at(gauge, p) <= peak }
+    }
+
+    invariant peak == 0 or any p: Point { piece.covers(p) and @reading_at(gauge, p) == peak }
+
     for column in Int(piece.left) / tile_size..Int(piece.right).ceil_div(tile_size) {
-      peak = max(peak, peak_in_tile(gauge, @tile(column, row), piece.window_in(column, row)))
+      invariant every p: Point {
+        is_done =
+          p.y < row * tile_size or (p.y < (row + 1) * tile_size and p.x < column * tile_size)
+        if piece.covers(p) and is_done { @reading_at(gauge, p) <= peak }
+      }
+
+      invariant peak == 0 or any p: Point { piece.covers(p) and @reading_at(gauge, p) == peak }
+
+      peak = max(peak, @peak_in_tile(gauge, piece, column, row))
     }
   }
 
   peak
 }
 
-inline fn peak_in_tile(gauge: Gauge, tile: Tile, window: Window) -> u8 {
-  if tile is :uniform(opacity) { return gauge.reading(opacity) }
+inline fn Mask.peak_in_tile(self, gauge: Gauge, piece: Piece, column: Int, row: Int) -> u8 {
+  proved require piece.is_within(@width, @height), piece.meets_column(column), piece.meets_row(row)
+  claim never panics
+  claim every p: Point {
+    if piece.covers(p) and is_in_tile(p, column, row) { @reading_at(gauge, p) <= result }
+  }
+
+  claim result == 0 or any p: Point { piece.covers(p) and @reading_at(gauge, p) == result }
+
+  proof tile_has_its_readings(self, gauge, column, row)
+  peak_in_window(gauge, @tile(column, row), piece.window_in(column, row))
+}
+
+inline fn peak_in_window(gauge: Gauge, tile: Tile, window: Window) -> u8 {
+  proved require tile.is_readable()
+  claim never panics
+  claim is_peak(result, gauge, tile.content(), window, window.bottom)
+
+  if tile is :uniform(opacity) {
+    prove tile.pixel(window.left, window.top) == opacity
+    return gauge.reading(opacity)
+  }
 
   var peak = u8(0)
   for y in window.top..window.bottom {
-    row = tile.row(y)
-    for x in window.left..window.right { peak = max(peak, gauge.reading(row[x])) }
+    invariant is_peak(peak, gauge, tile.content(), window, y)
+
+    peak = max(peak, peak_in_row(gauge, tile.row(y), window))
   }
 
+  peak
+}
+
+// Says that it's the greatest reading in a window's rows above `bottom`.
+spec fn is_peak(peak: u8, gauge: Gauge, tile: Content, window: Window, bottom: Int) -> Bool {
+  (every y in window.top..bottom {
+    every x in window.left..window.right { gauge.reading(tile.pixel(x, y)) <= peak }
+  })
+    and (peak == 0 or any y in window.top..bottom {
+      any x in window.left..window.right { gauge.reading(tile.pixel(x, y)) == peak }
+    })
+}
+
+inline fn peak_in_row(gauge: Gauge, row: Row, window: Window) -> u8 {
+  claim every x in window.left..window.right { gauge.reading(row[x]) <= result }
+  claim result == 0 or any x in window.left..window.right { gauge.reading(row[x]) == result }
+
+  var peak = u8(0)
+  for x in window.left..window.right { peak = max(peak, gauge.reading(row[x])) }
   peak
 }

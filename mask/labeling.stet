@@ -11,7 +11,7 @@ simd fn Mask.label_regions(self, sieve: Sieve, limit: Int) -> Finder {
   var candidates = List<Candidates>()
   var edges = List<u32>()
   for row in 0..@bands.size {
-    invariant finder.has_read(field, min(row * tile_size, @height))
+    invariant finder.limit == limit and finder.has_read(field, min(row * tile_size, @height))
 
     top = row * tile_size
     height = @extent(0, row).height
@@ -21,7 +21,7 @@ simd fn Mask.label_regions(self, sieve: Sieve, limit: Int) -> Finder {
     var y = 0
     while y < height {
       invariant 0 <= y <= height and (step == 1 or y == 0 or y == height)
-      invariant finder.has_read(field, top + y)
+      invariant finder.limit == limit and finder.has_read(field, top + y)
 
       find_edges(candidates, y, @width, proof_only(field), top, edit edges)
       finder.add_strip(edges, u32(top + y), u32(top + y + step))

@@ -233,3 +233,34 @@ pub proof fn uniform_pixels_make_uniform_tile(mask: Mask, id: TileId) {
   (tile, extent) = (mask.bands[id.row].content(id.column), mask.extent(id.column, id.row))
   prove tile.is_sound(extent.width, extent.height)
 }
+
+proof fn tile_has_its_readings(mask: Mask, gauge: Gauge, column: Int, row: Int) {
+  spec (left, top) = (column * tile_size, row * tile_size)
+
+  require mask.frame().has_tile(column, row)
+
+  claim every y in 0..tile_size {
+    every x in 0..tile_size {
+      gauge.reading(mask.bands[row].content(column).pixel(x, y))
+        == mask.reading_at(gauge, point(left + x, top + y))
+    }
+  }
+
+  claim every p: Point {
+    if is_in_tile(p, column, row) {
+      mask.reading_at(gauge, p)
+        == gauge.reading(mask.bands[row].content(column).pixel(p.x - left, p.y - top))
+    }
+  }
+
+  tile_has_its_pixels(mask, column, row)
+}
+
+proof fn flaw_is_wanted(mask: Mask, query: Query, flaw: Flaw) {
+  require mask.matches(query, flaw)
+  claim mask.search(query.sieve, query.smaller_than).wants(flaw.first())
+  claim query.smaller_than > 1 and 0 <= flaw.y < mask.bands.size * tile_size
+
+  unfold mask.has_flaw(flaw, query.sieve.cutoffs)
+  fields.lone_pixel_is_all(mask.field(query.sieve).area_of(flaw.first()), flaw.first())
+}

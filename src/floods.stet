@@ -6,7 +6,7 @@ part proofs/floods
 
 import masks
 import ./fields { Field, Point, point }
-import ./pieces { Piece, any_covers }
+import ./pieces { Piece, any_covers, is_in_range }
 import ./planes { Plane, ones_above }
 import ./regions { Region, Shape, any_starts_at }
 import ./rows { ones_below, size }
@@ -407,20 +407,21 @@ inline fn flood(view: View, limit: Limit, search: ProofOnly<Search>) -> Shape? {
 
 // Returns a piece for each run of a flood's pixels.
 inline fn View.runs_in(self, flooded: Flooded, height: Int) -> List<Piece> {
+  proved require 1 <= height < max_limit
+  proved require every at in 1..height + 1 { is_in_range(flooded[at], @x - reach, @y + at - 1) }
+  proved require 0 <= @x < 1 << 31, 0 <= @y < 1 << 31
+  claim never panics
+  claim every p: Point {
+    any_covers(result, p) == (is_flooded(flooded, @seed(), p) and @y <= p.y < @y + height)
+  }
+
   var runs = List<Piece>()
   for at in 1..height + 1 {
-    var bits = flooded[at]
-    while bits != 0 {
-      rest = rows.without_first_run(bits)
-      runs.push(Piece {
-        left: u32(@x - reach + bits.trailing_zeros()),
-        top: u32(@y + at - 1),
-        right: u32(@x - reach + (bits ^ rest).bit_width()),
-        bottom: u32(@y + at),
-      })
-
-      bits = rest
+    invariant every p: Point {
+      any_covers(runs, p) == (is_flooded(flooded, @seed(), p) and @y <= p.y < @y + at - 1)
     }
+
+    pieces.add_runs(edit runs, flooded[at], @x - reach, @y + at - 1)
   }
 
   runs

@@ -1,7 +1,8 @@
 // A piece is a rectangle of pixels. A flaw's own pixels are kept as a list of those, which is short
 // even if the flaw has wide bounds or covers many uniform tiles.
 
-import ./fields { Point }
+import ./fields { Point, point }
+import ./rows
 import ./tiles { Window, size }
 
 // `right` and `bottom` are just past the piece.
@@ -19,13 +20,67 @@ pub inline fn Piece.with_neighbors(self) -> Piece {
   Piece { left: @left - 1, top: @top - 1, right: @right + 1, bottom: @bottom + 1 }
 }
 
-// Returns the part of a tile that the piece covers. There has to be some.
+pub inline spec fn Piece.is_within(self, width: Int, height: Int) -> Bool {
+  @right <= width and @bottom <= height
+}
+
+pub inline spec fn Piece.meets_column(self, column: Int) -> Bool {
+  @left < column * size + size and column * size < @right
+}
+
+pub inline spec fn Piece.meets_row(self, row: Int) -> Bool {
+  @top < row * size + size and row * size < @bottom
+}
+
+// Returns the part of a tile that the piece covers.
 pub inline fn Piece.window_in(self, column: Int, row: Int) -> Window {
+  proved require @meets_column(column), @meets_row(row)
+  claim never panics
+
   (x, y) = (column * size, row * size)
   Window {
     left: max(@left - x, 0),
     top: max(@top - y, 0),
     right: min(@right - x, size),
     bottom: min(@bottom - y, size),
+  }
+}
+
+// Says that a row of bits, whose lowest is at `left` and `y`, has no pixel that a mask couldn't.
+pub spec fn is_in_range(bits: u64, left: Int, y: Int) -> Bool {
+  every k in 0..size {
+    if has_bit(bits, k) { 0 <= left + k < 1 << 31 and 0 <= y < 1 << 31 }
+  }
+}
+
+// Adds a piece for each run in such a row.
+pub inline fn add_runs(edit runs: List<Piece>, bits: u64, left: Int, y: Int) {
+  proved require is_in_range(bits, left, y)
+  claim never panics
+  claim every p: Point {
+    any_covers(runs, p) == (any_covers(old runs, p) or (p.y == y and has_bit(bits, p.x - left)))
+  }
+
+  var waiting = bits
+  while waiting != 0 {
+    invariant every k in 0..size {
+      if has_bit(waiting, k) { has_bit(bits, k) }
+    }
+
+    invariant every p: Point {
+      any_covers(runs, p)
+        == (any_covers(old runs, p)
+          or (p.y == y and has_bit(bits, p.x - left) and not has_bit(waiting, p.x - left)))
+    }
+
+    decreases waiting
+
+    (start, end) = rows.take_first_run(edit waiting)
+    runs.push(Piece {
+      left: u32(left + start),
+      top: u32(y),
+      right: u32(left + end),
+      bottom: u32(y + 1),
+    })
   }
 }

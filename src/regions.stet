@@ -36,7 +36,12 @@ pub spec fn Shape.is_area_in(self, field: Field) -> Bool {
   @region.is_area_in(field) and (@region.area == 1 or make_up_area(@runs, field, @region.first()))
 }
 
-pub fn Shape.pieces(self) -> List<Piece> {
+pub fn Shape.pieces(self, _field: ProofOnly<Field>) -> List<Piece> {
+  proved require @is_area_in(_field)
+  claim never panics
+  claim make_up_area(result, _field, @region.first())
+
+  proof lone_pixel_is_its_bounds(@region, _field)
   Region { area, left, top, right, bottom, .. } = @region
   if area == 1 { [Piece { left, top, right, bottom }] } else { @runs }
 }
@@ -62,6 +67,7 @@ pub spec fn Finder.has_read(self, field: Field, height: Int) -> Bool {
   identical(@forest.owners.field, field)
     and @forest.has_swept(height, height, 0)
     and @forest.has_runs(@above, height - 1, field.width)
+    and @forest.has_kept(@kept, @limit)
 }
 
 // The field is only for the proof. Its pixels have to be passed to `add_strip`.
@@ -111,6 +117,7 @@ pub fn Finder.add_strip(edit self, edges: [u32], top: u32, bottom: u32) {
     invariant @spare.size == number and identical(@forest.owners.field, field)
     invariant number == 0 or done == edges[2 * number - 1]
     invariant @forest.has_swept(top, bottom, done)
+    invariant @limit == old @limit and @forest.has_kept(@kept, @limit)
 
     // The labels of the runs above still lead to their regions, however those have merged.
     invariant @forest.has_runs(@above, top - 1, field.width)
@@ -125,9 +132,9 @@ pub fn Finder.add_strip(edit self, edges: [u32], top: u32, bottom: u32) {
     label = @forest.add_run(piece, @above, edit next)
     proof runs_stay(before, @forest, @spare, bottom - 1, gap_start(@spare, number))
     @spare.push(Run { start, end, label })
-    if @forest.labels[label].region.area < @limit {
-      @kept.push(LabeledPiece { piece: Piece { left: start, top, right: end, bottom }, label })
-    }
+    run = LabeledPiece { piece: Piece { left: start, top, right: end, bottom }, label }
+    proof run_is_kept(before, @forest, @kept, run, @limit)
+    if @forest.labels[label].region.area < @limit { @kept.push(run) }
   }
 
   swap(edit @above, edit @spare)
@@ -161,36 +168,113 @@ pub fn Finder.shapes(self) -> List<Shape> {
     }
   }
 
-  prove every at, label in @forest.labels {
-    if label.parent == at { label.region.is_area_in(field) }
-  } by {
-    root_is_area(@forest, at)
-  }
-
-  // `places` says which of the shapes gets each label's runs. A label's parent comes before it.
-  var found = List<Shape>(), places = List.filled(@forest.labels.size, no_place)
-  for at, label in @forest.labels {
-    if label.parent != at {
-      places[at] = places[label.parent]
-    } else if label.region.area < @limit {
-      if label.region.area > 1 { places[at] = found.size }
-      found.push(Shape { region: label.region, runs: [] })
-    }
-  }
-
-  for LabeledPiece { piece, label } in @kept {
-    if places[label] != no_place { found[places[label]].runs.push(piece) }
+  var places = List.filled(@forest.labels.size, no_place)
+  var found = @forest.bare_shapes(@limit, edit places)
+  spec bare = found
+  deal_runs(@kept, places, edit found)
+  prove every at in 0..found.size { found[at].is_area_in(field) } by {
+    runs_make_up_region(@forest, @kept, @limit, found[at])
   }
 
   prove every p: Point {
-    if field.area_of(p).starts_at(p) and field.area_of(p).size() < @limit {
-      any_starts_at(found, p)
-    }
+    if field.area_of(p).starts_at(p) and field.area_of(p).size() < @limit { any_starts_at(bare, p) }
   } by {
     area_has_root(@forest, p)
   }
 
   found
+}
+
+inline spec fn Forest.owner_of(self, shape: Shape) -> Int { @owners.of_pixel(shape.region.first()) }
+
+spec fn Forest.has_region_of(self, shape: Shape) -> Bool {
+  @is_root(@owner_of(shape)) and @labels[@owner_of(shape)].region == shape.region
+}
+
+// Says that `place` is that of the shape which gets a label's runs, if any does.
+spec fn Forest.has_place(self, label: Int, place: Int, found: [Shape]) -> Bool {
+  require 0 <= label < @labels.size
+
+  no_place <= place < found.size and every at in 0..found.size {
+    (place == at) == (found[at].region.area > 1 and @owner_of(found[at]) == @root_of(label))
+  }
+}
+
+// Lists the shapes that are below the limit, with no runs yet, and fills in each label's place.
+fn Forest.bare_shapes(self, limit: Int, edit places: [Int]) -> List<Shape> {
+  proved require places.size == @labels.size, every place in places { place == no_place }
+  claim never panics
+  claim are_in_reading_order(result)
+  claim every shape in result {
+    @has_region_of(shape) and shape.region.area < limit and shape.runs.size == 0
+  }
+
+  claim every at in 0..@labels.size { @has_place(at, places[at], result) }
+  claim every at, label in @labels {
+    if label.parent == at and label.region.area < limit {
+      any_starts_at(result, label.region.first())
+    }
+  }
+
+  var found = List<Shape>()
+  for at, label in @labels {
+    invariant are_in_reading_order(found)
+    invariant every shape in found {
+      @has_region_of(shape) and shape.region.area < limit and shape.runs.size == 0
+    }
+
+    invariant every shape in found { @owner_of(shape) < at }
+    invariant every later in at..places.size { places[later] == no_place }
+    invariant every done in 0..at { @root_of(done) <= done }
+    invariant every done in 0..at { @has_place(done, places[done], found) }
+    invariant every done in 0..at {
+      Label { parent, region } = @labels[done]
+      if parent == done and region.area < limit { any_starts_at(found, region.first()) }
+    }
+
+    // A label's parent comes before it, and so already has its place.
+    if label.parent != at {
+      places[at] = places[label.parent]
+    } else if label.region.area < limit {
+      if label.region.area > 1 { places[at] = found.size }
+      found.push(Shape { region: label.region, runs: [] })
+    }
+  }
+
+  found
+}
+
+fn deal_runs(kept: [LabeledPiece], places: [Int], edit found: [Shape]) {
+  proved require every run in kept { 0 <= run.label < places.size }
+  proved require every place in places { no_place <= place < found.size }
+  proved require every shape in found { shape.runs.size == 0 }
+  claim never panics
+  claim every at in 0..found.size { found[at].region == (old found)[at].region }
+  claim every at in 0..found.size { was_dealt(found[at].runs, at, kept, places, kept.size) }
+
+  for count, run in kept {
+    invariant every at in 0..found.size { found[at].region == (old found)[at].region }
+    invariant every at in 0..found.size { was_dealt(found[at].runs, at, kept, places, count) }
+
+    if places[run.label] != no_place { found[places[run.label]].runs.push(run.piece) }
+  }
+}
+
+// Says that `runs` has the pixels of those of the first `count` pieces that belong in this place.
+spec fn was_dealt(
+  runs: [Piece],
+  place: Int,
+  kept: [LabeledPiece],
+  places: [Int],
+  count: Int,
+) -> Bool {
+  require count <= kept.size
+
+  every p: Point {
+    any_covers(runs, p) == any at in 0..count {
+      kept[at].piece.covers(p) and places.get(kept[at].label) == place
+    }
+  }
 }
 
 // Says that just the pixels above `top` have labels, and those down to `bottom` that are to the
@@ -205,6 +289,24 @@ spec fn Forest.has_swept(self, top: Int, bottom: Int, end: Int) -> Bool {
       }
     })
     and @starts_before(point(end, top))
+}
+
+// Says that each piece's label leads to its region, and that they have each pixel that has been
+// read and whose whole area is below the limit.
+spec fn Forest.has_kept(self, kept: [LabeledPiece], limit: Int) -> Bool {
+  opaque
+
+  (every run in kept { @has_piece(run) }) and every p: Point {
+    if @owns(p) and @owners.field.area_of(p).size() < limit {
+      any run in kept { run.piece.covers(p) }
+    }
+  }
+}
+
+spec fn Forest.has_piece(self, run: LabeledPiece) -> Bool {
+  0 <= run.label < @labels.size and every p: Point {
+    if run.piece.covers(p) { @owners.of_pixel(p) == @root_of(run.label) }
+  }
 }
 
 spec fn gap_start(runs: [Run], at: Int) -> Int {
@@ -241,6 +343,7 @@ inline fn Forest.add_run(edit self, piece: Region, above: [Run], edit next: Int)
   proved require 0 <= next <= above.size, next == 0 or above[next - 1].end < piece.left
   claim never panics
   claim @grew_from(old self) and @has_swept(piece.top, piece.bottom, piece.right)
+  claim @is_root(result)
   claim @has_run(Run { start: piece.left, end: piece.right, label: result }, piece.bottom - 1)
   claim 0 <= next <= above.size and (next == 0 or above[next - 1].end <= piece.right)
 

@@ -33,6 +33,25 @@ pub inline fn all_bits_if(is_set: Bool) -> u64 {
 
 pub inline fn without_first_run(bits: u64) -> u64 { bits & ((bits | (bits -% 1)) +% 1) }
 
+// Clears the first run of set bits, and returns where it started and ended.
+pub inline fn take_first_run(edit bits: u64) -> (Int, Int) {
+  proved require bits != 0
+  claim never panics
+  claim bits < old bits and 0 <= result.0 < result.1 <= size
+  claim has_bit(old bits, result.0) and has_bit(old bits, result.1 - 1)
+  claim every k in 0..64 {
+    if result.0 <= k < result.1 {
+      has_bit(old bits, k) and not has_bit(bits, k)
+    } else {
+      has_bit(bits, k) == has_bit(old bits, k)
+    }
+  } by bits
+
+  run = bits ^ without_first_run(bits)
+  bits ^= run
+  (run.trailing_zeros(), run.bit_width())
+}
+
 // Returns the row that starts at pixel `x` of `left`, and goes on into `right`.
 pub inline fn straddle(left: u64, right: u64, x: Int) -> u64 {
   require 0 <= x < size

@@ -132,3 +132,22 @@ pub proof fn rectangle_is_connected(field: Field, corner: Point, p: Point) {
     rectangle_is_connected(field, corner, nearer)
   }
 }
+
+pub proof fn lone_pixel_is_all(field: Field, p: Point) {
+  require field.has(p)
+  claim field.size() >= 1
+  claim if field.size() == 1 {
+    every q: Point { field.has(q) == (q == p) }
+  }
+}
+
+pub proof fn area_is_shared(field: Field, a: Point, b: Point) {
+  require field.is_valid(), field.connects(a, b)
+  claim every p: Point { field.connects(a, p) == field.connects(b, p) }
+  claim field.area_of(a).size() == field.area_of(b).size()
+
+  prove every p: Point { field.connects(a, p) == field.connects(b, p) }
+
+  part_is_no_larger(field.area_of(a), field.area_of(b))
+  part_is_no_larger(field.area_of(b), field.area_of(a))
+}

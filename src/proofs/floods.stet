@@ -300,6 +300,7 @@ proof fn flood_gives_bounds(
 
   claim pixels.has_bounds(left, seed.y, right, seed.y + height)
   claim 0 <= left <= seed.x < right < 1 << 31 and 0 <= seed.y and seed.y + height < 1 << 31
+  claim every at in 1..height + 1 { is_in_range(flooded[at], seed.x - reach, seed.y + at - 1) }
 
   rows.ends_are_set(columns)
   rows.ends_are_set(flooded[height])

@@ -185,6 +185,9 @@ proof fn root_is_area(forest: Forest, root: Int) {
   require forest.has_swept(field.height, field.height, 0), forest.is_root(root)
 
   claim forest.labels[root].region.is_area_in(field)
+  claim every p: Point {
+    field.connects(forest.labels[root].region.first(), p) == (forest.owners.of_pixel(p) == root)
+  }
 
   (region, pixels) = (forest.labels[root].region, forest.owners.pixels_of(root))
   same_pixels_measure_alike(region, pixels, field.area_of(region.first()))
@@ -201,4 +204,99 @@ proof fn area_has_root(forest: Forest, p: Point) {
   prove field.has(p) and forest.is_root(root)
   region = forest.labels[root].region
   unfold is_group(region, forest.owners, root)
+}
+
+// A run only has to be kept if its region is still below the limit, since regions never shrink.
+proof fn run_is_kept(
+  before: Forest,
+  after: Forest,
+  kept: [LabeledPiece],
+  run: LabeledPiece,
+  limit: Int,
+) {
+  spec field = after.owners.field
+
+  require after.grew_from(before), before.has_kept(kept, limit)
+  require after.is_root(run.label), after.has_piece(run)
+  require every p: Point {
+    if after.owns(p) { before.owns(p) or run.piece.covers(p) }
+  }
+
+  claim if after.labels[run.label].region.area < limit {
+    after.has_kept(kept + [run], limit)
+  } else {
+    after.has_kept(kept, limit)
+  }
+
+  prove every earlier in kept { after.has_piece(earlier) }
+  prove every p: Point {
+    if run.piece.covers(p) {
+      after.labels[run.label].region.area <= field.area_of(p).size()
+    }
+  } by {
+    group_is_no_larger(after, run.label, p)
+  }
+}
+
+proof fn group_is_no_larger(forest: Forest, root: Int, p: Point) {
+  require forest.is_root(root), forest.owners.of_pixel(p) == root
+  claim forest.labels[root].region.area <= forest.owners.field.area_of(p).size()
+
+  (field, region) = (forest.owners.field, forest.labels[root].region)
+  unfold is_group(region, forest.owners, root)
+  fields.area_is_shared(field, region.first(), p)
+  fields.part_is_no_larger(forest.owners.pixels_of(root), field.area_of(p))
+}
+
+proof fn runs_make_up_region(forest: Forest, kept: [LabeledPiece], limit: Int, shape: Shape) {
+  spec (field, root) = (forest.owners.field, forest.owner_of(shape))
+
+  require forest.has_swept(field.height, field.height, 0), forest.has_kept(kept, limit)
+  require forest.has_region_of(shape), shape.region.area < limit
+  require shape.region.area <= 1 or every p: Point {
+    any_covers(shape.runs, p)
+      == (forest.owners.of_pixel(p) == root and any run in kept { run.piece.covers(p) })
+  }
+
+  claim shape.is_area_in(field)
+
+  first = shape.region.first()
+  root_is_area(forest, root)
+  lone_pixel_is_its_bounds(shape.region, field)
+  prove every p: Point {
+    if field.connects(first, p) { field.area_of(p).size() < limit }
+  } by {
+    fields.area_is_shared(field, first, p)
+  }
+}
+
+pub proof fn lone_pixel_is_its_bounds(region: Region, field: Field) {
+  require region.is_area_in(field)
+  claim region.area >= 1
+  claim if region.area == 1 {
+    every p: Point { field.connects(region.first(), p) == (p == region.first()) }
+  }
+
+  claim if region.area == 1 {
+    region.left == region.first_x
+      and region.right == region.left + 1
+      and region.bottom == region.top + 1
+  }
+
+  fields.lone_pixel_is_all(field.area_of(region.first()), region.first())
+}
+
+pub proof fn pieces_are_inside(area: [Piece], field: Field, first: Point) {
+  require field.is_valid(), make_up_area(area, field, first)
+  claim every piece in area { piece.is_within(field.width, field.height) }
+  claim if field.encloses(first) {
+    every piece in area {
+      piece.left > 0 and piece.top > 0 and piece.is_within(field.width - 1, field.height - 1)
+    }
+  }
+
+  prove every piece in area {
+    any_covers(area, point(piece.left, piece.top))
+      and any_covers(area, point(piece.right - 1, piece.bottom - 1))
+  }
 }
