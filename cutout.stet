@@ -24,7 +24,7 @@ import ./src/planes { Plane }
 import ./src/regions { Finder, Region, Shape, any_starts_at, are_in_reading_order, make_up_area }
 import ./src/rows { Row }
 import ./src/splices { Quarters }
-import ./src/strokes { Stroke }
+import ./src/strokes { Stroke, any_paints, is_painted }
 import ./src/swatches { Swatch }
 import ./src/tiles { Extent, Tile, Window }
 

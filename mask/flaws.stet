@@ -54,6 +54,15 @@ pub spec fn Mask.has_flaw(self, flaw: Flaw, cutoffs: Cutoffs) -> Bool {
     and (flaw.kind is :speck or field.encloses(first))
 }
 
+// Says that a pixel is one of a flaw's own.
+pub spec fn Mask.is_in_flaw(self, flaw: Flaw, cutoffs: Cutoffs, x: Int, y: Int) -> Bool {
+  @field(Sieve { kind: flaw.kind, cutoffs }).connects(flaw.first(), point(x, y))
+}
+
+pub spec fn Mask.is_in_any(self, flaws: [Flaw], cutoffs: Cutoffs, x: Int, y: Int) -> Bool {
+  any flaw in flaws { @is_in_flaw(flaw, cutoffs, x, y) }
+}
+
 pub inline spec fn Flaw.is_small_and_strong(self, smaller_than: Int, least_strength: u8) -> Bool {
   @area < smaller_than and @strength >= least_strength
 }

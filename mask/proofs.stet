@@ -264,3 +264,12 @@ proof fn flaw_is_wanted(mask: Mask, query: Query, flaw: Flaw) {
   unfold mask.has_flaw(flaw, query.sieve.cutoffs)
   fields.lone_pixel_is_all(mask.field(query.sieve).area_of(flaw.first()), flaw.first())
 }
+
+proof fn flaw_fits(mask: Mask, flaw: Flaw, cutoffs: Cutoffs) {
+  require mask.has_flaw(flaw, cutoffs)
+  claim flaw.area <= mask.width * mask.height
+
+  field = mask.field(Sieve { kind: flaw.kind, cutoffs })
+  unfold field.is_valid()
+  fields.part_is_no_larger(field.area_of(flaw.first()), field)
+}
