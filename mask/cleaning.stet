@@ -6,6 +6,58 @@ part of cutout
 // counts any speck that was erased from it.
 pub data Cleaned { mask: Mask, flaws: List<Flaw> }
 
+// Says that `step` lists just the flaws of one kind that are small and strong enough, and that its
+// mask is this one with their own pixels mended, and every other pixel as it was.
+pub spec fn Mask.has_step(
+  self,
+  kind: FlawKind,
+  smaller_than: Int,
+  cutoffs: Cutoffs,
+  least_strength: u8,
+  step: Cleaned,
+) -> Bool {
+  flaws_are_in_order(step.flaws)
+    and (every flaw: Flaw {
+      step.flaws.has(flaw)
+        == (@has_flaw(flaw, cutoffs)
+          and flaw.kind == kind
+          and flaw.is_small_and_strong(smaller_than, least_strength))
+    })
+    and step.mask.width == @width
+    and step.mask.height == @height
+    and every y in 0..@height {
+      every x in 0..@width { @is_mended(step.flaws, cutoffs, x, y, step.mask.pixel(x, y)) }
+    }
+}
+
+spec fn Mask.is_mended(self, flaws: [Flaw], cutoffs: Cutoffs, x: Int, y: Int, now: u8) -> Bool {
+  opaque
+
+  if not @is_in_any(flaws, cutoffs, x, y) { return now == @pixel(x, y) }
+  any flaw in flaws {
+    @is_in_flaw(flaw, cutoffs, x, y) and @is_mend_for(flaw, cutoffs, now)
+  }
+}
+
+// Says that this is the opacity that a flaw's own pixels should take.
+spec fn Mask.is_mend_for(self, flaw: Flaw, cutoffs: Cutoffs, opacity: u8) -> Bool {
+  opaque
+
+  if flaw.kind is :speck { return opacity == 0 }
+  (any p: Point { @is_around(flaw, cutoffs, p) and @pixel(p.x, p.y) == opacity })
+    and every p: Point {
+      if @is_around(flaw, cutoffs, p) { @pixel(p.x, p.y) >= opacity }
+    }
+}
+
+// Says that a pixel is outside a flaw, and touches it.
+spec fn Mask.is_around(self, flaw: Flaw, cutoffs: Cutoffs, p: Point) -> Bool {
+  opaque
+
+  not @is_in_flaw(flaw, cutoffs, p.x, p.y)
+    and any own: Point { @is_in_flaw(flaw, cutoffs, own.x, own.y) and own.touches(p) }
+}
+
 // Sets the pixels of each speck that `specks` would list to 0. Then each pinhole that `pinholes`
 // would list in that result takes the least opacity among the pixels that touch it from outside.
 pub fn Mask.clean(
@@ -15,6 +67,18 @@ pub fn Mask.clean(
   cutoffs: Cutoffs = default_cutoffs,
   least_strength: u8 = 0,
 ) -> Cleaned {
+  claim never panics
+  claim terminates
+  claim flaws_are_in_order(result.flaws)
+  claim any first: Cleaned {
+    any second: Cleaned {
+      @has_step(:speck, specks_smaller_than, cutoffs, least_strength, first)
+        and first.mask.has_step(:pinhole, pinholes_smaller_than, cutoffs, least_strength, second)
+        and identical(result.mask, second.mask)
+        and result.flaws == first.flaws + second.flaws
+    }
+  }
+
   erased = @mend(:speck, specks_smaller_than, cutoffs, least_strength)
   filled = erased.mask.mend(:pinhole, pinholes_smaller_than, cutoffs, least_strength)
   Cleaned { mask: filled.mask, flaws: erased.flaws + filled.flaws }
@@ -28,21 +92,84 @@ fn Mask.mend(
   cutoffs: Cutoffs,
   least_strength: u8,
 ) -> Cleaned {
+  claim never panics
+  claim @has_step(kind, smaller_than, cutoffs, least_strength, result)
+
   sieve = Sieve { kind, cutoffs }
   found = @find(Query { sieve, smaller_than, least_strength, wants_pieces: true })
-  opacities = parallel.map(found.pieces, own => if kind is :speck {
-    u8(0)
-  } else {
-    @least_around(own, cutoffs)
-  })
+  marks = @strokes_for(found, sieve)
+  mask = @painted(marks)
+  prove every y in 0..@height {
+    every x in 0..@width { @is_mended(found.flaws, cutoffs, x, y, mask.pixel(x, y)) }
+  } by {
+    painted_pixel_is_mended(self, found.flaws, cutoffs, marks, point(x, y), mask.pixel(x, y))
+  }
 
-  var marks = List<Stroke>()
-  for at, own in found.pieces { strokes.add(edit marks, own, opacities[at]) }
-  Cleaned { mask: @painted(marks), flaws: found.flaws }
+  Cleaned { mask, flaws: found.flaws }
 }
 
-// Returns the least opacity that touches a pinhole from outside. Its own pixels are below the solid
-// cutoff, and those around it aren't, or they'd be part of it.
-fn Mask.least_around(self, pinhole: [Piece], cutoffs: Cutoffs) -> u8 {
-  255 - @peak(:transparency(cutoffs.solid), pinhole.map(piece => piece.with_neighbors()))
+// Says that the strokes cover just the flaws' own pixels, with the opacities that mend those.
+spec fn Mask.has_mends(self, flaws: [Flaw], cutoffs: Cutoffs, marks: [Stroke]) -> Bool {
+  (every p: Point {
+    every opacity: u8 {
+      if any_paints(marks, p, opacity) {
+        any flaw in flaws {
+          @is_in_flaw(flaw, cutoffs, p.x, p.y) and @is_mend_for(flaw, cutoffs, opacity)
+        }
+      }
+    }
+  })
+    and every p: Point {
+      if @is_in_any(flaws, cutoffs, p.x, p.y) {
+        any opacity: u8 { any_paints(marks, p, opacity) }
+      }
+    }
+}
+
+fn Mask.strokes_for(self, found: Findings, sieve: Sieve) -> List<Stroke> {
+  proved require found.has_pieces_in(@field(sieve))
+  proved require every flaw in found.flaws {
+    flaw.kind == sieve.kind and @has_flaw(flaw, sieve.cutoffs)
+  }
+
+  claim never panics
+  claim strokes.are_within(result, @width, @height)
+    and @has_mends(found.flaws, sieve.cutoffs, result)
+
+  opacities = parallel.filled_by(
+    found.flaws.size,
+    at => @mend_for(found.flaws[at], found.pieces[at], sieve.cutoffs),
+  )
+  var marks = List<Stroke>()
+  for at, own in found.pieces {
+    invariant strokes.are_within(marks, @width, @height)
+    invariant @has_mends(found.flaws[..at], sieve.cutoffs, marks)
+
+    proof regions.pieces_are_inside(own, @field(sieve), found.flaws[at].first())
+    prove every p: Point {
+      any_covers(own, p) == @is_in_flaw(found.flaws[at], sieve.cutoffs, p.x, p.y)
+    }
+
+    strokes.add(edit marks, own, opacities[at])
+  }
+
+  marks
+}
+
+// Returns the opacity that a flaw's own pixels should take.
+fn Mask.mend_for(self, flaw: Flaw, own: [Piece], cutoffs: Cutoffs) -> u8 {
+  spec field = @field(Sieve { kind: flaw.kind, cutoffs })
+  proved require @has_flaw(flaw, cutoffs), make_up_area(own, field, flaw.first())
+  claim never panics
+  claim @is_mend_for(flaw, cutoffs, result)
+
+  if flaw.kind is :speck { return 0 }
+
+  proof regions.pieces_are_inside(own, field, flaw.first())
+  near = pieces.with_neighbors(own, proof_only(@width), proof_only(@height))
+
+  // A pinhole's pixels are below the cutoff, and those around it aren't, or they'd be part of it.
+  peak = @peak(:transparency(cutoffs.solid), near)
+  proof peak_gives_least_around(self, flaw, cutoffs, near, peak)
+  255 - peak
 }

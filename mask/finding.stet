@@ -151,7 +151,6 @@ fn joined(take batches: List<Findings>, _field: ProofOnly<Field>) -> Findings {
   claim if every batch in all { batch.has_pieces_in(_field) } { result.has_pieces_in(_field) }
 
   var found = Findings {}
-  found.flaws.reserve(batches.sum(batch => batch.flaws.size))
   for at, batch in take batches {
     invariant flaws_are_in_order(found.flaws)
     invariant every later in at..all.size { come_before(found.flaws, all[later].flaws) }

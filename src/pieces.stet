@@ -16,10 +16,6 @@ pub spec fn any_covers(pieces: [Piece], p: Point) -> Bool {
   any piece in pieces { piece.covers(p) }
 }
 
-pub inline fn Piece.with_neighbors(self) -> Piece {
-  Piece { left: @left - 1, top: @top - 1, right: @right + 1, bottom: @bottom + 1 }
-}
-
 pub inline spec fn Piece.is_within(self, width: Int, height: Int) -> Bool {
   @right <= width and @bottom <= height
 }
@@ -44,6 +40,43 @@ pub inline fn Piece.window_in(self, column: Int, row: Int) -> Window {
     right: min(@right - x, size),
     bottom: min(@bottom - y, size),
   }
+}
+
+// Grows each piece by a pixel all around. None may be at the border of a picture of this size.
+pub fn with_neighbors(
+  pieces: [Piece],
+  _width: ProofOnly<Int>,
+  _height: ProofOnly<Int>,
+) -> List<Piece> {
+  proved require _width < 1 << 31, _height < 1 << 31
+  proved require every piece in pieces {
+    piece.left > 0 and piece.top > 0 and piece.is_within(_width - 1, _height - 1)
+  }
+
+  claim never panics
+  claim every piece in result { piece.is_within(_width, _height) }
+  claim every p: Point {
+    any_covers(result, p) == any own: Point { any_covers(pieces, own) and own.touches(p) }
+  }
+
+  grown = pieces.map(piece => Piece {
+    left: piece.left - 1,
+    top: piece.top - 1,
+    right: piece.right + 1,
+    bottom: piece.bottom + 1,
+  })
+
+  prove every at, piece in pieces {
+    every p: Point {
+      nearest = point(
+        min(max(p.x, piece.left), piece.right - 1),
+        min(max(p.y, piece.top), piece.bottom - 1),
+      )
+      if grown[at].covers(p) { any_covers(pieces, nearest) and nearest.touches(p) }
+    }
+  }
+
+  grown
 }
 
 // Says that a row of bits, whose lowest is at `left` and `y`, has no pixel that a mask couldn't.

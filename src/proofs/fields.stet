@@ -151,3 +151,11 @@ pub proof fn area_is_shared(field: Field, a: Point, b: Point) {
   part_is_no_larger(field.area_of(a), field.area_of(b))
   part_is_no_larger(field.area_of(b), field.area_of(a))
 }
+
+pub proof fn area_has_its_neighbors(field: Field, first: Point) {
+  claim every p: Point {
+    every q: Point {
+      if field.connects(first, p) and p.touches(q) and field.has(q) { field.connects(first, q) }
+    }
+  }
+}
