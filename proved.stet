@@ -1,6 +1,6 @@
 // The rules that take several calls to state.
 
-import ./cutout { Mask, TileId }
+import ./cutout { Cutoffs, Mask, TileId }
 
 // Every opacity comes back exactly.
 pub proof fn packing_loses_nothing(width: Int, height: Int, pixels: [u8]) {
@@ -41,4 +41,39 @@ pub proof fn damage_is_refused(mask: Mask, at: Int, byte: u8, damaged: [u8]) {
 pub proof fn missing_end_is_refused(mask: Mask, end: Int, damaged: [u8]) {
   require 0 <= end < mask.to_bytes().size, damaged == mask.to_bytes()[..end]
   claim Mask.from_bytes(damaged) fails _
+}
+
+// With the same sizes and settings, a cleaned mask lists no flaw.
+pub fn cleaned_mask_passes(
+  mask: Mask,
+  speck_size: Int,
+  pinhole_size: Int,
+  cutoffs: Cutoffs,
+  least_strength: u8,
+) -> Bool {
+  claim result
+
+  cleaned = mask.clean(speck_size, pinhole_size, cutoffs, least_strength).mask
+  specks = cleaned.specks(speck_size, cutoffs, least_strength)
+  pinholes = cleaned.pinholes(pinhole_size, cutoffs, least_strength)
+  prove specks.is_empty() or specks.has(specks[0])
+  prove pinholes.is_empty() or pinholes.has(pinholes[0])
+  specks.is_empty() and pinholes.is_empty()
+}
+
+// So cleaning it again changes nothing.
+pub fn cleaning_once_is_enough(
+  mask: Mask,
+  speck_size: Int,
+  pinhole_size: Int,
+  cutoffs: Cutoffs,
+  least_strength: u8,
+) -> Bool {
+  claim result
+
+  cleaned = mask.clean(speck_size, pinhole_size, cutoffs, least_strength).mask
+  again = cleaned.clean(speck_size, pinhole_size, cutoffs, least_strength)
+  (before, after) = (cleaned.to_pixels(), again.mask.to_pixels())
+  proof cutout.pixels_are_unique(cleaned, cleaned.rect(), before, after)
+  again.flaws.is_empty() and again.mask.rect() == cleaned.rect() and after == before
 }

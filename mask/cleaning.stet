@@ -58,6 +58,26 @@ spec fn Mask.is_around(self, flaw: Flaw, cutoffs: Cutoffs, p: Point) -> Bool {
     and any own: Point { @is_in_flaw(flaw, cutoffs, own.x, own.y) and own.touches(p) }
 }
 
+pub spec fn any_bounds_hold(flaws: [Flaw], x: Int, y: Int) -> Bool {
+  any flaw in flaws {
+    0 <= x - flaw.bounds.x < flaw.bounds.width and 0 <= y - flaw.bounds.y < flaw.bounds.height
+  }
+}
+
+// Says that no flaw would be listed with these sizes and settings.
+pub spec fn Mask.passes_check(
+  self,
+  speck_size: Int,
+  pinhole_size: Int,
+  cutoffs: Cutoffs,
+  least_strength: u8,
+) -> Bool {
+  every flaw: Flaw {
+    size = if flaw.kind is :speck { speck_size } else { pinhole_size }
+    if @has_flaw(flaw, cutoffs) { not flaw.is_small_and_strong(size, least_strength) }
+  }
+}
+
 // Sets the pixels of each speck that `specks` would list to 0. Then each pinhole that `pinholes`
 // would list in that result takes the least opacity among the pixels that touch it from outside.
 pub fn Mask.clean(
@@ -79,8 +99,43 @@ pub fn Mask.clean(
     }
   }
 
+  // It keeps its size, and a pixel only changes where a flaw is reported.
+  claim result.mask.width == @width and result.mask.height == @height
+  claim every y in 0..@height {
+    every x in 0..@width {
+      result.mask.pixel(x, y) == @pixel(x, y) or any_bounds_hold(result.flaws, x, y)
+    }
+  }
+
+  // It passes its check, and has nothing to mend if it already did.
+  claim result.mask.passes_check(
+    specks_smaller_than, pinholes_smaller_than, cutoffs, least_strength,
+  )
+  claim if @passes_check(specks_smaller_than, pinholes_smaller_than, cutoffs, least_strength) {
+    result.flaws.is_empty()
+  }
+
   erased = @mend(:speck, specks_smaller_than, cutoffs, least_strength)
   filled = erased.mask.mend(:pinhole, pinholes_smaller_than, cutoffs, least_strength)
+  prove every y in 0..@height {
+    every x in 0..@width {
+      filled.mask.pixel(x, y) == @pixel(x, y) or any_bounds_hold(erased.flaws + filled.flaws, x, y)
+    }
+  } by {
+    change_is_in_bounds(self, erased.flaws, cutoffs, x, y, erased.mask.pixel(x, y))
+    change_is_in_bounds(erased.mask, filled.flaws, cutoffs, x, y, filled.mask.pixel(x, y))
+  }
+
+  proof step_leaves_none(self, :speck, specks_smaller_than, cutoffs, least_strength, erased)
+  proof step_leaves_none(
+    erased.mask, :pinhole, pinholes_smaller_than, cutoffs, least_strength, filled,
+  )
+  proof filling_makes_no_speck(erased.mask, cutoffs, filled)
+  proof if erased.flaws.is_empty() and not filled.flaws.is_empty() {
+    flaw_was_there(self, Sieve { kind: :pinhole, cutoffs }, erased, filled.flaws[0])
+  }
+
+  prove erased.flaws.is_empty() or erased.flaws.has(erased.flaws[0])
   Cleaned { mask: filled.mask, flaws: erased.flaws + filled.flaws }
 }
 

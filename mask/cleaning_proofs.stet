@@ -65,3 +65,222 @@ proof fn painted_pixel_is_mended(
   require mask.has_mends(flaws, cutoffs, marks), is_painted(marks, p, mask.pixel(p.x, p.y), now)
   claim mask.is_mended(flaws, cutoffs, p.x, p.y, now)
 }
+
+proof fn change_is_in_bounds(mask: Mask, flaws: [Flaw], cutoffs: Cutoffs, x: Int, y: Int, now: u8) {
+  require mask.is_mended(flaws, cutoffs, x, y, now),
+    every flaw in flaws { mask.has_flaw(flaw, cutoffs) }
+  claim now == mask.pixel(x, y) or any_bounds_hold(flaws, x, y)
+
+  if flaws.first_where(flaw => mask.is_in_flaw(flaw, cutoffs, x, y)) is some(flaw) {
+    unfold mask.has_flaw(flaw, cutoffs)
+    prove mask.field(Sieve { kind: flaw.kind, cutoffs }).area_of(flaw.first()).has(point(x, y))
+  }
+}
+
+// Like `has_step`, but for any flaws of one kind.
+spec fn Mask.has_mended(self, sieve: Sieve, step: Cleaned) -> Bool {
+  (every flaw in step.flaws { flaw.kind == sieve.kind and @has_flaw(flaw, sieve.cutoffs) })
+    and step.mask.width == @width
+    and step.mask.height == @height
+    and every y in 0..@height {
+      every x in 0..@width {
+        @is_mended(step.flaws, sieve.cutoffs, x, y, step.mask.pixel(x, y))
+      }
+    }
+}
+
+// A pixel that was mended can't be part of that kind of flaw again.
+proof fn mended_pixel_is_out(mask: Mask, sieve: Sieve, step: Cleaned, p: Point) {
+  spec is_own = mask.is_in_any(step.flaws, sieve.cutoffs, p.x, p.y)
+  spec now = step.mask.pixel(p.x, p.y)
+
+  require mask.has_mended(sieve, step)
+
+  claim if mask.field(sieve).covers(p) {
+    if is_own { not sieve.includes(now) } else { now == mask.pixel(p.x, p.y) }
+  }
+
+  if mask.field(sieve).covers(p) {
+    prove mask.is_mended(step.flaws, sieve.cutoffs, p.x, p.y, now)
+    prove every flaw in step.flaws {
+      if mask.is_mend_for(flaw, sieve.cutoffs, now) { not sieve.includes(now) }
+    } by {
+      if flaw.kind is :pinhole { rim_is_solid(mask, flaw, sieve.cutoffs) }
+    }
+  }
+}
+
+// So whatever flaws of that kind are left were there before, and weren't mended.
+proof fn flaw_was_there(mask: Mask, sieve: Sieve, step: Cleaned, flaw: Flaw) {
+  require mask.has_mended(sieve, step),
+    flaw.kind == sieve.kind,
+    step.mask.has_flaw(flaw, sieve.cutoffs)
+  claim mask.has_flaw(flaw, sieve.cutoffs) and not step.flaws.has(flaw)
+
+  (before, after) = (mask.field(sieve), step.mask.field(sieve))
+  prove every p: Point {
+    after.has(p) == (before.has(p) and not mask.is_in_any(step.flaws, sieve.cutoffs, p.x, p.y))
+      and if after.has(p) { step.mask.pixel(p.x, p.y) == mask.pixel(p.x, p.y) }
+  } by {
+    mended_pixel_is_out(mask, sieve, step, p)
+  }
+
+  flaws_are_whole_areas(mask, sieve, step.flaws, after)
+  prove after.has(flaw.first())
+  fields.other_areas_stay(before, after, flaw.first())
+  same_area_is_same_flaw(step.mask, mask, sieve, flaw)
+  prove mask.is_in_flaw(flaw, sieve.cutoffs, flaw.x, flaw.y)
+}
+
+proof fn flaws_are_whole_areas(mask: Mask, sieve: Sieve, flaws: [Flaw], rest: Field) {
+  spec field = mask.field(sieve)
+
+  require every flaw in flaws { flaw.kind == sieve.kind }
+  require every p: Point {
+    rest.has(p) == (field.has(p) and not mask.is_in_any(flaws, sieve.cutoffs, p.x, p.y))
+  }
+
+  claim field.is_split_by(rest)
+
+  prove every flaw in flaws {
+    every p: Point {
+      every q: Point {
+        if field.connects(flaw.first(), p) and p.touches(q) and field.has(q) {
+          field.connects(flaw.first(), q)
+        }
+      }
+    }
+  } by {
+    fields.area_has_its_neighbors(field, flaw.first())
+  }
+}
+
+proof fn same_area_is_same_flaw(a: Mask, b: Mask, sieve: Sieve, flaw: Flaw) {
+  spec (area, other) = (a.field(sieve).area_of(flaw.first()), b.field(sieve).area_of(flaw.first()))
+
+  require a.width == b.width,
+    a.height == b.height,
+    flaw.kind == sieve.kind,
+    a.has_flaw(flaw, sieve.cutoffs)
+  require area.size() == other.size(), every p: Point { area.has(p) == other.has(p) }
+  require every p: Point {
+    if area.has(p) { a.pixel(p.x, p.y) == b.pixel(p.x, p.y) }
+  }
+
+  claim b.has_flaw(flaw, sieve.cutoffs)
+
+  unfold a.has_flaw(flaw, sieve.cutoffs)
+  prove every p: Point {
+    if b.field(sieve).connects(flaw.first(), p) { area.has(p) }
+  }
+
+  prove b.has_strength(flaw.kind, other, flaw.strength)
+}
+
+proof fn step_leaves_none(
+  mask: Mask,
+  kind: FlawKind,
+  smaller_than: Int,
+  cutoffs: Cutoffs,
+  least_strength: u8,
+  step: Cleaned,
+) {
+  require mask.has_step(kind, smaller_than, cutoffs, least_strength, step)
+  claim mask.has_mended(Sieve { kind, cutoffs }, step)
+  claim every flaw: Flaw {
+    if flaw.kind == kind and step.mask.has_flaw(flaw, cutoffs) {
+      not flaw.is_small_and_strong(smaller_than, least_strength)
+    }
+  } by {
+    flaw_was_there(mask, Sieve { kind, cutoffs }, step, flaw)
+  }
+}
+
+// Filling can join specks, but the result is no stronger than one of those, and no smaller.
+proof fn filling_makes_no_speck(mask: Mask, cutoffs: Cutoffs, step: Cleaned) {
+  require mask.has_mended(Sieve { kind: :pinhole, cutoffs }, step)
+  claim every speck: Flaw {
+    if speck.kind is :speck and step.mask.has_flaw(speck, cutoffs) {
+      mask.has_speck_like(cutoffs, speck.area, speck.strength)
+    }
+  } by {
+    speck_grew_from_one(mask, cutoffs, step, speck)
+  }
+}
+
+spec fn Mask.has_speck_like(self, cutoffs: Cutoffs, most_area: Int, least_strength: Int) -> Bool {
+  any speck: Flaw {
+    speck.kind is :speck
+      and @has_flaw(speck, cutoffs)
+      and speck.area <= most_area
+      and speck.strength >= least_strength
+  }
+}
+
+proof fn speck_grew_from_one(mask: Mask, cutoffs: Cutoffs, step: Cleaned, speck: Flaw) {
+  require mask.has_mended(Sieve { kind: :pinhole, cutoffs }, step)
+  require speck.kind is :speck, step.mask.has_flaw(speck, cutoffs)
+  claim mask.has_speck_like(cutoffs, speck.area, speck.strength)
+
+  sieve = Sieve { kind: :speck, cutoffs }
+  (before, after) = (mask.field(sieve), step.mask.field(sieve))
+  area = after.area_of(speck.first())
+  unfold step.mask.has_flaw(speck, cutoffs)
+  prove every p: Point {
+    if before.has(p) { after.has(p) }
+  } by {
+    mended_pixel_is_out(mask, Sieve { kind: :pinhole, cutoffs }, step, p)
+  }
+
+  // This is the pixel of the speck's that was strongest before.
+  source = area.least_by(p => 0 - mask.pixel(p.x, p.y))
+  prove every p: Point {
+    if area.has(p) { step.mask.pixel(p.x, p.y) <= mask.pixel(source.x, source.y) }
+  } by {
+    opacity_has_a_source(mask, cutoffs, step, p)
+    fields.area_is_shared(after, speck.first(), p)
+    prove every q: Point {
+      if after.connects(p, q) { area.has(q) }
+    }
+  }
+
+  prove before.has(source)
+  fields.area_is_shared(after, speck.first(), source)
+  fields.area_carries_over(before, after, source)
+  fields.part_is_no_larger(before.area_of(source), area)
+  area_is_a_flaw(mask, sieve, source)
+}
+
+// A filled pixel takes its opacity from one that it's then connected to.
+proof fn opacity_has_a_source(mask: Mask, cutoffs: Cutoffs, step: Cleaned, p: Point) {
+  spec after = step.mask.field(Sieve { kind: :speck, cutoffs })
+  spec (gaps, now) = (Sieve { kind: :pinhole, cutoffs }, step.mask.pixel(p.x, p.y))
+
+  require mask.has_mended(gaps, step), after.has(p)
+
+  claim any source: Point {
+    after.connects(p, source) and mask.pixel(source.x, source.y) == now
+  }
+
+  prove mask.is_mended(step.flaws, cutoffs, p.x, p.y, now) and after.connects(p, p)
+  if step.flaws.first_where(
+    hole => mask.is_in_flaw(hole, cutoffs, p.x, p.y) and mask.is_mend_for(hole, cutoffs, now)
+  ) is some(hole) {
+    prove every q: Point {
+      if mask.field(gaps).connects(hole.first(), q) { after.has(q) }
+    } by {
+      mended_pixel_is_out(mask, gaps, step, q)
+    }
+
+    fields.area_carries_over(mask.field(gaps), after, hole.first())
+    fields.area_is_shared(after, hole.first(), p)
+    fields.area_has_its_neighbors(after, hole.first())
+    rim_is_solid(mask, hole, cutoffs)
+    prove every q: Point {
+      if mask.is_around(hole, cutoffs, q) { after.connects(p, q) }
+    } by {
+      mended_pixel_is_out(mask, gaps, step, q)
+      prove after.has(q)
+    }
+  }
+}

@@ -180,6 +180,7 @@ pub fn Finder.shapes(self) -> List<Shape> {
     if field.area_of(p).starts_at(p) and field.area_of(p).size() < @limit { any_starts_at(bare, p) }
   } by {
     area_has_root(@forest, p)
+    root_is_area(@forest, @forest.owners.of_pixel(p))
   }
 
   found

@@ -159,3 +159,62 @@ pub proof fn area_has_its_neighbors(field: Field, first: Point) {
     }
   }
 }
+
+// An area is still connected in any field that has all of its pixels.
+pub proof fn area_carries_over(a: Field, b: Field, p: Point) {
+  require every q: Point {
+    if a.connects(p, q) { b.has(q) }
+  }
+
+  claim every q: Point {
+    if a.connects(p, q) { b.connects(p, q) }
+  }
+
+  if a.has(p) {
+    both = a.only(q => a.connects(p, q) and b.connects(p, q))
+    area_has_its_neighbors(a, p)
+    area_has_its_neighbors(b, p)
+    prove a.connects(p, p) and b.connects(p, p)
+    split_holds_area(a, both, p)
+  }
+}
+
+// Taking whole areas out of a field leaves the others as they were.
+pub proof fn other_areas_stay(field: Field, rest: Field, p: Point) {
+  require field.is_valid(), rest.is_valid(), field.is_split_by(rest), rest.has(p)
+  require every q: Point {
+    if rest.has(q) { field.has(q) }
+  }
+
+  claim every q: Point { rest.area_of(p).has(q) == field.area_of(p).has(q) }
+  claim rest.area_of(p).size() == field.area_of(p).size()
+
+  split_holds_area(field, rest, p)
+  area_carries_over(field, rest, p)
+  area_carries_over(rest, field, p)
+  part_is_no_larger(rest.area_of(p), field.area_of(p))
+  part_is_no_larger(field.area_of(p), rest.area_of(p))
+}
+
+// One of the field's pixels that has the least key.
+pub spec fn Field.least_by(self, key: fn(Point) -> Int) -> Point {
+  opaque
+
+  require @size() > 0
+  claim @has(result) and every p: Point {
+    if @has(p) { key(result) <= key(p) }
+  }
+
+  least_among(@points, @points.size, key)
+}
+
+spec fn least_among(points: [Point], count: Int, key: fn(Point) -> Int) -> Point {
+  require 0 < count <= points.size
+  claim points.has(result) and every at in 0..count { key(result) <= key(points[at]) }
+
+  last = points[count - 1]
+  if count == 1 { return last }
+
+  earlier = least_among(points, count - 1, key)
+  if key(last) < key(earlier) { last } else { earlier }
+}
