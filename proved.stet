@@ -56,8 +56,6 @@ pub fn cleaned_mask_passes(
   cleaned = mask.clean(speck_size, pinhole_size, cutoffs, least_strength).mask
   specks = cleaned.specks(speck_size, cutoffs, least_strength)
   pinholes = cleaned.pinholes(pinhole_size, cutoffs, least_strength)
-  prove specks.is_empty() or specks.has(specks[0])
-  prove pinholes.is_empty() or pinholes.has(pinholes[0])
   specks.is_empty() and pinholes.is_empty()
 }
 

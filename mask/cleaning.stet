@@ -126,16 +126,18 @@ pub fn Mask.clean(
     change_is_in_bounds(erased.mask, filled.flaws, cutoffs, x, y, filled.mask.pixel(x, y))
   }
 
+  // Neither step leaves a flaw of its own kind to list, and the second can't undo the first.
   proof step_leaves_none(self, :speck, specks_smaller_than, cutoffs, least_strength, erased)
   proof step_leaves_none(
     erased.mask, :pinhole, pinholes_smaller_than, cutoffs, least_strength, filled,
   )
   proof filling_makes_no_speck(erased.mask, cutoffs, filled)
+
+  // If nothing was erased, any pinhole that was filled is one of this mask's.
   proof if erased.flaws.is_empty() and not filled.flaws.is_empty() {
     flaw_was_there(self, Sieve { kind: :pinhole, cutoffs }, erased, filled.flaws[0])
   }
 
-  prove erased.flaws.is_empty() or erased.flaws.has(erased.flaws[0])
   Cleaned { mask: filled.mask, flaws: erased.flaws + filled.flaws }
 }
 
@@ -152,15 +154,7 @@ fn Mask.mend(
 
   sieve = Sieve { kind, cutoffs }
   found = @find(Query { sieve, smaller_than, least_strength, wants_pieces: true })
-  marks = @strokes_for(found, sieve)
-  mask = @painted(marks)
-  prove every y in 0..@height {
-    every x in 0..@width { @is_mended(found.flaws, cutoffs, x, y, mask.pixel(x, y)) }
-  } by {
-    painted_pixel_is_mended(self, found.flaws, cutoffs, marks, point(x, y), mask.pixel(x, y))
-  }
-
-  Cleaned { mask, flaws: found.flaws }
+  Cleaned { mask: @painted(@strokes_for(found, sieve)), flaws: found.flaws }
 }
 
 // Says that the strokes cover just the flaws' own pixels, with the opacities that mend those.
@@ -201,9 +195,6 @@ fn Mask.strokes_for(self, found: Findings, sieve: Sieve) -> List<Stroke> {
     invariant @has_mends(found.flaws[..at], sieve.cutoffs, marks)
 
     proof regions.pieces_are_inside(own, @field(sieve), found.flaws[at].first())
-    prove every p: Point {
-      any_covers(own, p) == @is_in_flaw(found.flaws[at], sieve.cutoffs, p.x, p.y)
-    }
 
     strokes.add(edit marks, own, opacities[at])
   }

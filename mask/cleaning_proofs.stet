@@ -16,7 +16,6 @@ proof fn rim_is_solid(mask: Mask, hole: Flaw, cutoffs: Cutoffs) {
   prove field.encloses(hole.first()) and field.area_of(hole.first()).starts_at(hole.first())
   prove mask.is_in_flaw(hole, cutoffs, hole.x, hole.y)
   prove not field.area_of(hole.first()).has(point(hole.x, hole.y - 1))
-  fields.area_has_its_neighbors(field, hole.first())
 }
 
 proof fn peak_gives_least_around(
@@ -48,33 +47,12 @@ proof fn peak_gives_least_around(
       any_covers(near, p) and mask.reading_at(gauge, p) == 255 - mask.pixel(p.x, p.y)
     }
   }
-
-  prove every p: Point {
-    if any_covers(near, p) and mask.reading_at(gauge, p) > 0 { mask.is_around(hole, cutoffs, p) }
-  }
-}
-
-proof fn painted_pixel_is_mended(
-  mask: Mask,
-  flaws: [Flaw],
-  cutoffs: Cutoffs,
-  marks: [Stroke],
-  p: Point,
-  now: u8,
-) {
-  require mask.has_mends(flaws, cutoffs, marks), is_painted(marks, p, mask.pixel(p.x, p.y), now)
-  claim mask.is_mended(flaws, cutoffs, p.x, p.y, now)
 }
 
 proof fn change_is_in_bounds(mask: Mask, flaws: [Flaw], cutoffs: Cutoffs, x: Int, y: Int, now: u8) {
   require mask.is_mended(flaws, cutoffs, x, y, now),
     every flaw in flaws { mask.has_flaw(flaw, cutoffs) }
   claim now == mask.pixel(x, y) or any_bounds_hold(flaws, x, y)
-
-  if flaws.first_where(flaw => mask.is_in_flaw(flaw, cutoffs, x, y)) is some(flaw) {
-    unfold mask.has_flaw(flaw, cutoffs)
-    prove mask.field(Sieve { kind: flaw.kind, cutoffs }).area_of(flaw.first()).has(point(x, y))
-  }
 }
 
 // Like `has_step`, but for any flaws of one kind.
@@ -101,7 +79,6 @@ proof fn mended_pixel_is_out(mask: Mask, sieve: Sieve, step: Cleaned, p: Point) 
   }
 
   if mask.field(sieve).covers(p) {
-    prove mask.is_mended(step.flaws, sieve.cutoffs, p.x, p.y, now)
     prove every flaw in step.flaws {
       if mask.is_mend_for(flaw, sieve.cutoffs, now) { not sieve.includes(now) }
     } by {
@@ -126,10 +103,8 @@ proof fn flaw_was_there(mask: Mask, sieve: Sieve, step: Cleaned, flaw: Flaw) {
   }
 
   flaws_are_whole_areas(mask, sieve, step.flaws, after)
-  prove after.has(flaw.first())
   fields.other_areas_stay(before, after, flaw.first())
   same_area_is_same_flaw(step.mask, mask, sieve, flaw)
-  prove mask.is_in_flaw(flaw, sieve.cutoffs, flaw.x, flaw.y)
 }
 
 proof fn flaws_are_whole_areas(mask: Mask, sieve: Sieve, flaws: [Flaw], rest: Field) {
@@ -150,8 +125,6 @@ proof fn flaws_are_whole_areas(mask: Mask, sieve: Sieve, flaws: [Flaw], rest: Fi
         }
       }
     }
-  } by {
-    fields.area_has_its_neighbors(field, flaw.first())
   }
 }
 
@@ -168,11 +141,6 @@ proof fn same_area_is_same_flaw(a: Mask, b: Mask, sieve: Sieve, flaw: Flaw) {
   }
 
   claim b.has_flaw(flaw, sieve.cutoffs)
-
-  unfold a.has_flaw(flaw, sieve.cutoffs)
-  prove every p: Point {
-    if b.field(sieve).connects(flaw.first(), p) { area.has(p) }
-  }
 
   prove b.has_strength(flaw.kind, other, flaw.strength)
 }
@@ -238,13 +206,8 @@ proof fn speck_grew_from_one(mask: Mask, cutoffs: Cutoffs, step: Cleaned, speck:
     if area.has(p) { step.mask.pixel(p.x, p.y) <= mask.pixel(source.x, source.y) }
   } by {
     opacity_has_a_source(mask, cutoffs, step, p)
-    fields.area_is_shared(after, speck.first(), p)
-    prove every q: Point {
-      if after.connects(p, q) { area.has(q) }
-    }
   }
 
-  prove before.has(source)
   fields.area_is_shared(after, speck.first(), source)
   fields.area_carries_over(before, after, source)
   fields.part_is_no_larger(before.area_of(source), area)

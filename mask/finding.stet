@@ -36,12 +36,6 @@ fn Mask.find(self, query: Query) -> Findings {
   if query.smaller_than > floods.max_limit { return @find_by_labeling(query) }
   if query.smaller_than > 1 { return @find_by_flooding(query) }
 
-  prove every flaw: Flaw {
-    if @matches(query, flaw) { query.smaller_than > 1 }
-  } by {
-    flaw_is_wanted(self, query, flaw)
-  }
-
   Findings {}
 }
 
@@ -55,12 +49,6 @@ fn Mask.find_by_flooding(self, query: Query) -> Findings {
     if @matches(query, flaw) {
       0 <= flaw.y < by_band.size * tile_size and by_band[flaw.y / tile_size].flaws.has(flaw)
     }
-  } by {
-    flaw_is_wanted(self, query, flaw)
-  }
-
-  prove every row, batch in by_band {
-    every flaw in batch.flaws { 0 <= flaw.y - row * tile_size < tile_size }
   }
 
   joined(by_band, proof_only(@field(query.sieve)))
@@ -74,12 +62,6 @@ fn Mask.find_in_band(self, query: Query, row: Int) -> Findings {
   claim if query.wants_pieces { result.has_pieces_in(@field(query.sieve)) }
   claim every flaw: Flaw {
     result.flaws.has(flaw) == (@matches(query, flaw) and 0 <= flaw.y - row * tile_size < tile_size)
-  }
-
-  prove every flaw: Flaw {
-    if @matches(query, flaw) { @search(query.sieve, query.smaller_than).wants(flaw.first()) }
-  } by {
-    flaw_is_wanted(self, query, flaw)
   }
 
   @sift(query, @flood_band(query.sieve, row, query.smaller_than))
@@ -154,11 +136,6 @@ fn joined(take batches: List<Findings>, _field: ProofOnly<Field>) -> Findings {
   for at, batch in take batches {
     invariant flaws_are_in_order(found.flaws)
     invariant every later in at..all.size { come_before(found.flaws, all[later].flaws) }
-    invariant every flaw: Flaw {
-      found.flaws.has(flaw) == any done in 0..at { all[done].flaws.has(flaw) }
-    }
-
-    invariant if every other in all { other.has_pieces_in(_field) } { found.has_pieces_in(_field) }
 
     found.flaws.append(batch.flaws)
     found.pieces.append(batch.pieces)
@@ -188,12 +165,6 @@ simd fn Mask.sift(self, query: Query, shapes: [Shape]) -> Findings {
   found.flaws.reserve(shapes.size)
   for at, shape in shapes {
     invariant flaws_are_in_order(found.flaws)
-    invariant if query.wants_pieces { found.has_pieces_in(field) }
-    invariant if at < shapes.size {
-      every flaw in found.flaws {
-        flaw.kind == query.sieve.kind and flaw.first().is_before(shapes[at].region.first())
-      }
-    }
 
     invariant every flaw: Flaw {
       found.flaws.has(flaw)
@@ -231,8 +202,6 @@ inline fn Mask.flaw_of(self, sieve: Sieve, shape: Shape) -> Flaw? {
 
   Region { area, first_x, left, top, right, bottom } = shape.region
   reaches_border = left == 0 or top == 0 or right == @width or bottom == @height
-  prove shape.region.is_area_in(@field(sieve))
-  prove reaches_border != @field(sieve).encloses(shape.region.first())
   if sieve.kind is :pinhole and reaches_border { return none }
 
   bounds = Rect { x: left, y: top, width: right - left, height: bottom - top }
@@ -249,7 +218,6 @@ inline fn Mask.strength_of(self, sieve: Sieve, shape: Shape) -> u8 {
   gauge: Gauge = if sieve.kind is :speck { :opacity } else { :transparency(0) }
   prove every p: Point { @reading_at(gauge, p) == @strength_at(sieve.kind, p) }
   proof regions.lone_pixel_is_its_bounds(shape.region, field)
-  prove field.area_of(first).has(first)
   if shape.region.area > 1 {
     proof regions.pieces_are_inside(shape.runs, field, first)
     return @peak(gauge, shape.runs)

@@ -56,6 +56,7 @@ simd fn Mask.flood_band(self, sieve: Sieve, row: Int, limit: floods.Limit) -> Li
     floods.find_in_tile(left, middle, right, x, y, limit, proof_only(search), edit found)
   }
 
+  // This is reading order, as one number, which is quicker to sort by than a pair.
   found.sort_by_int(shape => Int(shape.region.top) % tile_size * (1 << 32) + shape.region.first_x)
   found
 }

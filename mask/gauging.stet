@@ -31,15 +31,7 @@ simd fn Mask.peak(self, gauge: Gauge, area: [Piece]) -> u8 {
   claim result == 0 or any p: Point { any_covers(area, p) and @reading_at(gauge, p) == result }
 
   var peak = u8(0)
-  for at, piece in area {
-    invariant every done in 0..at {
-      every p: Point {
-        if area[done].covers(p) { @reading_at(gauge, p) <= peak }
-      }
-    }
-
-    invariant peak == 0 or any p: Point { any_covers(area, p) and @reading_at(gauge, p) == peak }
-
+  for piece in area {
     peak = max(peak, @peak_in_piece(gauge, piece))
     if peak == 255 { break }
   }
@@ -58,20 +50,12 @@ inline fn Mask.peak_in_piece(self, gauge: Gauge, piece: Piece) -> u8 {
 
   var peak = u8(0)
   for row in Int(piece.top) / tile_size..Int(piece.bottom).ceil_div(tile_size) {
-    invariant every p: Point {
-      if piece.covers(p) and p.y < row * tile_size { @reading_at(gauge, p) <= peak }
-    }
-
-    invariant peak == 0 or any p: Point { piece.covers(p) and @reading_at(gauge, p) == peak }
-
     for column in Int(piece.left) / tile_size..Int(piece.right).ceil_div(tile_size) {
       invariant every p: Point {
         is_done =
           p.y < row * tile_size or (p.y < (row + 1) * tile_size and p.x < column * tile_size)
         if piece.covers(p) and is_done { @reading_at(gauge, p) <= peak }
       }
-
-      invariant peak == 0 or any p: Point { piece.covers(p) and @reading_at(gauge, p) == peak }
 
       peak = max(peak, @peak_in_tile(gauge, piece, column, row))
     }
@@ -98,10 +82,7 @@ inline fn peak_in_window(gauge: Gauge, tile: Tile, window: Window) -> u8 {
   claim never panics
   claim is_peak(result, gauge, tile.content(), window, window.bottom)
 
-  if tile is :uniform(opacity) {
-    prove tile.pixel(window.left, window.top) == opacity
-    return gauge.reading(opacity)
-  }
+  if tile is :uniform(opacity) { return gauge.reading(opacity) }
 
   var peak = u8(0)
   for y in window.top..window.bottom {

@@ -252,26 +252,6 @@ proof fn tile_has_its_readings(mask: Mask, gauge: Gauge, column: Int, row: Int) 
         == gauge.reading(mask.bands[row].content(column).pixel(p.x - left, p.y - top))
     }
   }
-
-  tile_has_its_pixels(mask, column, row)
-}
-
-proof fn flaw_is_wanted(mask: Mask, query: Query, flaw: Flaw) {
-  require mask.matches(query, flaw)
-  claim mask.search(query.sieve, query.smaller_than).wants(flaw.first())
-  claim query.smaller_than > 1 and 0 <= flaw.y < mask.bands.size * tile_size
-
-  unfold mask.has_flaw(flaw, query.sieve.cutoffs)
-  fields.lone_pixel_is_all(mask.field(query.sieve).area_of(flaw.first()), flaw.first())
-}
-
-proof fn flaw_fits(mask: Mask, flaw: Flaw, cutoffs: Cutoffs) {
-  require mask.has_flaw(flaw, cutoffs)
-  claim flaw.area <= mask.width * mask.height
-
-  field = mask.field(Sieve { kind: flaw.kind, cutoffs })
-  unfold field.is_valid()
-  fields.part_is_no_larger(field.area_of(flaw.first()), field)
 }
 
 // Each connected area has a first pixel, bounds and a strength, so some flaw describes it.
@@ -289,7 +269,6 @@ proof fn area_is_a_flaw(mask: Mask, sieve: Sieve, p: Point) {
       and flaw.strength >= mask.strength_at(sieve.kind, p)
   }
 
-  fields.lone_pixel_is_all(area, p)
   first = area.least_by(q => q.y * (1 << 31) + q.x)
   (left, right, bottom) =
     (area.least_by(q => q.x), area.least_by(q => -q.x), area.least_by(q => -q.y))
@@ -300,7 +279,6 @@ proof fn area_is_a_flaw(mask: Mask, sieve: Sieve, p: Point) {
   prove same.starts_at(first) and same.has_bounds(left.x, first.y, right.x + 1, bottom.y + 1)
 
   strength = mask.strength_at(sieve.kind, strongest)
-  prove mask.has_strength(sieve.kind, same, strength)
   bounds = Rect {
     x: left.x,
     y: first.y,

@@ -26,9 +26,6 @@ pub fn Mask.select(self, flaws: [Flaw], cutoffs: Cutoffs = default_cutoffs) -> M
   var confirmed = Set<Flaw>(), marks = List<Stroke>()
   @confirm(flaws, Sieve { kind: :speck, cutoffs }, edit confirmed, edit marks)
   @confirm(flaws, Sieve { kind: :pinhole, cutoffs }, edit confirmed, edit marks)
-  prove every flaw: Flaw {
-    confirmed.has(flaw) == (flaws.has(flaw) and @has_flaw(flaw, cutoffs))
-  }
 
   if flaws.first_where(flaw => not confirmed.has(flaw)) is some(flaw) { fail :no_such_flaw(flaw) }
 
@@ -39,9 +36,6 @@ pub fn Mask.select(self, flaws: [Flaw], cutoffs: Cutoffs = default_cutoffs) -> M
   }
 
   selection = Mask.filled(@width, @height, 0).painted(marks)
-  prove every y in 0..@height {
-    every x in 0..@width { is_painted(marks, point(x, y), 0, selection.pixel(x, y)) }
-  }
 
   prove every y in 0..@height {
     every x in 0..@width {
@@ -109,12 +103,6 @@ fn Mask.size_above(self, flaws: [Flaw], sieve: Sieve) -> Int {
     if flaw.kind == sieve.kind and flaw.area <= @width * @height {
       largest = max(largest, flaw.area)
     }
-  }
-
-  prove every flaw in flaws {
-    if @has_flaw(flaw, sieve.cutoffs) { flaw.area <= @width * @height }
-  } by {
-    flaw_fits(self, flaw, sieve.cutoffs)
   }
 
   largest + 1

@@ -417,10 +417,6 @@ inline fn View.runs_in(self, flooded: Flooded, height: Int) -> List<Piece> {
 
   var runs = List<Piece>()
   for at in 1..height + 1 {
-    invariant every p: Point {
-      any_covers(runs, p) == (is_flooded(flooded, @seed(), p) and @y <= p.y < @y + at - 1)
-    }
-
     pieces.add_runs(edit runs, flooded[at], @x - reach, @y + at - 1)
   }
 

@@ -41,7 +41,6 @@ pub fn Shape.pieces(self, _field: ProofOnly<Field>) -> List<Piece> {
   claim never panics
   claim make_up_area(result, _field, @region.first())
 
-  proof lone_pixel_is_its_bounds(@region, _field)
   Region { area, left, top, right, bottom, .. } = @region
   if area == 1 { [Piece { left, top, right, bottom }] } else { @runs }
 }
@@ -133,6 +132,9 @@ pub fn Finder.add_strip(edit self, edges: [u32], top: u32, bottom: u32) {
     proof runs_stay(before, @forest, @spare, bottom - 1, gap_start(@spare, number))
     @spare.push(Run { start, end, label })
     run = LabeledPiece { piece: Piece { left: start, top, right: end, bottom }, label }
+
+    // Each of the run's pixels now belongs to its label's region.
+    prove @forest.has_piece(run)
     proof run_is_kept(before, @forest, @kept, run, @limit)
     if @forest.labels[label].region.area < @limit { @kept.push(run) }
   }
@@ -219,19 +221,13 @@ fn Forest.bare_shapes(self, limit: Int, edit places: [Int]) -> List<Shape> {
 
   var found = List<Shape>()
   for at, label in @labels {
-    invariant are_in_reading_order(found)
     invariant every shape in found {
       @has_region_of(shape) and shape.region.area < limit and shape.runs.size == 0
     }
 
     invariant every shape in found { @owner_of(shape) < at }
-    invariant every later in at..places.size { places[later] == no_place }
     invariant every done in 0..at { @root_of(done) <= done }
     invariant every done in 0..at { @has_place(done, places[done], found) }
-    invariant every done in 0..at {
-      Label { parent, region } = @labels[done]
-      if parent == done and region.area < limit { any_starts_at(found, region.first()) }
-    }
 
     // A label's parent comes before it, and so already has its place.
     if label.parent != at {
@@ -253,10 +249,7 @@ fn deal_runs(kept: [LabeledPiece], places: [Int], edit found: [Shape]) {
   claim every at in 0..found.size { found[at].region == (old found)[at].region }
   claim every at in 0..found.size { was_dealt(found[at].runs, at, kept, places, kept.size) }
 
-  for count, run in kept {
-    invariant every at in 0..found.size { found[at].region == (old found)[at].region }
-    invariant every at in 0..found.size { was_dealt(found[at].runs, at, kept, places, count) }
-
+  for run in kept {
     if places[run.label] != no_place { found[places[run.label]].runs.push(run.piece) }
   }
 }
@@ -344,7 +337,10 @@ inline fn Forest.add_run(edit self, piece: Region, above: [Run], edit next: Int)
   proved require 0 <= next <= above.size, next == 0 or above[next - 1].end < piece.left
   claim never panics
   claim @grew_from(old self) and @has_swept(piece.top, piece.bottom, piece.right)
-  claim @is_root(result)
+  claim @is_root(result) and every p: Point {
+    if piece.covers(p) { @owners.of_pixel(p) == result }
+  }
+
   claim @has_run(Run { start: piece.left, end: piece.right, label: result }, piece.bottom - 1)
   claim 0 <= next <= above.size and (next == 0 or above[next - 1].end <= piece.right)
 

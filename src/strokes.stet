@@ -42,11 +42,7 @@ pub fn add(edit strokes: List<Stroke>, pieces: [Piece], opacity: u8) {
     }
   }
 
-  for at, piece in pieces {
-    invariant strokes == old strokes + pieces[..at].map(done => Stroke { piece: done, opacity })
-
-    strokes.push(Stroke { piece, opacity })
-  }
+  for piece in pieces { strokes.push(Stroke { piece, opacity }) }
 }
 
 pub type Axis = across | down
@@ -74,13 +70,7 @@ pub fn group(strokes: [Stroke], axis: Axis, count: Size) -> List<List<Stroke>> {
   }
 
   var groups = List.filled(count, List<Stroke>())
-  for at, stroke in strokes {
-    invariant groups.size == count and every number in 0..count {
-      every other: Stroke {
-        groups[number].has(other) == (strokes[..at].has(other) and other.meets(axis, number))
-      }
-    }
-
+  for stroke in strokes {
     (start, end) = stroke.span(axis)
     add_to_each(edit groups, start / size, end.ceil_div(size), stroke)
   }
@@ -229,7 +219,6 @@ simd fn paint_tile(
       }
     }
 
-    proof stroke_goes_on_top(strokes, at)
     fill_window(edit pixels, stroke.piece.window_in(column, row), stroke.opacity)
   }
 

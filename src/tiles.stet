@@ -452,9 +452,7 @@ pub inline fn Tile.row(self, y: Offset) -> Row {
       start = planes.count_bits(planes.read(skip_plane(bytes)), y)
       proof planes.count_grows(parts_at(bytes).soft, y, size)
       values = rows.load(values_in(bytes)[start..start + size])
-      row = rows.scatter(solid, soft, rows.bits_before_bytes(soft), values)
-      proof scattered_row_is_right(bytes, y, row)
-      row
+      rows.scatter(solid, soft, rows.bits_before_bytes(soft), values)
     }
   }
 }

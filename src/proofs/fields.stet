@@ -133,20 +133,10 @@ pub proof fn rectangle_is_connected(field: Field, corner: Point, p: Point) {
   }
 }
 
-pub proof fn lone_pixel_is_all(field: Field, p: Point) {
-  require field.has(p)
-  claim field.size() >= 1
-  claim if field.size() == 1 {
-    every q: Point { field.has(q) == (q == p) }
-  }
-}
-
 pub proof fn area_is_shared(field: Field, a: Point, b: Point) {
   require field.is_valid(), field.connects(a, b)
   claim every p: Point { field.connects(a, p) == field.connects(b, p) }
   claim field.area_of(a).size() == field.area_of(b).size()
-
-  prove every p: Point { field.connects(a, p) == field.connects(b, p) }
 
   part_is_no_larger(field.area_of(a), field.area_of(b))
   part_is_no_larger(field.area_of(b), field.area_of(a))
@@ -189,9 +179,7 @@ pub proof fn other_areas_stay(field: Field, rest: Field, p: Point) {
   claim every q: Point { rest.area_of(p).has(q) == field.area_of(p).has(q) }
   claim rest.area_of(p).size() == field.area_of(p).size()
 
-  split_holds_area(field, rest, p)
   area_carries_over(field, rest, p)
-  area_carries_over(rest, field, p)
   part_is_no_larger(rest.area_of(p), field.area_of(p))
   part_is_no_larger(field.area_of(p), rest.area_of(p))
 }

@@ -243,8 +243,6 @@ proof fn group_is_no_larger(forest: Forest, root: Int, p: Point) {
   claim forest.labels[root].region.area <= forest.owners.field.area_of(p).size()
 
   (field, region) = (forest.owners.field, forest.labels[root].region)
-  unfold is_group(region, forest.owners, root)
-  fields.area_is_shared(field, region.first(), p)
   fields.part_is_no_larger(forest.owners.pixels_of(root), field.area_of(p))
 }
 
@@ -282,8 +280,6 @@ pub proof fn lone_pixel_is_its_bounds(region: Region, field: Field) {
       and region.right == region.left + 1
       and region.bottom == region.top + 1
   }
-
-  fields.lone_pixel_is_all(field.area_of(region.first()), region.first())
 }
 
 pub proof fn pieces_are_inside(area: [Piece], field: Field, first: Point) {

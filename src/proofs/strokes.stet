@@ -2,18 +2,6 @@
 
 part of strokes
 
-proof fn stroke_goes_on_top(strokes: [Stroke], at: Int) {
-  require 0 <= at < strokes.size
-  claim every p: Point {
-    every was: u8 {
-      every now: u8 {
-        next = if strokes[at].piece.covers(p) { strokes[at].opacity } else { now }
-        if is_painted(strokes[..at], p, was, now) { is_painted(strokes[..at + 1], p, was, next) }
-      }
-    }
-  }
-}
-
 pub proof fn other_strokes_miss(all: [Stroke], near: [Stroke], p: Point, was: u8, now: u8) {
   require is_painted(near, p, was, now)
   require every stroke: Stroke {
@@ -38,20 +26,6 @@ proof fn other_strokes_miss_tile(
   }
 
   claim is_painted_tile(all, column, row, extent, was, now)
-
-  prove every y in 0..extent.height {
-    every x in 0..extent.width {
-      is_painted(all, point(column * size + x, row * size + y), was.pixel(x, y), now.pixel(x, y))
-    }
-  } by {
-    other_strokes_miss(
-      all,
-      near,
-      point(column * size + x, row * size + y),
-      was.pixel(x, y),
-      now.pixel(x, y),
-    )
-  }
 }
 
 proof fn tiles_make_band(
@@ -79,15 +53,5 @@ proof fn tiles_make_band(
     every x in 0..width {
       is_painted(strokes, point(x, row * size + y), was.pixel(x, y), now.pixel(x, y))
     }
-  } by {
-    column = x / size
-    unfold is_painted_tile(
-      strokes,
-      column,
-      row,
-      bands.extent_at(column, width, height),
-      was.content(column),
-      now.content(column),
-    )
   }
 }
