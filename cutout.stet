@@ -21,7 +21,9 @@ import ./src/grids { cell }
 import ./src/parts { Content }
 import ./src/pieces { Piece, any_covers }
 import ./src/planes { Plane }
-import ./src/regions { Finder, Region, Shape, any_starts_at, are_in_reading_order, make_up_area }
+import ./src/regions {
+  Finder, Limits, Region, Shape, any_starts_at, are_in_reading_order, make_up_area,
+}
 import ./src/rows { Row }
 import ./src/splices { Quarters }
 import ./src/strokes { Stroke, any_paints, is_painted }

@@ -74,7 +74,7 @@ fn Mask.find_by_labeling(self, query: Query) -> Findings {
   claim never panics
   claim @has_answer(query, result)
 
-  shapes = @label_regions(query.sieve, query.smaller_than).shapes()
+  shapes = @label_shapes(query)
   prove every flaw: Flaw {
     if @matches(query, flaw) { any_starts_at(shapes, flaw.first()) }
   }
@@ -94,9 +94,58 @@ fn Mask.find_by_labeling(self, query: Query) -> Findings {
   joined(batches, proof_only(@field(query.sieve)))
 }
 
+// A product can have millions of runs, but a sample of them nearly always has a solid pixel, which
+// settles its strength. So that's tried first for an area of this size or more.
+const large_area = 1 << 16
+
+fn Mask.label_shapes(self, query: Query) -> List<Shape> {
+  spec field = @field(query.sieve)
+  claim never panics
+  claim @can_sift(query, result)
+  claim every p: Point {
+    if field.area_of(p).starts_at(p) and field.area_of(p).size() < query.smaller_than {
+      any_starts_at(result, p)
+    }
+  }
+
+  Query { sieve, smaller_than: listed, .. } = query
+  if listed > large_area and not query.wants_pieces {
+    sampled = @label_regions(sieve, Limits { listed, traced: large_area }).shapes()
+    if sampled.all(shape => shape.region.area < large_area or @is_settled(sieve, shape)) {
+      return sampled
+    }
+  }
+
+  @label_regions(sieve, Limits { listed, traced: listed }).shapes()
+}
+
+// Says whether a sample is enough, because the area is no flaw or is as strong as any can be.
+fn Mask.is_settled(self, sieve: Sieve, shape: Shape) -> Bool {
+  proved require shape.is_sample_in(@field(sieve))
+  claim never panics
+  claim if result { @can_judge(sieve, shape) }
+
+  proof regions.sample_is_inside(shape, @field(sieve))
+  @is_open_gap(sieve.kind, shape.region) or @peak(sieve.kind.gauge(), shape.runs) == 255
+}
+
+spec fn Mask.can_judge(self, sieve: Sieve, shape: Shape) -> Bool {
+  opaque
+
+  is_strongest = any p: Point {
+    any_covers(shape.runs, p) and @reading_at(sieve.kind.gauge(), p) == 255
+  }
+
+  shape.is_area_in(@field(sieve))
+    or (shape.is_sample_in(@field(sieve))
+      and (@is_open_gap(sieve.kind, shape.region) or is_strongest))
+}
+
 spec fn Mask.can_sift(self, query: Query, shapes: [Shape]) -> Bool {
   are_in_reading_order(shapes) and every shape in shapes {
-    shape.is_area_in(@field(query.sieve)) and shape.region.area < query.smaller_than
+    shape.region.area < query.smaller_than
+      and @can_judge(query.sieve, shape)
+      and (not query.wants_pieces or shape.is_area_in(@field(query.sieve)))
   }
 }
 
@@ -182,9 +231,14 @@ simd fn Mask.sift(self, query: Query, shapes: [Shape]) -> Findings {
   found
 }
 
+inline fn Mask.is_open_gap(self, kind: FlawKind, region: Region) -> Bool {
+  Region { left, top, right, bottom, .. } = region
+  kind is :pinhole and (left == 0 or top == 0 or right == @width or bottom == @height)
+}
+
 // Returns none for a gap that reaches the border.
 inline fn Mask.flaw_of(self, sieve: Sieve, shape: Shape) -> Flaw? {
-  proved require shape.is_area_in(@field(sieve))
+  proved require @can_judge(sieve, shape)
   claim never panics
   claim if result is some(flaw) {
     @has_flaw(flaw, sieve.cutoffs)
@@ -200,10 +254,9 @@ inline fn Mask.flaw_of(self, sieve: Sieve, shape: Shape) -> Flaw? {
     }
   }
 
-  Region { area, first_x, left, top, right, bottom } = shape.region
-  reaches_border = left == 0 or top == 0 or right == @width or bottom == @height
-  if sieve.kind is :pinhole and reaches_border { return none }
+  if @is_open_gap(sieve.kind, shape.region) { return none }
 
+  Region { area, first_x, left, top, right, bottom } = shape.region
   bounds = Rect { x: left, y: top, width: right - left, height: bottom - top }
   Flaw { kind: sieve.kind, area, x: first_x, y: top, bounds, strength: @strength_of(sieve, shape) }
 }
@@ -211,15 +264,15 @@ inline fn Mask.flaw_of(self, sieve: Sieve, shape: Shape) -> Flaw? {
 inline fn Mask.strength_of(self, sieve: Sieve, shape: Shape) -> u8 {
   spec field = @field(sieve)
   spec first = shape.region.first()
-  proved require shape.is_area_in(field)
+  proved require @can_judge(sieve, shape), not @is_open_gap(sieve.kind, shape.region)
   claim never panics
   claim @has_strength(sieve.kind, field.area_of(first), result)
 
-  gauge: Gauge = if sieve.kind is :speck { :opacity } else { :transparency(0) }
+  gauge = sieve.kind.gauge()
   prove every p: Point { @reading_at(gauge, p) == @strength_at(sieve.kind, p) }
   proof regions.lone_pixel_is_its_bounds(shape.region, field)
   if shape.region.area > 1 {
-    proof regions.pieces_are_inside(shape.runs, field, first)
+    proof regions.sample_is_inside(shape, field)
     return @peak(gauge, shape.runs)
   }
 

@@ -7,6 +7,11 @@ type Gauge =
   | opacity
   | transparency(u8)  // 255 minus the opacity, or 0 if the opacity is below this floor.
 
+// What gives the strength of this kind of flaw.
+inline fn FlawKind.gauge(self) -> Gauge {
+  if self is :speck { :opacity } else { :transparency(0) }
+}
+
 inline fn Gauge.reading(self, opacity: u8) -> u8 {
   match self {
     :opacity => opacity

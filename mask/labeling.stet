@@ -2,16 +2,16 @@
 
 part of cutout
 
-simd fn Mask.label_regions(self, sieve: Sieve, limit: Int) -> Finder {
+simd fn Mask.label_regions(self, sieve: Sieve, limits: Limits) -> Finder {
   spec field = @field(sieve)
   claim never panics
-  claim result.limit == limit and result.has_read(field, @height)
+  claim result.limits == limits and result.has_read(field, @height)
 
-  var finder = Finder(limit, proof_only(field))
+  var finder = Finder(limits, proof_only(field))
   var candidates = List<Candidates>()
   var edges = List<u32>()
   for row in 0..@bands.size {
-    invariant finder.limit == limit and finder.has_read(field, min(row * tile_size, @height))
+    invariant finder.limits == limits and finder.has_read(field, min(row * tile_size, @height))
 
     top = row * tile_size
     height = @extent(0, row).height
@@ -21,7 +21,7 @@ simd fn Mask.label_regions(self, sieve: Sieve, limit: Int) -> Finder {
     var y = 0
     while y < height {
       invariant 0 <= y <= height and (step == 1 or y == 0 or y == height)
-      invariant finder.limit == limit and finder.has_read(field, top + y)
+      invariant finder.limits == limits and finder.has_read(field, top + y)
 
       find_edges(candidates, y, @width, proof_only(field), top, edit edges)
       finder.add_strip(edges, u32(top + y), u32(top + y + step))

@@ -36,6 +36,15 @@ pub spec fn Shape.is_area_in(self, field: Field) -> Bool {
   @region.is_area_in(field) and (@region.area == 1 or make_up_area(@runs, field, @region.first()))
 }
 
+// Like `is_area_in`, but the runs may be only some of the area's.
+pub spec fn Shape.is_sample_in(self, field: Field) -> Bool {
+  opaque
+
+  @region.is_area_in(field) and every p: Point {
+    if any_covers(@runs, p) { field.connects(@region.first(), p) }
+  }
+}
+
 pub fn Shape.pieces(self, _field: ProofOnly<Field>) -> List<Piece> {
   proved require @is_area_in(_field)
   claim never panics
@@ -50,11 +59,17 @@ type Run { start: u32, end: u32, label: Int }
 
 type LabeledPiece { piece: Piece, label: Int }
 
-// Finds the regions that have fewer pixels than `limit`.
+// Regions with fewer pixels than `listed` are found. Those with fewer than `traced` come with all
+// of their runs, and the rest with just a sample.
+pub data Limits { listed: Int, traced: Int } where traced <= listed
+
+// A sample has the runs of one row in this many.
+const sample_spacing = 64
+
 pub type Finder {
-  pub readonly limit: Int,
+  pub readonly limits: Limits,
   forest: Forest,
-  // The runs whose regions were still below the limit when they were added.
+  // The runs that the limits may yet call for.
   kept: List<LabeledPiece> = [],
   // The last strip's runs, and spare room for the next one's.
   above: List<Run> = [],
@@ -66,17 +81,17 @@ pub spec fn Finder.has_read(self, field: Field, height: Int) -> Bool {
   identical(@forest.owners.field, field)
     and @forest.has_swept(height, height, 0)
     and @forest.has_runs(@above, height - 1, field.width)
-    and @forest.has_kept(@kept, @limit)
+    and @forest.has_kept(@kept, @limits.traced)
 }
 
 // The field is only for the proof. Its pixels have to be passed to `add_strip`.
-pub fn Finder.new(limit: Int, _field: ProofOnly<Field>) -> Finder {
+pub fn Finder.new(limits: Limits, _field: ProofOnly<Field>) -> Finder {
   proved require _field.is_valid()
-  claim result.limit == limit and result.has_read(_field, 0)
+  claim result.limits == limits and result.has_read(_field, 0)
   claim _field.width > 0 or result.has_read(_field, _field.height)
 
   Finder {
-    limit,
+    limits,
     forest: Forest { labels: [], owners: proof_only(Owners.given_by(_field, _ => no_owner)) },
   }
 }
@@ -106,8 +121,9 @@ pub fn Finder.add_strip(edit self, edges: [u32], top: u32, bottom: u32) {
   proved require @has_read(field, top), rows_are_alike(field, top, bottom)
   proved require are_edges(edges, field, top, field.width), bottom <= field.height
   claim never panics
-  claim @limit == old @limit and @has_read(field, bottom)
+  claim @limits == old @limits and @has_read(field, bottom)
 
+  kept_below = if top % sample_spacing == 0 { @limits.listed } else { @limits.traced }
   @spare.clear()
   var next = 0
   for number in 0..edges.size / 2 {
@@ -116,7 +132,7 @@ pub fn Finder.add_strip(edit self, edges: [u32], top: u32, bottom: u32) {
     invariant @spare.size == number and identical(@forest.owners.field, field)
     invariant number == 0 or done == edges[2 * number - 1]
     invariant @forest.has_swept(top, bottom, done)
-    invariant @limit == old @limit and @forest.has_kept(@kept, @limit)
+    invariant @limits == old @limits and @forest.has_kept(@kept, @limits.traced)
 
     // The labels of the runs above still lead to their regions, however those have merged.
     invariant @forest.has_runs(@above, top - 1, field.width)
@@ -135,8 +151,8 @@ pub fn Finder.add_strip(edit self, edges: [u32], top: u32, bottom: u32) {
 
     // Each of the run's pixels now belongs to its label's region.
     prove @forest.has_piece(run)
-    proof run_is_kept(before, @forest, @kept, run, @limit)
-    if @forest.labels[label].region.area < @limit { @kept.push(run) }
+    proof run_is_kept(before, @forest, @kept, run, @limits.traced)
+    if @forest.labels[label].region.area < kept_below { @kept.push(run) }
   }
 
   swap(edit @above, edit @spare)
@@ -163,23 +179,35 @@ pub fn Finder.shapes(self) -> List<Shape> {
   proved require @has_read(field, field.height)
   claim never panics
   claim are_in_reading_order(result)
-  claim every shape in result { shape.region.area < @limit and shape.is_area_in(field) }
+  claim every shape in result {
+    shape.region.area < @limits.listed and shape.is_sample_in(field)
+  }
+
+  claim every shape in result {
+    shape.region.area >= @limits.traced or shape.is_area_in(field)
+  }
+
   claim every p: Point {
-    if field.area_of(p).starts_at(p) and field.area_of(p).size() < @limit {
+    if field.area_of(p).starts_at(p) and field.area_of(p).size() < @limits.listed {
       any_starts_at(result, p)
     }
   }
 
   var places = List.filled(@forest.labels.size, no_place)
-  var found = @forest.bare_shapes(@limit, edit places)
+  var found = @forest.bare_shapes(@limits.listed, edit places)
   spec bare = found
   deal_runs(@kept, places, edit found)
-  prove every at in 0..found.size { found[at].is_area_in(field) } by {
-    runs_make_up_region(@forest, @kept, @limit, found[at])
+  prove every at in 0..found.size {
+    found[at].is_sample_in(field)
+      and (found[at].region.area >= @limits.traced or found[at].is_area_in(field))
+  } by {
+    runs_make_up_region(@forest, @kept, @limits.traced, found[at])
   }
 
   prove every p: Point {
-    if field.area_of(p).starts_at(p) and field.area_of(p).size() < @limit { any_starts_at(bare, p) }
+    if field.area_of(p).starts_at(p) and field.area_of(p).size() < @limits.listed {
+      any_starts_at(bare, p)
+    }
   } by {
     area_has_root(@forest, p)
     root_is_area(@forest, @forest.owners.of_pixel(p))

@@ -1,6 +1,9 @@
 // Tests don't keep the proof's field, so any will do.
 fn new_finder() -> Finder {
-  Finder(Int.max_value(), proof_only(Field.of(0, 0, _ => false)))
+  Finder(
+    Limits { listed: Int.max_value(), traced: Int.max_value() },
+    proof_only(Field.of(0, 0, _ => false)),
+  )
 }
 
 // Returns the regions of a picture whose pixels are drawn with #.

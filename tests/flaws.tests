@@ -112,3 +112,14 @@ test "a speck's strength isn't that of a hair in its bounds" {
   expect pack(cases.hair_through_speck()).flaws(smaller_than: 5)
     == [Flaw { kind: :speck, area: 4, x: 0, y: 0, bounds, strength: 90 }]
 }
+
+test "a large flaw's strongest pixel is found, whether or not it's in a row that's sampled" {
+  (kind, ground) = each((cutout.FlawKind.speck, u8(0)), (cutout.FlawKind.pinhole, u8(255)))
+  strength = u8(each(254, 255))
+  var picture = Picture.filled(300, 300, ground)
+  picture.paint(1, 1, 298, 298, ground ^ 9)
+  picture.paint(200, each(1, 256, 257, 298), 1, 1, ground ^ strength)
+  flaws = pack(picture).flaws(Int.max_value()).filter(flaw => flaw.kind == kind)
+
+  expect flaws.map(flaw => (flaw.area, flaw.strength)) == [(298 * 298, strength)]
+}

@@ -45,3 +45,12 @@ test "a flaw that's as large as the picture is listed, selected and erased witho
   // That's less than a bit for each pixel, even counting what was freed along the way.
   expect allocated < width * height / 8
 }
+
+test "listing a fine net as one speck doesn't keep each of its runs" {
+  side = 2001
+  net = Mask.from_pixels(side, side, List.filled_by(side * side, at => u8(at % 2 * 255)))
+  allocated = sim.bytes_allocated(() => { expect net.specks(Int.max_value()).size == 1 })
+
+  // It has a run for every two pixels, and keeping a run takes 40 bytes.
+  expect allocated < 5 * side * side
+}

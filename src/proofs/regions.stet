@@ -222,11 +222,8 @@ proof fn run_is_kept(
     if after.owns(p) { before.owns(p) or run.piece.covers(p) }
   }
 
-  claim if after.labels[run.label].region.area < limit {
-    after.has_kept(kept + [run], limit)
-  } else {
-    after.has_kept(kept, limit)
-  }
+  claim after.has_kept(kept + [run], limit)
+  claim after.labels[run.label].region.area < limit or after.has_kept(kept, limit)
 
   prove every earlier in kept { after.has_piece(earlier) }
   prove every p: Point {
@@ -250,19 +247,22 @@ proof fn runs_make_up_region(forest: Forest, kept: [LabeledPiece], limit: Int, s
   spec (field, root) = (forest.owners.field, forest.owner_of(shape))
 
   require forest.has_swept(field.height, field.height, 0), forest.has_kept(kept, limit)
-  require forest.has_region_of(shape), shape.region.area < limit
-  require shape.region.area <= 1 or every p: Point {
+  require forest.has_region_of(shape)
+  require every p: Point {
     any_covers(shape.runs, p)
-      == (forest.owners.of_pixel(p) == root and any run in kept { run.piece.covers(p) })
+      == (shape.region.area > 1
+        and forest.owners.of_pixel(p) == root
+        and any run in kept { run.piece.covers(p) })
   }
 
-  claim shape.is_area_in(field)
+  claim shape.is_sample_in(field)
+  claim shape.region.area >= limit or shape.is_area_in(field)
 
   first = shape.region.first()
   root_is_area(forest, root)
   lone_pixel_is_its_bounds(shape.region, field)
   prove every p: Point {
-    if field.connects(first, p) { field.area_of(p).size() < limit }
+    if field.connects(first, p) { field.area_of(p).size() == shape.region.area }
   } by {
     fields.area_is_shared(field, first, p)
   }
@@ -294,5 +294,14 @@ pub proof fn pieces_are_inside(area: [Piece], field: Field, first: Point) {
   prove every piece in area {
     any_covers(area, point(piece.left, piece.top))
       and any_covers(area, point(piece.right - 1, piece.bottom - 1))
+  }
+}
+
+pub proof fn sample_is_inside(shape: Shape, field: Field) {
+  require field.is_valid(), shape.is_sample_in(field)
+  claim every piece in shape.runs { piece.is_within(field.width, field.height) }
+
+  prove every piece in shape.runs {
+    any_covers(shape.runs, point(piece.right - 1, piece.bottom - 1))
   }
 }
