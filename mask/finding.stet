@@ -183,7 +183,6 @@ fn joined(take batches: List<Findings>, _field: ProofOnly<Field>) -> Findings {
 
   var found = Findings {}
   for at, batch in take batches {
-    invariant flaws_are_in_order(found.flaws)
     invariant every later in at..all.size { come_before(found.flaws, all[later].flaws) }
 
     found.flaws.append(batch.flaws)
@@ -213,8 +212,6 @@ simd fn Mask.sift(self, query: Query, shapes: [Shape]) -> Findings {
   var found = Findings {}
   found.flaws.reserve(shapes.size)
   for at, shape in shapes {
-    invariant flaws_are_in_order(found.flaws)
-
     invariant every flaw: Flaw {
       found.flaws.has(flaw)
         == (@matches(query, flaw)

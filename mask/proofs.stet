@@ -276,7 +276,6 @@ proof fn area_is_a_flaw(mask: Mask, sieve: Sieve, p: Point) {
   fields.area_is_shared(field, p, first)
   same = field.area_of(first)
   prove every q: Point { same.has(q) == area.has(q) }
-  prove same.starts_at(first) and same.has_bounds(left.x, first.y, right.x + 1, bottom.y + 1)
 
   strength = mask.strength_at(sieve.kind, strongest)
   bounds = Rect {

@@ -132,6 +132,8 @@ pub fn Finder.add_strip(edit self, edges: [u32], top: u32, bottom: u32) {
     invariant @spare.size == number and identical(@forest.owners.field, field)
     invariant number == 0 or done == edges[2 * number - 1]
     invariant @forest.has_swept(top, bottom, done)
+
+    // No run has been dropped from an area that has to be traced.
     invariant @limits == old @limits and @forest.has_kept(@kept, @limits.traced)
 
     // The labels of the runs above still lead to their regions, however those have merged.
@@ -254,7 +256,6 @@ fn Forest.bare_shapes(self, limit: Int, edit places: [Int]) -> List<Shape> {
     }
 
     invariant every shape in found { @owner_of(shape) < at }
-    invariant every done in 0..at { @root_of(done) <= done }
     invariant every done in 0..at { @has_place(done, places[done], found) }
 
     // A label's parent comes before it, and so already has its place.

@@ -119,6 +119,8 @@ pub fn paint_band(
   var painted = Builder(columns)
   for column, in_tile in by_column {
     invariant painted.columns() == column
+
+    // Each tile is as all of the strokes would leave it, though it was only given its own.
     invariant every done in 0..column {
       is_painted_tile(
         strokes,

@@ -225,7 +225,6 @@ proof fn run_is_kept(
   claim after.has_kept(kept + [run], limit)
   claim after.labels[run.label].region.area < limit or after.has_kept(kept, limit)
 
-  prove every earlier in kept { after.has_piece(earlier) }
   prove every p: Point {
     if run.piece.covers(p) {
       after.labels[run.label].region.area <= field.area_of(p).size()
@@ -260,7 +259,6 @@ proof fn runs_make_up_region(forest: Forest, kept: [LabeledPiece], limit: Int, s
 
   first = shape.region.first()
   root_is_area(forest, root)
-  lone_pixel_is_its_bounds(shape.region, field)
   prove every p: Point {
     if field.connects(first, p) { field.area_of(p).size() == shape.region.area }
   } by {
