@@ -1,6 +1,6 @@
 # cutout
 
-A Stet package that stores photo cutout masks compactly and exactly, and finds stray specks and pinholes in them.
+A Stet package that stores photo cutout masks compactly and exactly, and finds and mends stray specks and pinholes in them.
 
 A mask is cut into tiles of 64 by 64 pixels. A tile with one opacity is stored as just that opacity. Any other has a bit for each solid pixel, a bit for each soft one, and the soft values gathered in a list. A row of bits that's like the one above it isn't stored. Each row of tiles is kept in the form that it's saved in, and masks share the rows that a blend leaves alone. SIMD does the sorting, gathering and expanding, and the rows of tiles are spread over all cores.
 
@@ -38,15 +38,33 @@ fn main() {
 | `mixed_tiles()`, `tile_rect(id)`, `expand_tiles(ids)` | Lists the tiles that have detail, and expands those that you choose. |
 | `combine(other, blend)` | Blends two masks of one size by `:union` (the greater), `:intersect` (the lesser), `:subtract` (stopping at 0) or `:multiply` (to the nearest). To invert a mask, subtract it from a solid one. |
 | `trim()`, `bounds()`, `crop(rect)` | Cuts off the clear margin and says where the rest was, only finds that rectangle, or cuts to your own. |
-| `flaws(smaller_than)`, `specks(…)`, `pinholes(…)` | Lists the flaws that have fewer pixels than that, each with its area, first pixel and bounds. |
+| `flaws(smaller_than, cutoffs, least_strength)`, `specks(…)`, `pinholes(…)` | Lists the flaws that have fewer pixels than that, each with its area, first pixel, bounds and strength. The cutoffs and the least strength are optional, here and below. |
+| `Cutoffs(clear, solid)` | Says which opacities can be part of a flaw. They're 0 and 255 by default, and it fails unless `clear` is below `solid`. |
+| `select(flaws, cutoffs)` | Makes a mask that's solid on those flaws' own pixels, and clear elsewhere. It fails with the first that isn't, in every detail, one of this mask's at those cutoffs. |
+| `clean(specks_smaller_than, pinholes_smaller_than, cutoffs, least_strength)` | Erases the specks, and then fills the pinholes. It returns the new `mask`, and the `flaws` that it mended. |
 | `to_bytes()`, `Mask.from_bytes(bytes, max_pixels)` | Saves and loads it, with a checksum. mask/saving.stet describes the format. |
 | `usage()` | Counts its tiles, and its per-pixel bytes as if repeated rows were stored too. That can be several times what the whole mask takes, so use `to_bytes().size` to plan storage. |
 
-A *speck* is a connected area of pixels that aren't fully clear. A *pinhole* is one of pixels that aren't fully solid, which doesn't reach the border. Pixels connect at sides and corners. A flaw's bounds may also hold part of the product, so to erase a speck, follow it from its first pixel, as the demo does. A bad size, rectangle, tile or file fails with a `cutout.Error`.
+A *speck* is a connected area of pixels above the clear cutoff. A *pinhole* is one of pixels below the solid cutoff, which doesn't reach the border. Pixels connect at sides and corners. A flaw's *strength* is a speck's greatest opacity, or 255 minus a pinhole's least. Its bounds may also hold part of the product, so use `select` or `clean` to get at its own pixels. A bad size, rectangle, tile, file, flaw or pair of cutoffs fails with a `cutout.Error`.
 
 **If you don't trust a file, give it a limit,** as in `Mask.from_bytes(upload, max_pixels: 100_000_000)`. A larger mask is then refused before it takes any memory. There's no limit by default, and a small file can be a huge mask: it can take 100 times its size to load, and 2,048 times to expand. `stet check` warns a server that leaves the limit out.
 
 demo/main.stet takes a mask from packing to delivery. To try it: `stet build demo/main.stet -o tmp/demo && tmp/demo`.
+
+## Cleaning, and sparing hair
+`clean` first sets the pixels of each speck that would be listed to 0. It then lists the pinholes in that result, and gives each the least opacity that touches it from outside, so a hole in a veil becomes veil. A size of 1 or less mends none of that kind.
+
+For hair or fur, start with the demo's settings:
+
+```stet
+cutoffs = cutout.Cutoffs(clear: 2, solid: 253)
+cleaned = mask.clean(25, 25, cutoffs, least_strength: 64)
+```
+
+- **Set the clear cutoff to the haze's greatest opacity, and no higher.** Dust in haze is otherwise part of one large area, and is missed.
+- **Give a least strength too.** The cutoff breaks off the faint tips of hairs, and by default those are erased like any speck. On the benchmark's hazy portrait, it lists 318 specks, and this strength leaves the 67 that are dust. A loose piece of hair that's small and has a pixel of 64 or more is still erased, so check a new kind of picture with `select`.
+- **Keep the speck size below the product's smallest loose part.** A product that's listed as a speck is erased.
+- **For holes in sheer fabric, lower the solid cutoff** to the fabric's least opacity. That can also fill small gaps between hairs that are as opaque.
 
 ## Speed
 These are from bench/main.stet, on four cores of a shared 2.7 GHz Xeon with AVX-512, for masks of 6000 by 4000 pixels. Copying those pixels takes about 3 ms there. When the machine is quiet, the times fall by up to half.
@@ -64,8 +82,10 @@ These are from bench/main.stet, on four cores of a shared 2.7 GHz Xeon with AVX-
 | Load | 0.2 ms | 2.5 ms |
 
 - In memory, a mask holds its saved bytes, about 10 more for each tile, and about 200 for each row of tiles.
-- Flaws are quickest to find for sizes up to 32. Above that, every area has to be measured. On fine dust, either search can need about 25 bytes for each pixel.
-- A call on a tiny mask takes under a microsecond.
+- Flaws are quickest to find for sizes up to 32. Above that, every area has to be measured.
+- With the settings for hair, the product takes 0.2 ms to list, 0.25 ms to select and 0.35 ms to clean, or 2.6 ms to clean below 500 pixels. Those are from a machine that's about twice as fast as the table's.
+- Selecting and cleaning unpack one tile at a time, and like listing, take memory for the flaws that they find. With a speck at every fourth pixel, that's about 25 to 40 bytes for each pixel to list, 55 to clean and 100 to select. Erasing or selecting a whole fine net can take 40.
+- A call on a tiny mask takes about a microsecond at most.
 - `STET_CORES=1` keeps a program to one core. Inside a server's request, a call uses only one anyway.
 
 bench/batch is a clipping service's job: it packs, combines, checks, trims, saves, loads and expands 2,000 masks, and keeps the last 200. That takes about 7.5 seconds, or 23 on one core, and half of it goes on packing and expanding the whole pictures, which mostly wait for memory. It needs 565 MB, half of which is its twelve unpacked pictures.
@@ -78,19 +98,23 @@ These are proved of the tuned code itself, for every mask, however it was made o
 - **A uniform tile stores no per-pixel data.** If a tile's pixels are all alike, it's stored as two bytes, a tag and the opacity. `mixed_tiles` lists just the other tiles, once each and in reading order. `usage` counts every tile, and gives no pixel bytes just when all are uniform.
 - **Combining gives each pixel what the blend says.** Each blend follows its formula. A union hides nothing, the others never make the first opacity greater, and two clear pixels stay clear.
 - **Trimming never loses or changes a pixel that shows.** `trim` and `bounds` find the smallest rectangle that has them all, and return none just when there are none. `trim` and `crop` keep each pixel of their rectangle.
-- **A speck or a pinhole is reported if and only if its whole connected area is below the size,** across tile edges, and whichever search runs. Its area, first pixel and bounds are that area's. A gap that reaches the border isn't reported. Each flaw comes once, with specks first and each kind in reading order.
-- **Bad input is refused, and nothing panics or hangs.** Just the wrong sizes, rectangles and tiles are refused, and a failed `expand_into` leaves your buffer alone. A file is refused if its checksum is wrong, as it is when any one byte has changed, or if it's a saved mask that was cut short. One that's accepted gives a mask of the size that it declares, which is within `max_pixels`. None of the calls in the table can panic or loop forever, on any arguments or bytes, or on a mask that a forged file gave.
+- **A speck or a pinhole is reported if and only if its whole connected area is below the size and strong enough,** at any cutoffs, across tile edges, and whichever search runs. Its area, first pixel, bounds and strength are that area's. A gap that reaches the border isn't reported. Each flaw comes once, with specks first and each kind in reading order.
+- **Selecting gives a mask of the same size that's solid on just the flaws' own pixels,** and clear elsewhere.
+- **Cleaning changes only the own pixels of the flaws that it reports.** Those are the specks that would be listed, and then the pinholes that would be once the specks are erased. A speck's pixels become 0, and a pinhole's the least opacity that touches it from outside.
+- **A cleaned mask passes its check.** With the same sizes and settings it lists no flaw, and cleaning it again changes no pixel.
+- **Bad input is refused, and nothing panics or hangs.** Just the wrong sizes, rectangles, tiles, cutoffs and flaws are refused, a refused selection names a flaw that's wrong, and a failed `expand_into` leaves your buffer alone. A file is refused if its checksum is wrong, as it is when any one byte has changed, or if it's a saved mask that was cut short. One that's accepted gives a mask of the size that it declares, which is within `max_pixels`. None of the calls in the table can panic or loop forever, on any arguments or bytes, or on a mask that a forged file gave.
 
-The claims are at the top of each call and below `Mask`, and those about several calls are in proved.stet. They rest on two definitions that are worth reading: what a tile's bytes mean (src/parts.stet), and what a connected area is (src/fields.stet).
+The claims are at the top of each call and below `Mask`, and those about several calls are in proved.stet. They rest on definitions that are worth reading: what a tile's bytes mean (src/parts.stet), what a connected area is (src/fields.stet), and what a flaw and its mending are (the tops of mask/flaws.stet and mask/cleaning.stet).
 
 The proofs stop here:
 - They don't show how much time or memory a call takes. Running out of memory isn't ruled out.
-- They're about the source, and trust the compiler, its vector instructions and threads, and std's claims. The build still checks about 110 indexes and sums at run time, as `stet add` reports, though none of those can fail.
+- They're about the source, and trust the compiler, its vector instructions and threads, and std's claims. The build still checks about 145 indexes and sums at run time, as `stet add` reports, though none of those can fail.
 
 These are only tested:
 - That masks with the same size and pixels are `==`, and are saved as the same bytes, with no repeated row stored.
 - How much memory a mask holds, which test/holding.sh measures. The claims don't see spare room in a list.
-- The rest of what `usage()` gives, and which error a refusal has.
+- That listing, selecting and cleaning don't unpack the whole picture.
+- The rest of what `usage()` gives, which error any other refusal has, and that the flaw which a refusal names is the first wrong one.
 - Which files with a forged checksum are accepted, and what pixels those give.
 
 The tests compare every call with a plain version (tests/plain.stet and tests/plain_files.stet), on generated pictures and forged files. test/optimized.sh repeats that with real vector instructions at both widths, with threads, and on 24-megapixel masks. After changing a proof, also run slow/importing.sh, which proves the package inside a user's project.

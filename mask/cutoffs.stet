@@ -13,6 +13,7 @@ pub const default_cutoffs: Cutoffs = Cutoffs { clear: 0, solid: 255 }
 
 pub fn Cutoffs.new(clear: u8 = 0, solid: u8 = 255) -> Cutoffs fails Error {
   claim never panics
+  claim terminates
   claim succeeds == (clear < solid)
   claim if succeeds { result.clear == clear and result.solid == solid }
 
