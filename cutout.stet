@@ -6,7 +6,7 @@
 pub module
 
 part mask/packing, mask/expanding, mask/combining, mask/trimming, mask/flaws, mask/saving
-part mask/cutoffs, mask/finding, mask/flooding, mask/labeling, mask/gauging
+part mask/shaping, mask/cutoffs, mask/finding, mask/flooding, mask/labeling, mask/gauging
 part mask/selecting, mask/cleaning, mask/painting, mask/proofs, mask/cleaning_proofs
 
 import crc
@@ -63,6 +63,10 @@ pub type Error =
   | too_large(Int, Int)  // A saved mask's width and height, which make more than `max_pixels`.
   | bad_cutoffs(u8, u8)  // A clear cutoff, and a solid one that isn't above it.
   | no_such_flaw(Flaw)
+  | bad_shape(Int, Int)  // The numbers across and down, one of which is below 1.
+  | bad_margin(Int)
+  // No frame of that shape fits in the mask and holds all that shows.
+  | no_room_for_shape(Int, Int)
 
 pub Error is Shown {
   fn text(self) -> Text {
@@ -80,6 +84,11 @@ pub Error is Shown {
       :bad_cutoffs(clear, solid) => "the clear cutoff, {clear}, isn't below the solid one, {solid}"
       :no_such_flaw(flaw) =>
         "the {flaw.kind} at {flaw.x}, {flaw.y} isn't one of the mask's flaws at these cutoffs"
+      :bad_shape(across, down) =>
+        "a shape can't be {across}:{down}, as each number must be 1 or more"
+      :bad_margin(margin) => "a margin can't be {margin} pixels"
+      :no_room_for_shape(across, down) =>
+        "the mask has no room for a {across}:{down} frame that holds every pixel that shows"
     }
   }
 }

@@ -2,7 +2,7 @@
 
 part of cutout
 
-// A mask without its clear margin, and the rectangle of the original that it covers.
+// A trimmed mask, and the rectangle of the original that it covers.
 pub data Trimmed { rect: Rect, mask: Mask }
 
 // Cuts off the fully clear rows and columns on each side. Returns none if the whole mask is clear.
