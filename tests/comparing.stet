@@ -25,6 +25,7 @@ pub fn compare(mask: Mask, picture: Picture, other: Picture, rect: Rect) {
   compare_rect(mask, picture, rect)
   compare_tiles(mask, picture)
   compare_trim(mask, picture)
+  compare_shape(mask, picture, 3, 2, margin: 10)
 
   (x, y) = (picture.width / 2, picture.height - 1)
   check("opacity_at", mask.opacity_at(x, y) == picture.at(x, y))
@@ -107,6 +108,35 @@ fn compare_trim(mask: Mask, picture: Picture) {
   if trimmed is some(cutout.Trimmed { rect, mask: rest }) {
     check("trim", holds(rest, picture.crop(rect.x, rect.y, rect.width, rect.height)))
   }
+}
+
+// Checks trims to a simple shape and to an awkward one, each with a small and a large margin.
+pub fn compare_shapes(edit rng: Rng, picture: Picture) {
+  mask = Mask.from_pixels(picture.width, picture.height, picture.pixels)
+  for most in [6, 100] {
+    (across, down) = (1 + rng.below(most), 1 + rng.below(most))
+    for margin in [rng.below(4), rng.below(100)] {
+      compare_shape(mask, picture, across, down, margin)
+    }
+  }
+}
+
+fn compare_shape(mask: Mask, picture: Picture, across: Int, down: Int, margin: Int) {
+  bounds = picture.bounds() else {
+    check("trim_to_shape, of a clear mask", mask.trim_to_shape(across, down, margin) is none)
+    return
+  }
+
+  frame = picture.frame_around(bounds, across, down, margin)
+  trimmed = mask.trim_to_shape(across, down, margin) catch :no_room_for_shape(_, _) {
+    check("trim_to_shape, which refused a frame that fits", frame is none)
+    return
+  }
+
+  cutout.Trimmed { rect, mask: rest } = trimmed
+    else fail Mismatch { call: "trim_to_shape, which found nothing" }
+  check("trim_to_shape's frame", rect == frame)
+  check("trim_to_shape", holds(rest, picture.crop(rect.x, rect.y, rect.width, rect.height)))
 }
 
 // Checks that a file is refused just if the plain version refuses it, and that otherwise its mask

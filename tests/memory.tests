@@ -46,6 +46,20 @@ test "a flaw that's as large as the picture is listed, selected and erased witho
   expect allocated < width * height / 8
 }
 
+test "trimming to a shape doesn't unpack the picture, or the frame" {
+  (width, height) = (400_000, 256)
+  edge = List.filled(2 * width / 64, u8(0))
+  solid: List<u8> = [0, 255]
+  middle = solid.repeat(width / 64)
+  mask = Mask.from_bytes(file_of(width, height, edge + middle + middle + edge))
+  allocated = sim.bytes_allocated(() => {
+    expect mask.trim_to_shape(2000, 1, margin: 5)?.rect
+      == cutout.Rect { x: 0, y: 28, width, height: 200 }
+  })
+
+  expect allocated < width * height / 8
+}
+
 test "listing a fine net as one speck doesn't keep each of its runs" {
   side = 2001
   net = Mask.from_pixels(side, side, List.filled_by(side * side, at => u8(at % 2 * 255)))

@@ -40,6 +40,22 @@ pub fn any_picture_of_size(edit rng: Rng, width: Int, height: Int) -> Picture {
   picture
 }
 
+// Returns a picture that's clear outside a product, which is often small or beside an edge.
+pub fn any_product(edit rng: Rng) -> Picture {
+  width = any_side(edit rng)
+  height = any_side(edit rng)
+  left = any_place(edit rng, width - 1)
+  top = any_place(edit rng, height - 1)
+  product = any_picture_of_size(edit rng, 1 + rng.below(width), 1 + rng.below(height))
+
+  var picture = Picture.filled(width, height, 0)
+  for y in 0..product.height {
+    for x in 0..product.width { picture.paint(left + x, top + y, 1, 1, product.at(x, y)) }
+  }
+
+  picture
+}
+
 // Returns noise that's about as dense as makes the most regions of middling size, on a clear or a
 // solid ground.
 pub fn any_dust(edit rng: Rng) -> Picture {

@@ -71,6 +71,40 @@ fn rect_around(xs: [Int], ys: [Int]) -> Rect? {
   Rect { x, y, width: (try xs.max()) - x + 1, height: (try ys.max()) - y + 1 }
 }
 
+// Returns the frame that a shape and a margin give around `bounds`, or none if that's refused.
+pub fn Picture.frame_around(self, bounds: Rect, across: Int, down: Int, margin: Int) -> Rect? {
+  // These are all of the sizes of that shape that fit, from the smallest up.
+  var sizes = List<(Int, Int)>()
+  for width in 1..=@width {
+    if width * down % across == 0 and width * down / across <= @height {
+      sizes.push((width, width * down / across))
+    }
+  }
+
+  roomy = sizes.filter(((width, height)) => {
+    width >= bounds.width + 2 * margin and height >= bounds.height + 2 * margin
+  })
+
+  (width, height) = try (roomy.first() else sizes.last())
+  if width < bounds.width or height < bounds.height { return none }
+
+  x = grow_and_slide(bounds.x, bounds.x + bounds.width, width, @width)
+  y = grow_and_slide(bounds.y, bounds.y + bounds.height, height, @height)
+  Rect { x, y, width, height }
+}
+
+// Adds a pixel at each end in turn, from the far one, and returns the start once it's slid inside.
+fn grow_and_slide(first: Int, end: Int, length: Int, side: Int) -> Int {
+  var start = first
+  for added in 0..length - (end - first) {
+    if added % 2 == 1 { start -= 1 }
+  }
+
+  while start < 0 { start += 1 }
+  while start + length > side { start -= 1 }
+  start
+}
+
 pub data Settings { clear: u8 = 0, solid: u8 = 255, least_strength: u8 = 0 }
 
 // A flaw, and where its own pixels are in the picture's list.

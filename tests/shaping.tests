@@ -1,5 +1,8 @@
 import cutout { Mask, Rect, Trimmed }
+import random
+import ./comparing
 import ./helpers { expect_holds, pack }
+import ./pictures
 import ./plain { Picture }
 
 fn rect_of(x: Int, y: Int, width: Int, height: Int) -> Rect { Rect { x, y, width, height } }
@@ -91,4 +94,10 @@ test "a frame that would cut off even the faintest pixel is refused" {
   tall.paint(60, 9, 1, 1, 1)
   expect pack(wide).trim_to_shape(1, 1, margin) fails :no_room_for_shape(1, 1)
   expect pack(tall).trim_to_shape(16, 9, margin) fails :no_room_for_shape(16, 9)
+}
+
+test "a trim to any shape agrees with the plain version" (seed: u32) {
+  var rng = random.new(seed)
+  picture = pictures.any_product(edit rng)
+  comparing.compare_shapes(edit rng, picture)
 }

@@ -64,6 +64,14 @@ fn compare_generated(seed: Int) {
   flawed = pictures.any_flawed(edit rng)
   settings = pictures.any_settings(edit rng, flawed)
   compare_flaws("flawed {seed}", edit rng, flawed, settings)
+  product = pictures.any_product(edit rng)
+  compare_shapes("product {seed}", edit rng, product)
+}
+
+fn compare_shapes(name: Str, edit rng: Rng, picture: Picture) {
+  comparing.compare_shapes(edit rng, picture) catch comparing.Mismatch { call } {
+    fail Mismatch { picture: name, call }
+  }
 }
 
 fn compare_flaws(name: Str, edit rng: Rng, picture: Picture, settings: Settings) {
