@@ -13,19 +13,24 @@ pub fn Mask.trim(self) -> Trimmed? {
   claim if result is some(trimmed) { @has_part(trimmed.rect, trimmed.mask) }
 
   // No pixel that shows is lost or changed, however faint it is.
-  claim every y in 0..@height {
+  claim @is_kept_by(result)
+
+  rect = try @bounds()
+  Trimmed { rect, mask: @cut(rect) }
+}
+
+// Says that `trimmed` has every pixel that shows, with its opacity and in its place.
+pub spec fn Mask.is_kept_by(self, trimmed: Trimmed?) -> Bool {
+  every y in 0..@height {
     every x in 0..@width {
       if @pixel(x, y) != 0 {
-        result is some(Trimmed { rect, mask })
+        trimmed is some(Trimmed { rect, mask })
           and 0 <= x - rect.x < mask.width
           and 0 <= y - rect.y < mask.height
           and mask.pixel(x - rect.x, y - rect.y) == @pixel(x, y)
       }
     }
   }
-
-  rect = try @bounds()
-  Trimmed { rect, mask: @cut(rect) }
 }
 
 // Says that `bounds` holds every pixel that shows, and that each of its sides touches one.
