@@ -52,6 +52,11 @@ fn time_calls(title: Str, canvas: Canvas, other_canvas: Canvas) {
   for blend in Blend.all { time(blend.name, () => sample(mask.combine(other, blend))) }
 
   time("trim", () => mask.trim()?.mask.width else 0)
+  time("trim_to_shape", () => {
+    trimmed = mask.trim_to_shape(width, height, margin: 50)
+    trimmed?.mask.width else 0
+  })
+
   time("crop", () => sample(mask.crop(Rect { x: 1, y: 1, width: width - 1, height: height - 1 })))
   time("flaws below 25", () => mask.flaws(smaller_than: 25).size)
   time("flaws below 500", () => mask.flaws(smaller_than: 500).size)

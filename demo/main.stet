@@ -34,6 +34,9 @@ fn main() {
   Console.print("Once it's cleaned, it trims to {trimmed.rect}:")
   print_preview(trimmed.mask)
 
+  framed = cleaned.mask.trim_to_shape(4, 5, margin: 10) else panic("the sample isn't blank")
+  Console.print("For a shop's 4:5 frame, with a margin of 10, cut the photo to {framed.rect}.")
+
   saved = trimmed.mask.to_bytes()
   Console.print(
     "{pixels.size.with_commas()} pixels were saved in {saved.size.with_commas()} bytes."
