@@ -38,6 +38,7 @@ fn main() {
 | `mixed_tiles()`, `tile_rect(id)`, `expand_tiles(ids)` | Lists the tiles that have detail, and expands those that you choose. |
 | `combine(other, blend)` | Blends two masks of one size by `:union` (the greater), `:intersect` (the lesser), `:subtract` (stopping at 0) or `:multiply` (to the nearest). To invert a mask, subtract it from a solid one. |
 | `trim()`, `bounds()`, `crop(rect)` | Cuts off the clear margin and says where the rest was, only finds that rectangle, or cuts to your own. |
+| `trim_to_shape(across, down, margin)` | Trims to a frame of a set shape, such as 4:5, and says where it was. The margin is 0 by default. |
 | `flaws(smaller_than, cutoffs, least_strength)`, `specks(…)`, `pinholes(…)` | Lists the flaws that have fewer pixels than that, each with its area, first pixel, bounds and strength. The cutoffs and the least strength are optional, here and below. |
 | `Cutoffs(clear, solid)` | Says which opacities can be part of a flaw. They're 0 and 255 by default, and it fails unless `clear` is below `solid`. |
 | `select(flaws, cutoffs)` | Makes a mask that's solid on those flaws' own pixels, and clear elsewhere. It fails with the first that isn't, in every detail, one of this mask's at those cutoffs. |
@@ -45,11 +46,28 @@ fn main() {
 | `to_bytes()`, `Mask.from_bytes(bytes, max_pixels)` | Saves and loads it, with a checksum. mask/saving.stet describes the format. |
 | `usage()` | Counts its tiles, and its per-pixel bytes as if repeated rows were stored too. That can be several times what the whole mask takes, so use `to_bytes().size` to plan storage. |
 
-A *speck* is a connected area of pixels above the clear cutoff. A *pinhole* is one of pixels below the solid cutoff, which doesn't reach the border. Pixels connect at sides and corners. A flaw's *strength* is a speck's greatest opacity, or 255 minus a pinhole's least. Its bounds may also hold part of the product, so use `select` or `clean` to get at its own pixels. A bad size, rectangle, tile, file, flaw or pair of cutoffs fails with a `cutout.Error`.
+A *speck* is a connected area of pixels above the clear cutoff. A *pinhole* is one of pixels below the solid cutoff, which doesn't reach the border. Pixels connect at sides and corners. A flaw's *strength* is a speck's greatest opacity, or 255 minus a pinhole's least. Its bounds may also hold part of the product, so use `select` or `clean` to get at its own pixels. A bad size, rectangle, shape, margin, tile, file, flaw or pair of cutoffs fails with a `cutout.Error`.
 
 **If you don't trust a file, give it a limit,** as in `Mask.from_bytes(upload, max_pixels: 100_000_000)`. A larger mask is then refused before it takes any memory. There's no limit by default, and a small file can be a huge mask: it can take 100 times its size to load, and 2,048 times to expand. `stet check` warns a server that leaves the limit out.
 
 demo/main.stet takes a mask from packing to delivery. To try it: `stet build demo/main.stet -o tmp/demo && tmp/demo`.
+
+## Trimming to a shape
+Here a product of 40 by 20 at (50, 60), in a picture of 200 by 130, gets a square frame with 5 pixels to spare:
+
+```stet
+if mask.trim_to_shape(1, 1, margin: 5) is some(framed) {
+  Console.print("Cut the photo to {framed.rect}")  // Rect { x: 45, y: 45, width: 50, height: 50 }
+  Console.print("{framed.mask.width} by {framed.mask.height}")  // 50 by 50
+}
+```
+
+- **Shape.** It's taken in lowest terms, so 8:10 is 4:5. The frame is a whole multiple of those two numbers.
+- **Size.** The frame is the smallest that holds the plain trim's rectangle with the margin on all four sides. If the picture has no room for that, it's the largest that fits, and you get less margin.
+- **Place.** It's centered on the plain trim's rectangle, with an odd spare pixel at the right or the bottom. If it sticks out of the picture, it slides just far enough to be inside.
+- **Refusals.** A number below 1 fails with `bad_shape`, and a negative margin with `bad_margin`, whatever the mask. No number is too large. Otherwise a fully clear mask gives none.
+
+**The product is never cut to fit.** If no frame of that shape both fits in the picture and holds every pixel that shows, the call fails with `no_room_for_shape`. So a product that's wider than its picture is high gets no square. One stray speck can cause that too, so clean the mask first. To cut into the product on purpose, use `crop`.
 
 ## Cleaning, and sparing hair
 `clean` first sets the pixels of each speck that would be listed to 0. It then lists the pinholes in that result, and gives each the least opacity that touches it from outside, so a hole in a veil becomes veil. A size of 1 or less mends none of that kind.
@@ -82,6 +100,7 @@ These are from bench/main.stet, on four cores of a shared 2.7 GHz Xeon with AVX-
 | Load | 0.2 ms | 2.5 ms |
 
 - In memory, a mask holds its saved bytes, about 10 more for each tile, and about 200 for each row of tiles.
+- Trimming to a shape takes about as long as a plain trim, plus a little for each clear tile that the frame adds. A small product in a frame of 4000 by 4000 takes 0.03 ms, against 0.01 ms.
 - Flaws are quickest to find for sizes up to 32. Above that, every area has to be measured.
 - With the settings for hair, the product takes 0.2 ms to list, 0.25 ms to select and 0.35 ms to clean, or 2.6 ms to clean below 500 pixels. Those are from a machine that's about twice as fast as the table's.
 - Selecting and cleaning unpack one tile at a time, and like listing, take memory for the flaws that they find. With a speck at every fourth pixel, that's about 25 to 40 bytes for each pixel to list, 55 to clean and 100 to select. Erasing or selecting a whole fine net can take 40.
@@ -98,13 +117,14 @@ These are proved of the tuned code itself, for every mask, however it was made o
 - **A uniform tile stores no per-pixel data.** If a tile's pixels are all alike, it's stored as two bytes, a tag and the opacity. `mixed_tiles` lists just the other tiles, once each and in reading order. `usage` counts every tile, and gives no pixel bytes just when all are uniform.
 - **Combining gives each pixel what the blend says.** Each blend follows its formula. A union hides nothing, the others never make the first opacity greater, and two clear pixels stay clear.
 - **Trimming never loses or changes a pixel that shows.** `trim` and `bounds` find the smallest rectangle that has them all, and return none just when there are none. `trim` and `crop` keep each pixel of their rectangle.
+- **Nor does trimming to a shape.** Its rectangle lies inside the picture, and its mask is just the picture's pixels there. The frame has the shape, size and place that are described above, and the call fails or gives none in just the cases given there.
 - **A speck or a pinhole is reported if and only if its whole connected area is below the size and strong enough,** at any cutoffs, across tile edges, and whichever search runs. Its area, first pixel, bounds and strength are that area's. A gap that reaches the border isn't reported. Each flaw comes once, with specks first and each kind in reading order.
 - **Selecting gives a mask of the same size that's solid on just the flaws' own pixels,** and clear elsewhere.
 - **Cleaning changes only the own pixels of the flaws that it reports.** Those are the specks that would be listed, and then the pinholes that would be once the specks are erased. A speck's pixels become 0, and a pinhole's the least opacity that touches it from outside.
 - **A cleaned mask passes its check.** With the same sizes and settings it lists no flaw, and cleaning it again changes no pixel.
 - **Bad input is refused, and nothing panics or hangs.** Just the wrong sizes, rectangles, tiles, cutoffs and flaws are refused, a refused selection names a flaw that's wrong, and a failed `expand_into` leaves your buffer alone. A file is refused if its checksum is wrong, as it is when any one byte has changed, or if it's a saved mask that was cut short. One that's accepted gives a mask of the size that it declares, which is within `max_pixels`. None of the calls in the table can panic or loop forever, on any arguments or bytes, or on a mask that a forged file gave.
 
-The claims are at the top of each call and below `Mask`, and those about several calls are in proved.stet. They rest on definitions that are worth reading: what a tile's bytes mean (src/parts.stet), what a connected area is (src/fields.stet), and what a flaw and its mending are (the tops of mask/flaws.stet and mask/cleaning.stet).
+The claims are at the top of each call and below `Mask`, and those about several calls are in proved.stet. They rest on definitions that are worth reading: what a tile's bytes mean (src/parts.stet), what a connected area is (src/fields.stet), what a frame's size and place are (mask/shaping.stet), and what a flaw and its mending are (the tops of mask/flaws.stet and mask/cleaning.stet).
 
 The proofs stop here:
 - They don't show how much time or memory a call takes. Running out of memory isn't ruled out.
@@ -113,7 +133,7 @@ The proofs stop here:
 These are only tested:
 - That masks with the same size and pixels are `==`, and are saved as the same bytes, with no repeated row stored.
 - How much memory a mask holds, which test/holding.sh measures. The claims don't see spare room in a list.
-- That listing, selecting and cleaning don't unpack the whole picture.
+- That trimming to a shape, listing, selecting and cleaning don't unpack the whole picture.
 - The rest of what `usage()` gives, which error any other refusal has, and that the flaw which a refusal names is the first wrong one.
 - Which files with a forged checksum are accepted, and what pixels those give.
 
