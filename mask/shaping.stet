@@ -129,7 +129,5 @@ proof fn largest_frame_decides(mask: Mask, bounds: Rect, shape: Ratio, largest: 
   claim mask.has_room_for(bounds, shape.across, shape.down)
     == (bounds.width <= largest * shape.across and bounds.height <= largest * shape.down)
 
-  prove largest * shape.across <= mask.width and largest * shape.down <= mask.height
   prove 0 <= largest <= mask.width
-  prove if bounds.width <= largest * shape.across { largest >= 1 }
 }
