@@ -128,7 +128,7 @@ The claims are at the top of each call and below `Mask`, and those about several
 
 The proofs stop here:
 - They don't show how much time or memory a call takes. Running out of memory isn't ruled out.
-- They're about the source, and trust the compiler, its vector instructions and threads, and std's claims. The build still checks about 145 indexes and sums at run time, as `stet add` reports, though none of those can fail.
+- They're about the source, and trust the compiler, its vector instructions and threads, and std's claims. The build still checks about 155 indexes and sums at run time, as `stet add` reports, though none of those can fail.
 
 These are only tested:
 - That masks with the same size and pixels are `==`, and are saved as the same bytes, with no repeated row stored.
