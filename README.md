@@ -112,29 +112,34 @@ bench/batch is a clipping service's job: it packs, combines, checks, trims, save
 To measure your own machine: `stet build bench/main.stet -o tmp/bench && tmp/bench`, and the same with bench/batch/main.stet.
 
 ## What's proved, and what's tested
-These are proved of the tuned code itself, for every mask, however it was made or loaded:
+These are proved of the code that you run, for every mask, however it was made or loaded:
 - **Every opacity comes back exactly.** `from_pixels` and `filled` keep the pixels that you give them. `to_pixels`, `expand`, `expand_into`, `expand_tiles` and `opacity_at` return just those. A saved mask loads with the same size and pixels, unless it's over your `max_pixels`.
-- **A uniform tile stores no per-pixel data.** If a tile's pixels are all alike, it's stored as two bytes, a tag and the opacity. `mixed_tiles` lists just the other tiles, once each and in reading order. `usage` counts every tile, and gives no pixel bytes just when all are uniform.
+- **A uniform tile stores no per-pixel data.** If a tile's pixels are all alike, it's stored as two bytes, a tag and the opacity. `mixed_tiles` lists just the other tiles, once each and in reading order. `usage` counts every tile, and its `pixel_bytes` is 0 if and only if all are uniform.
 - **Combining gives each pixel what the blend says.** Each blend follows its formula. A union hides nothing, the others never make the first opacity greater, and two clear pixels stay clear.
 - **Trimming never loses or changes a pixel that shows.** `trim` and `bounds` find the smallest rectangle that has them all, and return none just when there are none. `trim` and `crop` keep each pixel of their rectangle.
-- **Nor does trimming to a shape.** Its rectangle lies inside the picture, and its mask is just the picture's pixels there. The frame has the shape, size and place that are described above, and the call fails or gives none in just the cases given there.
+- **Trimming to a shape never loses or changes a pixel that shows, either.** Its rectangle lies inside the picture, and its mask is just the picture's pixels there. The frame has the shape, size and place that are described above, and the call fails or gives none in just the cases given there.
 - **A speck or a pinhole is reported if and only if its whole connected area is below the size and strong enough,** at any cutoffs, across tile edges, and whichever search runs. Its area, first pixel, bounds and strength are that area's. A gap that reaches the border isn't reported. Each flaw comes once, with specks first and each kind in reading order.
 - **Selecting gives a mask of the same size that's solid on just the flaws' own pixels,** and clear elsewhere.
 - **Cleaning changes only the own pixels of the flaws that it reports.** Those are the specks that would be listed, and then the pinholes that would be once the specks are erased. A speck's pixels become 0, and a pinhole's the least opacity that touches it from outside.
 - **A cleaned mask passes its check.** With the same sizes and settings it lists no flaw, and cleaning it again changes no pixel.
-- **Bad input is refused, and nothing panics or hangs.** Just the wrong sizes, rectangles, tiles, cutoffs and flaws are refused, a refused selection names a flaw that's wrong, and a failed `expand_into` leaves your buffer alone. A file is refused if its checksum is wrong, as it is when any one byte has changed, or if it's a saved mask that was cut short. One that's accepted gives a mask of the size that it declares, which is within `max_pixels`. None of the calls in the table can panic or loop forever, on any arguments or bytes, or on a mask that a forged file gave.
+- **A wrong size, rectangle, tile, flaw or pair of cutoffs is refused, and a right one never is.** A refused selection names a flaw that's wrong, and a failed `expand_into` leaves your buffer alone.
+- **A saved mask is refused if it's cut short or its checksum is wrong.** Changing any one byte makes the checksum wrong. A file that's accepted gives a mask of the size that it declares, which is within `max_pixels`.
+- **No call in the first table panics or loops forever,** even on a forged file or a mask that one gave.
 
 The claims are at the top of each call and below `Mask`, and those about several calls are in proved.stet. They rest on definitions that are worth reading: what a tile's bytes mean (src/parts.stet), what a connected area is (src/fields.stet), what a frame's size and place are (mask/shaping.stet), and what a flaw and its mending are (the tops of mask/flaws.stet and mask/cleaning.stet).
 
 The proofs stop here:
 - They don't show how much time or memory a call takes. Running out of memory isn't ruled out.
+- They don't cover a `max_pixels` below 0 or above 2^56. Your program panics if it passes one, so check a limit that comes from a setting. For no limit, leave it out.
 - They're about the source, and trust the compiler, its vector instructions and threads, and std's claims. The build still checks about 155 indexes and sums at run time, as `stet add` reports, though none of those can fail.
 
 These are only tested:
 - That masks with the same size and pixels are `==`, and are saved as the same bytes, with no repeated row stored.
 - How much memory a mask holds, which test/holding.sh measures. The claims don't see spare room in a list.
 - That trimming to a shape, listing, selecting and cleaning don't unpack the whole picture.
-- The rest of what `usage()` gives, which error any other refusal has, and that the flaw which a refusal names is the first wrong one.
+- That a file over `max_pixels` is refused before it takes any memory.
+- The exact numbers that `usage()` gives for a mask with mixed tiles.
+- Which error a refusal has, apart from `select`'s, and that `select` names the first wrong flaw if there are several.
 - Which files with a forged checksum are accepted, and what pixels those give.
 
 The tests compare every call with a plain version (tests/plain.stet and tests/plain_files.stet), on generated pictures and forged files. test/optimized.sh repeats that with real vector instructions at both widths, with threads, and on 24-megapixel masks. After changing a proof, also run slow/importing.sh, which proves the package inside a user's project.
