@@ -1,5 +1,43 @@
 # Reviews
 
+## 2027-01-08, at 85d3a35
+**Two bugs were found, and each stops a user from shipping.** No call gave a wrong answer.
+
+### Bugs
+Start each in a new project, by `stet new user tool empty`, `cd user` and `stet add PATH/TO/THIS/FOLDER studio/cutout`. Both were repeated with an empty `STET_CACHE`, on stet 20270105-b000e3838.
+
+1. **A program that lists, selects or cleans flaws can't be released. That includes the README's first example.**
+   - **Input:** put that example in src/main.stet, and run `stet release`.
+   - **Right answer:** it writes out/main. SPEC.md asks for a package that other programs import, and a release is how those ship.
+   - **What it did:** after 45 seconds it exits with 1, builds nothing, and says `release: FAILED: the claim at deps/studio.cutout/src/proofs/floods.stet:84 isn't proved.` The user's `stet prove` fails there too. Neither `--thorough` nor running `stet prove deps` first helps.
+   - Each of `flaws`, `specks`, `pinholes`, `select` and `clean` does this by itself. The example also fails with the package at 9247025 and b61744d, so it's older than the last two tickets.
+2. **Nor can a program that calls `expand_tiles`.**
+   - **Input:** run `stet release` with this as src/main.stet.
+     ```stet
+     import studio/cutout { Mask }
+
+     fn main() {
+       m = Mask.from_pixels(1, 1, [9])
+       n = m.expand_tiles(m.mixed_tiles()).size
+       Console.print("{n}")
+     }
+     ```
+   - **Right answer:** it writes out/main, since SPEC.md says that callers can expand selected tiles.
+   - **What it did:** `release: FAILED: the claim at deps/studio.cutout/mask/expanding.stet:123 isn't proved.` If the program also combines, trims, crops, saves and loads, the message names src/building.stet:64 and `Mask.expand_tiles`, and says that it may be a gap in Stet.
+
+The project's checks miss both: slow/importing.sh passes, and so does releasing the package or its demo in this folder. A user's `stet build` works. So does releasing a program that packs a mask and then calls one of `to_pixels`, `combine`, `trim`, `trim_to_shape` and `crop`, or saves and loads it.
+
+### For the owner to decide
+**Should cleaning at a clear cutoff leave a speck's faint rim behind?** The rules say so, but trimming counts that rim, so the product comes out off center, though the mask passes its check. The demo cleans and trims in this way.
+- In 200 by 130, take a solid product of 40 by 20 at (50, 60), with 255 at (190, 10) and 2 at (191, 10). The README's settings for hair report the speck as mended, and then list no flaw. But the bounds are 142 by 70 at (50, 10). The default settings give 40 by 20.
+- It's common. On the benchmark's hard product, with seeds 1 to 10, nine have larger bounds than the default settings give. Seed 1 is 4,272 wide, against 3,879.
+
+### What was tried
+- **Other builds:** 1,500 generated pairs of masks were blended, cropped, trimmed, expanded, listed, selected, cleaned, saved and loaded. The checksums agreed in plain, `--dev`, `--debug` and `--min` builds, in JavaScript and Wasm, under valgrind, and with `STET_CORES` at 2, 3, 7 and 64. Arm, macOS and Windows weren't tried, as their runtimes weren't available.
+- **In a server:** 1,000 uploads from eight callers at once, in files that another program wrote from the format's description. All 900 good ones were cleaned to their known answers, and those that were cut short or too large were refused. Dust at 4864 by 4864 went over a request's memory limit, which is the last review's third gap, and only those requests failed. `stet check` does warn a server that leaves out `max_pixels`.
+- **Past 32 bits:** 66,001 by 66,003 soft pixels, saved in 4.4 GB, came back exactly through packing, loading, cleaning and cropping. A speck in the far corner was found, and a changed bit near the file's end was refused.
+- **The README's figures:** the hazy portrait has 318 specks, and 67 at the least strength. On all five products, trimming to a shape takes about as long as a plain trim, and listing or cleaning takes under 10 ms at sizes from 32 to 2^63 - 1.
+
 ## 2027-01-08, at 81f9658
 **No bug was found.**
 
