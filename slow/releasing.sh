@@ -1,15 +1,18 @@
 #!/bin/sh
-# Releases programs that use the package, as a user would. Run it from the project's top.
+# Releases programs that use the package, as a user would. Run it from the project's top. It takes
+# several minutes, so to try just some, name them, as in `slow/releasing.sh readme clean everything`.
 set -e
 
 package=$PWD
 folder=$(mktemp -d)
 trap 'rm -rf "$folder"' EXIT
-failed=
+chosen=$* failed=
 
 # Takes a name, a program and what that should print. Each gets a new project and an empty cache,
 # since a proof that one release found could hide that another can't find it.
 release() {
+  case " ${chosen:-$1} " in *" $1 "*) ;; *) return 0 ;; esac
+
   if (
     export STET_CACHE="$folder/$1.cache"
     stet new "$folder/$1" tool empty &&
@@ -31,11 +34,59 @@ example=$(awk '/^```/ { fences++; next } fences == 1' README.md)
 release readme "$example" 'speck at 5, 2
 [64, 128, 64, 0, 0, 64, 128, 64, 0, 5]'
 
-release expand_tiles 'import studio/cutout { Mask }
+# A release only proves the code that its program reaches, so each call is tried by itself too. A
+# line has a call, an expression that uses it, and that expression's value.
+ring='Mask.from_pixels(3, 3, [255, 255, 255, 255, 9, 255, 255, 255, 255])'
+middle='cutout.Rect { x: 1, y: 1, width: 1, height: 1 }'
+hole="cutout.Flaw { kind: :pinhole, area: 1, x: 1, y: 1, bounds: $middle, strength: 246 }"
+dot='Mask.from_pixels(1, 1, [9])'
+cat > "$folder/calls" << END
+Cutoffs.new|cutout.Cutoffs(2, 253).clear|2
+Mask.filled|Mask.filled(3, 2, 9).width|3
+Mask.from_pixels|$ring.width|3
+Mask.columns|$ring.columns()|1
+Mask.rows|$ring.rows()|1
+Mask.rect|$ring.rect().width|3
+Mask.usage|$ring.usage().mixed_tiles|1
+Mask.opacity_at|$ring.opacity_at(1, 1) else 0|9
+Mask.to_pixels|$ring.to_pixels()[4]|9
+Mask.expand|$ring.expand($middle)[0]|9
+Mask.expand_into|var buffer = [u8(0)]; $ring.expand_into($middle, edit buffer); buffer[0]|9
+Mask.mixed_tiles|$ring.mixed_tiles().size|1
+Mask.tile_rect|$ring.tile_rect(cutout.TileId { column: 0, row: 0 }).width|3
+Mask.expand_tiles|mask = $dot; mask.expand_tiles(mask.mixed_tiles()).size|0
+Mask.combine|$ring.combine($ring, :multiply).width|3
+Mask.bounds|$ring.bounds()?.width else 0|3
+Mask.trim|$ring.trim()?.mask.width else 0|3
+Mask.trim_to_shape|$ring.trim_to_shape(1, 1)?.mask.width else 0|3
+Mask.crop|$ring.crop($middle).width|1
+Mask.flaws|$ring.flaws(10).size|2
+Mask.specks|$ring.specks(10).size|1
+Mask.pinholes|$ring.pinholes(10).size|1
+Mask.select|$ring.select([$hole]).width|3
+Mask.clean|$ring.clean(2, 2).flaws.size|1
+Mask.to_bytes|$dot.to_bytes().size|19
+Mask.from_bytes|mask = Mask.from_bytes("CUTM", max_pixels: 9) catch _ { return -1 }; mask.width|-1
+END
 
-fn main() {
-  mask = Mask.from_pixels(1, 1, [9])
-  Console.print("{mask.expand_tiles(mask.mixed_tiles()).size}")
-}' 0
+for name in $(sed -En 's/^pub (inline |simd )*fn ([A-Za-z_.]+).*/\2/p' cutout.stet mask/*.stet); do
+  grep -q "^$name|" "$folder/calls" || { echo "No program here calls $name."; exit 1; }
+done
+
+# Takes some functions, and the body of main.
+program() {
+  printf 'import studio/cutout { Mask }\n\n%b\nfn main() {\n%b}\n' "$1" "$2"
+}
+
+functions= prints= values=
+while IFS='|' read -r name expression value; do
+  call=${name#*.}
+  function="fn try_$call() -> Int { $expression }\n"
+  print="  Console.print(\"{try_$call()}\")\n"
+  release "$call" "$(program "$function" "$print")" "$value"
+  functions=$functions$function prints=$prints$print values="$values$value\n"
+done < "$folder/calls"
+
+release everything "$(program "$functions" "$prints")" "$(printf %b "$values")"
 
 [ -z "$failed" ] || { echo "Failed:$failed"; exit 1; }
