@@ -72,6 +72,48 @@ proof fn new_bits_are_counted(before: [u64], after: [u64], at: Int, added: u64) 
   }
 }
 
+// Says that a row's pixels are all less than `distance` to either side of the seed.
+spec fn is_near_seed(bits: u64, distance: Int) -> Bool {
+  every k in 0..size {
+    if has_bit(bits, k) { -distance < k - reach < distance }
+  }
+}
+
+proof fn widening_goes_one_further(above: u64, bits: u64, below: u64, distance: Int) {
+  require is_near_seed(above, distance), is_near_seed(bits, distance), is_near_seed(below, distance)
+  claim is_near_seed(widen(above | bits | below), distance + 1)
+
+  prove is_near_seed(above | bits | below, distance)
+}
+
+proof fn next_pixels_are_near(view: View, flooded: Flooded, height: Int, area: Int, at: Int) {
+  require is_flood(flooded, height, area), 1 <= at <= height + 1
+  claim is_near_seed(view.next_pixels(flooded, at), area + 1)
+
+  widening_goes_one_further(flooded[at - 1], flooded[at], flooded[at + 1], area)
+}
+
+proof fn row_keeps_flood(
+  before: Flooded,
+  after: Flooded,
+  height: Int,
+  area: Int,
+  at: Int,
+  added: u64,
+  larger: Int,
+) {
+  require is_flood(before, height, area), 1 <= at <= height + 1
+  require added != 0, is_near_seed(added, area + 1)
+  require after == before.with_item_at(at, before[at] | added)
+  require area < larger < max_limit, larger == ones_above(after, after.size)
+  claim is_flood(after, max(height, at), larger)
+
+  prove every row in 0..after.size { row == at or after[row] == before[row] }
+  prove every k in 0..size {
+    has_bit(after[at], k) == (has_bit(before[at], k) or has_bit(added, k))
+  }
+}
+
 proof fn flood_grows(view: View, before: Flooded, after: Flooded, height: Int, area: Int, at: Int) {
   spec added = view.next_pixels(before, at)
   spec larger = area + added.count_ones()
@@ -88,24 +130,9 @@ proof fn flood_grows(view: View, before: Flooded, after: Flooded, height: Int, a
   rows.no_bits_count_zero(added, size)
   prove (added == 0) == (larger == area)
   prove if added == 0 { after[at] == before[at] } else { after[at] != 0 }
-  prove after[height] != 0
-  near = before[at - 1] | before[at] | before[at + 1]
-  prove every k in 0..size {
-    has_bit(after[at], k) == (has_bit(before[at], k) or has_bit(added, k))
-  }
-
-  prove every k in 0..size {
-    if has_bit(added, k) {
-      has_bit(near, k - 1) or has_bit(near, k) or has_bit(near, k + 1)
-    }
-  }
-
-  prove every k in 0..size {
-    if has_bit(near, k) { -area < k - reach < area }
-  }
-
-  prove every k in 0..size {
-    if has_bit(after[at], k) { -area <= k - reach <= area }
+  next_pixels_are_near(view, before, height, area, at)
+  if added != 0 and larger < max_limit {
+    row_keeps_flood(before, after, height, area, at, added, larger)
   }
 }
 
