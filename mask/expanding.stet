@@ -51,7 +51,7 @@ pub fn Mask.expand_tiles(self, ids: [TileId]) -> List<Patch> fails Error {
   }
 
   rects = ids.map(id => @tile_rect(id))
-  parallel.map(rects, rect => Patch { rect, pixels: @new_pixels(rect) })
+  parallel.filled_by(rects.size, at => Patch { rect: rects[at], pixels: @new_pixels(rects[at]) })
 }
 
 pub spec fn Mask.has_tile(self, id: TileId) -> Bool { @frame().has_tile(id.column, id.row) }
