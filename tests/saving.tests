@@ -110,3 +110,25 @@ test "a change under a forged checksum is refused, or gives a sound mask" {
     }
   }
 }
+
+// Reads the limit at run time, as a program does from its settings.
+fn load(file: [u8], setting: Str) -> Mask {
+  Mask.from_bytes(file, max_pixels: setting.to_int() else panic("the setting is a number"))
+}
+
+test "a limit may be huge or negative" {
+  mask = Mask.filled(2, 3, 9)
+  for limit in [6, (1 << 56) + 1, Int.max_value()] {
+    expect load(mask.to_bytes(), "{limit}") == mask
+  }
+
+  for limit in [5, 0, -1, Int.min_value()] {
+    expect load(mask.to_bytes(), "{limit}") fails :too_large(2, 3)
+  }
+}
+
+test "a negative limit refuses even a mask with no pixels" {
+  mask = Mask.filled(0, 3, 0)
+  expect load(mask.to_bytes(), "0") == mask
+  expect load(mask.to_bytes(), "-1") fails :too_large(0, 3)
+}
