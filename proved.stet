@@ -1,5 +1,6 @@
 // The rules that take several calls to state.
 
+import system
 import ./cutout { Cutoffs, Mask, TileId }
 
 // Every opacity comes back exactly.
@@ -41,6 +42,19 @@ pub proof fn damage_is_refused(mask: Mask, at: Int, byte: u8, damaged: [u8]) {
 pub proof fn missing_end_is_refused(mask: Mask, end: Int, damaged: [u8]) {
   require 0 <= end < mask.to_bytes().size, damaged == mask.to_bytes()[..end]
   claim Mask.from_bytes(damaged) fails _
+}
+
+// Any whole number will do as a limit, and a good file is too large just when it has more pixels.
+pub fn any_limit_is_kept(mask: Mask, limit: Int) -> Bool {
+  claim never panics
+  claim result
+
+  is_over = limit != system.no_limit and mask.width * mask.height > limit
+  _ = Mask.from_bytes(mask.to_bytes(), limit) catch error {
+    return is_over and error == :too_large(mask.width, mask.height)
+  }
+
+  not is_over
 }
 
 // With the same sizes and settings, a cleaned mask lists no flaw.

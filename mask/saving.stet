@@ -112,6 +112,12 @@ pub fn Mask.from_bytes(bytes: [u8], max_pixels: Size = system.default_decode_lim
     }
   }
 
+  claim every mask: Mask {
+    if mask.is_saved_as(bytes) and not mask.is_within(max_pixels) {
+      fails :too_large(width, height) and width == mask.width and height == mask.height
+    }
+  }
+
   if not bytes.starts_with(magic) { fail :not_a_mask }
   version = bytes.get(magic.size) else fail :damaged
   if version != format_version { fail :unknown_version(version) }

@@ -6,7 +6,7 @@ fn clear_file(width: Int, height: Int) -> List<u8> {
   file_of(width, height, List.filled(2 * width.ceil_div(64) * height.ceil_div(64), u8(0)))
 }
 
-fn accepts(file: [u8], max_pixels: Size) -> Bool {
+fn accepts(file: [u8], max_pixels: Int) -> Bool {
   _ = Mask.from_bytes(file, max_pixels) catch :too_large(_, _) { return false }
   true
 }
@@ -23,7 +23,7 @@ test "a file of any shape is accepted just if it's within the limit, and else co
   width = each(0, 1, 64, 65, 4000)
   height = each(0, 1, 64, 65, 4000)
   (file, pixel_count) = (clear_file(width, height), width * height)
-  max_pixels = each(0, max(pixel_count - 1, 0), pixel_count)
+  max_pixels = each(Int.min_value(), 0, pixel_count - 1, pixel_count, Int.max_value())
 
   expect accepts(file, max_pixels) == (pixel_count <= max_pixels)
   if pixel_count > max_pixels {
