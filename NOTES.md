@@ -9,7 +9,7 @@
 3. Combining two masks gives each pixel just what the blend says for that pixel.
 4. Trimming, with or without a shape, never loses or changes a pixel that I can see, however faint.
 5. At any cutoffs, a speck or a pinhole is listed just when its whole connected area, across tile edges, is below the size that I chose and strong enough.
-6. A wrong size or a damaged file is refused, and never crashes my program. Nor does any mask that a file gives, even a forged one, if I have the memory for a mask of that size. A file that's over my `max_pixels` is refused before it takes any.
+6. A wrong size or a damaged file is refused, and never crashes my program. Nor does any mask that a file gives, even a forged one, if I have the memory for a mask of that size. A file that's over my `max_pixels` is refused before it takes any, and no pixel limit crashes my program.
 7. Cleaning changes only the own pixels of the flaws that it reports. Every other opacity stays exactly as it was.
 8. A cleaned mask passes its check: with the same sizes and settings, no flaw is listed, so cleaning it again changes nothing.
 9. The rectangle that a trim to a shape gives lies inside the picture, and the trimmed mask is just the picture's pixels in it.
@@ -36,6 +36,6 @@
 - Cleaning first sets each listed speck's pixels to 0. It then lists the pinholes of that result, and gives each one's pixels the least opacity among those outside it that touch it. It reports each flaw as its step found it.
 - Trimming to a shape, listing, selecting and cleaning never unpack the whole picture.
 - `usage().pixel_bytes` is 1,024 for each mixed tile and one for each of its soft pixels, even where repeated rows or sharing make the mask take less.
-- Loading has no size limit unless I give one.
+- Loading has no size limit unless I give one, which may be any whole number. Exactly 2^56 is Stet's `system.no_limit`, and means none. A good file with more pixels than that would be over 35 TB.
 - Equal masks are saved as equal bytes.
 - A file's first five bytes are read before its checksum, so damage there may be refused as `not_a_mask` or `unknown_version`. A file with a good checksum that declares more than `max_pixels` is `too_large`, whatever its tiles hold.

@@ -124,22 +124,22 @@ These are proved of the code that you run, for every mask, however it was made o
 - **A cleaned mask passes its check.** With the same sizes and settings it lists no flaw, and cleaning it again changes no pixel.
 - **A wrong size, rectangle, tile, flaw or pair of cutoffs is refused, and a right one never is.** A refused selection names a flaw that's wrong, and a failed `expand_into` leaves your buffer alone.
 - **A saved mask is refused if it's cut short or its checksum is wrong.** Changing any one byte makes the checksum wrong. A file that's accepted gives a mask of the size that it declares, which is within `max_pixels`.
+- **Any whole number will do as `max_pixels`.** A saved mask is refused as `too_large` just when it has more pixels than that, so a negative limit refuses them all. Only `system.no_limit`, the default, means that there's none.
 - **No call in the first table panics or loops forever,** even on a forged file or a mask that one gave.
 
 The claims are at the top of each call and below `Mask`, and those about several calls are in proved.stet. They rest on definitions that are worth reading: what a tile's bytes mean (src/parts.stet), what a connected area is (src/fields.stet), what a frame's size and place are (mask/shaping.stet), and what a flaw and its mending are (the tops of mask/flaws.stet and mask/cleaning.stet).
 
 The proofs stop here:
 - They don't show how much time or memory a call takes. Running out of memory isn't ruled out.
-- They don't cover a `max_pixels` below 0 or above 2^56. Your program panics if it passes one, so check a limit that comes from a setting. For no limit, leave it out.
 - They're about the source, and trust the compiler, its vector instructions and threads, and std's claims. The build still checks about 155 indexes and sums at run time, as `stet add` reports, though none of those can fail.
 
 These are only tested:
 - That masks with the same size and pixels are `==`, and are saved as the same bytes, with no repeated row stored.
 - How much memory a mask holds, which test/holding.sh measures. The claims don't see spare room in a list.
 - That trimming to a shape, listing, selecting and cleaning don't unpack the whole picture.
-- That a file over `max_pixels` is refused before it takes any memory.
+- That a file over `max_pixels` is refused before it takes any memory, and that a server which leaves it out is warned.
 - The exact numbers that `usage()` gives for a mask with mixed tiles.
-- Which error a refusal has, apart from `select`'s, and that `select` names the first wrong flaw if there are several.
+- Which error a refusal has, apart from `select`'s and a saved mask's `too_large`, and that `select` names the first wrong flaw if there are several.
 - Which files with a forged checksum are accepted, and what pixels those give.
 
 The tests compare every call with a plain version (tests/plain.stet and tests/plain_files.stet), on generated pictures and forged files. test/optimized.sh repeats that with real vector instructions at both widths, with threads, and on 24-megapixel masks. After changing a proof, also run slow/importing.sh, which proves the package inside a user's project.

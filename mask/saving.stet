@@ -94,7 +94,7 @@ pub spec fn Mask.is_within(self, max_pixels: Int) -> Bool {
 
 // Reads what `to_bytes` wrote. Two bytes can stand for 4,096 pixels, so pass `max_pixels` if you
 // don't trust the file. A mask that has more is refused before any memory is used for it.
-pub fn Mask.from_bytes(bytes: [u8], max_pixels: Size = system.default_decode_limit) -> Mask
+pub fn Mask.from_bytes(bytes: [u8], max_pixels: Int = system.default_decode_limit) -> Mask
     fails Error {
   claim never panics
   claim terminates
