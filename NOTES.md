@@ -10,7 +10,7 @@
 4. Trimming, with or without a shape, never loses or changes a pixel that I can see, however faint.
 5. At any cutoffs, a speck or a pinhole is listed just when its whole connected area, across tile edges, is below the size that I chose and strong enough.
 6. A wrong size or a damaged file is refused, and never crashes my program. Nor does any mask that a file gives, even a forged one, if I have the memory for a mask of that size. A file that's over my `max_pixels` is refused before it takes any, and no pixel limit crashes my program.
-7. Cleaning changes only the own pixels of the flaws that it reports. Every other opacity stays exactly as it was.
+7. Cleaning changes only the own pixels of the flaws and rims that it reports. Every other opacity stays exactly as it was.
 8. A cleaned mask passes its check: with the same sizes and settings, no flaw is listed, so cleaning it again changes nothing.
 9. The rectangle that a trim to a shape gives lies inside the picture, and the trimmed mask is just the picture's pixels in it.
 10. Code that trims without a shape works as written, and gets the same answers. So a plain trim can't fail.
@@ -33,7 +33,9 @@
 - Flaws come specks first, each kind in the reading order of their first pixels. A size of 1 or less finds none.
 - If the product itself is below the chosen size, it's reported as a speck, and cleaning erases it like any other.
 - Selecting gives a mask that's solid on the flaws' own pixels and clear elsewhere, whatever their order, repeats and overlaps. If any isn't, in every detail, a flaw of the mask at those cutoffs, the request is refused, and the error has the first such one.
-- Cleaning first sets each listed speck's pixels to 0. It then lists the pinholes of that result, and gives each one's pixels the least opacity among those outside it that touch it. It reports each flaw as its step found it.
+- Cleaning first sets each listed speck's pixels to 0, and next each rim's. It then lists the pinholes of that result, and gives each one's pixels the least opacity among those outside it that touch it. It reports each flaw as its step found it.
+- A rim is a whole connected area of pixels above 0, in the mask with its specks erased, that's below the speck size, has no pixel above the clear cutoff, and touches an erased speck's pixel at a side or a corner. The least strength doesn't apply to it. Any other haze stays, and counts for trimming.
+- Rims are reported in a list of their own, each once and in reading order, as the specks that they'd be at the default cutoffs.
 - Trimming to a shape, listing, selecting and cleaning never unpack the whole picture.
 - `usage().pixel_bytes` is 1,024 for each mixed tile and one for each of its soft pixels, even where repeated rows or sharing make the mask take less.
 - Loading has no size limit unless I give one, which may be any whole number. Exactly 2^56 is Stet's `system.no_limit`, and means none. A good file with more pixels than that would be over 35 TB.

@@ -68,8 +68,25 @@ pub fn compare_flaws(edit rng: Rng, picture: Picture, settings: Settings) {
   }
 
   (speck_size, pinhole_size) = (sizes[rng.below(sizes.size)], sizes[rng.below(sizes.size)])
+  compare_clean(picture, speck_size, pinhole_size, settings)
+}
+
+// Cleans dust that trails haze, with a speck size that's often on or beside a rim's area.
+pub fn compare_rims(edit rng: Rng) {
+  picture = pictures.any_rimmed(edit rng)
+  settings = Settings { clear: u8(rng.below(4)), solid: 253, least_strength: 64 }
+  (_, _, rims) = picture.clean(100, 0, settings)
+  area = rng.choice(rims)?.area else 25
+  for speck_size in [area, area + 1, rng.below(100)] {
+    compare_clean(picture, speck_size, rng.below(70), settings)
+  }
+}
+
+fn compare_clean(picture: Picture, speck_size: Int, pinhole_size: Int, settings: Settings) {
+  mask = Mask.from_pixels(picture.width, picture.height, picture.pixels)
+  (cutoffs, least) = (Cutoffs(settings.clear, settings.solid), settings.least_strength)
   cleaned = mask.clean(speck_size, pinhole_size, cutoffs, least)
-  (clean_picture, mended) = picture.clean(speck_size, pinhole_size, settings)
+  (clean_picture, mended, _) = picture.clean(speck_size, pinhole_size, settings)
   check("clean", holds(cleaned.mask, clean_picture) and cleaned.flaws == mended)
 
   again = cleaned.mask.clean(speck_size, pinhole_size, cutoffs, least)

@@ -101,6 +101,30 @@ pub fn any_flawed(edit rng: Rng) -> Picture {
   Picture { width, height, pixels }
 }
 
+// Returns a clear picture with a few specks, and faint trails that start on or near them.
+pub fn any_rimmed(edit rng: Rng) -> Picture {
+  width = any_side(edit rng)
+  height = any_side(edit rng)
+  var picture = Picture.filled(width, height, 0)
+  for _ in 0..1 + rng.below(4) {
+    x = any_place(edit rng, width - 1)
+    y = any_place(edit rng, height - 1)
+    for _ in 0..rng.below(5) { add_trail(edit rng, edit picture, x, y) }
+    picture.paint(x, y, 1 + rng.below(2), 1 + rng.below(2), if rng.chance(0.8) { 255 } else { 9 })
+  }
+
+  picture
+}
+
+fn add_trail(edit rng: Rng, edit picture: Picture, near_x: Int, near_y: Int) {
+  (across, down) = (rng.below(3) - 1, rng.below(3) - 1)
+  gap = rng.below(3)
+  for step in gap..=gap + rng.below(if rng.chance(0.5) { 8 } else { 45 }) {
+    opacity = if rng.chance(0.02) { 3 } else { u8(1 + rng.below(2)) }
+    picture.paint(near_x + step * across, near_y + step * down, 1, 1, opacity)
+  }
+}
+
 fn add_shape(edit rng: Rng, edit picture: Picture) {
   left = any_place(edit rng, picture.width - 1)
   top = any_place(edit rng, picture.height - 1)

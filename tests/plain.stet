@@ -135,17 +135,28 @@ pub fn Picture.select(self, spots: [Spot]) -> Picture {
   selection
 }
 
-// Returns the cleaned picture, and the flaws that were mended.
+// Returns the cleaned picture, the flaws that were mended, and the rims that were erased.
 pub fn Picture.clean(
   self,
   speck_size: Int,
   pinhole_size: Int,
   settings: Settings,
-) -> (Picture, List<Flaw>) {
+) -> (Picture, List<Flaw>, List<Flaw>) {
   specks = @spots(speck_size, settings).filter(spot => spot.flaw.kind is :speck)
   var erased = copy self
   for speck in specks {
     for at in speck.places { erased.pixels[at] = 0 }
+  }
+
+  dust = @select(specks)
+  rims = erased.flood_each(:speck, opacity => opacity > 0).filter(area => {
+    area.places.size < speck_size
+      and area.places.all(at => erased.pixels[at] <= settings.clear)
+      and area.places.any(at => dust.shows_beside(at % @width, at / @width))
+  })
+
+  for rim in rims {
+    for at in rim.places { erased.pixels[at] = 0 }
   }
 
   pinholes = erased.spots(pinhole_size, settings).filter(spot => spot.flaw.kind is :pinhole)
@@ -155,7 +166,17 @@ pub fn Picture.clean(
     for at in pinhole.places { filled.pixels[at] = opacity }
   }
 
-  (filled, (specks + pinholes).map(spot => spot.flaw))
+  (filled, (specks + pinholes).map(spot => spot.flaw), rims.map(rim => rim.flaw))
+}
+
+fn Picture.shows_beside(self, x: Int, y: Int) -> Bool {
+  for down in max(y - 1, 0)..min(y + 2, @height) {
+    for across in max(x - 1, 0)..min(x + 2, @width) {
+      if @at(across, down) > 0 { return true }
+    }
+  }
+
+  false
 }
 
 fn Picture.opacities_around(self, pinhole: Spot) -> List<u8> {

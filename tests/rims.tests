@@ -1,4 +1,6 @@
 import cutout { Cleaned, Cutoffs, Rect }
+import random
+import ./comparing
 import ./helpers { expect_holds, pack }
 import ./plain { Picture }
 
@@ -21,4 +23,9 @@ test "a speck's rim goes with it, so the product is trimmed on center" {
   expect cleaned.mask.trim()?.rect == Rect { x: 50, y: 60, width: 40, height: 20 }
   expect cleaned.mask.trim_to_shape(1, 1)?.rect == Rect { x: 50, y: 50, width: 40, height: 40 }
   expect_holds(cleaned.mask, product())
+}
+
+test "just the rims that the plain version finds are erased" (seed: u32) {
+  var rng = random.new(seed)
+  comparing.compare_rims(edit rng)
 }

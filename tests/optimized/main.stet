@@ -66,6 +66,9 @@ fn compare_generated(seed: Int) {
   compare_flaws("flawed {seed}", edit rng, flawed, settings)
   product = pictures.any_product(edit rng)
   compare_shapes("product {seed}", edit rng, product)
+  comparing.compare_rims(edit rng) catch comparing.Mismatch { call } {
+    fail Mismatch { picture: "rims {seed}", call }
+  }
 }
 
 fn compare_shapes(name: Str, edit rng: Rng, picture: Picture) {
