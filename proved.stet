@@ -87,5 +87,8 @@ pub fn cleaning_once_is_enough(
   again = cleaned.clean(speck_size, pinhole_size, cutoffs, least_strength)
   (before, after) = (cleaned.to_pixels(), again.mask.to_pixels())
   proof cutout.pixels_are_unique(cleaned, cleaned.rect(), before, after)
-  again.flaws.is_empty() and again.mask.rect() == cleaned.rect() and after == before
+  again.flaws.is_empty()
+    and again.rims.is_empty()
+    and again.mask.rect() == cleaned.rect()
+    and after == before
 }

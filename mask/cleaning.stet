@@ -2,19 +2,23 @@
 
 part of cutout
 
-// A cleaned mask, and the flaws that were mended. Each is as its step found it, so a pinhole's area
-// counts any speck that was erased from it.
-pub data Cleaned { mask: Mask, flaws: List<Flaw> }
+// A cleaned mask, the flaws that were mended, and the rims that were erased. Each is as its step
+// found it, so a pinhole's area counts any speck or rim that was erased from it. A rim is described
+// as a speck at the default cutoffs.
+pub data Cleaned { mask: Mask, flaws: List<Flaw>, rims: List<Flaw> = [] }
+
+// The mask after one of cleaning's three steps, and the areas that the step mended.
+data Step { mask: Mask, flaws: List<Flaw> }
 
 // Says that `step` lists just the flaws of one kind that are small and strong enough, and that its
 // mask is this one with their own pixels mended, and every other pixel as it was.
-pub spec fn Mask.has_step(
+spec fn Mask.has_step(
   self,
   kind: FlawKind,
   smaller_than: Int,
   cutoffs: Cutoffs,
   least_strength: u8,
-  step: Cleaned,
+  step: Step,
 ) -> Bool {
   flaws_are_in_order(step.flaws)
     and (every flaw: Flaw {
@@ -27,6 +31,18 @@ pub spec fn Mask.has_step(
     and step.mask.height == @height
     and every y in 0..@height {
       every x in 0..@width { @is_mended(step.flaws, cutoffs, x, y, step.mask.pixel(x, y)) }
+    }
+}
+
+// Like `has_step`, but for any flaws of one kind.
+spec fn Mask.has_mended(self, sieve: Sieve, step: Step) -> Bool {
+  (every flaw in step.flaws { flaw.kind == sieve.kind and @has_flaw(flaw, sieve.cutoffs) })
+    and step.mask.width == @width
+    and step.mask.height == @height
+    and every y in 0..@height {
+      every x in 0..@width {
+        @is_mended(step.flaws, sieve.cutoffs, x, y, step.mask.pixel(x, y))
+      }
     }
 }
 
@@ -78,8 +94,10 @@ pub spec fn Mask.passes_check(
   }
 }
 
-// Sets the pixels of each speck that `specks` would list to 0. Then each pinhole that `pinholes`
-// would list in that result takes the least opacity among the pixels that touch it from outside.
+// Sets the pixels of each speck that `specks` would list to 0, and then those of their rims. A rim
+// is a whole area of pixels above 0 that's left touching such a speck, is below the speck size, and
+// has no pixel above the clear cutoff. Then each pinhole that `pinholes` would list in that result
+// takes the least opacity among the pixels that touch it from outside.
 pub fn Mask.clean(
   self,
   specks_smaller_than: Int,
@@ -89,21 +107,31 @@ pub fn Mask.clean(
 ) -> Cleaned {
   claim never panics
   claim terminates
-  claim flaws_are_in_order(result.flaws)
-  claim any first: Cleaned {
-    any second: Cleaned {
-      @has_step(:speck, specks_smaller_than, cutoffs, least_strength, first)
-        and first.mask.has_step(:pinhole, pinholes_smaller_than, cutoffs, least_strength, second)
-        and identical(result.mask, second.mask)
-        and result.flaws == first.flaws + second.flaws
+  claim flaws_are_in_order(result.flaws) and flaws_are_in_order(result.rims)
+  claim any first: Step {
+    any second: Step {
+      any third: Step {
+        @has_step(:speck, specks_smaller_than, cutoffs, least_strength, first)
+          and @has_rim_step(first, specks_smaller_than, cutoffs, second)
+          and second.mask.has_step(:pinhole, pinholes_smaller_than, cutoffs, least_strength, third)
+          and identical(result.mask, third.mask)
+          and result.flaws == first.flaws + third.flaws
+          and result.rims == second.flaws
+      }
     }
   }
 
-  // It keeps its size, and a pixel only changes where a flaw is reported.
+  // Only faint haze is ever erased as a rim.
+  claim every rim in result.rims { rim.strength <= cutoffs.clear }
+  claim if cutoffs.clear == 0 { result.rims.is_empty() }
+
+  // It keeps its size, and a pixel only changes where a flaw or a rim is reported.
   claim result.mask.width == @width and result.mask.height == @height
   claim every y in 0..@height {
     every x in 0..@width {
-      result.mask.pixel(x, y) == @pixel(x, y) or any_bounds_hold(result.flaws, x, y)
+      result.mask.pixel(x, y) == @pixel(x, y)
+        or any_bounds_hold(result.flaws, x, y)
+        or any_bounds_hold(result.rims, x, y)
     }
   }
 
@@ -112,49 +140,69 @@ pub fn Mask.clean(
     specks_smaller_than, pinholes_smaller_than, cutoffs, least_strength,
   )
   claim if @passes_check(specks_smaller_than, pinholes_smaller_than, cutoffs, least_strength) {
-    result.flaws.is_empty()
+    result.flaws.is_empty() and result.rims.is_empty()
   }
 
   erased = @mend(:speck, specks_smaller_than, cutoffs, least_strength)
-  filled = erased.mask.mend(:pinhole, pinholes_smaller_than, cutoffs, least_strength)
+  wiped = @erase_rims(erased, specks_smaller_than, cutoffs)
+  filled = wiped.mask.mend(:pinhole, pinholes_smaller_than, cutoffs, least_strength)
   prove every y in 0..@height {
     every x in 0..@width {
-      filled.mask.pixel(x, y) == @pixel(x, y) or any_bounds_hold(erased.flaws + filled.flaws, x, y)
+      filled.mask.pixel(x, y) == @pixel(x, y)
+        or any_bounds_hold(erased.flaws + filled.flaws, x, y)
+        or any_bounds_hold(wiped.flaws, x, y)
     }
   } by {
     change_is_in_bounds(self, erased.flaws, cutoffs, x, y, erased.mask.pixel(x, y))
-    change_is_in_bounds(erased.mask, filled.flaws, cutoffs, x, y, filled.mask.pixel(x, y))
+    change_is_in_bounds(erased.mask, wiped.flaws, default_cutoffs, x, y, wiped.mask.pixel(x, y))
+    change_is_in_bounds(wiped.mask, filled.flaws, cutoffs, x, y, filled.mask.pixel(x, y))
   }
 
-  // Neither step leaves a flaw of its own kind to list, and the second can't undo the first.
+  // No speck or pinhole is left to list after its own step, and a later step can't undo that.
   proof step_leaves_none(self, :speck, specks_smaller_than, cutoffs, least_strength, erased)
   proof step_leaves_none(
-    erased.mask, :pinhole, pinholes_smaller_than, cutoffs, least_strength, filled,
+    wiped.mask, :pinhole, pinholes_smaller_than, cutoffs, least_strength, filled,
   )
-  proof filling_makes_no_speck(erased.mask, cutoffs, filled)
+  proof wiping_makes_no_speck(erased.mask, cutoffs, wiped)
+  proof filling_makes_no_speck(wiped.mask, cutoffs, filled)
 
-  // If nothing was erased, any pinhole that was filled is one of this mask's.
+  // If no speck was erased, there's no rim, and any pinhole that was filled is one of this mask's.
+  proof rims_need_specks_and_haze(self, erased, specks_smaller_than, cutoffs)
+  prove if not wiped.flaws.is_empty() { wiped.flaws.has(wiped.flaws[0]) }
   proof if erased.flaws.is_empty() and not filled.flaws.is_empty() {
-    flaw_was_there(self, Sieve { kind: :pinhole, cutoffs }, erased, filled.flaws[0])
+    gaps = Sieve { kind: :pinhole, cutoffs }
+    idle_step_makes_no_flaw(erased.mask, all_that_shows, wiped, gaps, filled.flaws[0])
+    idle_step_makes_no_flaw(self, Sieve { kind: :speck, cutoffs }, erased, gaps, filled.flaws[0])
   }
 
-  Cleaned { mask: filled.mask, flaws: erased.flaws + filled.flaws }
+  Cleaned { mask: filled.mask, flaws: erased.flaws + filled.flaws, rims: wiped.flaws }
 }
 
-// Takes one of cleaning's two steps.
+// Erases the specks, or fills the pinholes.
 fn Mask.mend(
   self,
   kind: FlawKind,
   smaller_than: Int,
   cutoffs: Cutoffs,
   least_strength: u8,
-) -> Cleaned {
+) -> Step {
   claim never panics
   claim @has_step(kind, smaller_than, cutoffs, least_strength, result)
 
   sieve = Sieve { kind, cutoffs }
-  found = @find(Query { sieve, smaller_than, least_strength, wants_pieces: true })
-  Cleaned { mask: @painted(@strokes_for(found, sieve)), flaws: found.flaws }
+  @mend_found(@find(Query { sieve, smaller_than, least_strength, wants_pieces: true }), sieve)
+}
+
+fn Mask.mend_found(self, take found: Findings, sieve: Sieve) -> Step {
+  proved require found.has_pieces_in(@field(sieve))
+  proved require every flaw in found.flaws {
+    flaw.kind == sieve.kind and @has_flaw(flaw, sieve.cutoffs)
+  }
+
+  claim never panics
+  claim result.flaws == (old found).flaws and @has_mended(sieve, result)
+
+  Step { mask: @painted(@strokes_for(found, sieve)), flaws: found.flaws }
 }
 
 // Says that the strokes cover just the flaws' own pixels, with the opacities that mend those.
@@ -212,7 +260,7 @@ fn Mask.mend_for(self, flaw: Flaw, own: [Piece], cutoffs: Cutoffs) -> u8 {
   if flaw.kind is :speck { return 0 }
 
   proof regions.pieces_are_inside(own, field, flaw.first())
-  near = pieces.with_neighbors(own, proof_only(@width), proof_only(@height))
+  near = pieces.with_neighbors(own, @width, @height)
 
   // A pinhole's pixels are below the cutoff, and those around it aren't, or they'd be part of it.
   peak = @peak(:transparency(cutoffs.solid), near)

@@ -3,7 +3,7 @@
 part of cutout
 
 // What's around a pinhole is inside the mask, and isn't below the solid cutoff.
-proof fn rim_is_solid(mask: Mask, hole: Flaw, cutoffs: Cutoffs) {
+proof fn surroundings_are_solid(mask: Mask, hole: Flaw, cutoffs: Cutoffs) {
   require hole.kind is :pinhole, mask.has_flaw(hole, cutoffs)
   claim mask.is_around(hole, cutoffs, point(hole.x, hole.y - 1))
   claim every p: Point {
@@ -30,7 +30,9 @@ proof fn peak_gives_least_around(
 
   require hole.kind is :pinhole, mask.has_flaw(hole, cutoffs)
   require every p: Point {
-    any_covers(near, p) == any own: Point { field.connects(hole.first(), own) and own.touches(p) }
+    any_covers(near, p)
+      == (field.covers(p)
+        and any own: Point { field.connects(hole.first(), own) and own.touches(p) })
   }
 
   require every p: Point {
@@ -41,7 +43,7 @@ proof fn peak_gives_least_around(
 
   claim mask.is_mend_for(hole, cutoffs, 255 - peak)
 
-  rim_is_solid(mask, hole, cutoffs)
+  surroundings_are_solid(mask, hole, cutoffs)
   prove every p: Point {
     if mask.is_around(hole, cutoffs, p) {
       any_covers(near, p) and mask.reading_at(gauge, p) == 255 - mask.pixel(p.x, p.y)
@@ -55,20 +57,8 @@ proof fn change_is_in_bounds(mask: Mask, flaws: [Flaw], cutoffs: Cutoffs, x: Int
   claim now == mask.pixel(x, y) or any_bounds_hold(flaws, x, y)
 }
 
-// Like `has_step`, but for any flaws of one kind.
-spec fn Mask.has_mended(self, sieve: Sieve, step: Cleaned) -> Bool {
-  (every flaw in step.flaws { flaw.kind == sieve.kind and @has_flaw(flaw, sieve.cutoffs) })
-    and step.mask.width == @width
-    and step.mask.height == @height
-    and every y in 0..@height {
-      every x in 0..@width {
-        @is_mended(step.flaws, sieve.cutoffs, x, y, step.mask.pixel(x, y))
-      }
-    }
-}
-
 // A pixel that was mended can't be part of that kind of flaw again.
-proof fn mended_pixel_is_out(mask: Mask, sieve: Sieve, step: Cleaned, p: Point) {
+proof fn mended_pixel_is_out(mask: Mask, sieve: Sieve, step: Step, p: Point) {
   spec is_own = mask.is_in_any(step.flaws, sieve.cutoffs, p.x, p.y)
   spec now = step.mask.pixel(p.x, p.y)
 
@@ -82,13 +72,13 @@ proof fn mended_pixel_is_out(mask: Mask, sieve: Sieve, step: Cleaned, p: Point) 
     prove every flaw in step.flaws {
       if mask.is_mend_for(flaw, sieve.cutoffs, now) { not sieve.includes(now) }
     } by {
-      if flaw.kind is :pinhole { rim_is_solid(mask, flaw, sieve.cutoffs) }
+      if flaw.kind is :pinhole { surroundings_are_solid(mask, flaw, sieve.cutoffs) }
     }
   }
 }
 
 // So whatever flaws of that kind are left were there before, and weren't mended.
-proof fn flaw_was_there(mask: Mask, sieve: Sieve, step: Cleaned, flaw: Flaw) {
+proof fn flaw_was_there(mask: Mask, sieve: Sieve, step: Step, flaw: Flaw) {
   require mask.has_mended(sieve, step),
     flaw.kind == sieve.kind,
     step.mask.has_flaw(flaw, sieve.cutoffs)
@@ -151,7 +141,7 @@ proof fn step_leaves_none(
   smaller_than: Int,
   cutoffs: Cutoffs,
   least_strength: u8,
-  step: Cleaned,
+  step: Step,
 ) {
   require mask.has_step(kind, smaller_than, cutoffs, least_strength, step)
   claim mask.has_mended(Sieve { kind, cutoffs }, step)
@@ -165,7 +155,7 @@ proof fn step_leaves_none(
 }
 
 // Filling can join specks, but the result is no stronger than one of those, and no smaller.
-proof fn filling_makes_no_speck(mask: Mask, cutoffs: Cutoffs, step: Cleaned) {
+proof fn filling_makes_no_speck(mask: Mask, cutoffs: Cutoffs, step: Step) {
   require mask.has_mended(Sieve { kind: :pinhole, cutoffs }, step)
   claim every speck: Flaw {
     if speck.kind is :speck and step.mask.has_flaw(speck, cutoffs) {
@@ -185,7 +175,7 @@ spec fn Mask.has_speck_like(self, cutoffs: Cutoffs, most_area: Int, least_streng
   }
 }
 
-proof fn speck_grew_from_one(mask: Mask, cutoffs: Cutoffs, step: Cleaned, speck: Flaw) {
+proof fn speck_grew_from_one(mask: Mask, cutoffs: Cutoffs, step: Step, speck: Flaw) {
   require mask.has_mended(Sieve { kind: :pinhole, cutoffs }, step)
   require speck.kind is :speck, step.mask.has_flaw(speck, cutoffs)
   claim mask.has_speck_like(cutoffs, speck.area, speck.strength)
@@ -215,7 +205,7 @@ proof fn speck_grew_from_one(mask: Mask, cutoffs: Cutoffs, step: Cleaned, speck:
 }
 
 // A filled pixel takes its opacity from one that it's then connected to.
-proof fn opacity_has_a_source(mask: Mask, cutoffs: Cutoffs, step: Cleaned, p: Point) {
+proof fn opacity_has_a_source(mask: Mask, cutoffs: Cutoffs, step: Step, p: Point) {
   spec after = step.mask.field(Sieve { kind: :speck, cutoffs })
   spec (gaps, now) = (Sieve { kind: :pinhole, cutoffs }, step.mask.pixel(p.x, p.y))
 
@@ -238,7 +228,7 @@ proof fn opacity_has_a_source(mask: Mask, cutoffs: Cutoffs, step: Cleaned, p: Po
     fields.area_carries_over(mask.field(gaps), after, hole.first())
     fields.area_is_shared(after, hole.first(), p)
     fields.area_has_its_neighbors(after, hole.first())
-    rim_is_solid(mask, hole, cutoffs)
+    surroundings_are_solid(mask, hole, cutoffs)
     prove every q: Point {
       if mask.is_around(hole, cutoffs, q) { after.connects(p, q) }
     } by {
@@ -246,4 +236,146 @@ proof fn opacity_has_a_source(mask: Mask, cutoffs: Cutoffs, step: Cleaned, p: Po
       prove after.has(q)
     }
   }
+}
+
+proof fn rims_need_specks_and_haze(mask: Mask, erased: Step, smaller_than: Int, cutoffs: Cutoffs) {
+  claim every rim: Flaw {
+    if mask.has_rim(erased, smaller_than, cutoffs, rim) {
+      cutoffs.clear > 0 and erased.flaws.size > 0
+    }
+  } by {
+    unfold erased.mask.has_flaw(rim, default_cutoffs)
+    prove erased.mask.field(all_that_shows).area_of(rim.first()).has(rim.first())
+    prove erased.mask.pixel(rim.x, rim.y) > 0
+  }
+}
+
+// Erasing sets pixels that were above the cutoff to 0, and changes no others.
+proof fn erased_pixel_is_clear(mask: Mask, cutoffs: Cutoffs, erased: Step, p: Point) {
+  spec is_inside = 0 <= p.x < mask.width and 0 <= p.y < mask.height
+  spec (was, now) = (mask.pixel(p.x, p.y), erased.mask.pixel(p.x, p.y))
+
+  require mask.has_mended(Sieve { kind: :speck, cutoffs }, erased)
+
+  claim if mask.is_in_any(erased.flaws, cutoffs, p.x, p.y) {
+    is_inside and was > cutoffs.clear and now == 0
+  } else {
+    not is_inside or now == was
+  }
+
+  prove if mask.is_in_any(erased.flaws, cutoffs, p.x, p.y) {
+    mask.field(Sieve { kind: :speck, cutoffs }).has(p)
+  }
+
+  if is_inside { prove mask.is_mended(erased.flaws, cutoffs, p.x, p.y, now) }
+}
+
+// A faint area touches an erased speck just if a pixel in or beside it was above the cutoff.
+proof fn speck_was_above_cutoff(
+  mask: Mask,
+  erased: Step,
+  cutoffs: Cutoffs,
+  area: Flaw,
+  near: [Piece],
+) {
+  spec field = erased.mask.field(all_that_shows)
+
+  require mask.has_mended(Sieve { kind: :speck, cutoffs }, erased)
+  require area.kind is :speck, erased.mask.has_flaw(area, default_cutoffs)
+  require area.strength <= cutoffs.clear
+  require every p: Point {
+    any_covers(near, p)
+      == (field.covers(p)
+        and any own: Point { field.connects(area.first(), own) and own.touches(p) })
+  }
+
+  claim mask.touches_speck(erased, cutoffs, area) == any p: Point {
+    any_covers(near, p) and mask.reading_at(:opacity, p) > cutoffs.clear
+  }
+
+  strength_is_greatest(erased.mask, area)
+  fields.area_has_its_neighbors(field, area.first())
+  prove every p: Point {
+    if any_covers(near, p) {
+      (mask.reading_at(:opacity, p) > cutoffs.clear)
+        == mask.is_in_any(erased.flaws, cutoffs, p.x, p.y)
+    }
+  } by {
+    erased_pixel_is_clear(mask, cutoffs, erased, p)
+    prove if field.has(p) { field.connects(area.first(), p) }
+  }
+
+  prove every own: Point {
+    every p: Point {
+      if field.connects(area.first(), own)
+          and own.touches(p)
+          and mask.is_in_any(erased.flaws, cutoffs, p.x, p.y) {
+        any_covers(near, p) and mask.reading_at(:opacity, p) > cutoffs.clear
+      }
+    }
+  } by {
+    erased_pixel_is_clear(mask, cutoffs, erased, p)
+  }
+
+  unfold mask.touches_speck(erased, cutoffs, area)
+}
+
+proof fn strength_is_greatest(mask: Mask, area: Flaw) {
+  require area.kind is :speck, mask.has_flaw(area, default_cutoffs)
+  claim every p: Point {
+    if mask.field(all_that_shows).connects(area.first(), p) {
+      mask.pixel(p.x, p.y) <= area.strength
+    }
+  } by {
+    unfold mask.has_flaw(area, default_cutoffs)
+    prove mask.field(all_that_shows).area_of(area.first()).has(p)
+  }
+}
+
+// A rim has no pixel above the cutoff, so erasing it makes no difference to any speck.
+proof fn wiping_makes_no_speck(mask: Mask, cutoffs: Cutoffs, step: Step) {
+  require mask.has_mended(all_that_shows, step)
+  require every rim in step.flaws { rim.strength <= cutoffs.clear }
+  claim every speck: Flaw {
+    if speck.kind is :speck and step.mask.has_flaw(speck, cutoffs) { mask.has_flaw(speck, cutoffs) }
+  }
+
+  sieve = Sieve { kind: :speck, cutoffs }
+  (before, after) = (mask.field(sieve), step.mask.field(sieve))
+  prove every rim in step.flaws {
+    every p: Point {
+      if mask.is_in_flaw(rim, default_cutoffs, p.x, p.y) { mask.pixel(p.x, p.y) <= cutoffs.clear }
+    }
+  } by {
+    strength_is_greatest(mask, rim)
+  }
+
+  prove every p: Point {
+    after.has(p) == before.has(p)
+      and if after.has(p) { step.mask.pixel(p.x, p.y) == mask.pixel(p.x, p.y) }
+  } by {
+    erased_pixel_is_clear(mask, default_cutoffs, step, p)
+  }
+
+  prove every speck: Flaw {
+    if speck.kind is :speck and step.mask.has_flaw(speck, cutoffs) { mask.has_flaw(speck, cutoffs) }
+  } by {
+    fields.other_areas_stay(before, after, speck.first())
+    same_area_is_same_flaw(step.mask, mask, sieve, speck)
+  }
+}
+
+// A step that mended nothing leaves just the flaws that there were.
+proof fn idle_step_makes_no_flaw(mask: Mask, used: Sieve, step: Step, sieve: Sieve, flaw: Flaw) {
+  require mask.has_mended(used, step), step.flaws.size == 0
+  require flaw.kind == sieve.kind, step.mask.has_flaw(flaw, sieve.cutoffs)
+  claim mask.has_flaw(flaw, sieve.cutoffs)
+
+  prove every y in 0..mask.height {
+    every x in 0..mask.width { step.mask.pixel(x, y) == mask.pixel(x, y) }
+  } by {
+    prove mask.is_mended(step.flaws, used.cutoffs, x, y, step.mask.pixel(x, y))
+  }
+
+  flaw_was_there(mask, sieve, step, flaw)
 }

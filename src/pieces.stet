@@ -42,28 +42,24 @@ pub inline fn Piece.window_in(self, column: Int, row: Int) -> Window {
   }
 }
 
-// Grows each piece by a pixel all around. None may be at the border of a picture of this size.
-pub fn with_neighbors(
-  pieces: [Piece],
-  _width: ProofOnly<Int>,
-  _height: ProofOnly<Int>,
-) -> List<Piece> {
-  proved require _width < 1 << 31, _height < 1 << 31
-  proved require every piece in pieces {
-    piece.left > 0 and piece.top > 0 and piece.is_within(_width - 1, _height - 1)
-  }
-
+// Grows each piece by a pixel all around, as far as a picture of this size goes.
+pub fn with_neighbors(pieces: [Piece], width: Int, height: Int) -> List<Piece> {
+  proved require width < 1 << 31, height < 1 << 31
+  proved require every piece in pieces { piece.is_within(width, height) }
   claim never panics
-  claim every piece in result { piece.is_within(_width, _height) }
+  claim every piece in result { piece.is_within(width, height) }
   claim every p: Point {
-    any_covers(result, p) == any own: Point { any_covers(pieces, own) and own.touches(p) }
+    any_covers(result, p)
+      == (0 <= p.x < width
+        and 0 <= p.y < height
+        and any own: Point { any_covers(pieces, own) and own.touches(p) })
   }
 
   grown = pieces.map(piece => Piece {
-    left: piece.left - 1,
-    top: piece.top - 1,
-    right: piece.right + 1,
-    bottom: piece.bottom + 1,
+    left: max(piece.left, 1) - 1,
+    top: max(piece.top, 1) - 1,
+    right: min(piece.right + 1, u32(width)),
+    bottom: min(piece.bottom + 1, u32(height)),
   })
 
   prove every at, piece in pieces {

@@ -94,7 +94,7 @@ test "a product that's below the size is erased like any speck" {
   expect_holds(mask.clean(130 * 70 + 1, 0).mask, Picture.filled(130, 70, 0))
 }
 
-test "cleaning changes just the reported flaws' pixels, and leaves no flaw to list" (seed: u32) {
+test "cleaning changes just the reported flaws and rims, and leaves no flaw to list" (seed: u32) {
   var rng = random.new(seed)
   picture = pictures.any_flawed(edit rng)
   settings = pictures.any_settings(edit rng, picture)
@@ -102,13 +102,14 @@ test "cleaning changes just the reported flaws' pixels, and leaves no flaw to li
   speck_size = rng.below(70)
   pinhole_size = rng.below(70)
   before = pack(picture)
-  Cleaned { mask: after, flaws } = before.clean(speck_size, pinhole_size, cutoffs, least)
+  Cleaned { mask: after, flaws, rims } = before.clean(speck_size, pinhole_size, cutoffs, least)
 
   expect after.specks(speck_size, cutoffs, least).is_empty()
   expect after.pinholes(pinhole_size, cutoffs, least).is_empty()
 
   specks = before.select(flaws.filter(flaw => flaw.kind is :speck), cutoffs)
   erased = before.combine(specks, :subtract)
-  pinholes = erased.select(flaws.filter(flaw => flaw.kind is :pinhole), cutoffs)
-  expect after.combine(pinholes, :union) == erased.combine(pinholes, :union)
+  wiped = erased.combine(erased.select(rims), :subtract)
+  pinholes = wiped.select(flaws.filter(flaw => flaw.kind is :pinhole), cutoffs)
+  expect after.combine(pinholes, :union) == wiped.combine(pinholes, :union)
 }

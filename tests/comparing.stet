@@ -86,11 +86,12 @@ fn compare_clean(picture: Picture, speck_size: Int, pinhole_size: Int, settings:
   mask = Mask.from_pixels(picture.width, picture.height, picture.pixels)
   (cutoffs, least) = (Cutoffs(settings.clear, settings.solid), settings.least_strength)
   cleaned = mask.clean(speck_size, pinhole_size, cutoffs, least)
-  (clean_picture, mended, _) = picture.clean(speck_size, pinhole_size, settings)
+  (clean_picture, mended, rims) = picture.clean(speck_size, pinhole_size, settings)
   check("clean", holds(cleaned.mask, clean_picture) and cleaned.flaws == mended)
+  check("clean's rims", cleaned.rims == rims)
 
   again = cleaned.mask.clean(speck_size, pinhole_size, cutoffs, least)
-  check("a second clean", again.mask == cleaned.mask and again.flaws.is_empty())
+  check("a second clean", again == cutout.Cleaned { mask: cleaned.mask, flaws: [], rims: [] })
 }
 
 fn compare_rect(mask: Mask, picture: Picture, rect: Rect) {

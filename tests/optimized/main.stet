@@ -35,6 +35,12 @@ fn main() {
     )
   }
 
+  // Its dust has rims, which would make it trim to 4,272 wide.
+  hard = Mask.from_pixels(width, height, scenes.subject(:hard, width, height, seed: 1).pixels)
+  if hard.clean(25, 25, cutout.Cutoffs(2, 253), least_strength: 64).mask.bounds()?.width != 3879 {
+    fail Mismatch { picture: "a hard product", call: "clean" }
+  }
+
   compare_files("a shadow", edit rng, shadow)
 
   share_between_callers(shadow)
