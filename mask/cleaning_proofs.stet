@@ -270,54 +270,175 @@ proof fn erased_pixel_is_clear(mask: Mask, cutoffs: Cutoffs, erased: Step, p: Po
   if is_inside { prove mask.is_mended(erased.flaws, cutoffs, p.x, p.y, now) }
 }
 
-// A faint area touches an erased speck just if a pixel in or beside it was above the cutoff.
-proof fn speck_was_above_cutoff(
+proof fn flaws_are_inside(mask: Mask, flaws: [Flaw], cutoffs: Cutoffs) {
+  require every flaw in flaws { mask.has_flaw(flaw, cutoffs) }
+  claim every flaw in flaws {
+    mask.contains(flaw.bounds) and flaw.bounds.width > 0 and flaw.bounds.height > 0
+  } by {
+    unfold mask.has_flaw(flaw, cutoffs)
+  }
+}
+
+spec fn Mask.shares_area(self, other: Mask, area: Flaw) -> Bool {
+  opaque
+
+  other.has_flaw(area, default_cutoffs) and every p: Point {
+    @field(all_that_shows).connects(area.first(), p)
+      == other.field(all_that_shows).connects(area.first(), p)
+  }
+}
+
+// A small area that touches `p` is the same in any mask that agrees around there.
+proof fn small_area_is_alike(a: Mask, b: Mask, area: Flaw, reach: Int, own: Point, p: Point) {
+  spec (field, other) = (a.field(all_that_shows), b.field(all_that_shows))
+
+  require a.width == b.width, a.height == b.height, a.agrees_around(b, p, reach)
+  require area.kind is :speck, a.has_flaw(area, default_cutoffs), area.area < reach
+  require field.connects(area.first(), own), own.touches(p)
+
+  claim b.has_flaw(area, default_cutoffs)
+  claim every q: Point {
+    field.connects(area.first(), q) == other.connects(area.first(), q)
+  }
+
+  prove field.area_of(area.first()).size() == area.area by {
+    unfold a.has_flaw(area, default_cutoffs)
+  }
+
+  fields.area_is_shared(field, area.first(), own)
+  prove every q: Point {
+    every beside: Point {
+      if field.connects(area.first(), q) and q.touches(beside) {
+        field.has(beside) == other.has(beside)
+      }
+    }
+  } by {
+    fields.area_stays_close(field, own, q)
+    prove p.is_within(reach, beside)
+  }
+
+  fields.area_is_local(field, other, area.first())
+  same_area_is_same_flaw(a, b, all_that_shows, area)
+  unfold a.shares_area(b, area)
+}
+
+// So a rim is the same whole area in any mask that's alike near the specks.
+proof fn rim_is_nearby(
   mask: Mask,
   erased: Step,
+  nearby: Mask,
+  size: Int,
+  cutoffs: Cutoffs,
+  rim: Flaw,
+) {
+  spec (field, other) = (erased.mask.field(all_that_shows), nearby.field(all_that_shows))
+
+  require mask.is_alike_near(erased, cutoffs, size, nearby),
+    mask.has_rim(erased, size, cutoffs, rim)
+
+  claim nearby.has_flaw(rim, default_cutoffs)
+  claim every p: Point {
+    field.connects(rim.first(), p) == other.connects(rim.first(), p)
+  }
+
+  prove every own: Point {
+    every p: Point {
+      if field.connects(rim.first(), own)
+          and own.touches(p)
+          and mask.is_in_any(erased.flaws, cutoffs, p.x, p.y) {
+        erased.mask.shares_area(nearby, rim)
+      }
+    }
+  } by {
+    small_area_is_alike(erased.mask, nearby, rim, size, own, p)
+  }
+
+  prove erased.mask.shares_area(nearby, rim) by { unfold mask.touches_speck(erased, cutoffs, rim) }
+  unfold erased.mask.shares_area(nearby, rim)
+}
+
+spec fn Mask.shows_above(self, cutoff: u8, area: [Piece]) -> Bool {
+  any p: Point { any_covers(area, p) and @reading_at(:opacity, p) > cutoff }
+}
+
+proof fn peaks_show_rim(
+  mask: Mask,
+  erased: Step,
+  nearby: Mask,
+  size: Int,
   cutoffs: Cutoffs,
   area: Flaw,
   near: [Piece],
 ) {
-  spec field = erased.mask.field(all_that_shows)
+  spec field = nearby.field(all_that_shows)
 
   require mask.has_mended(Sieve { kind: :speck, cutoffs }, erased)
-  require area.kind is :speck, erased.mask.has_flaw(area, default_cutoffs)
-  require area.strength <= cutoffs.clear
+  require mask.is_alike_near(erased, cutoffs, size, nearby)
+  require area.kind is :speck, nearby.has_flaw(area, default_cutoffs), area.area < size
   require every p: Point {
     any_covers(near, p)
       == (field.covers(p)
         and any own: Point { field.connects(area.first(), own) and own.touches(p) })
   }
 
-  claim mask.touches_speck(erased, cutoffs, area) == any p: Point {
-    any_covers(near, p) and mask.reading_at(:opacity, p) > cutoffs.clear
-  }
+  claim mask.has_rim(erased, size, cutoffs, area)
+    == (mask.shows_above(cutoffs.clear, near) and not erased.mask.shows_above(cutoffs.clear, near))
 
-  strength_is_greatest(erased.mask, area)
-  fields.area_has_its_neighbors(field, area.first())
-  prove every p: Point {
-    if any_covers(near, p) {
-      (mask.reading_at(:opacity, p) > cutoffs.clear)
-        == mask.is_in_any(erased.flaws, cutoffs, p.x, p.y)
+  if mask.has_rim(erased, size, cutoffs, area) {
+    rim_is_nearby(mask, erased, nearby, size, cutoffs, area)
+    strength_is_greatest(erased.mask, area)
+    fields.area_has_its_neighbors(erased.mask.field(all_that_shows), area.first())
+    prove every p: Point {
+      if any_covers(near, p) { erased.mask.reading_at(:opacity, p) <= cutoffs.clear }
+    } by {
+      prove if erased.mask.field(all_that_shows).has(p) { field.connects(area.first(), p) }
     }
-  } by {
-    erased_pixel_is_clear(mask, cutoffs, erased, p)
-    prove if field.has(p) { field.connects(area.first(), p) }
-  }
 
-  prove every own: Point {
-    every p: Point {
-      if field.connects(area.first(), own)
-          and own.touches(p)
-          and mask.is_in_any(erased.flaws, cutoffs, p.x, p.y) {
-        any_covers(near, p) and mask.reading_at(:opacity, p) > cutoffs.clear
+    prove every own: Point {
+      every p: Point {
+        if field.connects(area.first(), own)
+            and own.touches(p)
+            and mask.is_in_any(erased.flaws, cutoffs, p.x, p.y) {
+          any_covers(near, p) and mask.reading_at(:opacity, p) > cutoffs.clear
+        }
       }
+    } by {
+      erased_pixel_is_clear(mask, cutoffs, erased, p)
     }
-  } by {
-    erased_pixel_is_clear(mask, cutoffs, erased, p)
-  }
 
-  unfold mask.touches_speck(erased, cutoffs, area)
+    unfold mask.touches_speck(erased, cutoffs, area)
+  } else if mask.shows_above(cutoffs.clear, near)
+      and not erased.mask.shows_above(cutoffs.clear, near) {
+    prove every p: Point {
+      if any_covers(near, p) and mask.reading_at(:opacity, p) > cutoffs.clear {
+        mask.is_in_any(erased.flaws, cutoffs, p.x, p.y)
+      }
+    } by {
+      prove erased.mask.reading_at(:opacity, p) <= cutoffs.clear
+      erased_pixel_is_clear(mask, cutoffs, erased, p)
+    }
+
+    prove every own: Point {
+      every p: Point {
+        if field.connects(area.first(), own)
+            and own.touches(p)
+            and mask.is_in_any(erased.flaws, cutoffs, p.x, p.y) {
+          mask.has_rim(erased, size, cutoffs, area)
+        }
+      }
+    } by {
+      small_area_is_alike(nearby, erased.mask, area, size, own, p)
+      unfold nearby.shares_area(erased.mask, area)
+      unfold mask.touches_speck(erased, cutoffs, area)
+      prove every q: Point {
+        if field.connects(area.first(), q) { erased.mask.pixel(q.x, q.y) <= cutoffs.clear }
+      } by {
+        prove any_covers(near, q) and erased.mask.reading_at(:opacity, q) <= cutoffs.clear
+      }
+
+      prove area.strength <= cutoffs.clear by { unfold erased.mask.has_flaw(area, default_cutoffs) }
+    }
+  }
 }
 
 proof fn strength_is_greatest(mask: Mask, area: Flaw) {

@@ -44,6 +44,7 @@ const all_that_shows = Sieve { kind: :speck, cutoffs: default_cutoffs }
 
 fn Mask.erase_rims(self, erased: Step, smaller_than: Int, cutoffs: Cutoffs) -> Step {
   proved require @has_mended(Sieve { kind: :speck, cutoffs }, erased)
+  proved require every speck in erased.flaws { speck.area < smaller_than }
   claim never panics
   claim @has_rim_step(erased, smaller_than, cutoffs, result)
 
@@ -53,6 +54,7 @@ fn Mask.erase_rims(self, erased: Step, smaller_than: Int, cutoffs: Cutoffs) -> S
 fn Mask.find_rims(self, erased: Step, smaller_than: Int, cutoffs: Cutoffs) -> Findings {
   spec field = erased.mask.field(all_that_shows)
   proved require @has_mended(Sieve { kind: :speck, cutoffs }, erased)
+  proved require every speck in erased.flaws { speck.area < smaller_than }
   claim never panics
   claim flaws_are_in_order(result.flaws) and result.has_pieces_in(field)
   claim every rim: Flaw {
@@ -64,12 +66,15 @@ fn Mask.find_rims(self, erased: Step, smaller_than: Int, cutoffs: Cutoffs) -> Fi
     return Findings {}
   }
 
-  small = erased.mask.find(Query {
-    sieve: all_that_shows,
-    smaller_than,
-    least_strength: 0,
-    wants_pieces: true,
-  })
+  prove erased.flaws[0].area >= 0 by { unfold @has_flaw(erased.flaws[0], cutoffs) }
+  nearby = @near_specks(erased, smaller_than, proof_only(cutoffs))
+  query = Query { sieve: all_that_shows, smaller_than, least_strength: 0, wants_pieces: true }
+  small = nearby.find(query)
+  prove every rim: Flaw {
+    if @has_rim(erased, smaller_than, cutoffs, rim) { small.flaws.has(rim) }
+  } by {
+    rim_is_nearby(self, erased, nearby, smaller_than, cutoffs, rim)
+  }
 
   var rims = Findings {}
   for at, area in small.flaws {
@@ -80,17 +85,78 @@ fn Mask.find_rims(self, erased: Step, smaller_than: Int, cutoffs: Cutoffs) -> Fi
         == (small.flaws[..at].has(rim) and @has_rim(erased, smaller_than, cutoffs, rim))
     }
 
-    if area.strength > cutoffs.clear { continue }
-
-    // All around the area is 0 now, so whatever was above the cutoff there was a speck's.
-    proof regions.pieces_are_inside(small.pieces[at], field, area.first())
+    proof regions.pieces_are_inside(small.pieces[at], nearby.field(all_that_shows), area.first())
     near = pieces.with_neighbors(small.pieces[at], @width, @height)
-    proof speck_was_above_cutoff(self, erased, cutoffs, area, near)
-    if @peak(:opacity, near) <= cutoffs.clear { continue }
 
-    rims.flaws.push(area)
-    rims.pieces.push(small.pieces[at])
+    // It's a rim if something in or beside it was above the cutoff, and nothing is now.
+    (was, now) = (@peak(:opacity, near), erased.mask.peak(:opacity, near))
+    proof peaks_show_rim(self, erased, nearby, smaller_than, cutoffs, area, near)
+    if now <= cutoffs.clear < was {
+      proof rim_is_nearby(self, erased, nearby, smaller_than, cutoffs, area)
+      rims.flaws.push(area)
+      rims.pieces.push(small.pieces[at])
+    }
   }
 
   rims
+}
+
+// Says that `other` is like the `erased` mask as far as `reach` from each erased pixel.
+spec fn Mask.is_alike_near(self, erased: Step, cutoffs: Cutoffs, reach: Int, other: Mask) -> Bool {
+  other.width == erased.mask.width and other.height == erased.mask.height and every p: Point {
+    if @is_in_any(erased.flaws, cutoffs, p.x, p.y) { erased.mask.agrees_around(other, p, reach) }
+  }
+}
+
+spec fn Mask.agrees_around(self, other: Mask, middle: Point, reach: Int) -> Bool {
+  every y in 0..@height {
+    every x in 0..@width {
+      if middle.is_within(reach, point(x, y)) { other.pixel(x, y) == @pixel(x, y) }
+    }
+  }
+}
+
+// Returns the erased mask, cleared where it's too far from every speck to hold a rim. Grainy haze
+// can have millions of small areas, and this spares the search from measuring them all.
+fn Mask.near_specks(self, erased: Step, reach: Int, _cutoffs: ProofOnly<Cutoffs>) -> Mask {
+  proved require @has_mended(Sieve { kind: :speck, cutoffs: _cutoffs }, erased)
+  proved require reach > 0, erased.flaws.size > 0
+  claim never panics
+  claim @is_alike_near(erased, _cutoffs, reach, result)
+
+  // Windows that add up to more than the picture could take longer to paint than they save.
+  if reach > @width * @height / erased.flaws.size / reach / 4 { return erased.mask }
+
+  prove reach <= 1 << 62
+  proof flaws_are_inside(self, erased.flaws, _cutoffs)
+  marks = erased.flaws.map(speck => Stroke { piece: @grown(speck.bounds, reach), opacity: 255 })
+  blank = Mask.filled(@width, @height, 0) catch _ { panic("this mask has that size") }
+  windows = blank.painted(marks)
+  prove every p: Point {
+    every y in 0..@height {
+      every x in 0..@width {
+        if @is_in_any(erased.flaws, _cutoffs, p.x, p.y) and p.is_within(reach, point(x, y)) {
+          windows.pixel(x, y) == 255
+        }
+      }
+    }
+  } by {
+    prove any_bounds_hold(erased.flaws, p.x, p.y)
+    prove any_paints(marks, point(x, y), 255)
+  }
+
+  erased.mask.combine(windows, :intersect) catch _ { panic("both have this mask's size") }
+}
+
+// Grows a rectangle by `reach` all around, as far as the mask goes.
+fn Mask.grown(self, rect: Rect, reach: Int) -> Piece {
+  proved require @contains(rect), rect.width > 0, rect.height > 0, 0 < reach <= 1 << 62
+  claim never panics
+
+  Piece {
+    left: u32(max(rect.x - reach, 0)),
+    top: u32(max(rect.y - reach, 0)),
+    right: u32(min(rect.x + rect.width + reach, @width)),
+    bottom: u32(min(rect.y + rect.height + reach, @height)),
+  }
 }

@@ -12,6 +12,10 @@ pub inline spec fn Point.touches(self, other: Point) -> Bool {
   -1 <= @x - other.x <= 1 and -1 <= @y - other.y <= 1
 }
 
+pub inline spec fn Point.is_within(self, reach: Int, other: Point) -> Bool {
+  -reach <= @x - other.x <= reach and -reach <= @y - other.y <= reach
+}
+
 // Compares two pixels in reading order.
 pub inline spec fn Point.is_before(self, other: Point) -> Bool {
   @y < other.y or (@y == other.y and @x < other.x)

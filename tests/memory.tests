@@ -68,3 +68,16 @@ test "listing a fine net as one speck doesn't keep each of its runs" {
   // It has a run for every two pixels, and keeping a run takes 40 bytes.
   expect allocated < 5 * side * side
 }
+
+test "grainy haze that's far from any speck isn't searched for rims" {
+  side = 1000
+  var pixels = List.filled_by(side * side, at => u8(at % 2 * (at / side % 2)))
+  pixels[500 * side + 500] = 255
+  (mask, size) = (Mask.from_pixels(side, side, pixels), each(25, 33))
+  allocated = sim.bytes_allocated(() => {
+    expect mask.clean(size, size, Cutoffs(2, 253), least_strength: 64).rims.size == 4
+  })
+
+  // It has a grain for every four pixels, and measuring a grain takes over 100 bytes.
+  expect allocated < 5 * side * side
+}

@@ -184,6 +184,67 @@ pub proof fn other_areas_stay(field: Field, rest: Field, p: Point) {
   part_is_no_larger(field.area_of(p), rest.area_of(p))
 }
 
+// An area can't reach further than it has pixels.
+pub proof fn area_stays_close(field: Field, a: Point, b: Point) {
+  spec area = field.area_of(a)
+
+  require field.is_valid(), field.connects(a, b)
+
+  claim a.is_within(area.size() - 1, b)
+
+  if not a.is_within(area.size() - 1, b) {
+    each_ring_has_a_pixel(field, a, b, area.size())
+    part_is_no_larger(area.near(a, area.size()), area)
+  }
+}
+
+spec fn Field.near(self, middle: Point, reach: Int) -> Field {
+  @within(middle.x - reach, middle.y - reach, middle.x + reach + 1, middle.y + reach + 1)
+}
+
+// On its way from `a` to `b`, an area crosses each square ring around `a`.
+proof fn each_ring_has_a_pixel(field: Field, a: Point, b: Point, reach: Int) {
+  spec area = field.area_of(a)
+
+  require field.is_valid(), field.connects(a, b), reach >= 0, not a.is_within(reach - 1, b)
+
+  claim area.near(a, reach).size() > reach
+
+  decreases reach
+
+  outer = area.near(a, reach)
+  prove field.connects(a, a) and outer.has(a)
+  if reach > 0 {
+    inner = area.near(a, reach - 1)
+    ring = outer.only(p => not inner.has(p))
+    each_ring_has_a_pixel(field, a, b, reach - 1)
+    if field.is_split_by(inner) { split_holds_area(field, inner, a) }
+    area_has_its_neighbors(field, a)
+    prove any p: Point { ring.has(p) }
+    sizes_add(inner, ring, outer)
+  }
+}
+
+// An area is the same in any field that agrees on its pixels and on those that touch it.
+pub proof fn area_is_local(a: Field, b: Field, first: Point) {
+  require a.is_valid(), b.is_valid(), a.has(first)
+  require every p: Point {
+    every q: Point {
+      if a.connects(first, p) and p.touches(q) { a.has(q) == b.has(q) }
+    }
+  }
+
+  claim every p: Point { a.connects(first, p) == b.connects(first, p) }
+  claim a.area_of(first).size() == b.area_of(first).size()
+
+  area_carries_over(a, b, first)
+  area_has_its_neighbors(a, first)
+  prove a.connects(first, first)
+  split_holds_area(b, a.area_of(first), first)
+  part_is_no_larger(a.area_of(first), b.area_of(first))
+  part_is_no_larger(b.area_of(first), a.area_of(first))
+}
+
 // One of the field's pixels that has the least key.
 pub spec fn Field.least_by(self, key: fn(Point) -> Int) -> Point {
   opaque
