@@ -234,6 +234,9 @@ proof fn opacity_has_a_source(mask: Mask, cutoffs: Cutoffs, step: Step, p: Point
     } by {
       mended_pixel_is_out(mask, gaps, step, q)
       prove after.has(q)
+
+      // Going by way of the hole's first pixel keeps the search short in a user's release.
+      prove after.connects(hole.first(), q) by { unfold mask.is_around(hole, cutoffs, q) }
     }
   }
 }

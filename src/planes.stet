@@ -133,8 +133,9 @@ pub inline fn write(plane: Plane, edit bytes: [u8]) -> StoredSize {
       rows.gather_order_finds(changes, top, y)
     }
 
+    spec before = bytes
     store_group(kept, edit bytes, at)
-    prove has_stored(plane, changes, bytes, top + group)
+    proof group_is_stored(plane, changes, before, bytes, top, kept)
   }
 
   proof stored_rows_give_all(plane, changes, bytes)

@@ -8,6 +8,43 @@ pub proof fn ignores_what_follows(a: [u8], b: [u8]) {
   claim size_at(b) == size_at(a) and plane_at(b) == plane_at(a)
 }
 
+proof fn group_is_stored(
+  plane: Plane,
+  changes: u64,
+  before: [u8],
+  after: [u8],
+  top: Int,
+  kept: [u64; group],
+) {
+  spec at = 8 + 8 * ones_below(changes, top)
+
+  require 0 <= top <= rows.size - group, has_stored(plane, changes, before, top)
+  require every y in top..top + group {
+    if has_bit(changes, y) {
+      kept[ones_below(changes, y) - ones_below(changes, top)] == plane[y]
+    }
+  }
+
+  require every k in 0..group { word_at(after, at + 8 * k) == kept[k] }
+  require every earlier in 0..=at - 8 { word_at(after, earlier) == word_at(before, earlier) }
+
+  claim has_stored(plane, changes, after, top + group)
+
+  // Taking the earlier rows and the group's apart keeps the search short in a user's release.
+  prove every y in 0..top + group {
+    if has_bit(changes, y) { word_at(after, 8 + 8 * ones_below(changes, y)) == plane[y] }
+  } by {
+    k = ones_below(changes, y) - ones_below(changes, top)
+    if y < top {
+      prove k < 0
+      prove word_at(after, at + 8 * k) == word_at(before, at + 8 * k)
+    } else {
+      prove 0 <= k < group
+      prove word_at(after, at + 8 * k) == kept[k]
+    }
+  }
+}
+
 // A row that isn't stored is like the last one that is.
 proof fn stored_rows_give_all(plane: Plane, changes: u64, bytes: [u8]) {
   require marks_changes(changes, plane), has_stored(plane, changes, bytes, rows.size)
