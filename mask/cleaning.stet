@@ -158,13 +158,15 @@ pub fn Mask.clean(
     change_is_in_bounds(wiped.mask, filled.flaws, cutoffs, x, y, filled.mask.pixel(x, y))
   }
 
-  // No speck or pinhole is left to list after its own step, and a later step can't undo that.
+  // No speck is left to list after the first step, and the later ones can't undo that.
   proof step_leaves_none(self, :speck, specks_smaller_than, cutoffs, least_strength, erased)
+  proof wiping_makes_no_speck(erased.mask, cutoffs, wiped)
+  proof filling_makes_no_speck(wiped.mask, cutoffs, filled)
+
+  // The last step leaves no pinhole.
   proof step_leaves_none(
     wiped.mask, :pinhole, pinholes_smaller_than, cutoffs, least_strength, filled,
   )
-  proof wiping_makes_no_speck(erased.mask, cutoffs, wiped)
-  proof filling_makes_no_speck(wiped.mask, cutoffs, filled)
 
   // If no speck was erased, there's no rim, and any pinhole that was filled is one of this mask's.
   proof rims_need_specks_and_haze(self, erased, specks_smaller_than, cutoffs)

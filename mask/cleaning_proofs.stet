@@ -246,10 +246,6 @@ proof fn rims_need_specks_and_haze(mask: Mask, erased: Step, smaller_than: Int, 
     if mask.has_rim(erased, smaller_than, cutoffs, rim) {
       cutoffs.clear > 0 and erased.flaws.size > 0
     }
-  } by {
-    unfold erased.mask.has_flaw(rim, default_cutoffs)
-    prove erased.mask.field(all_that_shows).area_of(rim.first()).has(rim.first())
-    prove erased.mask.pixel(rim.x, rim.y) > 0
   }
 }
 
@@ -266,10 +262,6 @@ proof fn erased_pixel_is_clear(mask: Mask, cutoffs: Cutoffs, erased: Step, p: Po
     not is_inside or now == was
   }
 
-  prove if mask.is_in_any(erased.flaws, cutoffs, p.x, p.y) {
-    mask.field(Sieve { kind: :speck, cutoffs }).has(p)
-  }
-
   if is_inside { prove mask.is_mended(erased.flaws, cutoffs, p.x, p.y, now) }
 }
 
@@ -277,8 +269,6 @@ proof fn flaws_are_inside(mask: Mask, flaws: [Flaw], cutoffs: Cutoffs) {
   require every flaw in flaws { mask.has_flaw(flaw, cutoffs) }
   claim every flaw in flaws {
     mask.contains(flaw.bounds) and flaw.bounds.width > 0 and flaw.bounds.height > 0
-  } by {
-    unfold mask.has_flaw(flaw, cutoffs)
   }
 }
 
@@ -304,10 +294,6 @@ proof fn small_area_is_alike(a: Mask, b: Mask, area: Flaw, reach: Int, own: Poin
     field.connects(area.first(), q) == other.connects(area.first(), q)
   }
 
-  prove field.area_of(area.first()).size() == area.area by {
-    unfold a.has_flaw(area, default_cutoffs)
-  }
-
   fields.area_is_shared(field, area.first(), own)
   prove every q: Point {
     every beside: Point {
@@ -317,12 +303,10 @@ proof fn small_area_is_alike(a: Mask, b: Mask, area: Flaw, reach: Int, own: Poin
     }
   } by {
     fields.area_stays_close(field, own, q)
-    prove p.is_within(reach, beside)
   }
 
   fields.area_is_local(field, other, area.first())
   same_area_is_same_flaw(a, b, all_that_shows, area)
-  unfold a.shares_area(b, area)
 }
 
 // So a rim is the same whole area in any mask that's alike near the specks.
@@ -356,8 +340,7 @@ proof fn rim_is_nearby(
     small_area_is_alike(erased.mask, nearby, rim, size, own, p)
   }
 
-  prove erased.mask.shares_area(nearby, rim) by { unfold mask.touches_speck(erased, cutoffs, rim) }
-  unfold erased.mask.shares_area(nearby, rim)
+  prove erased.mask.shares_area(nearby, rim)
 }
 
 spec fn Mask.shows_above(self, cutoff: u8, area: [Piece]) -> Bool {
@@ -390,11 +373,8 @@ proof fn peaks_show_rim(
   if mask.has_rim(erased, size, cutoffs, area) {
     rim_is_nearby(mask, erased, nearby, size, cutoffs, area)
     strength_is_greatest(erased.mask, area)
-    fields.area_has_its_neighbors(erased.mask.field(all_that_shows), area.first())
     prove every p: Point {
       if any_covers(near, p) { erased.mask.reading_at(:opacity, p) <= cutoffs.clear }
-    } by {
-      prove if erased.mask.field(all_that_shows).has(p) { field.connects(area.first(), p) }
     }
 
     prove every own: Point {
@@ -408,17 +388,12 @@ proof fn peaks_show_rim(
     } by {
       erased_pixel_is_clear(mask, cutoffs, erased, p)
     }
-
-    unfold mask.touches_speck(erased, cutoffs, area)
   } else if mask.shows_above(cutoffs.clear, near)
       and not erased.mask.shows_above(cutoffs.clear, near) {
     prove every p: Point {
       if any_covers(near, p) and mask.reading_at(:opacity, p) > cutoffs.clear {
         mask.is_in_any(erased.flaws, cutoffs, p.x, p.y)
       }
-    } by {
-      prove erased.mask.reading_at(:opacity, p) <= cutoffs.clear
-      erased_pixel_is_clear(mask, cutoffs, erased, p)
     }
 
     prove every own: Point {
@@ -431,15 +406,11 @@ proof fn peaks_show_rim(
       }
     } by {
       small_area_is_alike(nearby, erased.mask, area, size, own, p)
-      unfold nearby.shares_area(erased.mask, area)
-      unfold mask.touches_speck(erased, cutoffs, area)
       prove every q: Point {
         if field.connects(area.first(), q) { erased.mask.pixel(q.x, q.y) <= cutoffs.clear }
-      } by {
-        prove any_covers(near, q) and erased.mask.reading_at(:opacity, q) <= cutoffs.clear
       }
 
-      prove area.strength <= cutoffs.clear by { unfold erased.mask.has_flaw(area, default_cutoffs) }
+      prove area.strength <= cutoffs.clear
     }
   }
 }
@@ -450,9 +421,6 @@ proof fn strength_is_greatest(mask: Mask, area: Flaw) {
     if mask.field(all_that_shows).connects(area.first(), p) {
       mask.pixel(p.x, p.y) <= area.strength
     }
-  } by {
-    unfold mask.has_flaw(area, default_cutoffs)
-    prove mask.field(all_that_shows).area_of(area.first()).has(p)
   }
 }
 
@@ -474,13 +442,6 @@ proof fn wiping_makes_no_speck(mask: Mask, cutoffs: Cutoffs, step: Step) {
     strength_is_greatest(mask, rim)
   }
 
-  prove every p: Point {
-    after.has(p) == before.has(p)
-      and if after.has(p) { step.mask.pixel(p.x, p.y) == mask.pixel(p.x, p.y) }
-  } by {
-    erased_pixel_is_clear(mask, default_cutoffs, step, p)
-  }
-
   prove every speck: Flaw {
     if speck.kind is :speck and step.mask.has_flaw(speck, cutoffs) { mask.has_flaw(speck, cutoffs) }
   } by {
@@ -494,12 +455,6 @@ proof fn idle_step_makes_no_flaw(mask: Mask, used: Sieve, step: Step, sieve: Sie
   require mask.has_mended(used, step), step.flaws.size == 0
   require flaw.kind == sieve.kind, step.mask.has_flaw(flaw, sieve.cutoffs)
   claim mask.has_flaw(flaw, sieve.cutoffs)
-
-  prove every y in 0..mask.height {
-    every x in 0..mask.width { step.mask.pixel(x, y) == mask.pixel(x, y) }
-  } by {
-    prove mask.is_mended(step.flaws, used.cutoffs, x, y, step.mask.pixel(x, y))
-  }
 
   flaw_was_there(mask, sieve, step, flaw)
 }

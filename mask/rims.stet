@@ -61,12 +61,8 @@ fn Mask.find_rims(self, erased: Step, smaller_than: Int, cutoffs: Cutoffs) -> Fi
     result.flaws.has(rim) == @has_rim(erased, smaller_than, cutoffs, rim)
   }
 
-  if cutoffs.clear == 0 or erased.flaws.is_empty() {
-    proof rims_need_specks_and_haze(self, erased, smaller_than, cutoffs)
-    return Findings {}
-  }
+  if cutoffs.clear == 0 or erased.flaws.is_empty() { return Findings {} }
 
-  prove erased.flaws[0].area >= 0 by { unfold @has_flaw(erased.flaws[0], cutoffs) }
   nearby = @near_specks(erased, smaller_than, proof_only(cutoffs))
   query = Query { sieve: all_that_shows, smaller_than, least_strength: 0, wants_pieces: true }
   small = nearby.find(query)

@@ -218,6 +218,8 @@ proof fn each_ring_has_a_pixel(field: Field, a: Point, b: Point, reach: Int) {
     inner = area.near(a, reach - 1)
     ring = outer.only(p => not inner.has(p))
     each_ring_has_a_pixel(field, a, b, reach - 1)
+
+    // If nothing touched the inner square from outside, `b` would be in it.
     if field.is_split_by(inner) { split_holds_area(field, inner, a) }
     area_has_its_neighbors(field, a)
     prove any p: Point { ring.has(p) }
@@ -240,6 +242,8 @@ pub proof fn area_is_local(a: Field, b: Field, first: Point) {
   area_carries_over(a, b, first)
   area_has_its_neighbors(a, first)
   prove a.connects(first, first)
+
+  // Nothing else in `b` touches the area, so it's no larger there.
   split_holds_area(b, a.area_of(first), first)
   part_is_no_larger(a.area_of(first), b.area_of(first))
   part_is_no_larger(b.area_of(first), a.area_of(first))

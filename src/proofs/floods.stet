@@ -90,6 +90,7 @@ proof fn next_pixels_are_near(view: View, flooded: Flooded, height: Int, area: I
   require is_flood(flooded, height, area), 1 <= at <= height + 1
   claim is_near_seed(view.next_pixels(flooded, at), area + 1)
 
+  // This keeps the search short in a user's release, which has no saved proofs.
   widening_goes_one_further(flooded[at - 1], flooded[at], flooded[at + 1], area)
 }
 
@@ -108,7 +109,6 @@ proof fn row_keeps_flood(
   require area < larger < max_limit, larger == ones_above(after, after.size)
   claim is_flood(after, max(height, at), larger)
 
-  prove every row in 0..after.size { row == at or after[row] == before[row] }
   prove every k in 0..size {
     has_bit(after[at], k) == (has_bit(before[at], k) or has_bit(added, k))
   }
