@@ -7,12 +7,13 @@ part of cutout
 // as a speck at the default cutoffs.
 pub data Cleaned { mask: Mask, flaws: List<Flaw>, rims: List<Flaw> = [] }
 
-// The mask after one of cleaning's three steps, and the areas that the step mended.
-data Step { mask: Mask, flaws: List<Flaw> }
+// The mask after one of cleaning's three steps, and the areas that the step mended. Callers only
+// meet it in `clean`'s claims.
+pub data Step { mask: Mask, flaws: List<Flaw> }
 
 // Says that `step` lists just the flaws of one kind that are small and strong enough, and that its
 // mask is this one with their own pixels mended, and every other pixel as it was.
-spec fn Mask.has_step(
+pub spec fn Mask.has_step(
   self,
   kind: FlawKind,
   smaller_than: Int,

@@ -4,7 +4,13 @@ part of cutout
 
 // Says that, once this mask's specks are `erased`, `rim` is a whole area of pixels above 0 that's
 // small and faint, and touches a pixel of one of those specks.
-spec fn Mask.has_rim(self, erased: Step, smaller_than: Int, cutoffs: Cutoffs, rim: Flaw) -> Bool {
+pub spec fn Mask.has_rim(
+  self,
+  erased: Step,
+  smaller_than: Int,
+  cutoffs: Cutoffs,
+  rim: Flaw,
+) -> Bool {
   rim.kind is :speck
     and erased.mask.has_flaw(rim, default_cutoffs)
     and rim.area < smaller_than
@@ -26,7 +32,7 @@ spec fn Mask.touches_speck(self, erased: Step, cutoffs: Cutoffs, area: Flaw) -> 
 
 // Says that `step` lists just the rims, and that its mask is the `erased` one with their own pixels
 // at 0, and every other pixel as it was.
-spec fn Mask.has_rim_step(
+pub spec fn Mask.has_rim_step(
   self,
   erased: Step,
   smaller_than: Int,
