@@ -143,18 +143,28 @@ pub fn Mask.filled(width: Int, height: Int, opacity: u8) -> Mask fails Error {
     }
   }
 
-  frame = Frame.checked(width, height)
-  if frame.band_count() == 0 { return Mask { width, height, bands: [] } }
+  Frame.checked(width, height).filled(opacity)
+}
 
-  var band = Builder(frame.columns())
-  for column in 0..frame.columns() {
+fn Frame.filled(self, opacity: u8) -> Mask {
+  claim never panics
+  claim result.width == @width and result.height == @height
+  claim every y in 0..@height {
+    every x in 0..@width { result.pixel(x, y) == opacity }
+  }
+
+  Frame { width, height } = self
+  if @band_count() == 0 { return Mask { width, height, bands: [] } }
+
+  var band = Builder(@columns())
+  for column in 0..@columns() {
     invariant band.columns() == column
     invariant every done in 0..column { identical(band.content(done), :uniform(opacity)) }
 
     band.add_uniform(opacity)
   }
 
-  Mask { width, height, bands: List.filled(frame.band_count(), band.finish()) }
+  Mask { width, height, bands: List.filled(@band_count(), band.finish()) }
 }
 
 // A mask's size, which says where its tiles go before it has any.

@@ -19,6 +19,18 @@ pub fn Mask.combine(self, other: Mask, blend: Blend) -> Mask fails Error {
   }
 
   if other.width != @width or other.height != @height { fail :different_sizes }
+  @blended(other, blend)
+}
+
+fn Mask.blended(self, other: Mask, blend: Blend) -> Mask {
+  proved require other.width == @width, other.height == @height
+  claim never panics
+  claim result.width == @width and result.height == @height
+  claim every y in 0..@height {
+    every x in 0..@width {
+      result.pixel(x, y) == blends.blend_pixels(blend, @pixel(x, y), other.pixel(x, y))
+    }
+  }
 
   blended = parallel.filled_by(@bands.size, row => @blend_band(other, blend, row))
   Mask { width: @width, height: @height, bands: blended }

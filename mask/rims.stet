@@ -132,8 +132,7 @@ fn Mask.near_specks(self, erased: Step, reach: Int, _cutoffs: ProofOnly<Cutoffs>
   prove reach <= 1 << 62
   proof flaws_are_inside(self, erased.flaws, _cutoffs)
   marks = erased.flaws.map(speck => Stroke { piece: @grown(speck.bounds, reach), opacity: 255 })
-  blank = Mask.filled(@width, @height, 0) catch _ { panic("this mask has that size") }
-  windows = blank.painted(marks)
+  windows = @frame().filled(0).painted(marks)
   prove every p: Point {
     every y in 0..@height {
       every x in 0..@width {
@@ -147,7 +146,7 @@ fn Mask.near_specks(self, erased: Step, reach: Int, _cutoffs: ProofOnly<Cutoffs>
     prove any_paints(marks, point(x, y), 255)
   }
 
-  erased.mask.combine(windows, :intersect) catch _ { panic("both have this mask's size") }
+  erased.mask.blended(windows, :intersect)
 }
 
 // Grows a rectangle by `reach` all around, as far as the mask goes.
