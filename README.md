@@ -42,7 +42,7 @@ fn main() {
 | `flaws(smaller_than, cutoffs, least_strength)`, `specks(…)`, `pinholes(…)` | Lists the flaws that have fewer pixels than that, each with its area, first pixel, bounds and strength. The cutoffs and the least strength are optional, here and below. |
 | `Cutoffs(clear, solid)` | Says which opacities can be part of a flaw. They're 0 and 255 by default, and it fails unless `clear` is below `solid`. |
 | `select(flaws, cutoffs)` | Makes a mask that's solid on those flaws' own pixels, and clear elsewhere. It fails with the first that isn't, in every detail, one of this mask's at those cutoffs. |
-| `clean(specks_smaller_than, pinholes_smaller_than, cutoffs, least_strength)` | Erases the specks, and then fills the pinholes. It returns the new `mask`, and the `flaws` that it mended. |
+| `clean(specks_smaller_than, pinholes_smaller_than, cutoffs, least_strength)` | Erases the specks and their rims, and then fills the pinholes. It returns the new `mask`, the `flaws` that it mended, and the `rims` that it erased. |
 | `to_bytes()`, `Mask.from_bytes(bytes, max_pixels)` | Saves and loads it, with a checksum. mask/saving.stet describes the format. |
 | `usage()` | Counts its tiles, and its per-pixel bytes as if repeated rows were stored too. That can be several times what the whole mask takes, so use `to_bytes().size` to plan storage. |
 
@@ -70,7 +70,11 @@ if mask.trim_to_shape(1, 1, margin: 5) is some(framed) {
 **The product is never cut to fit.** If no frame of that shape both fits in the picture and holds every pixel that shows, the call fails with `no_room_for_shape`. So a product that's wider than its picture is high gets no square. One stray speck can cause that too, so clean the mask first. To cut into the product on purpose, use `crop`.
 
 ## Cleaning, and sparing hair
-`clean` first sets the pixels of each speck that would be listed to 0. It then lists the pinholes in that result, and gives each the least opacity that touches it from outside, so a hole in a veil becomes veil. A size of 1 or less mends none of that kind.
+`clean` first sets the pixels of each speck that would be listed to 0, and next those of their rims. It then lists the pinholes in that result, and gives each the least opacity that touches it from outside, so a hole in a veil becomes veil. A size of 1 or less mends none of that kind.
+
+A *rim* is the faint edge that a clear cutoff leaves out of a speck. It's a whole connected area of pixels above 0, once the specks are erased, that's below the speck size, has no pixel above the clear cutoff, and touches an erased speck. It's erased whatever the least strength. `rims` has each one once, in reading order, as a `Flaw` whose kind is `:speck`. At a clear cutoff of 0 there are none.
+
+**Any other haze stays, and counts for trimming.** That includes haze that's as large as the speck size, is joined to a pixel above the cutoff, or touches no erased speck. So does a speck that's below the least strength.
 
 For hair or fur, start with the demo's settings:
 
@@ -102,9 +106,10 @@ These are from bench/main.stet, on four cores of a shared 2.7 GHz Xeon with AVX-
 - In memory, a mask holds its saved bytes, about 10 more for each tile, and about 200 for each row of tiles.
 - Trimming to a shape takes about as long as a plain trim, plus a little for each clear tile that the frame adds. A small product in a frame of 4000 by 4000 takes 0.03 ms, against 0.01 ms.
 - Flaws are quickest to find for sizes up to 32. Above that, every area has to be measured.
-- With the settings for hair, the product takes 0.2 ms to list, 0.25 ms to select and 0.35 ms to clean, or 2.6 ms to clean below 500 pixels. Those are from a machine that's about twice as fast as the table's.
+- With the settings for hair, the product takes 0.25 ms to list, 0.3 ms to select and 0.6 ms to clean, or 5 ms to clean below 500 pixels. Those are from a machine that's about twice as fast as the table's.
+- Rims are looked for within the speck size of each erased speck, or everywhere if those places add up to more than the picture. That matters in grainy haze. With a sixth of its background's pixels at 1 or 2, the product takes 8 ms to clean below 25 pixels, but half a second below 500.
 - Selecting and cleaning unpack one tile at a time, and like listing, take memory for the flaws that they find. With a speck at every fourth pixel, that's about 25 to 40 bytes for each pixel to list, 55 to clean and 100 to select. Erasing or selecting a whole fine net can take 40.
-- A call on a tiny mask takes about a microsecond at most.
+- A call on a tiny mask takes a microsecond or two at most.
 - `STET_CORES=1` keeps a program to one core. Inside a server's request, a call uses only one anyway.
 
 bench/batch is a clipping service's job: it packs, combines, checks, trims, saves, loads and expands 2,000 masks, and keeps the last 200. That takes about 7.5 seconds, or 23 on one core, and half of it goes on packing and expanding the whole pictures, which mostly wait for memory. It needs 565 MB, half of which is its twelve unpacked pictures.
@@ -120,18 +125,18 @@ These are proved of the code that you run, for every mask, however it was made o
 - **Trimming to a shape never loses or changes a pixel that shows, either.** Its rectangle lies inside the picture, and its mask is just the picture's pixels there. The frame has the shape, size and place that are described above, and the call fails or gives none in just the cases given there.
 - **A speck or a pinhole is reported if and only if its whole connected area is below the size and strong enough,** at any cutoffs, across tile edges, and whichever search runs. Its area, first pixel, bounds and strength are that area's. A gap that reaches the border isn't reported. Each flaw comes once, with specks first and each kind in reading order.
 - **Selecting gives a mask of the same size that's solid on just the flaws' own pixels,** and clear elsewhere.
-- **Cleaning changes only the own pixels of the flaws that it reports.** Those are the specks that would be listed, and then the pinholes that would be once the specks are erased. A speck's pixels become 0, and a pinhole's the least opacity that touches it from outside.
-- **A cleaned mask passes its check.** With the same sizes and settings it lists no flaw, and cleaning it again changes no pixel.
+- **Cleaning changes only the own pixels of the flaws and rims that it reports.** Those are the specks that would be listed, then just their rims, once each and in reading order, and then the pinholes that would be listed once both are erased. A speck's or a rim's pixels become 0, and a pinhole's the least opacity that touches it from outside.
+- **A cleaned mask passes its check.** With the same sizes and settings it lists no flaw, and cleaning it again changes no pixel and reports nothing.
 - **A wrong size, rectangle, tile, flaw or pair of cutoffs is refused, and a right one never is.** A refused selection names a flaw that's wrong, and a failed `expand_into` leaves your buffer alone.
 - **A saved mask is refused if it's cut short or its checksum is wrong.** Changing any one byte makes the checksum wrong. A file that's accepted gives a mask of the size that it declares, which is within `max_pixels`.
 - **Any whole number will do as `max_pixels`.** A saved mask is refused as `too_large` just when it has more pixels than that, so a negative limit refuses them all. Only `system.no_limit`, the default, means that there's none.
 - **No call in the first table panics or loops forever,** even on a forged file or a mask that one gave.
 
-The claims are at the top of each call and below `Mask`, and those about several calls are in proved.stet. They rest on definitions that are worth reading: what a tile's bytes mean (src/parts.stet), what a connected area is (src/fields.stet), what a frame's size and place are (mask/shaping.stet), and what a flaw and its mending are (the tops of mask/flaws.stet and mask/cleaning.stet).
+The claims are at the top of each call and below `Mask`, and those about several calls are in proved.stet. They rest on definitions that are worth reading: what a tile's bytes mean (src/parts.stet), what a connected area is (src/fields.stet), what a frame's size and place are (mask/shaping.stet), and what a flaw, its mending and a rim are (the tops of mask/flaws.stet, mask/cleaning.stet and mask/rims.stet).
 
 The proofs stop here:
 - They don't show how much time or memory a call takes. Running out of memory isn't ruled out.
-- They're about the source, and trust the compiler, its vector instructions and threads, and std's claims. The build still checks about 155 indexes and sums at run time, as `stet add` reports, though none of those can fail.
+- They're about the source, and trust the compiler, its vector instructions and threads, and std's claims. The build still checks about 170 indexes and sums at run time, as `stet add` reports, though none of those can fail.
 
 These are only tested:
 - That masks with the same size and pixels are `==`, and are saved as the same bytes, with no repeated row stored.
@@ -141,5 +146,8 @@ These are only tested:
 - The exact numbers that `usage()` gives for a mask with mixed tiles.
 - Which error a refusal has, apart from `select`'s and a saved mask's `too_large`, and that `select` names the first wrong flaw if there are several.
 - Which files with a forged checksum are accepted, and what pixels those give.
+- That a program which uses the package can be released.
 
-The tests compare every call with a plain version (tests/plain.stet and tests/plain_files.stet), on generated pictures and forged files. test/optimized.sh repeats that with real vector instructions at both widths, with threads, and on 24-megapixel masks. After changing a proof, also run slow/importing.sh, which proves the package inside a user's project.
+The tests compare every call with a plain version (tests/plain.stet and tests/plain_files.stet), on generated pictures and forged files. test/optimized.sh repeats that with real vector instructions at both widths, with threads, and on 24-megapixel masks.
+
+A user's release proves the code that it reaches anew, without proofs/found, so the first one can take a minute or two. After changing code or a proof, also run slow/releasing.sh, which releases a program for each call and one for them all, and slow/importing.sh, which proves the whole package inside a user's project.
