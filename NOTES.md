@@ -1,7 +1,7 @@
 # Notes
 
 ## Open questions about the spec
-- **What should trimming to a shape do when no frame that fits in the picture can hold the product?** The ticket says to use the largest frame that there's room for. But a product of 180 by 20 in a picture of 200 by 130 would then get a square of 130, and lose both ends, which rule 4 forbids. So that's refused for now. If you'd rather have it cut, rule 4 needs an exception.
+None.
 
 ## Rules that must always hold
 1. Every opacity that I put in comes back exactly, however I read it and whether or not I saved it in between.
@@ -16,7 +16,7 @@
 10. Code that trims without a shape works as written, and gets the same answers. So a plain trim can't fail.
 
 ## Other rules
-- A width or a height is from 0 to 2^31 - 1. A mask with no pixels is allowed. Beyond that, only memory limits a mask's size, and even a uniform tile can take a few bytes.
+- A width or a height is from 0 to 2^31 - 1. A mask with no pixels is allowed. Beyond that, memory and time limit a mask's size. Even a uniform tile can take a few bytes, and time grows with the number of tiles, even uniform ones. A filled mask with both sides 2^31 - 1 fits in 600 MB, but at about a billion tiles a second, counting them would take two weeks.
 - "Uniform" covers any one opacity, soft ones too. A tile at the right or bottom edge is judged by its pixels inside the mask.
 - Trimming cuts off the fully clear margin, and doesn't shrink the outline. Trimming a fully clear mask returns none.
 - A shape is taken in lowest terms, and its frame's width and height are the same whole multiple of those two numbers.

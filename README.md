@@ -50,6 +50,16 @@ A *speck* is a connected area of pixels above the clear cutoff. A *pinhole* is o
 
 **If you don't trust a file, give it a limit,** as in `Mask.from_bytes(upload, max_pixels: 100_000_000)`. A larger mask is then refused before it takes any memory. There's no limit by default, and a small file can be a huge mask: it can take 100 times its size to load, and 2,048 times to expand. `stet check` warns a server that leaves the limit out.
 
+**Choose the limit by the memory that your calls could take.** These are the most bytes for each pixel that a whole program was measured to need, on the densest dust, rims and nets, rounded up:
+
+| | A square mask | Any shape (the worst is one pixel wide) |
+|-|-:|-:|
+| List flaws | 40 | 150 |
+| Clean | 90 | 210 |
+| List, and select them all | 110 | 240 |
+
+So allow 240 bytes for each pixel. A file within the limit above can take 24 GB, and even a square one can take 8 GB to clean or 10 GB to select. To stay within 4 GB, set it to 16 million.
+
 demo/main.stet takes a mask from packing to delivery. To try it: `stet build demo/main.stet -o tmp/demo && tmp/demo`.
 
 ## Trimming to a shape
@@ -108,7 +118,8 @@ These are from bench/main.stet, on four cores of a shared 2.7 GHz Xeon with AVX-
 - Flaws are quickest to find for sizes up to 32. Above that, every area has to be measured.
 - With the settings for hair, the product takes 0.25 ms to list, 0.3 ms to select and 0.6 ms to clean, or 5 ms to clean below 500 pixels. Those are from a machine that's about twice as fast as the table's.
 - Rims are looked for within the speck size of each erased speck, or everywhere if those places add up to more than the picture. That matters in grainy haze. With a sixth of its background's pixels at 1 or 2, the product takes 8 ms to clean below 25 pixels, but half a second below 500.
-- Selecting and cleaning unpack one tile at a time, and like listing, take memory for the flaws that they find. With a speck at every fourth pixel, that's about 25 to 40 bytes for each pixel to list, 55 to clean and 100 to select. Erasing or selecting a whole fine net can take 40.
+- Listing, selecting and cleaning take memory for **every connected area below the size, at those cutoffs, whether or not it's reported.** An area is measured before its strength is known, so a least strength saves no memory on that above size 32, and selecting measures every area that's no larger than the largest flaw of its kind that you chose. With a grain of opacity 1 at every fourth pixel of 4864 by 4864, listing below 33 with a least strength of 64 finds none and takes about 770 MB, and selecting one grain takes 1.2 GB. Raise the clear cutoff to leave such grains out, though cleaning still measures those where it looks for rims.
+- Above size 32, memory also grows with the number of runs in the rows of those areas, and with the branches of larger ones. Erasing or selecting a whole fine net can take 45 bytes for each pixel.
 - A call on a tiny mask takes a microsecond or two at most.
 - `STET_CORES=1` keeps a program to one core. Inside a server's request, a call uses only one anyway.
 
