@@ -118,7 +118,7 @@ These are from bench/main.stet, on four cores of a shared 2.7 GHz Xeon with AVX-
 - Flaws are quickest to find for sizes up to 32. Above that, every area has to be measured.
 - With the settings for hair, the product takes 0.25 ms to list, 0.3 ms to select and 0.6 ms to clean, or 5 ms to clean below 500 pixels. Those are from a machine that's about twice as fast as the table's.
 - Rims are looked for within the speck size of each erased speck, or everywhere if those places add up to more than the picture. That matters in grainy haze. With a sixth of its background's pixels at 1 or 2, the product takes 8 ms to clean below 25 pixels, but half a second below 500.
-- Listing, selecting and cleaning take memory for **every connected area below the size, at those cutoffs, whether or not it's reported.** An area is measured before its strength is known, so a least strength saves no memory on that above size 32, and selecting measures every area that's no larger than the largest flaw of its kind that you chose. With a grain of opacity 1 at every fourth pixel of 4864 by 4864, listing below 33 with a least strength of 64 finds none and takes about 770 MB, and selecting one grain takes 1.2 GB. Raise the clear cutoff to leave such grains out, though cleaning still measures those where it looks for rims.
+- Listing, selecting and cleaning take memory for **every connected area below the size, at those cutoffs, whether or not it's reported.** Above size 32, they're all held at once, before the least strength drops any. Selecting finds every area that's no larger than the largest flaw of its kind that you chose. With a grain of opacity 1 at every fourth pixel of 4864 by 4864, listing below 33 with a least strength of 64 finds none and takes about 770 MB, and selecting one grain takes 1.2 GB. Raise the clear cutoff to leave such grains out, though cleaning still measures those where it looks for rims.
 - Above size 32, memory also grows with the number of runs in the rows of those areas, and with the branches of larger ones. Erasing or selecting a whole fine net can take 45 bytes for each pixel.
 - A call on a tiny mask takes a microsecond or two at most.
 - `STET_CORES=1` keeps a program to one core. Inside a server's request, a call uses only one anyway.
