@@ -42,6 +42,22 @@ test "chosen tiles come in the order asked, and those at the edge are smaller" {
     ]
 }
 
+fn tiles_at(places: [(Int, Int)]) -> List<TileId> {
+  places.map(((column, row)) => TileId { column, row })
+}
+
+test "any number of tiles may be chosen, even twice, and the first wrong one is named" {
+  mask = Mask.filled(65, 64, 9)
+
+  expect mask.expand_tiles(tiles_at([(1, 0), (0, 0), (1, 0)])).map(patch => patch.pixels.size)
+    == [64, 4096, 64]
+  expect mask.expand_tiles([]).is_empty()
+  expect mask.expand_tiles(tiles_at([(0, 0), (2, 0), (0, 1)])) fails :no_such_tile(TileId {
+    column: 2,
+    row: 0,
+  })
+}
+
 test "a tile outside the mask is refused" {
   (column, row) = each((-1, 0), (0, -1), (2, 0), (0, 1), (Int.max_value(), 0))
   expect Mask.filled(65, 64, 0).expand_tiles([TileId { column, row }]) fails :no_such_tile(_)
@@ -64,4 +80,13 @@ test "a buffer of the wrong size is refused" {
   mask = Mask.filled(2, 2, 255)
   var buffer = List.filled(each(3, 5), u8(0))
   expect mask.expand_into(mask.rect(), edit buffer) fails :wrong_pixel_count(4, _)
+}
+
+test "a wrong rectangle is refused before a wrong buffer, which is left alone" {
+  rect = Rect { x: 64, y: 0, width: 2, height: 1 }
+  var buffer: List<u8> = [7, 7, 7]
+
+  expect Mask.filled(65, 64, 9).expand_into(rect, edit buffer) fails :outside_mask(named)
+    and named == rect
+  expect buffer == [7, 7, 7]
 }

@@ -1,4 +1,4 @@
-import cutout { Mask }
+import cutout { Error, Flaw, Mask, Rect, TileId }
 import random
 import ./helpers { expect_no_waste, pack }
 import ./pictures
@@ -33,6 +33,16 @@ test "a mask may have no pixels" {
   expect Mask.from_pixels(width, height, []) == Mask.filled(width, height, 255)
 }
 
+test "a mask with no width has rows of tiles, but no tile" {
+  mask = Mask.filled(0, 130, 0)
+
+  expect (mask.columns(), mask.rows()) == (0, 3)
+  expect mask.usage() == cutout.Usage { uniform_tiles: 0, mixed_tiles: 0, pixel_bytes: 0 }
+  expect mask.tile_rect(TileId { column: 0, row: 0 }) fails :no_such_tile(_)
+  expect mask.to_bytes().size == 17
+  expect mask != Mask.filled(0, 129, 0)
+}
+
 test "a wrong size is refused" {
   expect Mask.from_pixels(2, 2, [0, 0, 0]) fails :wrong_pixel_count(4, 3)
   expect Mask.from_pixels(1, 2, [0, 0, 0]) fails :wrong_pixel_count(2, 3)
@@ -47,5 +57,19 @@ test "a pixel outside the mask has no opacity, even if it's inside a tile" {
 }
 
 test "a refusal says what was wrong" {
-  expect "{cutout.Error.wrong_pixel_count(4, 3)}" == "4 pixels are needed, but 3 were given"
+  rect = Rect { x: 64, y: 0, width: 2, height: 1 }
+  id = TileId { column: 2, row: 0 }
+  bounds = Rect { x: 5, y: 2, width: 1, height: 1 }
+  speck = Flaw { kind: :speck, area: 1, x: 5, y: 2, bounds, strength: 9 }
+
+  expect "{Error.wrong_pixel_count(4, 3)}" == "4 pixels are needed, but 3 were given"
+  expect "{Error.bad_size(-1, 2)}" == "a mask can't be -1 by 2 pixels"
+  expect "{Error.outside_mask(rect)}" == "2 by 1 pixels at 64, 0 aren't inside the mask"
+  expect "{Error.no_such_tile(id)}" == "the mask has no tile in column 2 of row 0"
+  expect "{Error.too_large(2, 3)}" == "the saved mask is 2 by 3, which is over max_pixels"
+  expect "{Error.bad_cutoffs(9, 8)}" == "the clear cutoff, 9, isn't below the solid one, 8"
+  expect "{Error.no_such_flaw(speck)}"
+    == "the speck at 5, 2 isn't one of the mask's flaws at these cutoffs"
+  expect "{Error.no_room_for_shape(4, 5)}"
+    == "the mask has no room for a 4:5 frame that holds every pixel that shows"
 }

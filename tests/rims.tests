@@ -74,6 +74,35 @@ test "a rim between two specks is reported once" {
     == Cleaned { mask: pack(picture), flaws: [], rims: [] }
 }
 
+// Returns the product, and a 3 by 3 of haze with this opacity in its middle.
+fn with_halo(middle: u8) -> Picture {
+  var picture = product()
+  picture.paint(127, 63, 3, 3, 2)
+  picture.paint(128, 64, 1, 1, middle)
+  picture
+}
+
+test "a rim may go all around its speck, where four tiles meet" {
+  cleaned = clean_for_hair(with_halo(64))
+  bounds = Rect { x: 127, y: 63, width: 3, height: 3 }
+
+  expect cleaned.flaws == [line(128, 64, 1, 64)]
+  expect cleaned.rims == [Flaw { kind: :speck, area: 8, x: 127, y: 63, bounds, strength: 2 }]
+  expect cleaned.mask.bounds() == Rect { x: 50, y: 60, width: 40, height: 20 }
+}
+
+test "haze around a speck stays if it's as large as the speck size" {
+  cleaned = clean_for_hair(with_halo(64), speck_size: 8)
+
+  expect cleaned.flaws == [line(128, 64, 1, 64)]
+  expect cleaned.rims.is_empty()
+  expect cleaned.mask.bounds() == Rect { x: 50, y: 60, width: 80, height: 20 }
+}
+
+test "a speck that's too weak to erase keeps the haze around it" {
+  expect clean_for_hair(with_halo(63)) == Cleaned { mask: pack(with_halo(63)), flaws: [], rims: [] }
+}
+
 test "a rim in a hole is erased before the hole is filled" {
   var picture = Picture.filled(10, 9, 255)
   picture.paint(2, 2, 6, 5, 0)

@@ -132,3 +132,22 @@ test "a negative limit refuses even a mask with no pixels" {
   expect load(mask.to_bytes(), "0") == mask
   expect load(mask.to_bytes(), "-1") fails :too_large(0, 3)
 }
+
+test "a file's checksum and sides are checked before the limit, and its tiles after" {
+  var file = file_of(100, 100, [])
+  expect Mask.from_bytes(file, max_pixels: 9_999) fails :too_large(100, 100)
+  expect Mask.from_bytes(file, max_pixels: 10_000) fails :damaged
+
+  file[file.size - 1] ^= 1
+  expect Mask.from_bytes(file, max_pixels: 9_999) fails :damaged
+  expect Mask.from_bytes(file_of(1 << 31, 1, []), max_pixels: 9_999) fails :damaged
+}
+
+test "a limit of exactly 2^56 means that there's none" {
+  side = (1 << 31) - 1
+  file = file_of(side, side, [0, 255])
+
+  expect Mask.from_bytes(file, max_pixels: (1 << 56) + each(-1, 1)) fails :too_large(width, height)
+    and (width, height) == (side, side)
+  expect Mask.from_bytes(file, max_pixels: 1 << 56) fails :damaged
+}

@@ -66,6 +66,10 @@ test "a bad shape or margin is refused, whatever the mask" {
   expect mask.trim_to_shape(1, 1, margin: -1) fails :bad_margin(-1)
 }
 
+test "a bad shape is refused before a bad margin" {
+  expect Mask.filled(65, 64, 9).trim_to_shape(0, 1, margin: -1) fails :bad_shape(0, 1)
+}
+
 test "no number is too large, but a shape's smallest frame has to fit" {
   (picture, large) = (product(50, 60, 40, 20), each(1000, Int.max_value()))
   expect_frame(picture, large, large, 0, rect_of(50, 50, 40, 40))
