@@ -8,7 +8,7 @@ pub module
 part mask/packing, mask/expanding, mask/combining, mask/trimming, mask/flaws, mask/saving
 part mask/shaping, mask/cutoffs, mask/finding, mask/flooding, mask/labeling, mask/gauging
 part mask/selecting, mask/cleaning, mask/rims, mask/painting, mask/proofs
-part mask/proofs/mending, mask/proofs/rims, mask/proofs/filling
+part mask/proofs/mending, mask/proofs/rims, mask/proofs/filling, mask/proofs/cleaning
 
 import crc
 import masks

@@ -1,4 +1,4 @@
-// Erases specks, and then fills pinholes.
+// Cleans a mask in three steps: it erases the specks, erases their rims, and fills the pinholes.
 
 part of cutout
 
@@ -11,8 +11,8 @@ pub data Cleaned { mask: Mask, flaws: List<Flaw>, rims: List<Flaw> = [] }
 // meet it in `clean`'s claims.
 pub data Step { mask: Mask, flaws: List<Flaw> }
 
-// Says that `step` lists just the flaws of one kind that are small and strong enough, and that its
-// mask is this one with their own pixels mended, and every other pixel as it was.
+// Says that `step` lists just the flaws of one kind that are small and strong enough, and has
+// mended them.
 pub spec fn Mask.has_step(
   self,
   kind: FlawKind,
@@ -28,14 +28,11 @@ pub spec fn Mask.has_step(
           and flaw.kind == kind
           and flaw.is_small_and_strong(smaller_than, least_strength))
     })
-    and step.mask.width == @width
-    and step.mask.height == @height
-    and every y in 0..@height {
-      every x in 0..@width { @is_mended(step.flaws, cutoffs, x, y, step.mask.pixel(x, y)) }
-    }
+    and @has_mended(Sieve { kind, cutoffs }, step)
 }
 
-// Like `has_step`, but for any flaws of one kind.
+// Says that `step` lists some of the flaws of one kind, and that its mask is this one with their
+// own pixels mended, and every other pixel as it was.
 spec fn Mask.has_mended(self, sieve: Sieve, step: Step) -> Bool {
   (every flaw in step.flaws { flaw.kind == sieve.kind and @has_flaw(flaw, sieve.cutoffs) })
     and step.mask.width == @width
@@ -144,41 +141,15 @@ pub fn Mask.clean(
     result.flaws.is_empty() and result.rims.is_empty()
   }
 
-  erased = @mend(:speck, specks_smaller_than, cutoffs, least_strength)
-  wiped = @erase_rims(erased, specks_smaller_than, cutoffs)
-  filled = wiped.mask.mend(:pinhole, pinholes_smaller_than, cutoffs, least_strength)
-  prove every y in 0..@height {
-    every x in 0..@width {
-      filled.mask.pixel(x, y) == @pixel(x, y)
-        or any_bounds_hold(erased.flaws + filled.flaws, x, y)
-        or any_bounds_hold(wiped.flaws, x, y)
-    }
-  } by {
-    change_is_in_bounds(self, erased.flaws, cutoffs, x, y, erased.mask.pixel(x, y))
-    change_is_in_bounds(erased.mask, wiped.flaws, default_cutoffs, x, y, wiped.mask.pixel(x, y))
-    change_is_in_bounds(wiped.mask, filled.flaws, cutoffs, x, y, filled.mask.pixel(x, y))
-  }
+  specks = @mend(:speck, specks_smaller_than, cutoffs, least_strength)
+  rims = @erase_rims(specks, specks_smaller_than, cutoffs)
+  pinholes = rims.mask.mend(:pinhole, pinholes_smaller_than, cutoffs, least_strength)
 
-  // No speck is left to list after the first step, and the later ones can't undo that.
-  proof step_leaves_none(self, :speck, specks_smaller_than, cutoffs, least_strength, erased)
-  proof wiping_makes_no_speck(erased.mask, cutoffs, wiped)
-  proof filling_makes_no_speck(wiped.mask, cutoffs, filled)
-
-  // The last step leaves no pinhole.
-  proof step_leaves_none(
-    wiped.mask, :pinhole, pinholes_smaller_than, cutoffs, least_strength, filled,
+  proof steps_clean(
+    self, specks_smaller_than, pinholes_smaller_than, cutoffs, least_strength, specks, rims,
+    pinholes,
   )
-
-  // If no speck was erased, there's no rim, and any pinhole that was filled is one of this mask's.
-  proof rims_need_specks_and_haze(self, erased, specks_smaller_than, cutoffs)
-  prove if not wiped.flaws.is_empty() { wiped.flaws.has(wiped.flaws[0]) }
-  proof if erased.flaws.is_empty() and not filled.flaws.is_empty() {
-    gaps = Sieve { kind: :pinhole, cutoffs }
-    idle_step_makes_no_flaw(erased.mask, all_that_shows, wiped, gaps, filled.flaws[0])
-    idle_step_makes_no_flaw(self, Sieve { kind: :speck, cutoffs }, erased, gaps, filled.flaws[0])
-  }
-
-  Cleaned { mask: filled.mask, flaws: erased.flaws + filled.flaws, rims: wiped.flaws }
+  Cleaned { mask: pinholes.mask, flaws: specks.flaws + pinholes.flaws, rims: rims.flaws }
 }
 
 // Erases the specks, or fills the pinholes.

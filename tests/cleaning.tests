@@ -109,7 +109,7 @@ test "cleaning changes just the reported flaws and rims, and leaves no flaw to l
 
   specks = before.select(flaws.filter(flaw => flaw.kind is :speck), cutoffs)
   erased = before.combine(specks, :subtract)
-  wiped = erased.combine(erased.select(rims), :subtract)
-  pinholes = wiped.select(flaws.filter(flaw => flaw.kind is :pinhole), cutoffs)
-  expect after.combine(pinholes, :union) == wiped.combine(pinholes, :union)
+  rimless = erased.combine(erased.select(rims), :subtract)
+  pinholes = rimless.select(flaws.filter(flaw => flaw.kind is :pinhole), cutoffs)
+  expect after.combine(pinholes, :union) == rimless.combine(pinholes, :union)
 }

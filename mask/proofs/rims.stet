@@ -192,7 +192,7 @@ proof fn rims_need_specks_and_haze(mask: Mask, erased: Step, smaller_than: Int, 
 }
 
 // A rim has no pixel above the cutoff, so erasing it makes no difference to any speck.
-proof fn wiping_makes_no_speck(mask: Mask, cutoffs: Cutoffs, step: Step) {
+proof fn erasing_rims_makes_no_speck(mask: Mask, cutoffs: Cutoffs, step: Step) {
   require mask.has_mended(all_that_shows, step)
   require every rim in step.flaws { rim.strength <= cutoffs.clear }
   claim every speck: Flaw {
