@@ -122,14 +122,12 @@ spec fn Mask.agrees_around(self, other: Mask, middle: Point, reach: Int) -> Bool
 // can have millions of small areas, and this spares the search from measuring them all.
 fn Mask.near_specks(self, erased: Step, reach: Int, _cutoffs: ProofOnly<Cutoffs>) -> Mask {
   proved require @has_mended(Sieve { kind: :speck, cutoffs: _cutoffs }, erased)
-  proved require reach > 0, erased.flaws.size > 0
+  proved require reach > 0
   claim never panics
   claim @is_alike_near(erased, _cutoffs, reach, result)
 
-  // Windows that add up to more than the picture could take longer to paint than they save.
-  if reach > @width * @height / erased.flaws.size / reach / 4 { return erased.mask }
+  if not @is_worth_windowing(erased.flaws.size, reach) { return erased.mask }
 
-  prove reach <= 1 << 62
   proof flaws_are_inside(self, erased.flaws, _cutoffs)
   marks = erased.flaws.map(speck => Stroke { piece: @grown(speck.bounds, reach), opacity: 255 })
   windows = @frame().filled(0).painted(marks)
@@ -147,6 +145,20 @@ fn Mask.near_specks(self, erased: Step, reach: Int, _cutoffs: ProofOnly<Cutoffs>
   }
 
   erased.mask.blended(windows, :intersect)
+}
+
+// A speck's window goes `reach` to each side of it. Windows that add up to more than the picture
+// could take longer to paint than they save.
+fn Mask.is_worth_windowing(self, speck_count: Size, reach: Int) -> Bool {
+  proved require reach > 0
+  claim never panics
+  claim if result { reach <= max_side }
+
+  if reach > max_side { return false }
+
+  window_side = i128(2 * reach)
+  window_area = window_side * window_side
+  speck_count * window_area <= @width * @height
 }
 
 // Grows a rectangle by `reach` all around, as far as the mask goes.
