@@ -23,7 +23,7 @@ import ./src/parts { Content }
 import ./src/pieces { Piece, any_covers }
 import ./src/planes { Plane }
 import ./src/regions {
-  Finder, Limits, Region, Shape, any_starts_at, are_in_reading_order, make_up_area,
+  Blob, Finder, Limits, Region, any_starts_at, are_in_reading_order, make_up_area,
 }
 import ./src/rows { Row }
 import ./src/splices { Quarters }
@@ -144,17 +144,17 @@ pub fn Mask.filled(width: Int, height: Int, opacity: u8) -> Mask fails Error {
     }
   }
 
-  Frame.checked(width, height).filled(opacity)
+  Tiling.checked(width, height).filled(opacity)
 }
 
-fn Frame.filled(self, opacity: u8) -> Mask {
+fn Tiling.filled(self, opacity: u8) -> Mask {
   claim never panics
   claim result.width == @width and result.height == @height
   claim every y in 0..@height {
     every x in 0..@width { result.pixel(x, y) == opacity }
   }
 
-  Frame { width, height } = self
+  Tiling { width, height } = self
   if @band_count() == 0 { return Mask { width, height, bands: [] } }
 
   var band = Builder(@columns())
@@ -169,41 +169,41 @@ fn Frame.filled(self, opacity: u8) -> Mask {
 }
 
 // A mask's size, which says where its tiles go before it has any.
-data Frame { width: Side, height: Side }
+data Tiling { width: Side, height: Side }
 
-fn Frame.checked(width: Int, height: Int) -> Frame fails Error {
+fn Tiling.checked(width: Int, height: Int) -> Tiling fails Error {
   if not (0 <= width <= max_side and 0 <= height <= max_side) { fail :bad_size(width, height) }
-  Frame { width, height }
+  Tiling { width, height }
 }
 
-fn Frame.columns(self) -> Int { @width.ceil_div(tile_size) }
+fn Tiling.columns(self) -> Int { @width.ceil_div(tile_size) }
 
-fn Frame.band_count(self) -> Size {
+fn Tiling.band_count(self) -> Size {
   if @width == 0 { 0 } else { @height.ceil_div(tile_size) }
 }
 
-spec fn Frame.has_tile(self, column: Int, row: Int) -> Bool {
+spec fn Tiling.has_tile(self, column: Int, row: Int) -> Bool {
   0 <= column * tile_size < @width and 0 <= row * tile_size < @height
 }
 
-fn Frame.extent(self, column: Int, row: Int) -> Extent {
+fn Tiling.extent(self, column: Int, row: Int) -> Extent {
   Extent {
     width: min(@width - column * tile_size, tile_size),
     height: min(@height - row * tile_size, tile_size),
   }
 }
 
-fn Mask.frame(self) -> Frame {
+fn Mask.tiling(self) -> Tiling {
   claim result.width == @width and result.height == @height
 
-  Frame { width: @width, height: @height }
+  Tiling { width: @width, height: @height }
 }
 
 // Returns the number of tiles across the mask.
 pub fn Mask.columns(self) -> Int {
   claim (result - 1) * tile_size < @width <= result * tile_size
 
-  @frame().columns()
+  @tiling().columns()
 }
 
 // Returns the number of tiles down the mask.
@@ -231,7 +231,7 @@ fn Mask.check_inside(self, rect: Rect) fails Error {
 
 inline fn Mask.tile(self, column: Int, row: Int) -> Tile { @bands[row].tile(column) }
 
-fn Mask.extent(self, column: Int, row: Int) -> Extent { @frame().extent(column, row) }
+fn Mask.extent(self, column: Int, row: Int) -> Extent { @tiling().extent(column, row) }
 
 // Returns one pixel's opacity, or none if it's outside the mask. To read many, expand them.
 pub fn Mask.opacity_at(self, x: Int, y: Int) -> u8? {

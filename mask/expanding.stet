@@ -54,7 +54,7 @@ pub fn Mask.expand_tiles(self, ids: [TileId]) -> List<Patch> fails Error {
   parallel.filled_by(rects.size, at => Patch { rect: rects[at], pixels: @new_pixels(rects[at]) })
 }
 
-pub spec fn Mask.has_tile(self, id: TileId) -> Bool { @frame().has_tile(id.column, id.row) }
+pub spec fn Mask.has_tile(self, id: TileId) -> Bool { @tiling().has_tile(id.column, id.row) }
 
 // Returns the rectangle that a tile covers.
 pub fn Mask.tile_rect(self, id: TileId) -> Rect fails Error {

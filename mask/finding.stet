@@ -67,25 +67,23 @@ fn Mask.find_in_band(self, query: Query, row: Int) -> Findings {
   @sift(query, @flood_band(query.sieve, row, query.smaller_than))
 }
 
-// Dust can make millions of shapes, so each core sifts this many at a time.
+// Dust can make millions of blobs, so each core sifts this many at a time.
 const batch_size = 4096
 
 fn Mask.find_by_labeling(self, query: Query) -> Findings {
   claim never panics
   claim @has_answer(query, result)
 
-  shapes = @label_shapes(query)
+  blobs = @label_blobs(query)
   prove every flaw: Flaw {
-    if @matches(query, flaw) { any_starts_at(shapes, flaw.first()) }
+    if @matches(query, flaw) { any_starts_at(blobs, flaw.first()) }
   }
 
-  batches = parallel.filled_by(
-    shapes.size.ceil_div(batch_size),
-    number => @sift_batch(query, shapes, number),
-  )
+  batches =
+    parallel.filled_by(blobs.size.ceil_div(batch_size), number => @sift_batch(query, blobs, number))
   prove every flaw: Flaw {
-    every at in 0..shapes.size {
-      if @matches(query, flaw) and shapes[at].region.first() == flaw.first() {
+    every at in 0..blobs.size {
+      if @matches(query, flaw) and blobs[at].region.first() == flaw.first() {
         batches[at / batch_size].flaws.has(flaw)
       }
     }
@@ -98,7 +96,7 @@ fn Mask.find_by_labeling(self, query: Query) -> Findings {
 // settles its strength. So that's tried first for an area of this size or more.
 const large_area = 1 << 16
 
-fn Mask.label_shapes(self, query: Query) -> List<Shape> {
+fn Mask.label_blobs(self, query: Query) -> List<Blob> {
   spec field = @field(query.sieve)
   claim never panics
   claim @can_sift(query, result)
@@ -110,59 +108,59 @@ fn Mask.label_shapes(self, query: Query) -> List<Shape> {
 
   Query { sieve, smaller_than: listed, .. } = query
   if listed > large_area and not query.wants_pieces {
-    sampled = @label_regions(sieve, Limits { listed, traced: large_area }).shapes()
-    if sampled.all(shape => shape.region.area < large_area or @is_settled(sieve, shape)) {
+    sampled = @label_regions(sieve, Limits { listed, traced: large_area }).blobs()
+    if sampled.all(blob => blob.region.area < large_area or @is_settled(sieve, blob)) {
       return sampled
     }
   }
 
-  @label_regions(sieve, Limits { listed, traced: listed }).shapes()
+  @label_regions(sieve, Limits { listed, traced: listed }).blobs()
 }
 
 // Says whether a sample is enough, because the area is no flaw or is as strong as any can be.
-fn Mask.is_settled(self, sieve: Sieve, shape: Shape) -> Bool {
-  proved require shape.is_sample_in(@field(sieve))
+fn Mask.is_settled(self, sieve: Sieve, blob: Blob) -> Bool {
+  proved require blob.is_sample_in(@field(sieve))
   claim never panics
-  claim if result { @can_judge(sieve, shape) }
+  claim if result { @can_judge(sieve, blob) }
 
-  proof regions.sample_is_inside(shape, @field(sieve))
-  @is_open_gap(sieve.kind, shape.region) or @peak(sieve.kind.gauge(), shape.runs) == 255
+  proof regions.sample_is_inside(blob, @field(sieve))
+  @is_open_gap(sieve.kind, blob.region) or @peak(sieve.kind.gauge(), blob.runs) == 255
 }
 
-spec fn Mask.can_judge(self, sieve: Sieve, shape: Shape) -> Bool {
+spec fn Mask.can_judge(self, sieve: Sieve, blob: Blob) -> Bool {
   opaque
 
   is_strongest = any p: Point {
-    any_covers(shape.runs, p) and @reading_at(sieve.kind.gauge(), p) == 255
+    any_covers(blob.runs, p) and @reading_at(sieve.kind.gauge(), p) == 255
   }
 
-  shape.is_area_in(@field(sieve))
-    or (shape.is_sample_in(@field(sieve))
-      and (@is_open_gap(sieve.kind, shape.region) or is_strongest))
+  blob.is_area_in(@field(sieve))
+    or (blob.is_sample_in(@field(sieve))
+      and (@is_open_gap(sieve.kind, blob.region) or is_strongest))
 }
 
-spec fn Mask.can_sift(self, query: Query, shapes: [Shape]) -> Bool {
-  are_in_reading_order(shapes) and every shape in shapes {
-    shape.region.area < query.smaller_than
-      and @can_judge(query.sieve, shape)
-      and (not query.wants_pieces or shape.is_area_in(@field(query.sieve)))
+spec fn Mask.can_sift(self, query: Query, blobs: [Blob]) -> Bool {
+  are_in_reading_order(blobs) and every blob in blobs {
+    blob.region.area < query.smaller_than
+      and @can_judge(query.sieve, blob)
+      and (not query.wants_pieces or blob.is_area_in(@field(query.sieve)))
   }
 }
 
-fn Mask.sift_batch(self, query: Query, shapes: [Shape], number: Int) -> Findings {
-  proved require @can_sift(query, shapes), 0 <= number * batch_size < shapes.size
+fn Mask.sift_batch(self, query: Query, blobs: [Blob], number: Int) -> Findings {
+  proved require @can_sift(query, blobs), 0 <= number * batch_size < blobs.size
   claim never panics
   claim flaws_are_in_order(result.flaws)
   claim if query.wants_pieces { result.has_pieces_in(@field(query.sieve)) }
   claim every flaw: Flaw {
     result.flaws.has(flaw)
-      == (@matches(query, flaw) and any at in 0..shapes.size {
-        at / batch_size == number and shapes[at].region.first() == flaw.first()
+      == (@matches(query, flaw) and any at in 0..blobs.size {
+        at / batch_size == number and blobs[at].region.first() == flaw.first()
       })
   }
 
   start = number * batch_size
-  @sift(query, shapes[start..min(start + batch_size, shapes.size)])
+  @sift(query, blobs[start..min(start + batch_size, blobs.size)])
 }
 
 // Joins lists of one kind of flaw, each of which comes after the last in reading order.
@@ -198,31 +196,31 @@ spec fn come_before(earlier: [Flaw], later: [Flaw]) -> Bool {
   }
 }
 
-// Keeps the shapes that are flaws, and are strong enough.
-simd fn Mask.sift(self, query: Query, shapes: [Shape]) -> Findings {
+// Keeps the blobs that are flaws, and are strong enough.
+simd fn Mask.sift(self, query: Query, blobs: [Blob]) -> Findings {
   spec field = @field(query.sieve)
-  proved require @can_sift(query, shapes)
+  proved require @can_sift(query, blobs)
   claim never panics
   claim flaws_are_in_order(result.flaws)
   claim if query.wants_pieces { result.has_pieces_in(field) }
   claim every flaw: Flaw {
-    result.flaws.has(flaw) == (@matches(query, flaw) and any_starts_at(shapes, flaw.first()))
+    result.flaws.has(flaw) == (@matches(query, flaw) and any_starts_at(blobs, flaw.first()))
   }
 
   var found = Findings {}
-  found.flaws.reserve(shapes.size)
-  for at, shape in shapes {
+  found.flaws.reserve(blobs.size)
+  for at, blob in blobs {
     invariant every flaw: Flaw {
       found.flaws.has(flaw)
         == (@matches(query, flaw)
-          and any done in 0..at { shapes[done].region.first() == flaw.first() })
+          and any done in 0..at { blobs[done].region.first() == flaw.first() })
     }
 
-    flaw = @flaw_of(query.sieve, shape) else continue
+    flaw = @flaw_of(query.sieve, blob) else continue
     if flaw.strength < query.least_strength { continue }
 
     found.flaws.push(flaw)
-    if query.wants_pieces { found.pieces.push(shape.pieces(proof_only(field))) }
+    if query.wants_pieces { found.pieces.push(blob.pieces(proof_only(field))) }
   }
 
   found
@@ -234,45 +232,45 @@ inline fn Mask.is_open_gap(self, kind: FlawKind, region: Region) -> Bool {
 }
 
 // Returns none for a gap that reaches the border.
-inline fn Mask.flaw_of(self, sieve: Sieve, shape: Shape) -> Flaw? {
-  proved require @can_judge(sieve, shape)
+inline fn Mask.flaw_of(self, sieve: Sieve, blob: Blob) -> Flaw? {
+  proved require @can_judge(sieve, blob)
   claim never panics
   claim if result is some(flaw) {
     @has_flaw(flaw, sieve.cutoffs)
       and flaw.kind == sieve.kind
-      and flaw.first() == shape.region.first()
+      and flaw.first() == blob.region.first()
   }
 
   claim every flaw: Flaw {
     if @has_flaw(flaw, sieve.cutoffs)
         and flaw.kind == sieve.kind
-        and flaw.first() == shape.region.first() {
+        and flaw.first() == blob.region.first() {
       result == flaw
     }
   }
 
-  if @is_open_gap(sieve.kind, shape.region) { return none }
+  if @is_open_gap(sieve.kind, blob.region) { return none }
 
-  Region { area, first_x, left, top, right, bottom } = shape.region
+  Region { area, first_x, left, top, right, bottom } = blob.region
   bounds = Rect { x: left, y: top, width: right - left, height: bottom - top }
-  Flaw { kind: sieve.kind, area, x: first_x, y: top, bounds, strength: @strength_of(sieve, shape) }
+  Flaw { kind: sieve.kind, area, x: first_x, y: top, bounds, strength: @strength_of(sieve, blob) }
 }
 
-inline fn Mask.strength_of(self, sieve: Sieve, shape: Shape) -> u8 {
+inline fn Mask.strength_of(self, sieve: Sieve, blob: Blob) -> u8 {
   spec field = @field(sieve)
-  spec first = shape.region.first()
-  proved require @can_judge(sieve, shape), not @is_open_gap(sieve.kind, shape.region)
+  spec first = blob.region.first()
+  proved require @can_judge(sieve, blob), not @is_open_gap(sieve.kind, blob.region)
   claim never panics
   claim @has_strength(sieve.kind, field.area_of(first), result)
 
   gauge = sieve.kind.gauge()
   prove every p: Point { @reading_at(gauge, p) == @strength_at(sieve.kind, p) }
-  proof regions.lone_pixel_is_its_bounds(shape.region, field)
-  if shape.region.area > 1 {
-    proof regions.sample_is_inside(shape, field)
-    return @peak(gauge, shape.runs)
+  proof regions.lone_pixel_is_its_bounds(blob.region, field)
+  if blob.region.area > 1 {
+    proof regions.sample_is_inside(blob, field)
+    return @peak(gauge, blob.runs)
   }
 
-  (x, y) = (Int(shape.region.first_x), Int(shape.region.top))
+  (x, y) = (Int(blob.region.first_x), Int(blob.region.top))
   gauge.reading(@tile(x / tile_size, y / tile_size).opacity_at(x % tile_size, y % tile_size))
 }

@@ -3,19 +3,19 @@
 part of cutout
 
 // Returns the regions that start in a band and are below the limit, in reading order.
-simd fn Mask.flood_band(self, sieve: Sieve, row: Int, limit: floods.Limit) -> List<Shape> {
+simd fn Mask.flood_band(self, sieve: Sieve, row: Int, limit: floods.Limit) -> List<Blob> {
   spec search = @search(sieve, limit)
   proved require 0 <= row < @bands.size
   claim never panics
   claim are_in_reading_order(result)
-  claim every shape in result { search.accepts(shape) }
-  claim every shape in result { 0 <= shape.region.top - row * tile_size < tile_size }
+  claim every blob in result { search.accepts(blob) }
+  claim every blob in result { 0 <= blob.region.top - row * tile_size < tile_size }
   claim every p: Point {
     if search.wants(p) and 0 <= p.y - row * tile_size < tile_size { any_starts_at(result, p) }
   }
 
   // Each column's strip is read once, and kept until one further on takes its place.
-  var found = List<Shape>(), strips = [floods.blank_strip; 4], next_column = -1
+  var found = List<Blob>(), strips = [floods.blank_strip; 4], next_column = -1
   band = @bands[row]
   top = row * tile_size
   for column in 0..@columns() {
@@ -57,7 +57,7 @@ simd fn Mask.flood_band(self, sieve: Sieve, row: Int, limit: floods.Limit) -> Li
   }
 
   // This is reading order, as one number, which is quicker to sort by than a pair.
-  found.sort_by_int(shape => Int(shape.region.top) % tile_size * (1 << 32) + shape.region.first_x)
+  found.sort_by_int(blob => Int(blob.region.top) % tile_size * (1 << 32) + blob.region.first_x)
   found
 }
 

@@ -11,10 +11,10 @@ pub fn Mask.from_pixels(width: Int, height: Int, pixels: [u8]) -> Mask fails Err
   claim if succeeds { result.width == width and result.height == height }
   claim if succeeds { result.has_pixels(result.rect(), pixels) }
 
-  frame = Frame.checked(width, height)
+  tiling = Tiling.checked(width, height)
   if pixels.size != width * height { fail :wrong_pixel_count(width * height, pixels.size) }
 
-  packed = parallel.filled_by(frame.band_count(), row => frame.pack_band(row, pixels))
+  packed = parallel.filled_by(tiling.band_count(), row => tiling.pack_band(row, pixels))
   prove every y in 0..height {
     every x in 0..width {
       cell(pixels, width, x, y) == packed[y / tile_size].pixel(x, y % tile_size)
@@ -24,7 +24,7 @@ pub fn Mask.from_pixels(width: Int, height: Int, pixels: [u8]) -> Mask fails Err
   Mask { width, height, bands: packed }
 }
 
-fn Frame.pack_band(self, row: Int, pixels: [u8]) -> Frozen<Band> {
+fn Tiling.pack_band(self, row: Int, pixels: [u8]) -> Frozen<Band> {
   spec top = row * tile_size
   spec bottom = min(@height, top + tile_size)
   proved require @has_tile(0, row), pixels.size == @width * @height

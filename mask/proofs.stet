@@ -110,7 +110,7 @@ proof fn tile_is_written(
 proof fn tile_has_its_pixels(mask: Mask, column: Int, row: Int) {
   spec (left, top) = (column * tile_size, row * tile_size)
 
-  require mask.frame().has_tile(column, row)
+  require mask.tiling().has_tile(column, row)
 
   claim every y in 0..tile_size {
     every x in 0..tile_size {
@@ -155,7 +155,7 @@ proof fn tile_is_listed(
   spec (left, top) = (column * tile_size, row * tile_size)
   spec right = min(left + tile_size, mask.width)
 
-  require mask.frame().has_tile(column, row), top + y < mask.height
+  require mask.tiling().has_tile(column, row), top + y < mask.height
   require have_row(before, mask.field(sieve), top, y, left), after.size > 0
   require after == before
     or (after[..after.size - 1] == before and after[after.size - 1].column == column)
@@ -202,7 +202,7 @@ proof fn even_tile_has_no_flaw(
 ) {
   spec extent = mask.extent(column, row)
 
-  require mask.frame().has_tile(column, row), is_in_tile(p, column, row)
+  require mask.tiling().has_tile(column, row), is_in_tile(p, column, row)
   require extent.width * extent.height >= limit,
     is_even(mask.bands[row].content(column), sieve, extent)
 
@@ -237,7 +237,7 @@ pub proof fn uniform_pixels_make_uniform_tile(mask: Mask, id: TileId) {
 proof fn tile_has_its_readings(mask: Mask, gauge: Gauge, column: Int, row: Int) {
   spec (left, top) = (column * tile_size, row * tile_size)
 
-  require mask.frame().has_tile(column, row)
+  require mask.tiling().has_tile(column, row)
 
   claim every y in 0..tile_size {
     every x in 0..tile_size {

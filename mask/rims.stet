@@ -130,7 +130,7 @@ fn Mask.near_specks(self, erased: Step, reach: Int, _cutoffs: ProofOnly<Cutoffs>
 
   proof flaws_are_inside(self, erased.flaws, _cutoffs)
   marks = erased.flaws.map(speck => Stroke { piece: @grown(speck.bounds, reach), opacity: 255 })
-  windows = @frame().filled(0).painted(marks)
+  windows = @tiling().filled(0).painted(marks)
   prove every p: Point {
     every y in 0..@height {
       every x in 0..@width {

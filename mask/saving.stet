@@ -129,27 +129,27 @@ pub fn Mask.from_bytes(bytes: [u8], max_pixels: Int = system.default_decode_limi
   (width, height) = (bytes.load_le32(magic.size + 1), bytes.load_le32(magic.size + 5))
   if width > max_side or height > max_side { fail :damaged }
 
-  frame = Frame { width, height }
-  if max_pixels != system.no_limit and frame.width * frame.height > max_pixels {
+  tiling = Tiling { width, height }
+  if max_pixels != system.no_limit and tiling.width * tiling.height > max_pixels {
     fail :too_large(width, height)
   }
 
   found =
-    bands.split(bytes[header_size..end], frame.columns(), frame.band_count()) else fail :damaged
+    bands.split(bytes[header_size..end], tiling.columns(), tiling.band_count()) else fail :damaged
 
-  frame.load_bands(found)
+  tiling.load_bands(found)
 }
 
-spec fn Mask.has_saved_bands(self, frame: Frame, saved: [[u8]]) -> Bool {
-  @frame() == frame and saved.size == @bands.size and every row in 0..saved.size {
+spec fn Mask.has_saved_bands(self, tiling: Tiling, saved: [[u8]]) -> Bool {
+  @tiling() == tiling and saved.size == @bands.size and every row in 0..saved.size {
     @bands[row].is_saved_as(saved[row], @width, min(@height - row * tile_size, tile_size))
   }
 }
 
-fn Frame.load_bands(self, saved: [[u8]]) -> Mask fails Error {
+fn Tiling.load_bands(self, saved: [[u8]]) -> Mask fails Error {
   proved require saved.size == @band_count()
   claim never panics
-  claim if succeeds { result.frame() == self }
+  claim if succeeds { result.tiling() == self }
   claim every mask: Mask {
     if mask.has_saved_bands(self, saved) { succeeds and mask.has_part(mask.rect(), result) }
   }

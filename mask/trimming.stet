@@ -186,7 +186,7 @@ fn Mask.shown_rows(self, row: Int) -> Span {
 // Returns the bounds of just one tile's pixels.
 fn Mask.tile_bounds(self, column: Int, row: Int) -> Rect? {
   spec right = min((column + 1) * tile_size, @width)
-  proved require @frame().has_tile(column, row)
+  proved require @tiling().has_tile(column, row)
   claim never panics
   claim (result is none) == identical(@bands[row].content(column), :uniform(0))
   claim every y in row * tile_size..@band_end(row) {
@@ -243,9 +243,9 @@ fn Mask.cut(self, rect: Rect) -> Mask {
 
   if rect == @rect() { return self }
 
-  frame = Frame { width: rect.width, height: rect.height }
-  cut_bands = parallel.filled_by(frame.band_count(), row => {
-    @cut_band(rect.x, rect.y + row * tile_size, frame.width, frame.extent(0, row).height)
+  tiling = Tiling { width: rect.width, height: rect.height }
+  cut_bands = parallel.filled_by(tiling.band_count(), row => {
+    @cut_band(rect.x, rect.y + row * tile_size, tiling.width, tiling.extent(0, row).height)
   })
 
   prove every y in 0..rect.height {
@@ -254,7 +254,7 @@ fn Mask.cut(self, rect: Rect) -> Mask {
     }
   }
 
-  Mask { width: frame.width, height: frame.height, bands: cut_bands }
+  Mask { width: tiling.width, height: tiling.height, bands: cut_bands }
 }
 
 // Returns a band of this size, whose first pixel is the mask's at `left` and `top`.

@@ -8,7 +8,7 @@ import masks
 import ./fields { Field, Point, point }
 import ./pieces { Piece, any_covers, is_in_range }
 import ./planes { Plane, ones_above }
-import ./regions { Region, Shape, any_starts_at }
+import ./regions { Blob, Region, any_starts_at }
 import ./rows { ones_below, size }
 
 // A flood has a word for each row, with its first pixel in the middle. So it can go this far.
@@ -40,10 +40,10 @@ pub spec fn Search.wants(self, p: Point) -> Bool {
   @allows(p) and @field.area_of(p).starts_at(p) and @field.area_of(p).size() < @limit
 }
 
-pub spec fn Search.accepts(self, shape: Shape) -> Bool {
+pub spec fn Search.accepts(self, blob: Blob) -> Bool {
   opaque
 
-  @allows(shape.region.first()) and shape.is_area_in(@field) and shape.region.area < @limit
+  @allows(blob.region.first()) and blob.is_area_in(@field) and blob.region.area < @limit
 }
 
 // Says that `bits` is what the search sees in row `y`, from `left` on.
@@ -87,17 +87,17 @@ pub inline fn join(edit strip: Strip, above: u64, plane: Plane, below: Plane) {
 }
 
 // Says that `found` has all that it had before, and that the search accepts whatever else it has.
-pub spec fn Search.has_added(self, before: [Shape], found: [Shape]) -> Bool {
+pub spec fn Search.has_added(self, before: [Blob], found: [Blob]) -> Bool {
   (every p: Point {
     if any_starts_at(before, p) { any_starts_at(found, p) }
-  }) and every shape in found { before.has(shape) or @accepts(shape) }
+  }) and every blob in found { before.has(blob) or @accepts(blob) }
 }
 
 // Says that the regions start at different pixels, in the band at `top` and to the left of `right`.
-pub spec fn start_apart(found: [Shape], top: Int, right: Int) -> Bool {
-  (every shape in found {
-    top <= shape.region.top < top + size and shape.region.first_x < right
-  }) and found.all_distinct(shape => shape.region.first())
+pub spec fn start_apart(found: [Blob], top: Int, right: Int) -> Bool {
+  (every blob in found {
+    top <= blob.region.top < top + size and blob.region.first_x < right
+  }) and found.all_distinct(blob => blob.region.first())
 }
 
 // Adds the regions that start in the middle strip's tile and have fewer than `limit` pixels. The
@@ -110,7 +110,7 @@ pub inline fn find_in_tile(
   tile_y: u32,
   limit: Limit,
   search: ProofOnly<Search>,
-  edit found: List<Shape>,
+  edit found: List<Blob>,
 ) {
   proved require search.has_strips(left, middle, right, tile_x, tile_y), search.limit == limit
   proved require start_apart(found, tile_y, tile_x)
@@ -146,8 +146,8 @@ pub inline fn find_in_tile(
     }
 
     invariant start_apart(found, tile_y, tile_x + size)
-    invariant every shape in found {
-      shape.region.first_x < tile_x or not has_bit(busy_rows, shape.region.top - tile_y)
+    invariant every blob in found {
+      blob.region.first_x < tile_x or not has_bit(busy_rows, blob.region.top - tile_y)
     }
 
     y = masks.first_set_bit(busy_rows)
@@ -158,9 +158,9 @@ pub inline fn find_in_tile(
       invariant search.has_added(before, found)
       invariant search.has_leads(starts[y], row_ends, tile_x, tile_y + y, found)
       invariant start_apart(found, tile_y, tile_x + size) and lead_apart(starts[y], row_ends)
-      invariant every shape in found {
-        if shape.region.top == tile_y + y {
-          lead_past(starts[y], row_ends, shape.region.first_x - tile_x)
+      invariant every blob in found {
+        if blob.region.top == tile_y + y {
+          lead_past(starts[y], row_ends, blob.region.first_x - tile_x)
         }
       }
 
@@ -170,7 +170,7 @@ pub inline fn find_in_tile(
       (low, high) = if x < reach { (left[y..], middle[y..]) } else { (middle[y..], right[y..]) }
       view = View { low, high, shift: (x + size - reach) % size, x: tile_x + x, y: tile_y + y }
       proof strips_give_view(search, view, left, middle, right, tile_x, tile_y)
-      if flood(view, limit, search) is some(shape) { found.push(shape) }
+      if flood(view, limit, search) is some(blob) { found.push(blob) }
     }
   }
 
@@ -185,7 +185,7 @@ pub inline fn find_in_tile(
 
 // Says that each bit of `ends` leads back to a pixel to flood from, and that each of the row's
 // wanted pixels is among those, unless it has been found.
-spec fn Search.has_leads(self, starts: u64, ends: u64, left: Int, y: Int, found: [Shape]) -> Bool {
+spec fn Search.has_leads(self, starts: u64, ends: u64, left: Int, y: Int, found: [Blob]) -> Bool {
   (every end in 0..size {
     if has_bit(ends, end) {
       start_before(starts, end) >= 0 and @sees(point(left + start_before(starts, end), y))
@@ -326,11 +326,11 @@ inline fn View.next_pixels(self, flooded: Flooded, at: Int) -> u64 {
 }
 
 // Returns the region whose first pixel is the view's, if there is one and it's below the limit.
-inline fn flood(view: View, limit: Limit, search: ProofOnly<Search>) -> Shape? {
+inline fn flood(view: View, limit: Limit, search: ProofOnly<Search>) -> Blob? {
   proved require search.has_view(view), search.limit == limit
   claim never panics
   claim match result {
-    some(shape) => shape.region.first() == view.seed() and search.accepts(shape)
+    some(blob) => blob.region.first() == view.seed() and search.accepts(blob)
     none => not search.wants(view.seed())
   }
 
@@ -402,7 +402,7 @@ inline fn flood(view: View, limit: Limit, search: ProofOnly<Search>) -> Shape? {
     bottom: u32(view.y + height),
   }
 
-  Shape { region, runs: if area == 1 { [] } else { view.runs_in(flooded, height) } }
+  Blob { region, runs: if area == 1 { [] } else { view.runs_in(flooded, height) } }
 }
 
 // Returns a piece for each run of a flood's pixels.

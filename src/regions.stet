@@ -23,21 +23,21 @@ pub spec fn Region.measures(self, pixels: Field) -> Bool {
 pub spec fn Region.is_area_in(self, field: Field) -> Bool { @measures(field.area_of(@first())) }
 
 // A region, and its own pixels. Most dust is lone pixels, which are quicker to find with no `runs`.
-pub data Shape { region: Region, runs: List<Piece> }
+pub data Blob { region: Region, runs: List<Piece> }
 
 // Says that the pieces have just the pixels that are connected to `first`.
 pub spec fn make_up_area(pieces: [Piece], field: Field, first: Point) -> Bool {
   every p: Point { any_covers(pieces, p) == field.connects(first, p) }
 }
 
-pub spec fn Shape.is_area_in(self, field: Field) -> Bool {
+pub spec fn Blob.is_area_in(self, field: Field) -> Bool {
   opaque
 
   @region.is_area_in(field) and (@region.area == 1 or make_up_area(@runs, field, @region.first()))
 }
 
 // Like `is_area_in`, but the runs may be only some of the area's.
-pub spec fn Shape.is_sample_in(self, field: Field) -> Bool {
+pub spec fn Blob.is_sample_in(self, field: Field) -> Bool {
   opaque
 
   @region.is_area_in(field) and every p: Point {
@@ -45,7 +45,7 @@ pub spec fn Shape.is_sample_in(self, field: Field) -> Bool {
   }
 }
 
-pub fn Shape.pieces(self, _field: ProofOnly<Field>) -> List<Piece> {
+pub fn Blob.pieces(self, _field: ProofOnly<Field>) -> List<Piece> {
   proved require @is_area_in(_field)
   claim never panics
   claim make_up_area(result, _field, @region.first())
@@ -160,12 +160,12 @@ pub fn Finder.add_strip(edit self, edges: [u32], top: u32, bottom: u32) {
   swap(edit @above, edit @spare)
 }
 
-pub spec fn any_starts_at(found: [Shape], p: Point) -> Bool {
-  any shape in found { shape.region.first() == p }
+pub spec fn any_starts_at(found: [Blob], p: Point) -> Bool {
+  any blob in found { blob.region.first() == p }
 }
 
 // Says that each region's first pixel comes after those of the ones before it, so none is repeated.
-pub spec fn are_in_reading_order(found: [Shape]) -> Bool {
+pub spec fn are_in_reading_order(found: [Blob]) -> Bool {
   every later in 0..found.size {
     every earlier in 0..later {
       found[earlier].region.first().is_before(found[later].region.first())
@@ -176,18 +176,16 @@ pub spec fn are_in_reading_order(found: [Shape]) -> Bool {
 const no_place = -1
 
 // Lists the regions that are below the limit, in the reading order of their first pixels.
-pub fn Finder.shapes(self) -> List<Shape> {
+pub fn Finder.blobs(self) -> List<Blob> {
   spec field = @forest.owners.field
   proved require @has_read(field, field.height)
   claim never panics
   claim are_in_reading_order(result)
-  claim every shape in result {
-    shape.region.area < @limits.listed and shape.is_sample_in(field)
+  claim every blob in result {
+    blob.region.area < @limits.listed and blob.is_sample_in(field)
   }
 
-  claim every shape in result {
-    shape.region.area >= @limits.traced or shape.is_area_in(field)
-  }
+  claim every blob in result { blob.region.area >= @limits.traced or blob.is_area_in(field) }
 
   claim every p: Point {
     if field.area_of(p).starts_at(p) and field.area_of(p).size() < @limits.listed {
@@ -196,7 +194,7 @@ pub fn Finder.shapes(self) -> List<Shape> {
   }
 
   var places = List.filled(@forest.labels.size, no_place)
-  var found = @forest.bare_shapes(@limits.listed, edit places)
+  var found = @forest.bare_blobs(@limits.listed, edit places)
   spec bare = found
   deal_runs(@kept, places, edit found)
   prove every at in 0..found.size {
@@ -218,14 +216,14 @@ pub fn Finder.shapes(self) -> List<Shape> {
   found
 }
 
-inline spec fn Forest.owner_of(self, shape: Shape) -> Int { @owners.of_pixel(shape.region.first()) }
+inline spec fn Forest.owner_of(self, blob: Blob) -> Int { @owners.of_pixel(blob.region.first()) }
 
-spec fn Forest.has_region_of(self, shape: Shape) -> Bool {
-  @is_root(@owner_of(shape)) and @labels[@owner_of(shape)].region == shape.region
+spec fn Forest.has_region_of(self, blob: Blob) -> Bool {
+  @is_root(@owner_of(blob)) and @labels[@owner_of(blob)].region == blob.region
 }
 
-// Says that `place` is that of the shape which gets a label's runs, if any does.
-spec fn Forest.has_place(self, label: Int, place: Int, found: [Shape]) -> Bool {
+// Says that `place` is that of the blob which gets a label's runs, if any does.
+spec fn Forest.has_place(self, label: Int, place: Int, found: [Blob]) -> Bool {
   require 0 <= label < @labels.size
 
   no_place <= place < found.size and every at in 0..found.size {
@@ -233,13 +231,13 @@ spec fn Forest.has_place(self, label: Int, place: Int, found: [Shape]) -> Bool {
   }
 }
 
-// Lists the shapes that are below the limit, with no runs yet, and fills in each label's place.
-fn Forest.bare_shapes(self, limit: Int, edit places: [Int]) -> List<Shape> {
+// Lists the blobs that are below the limit, with no runs yet, and fills in each label's place.
+fn Forest.bare_blobs(self, limit: Int, edit places: [Int]) -> List<Blob> {
   proved require places.size == @labels.size, every place in places { place == no_place }
   claim never panics
   claim are_in_reading_order(result)
-  claim every shape in result {
-    @has_region_of(shape) and shape.region.area < limit and shape.runs.size == 0
+  claim every blob in result {
+    @has_region_of(blob) and blob.region.area < limit and blob.runs.size == 0
   }
 
   claim every at in 0..@labels.size { @has_place(at, places[at], result) }
@@ -249,13 +247,13 @@ fn Forest.bare_shapes(self, limit: Int, edit places: [Int]) -> List<Shape> {
     }
   }
 
-  var found = List<Shape>()
+  var found = List<Blob>()
   for at, label in @labels {
-    invariant every shape in found {
-      @has_region_of(shape) and shape.region.area < limit and shape.runs.size == 0
+    invariant every blob in found {
+      @has_region_of(blob) and blob.region.area < limit and blob.runs.size == 0
     }
 
-    invariant every shape in found { @owner_of(shape) < at }
+    invariant every blob in found { @owner_of(blob) < at }
     invariant every done in 0..at { @has_place(done, places[done], found) }
 
     // A label's parent comes before it, and so already has its place.
@@ -263,17 +261,17 @@ fn Forest.bare_shapes(self, limit: Int, edit places: [Int]) -> List<Shape> {
       places[at] = places[label.parent]
     } else if label.region.area < limit {
       if label.region.area > 1 { places[at] = found.size }
-      found.push(Shape { region: label.region, runs: [] })
+      found.push(Blob { region: label.region, runs: [] })
     }
   }
 
   found
 }
 
-fn deal_runs(kept: [LabeledPiece], places: [Int], edit found: [Shape]) {
+fn deal_runs(kept: [LabeledPiece], places: [Int], edit found: [Blob]) {
   proved require every run in kept { 0 <= run.label < places.size }
   proved require every place in places { no_place <= place < found.size }
-  proved require every shape in found { shape.runs.size == 0 }
+  proved require every blob in found { blob.runs.size == 0 }
   claim never panics
   claim every at in 0..found.size { found[at].region == (old found)[at].region }
   claim every at in 0..found.size { was_dealt(found[at].runs, at, kept, places, kept.size) }

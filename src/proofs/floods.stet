@@ -361,7 +361,7 @@ proof fn no_lead_is_left(
   search: Search,
   starts: u64,
   left: Int,
-  found: [Shape],
+  found: [Blob],
   x: masks.Lane64,
   y: Int,
 ) {

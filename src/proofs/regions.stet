@@ -242,25 +242,25 @@ proof fn group_is_no_larger(forest: Forest, root: Int, p: Point) {
   fields.part_is_no_larger(forest.owners.pixels_of(root), field.area_of(p))
 }
 
-proof fn runs_make_up_region(forest: Forest, kept: [LabeledPiece], limit: Int, shape: Shape) {
-  spec (field, root) = (forest.owners.field, forest.owner_of(shape))
+proof fn runs_make_up_region(forest: Forest, kept: [LabeledPiece], limit: Int, blob: Blob) {
+  spec (field, root) = (forest.owners.field, forest.owner_of(blob))
 
   require forest.has_swept(field.height, field.height, 0), forest.has_kept(kept, limit)
-  require forest.has_region_of(shape)
+  require forest.has_region_of(blob)
   require every p: Point {
-    any_covers(shape.runs, p)
-      == (shape.region.area > 1
+    any_covers(blob.runs, p)
+      == (blob.region.area > 1
         and forest.owners.of_pixel(p) == root
         and any run in kept { run.piece.covers(p) })
   }
 
-  claim shape.is_sample_in(field)
-  claim shape.region.area >= limit or shape.is_area_in(field)
+  claim blob.is_sample_in(field)
+  claim blob.region.area >= limit or blob.is_area_in(field)
 
-  first = shape.region.first()
+  first = blob.region.first()
   root_is_area(forest, root)
   prove every p: Point {
-    if field.connects(first, p) { field.area_of(p).size() == shape.region.area }
+    if field.connects(first, p) { field.area_of(p).size() == blob.region.area }
   } by {
     fields.area_is_shared(field, first, p)
   }
@@ -295,11 +295,11 @@ pub proof fn pieces_are_inside(area: [Piece], field: Field, first: Point) {
   }
 }
 
-pub proof fn sample_is_inside(shape: Shape, field: Field) {
-  require field.is_valid(), shape.is_sample_in(field)
-  claim every piece in shape.runs { piece.is_within(field.width, field.height) }
+pub proof fn sample_is_inside(blob: Blob, field: Field) {
+  require field.is_valid(), blob.is_sample_in(field)
+  claim every piece in blob.runs { piece.is_within(field.width, field.height) }
 
-  prove every piece in shape.runs {
-    any_covers(shape.runs, point(piece.right - 1, piece.bottom - 1))
+  prove every piece in blob.runs {
+    any_covers(blob.runs, point(piece.right - 1, piece.bottom - 1))
   }
 }
