@@ -177,33 +177,21 @@ inline fn Forest.merge(edit self, a: Int, b: Int) -> Int {
   earlier
 }
 
-// Says that a region is a rectangle that the field fills.
-spec fn Region.is_rectangle_in(self, field: Field) -> Bool {
-  @first_x == @left < @right
-    and @top < @bottom
-    and @area == (@right - @left) * (@bottom - @top)
-    and field.fills(@left, @top, @right, @bottom)
-}
-
-inline spec fn Region.covers(self, p: Point) -> Bool {
-  @left <= p.x < @right and @top <= p.y < @bottom
-}
-
 // Says that they're like `earlier`, but with a piece's pixels given to `root`.
-spec fn Owners.gave(self, earlier: Owners, piece: Region, root: Int) -> Bool {
+spec fn Owners.gave(self, earlier: Owners, piece: Piece, root: Int) -> Bool {
   identical(@field, earlier.field) and every p: Point {
     @of_pixel(p) == if piece.covers(p) { root } else { earlier.of_pixel(p) }
   }
 }
 
-spec fn Forest.can_add(self, piece: Region) -> Bool {
-  piece.is_rectangle_in(@owners.field) and @starts_before(piece.first()) and every p: Point {
+spec fn Forest.can_add(self, piece: Piece) -> Bool {
+  piece.is_part_of(@owners.field) and @starts_before(piece.first()) and every p: Point {
     if piece.covers(p) { not @owns(p) }
   }
 }
 
 // Adds a piece to the region that it's connected to.
-inline fn Forest.add_piece(edit self, piece: Region, root: Int) {
+inline fn Forest.add_piece(edit self, piece: Piece, root: Int) {
   proved require @can_add(piece), @is_root(root)
   proved require @owners.field.connects(@labels[root].region.first(), piece.first())
   claim never panics
@@ -215,11 +203,11 @@ inline fn Forest.add_piece(edit self, piece: Region, root: Int) {
   )
   proof piece_joins_group(before, @owners, @labels[root].region, root, piece)
   proof other_groups_stay(@labels, before, @owners, root, root)
-  @labels[root].region = @labels[root].region.joined_to(piece)
+  @labels[root].region = @labels[root].region.joined_to(Region.of(piece))
 }
 
 // Starts a region with a piece.
-inline fn Forest.add_label(edit self, piece: Region) {
+inline fn Forest.add_label(edit self, piece: Piece) {
   proved require @can_add(piece)
   claim never panics
   claim @grew_from(old self) and @is_root(@labels.size - 1)
@@ -233,7 +221,12 @@ inline fn Forest.add_label(edit self, piece: Region) {
   )
   proof piece_starts_group(before, @owners, root, piece)
   proof other_groups_stay(@labels, before, @owners, root, root)
-  @labels.push(Label { parent: root, region: piece })
+  @labels.push(Label { parent: root, region: Region.of(piece) })
+}
+
+inline fn Region.of(piece: Piece) -> Region {
+  Piece { left, top, right, bottom } = piece
+  Region { area: Int(right - left) * Int(bottom - top), first_x: left, left, top, right, bottom }
 }
 
 // `later` starts after this region in reading order, so the first pixel and the top stay.

@@ -1,12 +1,14 @@
 // A piece is a rectangle of pixels. A flaw's own pixels are kept as a list of those, which is short
 // even if the flaw has wide bounds or covers many uniform tiles.
 
-import ./fields { Point, point }
+import ./fields { Field, Point, point }
 import ./rows
 import ./tiles { Window, size }
 
 // `right` and `bottom` are just past the piece.
 pub data Piece { left: u32, top: u32, right: u32, bottom: u32 } where left < right and top < bottom
+
+pub inline spec fn Piece.first(self) -> Point { point(@left, @top) }
 
 pub inline spec fn Piece.covers(self, p: Point) -> Bool {
   @left <= p.x < @right and @top <= p.y < @bottom
@@ -14,6 +16,15 @@ pub inline spec fn Piece.covers(self, p: Point) -> Bool {
 
 pub spec fn any_covers(pieces: [Piece], p: Point) -> Bool {
   any piece in pieces { piece.covers(p) }
+}
+
+pub spec fn Piece.is_part_of(self, field: Field) -> Bool {
+  @is_within(field.width, field.height) and field.fills(@left, @top, @right, @bottom)
+}
+
+// Says that `p` is in the row above the piece, and touches it.
+pub inline spec fn Piece.is_under(self, p: Point) -> Bool {
+  p.y == @top - 1 and @left - 1 <= p.x <= @right
 }
 
 pub inline spec fn Piece.is_within(self, width: Int, height: Int) -> Bool {

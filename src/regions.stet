@@ -143,13 +143,12 @@ pub fn Finder.add_strip(edit self, edges: [u32], top: u32, bottom: u32) {
 
     (start, end) = (edges[2 * number], edges[2 * number + 1])
     proof edges_give_run(edges, field, top, bottom, number)
-    area = Int(end - start) * Int(bottom - top)
-    piece = Region { area, first_x: start, left: start, top, right: end, bottom }
+    piece = Piece { left: start, top, right: end, bottom }
     spec before = @forest
     label = @forest.add_run(piece, @above, edit next)
     proof runs_stay(before, @forest, @spare, bottom - 1, gap_start(@spare, number))
     @spare.push(Run { start, end, label })
-    run = LabeledPiece { piece: Piece { left: start, top, right: end, bottom }, label }
+    run = LabeledPiece { piece, label }
 
     // Each of the run's pixels now belongs to its label's region.
     prove @forest.has_piece(run)
@@ -356,9 +355,9 @@ spec fn Forest.has_run(self, run: Run, y: Int) -> Bool {
 }
 
 // Labels a run, and joins it to the runs above that it touches. Those start at `next` or later.
-inline fn Forest.add_run(edit self, piece: Region, above: [Run], edit next: Int) -> Int {
+inline fn Forest.add_run(edit self, piece: Piece, above: [Run], edit next: Int) -> Int {
   spec field = old @owners.field
-  proved require piece.is_rectangle_in(field), @has_swept(piece.top, piece.bottom, piece.left)
+  proved require piece.is_part_of(field), @has_swept(piece.top, piece.bottom, piece.left)
   proved require every y in piece.top..piece.bottom { not field.has(point(piece.left - 1, y)) }
   proved require @has_runs(above, piece.top - 1, field.width)
   proved require 0 <= next <= above.size, next == 0 or above[next - 1].end < piece.left
@@ -388,15 +387,11 @@ inline fn Forest.add_run(edit self, piece: Region, above: [Run], edit next: Int)
   }
 }
 
-inline spec fn Region.is_under(self, p: Point) -> Bool {
-  p.y == @top - 1 and @left - 1 <= p.x <= @right
-}
-
 // Joins the regions of the runs above that touch a piece, and returns their root. `next` goes from
 // the first of those runs to the last.
-inline fn Forest.join_runs(edit self, piece: Region, above: [Run], edit next: Int) -> Int {
+inline fn Forest.join_runs(edit self, piece: Piece, above: [Run], edit next: Int) -> Int {
   spec field = old @owners.field
-  proved require piece.is_rectangle_in(field), @has_runs(above, piece.top - 1, field.width)
+  proved require piece.is_part_of(field), @has_runs(above, piece.top - 1, field.width)
   proved require 0 <= next < above.size, next == 0 or above[next - 1].end < piece.left
   proved require above[next].end >= piece.left, above[next].start <= piece.right
   claim never panics

@@ -23,9 +23,9 @@ proof fn measures_join(earlier: Region, a: Field, later: Region, b: Field, whole
   fields.sizes_add(a, b, whole)
 }
 
-proof fn rectangle_is_measured(piece: Region, field: Field) {
-  require field.is_valid(), piece.is_rectangle_in(field)
-  claim piece.measures(field.within(piece.left, piece.top, piece.right, piece.bottom))
+proof fn rectangle_is_measured(piece: Piece, field: Field) {
+  require field.is_valid(), piece.is_part_of(field)
+  claim Region.of(piece).measures(field.within(piece.left, piece.top, piece.right, piece.bottom))
   claim every p: Point {
     if piece.covers(p) { field.connects(piece.first(), p) }
   } by {
@@ -105,39 +105,31 @@ proof fn groups_merge(
   group_grows(before, after, region, root, absorbed, before.pixels_of(other))
 }
 
-proof fn piece_joins_group(
-  before: Owners,
-  after: Owners,
-  region: Region,
-  root: Int,
-  piece: Region,
-) {
+proof fn piece_joins_group(before: Owners, after: Owners, region: Region, root: Int, piece: Piece) {
   require before.field.is_valid(), after.gave(before, piece, root), root >= 0
-  require is_group(region, before, root), piece.is_rectangle_in(before.field)
+  require is_group(region, before, root), piece.is_part_of(before.field)
   require region.first().is_before(piece.first()),
     before.field.connects(region.first(), piece.first())
   require every p: Point {
     if piece.covers(p) { before.of_pixel(p) == no_owner }
   }
 
-  claim 0 <= region.area + piece.area < 1 << 62
-  claim is_group(region.joined_to(piece), after, root)
+  claim 0 <= region.area + Region.of(piece).area < 1 << 62
+  claim is_group(region.joined_to(Region.of(piece)), after, root)
 
   rectangle_is_measured(piece, before.field)
   added = before.field.within(piece.left, piece.top, piece.right, piece.bottom)
-  group_grows(before, after, region, root, piece, added)
+  group_grows(before, after, region, root, Region.of(piece), added)
 }
 
-proof fn piece_starts_group(before: Owners, after: Owners, root: Int, piece: Region) {
-  require before.field.is_valid(),
-    after.gave(before, piece, root),
-    piece.is_rectangle_in(before.field)
+proof fn piece_starts_group(before: Owners, after: Owners, root: Int, piece: Piece) {
+  require before.field.is_valid(), after.gave(before, piece, root), piece.is_part_of(before.field)
   require every p: Point { before.of_pixel(p) != root }
-  claim is_group(piece, after, root)
+  claim is_group(Region.of(piece), after, root)
 
   rectangle_is_measured(piece, before.field)
   added = before.field.within(piece.left, piece.top, piece.right, piece.bottom)
-  same_pixels_measure_alike(piece, added, after.pixels_of(root))
+  same_pixels_measure_alike(Region.of(piece), added, after.pixels_of(root))
 }
 
 proof fn runs_stay(before: Forest, after: Forest, runs: [Run], y: Int, end: Int) {
@@ -160,10 +152,10 @@ proof fn edges_give_run(edges: [u32], field: Field, top: Int, bottom: Int, numbe
 }
 
 // A run that touches a piece from above connects its region to that piece.
-proof fn run_connects(forest: Forest, run: Run, piece: Region) {
+proof fn run_connects(forest: Forest, run: Run, piece: Piece) {
   spec field = forest.owners.field
 
-  require forest.has_run(run, piece.top - 1), piece.is_rectangle_in(field)
+  require forest.has_run(run, piece.top - 1), piece.is_part_of(field)
   require run.end >= piece.left, run.start <= piece.right
 
   claim forest.is_root(forest.root_of(run.label))
