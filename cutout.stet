@@ -6,9 +6,9 @@
 pub module
 
 part mask/packing, mask/expanding, mask/combining, mask/trimming, mask/flaws, mask/saving
-part mask/shaping, mask/cutoffs, mask/finding, mask/flooding, mask/labeling, mask/gauging
-part mask/selecting, mask/cleaning, mask/rims, mask/painting, mask/proofs
-part mask/proofs/mending, mask/proofs/rims, mask/proofs/filling, mask/proofs/cleaning
+part mask/shaping, mask/cutoffs, mask/finding, mask/flooding, mask/labeling, mask/sampling
+part mask/sifting, mask/gauging, mask/selecting, mask/cleaning, mask/rims, mask/painting
+part mask/proofs, mask/proofs/mending, mask/proofs/rims, mask/proofs/filling, mask/proofs/cleaning
 
 import crc
 import masks

@@ -2,6 +2,10 @@
 
 part of cutout
 
+spec fn Mask.search(self, sieve: Sieve, limit: Int) -> Search {
+  Search { field: @field(sieve), is_for_gaps: sieve.kind is :pinhole, limit }
+}
+
 // Returns the regions that start in a band and are below the limit, in reading order.
 simd fn Mask.flood_band(self, sieve: Sieve, row: Int, limit: floods.Limit) -> List<Blob> {
   spec search = @search(sieve, limit)

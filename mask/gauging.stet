@@ -1,4 +1,4 @@
-// Finds the greatest or the least opacity among some of a mask's pixels.
+// Finds the greatest or the least opacity among some of a mask's pixels, such as a flaw's strength.
 
 part of cutout
 
@@ -23,6 +23,25 @@ spec fn Mask.reading_at(self, gauge: Gauge, p: Point) -> u8 {
   opaque
 
   gauge.reading(@pixel(p.x, p.y))
+}
+
+inline fn Mask.strength_of(self, sieve: Sieve, blob: Blob) -> u8 {
+  spec field = @field(sieve)
+  spec first = blob.region.first()
+  proved require @can_judge(sieve, blob), not @is_open_gap(sieve.kind, blob.region)
+  claim never panics
+  claim @has_strength(sieve.kind, field.area_of(first), result)
+
+  gauge = sieve.kind.gauge()
+  prove every p: Point { @reading_at(gauge, p) == @strength_at(sieve.kind, p) }
+  proof regions.lone_pixel_is_its_bounds(blob.region, field)
+  if blob.region.area > 1 {
+    proof regions.sample_is_inside(blob, field)
+    return @peak(gauge, blob.runs)
+  }
+
+  (x, y) = (Int(blob.region.first_x), Int(blob.region.top))
+  gauge.reading(@tile(x / tile_size, y / tile_size).opacity_at(x % tile_size, y % tile_size))
 }
 
 // Returns the greatest reading in the pieces.

@@ -1,0 +1,83 @@
+// Turns the blobs that a search found into flaws, and drops those that aren't wanted.
+
+part of cutout
+
+spec fn Mask.can_judge(self, sieve: Sieve, blob: Blob) -> Bool {
+  opaque
+
+  is_strongest = any p: Point {
+    any_covers(blob.runs, p) and @reading_at(sieve.kind.gauge(), p) == 255
+  }
+
+  blob.is_area_in(@field(sieve))
+    or (blob.is_sample_in(@field(sieve))
+      and (@is_open_gap(sieve.kind, blob.region) or is_strongest))
+}
+
+spec fn Mask.can_sift(self, query: Query, blobs: [Blob]) -> Bool {
+  are_in_reading_order(blobs) and every blob in blobs {
+    blob.region.area < query.smaller_than
+      and @can_judge(query.sieve, blob)
+      and (not query.wants_pieces or blob.is_area_in(@field(query.sieve)))
+  }
+}
+
+// Keeps the blobs that are flaws, and are strong enough.
+simd fn Mask.sift(self, query: Query, blobs: [Blob]) -> Findings {
+  spec field = @field(query.sieve)
+  proved require @can_sift(query, blobs)
+  claim never panics
+  claim flaws_are_in_order(result.flaws)
+  claim if query.wants_pieces { result.has_pieces_in(field) }
+  claim every flaw: Flaw {
+    result.flaws.has(flaw) == (@matches(query, flaw) and any_starts_at(blobs, flaw.first()))
+  }
+
+  var found = Findings {}
+  found.flaws.reserve(blobs.size)
+  for at, blob in blobs {
+    invariant every flaw: Flaw {
+      found.flaws.has(flaw)
+        == (@matches(query, flaw)
+          and any done in 0..at { blobs[done].region.first() == flaw.first() })
+    }
+
+    flaw = @flaw_of(query.sieve, blob) else continue
+    if flaw.strength < query.least_strength { continue }
+
+    found.flaws.push(flaw)
+    if query.wants_pieces { found.pieces.push(blob.pieces(proof_only(field))) }
+  }
+
+  found
+}
+
+inline fn Mask.is_open_gap(self, kind: FlawKind, region: Region) -> Bool {
+  Region { left, top, right, bottom, .. } = region
+  kind is :pinhole and (left == 0 or top == 0 or right == @width or bottom == @height)
+}
+
+// Returns none for a gap that reaches the border.
+inline fn Mask.flaw_of(self, sieve: Sieve, blob: Blob) -> Flaw? {
+  proved require @can_judge(sieve, blob)
+  claim never panics
+  claim if result is some(flaw) {
+    @has_flaw(flaw, sieve.cutoffs)
+      and flaw.kind == sieve.kind
+      and flaw.first() == blob.region.first()
+  }
+
+  claim every flaw: Flaw {
+    if @has_flaw(flaw, sieve.cutoffs)
+        and flaw.kind == sieve.kind
+        and flaw.first() == blob.region.first() {
+      result == flaw
+    }
+  }
+
+  if @is_open_gap(sieve.kind, blob.region) { return none }
+
+  Region { area, first_x, left, top, right, bottom } = blob.region
+  bounds = Rect { x: left, y: top, width: right - left, height: bottom - top }
+  Flaw { kind: sieve.kind, area, x: first_x, y: top, bounds, strength: @strength_of(sieve, blob) }
+}
