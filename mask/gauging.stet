@@ -35,13 +35,14 @@ inline fn Mask.strength_of(self, sieve: Sieve, blob: Blob) -> u8 {
   gauge = sieve.kind.gauge()
   prove every p: Point { @reading_at(gauge, p) == @strength_at(sieve.kind, p) }
   proof regions.lone_pixel_is_its_bounds(blob.region, field)
-  if blob.region.area > 1 {
-    proof regions.sample_is_inside(blob, field)
-    return @peak(gauge, blob.runs)
+  proof regions.runs_are_inside(blob, field)
+  match blob.runs {
+    :all(runs) | :sample(runs) => @peak(gauge, runs)
+    :lone_pixel => {
+      (x, y) = (Int(blob.region.first_x), Int(blob.region.top))
+      gauge.reading(@tile(x / tile_size, y / tile_size).opacity_at(x % tile_size, y % tile_size))
+    }
   }
-
-  (x, y) = (Int(blob.region.first_x), Int(blob.region.top))
-  gauge.reading(@tile(x / tile_size, y / tile_size).opacity_at(x % tile_size, y % tile_size))
 }
 
 // Returns the greatest reading in the pieces.

@@ -19,20 +19,20 @@ fn Mask.label_blobs(self, query: Query) -> List<Blob> {
   Query { sieve, smaller_than: listed, .. } = query
   if listed > large_area and not query.wants_pieces {
     sampled = @label_regions(sieve, Limits { listed, traced: large_area }).blobs()
-    if sampled.all(blob => blob.region.area < large_area or @is_settled(sieve, blob)) {
-      return sampled
-    }
+    if sampled.all(blob => @is_settled(sieve, blob)) { return sampled }
   }
 
   @label_regions(sieve, Limits { listed, traced: listed }).blobs()
 }
 
-// Says whether a sample is enough, because the area is no flaw or is as strong as any can be.
-fn Mask.is_settled(self, sieve: Sieve, blob: Blob) -> Bool {
-  proved require blob.is_sample_in(@field(sieve))
+// Says whether a blob's runs are enough. A sample is if the area is no flaw, or if the sample is as
+// strong as any flaw can be.
+inline fn Mask.is_settled(self, sieve: Sieve, blob: Blob) -> Bool {
+  proved require blob.is_area_in(@field(sieve))
   claim never panics
   claim if result { @can_judge(sieve, blob) }
 
-  proof regions.sample_is_inside(blob, @field(sieve))
-  @is_open_gap(sieve.kind, blob.region) or @peak(sieve.kind.gauge(), blob.runs) == 255
+  :sample(runs) = blob.runs else return true
+  proof regions.runs_are_inside(blob, @field(sieve))
+  @is_open_gap(sieve.kind, blob.region) or @peak(sieve.kind.gauge(), runs) == 255
 }

@@ -2,23 +2,23 @@
 
 part of cutout
 
+// Says that a blob has enough runs to show whether it's a flaw, and how strong.
 spec fn Mask.can_judge(self, sieve: Sieve, blob: Blob) -> Bool {
   opaque
 
   is_strongest = any p: Point {
-    any_covers(blob.runs, p) and @reading_at(sieve.kind.gauge(), p) == 255
+    any_covers(blob.runs.listed(), p) and @reading_at(sieve.kind.gauge(), p) == 255
   }
 
   blob.is_area_in(@field(sieve))
-    or (blob.is_sample_in(@field(sieve))
-      and (@is_open_gap(sieve.kind, blob.region) or is_strongest))
+    and (not blob.is_sampled() or @is_open_gap(sieve.kind, blob.region) or is_strongest)
 }
 
 spec fn Mask.can_sift(self, query: Query, blobs: [Blob]) -> Bool {
   are_in_reading_order(blobs) and every blob in blobs {
     blob.region.area < query.smaller_than
       and @can_judge(query.sieve, blob)
-      and (not query.wants_pieces or blob.is_area_in(@field(query.sieve)))
+      and not (query.wants_pieces and blob.is_sampled())
   }
 }
 

@@ -43,7 +43,10 @@ pub spec fn Search.wants(self, p: Point) -> Bool {
 pub spec fn Search.accepts(self, blob: Blob) -> Bool {
   opaque
 
-  @allows(blob.region.first()) and blob.is_area_in(@field) and blob.region.area < @limit
+  @allows(blob.region.first())
+    and blob.is_area_in(@field)
+    and not blob.is_sampled()
+    and blob.region.area < @limit
 }
 
 // Says that `bits` is what the search sees in row `y`, from `left` on.
@@ -402,7 +405,7 @@ inline fn flood(view: View, limit: Limit, search: ProofOnly<Search>) -> Blob? {
     bottom: u32(view.y + height),
   }
 
-  Blob { region, runs: if area == 1 { [] } else { view.runs_in(flooded, height) } }
+  Blob { region, runs: if area == 1 { :lone_pixel } else { :all(view.runs_in(flooded, height)) } }
 }
 
 // Returns a piece for each run of a flood's pixels.

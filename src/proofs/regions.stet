@@ -238,16 +238,15 @@ proof fn runs_make_up_region(forest: Forest, kept: [LabeledPiece], limit: Int, b
   spec (field, root) = (forest.owners.field, forest.owner_of(blob))
 
   require forest.has_swept(field.height, field.height, 0), forest.has_kept(kept, limit)
-  require forest.has_region_of(blob)
+  require forest.has_region_of(blob), blob.runs.suit(blob.region.area, limit)
   require every p: Point {
-    any_covers(blob.runs, p)
+    any_covers(blob.runs.listed(), p)
       == (blob.region.area > 1
         and forest.owners.of_pixel(p) == root
         and any run in kept { run.piece.covers(p) })
   }
 
-  claim blob.is_sample_in(field)
-  claim blob.region.area >= limit or blob.is_area_in(field)
+  claim blob.is_area_in(field)
 
   first = blob.region.first()
   root_is_area(forest, root)
@@ -287,11 +286,12 @@ pub proof fn pieces_are_inside(area: [Piece], field: Field, first: Point) {
   }
 }
 
-pub proof fn sample_is_inside(blob: Blob, field: Field) {
-  require field.is_valid(), blob.is_sample_in(field)
-  claim every piece in blob.runs { piece.is_within(field.width, field.height) }
+pub proof fn runs_are_inside(blob: Blob, field: Field) {
+  spec runs = blob.runs.listed()
 
-  prove every piece in blob.runs {
-    any_covers(blob.runs, point(piece.right - 1, piece.bottom - 1))
-  }
+  require field.is_valid(), blob.is_area_in(field)
+
+  claim every piece in runs { piece.is_within(field.width, field.height) }
+
+  prove every piece in runs { any_covers(runs, point(piece.right - 1, piece.bottom - 1)) }
 }
