@@ -5,9 +5,10 @@
 
 pub module
 
-part mask/packing, mask/expanding, mask/combining, mask/trimming, mask/flaws, mask/saving
-part mask/shaping, mask/cutoffs, mask/finding, mask/flooding, mask/labeling, mask/sampling
-part mask/sifting, mask/gauging, mask/selecting, mask/cleaning, mask/rims, mask/painting
+part mask/packing, mask/expanding, mask/combining, mask/trimming, mask/shaping, mask/saving
+part mask/flaws, mask/cutoffs, mask/finding, mask/findings, mask/flooding, mask/labeling
+part mask/sampling, mask/sifting, mask/gauging
+part mask/selecting, mask/cleaning, mask/rims, mask/painting
 part mask/proofs, mask/proofs/mending, mask/proofs/rims, mask/proofs/filling, mask/proofs/cleaning
 
 import crc

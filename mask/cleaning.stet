@@ -164,11 +164,11 @@ fn Mask.mend(
   claim @has_step(kind, smaller_than, cutoffs, least_strength, result)
 
   sieve = Sieve { kind, cutoffs }
-  @mend_found(@find(Query { sieve, smaller_than, least_strength, wants_pieces: true }), sieve)
+  @mend_found(@find<Traced>(Query { sieve, smaller_than, least_strength }), sieve)
 }
 
-fn Mask.mend_found(self, take found: Findings, sieve: Sieve) -> Step {
-  proved require found.has_pieces_in(@field(sieve))
+fn Mask.mend_found(self, take found: Traced, sieve: Sieve) -> Step {
+  proved require found.is_right_in(@field(sieve))
   proved require every flaw in found.flaws {
     flaw.kind == sieve.kind and @has_flaw(flaw, sieve.cutoffs)
   }
@@ -197,8 +197,8 @@ spec fn Mask.has_mends(self, flaws: [Flaw], cutoffs: Cutoffs, marks: [Stroke]) -
     }
 }
 
-fn Mask.strokes_for(self, found: Findings, sieve: Sieve) -> List<Stroke> {
-  proved require found.has_pieces_in(@field(sieve))
+fn Mask.strokes_for(self, found: Traced, sieve: Sieve) -> List<Stroke> {
+  proved require found.is_right_in(@field(sieve))
   proved require every flaw in found.flaws {
     flaw.kind == sieve.kind and @has_flaw(flaw, sieve.cutoffs)
   }

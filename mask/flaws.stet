@@ -128,7 +128,11 @@ pub fn Mask.specks(
         and flaw.is_small_and_strong(smaller_than, least_strength))
   }
 
-  @find(Query { sieve: Sieve { kind: :speck, cutoffs }, smaller_than, least_strength }).flaws
+  @find<Listed>(Query {
+    sieve: Sieve { kind: :speck, cutoffs },
+    smaller_than,
+    least_strength,
+  }).flaws
 }
 
 // Lists just the pinholes that `flaws` does, in reading order.
@@ -152,5 +156,9 @@ pub fn Mask.pinholes(
         and flaw.is_small_and_strong(smaller_than, least_strength))
   }
 
-  @find(Query { sieve: Sieve { kind: :pinhole, cutoffs }, smaller_than, least_strength }).flaws
+  @find<Listed>(Query {
+    sieve: Sieve { kind: :pinhole, cutoffs },
+    smaller_than,
+    least_strength,
+  }).flaws
 }

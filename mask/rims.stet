@@ -57,30 +57,30 @@ fn Mask.erase_rims(self, erased: Step, smaller_than: Int, cutoffs: Cutoffs) -> S
   erased.mask.mend_found(@find_rims(erased, smaller_than, cutoffs), all_that_shows)
 }
 
-fn Mask.find_rims(self, erased: Step, smaller_than: Int, cutoffs: Cutoffs) -> Findings {
+fn Mask.find_rims(self, erased: Step, smaller_than: Int, cutoffs: Cutoffs) -> Traced {
   spec field = erased.mask.field(all_that_shows)
   proved require @has_mended(Sieve { kind: :speck, cutoffs }, erased)
   proved require every speck in erased.flaws { speck.area < smaller_than }
   claim never panics
-  claim flaws_are_in_order(result.flaws) and result.has_pieces_in(field)
+  claim flaws_are_in_order(result.flaws) and result.is_right_in(field)
   claim every rim: Flaw {
     result.flaws.has(rim) == @has_rim(erased, smaller_than, cutoffs, rim)
   }
 
-  if cutoffs.clear == 0 or erased.flaws.is_empty() { return Findings {} }
+  if cutoffs.clear == 0 or erased.flaws.is_empty() { return Traced {} }
 
   nearby = @near_specks(erased, smaller_than, proof_only(cutoffs))
-  query = Query { sieve: all_that_shows, smaller_than, least_strength: 0, wants_pieces: true }
-  small = nearby.find(query)
+  query = Query { sieve: all_that_shows, smaller_than, least_strength: 0 }
+  small = nearby.find<Traced>(query)
   prove every rim: Flaw {
     if @has_rim(erased, smaller_than, cutoffs, rim) { small.flaws.has(rim) }
   } by {
     rim_is_nearby(self, erased, nearby, smaller_than, cutoffs, rim)
   }
 
-  var rims = Findings {}
+  var rims = Traced {}
   for at, area in small.flaws {
-    invariant flaws_are_in_order(rims.flaws) and rims.has_pieces_in(field)
+    invariant flaws_are_in_order(rims.flaws) and rims.is_right_in(field)
     invariant come_before(rims.flaws, small.flaws[at..])
     invariant every rim: Flaw {
       rims.flaws.has(rim)
@@ -95,8 +95,7 @@ fn Mask.find_rims(self, erased: Step, smaller_than: Int, cutoffs: Cutoffs) -> Fi
     proof peaks_show_rim(self, erased, nearby, smaller_than, cutoffs, area, near)
     if now <= cutoffs.clear < was {
       proof rim_is_nearby(self, erased, nearby, smaller_than, cutoffs, area)
-      rims.flaws.push(area)
-      rims.pieces.push(small.pieces[at])
+      rims.push(area, small.pieces[at])
     }
   }
 

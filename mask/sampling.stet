@@ -6,10 +6,10 @@ part of cutout
 // settles its strength. So that's tried first for an area of this size or more.
 const large_area = 1 << 16
 
-fn Mask.label_blobs(self, query: Query) -> List<Blob> {
+fn Mask.label_blobs(self, query: Query, needs_pieces: Bool) -> List<Blob> {
   spec field = @field(query.sieve)
   claim never panics
-  claim @can_sift(query, result)
+  claim @can_sift(query, result, needs_pieces)
   claim every p: Point {
     if field.area_of(p).starts_at(p) and field.area_of(p).size() < query.smaller_than {
       any_starts_at(result, p)
@@ -17,7 +17,7 @@ fn Mask.label_blobs(self, query: Query) -> List<Blob> {
   }
 
   Query { sieve, smaller_than: listed, .. } = query
-  if listed > large_area and not query.wants_pieces {
+  if listed > large_area and not needs_pieces {
     sampled = @label_regions(sieve, Limits { listed, traced: large_area }).blobs()
     if sampled.all(blob => @is_settled(sieve, blob)) { return sampled }
   }

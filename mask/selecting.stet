@@ -75,7 +75,7 @@ fn Mask.confirm(
 
   chosen = Set.of(flaws.filter(flaw => flaw.kind == sieve.kind))
   smaller_than = @size_above(flaws, sieve)
-  found = @find(Query { sieve, smaller_than, least_strength: 0, wants_pieces: true })
+  found = @find<Traced>(Query { sieve, smaller_than, least_strength: 0 })
   for at, flaw in found.flaws {
     invariant @has_marked(confirmed, sieve.cutoffs, marks)
     invariant every other: Flaw {

@@ -14,30 +14,29 @@ spec fn Mask.can_judge(self, sieve: Sieve, blob: Blob) -> Bool {
     and (not blob.is_sampled() or @is_open_gap(sieve.kind, blob.region) or is_strongest)
 }
 
-spec fn Mask.can_sift(self, query: Query, blobs: [Blob]) -> Bool {
+spec fn Mask.can_sift(self, query: Query, blobs: [Blob], needs_pieces: Bool) -> Bool {
   are_in_reading_order(blobs) and every blob in blobs {
     blob.region.area < query.smaller_than
       and @can_judge(query.sieve, blob)
-      and not (query.wants_pieces and blob.is_sampled())
+      and not (needs_pieces and blob.is_sampled())
   }
 }
 
 // Keeps the blobs that are flaws, and are strong enough.
-simd fn Mask.sift(self, query: Query, blobs: [Blob]) -> Findings {
+simd fn Mask.sift<T: Findings>(self, query: Query, blobs: [Blob]) -> T {
   spec field = @field(query.sieve)
-  proved require @can_sift(query, blobs)
+  proved require @can_sift(query, blobs, T.needs_pieces)
   claim never panics
-  claim flaws_are_in_order(result.flaws)
-  claim if query.wants_pieces { result.has_pieces_in(field) }
+  claim flaws_are_in_order(result.all())
+  claim result.is_right_in(field)
   claim every flaw: Flaw {
-    result.flaws.has(flaw) == (@matches(query, flaw) and any_starts_at(blobs, flaw.first()))
+    result.all().has(flaw) == (@matches(query, flaw) and any_starts_at(blobs, flaw.first()))
   }
 
-  var found = Findings {}
-  found.flaws.reserve(blobs.size)
+  var found = T.with_room(blobs.size)
   for at, blob in blobs {
     invariant every flaw: Flaw {
-      found.flaws.has(flaw)
+      found.all().has(flaw)
         == (@matches(query, flaw)
           and any done in 0..at { blobs[done].region.first() == flaw.first() })
     }
@@ -45,8 +44,7 @@ simd fn Mask.sift(self, query: Query, blobs: [Blob]) -> Findings {
     flaw = @flaw_of(query.sieve, blob) else continue
     if flaw.strength < query.least_strength { continue }
 
-    found.flaws.push(flaw)
-    if query.wants_pieces { found.pieces.push(blob.pieces(proof_only(field))) }
+    found.add(flaw, blob, proof_only(field))
   }
 
   found
