@@ -74,7 +74,7 @@ fn Mask.find_by_labeling<T: Findings>(self, query: Query) -> T {
   )
   prove every flaw: Flaw {
     every at in 0..blobs.size {
-      if @matches(query, flaw) and blobs[at].region.first() == flaw.first() {
+      if @matches(query, flaw) and blobs[at].first() == flaw.first() {
         batches[at / batch_size].all().has(flaw)
       }
     }
@@ -91,7 +91,7 @@ fn Mask.sift_batch<T: Findings>(self, query: Query, blobs: [Blob], number: Int) 
   claim every flaw: Flaw {
     result.all().has(flaw)
       == (@matches(query, flaw) and any at in 0..blobs.size {
-        at / batch_size == number and blobs[at].region.first() == flaw.first()
+        at / batch_size == number and blobs[at].first() == flaw.first()
       })
   }
 

@@ -20,7 +20,7 @@ trait Findings: Owned {
   with_room(count: Size) -> Self uses nothing
 
   add(edit self, flaw: Flaw, blob: Blob, field: ProofOnly<Field>) uses nothing
-    proved require blob.is_area_in(field), not (Self.needs_pieces and blob.is_sampled())
+    proved require blob.is_area_in(field), not (Self.needs_pieces and blob.is_sampled)
 
   append(edit self, take later: Self) uses nothing
 }

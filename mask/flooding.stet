@@ -13,7 +13,7 @@ simd fn Mask.flood_band(self, sieve: Sieve, row: Int, limit: floods.Limit) -> Li
   claim never panics
   claim are_in_reading_order(result)
   claim every blob in result { search.accepts(blob) }
-  claim every blob in result { 0 <= blob.region.top - row * tile_size < tile_size }
+  claim every blob in result { 0 <= blob.region().top - row * tile_size < tile_size }
   claim every p: Point {
     if search.wants(p) and 0 <= p.y - row * tile_size < tile_size { any_starts_at(result, p) }
   }
@@ -61,7 +61,7 @@ simd fn Mask.flood_band(self, sieve: Sieve, row: Int, limit: floods.Limit) -> Li
   }
 
   // This is reading order, as one number, which is quicker to sort by than a pair.
-  found.sort_by_int(blob => Int(blob.region.top) % tile_size * (1 << 32) + blob.region.first_x)
+  found.sort_by_int(blob => Int(blob.region().top) % tile_size * (1 << 32) + blob.region().first_x)
   found
 }
 

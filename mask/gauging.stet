@@ -27,19 +27,21 @@ spec fn Mask.reading_at(self, gauge: Gauge, p: Point) -> u8 {
 
 inline fn Mask.strength_of(self, sieve: Sieve, blob: Blob) -> u8 {
   spec field = @field(sieve)
-  spec first = blob.region.first()
-  proved require @can_judge(sieve, blob), not @is_open_gap(sieve.kind, blob.region)
+  spec first = blob.first()
+  proved require @can_judge(sieve, blob), not @is_open_gap(sieve.kind, blob.region())
   claim never panics
   claim @has_strength(sieve.kind, field.area_of(first), result)
 
   gauge = sieve.kind.gauge()
   prove every p: Point { @reading_at(gauge, p) == @strength_at(sieve.kind, p) }
-  proof regions.lone_pixel_is_its_bounds(blob.region, field)
-  proof regions.runs_are_inside(blob, field)
-  match blob.runs {
-    :all(runs) | :sample(runs) => @peak(gauge, runs)
+  proof regions.lone_pixel_is_its_bounds(blob.region(), field)
+  match blob.runs() {
+    :all(runs) | :sample(runs) => {
+      proof regions.runs_are_inside(blob, runs, field)
+      @peak(gauge, runs)
+    }
     :lone_pixel => {
-      (x, y) = (Int(blob.region.first_x), Int(blob.region.top))
+      (x, y) = (Int(blob.region().first_x), Int(blob.region().top))
       gauge.reading(@tile(x / tile_size, y / tile_size).opacity_at(x % tile_size, y % tile_size))
     }
   }

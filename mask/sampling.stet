@@ -32,7 +32,7 @@ inline fn Mask.is_settled(self, sieve: Sieve, blob: Blob) -> Bool {
   claim never panics
   claim if result { @can_judge(sieve, blob) }
 
-  :sample(runs) = blob.runs else return true
-  proof regions.runs_are_inside(blob, @field(sieve))
-  @is_open_gap(sieve.kind, blob.region) or @peak(sieve.kind.gauge(), runs) == 255
+  :sample(runs) = blob.runs() else return true
+  proof regions.runs_are_inside(blob, runs, @field(sieve))
+  @is_open_gap(sieve.kind, blob.region()) or @peak(sieve.kind.gauge(), runs) == 255
 }

@@ -6,19 +6,19 @@ part of cutout
 spec fn Mask.can_judge(self, sieve: Sieve, blob: Blob) -> Bool {
   opaque
 
-  is_strongest = any p: Point {
-    any_covers(blob.runs.listed(), p) and @reading_at(sieve.kind.gauge(), p) == 255
-  }
-
   blob.is_area_in(@field(sieve))
-    and (not blob.is_sampled() or @is_open_gap(sieve.kind, blob.region) or is_strongest)
+    and if blob.runs() is :sample(runs) {
+      @is_open_gap(sieve.kind, blob.region()) or any p: Point {
+        any_covers(runs, p) and @reading_at(sieve.kind.gauge(), p) == 255
+      }
+    }
 }
 
 spec fn Mask.can_sift(self, query: Query, blobs: [Blob], needs_pieces: Bool) -> Bool {
   are_in_reading_order(blobs) and every blob in blobs {
-    blob.region.area < query.smaller_than
+    blob.region().area < query.smaller_than
       and @can_judge(query.sieve, blob)
-      and not (needs_pieces and blob.is_sampled())
+      and not (needs_pieces and blob.is_sampled)
   }
 }
 
@@ -37,8 +37,7 @@ simd fn Mask.sift<T: Findings>(self, query: Query, blobs: [Blob]) -> T {
   for at, blob in blobs {
     invariant every flaw: Flaw {
       found.all().has(flaw)
-        == (@matches(query, flaw)
-          and any done in 0..at { blobs[done].region.first() == flaw.first() })
+        == (@matches(query, flaw) and any done in 0..at { blobs[done].first() == flaw.first() })
     }
 
     flaw = @flaw_of(query.sieve, blob) else continue
@@ -60,22 +59,18 @@ inline fn Mask.flaw_of(self, sieve: Sieve, blob: Blob) -> Flaw? {
   proved require @can_judge(sieve, blob)
   claim never panics
   claim if result is some(flaw) {
-    @has_flaw(flaw, sieve.cutoffs)
-      and flaw.kind == sieve.kind
-      and flaw.first() == blob.region.first()
+    @has_flaw(flaw, sieve.cutoffs) and flaw.kind == sieve.kind and flaw.first() == blob.first()
   }
 
   claim every flaw: Flaw {
-    if @has_flaw(flaw, sieve.cutoffs)
-        and flaw.kind == sieve.kind
-        and flaw.first() == blob.region.first() {
+    if @has_flaw(flaw, sieve.cutoffs) and flaw.kind == sieve.kind and flaw.first() == blob.first() {
       result == flaw
     }
   }
 
-  if @is_open_gap(sieve.kind, blob.region) { return none }
+  if @is_open_gap(sieve.kind, blob.region()) { return none }
 
-  Region { area, first_x, left, top, right, bottom } = blob.region
+  Region { area, first_x, left, top, right, bottom } = blob.region()
   bounds = Rect { x: left, y: top, width: right - left, height: bottom - top }
   Flaw { kind: sieve.kind, area, x: first_x, y: top, bounds, strength: @strength_of(sieve, blob) }
 }

@@ -43,10 +43,10 @@ pub spec fn Search.wants(self, p: Point) -> Bool {
 pub spec fn Search.accepts(self, blob: Blob) -> Bool {
   opaque
 
-  @allows(blob.region.first())
+  @allows(blob.first())
     and blob.is_area_in(@field)
-    and not blob.is_sampled()
-    and blob.region.area < @limit
+    and not blob.is_sampled
+    and blob.region().area < @limit
 }
 
 // Says that `bits` is what the search sees in row `y`, from `left` on.
@@ -99,8 +99,8 @@ pub spec fn Search.has_added(self, before: [Blob], found: [Blob]) -> Bool {
 // Says that the regions start at different pixels, in the band at `top` and to the left of `right`.
 pub spec fn start_apart(found: [Blob], top: Int, right: Int) -> Bool {
   (every blob in found {
-    top <= blob.region.top < top + size and blob.region.first_x < right
-  }) and found.all_distinct(blob => blob.region.first())
+    top <= blob.region().top < top + size and blob.region().first_x < right
+  }) and found.all_distinct(blob => blob.first())
 }
 
 // Adds the regions that start in the middle strip's tile and have fewer than `limit` pixels. The
@@ -150,7 +150,7 @@ pub inline fn find_in_tile(
 
     invariant start_apart(found, tile_y, tile_x + size)
     invariant every blob in found {
-      blob.region.first_x < tile_x or not has_bit(busy_rows, blob.region.top - tile_y)
+      blob.region().first_x < tile_x or not has_bit(busy_rows, blob.region().top - tile_y)
     }
 
     y = masks.first_set_bit(busy_rows)
@@ -162,8 +162,8 @@ pub inline fn find_in_tile(
       invariant search.has_leads(starts[y], row_ends, tile_x, tile_y + y, found)
       invariant start_apart(found, tile_y, tile_x + size) and lead_apart(starts[y], row_ends)
       invariant every blob in found {
-        if blob.region.top == tile_y + y {
-          lead_past(starts[y], row_ends, blob.region.first_x - tile_x)
+        if blob.region().top == tile_y + y {
+          lead_past(starts[y], row_ends, blob.region().first_x - tile_x)
         }
       }
 
@@ -333,7 +333,7 @@ inline fn flood(view: View, limit: Limit, search: ProofOnly<Search>) -> Blob? {
   proved require search.has_view(view), search.limit == limit
   claim never panics
   claim match result {
-    some(blob) => blob.region.first() == view.seed() and search.accepts(blob)
+    some(blob) => blob.first() == view.seed() and search.accepts(blob)
     none => not search.wants(view.seed())
   }
 
@@ -405,7 +405,7 @@ inline fn flood(view: View, limit: Limit, search: ProofOnly<Search>) -> Blob? {
     bottom: u32(view.y + height),
   }
 
-  Blob { region, runs: if area == 1 { :lone_pixel } else { :all(view.runs_in(flooded, height)) } }
+  Blob(region, if area == 1 { [] } else { view.runs_in(flooded, height) })
 }
 
 // Returns a piece for each run of a flood's pixels.

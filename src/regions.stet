@@ -1,7 +1,7 @@
 // Finds a picture's connected regions from its runs of pixels, by union-find. It knows nothing of
 // tiles, so their edges can't split a region. Pixels that share a side or a corner are connected.
 
-part forests, proofs/regions
+part blobs, forests, proofs/regions
 
 import ./fields { Field, Point, point }
 import ./pieces { Piece, any_covers }
@@ -21,50 +21,6 @@ pub spec fn Region.measures(self, pixels: Field) -> Bool {
 
 // Says that they're all of the pixels that are connected to its first one.
 pub spec fn Region.is_area_in(self, field: Field) -> Bool { @measures(field.area_of(@first())) }
-
-// A connected area that a search found: its measurements, and where its pixels are.
-pub data Blob { region: Region, runs: Runs }
-
-pub type Runs =
-  | lone_pixel  // Most dust is lone pixels, which are quicker to find with no list.
-  | all(List<Piece>)
-  | sample(List<Piece>)  // Only some of a large area's.
-
-pub spec fn Runs.listed(self) -> [Piece] {
-  match self {
-    :lone_pixel => []
-    :all(runs) | :sample(runs) => runs
-  }
-}
-
-// Says that the pieces have just the pixels that are connected to `first`.
-pub spec fn make_up_area(pieces: [Piece], field: Field, first: Point) -> Bool {
-  every p: Point { any_covers(pieces, p) == field.connects(first, p) }
-}
-
-// Says that it's one of the field's areas, and that its runs are what they're said to be.
-pub spec fn Blob.is_area_in(self, field: Field) -> Bool {
-  opaque
-
-  @region.is_area_in(field) and match @runs {
-    :lone_pixel => @region.area == 1
-    :all(runs) => make_up_area(runs, field, @region.first())
-    :sample(runs) => every p: Point {
-      if any_covers(runs, p) { field.connects(@region.first(), p) }
-    }
-  }
-}
-
-pub inline spec fn Blob.is_sampled(self) -> Bool { @runs is :sample(_) }
-
-pub fn Blob.pieces(self, _field: ProofOnly<Field>) -> List<Piece> {
-  proved require @is_area_in(_field), not @is_sampled()
-  claim never panics
-  claim make_up_area(result, _field, @region.first())
-
-  Region { left, top, right, bottom, .. } = @region
-  if @runs is :all(runs) { runs } else { [Piece { left, top, right, bottom }] }
-}
 
 // Pixels from `start` up to but not including `end`, and a label of the region that they're in.
 type Run { start: u32, end: u32, label: Int }
@@ -171,19 +127,6 @@ pub fn Finder.add_strip(edit self, edges: [u32], top: u32, bottom: u32) {
   swap(edit @above, edit @spare)
 }
 
-pub spec fn any_starts_at(found: [Blob], p: Point) -> Bool {
-  any blob in found { blob.region.first() == p }
-}
-
-// Says that each region's first pixel comes after those of the ones before it, so none is repeated.
-pub spec fn are_in_reading_order(found: [Blob]) -> Bool {
-  every later in 0..found.size {
-    every earlier in 0..later {
-      found[earlier].region.first().is_before(found[later].region.first())
-    }
-  }
-}
-
 const no_place = -1
 
 // Lists the regions that are below the limit, in the reading order of their first pixels.
@@ -192,8 +135,11 @@ pub fn Finder.blobs(self) -> List<Blob> {
   proved require @has_read(field, field.height)
   claim never panics
   claim are_in_reading_order(result)
-  claim every blob in result { blob.region.area < @limits.listed and blob.is_area_in(field) }
-  claim every blob in result { blob.region.area >= @limits.traced or not blob.is_sampled() }
+  claim every blob in result {
+    blob.region().area < @limits.listed and blob.is_area_in(field)
+  }
+
+  claim every blob in result { blob.region().area >= @limits.traced or not blob.is_sampled }
   claim every p: Point {
     if field.area_of(p).starts_at(p) and field.area_of(p).size() < @limits.listed {
       any_starts_at(result, p)
@@ -203,7 +149,7 @@ pub fn Finder.blobs(self) -> List<Blob> {
   var places = List.filled(@forest.labels.size, no_place)
   var found = @forest.bare_blobs(@limits, edit places)
   spec bare = found
-  deal_runs(@kept, places, proof_only(@limits), edit found)
+  deal_runs(@kept, places, edit found)
   prove every at in 0..found.size { found[at].is_area_in(field) } by {
     runs_make_up_region(@forest, @kept, @limits.traced, found[at])
   }
@@ -220,10 +166,10 @@ pub fn Finder.blobs(self) -> List<Blob> {
   found
 }
 
-inline spec fn Forest.owner_of(self, blob: Blob) -> Int { @owners.of_pixel(blob.region.first()) }
+inline spec fn Forest.owner_of(self, blob: Blob) -> Int { @owners.of_pixel(blob.first()) }
 
 spec fn Forest.has_region_of(self, blob: Blob) -> Bool {
-  @is_root(@owner_of(blob)) and @labels[@owner_of(blob)].region == blob.region
+  @is_root(@owner_of(blob)) and @labels[@owner_of(blob)].region == blob.region()
 }
 
 // Says that `place` is that of the blob which gets a label's runs, if any does.
@@ -231,7 +177,7 @@ spec fn Forest.has_place(self, label: Int, place: Int, found: [Blob]) -> Bool {
   require 0 <= label < @labels.size
 
   no_place <= place < found.size and every at in 0..found.size {
-    (place == at) == (found[at].region.area > 1 and @owner_of(found[at]) == @root_of(label))
+    (place == at) == (found[at].region().area > 1 and @owner_of(found[at]) == @root_of(label))
   }
 }
 
@@ -241,7 +187,7 @@ fn Forest.bare_blobs(self, limits: Limits, edit places: [Int]) -> List<Blob> {
   claim never panics
   claim are_in_reading_order(result)
   claim every blob in result {
-    @has_region_of(blob) and blob.region.area < limits.listed and blob.is_bare(limits)
+    @has_region_of(blob) and blob.region().area < limits.listed and blob.is_bare(limits)
   }
 
   claim every at in 0..@labels.size { @has_place(at, places[at], result) }
@@ -254,7 +200,7 @@ fn Forest.bare_blobs(self, limits: Limits, edit places: [Int]) -> List<Blob> {
   var found = List<Blob>()
   for at, label in @labels {
     invariant every blob in found {
-      @has_region_of(blob) and blob.region.area < limits.listed and blob.is_bare(limits)
+      @has_region_of(blob) and blob.region().area < limits.listed and blob.is_bare(limits)
     }
 
     invariant every blob in found { @owner_of(blob) < at }
@@ -265,55 +211,32 @@ fn Forest.bare_blobs(self, limits: Limits, edit places: [Int]) -> List<Blob> {
       places[at] = places[label.parent]
     } else if label.region.area < limits.listed {
       if label.region.area > 1 { places[at] = found.size }
-      found.push(Blob { region: label.region, runs: limits.empty_runs(label.region.area) })
+      found.push(Blob(label.region, [], is_sampled: label.region.area >= limits.traced))
     }
   }
 
   found
 }
 
-inline fn Limits.empty_runs(self, area: Int) -> Runs {
-  if area <= 1 { :lone_pixel } else if area < @traced { :all([]) } else { :sample([]) }
-}
-
 spec fn Blob.is_bare(self, limits: Limits) -> Bool {
-  @runs.listed().size == 0 and @runs.suit(@region.area, limits.traced)
+  @kept.size == 0 and @is_sampled == (@area >= limits.traced)
 }
 
-// Says that they're the kind of runs that an area of this size gets.
-spec fn Runs.suit(self, area: Int, traced: Int) -> Bool {
-  match self {
-    :lone_pixel => area <= 1
-    :all(_) => 1 < area < traced
-    :sample(_) => area > 1 and area >= traced
-  }
-}
-
-fn deal_runs(kept: [LabeledPiece], places: [Int], _limits: ProofOnly<Limits>, edit found: [Blob]) {
+fn deal_runs(kept: [LabeledPiece], places: [Int], edit found: [Blob]) {
   proved require every run in kept { 0 <= run.label < places.size }
-  proved require every place in places {
-    place == no_place or (0 <= place < found.size and found[place].region.area > 1)
+  proved require every place in places { no_place <= place < found.size }
+  proved require every blob in found { blob.kept.size == 0 }
+  claim never panics
+  claim every at in 0..found.size {
+    found[at].region() == (old found)[at].region()
+      and found[at].is_sampled == (old found)[at].is_sampled
   }
 
-  proved require every blob in found { blob.is_bare(_limits) }
-  claim never panics
-  claim every at in 0..found.size { found[at].region == (old found)[at].region }
-  claim every blob in found { blob.runs.suit(blob.region.area, _limits.traced) }
-  claim every at in 0..found.size {
-    was_dealt(found[at].runs.listed(), at, kept, places, kept.size)
-  }
+  claim every at in 0..found.size { was_dealt(found[at].kept, at, kept, places, kept.size) }
 
   for run in kept {
-    place = places[run.label]
-    if place != no_place { found[place].runs.add(run.piece) }
+    if places[run.label] != no_place { found[places[run.label]].kept.push(run.piece) }
   }
-}
-
-inline fn Runs.add(edit self, piece: Piece) {
-  proved require self is not :lone_pixel
-  claim @listed() == (old self).listed() + [piece]
-
-  if edit self is :all(runs) | :sample(runs) { runs.push(piece) }
 }
 
 // Says that `runs` has the pixels of those of the first `count` pieces that belong in this place.

@@ -19,7 +19,7 @@ fn regions_in(lines: [Str]) -> List<Region> {
     finder.add_strip(edges, u32(y), u32(y + 1))
   }
 
-  finder.blobs().map(blob => blob.region)
+  finder.blobs().map(blob => blob.region())
 }
 
 fn areas_in(lines: [Str]) -> List<Int> { regions_in(lines).map(region => region.area) }
@@ -41,5 +41,5 @@ test "a strip counts each of its rows" {
   var finder = new_finder()
   finder.add_strip([0, 3], 0, 64)
   finder.add_strip([3, 4], 64, 65)
-  expect finder.blobs().map(blob => blob.region.area) == [193]
+  expect finder.blobs().map(blob => blob.region().area) == [193]
 }

@@ -238,20 +238,20 @@ proof fn runs_make_up_region(forest: Forest, kept: [LabeledPiece], limit: Int, b
   spec (field, root) = (forest.owners.field, forest.owner_of(blob))
 
   require forest.has_swept(field.height, field.height, 0), forest.has_kept(kept, limit)
-  require forest.has_region_of(blob), blob.runs.suit(blob.region.area, limit)
+  require forest.has_region_of(blob), blob.is_sampled == (blob.area >= limit)
   require every p: Point {
-    any_covers(blob.runs.listed(), p)
-      == (blob.region.area > 1
+    any_covers(blob.kept, p)
+      == (blob.region().area > 1
         and forest.owners.of_pixel(p) == root
         and any run in kept { run.piece.covers(p) })
   }
 
   claim blob.is_area_in(field)
 
-  first = blob.region.first()
+  first = blob.first()
   root_is_area(forest, root)
   prove every p: Point {
-    if field.connects(first, p) { field.area_of(p).size() == blob.region.area }
+    if field.connects(first, p) { field.area_of(p).size() == blob.region().area }
   } by {
     fields.area_is_shared(field, first, p)
   }
@@ -286,11 +286,9 @@ pub proof fn pieces_are_inside(area: [Piece], field: Field, first: Point) {
   }
 }
 
-pub proof fn runs_are_inside(blob: Blob, field: Field) {
-  spec runs = blob.runs.listed()
-
+pub proof fn runs_are_inside(blob: Blob, runs: [Piece], field: Field) {
   require field.is_valid(), blob.is_area_in(field)
-
+  require blob.runs() is :all(own) | :sample(own) and own == runs
   claim every piece in runs { piece.is_within(field.width, field.height) }
 
   prove every piece in runs { any_covers(runs, point(piece.right - 1, piece.bottom - 1)) }
