@@ -1,7 +1,8 @@
 import cutout { Cleaned, Cutoffs, Flaw, FlawKind, Mask, Rect }
 import random
 import ./cases
-import ./helpers { expect_holds, pack }
+import ./converting { arguments_for, pack }
+import ./helpers { expect_holds }
 import ./pictures
 import ./plain { Picture }
 
@@ -98,7 +99,7 @@ test "cleaning changes just the reported flaws and rims, and leaves no flaw to l
   var rng = random.new(seed)
   picture = pictures.any_flawed(edit rng)
   settings = pictures.any_settings(edit rng, picture)
-  (cutoffs, least) = (Cutoffs(settings.clear, settings.solid), settings.least_strength)
+  (cutoffs, least) = arguments_for(settings)
   speck_size = rng.below(70)
   pinhole_size = rng.below(70)
   before = pack(picture)

@@ -1,16 +1,22 @@
 // Compares every call on a mask with the plain version. Both the ordinary tests and the optimized
 // build use it.
 
-import cutout { Blend, Cutoffs, Mask, Patch, Rect, TileId }
+import cutout { Blend, Mask, Patch, Rect, TileId }
 import random { Rng }
+import ./converting { arguments_for, pack }
 import ./pictures
 import ./plain { Picture, Settings }
 import ./plain_files
 
-pub data Mismatch { call: Text }
+pub data Mismatch { call: Text, picture: Text? = none }
 
 pub fn check(call: Str, agrees: Bool) {
   if not agrees { fail Mismatch { call } }
+}
+
+// Runs some checks, and has any mismatch say which picture it was on.
+pub fn on_picture(name: Str, checks: fn() fails Mismatch | cutout.Error) {
+  checks() catch Mismatch { call, .. } { fail Mismatch { call, picture: name } }
 }
 
 // Says whether the mask has the picture's pixels, in just the bytes that the format needs for them.
@@ -34,7 +40,7 @@ pub fn compare(mask: Mask, picture: Picture, other: Picture, rect: Rect) {
   check("flaws", mask.flaws(Int.max_value()) == flaws)
   check("small flaws", mask.flaws(32) == flaws.filter(flaw => flaw.area < 32))
 
-  other_mask = Mask.from_pixels(other.width, other.height, other.pixels)
+  other_mask = pack(other)
   for blend in Blend.all {
     check(blend.name, holds(mask.combine(other_mask, blend), picture.combine(other, blend)))
   }
@@ -42,8 +48,8 @@ pub fn compare(mask: Mask, picture: Picture, other: Picture, rect: Rect) {
 
 // Checks the calls that take cutoffs.
 pub fn compare_flaws(edit rng: Rng, picture: Picture, settings: Settings) {
-  mask = Mask.from_pixels(picture.width, picture.height, picture.pixels)
-  (cutoffs, least) = (Cutoffs(settings.clear, settings.solid), settings.least_strength)
+  mask = pack(picture)
+  (cutoffs, least) = arguments_for(settings)
   spots = picture.spots(Int.max_value(), settings)
 
   // Sizes up to 32 have a search of their own.
@@ -83,8 +89,8 @@ pub fn compare_rims(edit rng: Rng) {
 }
 
 fn compare_clean(picture: Picture, speck_size: Int, pinhole_size: Int, settings: Settings) {
-  mask = Mask.from_pixels(picture.width, picture.height, picture.pixels)
-  (cutoffs, least) = (Cutoffs(settings.clear, settings.solid), settings.least_strength)
+  mask = pack(picture)
+  (cutoffs, least) = arguments_for(settings)
   cleaned = mask.clean(speck_size, pinhole_size, cutoffs, least)
   (clean_picture, mended, rims) = picture.clean(speck_size, pinhole_size, settings)
   check("clean", holds(cleaned.mask, clean_picture) and cleaned.flaws == mended)
@@ -130,7 +136,7 @@ fn compare_trim(mask: Mask, picture: Picture) {
 
 // Checks trims to a simple shape and to an awkward one, each with a small and a large margin.
 pub fn compare_shapes(edit rng: Rng, picture: Picture) {
-  mask = Mask.from_pixels(picture.width, picture.height, picture.pixels)
+  mask = pack(picture)
   for most in [6, 100] {
     (across, down) = (1 + rng.below(most), 1 + rng.below(most))
     for margin in [rng.below(4), rng.below(100)] {
@@ -167,7 +173,7 @@ pub fn compare_loading(edit rng: Rng, file: [u8]) -> Bool {
   }
 
   picture = expected else fail Mismatch { call: "from_bytes, which accepted a bad file" }
-  check("==", mask == Mask.from_pixels(picture.width, picture.height, picture.pixels))
+  check("==", mask == pack(picture))
   other = pictures.any_picture_of_size(edit rng, picture.width, picture.height)
   compare(mask, picture, other, pictures.any_rect_in(edit rng, picture))
   true

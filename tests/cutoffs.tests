@@ -2,7 +2,7 @@ import cutout { Cutoffs, Flaw, Mask, Rect }
 import random
 import ./cases
 import ./comparing
-import ./helpers { pack }
+import ./converting { pack }
 import ./pictures
 
 test "at any cutoffs, the calls agree with the plain version" (seed: u32) {

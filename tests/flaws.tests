@@ -1,7 +1,7 @@
 import cutout { Flaw, Mask, Rect }
 import random
 import ./cases
-import ./helpers { pack }
+import ./converting { pack }
 import ./pictures
 import ./plain { Picture }
 

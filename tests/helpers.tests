@@ -1,10 +1,7 @@
 import cutout { Mask }
+import ./converting { pack }
 import ./plain { Picture }
 import ./plain_files
-
-pub fn pack(picture: Picture) -> Mask {
-  Mask.from_pixels(picture.width, picture.height, picture.pixels)
-}
 
 // Expects per-pixel data for just those tiles of the picture that aren't uniform.
 pub fn expect_no_waste(mask: Mask, picture: Picture) {

@@ -1,6 +1,7 @@
 import cutout { Error, Flaw, Mask, Rect, TileId }
 import random
-import ./helpers { expect_no_waste, pack }
+import ./converting { pack }
+import ./helpers { expect_no_waste }
 import ./pictures
 import ./plain { Picture }
 

@@ -1,7 +1,8 @@
 import cutout { Cleaned, Cutoffs, Flaw, Mask, Rect }
 import random
 import ./comparing
-import ./helpers { expect_holds, pack }
+import ./converting { pack }
+import ./helpers { expect_holds }
 import ./plain { Picture }
 
 fn product() -> Picture {

@@ -1,7 +1,7 @@
 import crc
 import cutout { Mask }
 import random
-import ./helpers { pack }
+import ./converting { pack }
 import ./pictures
 import ./plain_files { file_of, with_checksum }
 

@@ -1,6 +1,7 @@
 import cutout { Cutoffs, Flaw, Mask, Rect }
 import ./cases
-import ./helpers { expect_holds, pack }
+import ./converting { pack }
+import ./helpers { expect_holds }
 import ./plain { Picture }
 
 test "selecting a speck, once or twice, leaves out a hair in its bounds" {

@@ -1,7 +1,8 @@
 import cutout { Mask, Rect, Trimmed }
 import random
 import ./comparing
-import ./helpers { expect_holds, pack }
+import ./converting { pack }
+import ./helpers { expect_holds }
 import ./pictures
 import ./plain { Picture }
 

@@ -1,6 +1,7 @@
 import cutout { Mask, Rect }
 import random
-import ./helpers { expect_holds, pack }
+import ./converting { pack }
+import ./helpers { expect_holds }
 import ./pictures
 import ./plain { Picture }
 
