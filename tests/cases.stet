@@ -1,4 +1,4 @@
-// Small pictures whose flaws were worked out by hand.
+// Small pictures whose flaws and frames were worked out by hand.
 
 import ./plain { Picture }
 
@@ -29,5 +29,18 @@ pub fn ring_on(ground: u8) -> Picture {
   var picture = Picture.filled(7, 7, ground)
   picture.paint(2, 2, 3, 3, 255 - ground)
   picture.paint(3, 3, 1, 1, ground)
+  picture
+}
+
+// Returns a picture of 200 by 130 that's clear outside the product.
+pub fn product(
+  x: Int = 50,
+  y: Int = 60,
+  width: Int = 40,
+  height: Int = 20,
+  opacity: u8 = 255,
+) -> Picture {
+  var picture = Picture.filled(200, 130, 0)
+  picture.paint(x, y, width, height, opacity)
   picture
 }

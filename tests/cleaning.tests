@@ -1,14 +1,10 @@
-import cutout { Cleaned, Cutoffs, Flaw, FlawKind, Mask, Rect }
+import cutout { Cleaned, Cutoffs, Mask, Rect }
 import random
 import ./cases
 import ./converting { arguments_for, pack }
-import ./helpers { expect_holds }
+import ./helpers { expect_holds, summary }
 import ./pictures
 import ./plain { Picture }
-
-fn summary(flaws: [Flaw]) -> List<(FlawKind, Int, Int, Int)> {
-  flaws.map(flaw => (flaw.kind, flaw.area, flaw.x, flaw.y))
-}
 
 test "strong dust is erased from haze, and nothing else changes" {
   var picture = cases.dust_in_haze()

@@ -3,6 +3,7 @@ import random
 import ./cases
 import ./comparing
 import ./converting { pack }
+import ./helpers { line }
 import ./pictures
 
 test "at any cutoffs, the calls agree with the plain version" (seed: u32) {
@@ -14,23 +15,9 @@ test "at any cutoffs, the calls agree with the plain version" (seed: u32) {
 
 test "a clear cutoff finds dust in haze, and a least strength leaves out what's faint" {
   mask = pack(cases.dust_in_haze())
-  faint = Flaw {
-    kind: :speck,
-    area: 1,
-    x: 10,
-    y: 10,
-    bounds: Rect { x: 10, y: 10, width: 1, height: 1 },
-    strength: 3,
-  }
-
-  strong = Flaw {
-    kind: :speck,
-    area: 2,
-    x: 63,
-    y: 63,
-    bounds: Rect { x: 63, y: 63, width: 2, height: 2 },
-    strength: 255,
-  }
+  faint = line(10, 10, 1, 3)
+  bounds = Rect { x: 63, y: 63, width: 2, height: 2 }
+  strong = Flaw { kind: :speck, area: 2, x: 63, y: 63, bounds, strength: 255 }
 
   expect mask.flaws(smaller_than: 5).is_empty()
   expect mask.flaws(5, Cutoffs(clear: 2)) == [faint, strong]
@@ -40,19 +27,10 @@ test "a clear cutoff finds dust in haze, and a least strength leaves out what's 
 
 test "a solid cutoff finds a hole in a veil" {
   mask = pack(cases.hole_in_veil())
-  hole = Flaw {
-    kind: :pinhole,
-    area: 2,
-    x: 63,
-    y: 10,
-    bounds: Rect { x: 63, y: 10, width: 2, height: 1 },
-    strength: 255,
-  }
 
   expect mask.flaws(smaller_than: 5).is_empty()
-  expect mask.flaws(5, Cutoffs(solid: 100)) == [hole]
-  expect mask.flaws(5, Cutoffs(solid: 99))
-    == [Flaw { ..hole, area: 1, bounds: Rect { ..hole.bounds, width: 1 } }]
+  expect mask.flaws(5, Cutoffs(solid: 100)) == [line(63, 10, 2, 255, :pinhole)]
+  expect mask.flaws(5, Cutoffs(solid: 99)) == [line(63, 10, 1, 255, :pinhole)]
 }
 
 fn list_at(mask: Mask, clear: u8, solid: u8) -> List<Flaw> { mask.flaws(5, Cutoffs(clear, solid)) }

@@ -2,6 +2,7 @@ import cutout { Flaw, Mask, Rect }
 import random
 import ./cases
 import ./converting { pack }
+import ./helpers { summary }
 import ./pictures
 import ./plain { Picture }
 
@@ -36,7 +37,7 @@ test "a thin line is measured to its end, in any direction and across any tile's
     picture.paint(start + across * step, start + down * step, 1, 1, 9)
   }
 
-  found = pack(picture).flaws(smaller_than: 32).map(flaw => (flaw.kind, flaw.area, flaw.x, flaw.y))
+  found = summary(pack(picture).flaws(smaller_than: 32))
   expect found == if length < 32 { [(kind, length, start, start)] } else { [] }
 }
 

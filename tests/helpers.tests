@@ -1,7 +1,16 @@
-import cutout { Mask }
+import cutout { Flaw, FlawKind, Mask, Rect }
 import ./converting { pack }
 import ./plain { Picture }
 import ./plain_files
+
+// Describes a flaw or a rim that's one pixel high.
+pub fn line(x: Int, y: Int, length: Int, strength: u8, kind: FlawKind = :speck) -> Flaw {
+  Flaw { kind, area: length, x, y, bounds: Rect { x, y, width: length, height: 1 }, strength }
+}
+
+pub fn summary(flaws: [Flaw]) -> List<(FlawKind, Int, Int, Int)> {
+  flaws.map(flaw => (flaw.kind, flaw.area, flaw.x, flaw.y))
+}
 
 // Expects per-pixel data for just those tiles of the picture that aren't uniform.
 pub fn expect_no_waste(mask: Mask, picture: Picture) {

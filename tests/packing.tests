@@ -1,7 +1,7 @@
-import cutout { Error, Flaw, Mask, Rect, TileId }
+import cutout { Error, Mask, Rect, TileId }
 import random
 import ./converting { pack }
-import ./helpers { expect_no_waste }
+import ./helpers { expect_no_waste, line }
 import ./pictures
 import ./plain { Picture }
 
@@ -60,8 +60,7 @@ test "a pixel outside the mask has no opacity, even if it's inside a tile" {
 test "a refusal says what was wrong" {
   rect = Rect { x: 64, y: 0, width: 2, height: 1 }
   id = TileId { column: 2, row: 0 }
-  bounds = Rect { x: 5, y: 2, width: 1, height: 1 }
-  speck = Flaw { kind: :speck, area: 1, x: 5, y: 2, bounds, strength: 9 }
+  speck = line(5, 2, 1, 9)
 
   expect "{Error.wrong_pixel_count(4, 3)}" == "4 pixels are needed, but 3 were given"
   expect "{Error.bad_size(-1, 2)}" == "a mask can't be -1 by 2 pixels"

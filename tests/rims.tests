@@ -1,30 +1,13 @@
 import cutout { Cleaned, Cutoffs, Flaw, Mask, Rect }
 import random
+import ./cases { product }
 import ./comparing
 import ./converting { pack }
-import ./helpers { expect_holds }
+import ./helpers { expect_holds, line }
 import ./plain { Picture }
-
-fn product() -> Picture {
-  var picture = Picture.filled(200, 130, 0)
-  picture.paint(50, 60, 40, 20, 255)
-  picture
-}
 
 fn clean_for_hair(picture: Picture, speck_size: Int = 25, pinhole_size: Int = 25) -> Cleaned {
   pack(picture).clean(speck_size, pinhole_size, Cutoffs(2, 253), least_strength: 64)
-}
-
-// Describes a speck or a rim that's one pixel high.
-fn line(x: Int, y: Int, length: Int, strength: u8) -> Flaw {
-  Flaw {
-    kind: :speck,
-    area: length,
-    x,
-    y,
-    bounds: Rect { x, y, width: length, height: 1 },
-    strength,
-  }
 }
 
 test "a speck's rim goes with it, so the product is trimmed on center" {

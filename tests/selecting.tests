@@ -1,7 +1,7 @@
 import cutout { Cutoffs, Flaw, Mask, Rect }
 import ./cases
 import ./converting { pack }
-import ./helpers { expect_holds }
+import ./helpers { expect_holds, line }
 import ./plain { Picture }
 
 test "selecting a speck, once or twice, leaves out a hair in its bounds" {
@@ -69,7 +69,6 @@ test "a flaw that was listed at other cutoffs is refused" {
 }
 
 test "a gap that reaches the border can't be selected as a pinhole" {
-  bounds = Rect { x: 0, y: 0, width: 1, height: 1 }
-  gap = Flaw { kind: :pinhole, area: 1, x: 0, y: 0, bounds, strength: 255 }
+  gap = line(0, 0, 1, 255, :pinhole)
   expect Mask.from_pixels(2, 2, [0, 255, 255, 255]).select([gap]) fails :no_such_flaw(_)
 }

@@ -1,5 +1,6 @@
 import cutout { Mask, Rect, Trimmed }
 import random
+import ./cases { product }
 import ./comparing
 import ./converting { pack }
 import ./helpers { expect_holds }
@@ -7,13 +8,6 @@ import ./pictures
 import ./plain { Picture }
 
 fn rect_of(x: Int, y: Int, width: Int, height: Int) -> Rect { Rect { x, y, width, height } }
-
-// Returns a picture of 200 by 130 that's clear outside the product.
-fn product(x: Int, y: Int, width: Int, height: Int, opacity: u8 = 255) -> Picture {
-  var picture = Picture.filled(200, 130, 0)
-  picture.paint(x, y, width, height, opacity)
-  picture
-}
 
 // Expects that frame, with the picture's pixels in it.
 fn expect_frame(picture: Picture, across: Int, down: Int, margin: Int, frame: Rect) {
@@ -23,14 +17,14 @@ fn expect_frame(picture: Picture, across: Int, down: Int, margin: Int, frame: Re
 }
 
 test "a square is centered on the product, and has no margin by default" {
-  picture = product(50, 60, 40, 20)
+  picture = product()
   expect_frame(picture, 1, 1, 0, rect_of(50, 50, 40, 40))
   expect_frame(picture, 1, 1, 5, rect_of(45, 45, 50, 50))
   expect pack(picture).trim_to_shape(1, 1)?.mask.bounds() == rect_of(0, 10, 40, 20)
 }
 
 test "the product's own shape gives what the plain trim does" {
-  mask = pack(product(50, 60, 40, 20))
+  mask = pack(product())
   expect mask.trim_to_shape(2, 1) == mask.trim()
   expect mask.trim_to_shape(2, 1)?.mask.usage().mixed_tiles == 0
 }
@@ -48,19 +42,19 @@ test "a frame near a corner slides inside" {
 }
 
 test "more margin than there's room for gives the largest frame" {
-  (picture, margin) = (product(50, 60, 40, 20), each(100, Int.max_value()))
+  (picture, margin) = (product(), each(100, Int.max_value()))
   expect_frame(picture, 1, 1, margin, rect_of(5, 0, 130, 130))
   expect_frame(picture, 16, 9, margin, rect_of(0, 16, 192, 108))
 }
 
 test "a loose thread is part of the product" {
-  var picture = product(50, 60, 40, 20)
+  var picture = product()
   picture.paint(120, 70, 1, 1, 1)
   expect_frame(picture, 1, 1, 0, rect_of(50, 35, 71, 71))
 }
 
 test "a bad shape or margin is refused, whatever the mask" {
-  mask = each(pack(product(50, 60, 40, 20)), Mask.filled(200, 130, 0), Mask.filled(0, 5, 0))
+  mask = each(pack(product()), Mask.filled(200, 130, 0), Mask.filled(0, 5, 0))
   expect mask.trim_to_shape(0, 1) fails :bad_shape(0, 1)
   expect mask.trim_to_shape(4, -5) fails :bad_shape(4, -5)
   expect mask.trim_to_shape(Int.min_value(), Int.min_value()) fails :bad_shape(_, _)
@@ -72,7 +66,7 @@ test "a bad shape is refused before a bad margin" {
 }
 
 test "no number is too large, but a shape's smallest frame has to fit" {
-  (picture, large) = (product(50, 60, 40, 20), each(1000, Int.max_value()))
+  (picture, large) = (product(), each(1000, Int.max_value()))
   expect_frame(picture, large, large, 0, rect_of(50, 50, 40, 40))
   expect pack(picture).trim_to_shape(201, 1) fails :no_room_for_shape(201, 1)
   expect pack(picture).trim_to_shape(large - 1, large, large) fails :no_room_for_shape(_, _)
