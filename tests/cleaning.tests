@@ -51,6 +51,24 @@ test "erasing a speck spares a hair in its bounds, and the speck can no longer b
   expect cleaned.mask.select(cleaned.flaws) fails :no_such_flaw(_)
 }
 
+test "the settings for hair spare a hair that reaches into a solid speck's bounds" {
+  var picture = Picture.filled(8, 4, 0)
+  for step in 0..4 { picture.paint(step, step, 1, 1, 255) }
+  picture.paint(3, 0, 5, 1, 255)
+
+  expect pack(picture).clean(5, 5, Cutoffs(2, 253), least_strength: 64).mask.bounds()
+    == Rect { x: 3, y: 0, width: 5, height: 1 }
+}
+
+test "erasing removes the specks, and leaves every larger area whole" (seed: u32) {
+  var rng = random.new(seed)
+  mask = pack(pictures.any_dust(edit rng))
+  smaller_than = rng.below(60)
+
+  expect mask.clean(smaller_than, 0).mask.specks(Int.max_value())
+    == mask.specks(Int.max_value()).filter(speck => speck.area >= smaller_than)
+}
+
 test "dust in a hole is erased first, and the hole is then measured without it" {
   var picture = cases.ring_on(255)
   (mask, solid) = (pack(picture), Mask.filled(7, 7, 255))

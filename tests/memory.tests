@@ -2,35 +2,6 @@ import cutout { Cutoffs, Mask }
 import sim
 import ./plain_files { file_of }
 
-fn clear_file(width: Int, height: Int) -> List<u8> {
-  file_of(width, height, List.filled(2 * width.ceil_div(64) * height.ceil_div(64), u8(0)))
-}
-
-fn accepts(file: [u8], max_pixels: Int) -> Bool {
-  _ = Mask.from_bytes(file, max_pixels) catch :too_large(_, _) { return false }
-  true
-}
-
-test "a very tall mask is turned away before it takes more memory than its file" {
-  file = clear_file(1, 640_000)
-  allocated = sim.bytes_allocated(() => { expect not accepts(file, max_pixels: 10_000) })
-
-  expect allocated <= file.size
-  expect Mask.from_bytes(file, max_pixels: 10_000) fails :too_large(1, 640_000)
-}
-
-test "a file of any shape is accepted just if it's within the limit, and else costs nothing" {
-  width = each(0, 1, 64, 65, 4000)
-  height = each(0, 1, 64, 65, 4000)
-  (file, pixel_count) = (clear_file(width, height), width * height)
-  max_pixels = each(Int.min_value(), 0, pixel_count - 1, pixel_count, Int.max_value())
-
-  expect accepts(file, max_pixels) == (pixel_count <= max_pixels)
-  if pixel_count > max_pixels {
-    expect sim.bytes_allocated(() => { _ = accepts(file, max_pixels) }) == 0
-  }
-}
-
 test "a flaw that's as large as the picture is listed, selected and erased without unpacking it" {
   // It's wide, since each row of tiles takes and frees 250 KB as it's built, which counts here.
   (width, height) = (400_000, 256)

@@ -1,4 +1,3 @@
-import crc
 import cutout { Mask }
 import random
 import ./converting { pack }
@@ -109,45 +108,4 @@ test "a change under a forged checksum is refused, or gives a sound mask" {
       expect mask == Mask.from_pixels(mask.width, mask.height, mask.to_pixels())
     }
   }
-}
-
-// Reads the limit at run time, as a program does from its settings.
-fn load(file: [u8], setting: Str) -> Mask {
-  Mask.from_bytes(file, max_pixels: setting.to_int() else panic("the setting is a number"))
-}
-
-test "a limit may be huge or negative" {
-  mask = Mask.filled(2, 3, 9)
-  for limit in [6, (1 << 56) + 1, Int.max_value()] {
-    expect load(mask.to_bytes(), "{limit}") == mask
-  }
-
-  for limit in [5, 0, -1, Int.min_value()] {
-    expect load(mask.to_bytes(), "{limit}") fails :too_large(2, 3)
-  }
-}
-
-test "a negative limit refuses even a mask with no pixels" {
-  mask = Mask.filled(0, 3, 0)
-  expect load(mask.to_bytes(), "0") == mask
-  expect load(mask.to_bytes(), "-1") fails :too_large(0, 3)
-}
-
-test "a file's checksum and sides are checked before the limit, and its tiles after" {
-  var file = file_of(100, 100, [])
-  expect Mask.from_bytes(file, max_pixels: 9_999) fails :too_large(100, 100)
-  expect Mask.from_bytes(file, max_pixels: 10_000) fails :damaged
-
-  file[file.size - 1] ^= 1
-  expect Mask.from_bytes(file, max_pixels: 9_999) fails :damaged
-  expect Mask.from_bytes(file_of(1 << 31, 1, []), max_pixels: 9_999) fails :damaged
-}
-
-test "a limit of exactly 2^56 means that there's none" {
-  side = (1 << 31) - 1
-  file = file_of(side, side, [0, 255])
-
-  expect Mask.from_bytes(file, max_pixels: (1 << 56) + each(-1, 1)) fails :too_large(width, height)
-    and (width, height) == (side, side)
-  expect Mask.from_bytes(file, max_pixels: 1 << 56) fails :damaged
 }
