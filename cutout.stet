@@ -5,7 +5,8 @@
 
 pub module
 
-part mask/packing, mask/expanding, mask/combining, mask/trimming, mask/shaping, mask/saving
+part mask/tiling, mask/packing, mask/expanding, mask/combining, mask/saving
+part mask/trimming, mask/shaping
 part mask/flaws, mask/cutoffs, mask/finding, mask/findings, mask/flooding, mask/labeling
 part mask/sampling, mask/sifting, mask/gauging
 part mask/selecting, mask/cleaning, mask/rims, mask/painting
@@ -105,9 +106,7 @@ pub type Mask {
   // However a mask was made or loaded, it has just the tiles that its size needs. Each has
   // per-pixel data only if its pixels aren't all alike, and has none for places outside the mask.
   claim @bands.size == if @width == 0 { 0 } else { @height.ceil_div(tile_size) }
-  claim every row, band in @bands {
-    band.is_sound(@width, min(@height - row * tile_size, tile_size))
-  }
+  claim every row, band in @bands { band.is_sound(@width, band_height(@height, row)) }
 
 pub Mask is Equal
 
@@ -169,51 +168,6 @@ fn Tiling.filled(self, opacity: u8) -> Mask {
   Mask { width, height, bands: List.filled(@band_count(), band.finish()) }
 }
 
-// A mask's size, which says where its tiles go before it has any.
-data Tiling { width: Side, height: Side }
-
-fn Tiling.checked(width: Int, height: Int) -> Tiling fails Error {
-  if not (0 <= width <= max_side and 0 <= height <= max_side) { fail :bad_size(width, height) }
-  Tiling { width, height }
-}
-
-fn Tiling.columns(self) -> Int { @width.ceil_div(tile_size) }
-
-fn Tiling.band_count(self) -> Size {
-  if @width == 0 { 0 } else { @height.ceil_div(tile_size) }
-}
-
-spec fn Tiling.has_tile(self, column: Int, row: Int) -> Bool {
-  0 <= column * tile_size < @width and 0 <= row * tile_size < @height
-}
-
-fn Tiling.extent(self, column: Int, row: Int) -> Extent {
-  Extent {
-    width: min(@width - column * tile_size, tile_size),
-    height: min(@height - row * tile_size, tile_size),
-  }
-}
-
-fn Mask.tiling(self) -> Tiling {
-  claim result.width == @width and result.height == @height
-
-  Tiling { width: @width, height: @height }
-}
-
-// Returns the number of tiles across the mask.
-pub fn Mask.columns(self) -> Int {
-  claim (result - 1) * tile_size < @width <= result * tile_size
-
-  @tiling().columns()
-}
-
-// Returns the number of tiles down the mask.
-pub fn Mask.rows(self) -> Int {
-  claim (result - 1) * tile_size < @height <= result * tile_size
-
-  @height.ceil_div(tile_size)
-}
-
 // Returns the rectangle that the whole mask covers.
 pub fn Mask.rect(self) -> Rect {
   claim @contains(result) and result.width == @width and result.height == @height
@@ -231,8 +185,6 @@ fn Mask.check_inside(self, rect: Rect) fails Error {
 }
 
 inline fn Mask.tile(self, column: Int, row: Int) -> Tile { @bands[row].tile(column) }
-
-fn Mask.extent(self, column: Int, row: Int) -> Extent { @tiling().extent(column, row) }
 
 // Returns one pixel's opacity, or none if it's outside the mask. To read many, expand them.
 pub fn Mask.opacity_at(self, x: Int, y: Int) -> u8? {

@@ -37,7 +37,7 @@ fn Mask.blended(self, other: Mask, blend: Blend) -> Mask {
 }
 
 fn Mask.blend_band(self, other: Mask, blend: Blend, row: Int) -> Frozen<Band> {
-  spec height = min(@height - row * tile_size, tile_size)
+  spec height = band_height(@height, row)
   proved require other.width == @width, other.height == @height, 0 <= row < @bands.size
   claim never panics
   claim result.is_sound(@width, height)
@@ -48,7 +48,7 @@ fn Mask.blend_band(self, other: Mask, blend: Blend, row: Int) -> Frozen<Band> {
     }
   }
 
-  band = blends.blend_bands(blend, @bands[row], other.bands[row], @width, @extent(0, row).height)
+  band = blends.blend_bands(blend, @bands[row], other.bands[row], @width, @height_at(row))
   proof blends.each_pixel_is_blended(band, blend, @bands[row], other.bands[row], @width, height)
   band
 }

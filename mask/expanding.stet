@@ -54,25 +54,6 @@ pub fn Mask.expand_tiles(self, ids: [TileId]) -> List<Patch> fails Error {
   parallel.filled_by(rects.size, at => Patch { rect: rects[at], pixels: @new_pixels(rects[at]) })
 }
 
-pub spec fn Mask.has_tile(self, id: TileId) -> Bool { @tiling().has_tile(id.column, id.row) }
-
-// Returns the rectangle that a tile covers.
-pub fn Mask.tile_rect(self, id: TileId) -> Rect fails Error {
-  claim never panics
-  claim terminates
-  claim succeeds == @has_tile(id)
-  claim if succeeds {
-    result.x == id.column * tile_size
-      and result.y == id.row * tile_size
-      and result.x + result.width == min(result.x + tile_size, @width)
-      and result.y + result.height == min(result.y + tile_size, @height)
-  }
-
-  if not (0 <= id.column < @columns() and 0 <= id.row < @rows()) { fail :no_such_tile(id) }
-  Extent { width, height } = @extent(id.column, id.row)
-  Rect { x: id.column * tile_size, y: id.row * tile_size, width, height }
-}
-
 // Says that all of a tile's pixels have the same opacity.
 pub spec fn Mask.is_uniform_in(self, id: TileId) -> Bool {
   (left, top) = (id.column * tile_size, id.row * tile_size)

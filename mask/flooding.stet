@@ -65,10 +65,6 @@ simd fn Mask.flood_band(self, sieve: Sieve, row: Int, limit: floods.Limit) -> Li
   found
 }
 
-inline spec fn is_in_tile(p: Point, column: Int, row: Int) -> Bool {
-  0 <= p.x - column * tile_size < tile_size and 0 <= p.y - row * tile_size < tile_size
-}
-
 // Says that either all of a tile's pixels could be part of a flaw, or none could.
 spec fn is_even(tile: Content, sieve: Sieve, extent: Extent) -> Bool {
   every y in 0..extent.height {

@@ -14,7 +14,7 @@ simd fn Mask.label_regions(self, sieve: Sieve, limits: Limits) -> Finder {
     invariant finder.limits == limits and finder.has_read(field, min(row * tile_size, @height))
 
     top = row * tile_size
-    height = @extent(0, row).height
+    height = @height_at(row)
 
     // If all of the tiles are uniform, the first row stands for the rest.
     step: Int = if @list_candidates(sieve, row, edit candidates) { height } else { 1 }
@@ -71,7 +71,7 @@ inline fn Mask.list_candidates(
 ) -> Bool {
   spec field = @field(sieve)
   spec top = row * tile_size
-  spec height = @band_end(row) - top
+  spec height = band_height(@height, row)
   proved require 0 <= row < @bands.size
   claim never panics
   claim every y in 0..height { have_row(candidates, field, top, y, @width) }

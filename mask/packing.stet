@@ -26,15 +26,15 @@ pub fn Mask.from_pixels(width: Int, height: Int, pixels: [u8]) -> Mask fails Err
 
 fn Tiling.pack_band(self, row: Int, pixels: [u8]) -> Frozen<Band> {
   spec top = row * tile_size
-  spec bottom = min(@height, top + tile_size)
+  spec height = band_height(@height, row)
   proved require @has_tile(0, row), pixels.size == @width * @height
   claim never panics
-  claim result.is_sound(@width, bottom - top)
-  claim every y in top..bottom {
+  claim result.is_sound(@width, height)
+  claim every y in top..top + height {
     every x in 0..@width { cell(pixels, @width, x, y) == result.pixel(x, y - top) }
   }
 
-  pack_rows(pixels[row * tile_size * @width..], @width, @extent(0, row).height)
+  pack_rows(pixels[row * tile_size * @width..], @width, @height_at(row))
 }
 
 // Packs the rows that `pixels` starts with as a band.

@@ -33,7 +33,7 @@ fn Mask.painted(self, marks: [Stroke]) -> Mask {
 }
 
 fn Mask.paint_band(self, marks: [Stroke], row: Int) -> Frozen<Band> {
-  spec height = min(@height - row * tile_size, tile_size)
+  spec height = band_height(@height, row)
   proved require 0 <= row < @bands.size
   proved require every mark in marks { mark.piece.meets_row(row) and mark.piece.right <= @width }
   claim never panics
@@ -44,5 +44,5 @@ fn Mask.paint_band(self, marks: [Stroke], row: Int) -> Frozen<Band> {
     }
   }
 
-  strokes.paint_band(@bands[row], marks, row, @width, @extent(0, row).height)
+  strokes.paint_band(@bands[row], marks, row, @width, @height_at(row))
 }

@@ -142,7 +142,7 @@ pub fn Mask.from_bytes(bytes: [u8], max_pixels: Int = system.default_decode_limi
 
 spec fn Mask.has_saved_bands(self, tiling: Tiling, saved: [[u8]]) -> Bool {
   @tiling() == tiling and saved.size == @bands.size and every row in 0..saved.size {
-    @bands[row].is_saved_as(saved[row], @width, min(@height - row * tile_size, tile_size))
+    @bands[row].is_saved_as(saved[row], @width, band_height(@height, row))
   }
 }
 
@@ -154,8 +154,7 @@ fn Tiling.load_bands(self, saved: [[u8]]) -> Mask fails Error {
     if mask.has_saved_bands(self, saved) { succeeds and mask.has_part(mask.rect(), result) }
   }
 
-  loaded =
-    parallel.filled_by(saved.size, row => Band.load(saved[row], @width, @extent(0, row).height))
+  loaded = parallel.filled_by(saved.size, row => Band.load(saved[row], @width, @height_at(row)))
 
   Mask { width: @width, height: @height, bands: loaded.map(band => band else fail Error.damaged) }
 }

@@ -105,8 +105,6 @@ pub fn Mask.bounds(self) -> Rect? {
   Rect { x: left, y: top, width: right - left, height: bottom - top }
 }
 
-spec fn Mask.band_end(self, row: Int) -> Int { min((row + 1) * tile_size, @height) }
-
 spec fn Mask.shows_in_band(self, row: Int) -> Bool {
   any y in row * tile_size..@band_end(row) { @shows_in_row(y) }
 }
@@ -245,7 +243,7 @@ fn Mask.cut(self, rect: Rect) -> Mask {
 
   tiling = Tiling { width: rect.width, height: rect.height }
   cut_bands = parallel.filled_by(tiling.band_count(), row => {
-    @cut_band(rect.x, rect.y + row * tile_size, tiling.width, tiling.extent(0, row).height)
+    @cut_band(rect.x, rect.y + row * tile_size, tiling.width, tiling.height_at(row))
   })
 
   prove every y in 0..rect.height {
