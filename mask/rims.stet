@@ -128,7 +128,10 @@ fn Mask.near_specks(self, erased: Step, reach: Int, _cutoffs: ProofOnly<Cutoffs>
   if not @is_worth_windowing(erased.flaws.size, reach) { return erased.mask }
 
   proof flaws_are_inside(self, erased.flaws, _cutoffs)
-  marks = erased.flaws.map(speck => Stroke { piece: @grown(speck.bounds, reach), opacity: 255 })
+  marks = erased.flaws.map(speck => {
+    Stroke { piece: speck.bounds.piece().grown(u32(reach), @width, @height), opacity: 255 }
+  })
+
   windows = @tiling().filled(0).painted(marks)
   prove every p: Point {
     every y in 0..@height {
@@ -160,15 +163,6 @@ fn Mask.is_worth_windowing(self, speck_count: Size, reach: Int) -> Bool {
   speck_count * window_area <= @width * @height
 }
 
-// Grows a rectangle by `reach` all around, as far as the mask goes.
-fn Mask.grown(self, rect: Rect, reach: Int) -> Piece {
-  proved require @contains(rect), rect.width > 0, rect.height > 0, 0 < reach <= 1 << 62
-  claim never panics
-
-  Piece {
-    left: u32(max(rect.x - reach, 0)),
-    top: u32(max(rect.y - reach, 0)),
-    right: u32(min(rect.x + rect.width + reach, @width)),
-    bottom: u32(min(rect.y + rect.height + reach, @height)),
-  }
+inline fn Rect.piece(self) -> Piece {
+  Piece { left: u32(@x), top: u32(@y), right: u32(@x + @width), bottom: u32(@y + @height) }
 }

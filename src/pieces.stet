@@ -53,6 +53,19 @@ pub inline fn Piece.window_in(self, column: Int, row: Int) -> Window {
   }
 }
 
+// Grows the piece by `reach` all around, as far as a picture of this size goes.
+pub inline fn Piece.grown(self, reach: u32, width: Int, height: Int) -> Piece {
+  proved require @is_within(width, height), width < 1 << 31, height < 1 << 31
+  claim never panics
+
+  Piece {
+    left: max(@left, reach) - reach,
+    top: max(@top, reach) - reach,
+    right: u32(min(Int(@right) + reach, width)),
+    bottom: u32(min(Int(@bottom) + reach, height)),
+  }
+}
+
 // Grows each piece by a pixel all around, as far as a picture of this size goes.
 pub fn with_neighbors(pieces: [Piece], width: Int, height: Int) -> List<Piece> {
   proved require width < 1 << 31, height < 1 << 31
@@ -66,13 +79,7 @@ pub fn with_neighbors(pieces: [Piece], width: Int, height: Int) -> List<Piece> {
         and any own: Point { any_covers(pieces, own) and own.touches(p) })
   }
 
-  grown = pieces.map(piece => Piece {
-    left: max(piece.left, 1) - 1,
-    top: max(piece.top, 1) - 1,
-    right: min(piece.right + 1, u32(width)),
-    bottom: min(piece.bottom + 1, u32(height)),
-  })
-
+  grown = pieces.map(piece => piece.grown(1, width, height))
   prove every at, piece in pieces {
     every p: Point {
       nearest = point(
