@@ -5,12 +5,21 @@
 
 pub module
 
+// Making, reading and cutting a mask.
 part mask/tiling, mask/packing, mask/expanding, mask/combining, mask/saving
 part mask/trimming, mask/shaping
+
+// Finding flaws.
 part mask/flaws, mask/cutoffs, mask/finding, mask/findings, mask/flooding, mask/labeling
 part mask/sampling, mask/sifting, mask/gauging
+
+// Acting on them.
 part mask/selecting, mask/cleaning, mask/rims, mask/painting
-part mask/proofs, mask/proofs/mending, mask/proofs/rims, mask/proofs/filling, mask/proofs/cleaning
+
+// Lemmas about those parts. Mending and filling are cleaning's.
+part mask/proofs/tiling, mask/proofs/packing, mask/proofs/expanding, mask/proofs/saving
+part mask/proofs/flaws, mask/proofs/flooding, mask/proofs/labeling, mask/proofs/gauging
+part mask/proofs/cleaning, mask/proofs/mending, mask/proofs/rims, mask/proofs/filling
 
 import crc
 import masks
