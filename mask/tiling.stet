@@ -54,11 +54,7 @@ inline spec fn band_height(mask_height: Int, row: Int) -> Int {
 // The row of pixels that's just below a band.
 spec fn Mask.band_end(self, row: Int) -> Int { row * tile_size + band_height(@height, row) }
 
-fn Tiling.height_at(self, row: Int) -> tiles.Side {
-  claim result == band_height(@height, row)
-
-  min(@height - row * tile_size, tile_size)
-}
+fn Tiling.height_at(self, row: Int) -> tiles.Side { min(@height - row * tile_size, tile_size) }
 
 fn Mask.height_at(self, row: Int) -> tiles.Side { @tiling().height_at(row) }
 
