@@ -88,7 +88,6 @@ pub fn Mask.flaws(
   claim never panics
   claim terminates
   claim flaws_are_in_order(result)
-  claim every flaw in result { flaw.is_small_and_strong(smaller_than, least_strength) }
   claim every flaw: Flaw {
     result.has(flaw)
       == (@has_flaw(flaw, cutoffs) and flaw.is_small_and_strong(smaller_than, least_strength))
@@ -117,10 +116,6 @@ pub fn Mask.specks(
   claim never panics
   claim terminates
   claim flaws_are_in_order(result)
-  claim every flaw in result {
-    flaw.kind is :speck and flaw.is_small_and_strong(smaller_than, least_strength)
-  }
-
   claim every flaw: Flaw {
     result.has(flaw)
       == (@has_flaw(flaw, cutoffs)
@@ -145,10 +140,6 @@ pub fn Mask.pinholes(
   claim never panics
   claim terminates
   claim flaws_are_in_order(result)
-  claim every flaw in result {
-    flaw.kind is :pinhole and flaw.is_small_and_strong(smaller_than, least_strength)
-  }
-
   claim every flaw: Flaw {
     result.has(flaw)
       == (@has_flaw(flaw, cutoffs)
