@@ -30,9 +30,12 @@ release() {
   fi
 }
 
-example=$(awk '/^```/ { fences++; next } fences == 1' README.md)
-release readme "$example" 'speck at 5, 2
-[64, 128, 64, 0, 0, 64, 128, 64, 0, 5]'
+# Prints one of the README's fenced blocks. The first is its example, and the second is the output.
+readme_block() {
+  awk -v block="$1" '/^```/ { fences++; next } fences == 2 * block - 1' README.md
+}
+
+release readme "$(readme_block 1)" "$(readme_block 2)"
 
 # A release only proves the code that its program reaches, so each call is tried by itself too. A
 # line has a call, an expression that uses it, and that expression's value.
