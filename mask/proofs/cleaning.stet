@@ -2,6 +2,7 @@
 
 part of cutout
 
+// They change only what they report, leave no flaw to list, and do nothing if there was none.
 proof fn steps_clean(
   mask: Mask,
   speck_size: Int,
@@ -44,7 +45,6 @@ proof fn steps_clean(
 
   // If no speck was erased, there's no rim, and any pinhole that was filled is one of this mask's.
   rims_need_specks_and_haze(mask, specks, speck_size, cutoffs)
-  prove if not rims.flaws.is_empty() { rims.flaws.has(rims.flaws[0]) }
   if specks.flaws.is_empty() and not pinholes.flaws.is_empty() {
     (gaps, hole) = (Sieve { kind: :pinhole, cutoffs }, pinholes.flaws[0])
     idle_step_makes_no_flaw(specks.mask, all_that_shows, rims, gaps, hole)

@@ -181,7 +181,7 @@ proof fn strength_is_greatest(mask: Mask, area: Flaw) {
   }
 }
 
-// 3. Erasing the rims can't undo the step before it.
+// 3. There are only rims where specks were erased from haze, and erasing them makes no new speck.
 
 proof fn rims_need_specks_and_haze(mask: Mask, erased: Step, smaller_than: Int, cutoffs: Cutoffs) {
   claim every rim: Flaw {
