@@ -1,6 +1,6 @@
 #!/bin/sh
 # Releases programs that use the package, as a user would. Run it from the project's top. It takes
-# about 12 minutes, so to try just some, name them, as in `slow/releasing.sh clean everything`.
+# 12 to 30 minutes, so to try just some, name them, as in `slow/releasing.sh clean everything`.
 set -e
 
 package=$PWD
